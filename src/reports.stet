@@ -1,0 +1,83 @@
+// What a server says about one contest in one county, and how two such reports compare.
+
+pub type Source = state | county
+
+// The smallest group of ballots that's reported. No ballot belongs to two parts.
+pub type Part = precinct(Text) | mail_batch(Text)
+
+pub type Scope =
+  | part(Part)
+  | total(Set<Part>)  // the sum of these parts, and of no others
+  | limit             // no count, but the most ballots that the county can have, counted or not
+
+pub data Correction { at: Moment, reason: Text }
+
+pub data Report {
+  source: Source,
+  scope: Scope,
+  as_of: Moment,            // when the election office had these figures, whoever passed them on
+  correction: Correction?,  // the latest one that these figures reflect
+  ballots: u32,
+  votes: Map<Text, u32>,
+}
+
+pub fn Report.covers(self, part: Part) -> Bool {
+  match @scope {
+    :part(own) => own == part
+    :total(parts) => parts.has(part)
+    :limit => false
+  }
+}
+
+pub fn Report.parts(self) -> List<Part> {
+  match @scope {
+    :part(own) => [own]
+    :total(parts) => parts.keys()
+    :limit => []
+  }
+}
+
+// A choice that a report leaves out has no votes in it.
+pub fn Report.votes_for(self, choice: Str) -> Int { @votes.get(choice) else 0 }
+
+// Later reports keep repeating a correction, so it only explains a change from before its time.
+pub fn Report.is_corrected_after(self, moment: Moment) -> Bool {
+  @correction is some(correction) and correction.at > moment
+}
+
+pub fn Report.reflects(self, correction: Correction) -> Bool {
+  @correction is some(own) and own.at >= correction.at
+}
+
+pub fn Report.counts(self) -> Counts { Counts.of([self]) }
+
+// Whether the two say the same, apart from when and by which server.
+pub fn Report.says_same_as(self, other: Report) -> Bool {
+  @scope == other.scope
+    and @correction?.at == other.correction?.at
+    and @counts().equals(other.counts())
+}
+
+// The sum of some reports.
+pub data Counts { ballots: Int, votes: Map<Text, Int> }
+
+pub fn Counts.of(reports: [Report]) -> Counts {
+  var votes = Map<Text, Int>()
+  for report in reports {
+    for choice, count in report.votes { votes.get_or_insert(choice, 0) += count }
+  }
+
+  Counts { ballots: reports.sum(report => Int(report.ballots)), votes }
+}
+
+pub fn Counts.votes_for(self, choice: Str) -> Int { @votes.get(choice) else 0 }
+
+// Whether the ballots or any choice's votes are over `allowance` more than in `other`.
+pub fn Counts.exceeds(self, other: Counts, allowance: u32 = 0) -> Bool {
+  @ballots > other.ballots + allowance
+    or @votes.any((choice, count) => count > other.votes_for(choice) + allowance)
+}
+
+pub fn Counts.equals(self, other: Counts) -> Bool {
+  not @exceeds(other) and not other.exceeds(self)
+}
