@@ -1,4 +1,6 @@
 // Short ways to write reports in tests. The contest is between Ash and Birch.
+import json
+import ./election { Election }
 import ./reports { Correction, Part, Report, Scope }
 
 // The scenario tests begin at 09:00 on this day, so these times are in their past.
@@ -31,6 +33,67 @@ pub fn total(names: Str, at: Int, ash: u32, birch: u32) -> Report {
   Report { ..counted(:total(parts), at, ash, birch), source: :state }
 }
 
+pub fn limit(at: Int, max_ballots: u32) -> Report {
+  Report { ..counted(:limit, at, 0, 0), ballots: max_ballots, votes: Map() }
+}
+
 pub fn corrected(report: Report, at: Int) -> Report {
   Report { ..report, correction: Correction { at: minute(at), reason: "typing error" } }
+}
+
+pub const election_json = `
+  {
+    "id": "2027-spring",
+    "counties": {
+      "alder": {
+        "name": "Alder County",
+        "precincts": ["P1", "P2", "P3"],
+        "max_jump": {"precinct": 1000, "mail_batch": 2000, "total": 3000}
+      },
+      "brook": {
+        "name": "Brook County",
+        "precincts": ["Q1"],
+        "max_jump": {"precinct": 1000, "mail_batch": 2000, "total": 3000}
+      }
+    },
+    "contests": {
+      "mayor": {"name": "Mayor", "choices": {"ash": "Ash", "birch": "Birch"}, "counties": ["alder"]},
+      "judge": {
+        "name": "Judge",
+        "choices": {"ash": "Ash", "birch": "Birch"},
+        "counties": ["alder", "brook"]
+      }
+    }
+  }
+  `
+
+pub fn spring_election() -> Election { election.parse(election_json) }
+
+// Writes a report as a server would.
+pub fn row(report: Report, contest: Str = "mayor", county: Str = "alder") -> Text {
+  counts = `"ballots":` + "{report.ballots}" + `,"votes":` + json.encode(report.votes)
+  fields = match report.scope {
+    :part(:precinct(name)) => `"kind":"precinct","id":` + json.quote(name) + "," + counts
+    :part(:mail_batch(name)) => `"kind":"mail_batch","id":` + json.quote(name) + "," + counts
+    :total(parts) => `"kind":"total","includes":` + includes(parts) + "," + counts
+    :limit => `"kind":"limit","max_ballots":` + "{report.ballots}"
+  }
+
+  var head = json.object().put("contest", contest).put("county", county).put("as_of", report.as_of)
+  if report.correction is some(correction) {
+    note = json.object().put("at", correction.at).put("reason", correction.reason)
+    head = head.raw("correction", note.finish())
+  }
+
+  head.finish().trim_suffix("}") + "," + fields + "}"
+}
+
+fn includes(parts: Set<Part>) -> Text {
+  precincts = parts.filter_map(each => if each is :precinct(name) { some(name) } else { none })
+  batches = parts.filter_map(each => if each is :mail_batch(name) { some(name) } else { none })
+  json.object().put("precincts", precincts).put("mail_batches", batches).finish()
+}
+
+pub fn feed_json(rows: [Text]) -> Text {
+  `{"election":"2027-spring","reports":[` + rows.join(",") + "]}"
 }
