@@ -58,6 +58,12 @@ pub fn Report.says_same_as(self, other: Report) -> Bool {
     and @counts().equals(other.counts())
 }
 
+// Whether this total is exactly the sum of `parts`, which has one report at most for each part that
+// it includes, and no others.
+pub fn Report.is_sum_of(self, parts: [Report]) -> Bool {
+  parts.size == @parts().size and Counts.of(parts).equals(@counts())
+}
+
 // The sum of some reports.
 pub data Counts { ballots: Int, votes: Map<Text, Int> }
 

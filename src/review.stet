@@ -1,0 +1,90 @@
+// Decides whether a report has to wait for an editor.
+import ./reports { Counts, Report }
+
+pub table Suspicion | explanation: Str {
+  jump              | "it adds more than one report may"
+  drop              | "it lowers a count, with no new correction"
+  conflict          | "it differs from a report with the same time"
+  lacks_correction  | "it doesn't carry the latest correction, so it may be an old copy"
+  loses_part        | "it leaves out a precinct or batch that the last total included"
+  doubted_part      | "it includes a precinct or batch whose report is held or was rejected"
+  limit_drop        | "it lowers the limit by more than one report may"
+}
+
+// `previous` is the last report that was accepted for the same precinct or batch.
+pub fn of_part(report: Report, previous: Report?, max_jump: u32) -> Suspicion? {
+  counts = report.counts()
+  before = previous else return jump_from(Counts.of([]), counts, max_jump)
+  if before.as_of == report.as_of { return :conflict }
+  if before.correction is some(correction) and not report.reflects(correction) {
+    return :lacks_correction
+  }
+
+  if is_undeclared_drop(before, report) { return :drop }
+  jump_from(before.counts(), counts, max_jump)
+}
+
+// What's already known of the parts that a total includes.
+pub data Context {
+  previous: Report?,        // the last total that was accepted
+  displaced: List<Report>,  // the reports on the map that it would take the place of
+  parts: List<Report>,      // the parts' own accepted reports
+  has_doubted_part: Bool,
+}
+
+pub fn of_total(total: Report, context: Context, max_jump: u32) -> Suspicion? {
+  if context.previous is some(before) {
+    if before.as_of == total.as_of { return :conflict }
+    if not total.is_corrected_after(before.as_of) and before.parts().any(p => not total.covers(p)) {
+      return :loses_part
+    }
+  }
+
+  // Each of the parts has been reviewed already.
+  if total.is_sum_of(context.parts) { return none }
+  if context.has_doubted_part { return :doubted_part }
+  if lacks_correction(total, context) { return :lacks_correction }
+  if context.previous is some(before) and is_undeclared_drop(before, total) { return :drop }
+
+  // A count may have been higher after the total's time, or before its correction.
+  floor = context.displaced.filter(shown => {
+    shown.as_of <= total.as_of and not total.is_corrected_after(shown.as_of)
+  })
+
+  counts = total.counts()
+  if Counts.of(floor).exceeds(counts) { return :drop }
+
+  if context.previous is some(before) and not counts.exceeds(before.counts(), max_jump) {
+    return none
+  }
+
+  jump_from(Counts.of(context.displaced), counts, max_jump)
+}
+
+// A limit that rises can only delay a call. One that falls too far can make a wrong one.
+pub fn of_limit(limit: Report, previous: Report?, max_jump: u32) -> Suspicion? {
+  before = try previous
+  if before.as_of == limit.as_of { return :conflict }
+  if Int(before.ballots) - limit.ballots > max_jump { :limit_drop } else { none }
+}
+
+// Whether the total lacks a correction that the last one had, or that a part has had since.
+fn lacks_correction(total: Report, context: Context) -> Bool {
+  if context.previous?.correction is some(correction) and not total.reflects(correction) {
+    return true
+  }
+
+  context.parts.any(part => {
+    correction = part.correction else return false
+    if context.previous is some(before) and correction.at <= before.as_of { return false }
+    correction.at <= total.as_of and not total.reflects(correction)
+  })
+}
+
+fn is_undeclared_drop(before: Report, after: Report) -> Bool {
+  before.counts().exceeds(after.counts()) and not after.is_corrected_after(before.as_of)
+}
+
+fn jump_from(before: Counts, after: Counts, max_jump: u32) -> Suspicion? {
+  if after.exceeds(before, max_jump) { :jump } else { none }
+}
