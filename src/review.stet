@@ -29,31 +29,29 @@ pub data Context {
   previous: Report?,        // the last total that was accepted
   displaced: List<Report>,  // the reports on the map that it would take the place of
   parts: List<Report>,      // the parts' own accepted reports
-  has_doubted_part: Bool,
+  has_revised_part: Bool,   // one was corrected or approved since the last total
+  has_doubted_part: Bool,   // one has a report that's held or was rejected
 }
 
 pub fn of_total(total: Report, context: Context, max_jump: u32) -> Suspicion? {
+  // The parts have been reviewed already, so they can vouch for a total that matches them.
+  is_borne_out = total.is_sum_of(context.parts)
   if context.previous is some(before) {
     if before.as_of == total.as_of { return :conflict }
-    if not total.is_corrected_after(before.as_of) and before.parts().any(p => not total.covers(p)) {
-      return :loses_part
+    if loses_part(before, total) { return :loses_part }
+    if before.correction is some(correction) and not total.reflects(correction) {
+      is_in_parts = context.parts.any(part => part.reflects(correction))
+      if not (is_borne_out and is_in_parts) { return :lacks_correction }
     }
   }
 
-  // Each of the parts has been reviewed already.
-  if total.is_sum_of(context.parts) { return none }
+  if is_borne_out and context.has_revised_part { return none }
+  if lowers_count(total, context) { return :drop }
+  if is_borne_out { return none }
   if context.has_doubted_part { return :doubted_part }
-  if lacks_correction(total, context) { return :lacks_correction }
-  if context.previous is some(before) and is_undeclared_drop(before, total) { return :drop }
-
-  // A count may have been higher after the total's time, or before its correction.
-  floor = context.displaced.filter(shown => {
-    shown.as_of <= total.as_of and not total.is_corrected_after(shown.as_of)
-  })
+  if lacks_part_correction(total, context) { return :lacks_correction }
 
   counts = total.counts()
-  if Counts.of(floor).exceeds(counts) { return :drop }
-
   if context.previous is some(before) and not counts.exceeds(before.counts(), max_jump) {
     return none
   }
@@ -68,12 +66,23 @@ pub fn of_limit(limit: Report, previous: Report?, max_jump: u32) -> Suspicion? {
   if Int(before.ballots) - limit.ballots > max_jump { :limit_drop } else { none }
 }
 
-// Whether the total lacks a correction that the last one had, or that a part has had since.
-fn lacks_correction(total: Report, context: Context) -> Bool {
-  if context.previous?.correction is some(correction) and not total.reflects(correction) {
-    return true
-  }
+fn loses_part(before: Report, total: Report) -> Bool {
+  not total.is_corrected_after(before.as_of) and before.parts().any(part => not total.covers(part))
+}
 
+fn lowers_count(total: Report, context: Context) -> Bool {
+  if context.previous is some(before) and is_undeclared_drop(before, total) { return true }
+
+  // A count may rightly have been higher after the total's time, or before its correction.
+  floor = context.displaced.filter(shown => {
+    shown.as_of <= total.as_of and not total.is_corrected_after(shown.as_of)
+  })
+
+  Counts.of(floor).exceeds(total.counts())
+}
+
+// Whether the total lacks a correction that one of its parts has had since the last total.
+fn lacks_part_correction(total: Report, context: Context) -> Bool {
   context.parts.any(part => {
     correction = part.correction else return false
     if context.previous is some(before) and correction.at <= before.as_of { return false }

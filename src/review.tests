@@ -1,12 +1,20 @@
 import ./samples { corrected, limit, part, total }
 
+const nothing_known = Context {
+  previous: none,
+  displaced: [],
+  parts: [],
+  has_revised_part: false,
+  has_doubted_part: false,
+}
+
 fn after_part(previous: Report, report: Report) -> Suspicion? { of_part(report, previous, 100) }
 
 // `previous` and `parts` are on the map together, so they mustn't overlap.
 fn after_total(previous: Report?, parts: List<Report>, report: Report) -> Suspicion? {
   var displaced = copy parts
   if previous is some(before) { displaced.push(before) }
-  of_total(report, Context { previous, displaced, parts, has_doubted_part: false }, 100)
+  of_total(report, Context { ..nothing_known, previous, displaced, parts }, 100)
 }
 
 test "a part may grow by up to the allowed jump" {
@@ -56,13 +64,21 @@ test "a total that's behind a newer part isn't a drop" {
 test "a total that its parts bear out needs no correction of its own" {
   parts: List<Report> = [corrected(part("P1", 5, 50, 40), 5)]
   previous = total("P1", 0, 60, 40)
-  context = Context { previous, displaced: parts, parts, has_doubted_part: false }
+  context = Context { ..nothing_known, previous, displaced: parts, parts, has_revised_part: true }
   expect of_total(total("P1", 9, 50, 40), context, 100) is none
   expect of_total(total("P1", 9, 50, 40), Context { ..context, parts: [] }, 100) == :drop
 }
 
+test "parts that are out of date don't bear out an old total with a new time" {
+  (old_part, old_total) = (part("P1", 0, 60, 40), total("P1", 9, 60, 40))
+  (grown, lowered) = (total("P1", 5, 70, 40), corrected(total("P1", 5, 50, 40), 5))
+  context = Context { ..nothing_known, parts: [old_part] }
+  expect of_total(old_total, Context { ..context, previous: grown }, 100) == :drop
+  expect of_total(old_total, Context { ..context, previous: lowered }, 100) == :lacks_correction
+}
+
 test "a total can't bring in a part that's in doubt, or quietly lose one" {
-  context = Context { previous: none, displaced: [], parts: [], has_doubted_part: true }
+  context = Context { ..nothing_known, has_doubted_part: true }
   expect of_total(total("P1", 9, 50, 40), context, 100) == :doubted_part
   expect after_total(total("P1 M1", 0, 5, 5), [], total("P1", 1, 5, 5)) == :loses_part
   expect after_total(total("P1 M1", 0, 5, 5), [], corrected(total("P1", 1, 5, 5), 1)) is none
