@@ -1,0 +1,120 @@
+// The reports for one thing, such as a precinct, from both servers: the one that's accepted, and
+// those that an editor has to decide on or has rejected.
+import ./reports { Report }
+import ./review { Suspicion }
+
+pub data Hold {
+  id: Int,
+  report: Report,
+  suspicion: Suspicion,
+  since: Moment,  // the time of the first in this run of held reports
+}
+
+pub type Slot {
+  pub readonly accepted: Report? = none,
+  pub readonly approved_as_of: Moment? = none,  // the time of the last report that was approved
+  pub readonly held: Hold? = none,
+  pub readonly rejected: List<Hold> = [],
+}
+  // Whatever a server or an editor does, the accepted report is never lost or replaced by an older.
+  claim every method {
+    if old @accepted is some(before) { @accepted is some(after) and after.as_of >= before.as_of }
+  }
+
+pub type Outcome = accepted | held(Int) | stale | repeated
+pub type Decision = approve | reject
+pub type DecisionError = no_such_hold | overtaken
+
+// `id` is the id for a new hold, if there is one.
+pub fn Slot.offer(edit self, report: Report, suspicion: Suspicion?, id: Int) -> Outcome {
+  claim if result is :accepted {
+    suspicion is none and @accepted is some(now) and identical(now, report)
+  } else {
+    identical(@accepted, old @accepted)
+  }
+
+  if @accepted is some(current) {
+    if report.as_of < current.as_of { return :stale }
+
+    // Once an editor has settled a conflict, the other server's version isn't held in its turn.
+    is_settled = @approved_as_of == current.as_of
+    if report.as_of == current.as_of and (is_settled or report.says_same_as(current)) {
+      return :repeated
+    }
+  }
+
+  if edit @rejected.first_where(hold => hold.report.says_same_as(report)) is some(hold) {
+    hold.renew(report)
+    return :repeated
+  }
+
+  reason = suspicion else {
+    @accept(report)
+    return :accepted
+  }
+
+  if edit @held is some(hold) {
+    if hold.report.says_same_as(report) {
+      hold.renew(report)
+      return :repeated
+    }
+
+    if report.as_of <= hold.report.as_of { return :stale }
+  }
+
+  // Different figures get a new id, so that an editor can't approve what they haven't seen.
+  @held = Hold { id, report, suspicion: reason, since: @held?.since else report.as_of }
+  :held(id)
+}
+
+pub fn Slot.find_hold(self, id: Int) -> Hold? {
+  if @held is some(hold) and hold.id == id { return hold }
+  @rejected.first_where(hold => hold.id == id)
+}
+
+// An editor may approve a report that they rejected earlier, unless a newer one has been accepted.
+pub fn Slot.decide(edit self, id: Int, decision: Decision) {
+  claim if fails or decision is :reject { identical(@accepted, old @accepted) }
+
+  hold = @find_hold(id) else fail DecisionError.no_such_hold
+  if decision is :approve and @accepted is some(current) and hold.report.as_of < current.as_of {
+    fail DecisionError.overtaken
+  }
+
+  if @held?.id == id { @held = none }
+  @rejected.retain(earlier => earlier.id != id)
+  match decision {
+    :approve => {
+      @approved_as_of = hold.report.as_of
+      @accept(hold.report)
+    }
+    :reject => @rejected.push(hold)
+  }
+}
+
+// Whether a server or an editor has vouched for a change to what was reported up to `moment`.
+pub fn Slot.is_revised_after(self, moment: Moment) -> Bool {
+  if @approved_as_of is some(approved) and approved > moment { return true }
+  @accepted is some(report) and report.is_corrected_after(moment)
+}
+
+// Whether the last that was heard up to `moment` is a report that's held or was rejected.
+pub fn Slot.is_doubted_at(self, moment: Moment) -> Bool {
+  if @held is some(hold) and hold.since <= moment { return true }
+  @rejected.any(hold => {
+    is_overtaken = @accepted is some(current) and hold.report.as_of <= current.as_of
+    hold.since <= moment and not is_overtaken
+  })
+}
+
+fn Slot.accept(edit self, report: Report) {
+  require if @accepted is some(current) { current.as_of <= report.as_of }
+
+  @accepted = report
+  if @held is some(hold) and hold.report.as_of <= report.as_of { @held = none }
+}
+
+// Keeps the latest copy, which can still be approved after the earlier ones have been overtaken.
+fn Hold.renew(edit self, same: Report) {
+  if same.as_of > @report.as_of { @report = same }
+}
