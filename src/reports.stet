@@ -29,6 +29,8 @@ pub fn Report.covers(self, part: Part) -> Bool {
   }
 }
 
+pub fn Report.is_for(self, part: Part) -> Bool { @scope is :part(own) and own == part }
+
 pub fn Report.parts(self) -> List<Part> {
   match @scope {
     :part(own) => [own]

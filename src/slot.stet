@@ -1,6 +1,6 @@
 // The reports for one thing, such as a precinct, from both servers: the one that's accepted, and
 // those that an editor has to decide on or has rejected.
-import ./reports { Report }
+import ./reports { Part, Report }
 import ./review { Suspicion }
 
 pub data Hold {
@@ -24,6 +24,14 @@ pub type Slot {
 pub type Outcome = accepted | held(Int) | stale | repeated
 pub type Decision = approve | reject
 pub type DecisionError = no_such_hold | overtaken
+
+pub fn Slot.new() -> Slot { Slot {} }
+
+pub fn Slot.is_only_for(self, part: Part) -> Bool {
+  (if @accepted is some(report) { report.is_for(part) } else { true })
+    and (if @held is some(hold) { hold.report.is_for(part) } else { true })
+    and @rejected.all(hold => hold.report.is_for(part))
+}
 
 // `id` is the id for a new hold, if there is one.
 pub fn Slot.offer(edit self, report: Report, suspicion: Suspicion?, id: Int) -> Outcome {

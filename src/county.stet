@@ -1,0 +1,138 @@
+// All that's known of one contest in one county, and which of its reports are on the map.
+import ./election { MaxJump }
+import ./reports { Counts, Part, Report }
+import ./review
+import ./slot { Decision, DecisionError, Hold, Outcome, Slot }
+
+pub type Returns {
+  parts: Map<Part, Slot> = Map(),
+  total: Slot = Slot.new(),
+  limit: Slot = Slot.new(),
+
+  // The total on the map. It may be older than the latest, if that would displace a newer part.
+  total_in_use: Report? = none,
+}
+  claim every part, slot in @parts { slot.is_only_for(part) }
+
+// The reports on the map: the total in use, and each part that it doesn't include.
+pub fn Returns.shown(self) -> List<Report> {
+  // No ballot is on the map twice.
+  claim every part: Part { result.count(report => report.covers(part)) <= 1 }
+
+  // None is left off it, unless it's only in a total that isn't in use.
+  claim every part, slot in @parts {
+    if slot.accepted is not none { result.any(report => report.covers(part)) }
+  }
+
+  var shown = List<Report>()
+  if @total_in_use is some(total) { shown.push(total) }
+  for part, slot in @parts {
+    if slot.accepted is some(report) and not @is_in_total(part) { shown.push(report) }
+  }
+
+  shown
+}
+
+// Takes in what a poll has brought. New holds get ids from `next_id`.
+pub fn Returns.receive(edit self, reports: [Report], max_jump: MaxJump, edit next_id: Int) {
+  // In the order of their times, each total meets the parts as they were when it was added up.
+  for report in reports.sorted_by(report => (report.as_of, report.scope is :total(_))) {
+    outcome = @offer(report, max_jump.of_scope(report.scope), next_id)
+    if outcome is :held(_) { next_id += 1 }
+    if outcome is :accepted and report.scope is :total(_) { @choose_total() }
+  }
+
+  @choose_total()
+}
+
+pub fn Returns.decide(edit self, id: Int, decision: Decision) {
+  report = copy (@find_hold(id) else fail DecisionError.no_such_hold).report
+  match report.scope {
+    :part(part) => @parts[part].decide(id, decision)
+    :total(_) => @total.decide(id, decision)
+    :limit => @limit.decide(id, decision)
+  }
+
+  @choose_total()
+}
+
+pub fn Returns.find_hold(self, id: Int) -> Hold? {
+  for _, slot in @parts {
+    if slot.find_hold(id) is some(hold) { return hold }
+  }
+
+  @total.find_hold(id) else @limit.find_hold(id)
+}
+
+// The holds that no editor has decided on.
+pub fn Returns.holds(self) -> List<Hold> {
+  var holds = @parts.filter_map((_, slot) => slot.held)
+  if @total.held is some(hold) { holds.push(hold) }
+  if @limit.held is some(hold) { holds.push(hold) }
+  holds
+}
+
+fn Returns.offer(edit self, report: Report, max_jump: u32, id: Int) -> Outcome {
+  match report.scope {
+    :part(part) => {
+      edit slot = @parts.get_or_insert(part, Slot.new())
+      slot.offer(report, review.of_part(report, slot.accepted, max_jump), id)
+    }
+    :total(_) => @total.offer(report, review.of_total(report, @context_of(report), max_jump), id)
+    :limit => @limit.offer(report, review.of_limit(report, @limit.accepted, max_jump), id)
+  }
+}
+
+fn Returns.context_of(self, total: Report) -> review.Context {
+  review.Context {
+    previous: @total.accepted,
+    displaced: @displaced_by(total),
+    parts: @parts_of(total),
+    has_revised_part: @total.accepted is some(last) and @has_revised_part(total, last.as_of),
+    has_doubted_part: @parts.any((part, slot) => {
+      total.covers(part) and slot.is_doubted_at(total.as_of)
+    }),
+  }
+}
+
+// The map moves to the latest total unless that would displace something newer, and from a total to
+// its parts once they can stand in for it. Parts are preferred since they can change one by one.
+fn Returns.choose_total(edit self) {
+  if @total.accepted is some(latest) {
+    if @displaced_by(latest).all(shown => shown.as_of <= latest.as_of) { @total_in_use = latest }
+  }
+
+  if @total_in_use is some(total) and @can_parts_replace(total) { @total_in_use = none }
+}
+
+fn Returns.can_parts_replace(self, total: Report) -> Bool {
+  parts = @parts_of(total)
+  if total.is_sum_of(parts) { return true }
+  if not @have_parts_caught_up(total) { return false }
+  not total.counts().exceeds(Counts.of(parts)) or @has_revised_part(total, total.as_of)
+}
+
+// Whether each part in the total has its own report, and none of those is older than the total.
+fn Returns.have_parts_caught_up(self, total: Report) -> Bool {
+  total.parts().all(part => @accepted_for(part) is some(report) and report.as_of >= total.as_of)
+}
+
+fn Returns.has_revised_part(self, total: Report, after: Moment) -> Bool {
+  @parts.any((part, slot) => total.covers(part) and slot.is_revised_after(after))
+}
+
+// The reports that would leave the map if this total were used.
+fn Returns.displaced_by(self, total: Report) -> List<Report> {
+  @shown().filter(shown => if shown.scope is :part(part) { total.covers(part) } else { true })
+}
+
+// The accepted reports of the parts that the total includes.
+fn Returns.parts_of(self, total: Report) -> List<Report> {
+  total.parts().filter_map(part => @accepted_for(part))
+}
+
+fn Returns.accepted_for(self, part: Part) -> Report? { @parts.get(part)?.accepted }
+
+fn Returns.is_in_total(self, part: Part) -> Bool {
+  @total_in_use is some(total) and total.covers(part)
+}
