@@ -7,7 +7,7 @@ import ./slot { Decision, DecisionError, Hold, Outcome, Slot }
 pub type Returns {
   parts: Map<Part, Slot> = Map(),
   total: Slot = Slot.new(),
-  limit: Slot = Slot.new(),
+  pub readonly limit: Slot = Slot.new(),
 
   // The total on the map. It may be older than the latest, if that would displace a newer part.
   total_in_use: Report? = none,
@@ -31,6 +31,43 @@ pub fn Returns.shown(self) -> List<Report> {
   }
 
   shown
+}
+
+// The most ballots that can still be added to those on the map, if that's known. It's worked out
+// from what's shown, so it takes in any ballots that are held or waiting too.
+pub fn Returns.uncounted_at_most(self) -> Int? {
+  claim if result is some(uncounted) {
+    uncounted >= 0
+      and @limit.accepted is some(limit)
+      and uncounted + @shown().sum(report => Int(report.ballots)) == limit.ballots
+  }
+
+  limit = try @limit.accepted
+  counted = @shown().sum(report => Int(report.ballots))
+
+  // A count that's above the limit shows that it isn't one.
+  if counted > limit.ballots { return none }
+  if @total.accepted is some(latest) and latest.ballots > limit.ballots { return none }
+  limit.ballots - counted
+}
+
+// Whether figures on the map are known to be wrong, by reports that can't take their place yet.
+pub fn Returns.is_outdated(self) -> Bool {
+  if @total_in_use is some(total) {
+    // Parts that have caught up would be on the map, unless they came to less than the total.
+    if @has_revised_part(total, total.as_of) or @have_parts_caught_up(total) { return true }
+  }
+
+  latest = @total.accepted else return false
+  if @total_in_use == latest or latest.is_sum_of(@parts_of(latest)) { return false }
+  displaced = @displaced_by(latest)
+  if @total.approved_as_of is some(approved) and displaced.any(shown => shown.as_of < approved) {
+    return true
+  }
+
+  correction = latest.correction else return false
+  displaced.any(shown => shown.as_of < correction.at)
+    and not displaced.any(shown => shown.reflects(correction))
 }
 
 // Takes in what a poll has brought. New holds get ids from `next_id`.

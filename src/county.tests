@@ -1,4 +1,4 @@
-import ./samples { corrected, part, total }
+import ./samples { corrected, limit, part, total }
 
 const max_jump = MaxJump { precinct: 100, mail_batch: 200, total: 300 }
 
@@ -69,4 +69,45 @@ test "a held jump doesn't reach the map inside a total" {
   returns.decide(1, :approve)
   expect returns.shown() == [part("P1", 2, 150, 10)]
   expect returns.decide(1, :approve) fails :no_such_hold
+}
+
+test "what's uncounted is the limit less what's on the map" {
+  counted = part("P1", 1, 30, 30)
+  expect after_polls([counted]).uncounted_at_most() is none
+  expect after_polls([counted, limit(0, 500)]).uncounted_at_most() == 440
+  expect after_polls([counted, limit(0, 500), part("P2", 2, 200, 0)]).uncounted_at_most() == 440
+  expect after_polls([counted, limit(0, 60)]).uncounted_at_most() == 0
+}
+
+test "a late batch that breaks the limit leaves it unknown until it's raised" {
+  reports: List<Report> = [limit(0, 60), part("P1", 1, 30, 30), part("M1", 2, 0, 1)]
+  expect after_polls(reports).uncounted_at_most() is none
+  expect after_polls(reports + [limit(3, 70), limit(0, 60)]).uncounted_at_most() == 9
+}
+
+test "a total that's waiting can break the limit too" {
+  returns = after_polls([limit(0, 60), part("P1", 9, 30, 30), total("P1 M1", 5, 30, 40)])
+  expect returns.shown().size == 1 and returns.uncounted_at_most() is none
+}
+
+test "a total is outdated by a correction inside it, until the next total" {
+  sum = total("P1 P2", 1, 30, 30)
+  fixed = corrected(part("P1", 5, 1, 1), 5)
+  expect not after_polls([sum, part("P1", 5, 20, 20)]).is_outdated()
+  expect after_polls([sum, fixed]).is_outdated()
+  expect not after_polls([sum, fixed, corrected(total("P1 P2", 6, 20, 20), 5)]).is_outdated()
+}
+
+test "a total is outdated by newer precincts that come to less" {
+  expect after_polls([total("P1", 1, 30, 30), part("P1", 2, 20, 30)]).is_outdated()
+}
+
+test "the map is outdated by a corrected total that has to wait" {
+  (sum, newer) = (total("P1", 1, 30, 30), part("P2", 9, 5, 5))
+  expect not after_polls([sum, newer, total("P1 P2", 5, 31, 30)]).is_outdated()
+  expect after_polls([sum, newer, corrected(total("P1 P2", 5, 20, 30), 5)]).is_outdated()
+
+  var returns = after_polls([sum, newer, total("P1 P2", 5, 20, 30)])
+  returns.decide(1, :approve)
+  expect returns.is_outdated()
 }
