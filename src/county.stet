@@ -1,4 +1,5 @@
 // All that's known of one contest in one county, and which of its reports are on the map.
+import bytes { Bytes }
 import ./election { MaxJump }
 import ./reports { Counts, Part, Report }
 import ./review
@@ -13,6 +14,10 @@ pub type Returns {
   total_in_use: Report? = none,
 }
   claim every part, slot in @parts { slot.is_only_for(part) }
+
+pub Returns is Bytes
+
+pub fn Returns.new() -> Returns { Returns {} }
 
 // The reports on the map: the total in use, and each part that it doesn't include.
 pub fn Returns.shown(self) -> List<Report> {
@@ -107,6 +112,14 @@ pub fn Returns.holds(self) -> List<Hold> {
   if @total.held is some(hold) { holds.push(hold) }
   if @limit.held is some(hold) { holds.push(hold) }
   holds
+}
+
+// Every report that's on the map, or could come to be.
+pub fn Returns.all_reports(self) -> List<Report> {
+  var all = @total.all_reports() + @limit.all_reports()
+  if @total_in_use is some(total) { all.push(total) }
+  for _, slot in @parts { all += slot.all_reports() }
+  all
 }
 
 fn Returns.offer(edit self, report: Report, max_jump: u32, id: Int) -> Outcome {

@@ -1,7 +1,9 @@
 // Short ways to write reports in tests. The contest is between Ash and Birch.
 import json
+import ./desk { Answer, Desk, Validators }
 import ./election { Election }
-import ./reports { Correction, Part, Report, Scope }
+import ./feed
+import ./reports { Correction, Part, Report, Scope, Source }
 
 // The scenario tests begin at 09:00 on this day, so these times are in their past.
 pub fn minute(minutes: Int) -> Moment { Moment.from_seconds(1_803_859_200) + 1m * minutes }
@@ -96,4 +98,11 @@ fn includes(parts: Set<Part>) -> Text {
 
 pub fn feed_json(rows: [Text]) -> Text {
   `{"election":"2027-spring","reports":[` + rows.join(",") + "]}"
+}
+
+// Polls one server, which sends these rows, an hour into the night.
+pub fn deliver(edit state: Desk, source: Source, rows: [Text]) {
+  parsed = feed.parse(feed_json(rows), source, spring_election(), minute(60))
+  validators = Validators { fingerprint: [0; 32], etag: "1", last_modified: none }
+  state.receive([(source, Answer.changed(parsed, validators))], spring_election(), minute(60))
 }

@@ -1,5 +1,6 @@
 // The reports for one thing, such as a precinct, from both servers: the one that's accepted, and
 // those that an editor has to decide on or has rejected.
+import bytes { Bytes }
 import ./reports { Part, Report }
 import ./review { Suspicion }
 
@@ -20,6 +21,8 @@ pub type Slot {
   claim every method {
     if old @accepted is some(before) { @accepted is some(after) and after.as_of >= before.as_of }
   }
+
+pub Slot is Bytes
 
 pub type Outcome = accepted | held(Int) | stale | repeated
 pub type Decision = approve | reject
@@ -73,6 +76,13 @@ pub fn Slot.offer(edit self, report: Report, suspicion: Suspicion?, id: Int) -> 
   // Different figures get a new id, so that an editor can't approve what they haven't seen.
   @held = Hold { id, report, suspicion: reason, since: @held?.since else report.as_of }
   :held(id)
+}
+
+pub fn Slot.all_reports(self) -> List<Report> {
+  var all = @rejected.map(hold => hold.report)
+  if @accepted is some(report) { all.push(report) }
+  if @held is some(hold) { all.push(hold.report) }
+  all
 }
 
 pub fn Slot.find_hold(self, id: Int) -> Hold? {

@@ -1,0 +1,106 @@
+// Everything that's kept from one run to the next.
+import bytes { Bytes }
+import ./county { Returns }
+import ./election { Election, Invalid }
+import ./feed { Feed, Refusal }
+import ./reports { Report, Source }
+import ./slot { Decision, DecisionError, Hold }
+
+pub type Desk {
+  election_id: Text,
+  races: Map<Race, Returns> = Map(),
+  pub readonly servers: Map<Source, ServerStatus> = Map(),
+  next_hold_id: Int = 1,
+}
+
+pub Desk is Bytes { is_saved = true }
+
+// One contest in one county.
+pub data Race { contest: Text, county: Text }
+
+pub data ServerStatus {
+  answered_at: Moment? = none,   // when it last sent a feed, or said that it hadn't changed
+  error: Text? = none,           // why the latest poll failed
+  refusals: List<Refusal> = [],  // those in its latest feed
+  validators: Validators? = none,
+}
+
+// What a conditional request needs. They only hold for the address and the election file that the
+// feed was read with, and `fingerprint` stands for those.
+pub data Validators { fingerprint: [u8; 32], etag: Text?, last_modified: Text? }
+
+pub type Answer = changed(Feed, Validators) | unchanged | failed(Text)
+
+pub fn Desk.new(election_id: Str) -> Desk { Desk { election_id } }
+
+// Takes in one poll's answers together, so that neither server has to come first.
+pub fn Desk.receive(edit self, answers: [(Source, Answer)], election: Election, now: Moment) {
+  var arrived = Map<Race, List<Report>>()
+  for (source, answer) in answers {
+    @servers.get_or_insert(source, ServerStatus {}).record(answer, now)
+    :changed(feed, _) = answer else continue
+    for entry in feed.entries {
+      race = Race { contest: entry.contest, county: entry.county }
+      arrived.get_or_insert(race, []).push(entry.report)
+    }
+  }
+
+  for race, batch in arrived {
+    max_jump = election.counties[race.county].max_jump
+    @races.get_or_insert(race, Returns.new()).receive(batch, max_jump, edit @next_hold_id)
+  }
+}
+
+pub fn Desk.decide(edit self, id: Int, decision: Decision) {
+  for _, edit each in @races {
+    if each.find_hold(id) is none { continue }
+    each.decide(id, decision)
+
+    // Other reports may pass or fail review now, so the next poll fetches them again.
+    for _, edit status in @servers { status.validators = none }
+    return
+  }
+
+  fail DecisionError.no_such_hold
+}
+
+pub fn Desk.returns_in(self, race: Race) -> Returns { @races.get(race) else Returns.new() }
+
+// The holds that wait for an editor, oldest first.
+pub fn Desk.holds(self) -> List<(Race, Hold)> {
+  var holds = List<(Race, Hold)>()
+  for race, each in @races {
+    for hold in each.holds() { holds.push((race, hold)) }
+  }
+
+  holds.sorted_by(((_, hold)) => hold.id)
+}
+
+// Whether either server's latest feed had a report for this contest that couldn't be used.
+pub fn Desk.has_refusal(self, contest: Str) -> Bool {
+  @servers.any((_, status) => {
+    status.refusals.any(refusal => refusal.contest is none or refusal.contest == contest)
+  })
+}
+
+// Fails if the election file has lost a name that a saved report has. If a precinct were renamed,
+// for example, its ballots would be counted under both names.
+pub fn Desk.check_fits(self, election: Election) {
+  if @election_id != election.id { fail Invalid { message: "they're for {@election_id}" } }
+  for race, each in @races {
+    contest = election.contests.get(race.contest) else continue
+    for report in each.all_reports() { election.check_names(contest, race.county, report) }
+  }
+}
+
+fn ServerStatus.record(edit self, answer: Answer, now: Moment) {
+  match answer {
+    :changed(feed, validators) => {
+      // A report that was refused for its date may be fine later, so that feed is fetched again.
+      kept = if feed.refusals.is_empty() { some(validators) } else { none }
+      self = ServerStatus { answered_at: now, refusals: feed.refusals, validators: kept }
+    }
+    :unchanged => (@answered_at, @error) = (now, none)
+    :failed(message) => @error = message
+  }
+}

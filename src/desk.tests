@@ -1,0 +1,52 @@
+import ./samples { deliver, election_json, minute, part, row, spring_election }
+
+const mayor = Race { contest: "mayor", county: "alder" }
+
+fn desk_with(rows: [Text]) -> Desk {
+  var state = Desk.new("2027-spring")
+  deliver(edit state, :county, rows)
+  state
+}
+
+test "the servers' reports compete by their times, in each race" {
+  var state = desk_with([row(part("P1", 5, 9, 9))])
+  deliver(edit state, :state, [row(part("P1", 4, 1, 1)), row(part("P1", 4, 2, 2), "judge")])
+  expect state.returns_in(mayor).shown() == [part("P1", 5, 9, 9)]
+  expect state.returns_in(Race { ..mayor, contest: "judge" }).shown()[0].ballots == 4
+}
+
+test "hold ids are unique across races, and a decision makes the next poll a full one" {
+  var state = desk_with([row(part("P1", 5, 5000, 0)), row(part("P1", 5, 5000, 0), "judge")])
+  expect state.holds().map(((race, hold)) => "{hold.id} {race.contest}") == ["1 mayor", "2 judge"]
+  expect state.decide(3, :approve) fails :no_such_hold
+  expect state.servers[:county].validators is not none
+
+  state.decide(2, :approve)
+  expect state.holds().size == 1 and state.returns_in(mayor).shown().is_empty()
+  expect state.servers[:county].validators is none
+}
+
+test "a refusal lasts through an outage, until the server sends a clean feed" {
+  var state = desk_with([row(part("P9", 5, 1, 1))])
+  state.receive([(:county, :failed("down"))], spring_election(), minute(61))
+  expect state.has_refusal("mayor") and not state.has_refusal("judge")
+  expect state.servers[:county].answered_at == minute(60)
+  expect state.servers[:county].validators is none
+
+  deliver(edit state, :county, [])
+  expect not state.has_refusal("mayor") and state.servers[:county].error is none
+  expect desk_with(["null"]).has_refusal("judge")
+}
+
+test "saved reports have to fit the election file" {
+  state = desk_with([row(part("P1", 5, 1, 1)), row(part("P2", 5, 5000, 1))])
+  state.check_fits(election.parse(election_json.replace("P3", "P4")))
+  state.check_fits(election.parse(election_json.replace("mayor", "clerk")))
+  renamed = election_json.replace(each("P1", "P2", "birch", "alder", "spring"), "other")
+  expect state.check_fits(election.parse(renamed)) fails Invalid { .. }
+}
+
+test "a desk reads back as it was saved" {
+  state = desk_with([row(part("P1", 5, 1, 1)), row(part("P2", 5, 5000, 1)), "null"])
+  expect bytes.try_decode<Desk>(bytes.encode(state)) == state
+}

@@ -1,0 +1,97 @@
+// Who leads, by how much, and whether the remaining ballots can change that.
+import ./county { Returns }
+import ./reports { Report }
+
+pub data Lead {
+  leader: Size,  // a position in the list of votes
+  margin: Size,  // over the runner-up, or all the leader's votes if there's no other choice
+}
+
+pub data Standing {
+  ballots: Int,
+  votes: List<Size>,  // in the order of the choices
+  uncounted_at_most: Int?,
+}
+
+// Adds up one county, or all the counties of a contest.
+pub fn Standing.of(choices: [Text], counties: [Returns]) -> Standing {
+  // One county with no known limit makes the whole unknown.
+  claim if result.uncounted_at_most is some(most) {
+    (every each in counties { each.uncounted_at_most() is not none })
+      and most == counties.sum(each => each.uncounted_at_most() else 0)
+  }
+
+  shown = counties.flat_map(each => each.shown())
+  Standing {
+    ballots: shown.sum(report => Int(report.ballots)),
+    votes: choices.map(choice => votes_in(shown, choice)),
+    uncounted_at_most: sum_if_known(counties.map(each => each.uncounted_at_most())),
+  }
+}
+
+// There's no lead in a tie, or before the first vote.
+pub fn Standing.lead(self) -> Lead? {
+  claim (result is not none) == any first in 0..@votes.size {
+    @votes[first] > 0
+      and every rival in 0..@votes.size { rival == first or @votes[rival] < @votes[first] }
+  }
+
+  claim if result is some(lead) {
+    lead.leader < @votes.size
+      and lead.margin > 0
+      and (every rival in 0..@votes.size {
+        rival == lead.leader or @votes[rival] + lead.margin <= @votes[lead.leader]
+      })
+      and (@votes.size == 1 or any rival in 0..@votes.size {
+        rival != lead.leader and @votes[rival] + lead.margin == @votes[lead.leader]
+      })
+  }
+
+  leader = try @votes.find_max_by(count => count)
+  var runner_up: Size = 0
+  for choice, count in @votes {
+    invariant every rival in 0..choice { rival == leader or @votes[rival] <= runner_up }
+    invariant runner_up == 0
+      or any rival in 0..choice { rival != leader and @votes[rival] == runner_up }
+
+    if choice != leader { runner_up = max(runner_up, count) }
+  }
+
+  // If no rival has a vote, any of them is the runner-up.
+  spec other = if leader == 0 { 1 } else { 0 }
+  prove if @votes.size > 1 { @votes[other] <= runner_up }
+
+  if @votes[leader] > runner_up {
+    Lead { leader, margin: @votes[leader] - runner_up }
+  } else {
+    none
+  }
+}
+
+pub fn Standing.is_unbeatable(self) -> Bool {
+  claim result
+    == (@lead() is some(lead) and @uncounted_at_most is some(most) and lead.margin > most)
+
+  // The leader stays ahead even if every remaining ballot goes to one rival.
+  claim if result {
+    @uncounted_at_most is some(most) and @lead() is some(lead) and every rival in 0..@votes.size {
+      rival == lead.leader or @votes[rival] + most < @votes[lead.leader]
+    }
+  }
+
+  lead = @lead() else return false
+  @uncounted_at_most is some(most) and lead.margin > most
+}
+
+fn votes_in(reports: [Report], choice: Str) -> Size {
+  reports.sum(report => report.votes_for(choice))
+}
+
+fn sum_if_known(limits: [Int?]) -> Int? {
+  claim (result is none) == limits.any(limit => limit is none)
+  claim if result is some(total) { total == limits.sum(limit => limit else 0) }
+
+  var total = 0
+  for limit in limits { total += try limit }
+  total
+}
