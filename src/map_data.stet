@@ -1,0 +1,217 @@
+// What's written to map.json. README.md describes it.
+import format { Flat }
+import json { Json }
+import ./county { Returns }
+import ./desk { Desk, Race, ServerStatus }
+import ./election { Contest, Election }
+import ./reports { Correction, Part, Report, Source }
+import ./standing { Standing }
+
+pub data MapData {
+  election: Text,
+  written_at: Moment,
+  servers: List<Server>,
+  contests: List<ContestResult>,
+}
+
+pub MapData is Json { writes_null = true }
+
+pub data Server { source: Source, answered_at: Moment?, error: Text?, refused: List<Text> }
+Server is Json { writes_null = true }
+
+pub data ContestResult {
+  id: Text,
+  name: Text,
+  choices: Map<Text, Text>,
+  figures: Flat<Figures>,
+  unbeatable: Bool,
+  cautions: List<Caution>,
+  counties: List<CountyResult>,
+}
+
+ContestResult is Json
+
+pub data CountyResult {
+  id: Text,
+  name: Text,
+  figures: Flat<Figures>,
+  precincts: Int,
+  precincts_reporting: Int,
+  limit: Limit?,
+  cautions: List<Caution>,
+  reports: List<ReportUsed>,
+}
+
+CountyResult is Json { writes_null = true }
+
+pub data Figures {
+  ballots: Int,
+  votes: Map<Text, Int>,
+  leader: Text?,
+  margin: Int,
+  margin_points: Points?,
+  uncounted_at_most: Int?,
+  oldest_as_of: Moment?,
+  newest_as_of: Moment?,
+}
+
+Figures is Json { writes_null = true }
+
+pub type Points = Decimal(2)
+
+// A reason to doubt the figures. A contest that has one isn't marked unbeatable.
+pub type Caution = held_report | refused_report | outdated_figures
+
+pub data Limit { max_ballots: u32, source: Source, as_of: Moment }
+
+pub data ReportUsed {
+  is_total: Bool,
+  precincts: List<Text>,
+  mail_batches: List<Text>,
+  source: Source,
+  as_of: Moment,
+  correction: Correction?,
+  ballots: u32,
+  votes: Map<Text, u32>,
+}
+
+pub fn build(state: Desk, election: Election, now: Moment) -> MapData {
+  MapData {
+    election: election.id,
+    written_at: now,
+    servers: state.servers.map((source, status) => server(source, status)),
+    contests: election.contests.map((id, contest) => contest_result(state, election, id, contest)),
+  }
+}
+
+fn server(source: Source, status: ServerStatus) -> Server {
+  refused = status.refusals.map(refusal => refusal.message)
+  Server { source, answered_at: status.answered_at, error: status.error, refused }
+}
+
+fn contest_result(state: Desk, election: Election, id: Str, contest: Contest) -> ContestResult {
+  // As the figures are written, no rival can catch the leader of a contest that's marked.
+  claim if result.unbeatable {
+    is_out_of_reach(result.figures.value) and result.cautions.is_empty()
+  }
+
+  choices = contest.choices.keys()
+  county_ids = contest.counties.keys()
+  all_returns = county_ids.map(county => state.returns_in(Race { contest: id, county }))
+
+  var counties = List<CountyResult>(), cautions = List<Caution>()
+  if state.has_refusal(id) { cautions.push(:refused_report) }
+  for index, county_id in county_ids {
+    local = county_result(county_id, election.counties[county_id], choices, all_returns[index])
+    for caution in local.cautions { cautions.push_unique(caution) }
+    counties.push(local)
+  }
+
+  overall = Standing.of(choices, all_returns)
+  ContestResult {
+    id,
+    name: contest.name,
+    choices: contest.choices,
+    figures: Flat(figures(choices, overall, all_returns.flat_map(each => each.shown()))),
+    unbeatable: overall.is_unbeatable() and cautions.is_empty(),
+    cautions,
+    counties,
+  }
+}
+
+spec fn is_out_of_reach(written: Figures) -> Bool {
+  written.uncounted_at_most is some(most)
+    and written.leader is some(leader)
+    and written.votes.get(leader) is some(leading)
+    and every rival, votes in written.votes { rival == leader or votes + most < leading }
+}
+
+fn county_result(
+  id: Str,
+  county: election.County,
+  choices: [Text],
+  known: Returns,
+) -> CountyResult {
+  shown = known.shown()
+  used = shown.map(report => report_used(report))
+  var cautions = List<Caution>()
+  if not known.holds().is_empty() { cautions.push(:held_report) }
+  if known.is_outdated() { cautions.push(:outdated_figures) }
+
+  CountyResult {
+    id,
+    name: county.name,
+    figures: Flat(figures(choices, Standing.of(choices, [known]), shown)),
+    precincts: county.precincts.size,
+    precincts_reporting: used.sum(report => report.precincts.size),
+    limit: known.limit.accepted.map(limit => {
+      Limit { max_ballots: limit.ballots, source: limit.source, as_of: limit.as_of }
+    }),
+    cautions,
+    reports: used,
+  }
+}
+
+spec fn are_distinct(choices: [Text]) -> Bool {
+  every later in 0..choices.size {
+    every earlier in 0..later { choices[earlier] != choices[later] }
+  }
+}
+
+fn figures(choices: [Text], counted: Standing, shown: [Report]) -> Figures {
+  require counted.votes.size == choices.size
+  claim if counted.is_unbeatable() and are_distinct(choices) { is_out_of_reach(result) }
+
+  var votes = Map<Text, Int>()
+  for index, choice in choices {
+    invariant if are_distinct(choices) {
+      every done in 0..index { votes.get(choices[done]) == counted.votes[done] }
+    }
+
+    invariant every key, _ in votes {
+      any done in 0..index { choices[done] == key }
+    }
+
+    votes[choice] = counted.votes[index]
+  }
+
+  lead = counted.lead()
+  margin = lead?.margin else 0
+  all_votes = counted.votes.sum()
+  times = shown.map(report => report.as_of)
+  Figures {
+    ballots: counted.ballots,
+    votes,
+    leader: lead.map(first => choices[first.leader]),
+    margin,
+    margin_points: if all_votes > 0 {
+      Points.from_ratio(100 * margin, all_votes, :half_even)
+    } else {
+      none
+    },
+    uncounted_at_most: counted.uncounted_at_most,
+    oldest_as_of: times.min(),
+    newest_as_of: times.max(),
+  }
+}
+
+fn report_used(report: Report) -> ReportUsed {
+  var precincts = List<Text>(), mail_batches = List<Text>()
+  for part in report.parts() {
+    match part {
+      :precinct(name) => precincts.push(name)
+      :mail_batch(name) => mail_batches.push(name)
+    }
+  }
+
+  ReportUsed {
+    is_total: report.scope is :total(_),
+    precincts,
+    mail_batches,
+    source: report.source,
+    as_of: report.as_of,
+    correction: report.correction,
+    ballots: report.ballots,
+    votes: report.votes,
+  }
+}

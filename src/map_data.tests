@@ -1,0 +1,61 @@
+import ./samples { corrected, deliver, limit, minute, part, row, spring_election, total }
+
+fn map_after(rows: [Text]) -> MapData {
+  var state = Desk.new("2027-spring")
+  deliver(edit state, :county, rows)
+  build(state, spring_election(), minute(61))
+}
+
+// Ash leads the mayor's race by 200, with at most 100 ballots left.
+fn decided() -> List<Text> { [row(total("P1 P2", 5, 550, 350)), row(limit(0, 1000))] }
+
+test "a contest is written with its margin, its times and its limit" {
+  rows = [row(part("P1", 1, 9, 9)), row(corrected(part("M1", 7, 10, 40), 6))] + decided()
+  expected = `
+    {"id":"mayor","name":"Mayor","choices":{"ash":"Ash","birch":"Birch"},
+    "ballots":950,"votes":{"ash":560,"birch":390},"leader":"ash","margin":170,
+    "margin_points":17.89,"uncounted_at_most":50,
+    "oldest_as_of":"2027-03-01T00:05:00.000Z","newest_as_of":"2027-03-01T00:07:00.000Z",
+    "unbeatable":true,"cautions":[],"counties":[
+    {"id":"alder","name":"Alder County",
+    "ballots":950,"votes":{"ash":560,"birch":390},"leader":"ash","margin":170,
+    "margin_points":17.89,"uncounted_at_most":50,
+    "oldest_as_of":"2027-03-01T00:05:00.000Z","newest_as_of":"2027-03-01T00:07:00.000Z",
+    "precincts":3,"precincts_reporting":2,
+    "limit":{"max_ballots":1000,"source":"county","as_of":"2027-03-01T00:00:00.000Z"},
+    "cautions":[],"reports":[
+    {"is_total":true,"precincts":["P1","P2"],"mail_batches":[],"source":"county",
+    "as_of":"2027-03-01T00:05:00.000Z","ballots":900,"votes":{"ash":550,"birch":350}},
+    {"is_total":false,"precincts":[],"mail_batches":["M1"],"source":"county",
+    "as_of":"2027-03-01T00:07:00.000Z",
+    "correction":{"at":"2027-03-01T00:06:00.000Z","reason":"typing error"},
+    "ballots":50,"votes":{"ash":10,"birch":40}}]}]}
+    `
+  expect json.encode(map_after(rows).contests[0]) == expected.replace("\n", "")
+}
+
+test "what isn't known is null" {
+  written = json.encode(map_after([]))
+  for field in ["leader", "margin_points", "uncounted_at_most", "newest_as_of", "limit", "error"] {
+    expect written.contains("\"{field}\":null")
+  }
+}
+
+test "a county that hasn't been heard from keeps a contest open" {
+  alder: List<Text> = [row(part("P1", 5, 900, 0), "judge"), row(limit(0, 900), "judge")]
+  expect not map_after(alder).contests[1].unbeatable
+  expect map_after(alder + [row(limit(0, 899), "judge", "brook")]).contests[1].unbeatable
+  expect not map_after(alder + [row(limit(0, 900), "judge", "brook")]).contests[1].unbeatable
+}
+
+test "each caution withholds the mark" (caution: Caution) {
+  trouble = match caution {
+    :held_report => row(total("P1 P2", 6, 350, 550))
+    :refused_report => row(part("P1", 6, 1, 1), county: "elder")
+    :outdated_figures => row(corrected(part("P1", 6, 1, 1), 6))
+  }
+
+  expect map_after(decided()).contests[0].unbeatable
+  mayor = map_after(decided() + [trouble]).contests[0]
+  expect mayor.cautions == [caution] and not mayor.unbeatable
+}
