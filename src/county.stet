@@ -1,7 +1,7 @@
 // All that's known of one contest in one county, and which of its reports are on the map.
 import bytes { Bytes }
 import ./election { MaxJump }
-import ./reports { Counts, Part, Report }
+import ./reports { Counts, Part, Report, Scope }
 import ./review
 import ./slot { Decision, DecisionError, Hold, Outcome, Slot }
 
@@ -98,6 +98,14 @@ pub fn Returns.decide(edit self, id: Int, decision: Decision) {
   @choose_total()
 }
 
+pub fn Returns.accepted_for(self, scope: Scope) -> Report? {
+  match scope {
+    :part(part) => @parts.get(part)?.accepted
+    :total(_) => @total.accepted
+    :limit => @limit.accepted
+  }
+}
+
 pub fn Returns.find_hold(self, id: Int) -> Hold? {
   for _, slot in @parts {
     if slot.find_hold(id) is some(hold) { return hold }
@@ -164,7 +172,8 @@ fn Returns.can_parts_replace(self, total: Report) -> Bool {
 
 // Whether each part in the total has its own report, and none of those is older than the total.
 fn Returns.have_parts_caught_up(self, total: Report) -> Bool {
-  total.parts().all(part => @accepted_for(part) is some(report) and report.as_of >= total.as_of)
+  total.parts()
+    .all(part => @accepted_for(:part(part)) is some(report) and report.as_of >= total.as_of)
 }
 
 fn Returns.has_revised_part(self, total: Report, after: Moment) -> Bool {
@@ -178,10 +187,8 @@ fn Returns.displaced_by(self, total: Report) -> List<Report> {
 
 // The accepted reports of the parts that the total includes.
 fn Returns.parts_of(self, total: Report) -> List<Report> {
-  total.parts().filter_map(part => @accepted_for(part))
+  total.parts().filter_map(part => @accepted_for(:part(part)))
 }
-
-fn Returns.accepted_for(self, part: Part) -> Report? { @parts.get(part)?.accepted }
 
 fn Returns.is_in_total(self, part: Part) -> Bool {
   @total_in_use is some(total) and total.covers(part)

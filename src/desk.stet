@@ -3,7 +3,7 @@ import bytes { Bytes }
 import ./county { Returns }
 import ./election { Election, Invalid }
 import ./feed { Feed, Refusal }
-import ./reports { Report, Source }
+import ./reports { Report, Scope, Source }
 import ./slot { Decision, DecisionError, Hold }
 
 pub type Desk {
@@ -65,6 +65,10 @@ pub fn Desk.decide(edit self, id: Int, decision: Decision) {
 }
 
 pub fn Desk.returns_in(self, race: Race) -> Returns { @races.get(race) else Returns.new() }
+
+pub fn Desk.accepted_for(self, race: Race, scope: Scope) -> Report? {
+  (try @races.get(race)).accepted_for(scope)
+}
 
 // The holds that wait for an editor, oldest first.
 pub fn Desk.holds(self) -> List<(Race, Hold)> {

@@ -1,6 +1,7 @@
-// election-table poll FOLDER
+// election-table poll FOLDER | holds FOLDER | approve FOLDER ID | reject FOLDER ID
 //
-// Polls the servers at STATE_URL and COUNTY_URL, and writes FOLDER/map.json.
+// Polls the servers at STATE_URL and COUNTY_URL, writes FOLDER/map.json, and lets an editor decide
+// on the reports that are held.
 import cli
 import client
 import settings
@@ -8,13 +9,18 @@ import system
 import tasks
 import ./desk { Desk }
 import ./folder { Unusable }
+import ./hold_list
 import ./servers { Server }
+import ./slot { Decision, DecisionError }
 
 // Assembles election returns from a state server and a county server into map data.
 data Options { command: Command }
 
 type Command =
-  | poll(folder: cli.File)  // fetch from STATE_URL and COUNTY_URL, and write the map
+  | poll(folder: cli.File)              // fetch from STATE_URL and COUNTY_URL, and write the map
+  | holds(folder: cli.File)             // list the reports that wait for an editor
+  | approve(folder: cli.File, id: Int)  // accept a held report
+  | reject(folder: cli.File, id: Int)   // keep a held report off the map
 
 Options is cli.Cli { command as "COMMAND" }
 
@@ -48,6 +54,11 @@ fn poll(path: Path, sources: [Server]) -> u8 {
   state =
     folder.update(path, election, (edit saved) => { saved.receive(answers, election, Clock.now()) })
 
+  waiting = state.holds().size
+  if waiting > 0 {
+    Console.print("{waiting.with_noun("report is", "reports are")} held.")
+  }
+
   problems = server_problems(state)
   for problem in problems { warn(problem) }
   if problems.is_empty() { 0 } else { exit_incomplete }
@@ -63,11 +74,36 @@ fn server_problems(state: Desk) -> List<Text> {
   problems
 }
 
+fn list_holds(path: Path) -> u8 {
+  lines = hold_list.lines(folder.read_desk(path, folder.read_election(path)))
+  if lines.is_empty() { Console.print("Nothing is held.") }
+  for line in lines { Console.print(line) }
+  0
+}
+
+fn decide(path: Path, id: Int, decision: Decision) -> u8 {
+  election = folder.read_election(path)
+  _ = folder.update(
+    path,
+    election,
+    (edit saved) => saved.decide(id, decision),
+  ) catch DecisionError(e) {
+    warn("hold {id} {e.explanation}")
+    return exit_incomplete
+  }
+
+  Console.print("Hold {id} is {decision.outcome}.")
+  0
+}
+
 fn warn(message: Str) { Log.line("election-table: {system.unquoted_line(message)}") }
 
 fn run(command: Command) -> u8 {
   match command {
     :poll(place) => poll(place.path(), configured_servers())
+    :holds(place) => list_holds(place.path())
+    :approve(place, id) => decide(place.path(), id, :approve)
+    :reject(place, id) => decide(place.path(), id, :reject)
   }
 }
 

@@ -138,3 +138,43 @@ test "a setting or a file that can't be used leaves the map alone" {
     expect mayor() == "4-1" and read_file("night/desk.bin") == "junk"
   })
 }
+
+// Polls a report of 40-10, and then a jump, which becomes hold 1.
+fn hold_a_jump() {
+  publish("county", [part("P1", 10, 40, 10)])
+  expect mayor_after_poll() == "40-10"
+  publish("county", [part("P1", 20, 4000, 10)])
+  expect run_command("poll night") == CommandResult { stdout: "1 report is held.\n" }
+  expect mayor() == "40-10"
+}
+
+test "an approved jump goes on the map at once" {
+  with_newsroom(() => {
+    hold_a_jump()
+    expect run_command("holds night").stdout
+      .starts_with("Hold 1: mayor, alder, precinct P1: it adds")
+    expect run_command("approve night 1") == CommandResult { stdout: "Hold 1 is approved.\n" }
+    expect mayor() == "4000-10"
+    expect run_command("holds night") == CommandResult { stdout: "Nothing is held.\n" }
+  })
+}
+
+test "a rejected jump stays off the map, whichever server repeats it" {
+  with_newsroom(() => {
+    hold_a_jump()
+    expect run_command("reject night 1") == CommandResult { stdout: "Hold 1 is rejected.\n" }
+    publish("state", [part("P1", 25, 4000, 10)])
+    expect run_command("poll night") == CommandResult {} and mayor() == "40-10"
+  })
+}
+
+test "an editor can't approve figures that have changed since they looked" {
+  with_newsroom(() => {
+    hold_a_jump()
+    publish("county", [part("P1", 30, 9000, 10)])
+    expect mayor_after_poll() == "40-10"
+    result = run_command("approve night 1")
+    expect result.exit_code == 1 and result.stderr.contains("given way to a newer report")
+    expect mayor() == "40-10"
+  })
+}

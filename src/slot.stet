@@ -25,8 +25,16 @@ pub type Slot {
 pub Slot is Bytes
 
 pub type Outcome = accepted | held(Int) | stale | repeated
-pub type Decision = approve | reject
-pub type DecisionError = no_such_hold | overtaken
+
+pub table Decision | outcome: Str {
+  approve          | "approved"
+  reject           | "rejected"
+}
+
+pub table DecisionError | explanation: Str {
+  no_such_hold          | "doesn't exist, is already approved, or has given way to a newer report"
+  overtaken             | "is older than a report that has been accepted since"
+}
 
 pub fn Slot.new() -> Slot { Slot {} }
 

@@ -1,0 +1,40 @@
+// Describes the held reports to an editor.
+import printf
+import ./desk { Desk }
+import ./reports { Report, Scope }
+
+pub fn lines(state: Desk) -> List<Text> {
+  var lines = List<Text>()
+  for (race, hold) in state.holds() {
+    scope = hold.report.scope
+    accepted = state.accepted_for(race, scope).map(report => describe(report)) else "nothing"
+    subject = "{race.contest}, {race.county}, {scope_name(scope)}"
+    lines.push("Hold {hold.id}: {subject}: {hold.suspicion.explanation}")
+    lines.push("  held:     {describe(hold.report)}")
+    lines.push("  accepted: {accepted}")
+  }
+
+  // The names and reasons are a server's own text.
+  lines.map(line => printf.replace_control_chars(line))
+}
+
+fn scope_name(scope: Scope) -> Text {
+  match scope {
+    :part(:precinct(name)) => "precinct {name}"
+    :part(:mail_batch(name)) => "mail batch {name}"
+    :total(_) => "total"
+    :limit => "limit"
+  }
+}
+
+fn describe(report: Report) -> Text {
+  var facts: List<Text> = ["{report.ballots} ballots"]
+  for choice, count in report.votes { facts.push("{choice} {count}") }
+  if report.scope is :total(parts) { facts.push("in {parts.size.with_noun("part", "parts")}") }
+  facts.push("from the {report.source.name} as of {report.as_of}")
+  if report.correction is some(correction) {
+    facts.push("corrected at {correction.at} ({correction.reason})")
+  }
+
+  facts.join(", ")
+}

@@ -1,0 +1,19 @@
+import ./samples { corrected, deliver, limit, part, row, total }
+
+test "each hold is shown beside what's accepted, with no control characters" {
+  var state = Desk.new("2027-spring")
+  first = [limit(0, 9000), limit(1, 10), part("M\u{1b}", 2, 3000, 0)]
+  deliver(edit state, :county, first.map(report => row(report)))
+  deliver(edit state, :state, [row(corrected(total("P1 P2", 4, 4000, 1), 3))])
+  expect lines(state).join("\n") == """
+    Hold 1: mayor, alder, limit: it lowers the limit by more than one report may
+      held:     10 ballots, from the county as of 2027-03-01T00:01:00.000Z
+      accepted: 9000 ballots, from the county as of 2027-03-01T00:00:00.000Z
+    Hold 2: mayor, alder, mail batch M\u{fffd}: it adds more than one report may
+      held:     3000 ballots, ash 3000, birch 0, from the county as of 2027-03-01T00:02:00.000Z
+      accepted: nothing
+    Hold 3: mayor, alder, total: it adds more than one report may
+      held:     4001 ballots, ash 4000, birch 1, in 2 parts, from the state as of 2027-03-01T00:04:00.000Z, corrected at 2027-03-01T00:03:00.000Z (typing error)
+      accepted: nothing
+    """
+}
