@@ -1,4 +1,4 @@
-// election-table poll FOLDER | holds FOLDER | approve FOLDER ID | reject FOLDER ID
+// election-table poll FOLDER [--every TIME] | holds FOLDER | approve FOLDER ID | reject FOLDER ID
 //
 // Polls the servers at STATE_URL and COUNTY_URL, writes FOLDER/map.json, and lets an editor decide
 // on the reports that are held.
@@ -17,12 +17,19 @@ import ./slot { Decision, DecisionError }
 data Options { command: Command }
 
 type Command =
-  | poll(folder: cli.File)              // fetch from STATE_URL and COUNTY_URL, and write the map
+  | poll(folder: cli.File, Polling)     // fetch from STATE_URL and COUNTY_URL, and write the map
   | holds(folder: cli.File)             // list the reports that wait for an editor
   | approve(folder: cli.File, id: Int)  // accept a held report
   | reject(folder: cli.File, id: Int)   // keep a held report off the map
 
+data Polling {
+  interval: Interval?,  // keep polling, with this long between polls, such as 30s
+}
+
+type Interval = Duration where it > 0s, "has to be more than 0s"
+
 Options is cli.Cli { command as "COMMAND" }
+Polling is cli.Cli { interval as "--every TIME" }
 
 const exit_incomplete: u8 = 1
 const exit_unusable: u8 = 2
@@ -64,6 +71,13 @@ fn poll(path: Path, sources: [Server]) -> u8 {
   if problems.is_empty() { 0 } else { exit_incomplete }
 }
 
+// After a first poll has worked, a half-edited election file or a full disk only costs a poll.
+fn keep_polling(path: Path, sources: [Server], interval: Duration) {
+  while tasks.sleep(interval) is :woke {
+    _ = poll(path, sources) catch e { warn(e.message) }
+  }
+}
+
 fn server_problems(state: Desk) -> List<Text> {
   var problems = List<Text>()
   for source, status in state.servers {
@@ -100,7 +114,12 @@ fn warn(message: Str) { Log.line("election-table: {system.unquoted_line(message)
 
 fn run(command: Command) -> u8 {
   match command {
-    :poll(place) => poll(place.path(), configured_servers())
+    :poll(place, polling) => {
+      sources = configured_servers()
+      exit_code = poll(place.path(), sources)
+      if polling.interval is some(interval) { keep_polling(place.path(), sources, interval) }
+      exit_code
+    }
     :holds(place) => list_holds(place.path())
     :approve(place, id) => decide(place.path(), id, :approve)
     :reject(place, id) => decide(place.path(), id, :reject)

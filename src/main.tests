@@ -4,7 +4,7 @@ import json
 import sha256
 import server/scenarios {
   CommandResult, FakeResponse, PeerRequest, Peers, peer_address, read_file, run_command, set_peer,
-  write_file,
+  start_command, wait, write_file,
 }
 import ./reports { Report }
 import ./samples { corrected, election_json, feed_json, limit, part, row, total }
@@ -176,5 +176,30 @@ test "an editor can't approve figures that have changed since they looked" {
     result = run_command("approve night 1")
     expect result.exit_code == 1 and result.stderr.contains("given way to a newer report")
     expect mayor() == "40-10"
+  })
+}
+
+test "a poller keeps going through an outage, a broken election file and an editor's decision" {
+  with_newsroom(() => {
+    expect run_command("poll night --every 0s").stderr.contains("more than 0s")
+    expect complaint("poll day --every 30s").contains("no such file")
+
+    poller = start_command("poll night --every 30s")
+    wait(5s)
+    set_peer("state", :status(500))
+    publish("county", [part("P1", 10, 40, 10), part("P2", 10, 4000, 0)])
+    wait(30s)
+    expect mayor() == "40-10"
+
+    write_file("night/election.json", "\{")
+    wait(30s)
+    expect poller.stderr().contains("election.json: ")
+
+    write_file("night/election.json", election_json)
+    expect run_command("approve night 1").exit_code == 0
+    publish("county", [part("P1", 20, 50, 10), part("P2", 10, 4000, 0)])
+    wait(30s)
+    expect mayor() == "4050-10" and poller.exit_code() is none
+    poller.signal(:term)
   })
 }
