@@ -21,6 +21,9 @@ pub fn read_desk(folder: Path, election: Election) -> Desk {
   }
 
   state = bytes.try_decode<Desk>(saved) else fail Unusable { message: "desk.bin is damaged" }
+
+  // A run that was killed may have left a save unsynced. What an editor is shown has to last.
+  io.sync(folder) catch e { fail unusable(e) }
   state.check_fits(election) catch e {
     fail Unusable { message: "the reports in desk.bin don't fit election.json: {e.message}" }
   }

@@ -2,16 +2,17 @@
 import codec
 import json
 import sha256
+import tasks
 import server/scenarios {
-  CommandResult, FakeResponse, PeerRequest, Peers, peer_address, read_file, run_command, set_peer,
-  start_command, wait, write_file,
+  CommandResult, FakeResponse, PeerRequest, Peers, check_concurrent, peer_address, read_file,
+  run_command, set_peer, start_command, wait, write_file,
 }
 import ./reports { Report }
 import ./samples { corrected, election_json, feed_json, limit, part, row, total }
 
 with scenarios
 
-shared type Servers { feeds: Map<Text, Text> = Map(), feeds_sent: Int = 0 }
+shared type Servers { feeds: Map<Text, Text> = Map(), feeds_sent: Int = 0, delay_ms: Int = 0 }
 
 Servers is Peers {
   fn respond(edit self, request: PeerRequest) -> FakeResponse {
@@ -19,7 +20,7 @@ Servers is Peers {
     etag = json.quote(codec.hex(sha256.sha256(body)))
     if request.header("if-none-match") == etag { return FakeResponse { status: 304 } }
     @feeds_sent += 1
-    FakeResponse { headers: [("etag", etag)], body }
+    FakeResponse { headers: [("etag", etag)], body, delay_ms: @delay_ms }
   }
 }
 
@@ -201,5 +202,63 @@ test "a poller keeps going through an outage, a broken election file and an edit
     wait(30s)
     expect mayor() == "4050-10" and poller.exit_code() is none
     poller.signal(:term)
+  })
+}
+
+test "whatever fails during a poll, the map is whole and no report is lost" {
+  with_newsroom(() => {
+    publish("state", [part("P1", 10, 40, 10)])
+    expect mayor_after_poll() == "40-10"
+
+    publish("state", [])
+    publish("county", [part("P2", 20, 5, 5)])
+    result = simulate(() => run_command("poll night"))
+    expect mayor() == "45-15" or (result.exit_code != 0 and mayor() == "40-10")
+    expect mayor_after_poll() == "45-15"
+  })
+}
+
+test "whatever fails during an approval, the map never shows more than is saved" {
+  with_newsroom(() => {
+    hold_a_jump()
+    result = simulate(() => run_command("approve night 1"))
+    was_shown = mayor() == "4000-10"
+    is_still_held = run_command("holds night").stdout.starts_with("Hold 1")
+    expect was_shown or result.exit_code != 0
+    expect not (was_shown and is_still_held)
+    expect mayor_after_poll() == if is_still_held { "40-10" } else { "4000-10" }
+  })
+}
+
+test "a poll that was sent an old feed doesn't undo a quicker one" {
+  with_newsroom(() => {
+    publish("county", [part("P1", 10, 40, 10)])
+    Peers.delay_ms = 5000
+    slow = start_command("poll night")
+    wait(1s)
+
+    Peers.delay_ms = 0
+    publish("county", [part("P1", 20, 50, 10)])
+    expect mayor_after_poll() == "50-10" and slow.exit_code() is none
+    expect slow.wait_for_exit(1m) == 0 and mayor() == "50-10"
+  })
+}
+
+test "two polls and an editor can act at once" {
+  with_newsroom(() => {
+    hold_a_jump()
+    publish("state", [part("P2", 20, 5, 5)])
+    commands: List<Text> = ["poll night", "approve night 1", "poll night"]
+    results = simulate(only: [], () => tasks.map(commands, command => run_command(command)))
+    expect results.all(result => result.exit_code == 0) and mayor() == "4005-15"
+  })
+}
+
+test "two editors at once act as if one went first" {
+  with_newsroom(() => {
+    publish("county", [part("P1", 20, 4000, 10), part("P2", 20, 4000, 10)])
+    expect mayor_after_poll() == "0-0"
+    other = each("approve night 1", "reject night 2", "holds night")
+    check_concurrent("approve night 1", other, reads: ["holds night"])
   })
 }
