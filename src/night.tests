@@ -1,0 +1,134 @@
+// Plays random nights against a model of the true count. The servers never lie, but any report that
+// was once true may arrive at any later time, in any order, or never.
+import ./county { Returns }
+import ./election { MaxJump }
+import ./reports { Report }
+import ./samples { corrected, limit, part, part_named, total }
+import ./standing { Standing }
+
+type Place = Int where 0 <= it <= 2
+type Votes = u32 where it <= 20
+
+const names: List<Text> = ["P1", "P2", "M1"]
+const max_ballots: u32 = 90
+const max_jump = MaxJump { precinct: 90, mail_batch: 90, total: 90 }
+
+type Event =
+  | count(Place, Votes, Votes)
+  | correct(Place, Votes, Votes)
+  | send_part(Place, age: u8)
+  | send_total(age: u8)
+  | poll
+
+data TrueCount { ash: u32 = 0, birch: u32 = 0, changed_at: Int? = none, corrected_at: Int? = none }
+
+// `history` has the true count of each place, for each minute.
+data Night {
+  history: List<[TrueCount; 3]> = [[TrueCount {}, TrueCount {}, TrueCount {}]],
+  sent: List<Report> = [limit(0, max_ballots)],
+  known: Returns = Returns.new(),
+}
+
+fn Night.truth(self) -> [TrueCount; 3] { @history[@history.size - 1] }
+
+fn Night.minute_aged(self, age: u8) -> Int { @history.size - 1 - Int(age) % @history.size }
+
+fn Night.play(edit self, event: Event) {
+  var next = @truth()
+  now = @history.size
+  match event {
+    :count(place, ash, birch) => {
+      next[place] = TrueCount {
+        ..next[place],
+        ash: next[place].ash + ash,
+        birch: next[place].birch + birch,
+        changed_at: now,
+      }
+    }
+    :correct(place, ash, birch) => {
+      next[place] = TrueCount { ash, birch, changed_at: now, corrected_at: now }
+    }
+    :send_part(place, age) => @send_part(place, @minute_aged(age))
+    :send_total(age) => @send_total(@minute_aged(age))
+    :poll => {
+      var next_id = 1
+      @known.receive(@sent, max_jump, edit next_id)
+      @sent.clear()
+    }
+  }
+
+  if next.sum(count => count.ash + count.birch) <= max_ballots { @history.push(next) }
+}
+
+fn Night.send_part(edit self, place: Place, at: Int) {
+  count = @history[at][place]
+  changed_at = count.changed_at else return
+  report = part(names[place], changed_at, count.ash, count.birch)
+  @sent.push(if count.corrected_at is some(time) { corrected(report, time) } else { report })
+}
+
+fn Night.send_total(edit self, at: Int) {
+  counts = @history[at]
+  var included = ""
+  for place, count in counts {
+    if count.changed_at is not none { included.add(" {names[place]}") }
+  }
+
+  (ash, birch) = (counts.sum(count => count.ash), counts.sum(count => count.birch))
+  report = total(included, at, u32(ash), u32(birch))
+  corrected_at = counts.filter_map(count => count.corrected_at).max()
+  @sent.push(if corrected_at is some(time) { corrected(report, time) } else { report })
+}
+
+fn Night.standing(self) -> Standing {
+  choices: List<Text> = ["ash", "birch"]
+  Standing.of(choices, [@known])
+}
+
+fn Night.true_votes(self) -> (Int, Int) {
+  (@truth().sum(count => count.ash), @truth().sum(count => count.birch))
+}
+
+test "with no corrections, the map only grows, never passes the truth, and makes no wrong call" (
+  events: List<Event>,
+) {
+  var night = Night {}, called: Size? = none
+  for event in events {
+    if event is :correct(_, _, _) { continue }
+    before = night.standing()
+    night.play(event)
+
+    after = night.standing()
+    (ash, birch) = night.true_votes()
+    expect before.votes[0] <= after.votes[0] <= ash and before.votes[1] <= after.votes[1] <= birch
+    if after.uncounted_at_most is some(most) { expect after.ballots + most >= ash + birch }
+    if called is none and after.is_unbeatable() { called = after.lead()?.leader }
+    if called is some(leader) {
+      expect if leader == 0 { ash > birch } else { birch > ash }
+    }
+  }
+}
+
+test "honest servers need no editor, and the map ends at the truth" (
+  events: List<Event>,
+  ends_with_parts: Bool,
+) {
+  var night = Night {}
+  for event in events {
+    night.play(event)
+    expect night.known.holds().is_empty()
+    for name in names {
+      expect night.known.shown().count(report => report.covers(part_named(name))) <= 1
+    }
+  }
+
+  if ends_with_parts {
+    for place in 0..3 { night.play(:send_part(place, age: 0)) }
+  }
+
+  night.play(:send_total(age: 0))
+  night.play(:poll)
+  votes = night.standing().votes
+  expect (votes[0], votes[1]) == night.true_votes()
+  expect night.known.holds().is_empty() and not night.known.is_outdated()
+}
