@@ -15,6 +15,20 @@ pub type Returns {
 }
   claim every part, slot in @parts { slot.is_only_for(part) }
 
+  // No accepted report is ever lost, or replaced by an older one.
+  claim every method {
+    is_no_older(@total.accepted, old @total.accepted)
+      and is_no_older(@limit.accepted, old @limit.accepted)
+      and every part, slot in old @parts {
+        @parts.get(part) is some(now) and is_no_older(now.accepted, slot.accepted)
+      }
+  }
+
+spec fn is_no_older(report: Report?, than: Report?) -> Bool {
+  before = than else return true
+  report is some(after) and after.as_of >= before.as_of
+}
+
 pub Returns is Bytes
 
 pub fn Returns.new() -> Returns { Returns {} }
@@ -131,6 +145,10 @@ pub fn Returns.all_reports(self) -> List<Report> {
 }
 
 fn Returns.offer(edit self, report: Report, max_jump: u32, id: Int) -> Outcome {
+  claim if result is :accepted and report.scope is :part(part) {
+    review.is_fair_step((old @parts).get(part)?.accepted, report, max_jump)
+  }
+
   match report.scope {
     :part(part) => {
       edit slot = @parts.get_or_insert(part, Slot.new())
@@ -156,6 +174,13 @@ fn Returns.context_of(self, total: Report) -> review.Context {
 // The map moves to the latest total unless that would displace something newer, and from a total to
 // its parts once they can stand in for it. Parts are preferred since they can change one by one.
 fn Returns.choose_total(edit self) {
+  // A total never takes the place of anything newer on the map.
+  claim if @total_in_use is some(total) and not identical(@total_in_use, old @total_in_use) {
+    every shown in (old self).shown() {
+      shown.as_of <= total.as_of or (shown.scope is :part(part) and not total.covers(part))
+    }
+  }
+
   if @total.accepted is some(latest) {
     if @displaced_by(latest).all(shown => shown.as_of <= latest.as_of) { @total_in_use = latest }
   }

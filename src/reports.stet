@@ -70,9 +70,26 @@ pub fn Report.is_sum_of(self, parts: [Report]) -> Bool {
 pub data Counts { ballots: Int, votes: Map<Text, Int> }
 
 pub fn Counts.of(reports: [Report]) -> Counts {
+  claim result.ballots == reports.sum(report => Int(report.ballots))
+  claim every choice: Text {
+    result.votes_for(choice) == reports.sum(report => report.votes_for(choice))
+  }
+
   var votes = Map<Text, Int>()
-  for report in reports {
-    for choice, count in report.votes { votes.get_or_insert(choice, 0) += count }
+  for done, report in reports {
+    invariant every choice: Text {
+      (votes.get(choice) else 0) == reports[..done].sum(earlier => earlier.votes_for(choice))
+    }
+
+    spec before = votes
+    for choice, count in report.votes {
+      invariant every other: Text {
+        (votes.get(other) else 0)
+          == (before.get(other) else 0) + if _rest.has(other) { 0 } else { report.votes_for(other) }
+      }
+
+      votes.get_or_insert(choice, 0) += count
+    }
   }
 
   Counts { ballots: reports.sum(report => Int(report.ballots)), votes }

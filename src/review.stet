@@ -11,8 +11,19 @@ pub table Suspicion | explanation: Str {
   limit_drop        | "it lowers the limit by more than one report may"
 }
 
+// No count falls without a new correction, and the ballots don't jump.
+pub spec fn is_fair_step(previous: Report?, report: Report, max_jump: u32) -> Bool {
+  before = previous else return report.ballots <= max_jump
+  is_declared = report.correction is some(correction) and correction.at > before.as_of
+  is_no_lower = report.ballots >= before.ballots
+    and every choice, count in before.votes { report.votes_for(choice) >= count }
+  (is_declared or is_no_lower) and report.ballots <= before.ballots + max_jump
+}
+
 // `previous` is the last report that was accepted for the same precinct or batch.
 pub fn of_part(report: Report, previous: Report?, max_jump: u32) -> Suspicion? {
+  claim if result is none { is_fair_step(previous, report, max_jump) }
+
   counts = report.counts()
   before = previous else return jump_from(Counts.of([]), counts, max_jump)
   if before.as_of == report.as_of { return :conflict }

@@ -15,6 +15,12 @@ pub data Standing {
 
 // Adds up one county, or all the counties of a contest.
 pub fn Standing.of(choices: [Text], counties: [Returns]) -> Standing {
+  // Each choice has the votes of the reports on the map, and no others.
+  claim result.votes.size == choices.size and every index, choice in choices {
+    result.votes[index]
+      == counties.flat_map(each => each.shown()).sum(report => report.votes_for(choice))
+  }
+
   // One county with no known limit makes the whole unknown.
   claim if result.uncounted_at_most is some(most) {
     (every each in counties { each.uncounted_at_most() is not none })
