@@ -1,0 +1,116 @@
+#!/usr/bin/env python3
+# Runs the built program over real sockets, on a state with 10,000 precincts and 10 contests. Half
+# of the precincts are in one county.
+import hashlib
+import http.server
+import json
+import os
+import subprocess
+import threading
+import time
+
+SIZES = {"c0": 5000, **{f"c{n}": 100 for n in range(1, 51)}}
+CONTESTS = [f"race{n}" for n in range(10)]
+PRECINCTS = {county: [f"p{n}" for n in range(size)] for county, size in SIZES.items()}
+feeds, statuses = {}, []
+
+
+class Servers(http.server.BaseHTTPRequestHandler):
+    def do_GET(self):
+        body = feeds[self.path]
+        etag = '"%s"' % hashlib.sha256(body).hexdigest()
+        status = 304 if self.headers["If-None-Match"] == etag else 200
+        statuses.append(status)
+        self.send_response(status)
+        self.send_header("ETag", etag)
+        self.send_header("Content-Length", str(len(body)))
+        self.end_headers()
+        if status == 200:
+            self.wfile.write(body)
+
+    def log_message(self, *_):
+        pass
+
+
+def row(kind, contest, county, minute, **fields):
+    as_of = f"2020-11-03T21:{minute:02}:00Z"
+    return {"kind": kind, "contest": contest, "county": county, "as_of": as_of, **fields}
+
+
+def counts(ash, birch):
+    return {"ballots": ash + birch, "votes": {"ash": ash, "birch": birch}}
+
+
+def publish(path, rows):
+    feeds[path] = json.dumps({"election": "large", "reports": rows}).encode()
+
+
+def publish_precincts(minute, ash, birch):
+    publish("/county", [
+        row("precinct", contest, county, minute, id=name, **counts(ash, birch))
+        for contest in CONTESTS for county in SIZES for name in PRECINCTS[county]
+    ])
+
+
+def publish_totals(minute, ash, birch, max_ballots):
+    rows = []
+    for contest in CONTESTS:
+        for county, size in SIZES.items():
+            includes = {"precincts": PRECINCTS[county], "mail_batches": []}
+            figures = counts(ash * size, birch * size)
+            rows.append(row("total", contest, county, minute, includes=includes, **figures))
+            rows.append(row("limit", contest, county, minute, max_ballots=max_ballots * size))
+    publish("/state", rows)
+
+
+def run(*arguments):
+    urls = {"STATE_URL": os.environ["URL"] + "/state", "COUNTY_URL": os.environ["URL"] + "/county"}
+    began = time.monotonic()
+    done = subprocess.run([os.environ["PROGRAM"], *arguments], env={**os.environ, **urls},
+                          check=True, stdout=subprocess.PIPE, text=True)
+    print(f"{arguments[0]}: {time.monotonic() - began:.1f} s")
+    return done.stdout
+
+
+def expect_first_contest(ash, birch, unbeatable):
+    with open("map.json") as file:
+        contest = json.load(file)["contests"][0]
+    found = (contest["votes"], contest["unbeatable"])
+    assert found == ({"ash": ash, "birch": birch}, unbeatable), found
+
+
+max_jump = {"precinct": 1000, "mail_batch": 1000, "total": 1_000_000}
+with open("election.json", "w") as file:
+    json.dump({
+        "id": "large",
+        "counties": {
+            county: {"name": county, "precincts": names, "max_jump": max_jump}
+            for county, names in PRECINCTS.items()
+        },
+        "contests": {
+            contest: {"name": contest, "choices": {"ash": "A", "birch": "B"}, "counties": list(SIZES)}
+            for contest in CONTESTS
+        },
+    }, file)
+
+server = http.server.ThreadingHTTPServer(("127.0.0.1", int(os.environ["PORT"])), Servers)
+threading.Thread(target=server.serve_forever, daemon=True).start()
+
+publish_precincts(1, 60, 40)
+publish_totals(2, 60, 40, max_ballots=200)
+run("poll", ".")
+expect_first_contest(600_000, 400_000, unbeatable=False)
+
+run("poll", ".")
+assert statuses == [200, 200, 304, 304], statuses
+
+publish_totals(3, 120, 70, max_ballots=200)
+run("poll", ".")
+expect_first_contest(1_200_000, 700_000, unbeatable=True)
+
+publish_precincts(4, 5000, 70)
+assert run("poll", ".") == "100,000 reports are held.\n"
+assert run("holds", ".").count("\n") == 300_000
+run("reject", ".", "1")
+run("approve", ".", "100000")
+expect_first_contest(1_200_000, 700_000, unbeatable=False)

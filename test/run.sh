@@ -1,3 +1,0 @@
-#!/bin/sh
-set -e
-"$PROGRAM" --help | grep -q usage
