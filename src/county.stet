@@ -166,7 +166,7 @@ fn Returns.context_of(self, total: Report) -> review.Context {
     parts: @parts_of(total),
     has_revised_part: @total.accepted is some(last) and @has_revised_part(total, last.as_of),
     has_doubted_part: @parts.any((part, slot) => {
-      total.covers(part) and slot.is_doubted_at(total.as_of)
+      total.covers(part) and slot.is_doubted_at(total.as_of, settled: @total.approved_as_of)
     }),
   }
 }

@@ -111,3 +111,14 @@ test "the map is outdated by a corrected total that has to wait" {
   returns.decide(1, :approve)
   expect returns.is_outdated()
 }
+
+test "once an editor has approved a total, only a new doubt holds the next ones" {
+  var returns = after_polls([part("P1", 2, 150, 10), total("P1", 3, 15, 10)]), next_id = 3
+  returns.decide(1, :reject)
+  returns.decide(2, :approve)
+  returns.receive([total("P1 P2", 4, 20, 20)], max_jump, edit next_id)
+  expect returns.holds().is_empty()
+
+  returns.receive([part("P1", 5, 160, 10), total("P1 P2", 6, 165, 20)], max_jump, edit next_id)
+  expect returns.holds().map(hold => hold.suspicion) == [:jump, :doubted_part]
+}

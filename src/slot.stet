@@ -124,12 +124,13 @@ pub fn Slot.is_revised_after(self, moment: Moment) -> Bool {
   @accepted is some(report) and report.is_corrected_after(moment)
 }
 
-// Whether the last that was heard up to `moment` is a report that's held or was rejected.
-pub fn Slot.is_doubted_at(self, moment: Moment) -> Bool {
-  if @held is some(hold) and hold.since <= moment { return true }
+// Whether the last that was heard up to `moment` is a report that's held or was rejected. Reports
+// up to `settled` don't count.
+pub fn Slot.is_doubted_at(self, moment: Moment, settled: Moment? = none) -> Bool {
+  if @held is some(hold) and hold.is_between(settled, moment) { return true }
   @rejected.any(hold => {
     is_overtaken = @accepted is some(current) and hold.report.as_of <= current.as_of
-    hold.since <= moment and not is_overtaken
+    hold.is_between(settled, moment) and not is_overtaken
   })
 }
 
@@ -138,6 +139,10 @@ fn Slot.accept(edit self, report: Report) {
 
   @accepted = report
   if @held is some(hold) and hold.report.as_of <= report.as_of { @held = none }
+}
+
+fn Hold.is_between(self, start: Moment?, end: Moment) -> Bool {
+  @since <= end and not (start is some(earlier) and @report.as_of <= earlier)
 }
 
 // Keeps the latest copy, which can still be approved after the earlier ones have been overtaken.
