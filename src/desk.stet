@@ -105,6 +105,8 @@ fn ServerStatus.record(edit self, answer: Answer, now: Moment) {
       self = ServerStatus { answered_at: now, refusals: feed.refusals, validators: kept }
     }
     :unchanged => (@answered_at, @error) = (now, none)
-    :failed(message) => @error = message
+
+    // The validators may be what the call failed on, so the next one goes without them.
+    :failed(message) => (@error, @validators) = (message, none)
   }
 }

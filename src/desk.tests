@@ -50,3 +50,9 @@ test "a desk reads back as it was saved" {
   state = desk_with([row(part("P1", 5, 1, 1)), row(part("P2", 5, 5000, 1)), "null"])
   expect bytes.try_decode<Desk>(bytes.encode(state)) == state
 }
+
+test "a validator that a server can't take doesn't block every later poll" {
+  var state = desk_with([])
+  state.receive([(:county, :failed("status 400"))], spring_election(), minute(61))
+  expect state.servers[:county].validators is none
+}
