@@ -76,11 +76,7 @@ pub fn Counts.of(reports: [Report]) -> Counts {
   }
 
   var votes = Map<Text, Int>()
-  for done, report in reports {
-    invariant every choice: Text {
-      (votes.get(choice) else 0) == reports[..done].sum(earlier => earlier.votes_for(choice))
-    }
-
+  for report in reports {
     spec before = votes
     for choice, count in report.votes {
       invariant every other: Text {

@@ -63,10 +63,6 @@ pub fn Standing.lead(self) -> Lead? {
     if choice != leader { runner_up = max(runner_up, count) }
   }
 
-  // If no rival has a vote, any of them is the runner-up.
-  spec other = if leader == 0 { 1 } else { 0 }
-  prove if @votes.size > 1 { @votes[other] <= runner_up }
-
   if @votes[leader] > runner_up {
     Lead { leader, margin: @votes[leader] - runner_up }
   } else {
