@@ -12,3 +12,33 @@
 4. A suspicious jump stays off the map until an editor approves it.
 5. A lead is marked unbeatable only when it exceeds a known upper limit on the remaining ballots.
 6. A failing server, a crash or a second command never loses a saved report or an editor's decision, and never leaves half a map.
+
+## Other rules
+Reports
+- A contest has one winner, and a ballot has at most one vote in it. A choice that a report leaves out has no votes. Counts fit in 32 bits.
+- Neither server outranks the other: the later `as_of` wins. A report that a feed stops listing stays.
+- A report is refused if it's malformed, has more votes than ballots, names an unknown county, precinct or choice, is corrected after its `as_of`, or is dated over 5 minutes ahead. The rest of its feed is used. Contests that election.json lacks are skipped.
+- A refused report is a caution on its contest, or on all if its contest can't be read, until that server sends a feed without it.
+- A feed is fetched in full after a refusal, a failed poll, an editor's decision, or a change to election.json or the address. A server gets two tries and 30 seconds, and redirects aren't followed.
+
+Holds
+- A report is held if its ballots or a choice's votes rise by more than `max_jump`, even in a correction or a first report. It's also held if it lowers a count with no new correction, lacks the latest correction, or differs from an accepted report with the same time.
+- A total is also compared with the reports that it would displace. It's held if it loses a precinct or batch with no new correction, or includes one whose report is held or rejected, unless a later total has been approved.
+- A total that's exactly the sum of its accepted parts isn't a jump, and may fall if one of them has been corrected or approved since the last total.
+- A limit is held if it falls by more than `max_jump.total`, or differs from one with the same time.
+- A hold ends by itself when a newer report is accepted. If newer figures are held too, they take its place under a new id.
+- Rejected figures are ignored from then on. An editor can still approve their id, unless a newer report has been accepted.
+- An approved report can be replaced only by a later one.
+
+Choosing the reports
+- The map uses the latest total, and every precinct and batch that it doesn't include. A total that would displace a newer report isn't used, and the map stays as it was.
+- The map goes back to precincts and batches when they add up to the total exactly, or when all are at least as new as it and come to no less, or to less by a correction or an approval.
+- Until then, a newer precinct inside a total isn't shown. If it's a correction, the contest has the caution `outdated_figures`.
+- To withdraw a batch, a server corrects it to zero. One that's only dropped from a total is added beside it.
+- A limit is unknown while the chosen reports or the latest total exceed it.
+- The mark `unbeatable` is worked out afresh each time, so a correction, a raised limit or a caution can remove it.
+
+Files
+- election.json may change during the night. If it loses a county, precinct or choice that a saved report of a listed contest names, commands refuse to run until it's put back.
+- A crash can leave the map one change behind the desk, until the next poll.
+- With `--every`, an unusable file stops the first poll, and only skips later ones.
