@@ -56,10 +56,10 @@ Proved:
 - In a county's returns, an accepted report is never lost or replaced by an older one. The step that puts a total on the map never displaces a newer report.
 - A precinct's or a batch's report gets past review only if it adds no more ballots than allowed, and lowers no count without a new correction.
 - If a contest is marked unbeatable, its figures have a known limit, and the leader stays ahead even if that many ballots all go to one rival. A known limit is the sum, over every county, of its stated limit less the ballots chosen. The servers' limits are taken on trust.
-- The map is written only after the desk that it shows has been saved.
+- A change writes the map only after the save of the desk has succeeded.
 
 Only tested:
-- Reading the feeds, conditional requests, and writing the figures as JSON.
+- Reading the feeds, conditional requests, gathering each contest's counties, and copying the figures into map.json.
 - Reviewing totals and limits, going back from a total to its precincts, an editor's decisions, and the cautions. Random nights with late and reordered reports are compared with a model of the true count.
 - Crashes, power cuts, failing servers and commands that run at once, in simulation.
 - A state with 10,000 precincts and 10 contests, where a poll takes about a second and 200 MB.

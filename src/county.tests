@@ -122,3 +122,9 @@ test "once an editor has approved a total, only a new doubt holds the next ones"
   returns.receive([part("P1", 5, 160, 10), total("P1 P2", 6, 165, 20)], max_jump, edit next_id)
   expect returns.holds().map(hold => hold.suspicion) == [:jump, :doubted_part]
 }
+
+test "each kind of report has its own allowed jump" (extra: Bool) {
+  over: u32 = if extra { 1 } else { 0 }
+  report = each(part("P1", 1, 100, over), part("M1", 1, 200, over), total("P1", 1, 300, over))
+  expect after_polls([report]).holds().size == over
+}

@@ -45,6 +45,8 @@ pub fn update<E>(folder: Path, election: Election, change: fn(edit Desk) fails E
 }
 
 fn save_desk(folder: Path, state: Desk) {
+  claim if succeeds { io.save returned _ }
+
   io.save("{folder}/desk.bin", bytes.encode(state)) catch e { fail unusable(e) }
 }
 
