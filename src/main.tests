@@ -262,3 +262,137 @@ test "two editors at once act as if one went first" {
     check_concurrent("approve night 1", other, reads: ["holds night"])
   })
 }
+
+// The mayor's race with what's uncounted and its cautions, such as "60-40, 5 left, held_report".
+fn mayor_in_full() -> Text {
+  map = written_map()
+  contest = map.at("contests").item(0)
+  var facts: List<Text> = [mayor(), "{contest.at("uncounted_at_most").int()} left"]
+  for caution in contest.at("cautions").items() { facts.push(caution.text()) }
+  facts.join(", ")
+}
+
+// What a poll prints.
+fn polled() -> Text {
+  result = run_command("poll night")
+  expect result.exit_code == 0
+  result.stdout.trim()
+}
+
+fn held_ids() -> List<Int> {
+  run_command("holds night").stdout
+    .lines()
+    .filter_map(line => (try line.strip_prefix("Hold ")).cut(':').0.to_int())
+}
+
+fn editor(decision: Str, id: Int) { expect run_command("{decision} night {id}").exit_code == 0 }
+
+fn allow_larger_jumps() {
+  write_file("night/election.json", election_json.replace("1000", "1500").replace("3000", "5000"))
+}
+
+// The state's total has a typo of P3's in it, and arrives before P3's own report, which is left for
+// the next poll.
+fn total_before_typo(typo_at: Int = 140) {
+  allow_larger_jumps()
+  early: List<Report> = [limit(130, 6100), part("P1", 130, 400, 500), part("P2", 130, 300, 400)]
+  publish("county", early)
+  expect polled() == ""
+  publish("state", [total("P1 P2 P3", 141, 4700, 1300)])
+  expect polled() == ""
+  publish("county", early + [part("P3", typo_at, 4000, 400)])
+}
+
+// P3 is hold 1, and the total is hold 2.
+fn reject_typo_inside_total() {
+  total_before_typo()
+  expect polled() == "2 reports are held." and held_ids() == [1, 2]
+  editor("reject", 1)
+}
+
+test "a total on the map is held along with a precinct in it, and stays held without it" {
+  with_newsroom(() => {
+    reject_typo_inside_total()
+    expect mayor_in_full() == "4700-1300, 100 left, held_report"
+    expect polled() == "1 report is held." and held_ids() == [2]
+    expect mayor_in_full() == "4700-1300, 100 left, held_report"
+  })
+}
+
+test "a rejected total leaves the map, and later ones aren't compared with it" {
+  with_newsroom(() => {
+    reject_typo_inside_total()
+    editor("reject", 2)
+    expect mayor_in_full() == "700-900, 4500 left"
+    expect polled() == "" and mayor_in_full() == "700-900, 4500 left"
+
+    publish("county", [part("P3", 149, 400, 400)])
+    publish("state", [total("P1 P2 P3", 150, 1100, 1300)])
+    expect polled() == "" and mayor_in_full() == "1100-1300, 3700 left"
+  })
+}
+
+test "an approved total stays on the map, and isn't held again" {
+  with_newsroom(() => {
+    reject_typo_inside_total()
+    editor("approve", 2)
+    expect mayor_in_full() == "4700-1300 unbeatable, 100 left"
+    expect polled() == "" and mayor_in_full() == "4700-1300 unbeatable, 100 left"
+  })
+}
+
+test "a total's hold ends when its precincts take its place" {
+  with_newsroom(() => {
+    total_before_typo()
+    expect polled() == "2 reports are held."
+    editor("approve", 1)
+    expect held_ids().is_empty() and mayor_in_full() == "4700-1300 unbeatable, 100 left"
+
+    map = written_map()
+    used = map.at("contests").item(0).at("counties").item(0).at("reports").items()
+    expect used.map(report => report.at("is_total").bool()) == [false, false, false]
+  })
+}
+
+test "a newer total is held beside the one on the map" {
+  with_newsroom(() => {
+    reject_typo_inside_total()
+    publish("state", [total("P1 P2 P3", 160, 4750, 1320)])
+    expect polled() == "2 reports are held." and held_ids() == [2, 3]
+    editor("reject", 3)
+    expect held_ids() == [2] and mayor_in_full() == "4700-1300, 100 left, held_report"
+  })
+}
+
+test "a total isn't held for a precinct's report that's later than it" {
+  with_newsroom(() => {
+    total_before_typo(typo_at: 142)
+    expect polled() == "1 report is held."
+    editor("reject", 1)
+    expect mayor_in_full() == "4700-1300 unbeatable, 100 left"
+  })
+}
+
+// The total arrives first, and precincts that have Birch ahead are left for the next poll.
+fn total_before_precincts(sum: Report) {
+  allow_larger_jumps()
+  publish("state", [limit(130, 1000), sum])
+  expect polled() == ""
+  publish("county", [part("P1", 129, 50, 450), part("P2", 129, 50, 450)])
+}
+
+test "a total on the map is held when its precincts have more votes for a choice" {
+  with_newsroom(() => {
+    total_before_precincts(total("P1 P2", 130, 900, 100))
+    expect polled() == "1 report is held." and mayor_in_full() == "900-100, 0 left, held_report"
+    editor("reject", 1)
+    expect mayor_in_full() == "100-900 unbeatable, 0 left"
+  })
+}
+
+test "a total isn't held for precincts from before its correction" {
+  with_newsroom(() => {
+    total_before_precincts(corrected(total("P1 P2", 130, 900, 100), 130))
+    expect polled() == "" and mayor_in_full() == "900-100 unbeatable, 0 left"
+  })
+}
