@@ -4,14 +4,18 @@
 - SPEC.md gives no format for the servers' feeds. The one in README.md is invented, and real servers would need an adapter.
 - SPEC.md doesn't say who knows the upper limit on remaining ballots. Here the servers state the most ballots that a county can have in all, and what's counted is taken from that.
 - SPEC.md doesn't say what a suspicious jump is. Here the newsroom sets a size for each county.
+- A total that lacks a correction that one of its precincts has is held if it arrives after that precinct. If it arrives first, it's held only on the two grounds under "A total on the map", so not if the correction lowered the count. Should that be a third ground?
 
 ## Rules that must always hold
 1. No ballot is counted twice: a total is never added to a precinct or a mail batch that it includes.
 2. A stale response never replaces a newer report.
-3. A count goes down only by a declared correction, or with an editor's approval.
-4. A suspicious jump stays off the map until an editor approves it.
+3. A count goes down only by a declared correction, or by an editor's decision.
+4. A suspicious jump stays off the map until an editor approves it, unless it got there inside a total before its own report arrived. That total is then held.
 5. A lead is marked unbeatable only when it exceeds a known upper limit on the remaining ballots.
 6. A failing server, a crash or a second command never loses a saved report or an editor's decision, and never leaves half a map.
+7. A total that's held on the map never supports the mark `unbeatable` until an editor approves it.
+8. A total that an editor rejects is off the map, and no poll brings it back.
+9. Servers that only send true figures, however late or out of order, never get a total on the map held, unless one of their precinct or batch reports is held.
 
 ## Other rules
 Reports
@@ -29,6 +33,15 @@ Holds
 - A hold ends by itself when a newer report is accepted. If newer figures are held too, they take its place under a new id.
 - Rejected figures are ignored from then on. An editor can still approve their id, unless a newer report has been accepted.
 - An approved report can be replaced only by a later one.
+
+A total on the map
+- It gets a hold of its own if a report for one of its precincts or batches is held, and is dated no later than it. Where held reports have followed one another, the first one's date counts too.
+- It also gets one if the accepted reports of its precincts and batches come to more ballots, or more votes for a choice. Only those count that are dated no later than it, and no earlier than any correction that it carries.
+- Reports dated no later than an approved total are left out of both checks, for that total and later ones.
+- The checks are made when a whole poll has been taken in, and after each decision.
+- The total stays on the map, and the hold lasts until an editor decides or the total leaves the map, even if the grounds are gone. If an accepted total with the same figures takes its place and is doubted too, the id stays.
+- A newer total that's held on arrival has a separate hold and needs its own decision, even if its figures are the same.
+- If it's rejected, the county shows its accepted precincts and batches. The total no longer counts against the limit, and later totals aren't compared with it, but older ones are still stale.
 
 Choosing the reports
 - The map uses the latest total, and every precinct and batch that it doesn't include. A total that would displace a newer report isn't used, and the map stays as it was.

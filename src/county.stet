@@ -12,12 +12,18 @@ pub type Returns {
 
   // The total on the map. It may be older than the latest, if that would displace a newer part.
   total_in_use: Report? = none,
+
+  // Its own hold, which is apart from the slot's so that a newer total can be held beside it.
+  hold_in_use: Hold? = none,
+
+  // The time of the last approved total that's no later than it. Reports up to then are settled.
+  settled_as_of: Moment? = none,
 }
   claim every part, slot in @parts { slot.is_only_for(part) }
 
-  // No accepted report is ever lost, or replaced by an older one.
+  // No accepted report is ever replaced by an older one, and only a total can be taken back.
   claim every method {
-    is_no_older(@total.accepted, old @total.accepted)
+    @total.follows(old @total)
       and is_no_older(@limit.accepted, old @limit.accepted)
       and every part, slot in old @parts {
         @parts.get(part) is some(now) and is_no_older(now.accepted, slot.accepted)
@@ -91,6 +97,9 @@ pub fn Returns.is_outdated(self) -> Bool {
 
 // Takes in what a poll has brought. New holds get ids from `next_id`.
 pub fn Returns.receive(edit self, reports: [Report], max_jump: MaxJump, edit next_id: Int) {
+  // Only an editor can take back a total.
+  claim is_no_older(@total.accepted, old @total.accepted)
+
   // In the order of their times, each total meets the parts as they were when it was added up.
   for report in reports.sorted_by(report => (report.as_of, report.scope is :total(_))) {
     outcome = @offer(report, max_jump.of_scope(report.scope), next_id)
@@ -99,17 +108,51 @@ pub fn Returns.receive(edit self, reports: [Report], max_jump: MaxJump, edit nex
   }
 
   @choose_total()
+  @review_total_in_use(edit next_id)
 }
 
-pub fn Returns.decide(edit self, id: Int, decision: Decision) {
-  report = copy (@find_hold(id) else fail DecisionError.no_such_hold).report
-  match report.scope {
-    :part(part) => @parts[part].decide(id, decision)
-    :total(_) => @total.decide(id, decision)
-    :limit => @limit.decide(id, decision)
+// A decision can put a total on the map that has to be held, with an id from `next_id`.
+pub fn Returns.decide(edit self, id: Int, decision: Decision, edit next_id: Int) {
+  if @hold_in_use?.id == id {
+    @decide_total_in_use(decision)
+  } else {
+    report = copy (@find_hold(id) else fail DecisionError.no_such_hold).report
+    match report.scope {
+      :part(part) => @parts[part].decide(id, decision)
+      :total(_) => @total.decide(id, decision)
+      :limit => @limit.decide(id, decision)
+    }
   }
 
   @choose_total()
+  @review_total_in_use(edit next_id)
+}
+
+// Holds the total on the map if its parts give grounds, and ends the hold of one that has left it.
+pub fn Returns.review_total_in_use(edit self, edit next_id: Int) {
+  total = @total_in_use else {
+    @hold_in_use = none
+    return
+  }
+
+  if @total.approved_as_of is some(approved) and approved <= total.as_of {
+    @settled_as_of = approved
+  }
+
+  // A hold outlasts its grounds: rejecting a precinct's typo doesn't take it out of the total.
+  if @hold_in_use?.report == total { return }
+
+  earlier = @hold_in_use.take()
+  suspicion = review.of_shown_total(total, @parts_of(total), @held_dates_in(total), @settled_as_of)
+    else return
+
+  // As in a slot, the same figures with a later time keep their id.
+  if earlier is some(hold) and hold.report.says_same_as(total) {
+    @hold_in_use = Hold { ..hold, report: total, suspicion }
+  } else {
+    @hold_in_use = Hold { id: next_id, report: total, suspicion, since: total.as_of }
+    next_id += 1
+  }
 }
 
 pub fn Returns.accepted_for(self, scope: Scope) -> Report? {
@@ -125,12 +168,14 @@ pub fn Returns.find_hold(self, id: Int) -> Hold? {
     if slot.find_hold(id) is some(hold) { return hold }
   }
 
+  if @hold_in_use is some(hold) and hold.id == id { return hold }
   @total.find_hold(id) else @limit.find_hold(id)
 }
 
 // The holds that no editor has decided on.
 pub fn Returns.holds(self) -> List<Hold> {
   var holds = @parts.filter_map((_, slot) => slot.held)
+  if @hold_in_use is some(hold) { holds.push(hold) }
   if @total.held is some(hold) { holds.push(hold) }
   if @limit.held is some(hold) { holds.push(hold) }
   holds
@@ -156,6 +201,15 @@ fn Returns.offer(edit self, report: Report, max_jump: u32, id: Int) -> Outcome {
     }
     :total(_) => @total.offer(report, review.of_total(report, @context_of(report), max_jump), id)
     :limit => @limit.offer(report, review.of_limit(report, @limit.accepted, max_jump), id)
+  }
+}
+
+fn Returns.decide_total_in_use(edit self, decision: Decision) {
+  hold = @hold_in_use.take() else panic("the total in use is held")
+  @total.reconsider(hold, decision)
+  match decision {
+    :approve => @settled_as_of = hold.report.as_of
+    :reject => @total_in_use = none
   }
 }
 
@@ -213,6 +267,18 @@ fn Returns.displaced_by(self, total: Report) -> List<Report> {
 // The accepted reports of the parts that the total includes.
 fn Returns.parts_of(self, total: Report) -> List<Report> {
   total.parts().filter_map(part => @accepted_for(:part(part)))
+}
+
+// A hold stands for a run of reports, so it has the date of the first as well as the latest.
+fn Returns.held_dates_in(self, total: Report) -> List<Moment> {
+  var dates = List<Moment>()
+  for part, slot in @parts {
+    if slot.held is some(hold) and total.covers(part) {
+      dates.extend([hold.since, hold.report.as_of])
+    }
+  }
+
+  dates
 }
 
 fn Returns.is_in_total(self, part: Part) -> Bool {

@@ -63,12 +63,13 @@ test "one poll's reports are taken in the order of their times" {
 test "a held jump doesn't reach the map inside a total" {
   first = part("P1", 1, 10, 10)
   var returns = after_polls([first, part("P1", 2, 150, 10), total("P1", 3, 150, 10)])
+  var next_id = 3
   expect returns.shown() == [first]
   expect returns.holds().map(hold => (hold.id, hold.suspicion)) == [(1, :jump), (2, :doubted_part)]
 
-  returns.decide(1, :approve)
+  returns.decide(1, :approve, edit next_id)
   expect returns.shown() == [part("P1", 2, 150, 10)]
-  expect returns.decide(1, :approve) fails :no_such_hold
+  expect returns.decide(1, :approve, edit next_id) fails :no_such_hold
 }
 
 test "what's uncounted is the limit less what's on the map" {
@@ -107,15 +108,15 @@ test "the map is outdated by a corrected total that has to wait" {
   expect not after_polls([sum, newer, total("P1 P2", 5, 31, 30)]).is_outdated()
   expect after_polls([sum, newer, corrected(total("P1 P2", 5, 20, 30), 5)]).is_outdated()
 
-  var returns = after_polls([sum, newer, total("P1 P2", 5, 20, 30)])
-  returns.decide(1, :approve)
+  var returns = after_polls([sum, newer, total("P1 P2", 5, 20, 30)]), next_id = 2
+  returns.decide(1, :approve, edit next_id)
   expect returns.is_outdated()
 }
 
 test "once an editor has approved a total, only a new doubt holds the next ones" {
   var returns = after_polls([part("P1", 2, 150, 10), total("P1", 3, 15, 10)]), next_id = 3
-  returns.decide(1, :reject)
-  returns.decide(2, :approve)
+  returns.decide(1, :reject, edit next_id)
+  returns.decide(2, :approve, edit next_id)
   returns.receive([total("P1 P2", 4, 20, 20)], max_jump, edit next_id)
   expect returns.holds().is_empty()
 
@@ -127,4 +128,117 @@ test "each kind of report has its own allowed jump" (extra: Bool) {
   over: u32 = if extra { 1 } else { 0 }
   report = each(part("P1", 1, 100, over), part("M1", 1, 200, over), total("P1", 1, 300, over))
   expect after_polls([report]).holds().size == over
+}
+
+// One county's returns, from poll to poll and from decision to decision.
+data Evening { returns: Returns = Returns {}, next_id: Int = 1 }
+
+fn evening_after(reports: [Report]) -> Evening {
+  var evening = Evening {}
+  for report in reports { evening.poll([report]) }
+  evening
+}
+
+fn Evening.poll(edit self, reports: [Report]) { @returns.receive(reports, max_jump, edit @next_id) }
+
+fn Evening.decide(edit self, id: Int, decision: Decision) {
+  @returns.decide(id, decision, edit @next_id)
+}
+
+fn Evening.held(self) -> List<(Int, review.Suspicion)> {
+  @returns.holds().map(hold => (hold.id, hold.suspicion))
+}
+
+// The total on the map has its columns swapped, and is hold 1.
+fn swapped_total() -> Evening {
+  evening = evening_after([total("P1 P2", 5, 90, 10), part("P1", 4, 5, 45)])
+  expect evening.held() == [(1, :shown_below_parts)]
+  evening
+}
+
+test "a total on the map is held if its parts have more ballots, even with no more votes" {
+  blanks = Report { ..part("M1", 4, 5, 5), ballots: 21 }
+  expect evening_after([total("P1 M1", 5, 10, 10), blanks]).held() == [(1, :shown_below_parts)]
+}
+
+test "a held part that's repeated with a later time in the same poll still holds the total" {
+  var evening = evening_after([total("P1 P2", 5, 200, 10)])
+  evening.poll([part("P1", 4, 150, 0), part("P1", 6, 150, 0)])
+  expect evening.held() == [(1, :jump), (2, :shown_over_held_part)]
+
+  evening.decide(2, :approve)
+  expect evening.held() == [(1, :jump)]
+}
+
+test "a total that takes a held one's place gets a new id, unless its figures are the same" {
+  var evening = swapped_total()
+  evening.poll([total("P1 P2", 6, 90, 10)])
+  expect evening.held() == [(1, :shown_below_parts)]
+  evening.poll([total("P1 P2", 7, 91, 10)])
+  expect evening.held() == [(2, :shown_below_parts)]
+  expect evening.decide(1, :approve) fails :no_such_hold
+  evening.poll([total("P1 P2", 8, 91, 45)])
+  expect evening.held().is_empty()
+}
+
+test "an approval settles the reports up to its total, for later totals too" {
+  var evening = swapped_total()
+  evening.decide(1, :approve)
+  evening.poll([total("P1 P2", 8, 91, 10), part("P2", 5, 150, 0)])
+  expect evening.held() == [(2, :jump)]
+  evening.poll([part("P1", 6, 5, 46)])
+  expect evening.held() == [(2, :jump), (3, :shown_below_parts)]
+}
+
+test "a total that's taken off the map stays off, and older ones are still stale" {
+  var evening = swapped_total()
+  evening.decide(1, :reject)
+  evening.poll([limit(0, 60), total("P1", 4, 6, 46), total("P1 P2", each(5, 9), 90, 10)])
+  expect evening.returns.shown() == [part("P1", 4, 5, 45)] and evening.held().is_empty()
+  expect evening.returns.uncounted_at_most() == 10 and not evening.returns.is_outdated()
+
+  mended = total("P1 P2", 5, 10, 50)
+  evening.poll([mended])
+  expect evening.returns.shown() == [mended] and evening.held().is_empty()
+}
+
+test "a total that's taken off the map can be approved, until a newer one has been accepted" {
+  var evening = swapped_total()
+  evening.decide(1, :reject)
+  var changed_mind = copy evening
+  changed_mind.decide(1, :approve)
+  expect changed_mind.returns.shown() == [total("P1 P2", 5, 90, 10)]
+  expect changed_mind.held().is_empty()
+
+  evening.poll([total("P1 P2", 8, 50, 50)])
+  expect evening.decide(1, :approve) fails :overtaken
+  evening.poll([part("P2", 7, 0, 50)])
+  evening.decide(2, :reject)
+  expect evening.decide(1, :approve) fails :overtaken
+}
+
+test "the total on the map can be decided on while a newer one has to wait" (
+  decision: Decision,
+  is_newer_approved: Bool,
+) {
+  (sum, inside, outside) = (total("P1 P2", 5, 90, 10), part("P1", 4, 5, 45), part("P3", 9, 1, 1))
+  newer = total("P1 P2 P3", 7, if is_newer_approved { 500 } else { 95 }, 50)
+  var evening = evening_after([sum, outside, newer])
+  if is_newer_approved { evening.decide(1, :approve) }
+
+  evening.poll([inside])
+  [(id, :shown_below_parts)] = evening.held() else panic("the total on the map isn't held")
+  evening.decide(id, decision)
+  evening.poll([sum, newer])
+  expect evening.held().is_empty() and evening.returns.total.accepted == newer
+  expect evening.returns.shown()
+    == if decision is :approve { [sum, outside] } else { [outside, inside] }
+}
+
+test "a total that a decision puts back on the map is held at once" {
+  var evening =
+    evening_after([part("P1", 1, 10, 10), total("P1", 5, 10, 10), part("P1", 3, 200, 10)])
+  evening.decide(1, :approve)
+  expect evening.returns.shown() == [total("P1", 5, 10, 10)]
+  expect evening.held() == [(2, :shown_below_parts)]
 }

@@ -54,7 +54,7 @@ pub fn Desk.receive(edit self, answers: [(Source, Answer)], election: Election, 
 pub fn Desk.decide(edit self, id: Int, decision: Decision) {
   for _, edit each in @races {
     if each.find_hold(id) is none { continue }
-    each.decide(id, decision)
+    each.decide(id, decision, edit @next_hold_id)
 
     // Other reports may pass or fail review now, so the next poll fetches them again.
     for _, edit status in @servers { status.validators = none }

@@ -17,3 +17,14 @@ test "each hold is shown beside what's accepted, with no control characters" {
       accepted: nothing
     """
 }
+
+test "a total's own hold says that it's on the map, and why it's doubted" {
+  var state = Desk.new("2027-spring")
+  sum = total("P1 P2", 5, 2000, 10)
+  deliver(edit state, :state, [row(sum), row(sum, "judge")])
+  deliver(edit state, :county, [row(part("P1", 4, 0, 11)), row(part("P1", 4, 1500, 0), "judge")])
+  expect lines(state).filter(line => line.contains(", total: ")).join("\n") == """
+    Hold 1: mayor, alder, total: it is on the map now, but its precincts and batches come to more
+    Hold 3: judge, alder, total: it is on the map now, but a precinct or batch in it was held
+    """
+}

@@ -11,7 +11,6 @@ type Votes = u32 where it <= 20
 
 const names: List<Text> = ["P1", "P2", "M1"]
 const max_ballots: u32 = 90
-const max_jump = MaxJump { precinct: 90, mail_batch: 90, total: 90 }
 
 type Event =
   | count(Place, Votes, Votes)
@@ -27,6 +26,7 @@ data Night {
   history: List<[TrueCount; 3]> = [[TrueCount {}, TrueCount {}, TrueCount {}]],
   sent: List<Report> = [limit(0, max_ballots)],
   known: Returns = Returns.new(),
+  max_jump: MaxJump = MaxJump { precinct: 90, mail_batch: 90, total: 90 },
 }
 
 fn Night.truth(self) -> [TrueCount; 3] { @history[@history.size - 1] }
@@ -52,7 +52,7 @@ fn Night.play(edit self, event: Event) {
     :send_total(age) => @send_total(@minute_aged(age))
     :poll => {
       var next_id = 1
-      @known.receive(@sent, max_jump, edit next_id)
+      @known.receive(@sent, @max_jump, edit next_id)
       @sent.clear()
     }
   }
@@ -131,4 +131,17 @@ test "honest servers need no editor, and the map ends at the truth" (
   votes = night.standing().votes
   expect (votes[0], votes[1]) == night.true_votes()
   expect night.known.holds().is_empty() and not night.known.is_outdated()
+}
+
+test "with honest servers, a total on the map is held only along with a precinct or batch" (
+  events: List<Event>,
+) {
+  var night = Night { max_jump: MaxJump { precinct: 15, mail_batch: 15, total: 90 } }
+  var has_held_part = false
+  for event in events {
+    night.play(event)
+    holds = night.known.holds()
+    if holds.any(hold => hold.report.scope is :part(_)) { has_held_part = true }
+    expect has_held_part or not holds.any(hold => night.known.shown().has(hold.report))
+  }
 }

@@ -1,14 +1,16 @@
 // Decides whether a report has to wait for an editor.
 import ./reports { Counts, Report }
 
-pub table Suspicion | explanation: Str {
-  jump              | "it adds more than one report may"
-  drop              | "it lowers a count, with no new correction"
-  conflict          | "it differs from a report with the same time"
-  lacks_correction  | "it doesn't carry the latest correction, so it may be an old copy"
-  loses_part        | "it leaves out a precinct or batch that the last total included"
-  doubted_part      | "it includes a precinct or batch whose report is held or was rejected"
-  limit_drop        | "it lowers the limit by more than one report may"
+pub table Suspicion    | explanation: Str {
+  jump                 | "it adds more than one report may"
+  drop                 | "it lowers a count, with no new correction"
+  conflict             | "it differs from a report with the same time"
+  lacks_correction     | "it doesn't carry the latest correction, so it may be an old copy"
+  loses_part           | "it leaves out a precinct or batch that the last total included"
+  doubted_part         | "it includes a precinct or batch whose report is held or was rejected"
+  limit_drop           | "it lowers the limit by more than one report may"
+  shown_over_held_part | "it is on the map now, but a precinct or batch in it was held"
+  shown_below_parts    | "it is on the map now, but its precincts and batches come to more"
 }
 
 // No count falls without a new correction, and the ballots don't jump.
@@ -70,11 +72,34 @@ pub fn of_total(total: Report, context: Context, max_jump: u32) -> Suspicion? {
   jump_from(Counts.of(context.displaced), counts, max_jump)
 }
 
+// Reviews a total that's on the map already, since its parts' reports may arrive after it. `parts`
+// has those that are accepted, and `held_dates` the dates of those that are held. Reports up to
+// `settled` don't count.
+pub fn of_shown_total(
+  total: Report,
+  parts: [Report],
+  held_dates: [Moment],
+  settled: Moment?,
+) -> Suspicion? {
+  if held_dates.any(date => is_between(date, settled, total.as_of)) { return :shown_over_held_part }
+
+  // A count may rightly have been higher after the total's time, or before its correction.
+  floor = parts.filter(part => {
+    is_between(part.as_of, settled, total.as_of) and not total.is_corrected_after(part.as_of)
+  })
+
+  if Counts.of(floor).exceeds(total.counts()) { :shown_below_parts } else { none }
+}
+
 // A limit that rises can only delay a call. One that falls too far can make a wrong one.
 pub fn of_limit(limit: Report, previous: Report?, max_jump: u32) -> Suspicion? {
   before = try previous
   if before.as_of == limit.as_of { return :conflict }
   if Int(before.ballots) - limit.ballots > max_jump { :limit_drop } else { none }
+}
+
+fn is_between(date: Moment, after: Moment?, up_to: Moment) -> Bool {
+  date <= up_to and not (after is some(start) and date <= start)
 }
 
 fn loses_part(before: Report, total: Report) -> Bool {

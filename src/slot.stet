@@ -16,11 +16,22 @@ pub type Slot {
   pub readonly approved_as_of: Moment? = none,  // the time of the last report that was approved
   pub readonly held: Hold? = none,
   pub readonly rejected: List<Hold> = [],
+  pub readonly withdrawn_as_of: Moment? = none,  // that of the last to be accepted, then rejected
 }
-  // Whatever a server or an editor does, the accepted report is never lost or replaced by an older.
-  claim every method {
-    if old @accepted is some(before) { @accepted is some(after) and after.as_of >= before.as_of }
+  claim every method { @follows(old self) }
+
+// The accepted report is never replaced by an older one, even by way of a rejection. If none takes
+// its place, it's kept among the rejected.
+pub spec fn Slot.follows(self, earlier: Slot) -> Bool {
+  before = earlier.newest_accepted() else return true
+  is_kept = if earlier.accepted is some(report) {
+    @accepted is not none or @rejected.any(hold => hold.report == report)
+  } else {
+    true
   }
+
+  is_kept and @newest_accepted() is some(after) and after >= before
+}
 
 pub Slot is Bytes
 
@@ -44,6 +55,9 @@ pub fn Slot.is_only_for(self, part: Part) -> Bool {
     and @rejected.all(hold => hold.report.is_for(part))
 }
 
+// The time of the newest report that has been accepted, even if an editor has rejected it since.
+pub fn Slot.newest_accepted(self) -> Moment? { @accepted?.as_of else @withdrawn_as_of }
+
 // `id` is the id for a new hold, if there is one.
 pub fn Slot.offer(edit self, report: Report, suspicion: Suspicion?, id: Int) -> Outcome {
   claim if result is :accepted {
@@ -52,9 +66,8 @@ pub fn Slot.offer(edit self, report: Report, suspicion: Suspicion?, id: Int) -> 
     identical(@accepted, old @accepted)
   }
 
+  if @is_stale(report) { return :stale }
   if @accepted is some(current) {
-    if report.as_of < current.as_of { return :stale }
-
     // Once an editor has settled a conflict, the other server's version isn't held in its turn.
     is_settled = @approved_as_of == current.as_of
     if report.as_of == current.as_of and (is_settled or report.says_same_as(current)) {
@@ -103,18 +116,29 @@ pub fn Slot.decide(edit self, id: Int, decision: Decision) {
   claim if fails or decision is :reject { identical(@accepted, old @accepted) }
 
   hold = @find_hold(id) else fail DecisionError.no_such_hold
-  if decision is :approve and @accepted is some(current) and hold.report.as_of < current.as_of {
-    fail DecisionError.overtaken
-  }
+  if decision is :approve and @is_stale(hold.report) { fail DecisionError.overtaken }
 
   if @held?.id == id { @held = none }
   @rejected.retain(earlier => earlier.id != id)
   match decision {
-    :approve => {
-      @approved_as_of = hold.report.as_of
-      @accept(hold.report)
-    }
+    :approve => @approve(hold.report)
     :reject => @rejected.push(hold)
+  }
+}
+
+// Decides on a report that was held after it had been accepted. Another may have followed it here.
+pub fn Slot.reconsider(edit self, hold: Hold, decision: Decision) {
+  is_current = @accepted == hold.report
+  match decision {
+    :approve => if is_current {
+      @approve(hold.report)
+    } else {
+      @approved_as_of = max(@approved_as_of else hold.report.as_of, hold.report.as_of)
+    }
+    :reject => {
+      if is_current { (@accepted, @withdrawn_as_of) = (none, hold.report.as_of) }
+      @rejected.push(hold)
+    }
   }
 }
 
@@ -134,8 +158,19 @@ pub fn Slot.is_doubted_at(self, moment: Moment, settled: Moment? = none) -> Bool
   })
 }
 
+fn Slot.is_stale(self, report: Report) -> Bool {
+  @newest_accepted() is some(newest) and report.as_of < newest
+}
+
+fn Slot.approve(edit self, report: Report) {
+  require not @is_stale(report)
+
+  @approved_as_of = report.as_of
+  @accept(report)
+}
+
 fn Slot.accept(edit self, report: Report) {
-  require if @accepted is some(current) { current.as_of <= report.as_of }
+  require not @is_stale(report)
 
   @accepted = report
   if @held is some(hold) and hold.report.as_of <= report.as_of { @held = none }
