@@ -38,7 +38,7 @@ A total on the map
 - It gets a hold of its own if a report for one of its precincts or batches is held, and is dated no later than it. Where held reports have followed one another, the first one's date counts too.
 - It also gets one if the accepted reports of its precincts and batches come to more ballots, or more votes for a choice. Only those count that are dated no later than it, and no earlier than any correction that it carries.
 - Reports dated no later than an approved total are left out of both checks, for that total and later ones.
-- The checks are made when a whole poll has been taken in, and after each decision.
+- The checks are made when a whole poll has been taken in, after each decision, and on a desk that an earlier release saved.
 - The total stays on the map, and the hold lasts until an editor decides or the total leaves the map, even if the grounds are gone. If an accepted total with the same figures takes its place and is doubted too, the id stays.
 - A newer total that's held on arrival has a separate hold and needs its own decision, even if its figures are the same.
 - If it's rejected, the county shows its accepted precincts and batches. The total no longer counts against the limit, and later totals aren't compared with it, but older ones are still stale.

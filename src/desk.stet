@@ -64,6 +64,10 @@ pub fn Desk.decide(edit self, id: Int, decision: Decision) {
   fail DecisionError.no_such_hold
 }
 
+pub fn Desk.review_totals_in_use(edit self) {
+  for _, edit each in @races { each.review_total_in_use(edit @next_hold_id) }
+}
+
 pub fn Desk.returns_in(self, race: Race) -> Returns { @races.get(race) else Returns.new() }
 
 pub fn Desk.accepted_for(self, race: Race, scope: Scope) -> Report? {

@@ -20,7 +20,7 @@ pub fn read_desk(folder: Path, election: Election) -> Desk {
     fail unusable(e)
   }
 
-  state = bytes.try_decode<Desk>(saved) else fail Unusable { message: "desk.bin is damaged" }
+  var state = bytes.try_decode<Desk>(saved) else fail Unusable { message: "desk.bin is damaged" }
 
   // A run that was killed may have left a save unsynced. What an editor is shown has to last.
   io.sync(folder) catch e { fail unusable(e) }
@@ -28,6 +28,8 @@ pub fn read_desk(folder: Path, election: Election) -> Desk {
     fail Unusable { message: "the reports in desk.bin don't fit election.json: {e.message}" }
   }
 
+  // An earlier release may have saved a total that needs a hold. It gets the same id at each read.
+  state.review_totals_in_use()
   state
 }
 

@@ -396,3 +396,17 @@ test "a total isn't held for precincts from before its correction" {
     expect polled() == "" and mayor_in_full() == "900-100 unbeatable, 0 left"
   })
 }
+
+// An earlier release saved this after the typo in `total_before_typo`, with only P3 held.
+const unreviewed_desk: [u8] = embed "saved_samples/unreviewed_total.bin"
+
+test "a total that an earlier release left on the map is held, though no feed has changed" {
+  with_newsroom(() => {
+    write_file("night/desk.bin", unreviewed_desk)
+    expect held_ids() == [1, 2]
+    editor("reject", 1)
+    expect held_ids() == [2] and mayor_in_full() == "4700-1300, 100 left, held_report"
+    editor("reject", 2)
+    expect mayor_in_full() == "700-900, 4500 left"
+  })
+}
