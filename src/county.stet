@@ -100,6 +100,11 @@ pub fn Returns.receive(edit self, reports: [Report], max_jump: MaxJump, edit nex
   // Only an editor can take back a total.
   claim is_no_older(@total.accepted, old @total.accepted)
 
+  // No poll ends the hold of a total that's still on the map.
+  claim if (old @hold_in_use) is some(hold) and @total_in_use == hold.report {
+    identical(@hold_in_use, old @hold_in_use)
+  }
+
   // In the order of their times, each total meets the parts as they were when it was added up.
   for report in reports.sorted_by(report => (report.as_of, report.scope is :total(_))) {
     outcome = @offer(report, max_jump.of_scope(report.scope), next_id)
@@ -113,6 +118,11 @@ pub fn Returns.receive(edit self, reports: [Report], max_jump: MaxJump, edit nex
 
 // A decision can put a total on the map that has to be held, with an id from `next_id`.
 pub fn Returns.decide(edit self, id: Int, decision: Decision, edit next_id: Int) {
+  // A total that's rejected on the map leaves it at once.
+  claim if decision is :reject and (old @hold_in_use) is some(hold) and hold.id == id {
+    succeeds and @total_in_use != hold.report
+  }
+
   if @hold_in_use?.id == id {
     @decide_total_in_use(decision)
   } else {
@@ -172,8 +182,12 @@ pub fn Returns.find_hold(self, id: Int) -> Hold? {
   @total.find_hold(id) else @limit.find_hold(id)
 }
 
+pub spec fn Returns.is_total_in_use_held(self) -> Bool { @hold_in_use is not none }
+
 // The holds that no editor has decided on.
 pub fn Returns.holds(self) -> List<Hold> {
+  claim if @is_total_in_use_held() { not result.is_empty() }
+
   var holds = @parts.filter_map((_, slot) => slot.held)
   if @hold_in_use is some(hold) { holds.push(hold) }
   if @total.held is some(hold) { holds.push(hold) }

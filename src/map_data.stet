@@ -95,6 +95,13 @@ fn contest_result(state: Desk, election: Election, id: Str, contest: Contest) ->
     is_out_of_reach(result.figures.value) and result.cautions.is_empty()
   }
 
+  // No total that's held on the map supports the mark.
+  claim if result.unbeatable {
+    every county in contest.counties {
+      not state.returns_in(Race { contest: id, county }).is_total_in_use_held()
+    }
+  }
+
   choices = contest.choices.keys()
   county_ids = contest.counties.keys()
   all_returns = county_ids.map(county => state.returns_in(Race { contest: id, county }))
@@ -102,6 +109,10 @@ fn contest_result(state: Desk, election: Election, id: Str, contest: Contest) ->
   var counties = List<CountyResult>(), cautions = List<Caution>()
   if state.has_refusal(id) { cautions.push(:refused_report) }
   for index, county_id in county_ids {
+    invariant every done in 0..index {
+      if all_returns[done].is_total_in_use_held() { not cautions.is_empty() }
+    }
+
     local = county_result(county_id, election.counties[county_id], choices, all_returns[index])
     for caution in local.cautions { cautions.push_unique(caution) }
     counties.push(local)
@@ -132,6 +143,8 @@ fn county_result(
   choices: [Text],
   known: Returns,
 ) -> CountyResult {
+  claim if known.is_total_in_use_held() { result.cautions.has(:held_report) }
+
   shown = known.shown()
   used = shown.map(report => report_used(report))
   var cautions = List<Caution>()

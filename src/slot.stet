@@ -66,6 +66,11 @@ pub fn Slot.offer(edit self, report: Report, suspicion: Suspicion?, id: Int) -> 
     identical(@accepted, old @accepted)
   }
 
+  // No server can bring back figures that an editor has rejected.
+  claim if result is :accepted {
+    not (old @rejected).any(hold => hold.report.says_same_as(report))
+  }
+
   if @is_stale(report) { return :stale }
   if @accepted is some(current) {
     // Once an editor has settled a conflict, the other server's version isn't held in its turn.
