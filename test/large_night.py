@@ -114,3 +114,10 @@ assert run("holds", ".").count("\n") == 300_000
 run("reject", ".", "1")
 run("approve", ".", "100000")
 expect_first_contest(1_200_000, 700_000, unbeatable=False)
+
+# Late precincts have more votes for Birch than the totals do, so all 510 of those are held too.
+publish_precincts(2, 60, 90)
+assert run("poll", ".") == "100,508 reports are held.\n"
+assert run("holds", ".").count("on the map now") == 510
+run("reject", ".", "100001")
+expect_first_contest(900_000, 800_000, unbeatable=False)
