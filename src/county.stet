@@ -123,8 +123,8 @@ pub fn Returns.decide(edit self, id: Int, decision: Decision, edit next_id: Int)
     succeeds and @total_in_use != hold.report
   }
 
-  if @hold_in_use?.id == id {
-    @decide_total_in_use(decision)
+  if @hold_in_use is some(hold) and hold.id == id {
+    @decide_total_in_use(hold, decision)
   } else {
     report = copy (@find_hold(id) else fail DecisionError.no_such_hold).report
     match report.scope {
@@ -218,8 +218,8 @@ fn Returns.offer(edit self, report: Report, max_jump: u32, id: Int) -> Outcome {
   }
 }
 
-fn Returns.decide_total_in_use(edit self, decision: Decision) {
-  hold = @hold_in_use.take() else panic("the total in use is held")
+fn Returns.decide_total_in_use(edit self, hold: Hold, decision: Decision) {
+  @hold_in_use = none
   @total.reconsider(hold, decision)
   match decision {
     :approve => @settled_as_of = hold.report.as_of
