@@ -22,6 +22,8 @@ Polls a state server and a county server, chooses a consistent set of their prec
 
 The exit code is 1 if a server failed or a report was refused (the map is still written), or if a hold can't be decided on. It's 2 if a setting or a file can't be used.
 
+A jump inside a total can't be seen until the precinct's own report arrives, so until then the total may be on the map and support the mark `unbeatable`. If that report is then held, or the precincts and batches come to more than the total, the total gets a hold of its own. It stays on the map with a caution. Approving it keeps it there, and rejecting it puts the county back on its accepted precincts and batches.
+
 ## The folder
 
 - **election.json** is yours: the counties, their precincts and the contests, as in [demo/night](demo/night/election.json). `max_jump` is the most ballots that one report may add without an editor.
@@ -53,13 +55,15 @@ A corrected report has `"correction": {"at": TIME, "reason": TEXT}`. Later repor
 
 Proved:
 - No precinct or mail batch is in two of the reports chosen for a county, and none with an accepted report of its own is left out. Each choice's votes are added up from just those reports.
-- In a county's returns, an accepted report is never lost or replaced by an older one. The step that puts a total on the map never displaces a newer report.
+- In a county's returns, an accepted report is never replaced by an older one, and never lost, except for a total that an editor rejects. The step that puts a total on the map never displaces a newer report.
 - A precinct's or a batch's report gets past review only if it adds no more ballots than allowed, and lowers no count without a new correction.
 - If a contest is marked unbeatable, its figures have a known limit, and the leader stays ahead even if that many ballots all go to one rival. A known limit is the sum, over every county, of its stated limit less the ballots chosen. The servers' limits are taken on trust.
+- A contest isn't marked unbeatable while a total on its map is held. No poll ends that hold while the total stays on the map, and rejecting it takes the total off at once. A report that's offered with rejected figures isn't accepted.
 - A change writes the map only after the save of the desk has succeeded.
 
 Only tested:
 - Reading the feeds, conditional requests, gathering each contest's counties, and copying the figures into map.json.
-- Reviewing totals and limits, going back from a total to its precincts, an editor's decisions, and the cautions. Random nights with late and reordered reports are compared with a model of the true count.
+- Reviewing totals and limits, going back from a total to its precincts, an editor's other decisions, and the other cautions. Random nights with late and reordered reports are compared with a model of the true count.
+- Which totals on the map get a hold, and that a rejected one stays off through later polls. Random nights with wrong figures and an editor are checked after every step.
 - Crashes, power cuts, failing servers and commands that run at once, in simulation.
 - A state with 10,000 precincts and 10 contests, where a poll takes about a second and 200 MB.
