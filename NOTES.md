@@ -5,6 +5,7 @@
 - SPEC.md doesn't say who knows the upper limit on remaining ballots. Here the servers state the most ballots that a county can have in all, and what's counted is taken from that.
 - SPEC.md doesn't say what a suspicious jump is. Here the newsroom sets a size for each county.
 - A total that lacks a correction that one of its precincts has is held if it arrives after that precinct. If it arrives first, it's held only on the two grounds under "A total on the map", so not if the correction lowered the count. Should that be a third ground?
+- A newer total is reviewed against the one on the map even while that one is held. If it differs by a single vote and is accepted, the hold ends, and it's held only on grounds of its own. Should it inherit the hold, as the same figures do?
 
 ## Rules that must always hold
 1. No ballot is counted twice: a total is never added to a precinct or a mail batch that it includes.
@@ -20,6 +21,7 @@
 ## Other rules
 Reports
 - A contest has one winner, and a ballot has at most one vote in it. A choice that a report leaves out has no votes. Counts fit in 32 bits.
+- Two reports have the same figures if they have the same precincts and batches, the same counts and the same time of correction.
 - Neither server outranks the other: the later `as_of` wins. A report that a feed stops listing stays.
 - A report is refused if it's malformed, has more votes than ballots, names an unknown county, precinct or choice, is corrected after its `as_of`, or is dated over 5 minutes ahead. The rest of its feed is used. Contests that election.json lacks are skipped.
 - A refused report is a caution on its contest, or on all if its contest can't be read, until that server sends a feed without it.
@@ -39,7 +41,7 @@ A total on the map
 - It also gets one if the accepted reports of its precincts and batches come to more ballots, or more votes for a choice. Only those count that are dated no later than it, and no earlier than any correction that it carries.
 - Reports dated no later than an approved total are left out of both checks, for that total and later ones.
 - The checks are made when a whole poll has been taken in, after each decision, and on a desk that an earlier release saved.
-- The total stays on the map, and the hold lasts until an editor decides or the total leaves the map, even if the grounds are gone. If an accepted total with the same figures takes its place and is doubted too, the id stays.
+- The total stays on the map, and the hold lasts until an editor decides or the total leaves the map, even if the grounds are gone. If a total with the same figures takes its place, the hold and its id pass to that one, unless an editor has just approved it.
 - A newer total that's held on arrival has a separate hold and needs its own decision, even if its figures are the same.
 - If it's rejected, the county shows its accepted precincts and batches. The total no longer counts against the limit, and later totals aren't compared with it, but older ones are still stale.
 

@@ -132,6 +132,11 @@ pub fn Returns.decide(edit self, id: Int, decision: Decision, edit next_id: Int)
       :total(_) => @total.decide(id, decision)
       :limit => @limit.decide(id, decision)
     }
+
+    // The editor has vouched for the figures on the map, by way of a later copy.
+    if decision is :approve and @hold_in_use is some(hold) and hold.report.says_same_as(report) {
+      @hold_in_use = none
+    }
   }
 
   @choose_total()
@@ -154,13 +159,12 @@ pub fn Returns.review_total_in_use(edit self, edit next_id: Int) {
 
   earlier = @hold_in_use.take()
   suspicion = review.of_shown_total(total, @parts_of(total), @held_dates_in(total), @settled_as_of)
-    else return
 
-  // As in a slot, the same figures with a later time keep their id.
+  // Nor does a later time take it out, so the same figures keep their hold and its id.
   if earlier is some(hold) and hold.report.says_same_as(total) {
-    @hold_in_use = Hold { ..hold, report: total, suspicion }
-  } else {
-    @hold_in_use = Hold { id: next_id, report: total, suspicion, since: total.as_of }
+    @hold_in_use = Hold { ..hold, report: total, suspicion: suspicion else hold.suspicion }
+  } else if suspicion is some(reason) {
+    @hold_in_use = Hold { id: next_id, report: total, suspicion: reason, since: total.as_of }
     next_id += 1
   }
 }

@@ -181,6 +181,30 @@ test "a total that takes a held one's place gets a new id, unless its figures ar
   expect evening.held().is_empty()
 }
 
+test "a hold passes to the same figures with a later time, even if its grounds are gone" (
+  decision: Decision,
+) {
+  var evening = swapped_total()
+  again = total("P1 P2", 6, 90, 10)
+  evening.poll([part("P1", 9, 5, 45), again])
+  expect evening.held() == [(1, :shown_below_parts)] and evening.returns.shown() == [again]
+
+  evening.decide(1, decision)
+  evening.poll([total("P1 P2", 7, 90, 10)])
+  expect evening.held().is_empty()
+  expect evening.returns.shown()
+    == [if decision is :approve { total("P1 P2", 7, 90, 10) } else { part("P1", 9, 5, 45) }]
+}
+
+test "approving a later copy that was held on arrival ends the hold on the map too" {
+  var evening = evening_after([total("P1 P2", 5, 200, 10), part("P1", 4, 150, 0)])
+  evening.poll([total("P1 P2", 6, 200, 10)])
+  expect evening.held() == [(1, :jump), (2, :shown_over_held_part), (3, :doubted_part)]
+
+  evening.decide(3, :approve)
+  expect evening.held() == [(1, :jump)] and evening.returns.shown() == [total("P1 P2", 6, 200, 10)]
+}
+
 test "an approval settles the reports up to its total, for later totals too" {
   var evening = swapped_total()
   evening.decide(1, :approve)

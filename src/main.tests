@@ -319,6 +319,20 @@ test "a total on the map is held along with a precinct in it, and stays held wit
   })
 }
 
+test "a held total that's sent again after its precinct is mended stays held" {
+  with_newsroom(() => {
+    reject_typo_inside_total()
+    publish("county", [part("P3", 149, 400, 400)])
+    expect polled() == "1 report is held."
+    publish("state", [total("P1 P2 P3", 145, 4700, 1300)])
+    expect polled() == "1 report is held." and held_ids() == [2]
+    expect mayor_in_full() == "4700-1300, 100 left, held_report"
+
+    editor("reject", 2)
+    expect polled() == "" and mayor_in_full() == "1100-1300, 3700 left"
+  })
+}
+
 test "a rejected total leaves the map, and later ones aren't compared with it" {
   with_newsroom(() => {
     reject_typo_inside_total()

@@ -21,6 +21,7 @@ data Figures { at: Minute, ash: Level, birch: Level, corrected_at: Minute? }
 type Step =
   | send_part(Place, Figures)
   | send_total(last: Place, Figures)
+  | repeat_total(Minute)  // the one on the map, under another time
   | decide(pick: u8, Decision)
 
 data Newsroom {
@@ -59,6 +60,9 @@ fn Newsroom.play(edit self, step: Step) -> Int? {
     :send_total(last, sent) => {
       included = names[..last + 1].join(" ")
       @send(sent.fill(total(included, sent.at, votes(sent.ash), votes(sent.birch))))
+    }
+    :repeat_total(at) => if @shown_total() is some(sum) and not sum.is_corrected_after(minute(at)) {
+      @send(Report { ..sum, as_of: minute(at) })
     }
     :decide(pick, decision) => if not @ids.is_empty() {
       return @decide(@ids[@ids.size - 1 - Int(pick) % @ids.size], decision)
@@ -126,7 +130,8 @@ test "in any order, a total on the map is held just when there are or were groun
 
     sum = newsroom.shown_total() else continue
     own = newsroom.own_hold()
-    if before is some(hold) and hold.report == sum and decided != hold.id {
+    is_approved = decided is not none and newsroom.approved.last() == sum
+    if before is some(hold) and hold.report.says_same_as(sum) and not is_approved {
       expect own?.id == hold.id
     } else {
       expect (own is not none) == newsroom.has_grounds_against(sum)
