@@ -100,10 +100,8 @@ pub fn Returns.receive(edit self, reports: [Report], max_jump: MaxJump, edit nex
   // Only an editor can take back a total.
   claim is_no_older(@total.accepted, old @total.accepted)
 
-  // No poll ends the hold of a total that's still on the map.
-  claim if (old @hold_in_use) is some(hold) and @total_in_use == hold.report {
-    identical(@hold_in_use, old @hold_in_use)
-  }
+  // No poll ends the hold of a total whose figures are still on the map.
+  claim @keeps_hold_of(old self)
 
   // In the order of their times, each total meets the parts as they were when it was added up.
   for report in reports.sorted_by(report => (report.as_of, report.scope is :total(_))) {
@@ -121,6 +119,11 @@ pub fn Returns.decide(edit self, id: Int, decision: Decision, edit next_id: Int)
   // A total that's rejected on the map leaves it at once.
   claim if decision is :reject and (old @hold_in_use) is some(hold) and hold.id == id {
     succeeds and @total_in_use != hold.report
+  }
+
+  // Nor does a decision on anything else end its hold, while its figures are on the map.
+  claim if succeeds {
+    @keeps_hold_of(old self) or (old self).bears_on_hold_in_use(id, decision)
   }
 
   if @hold_in_use is some(hold) and hold.id == id {
@@ -145,6 +148,8 @@ pub fn Returns.decide(edit self, id: Int, decision: Decision, edit next_id: Int)
 
 // Holds the total on the map if its parts give grounds, and ends the hold of one that has left it.
 pub fn Returns.review_total_in_use(edit self, edit next_id: Int) {
+  claim @keeps_hold_of(old self)
+
   total = @total_in_use else {
     @hold_in_use = none
     return
@@ -187,6 +192,23 @@ pub fn Returns.find_hold(self, id: Int) -> Hold? {
 }
 
 pub spec fn Returns.is_total_in_use_held(self) -> Bool { @hold_in_use is not none }
+
+// If a total was held on the map, and its figures are there now, they're held under the same id.
+pub spec fn Returns.keeps_hold_of(self, earlier: Returns) -> Bool {
+  before = earlier.hold_in_use else return true
+  total = @total_in_use else return true
+  not total.has_figures_of(before.report)
+    or (@hold_in_use is some(now) and now.id == before.id and now.report == total)
+}
+
+// Whether this decides on the hold of the total on the map, or approves a copy of that total.
+pub spec fn Returns.bears_on_hold_in_use(self, id: Int, decision: Decision) -> Bool {
+  own = @hold_in_use else return false
+  own.id == id
+    or (decision is :approve
+      and @find_hold(id) is some(hold)
+      and hold.report.has_figures_of(own.report))
+}
 
 // The holds that no editor has decided on.
 pub fn Returns.holds(self) -> List<Hold> {

@@ -51,10 +51,24 @@ pub fn Report.reflects(self, correction: Correction) -> Bool {
   @correction is some(own) and own.at >= correction.at
 }
 
-pub fn Report.counts(self) -> Counts { Counts.of([self]) }
+pub fn Report.counts(self) -> Counts {
+  claim result.ballots == @ballots
+  claim every choice: Text { result.votes_for(choice) == @votes_for(choice) }
+
+  Counts.of([self])
+}
 
 // Whether the two say the same, apart from when and by which server.
+pub spec fn Report.has_figures_of(self, other: Report) -> Bool {
+  @scope == other.scope
+    and @correction?.at == other.correction?.at
+    and @ballots == other.ballots
+    and every choice: Text { @votes_for(choice) == other.votes_for(choice) }
+}
+
 pub fn Report.says_same_as(self, other: Report) -> Bool {
+  claim result == @has_figures_of(other)
+
   @scope == other.scope
     and @correction?.at == other.correction?.at
     and @counts().equals(other.counts())
@@ -67,7 +81,7 @@ pub fn Report.is_sum_of(self, parts: [Report]) -> Bool {
 }
 
 // The sum of some reports.
-pub data Counts { ballots: Int, votes: Map<Text, Int> }
+pub data Counts { ballots: Int, votes: Map<Text, Size> }
 
 pub fn Counts.of(reports: [Report]) -> Counts {
   claim result.ballots == reports.sum(report => Int(report.ballots))
@@ -75,7 +89,7 @@ pub fn Counts.of(reports: [Report]) -> Counts {
     result.votes_for(choice) == reports.sum(report => report.votes_for(choice))
   }
 
-  var votes = Map<Text, Int>()
+  var votes = Map<Text, Size>()
   for report in reports {
     spec before = votes
     for choice, count in report.votes {
@@ -95,6 +109,10 @@ pub fn Counts.votes_for(self, choice: Str) -> Int { @votes.get(choice) else 0 }
 
 // Whether the ballots or any choice's votes are over `allowance` more than in `other`.
 pub fn Counts.exceeds(self, other: Counts, allowance: u32 = 0) -> Bool {
+  claim result
+    == (@ballots > other.ballots + allowance
+      or any choice: Text { @votes_for(choice) > other.votes_for(choice) + allowance })
+
   @ballots > other.ballots + allowance
     or @votes.any((choice, count) => count > other.votes_for(choice) + allowance)
 }
