@@ -20,6 +20,9 @@ pub type Returns {
   settled_as_of: Moment? = none,
 }
   claim every part, slot in @parts { slot.is_only_for(part) }
+  claim @total.is_only_for_totals() and @limit.is_only_for_limits()
+  claim if @total_in_use is some(total) { total.scope is :total(_) }
+  claim if @hold_in_use is some(hold) { hold.report.scope is :total(_) }
 
   // No accepted report is ever replaced by an older one, and only a total can be taken back.
   claim every method {
@@ -48,6 +51,9 @@ pub fn Returns.shown(self) -> List<Report> {
   claim every part, slot in @parts {
     if slot.accepted is not none { result.any(report => report.covers(part)) }
   }
+
+  // Nothing on it has figures that are barred.
+  claim every report in result { not @bars(report) }
 
   var shown = List<Report>()
   if @total_in_use is some(total) { shown.push(total) }
@@ -103,6 +109,9 @@ pub fn Returns.receive(edit self, reports: [Report], max_jump: MaxJump, edit nex
   // No poll ends the hold of a total whose figures are still on the map.
   claim @keeps_hold_of(old self)
 
+  // No poll brings back what an editor has rejected.
+  claim @keeps_bars_of(old self)
+
   // In the order of their times, each total meets the parts as they were when it was added up.
   for report in reports.sorted_by(report => (report.as_of, report.scope is :total(_))) {
     outcome = @offer(report, max_jump.of_scope(report.scope), next_id)
@@ -116,12 +125,24 @@ pub fn Returns.receive(edit self, reports: [Report], max_jump: MaxJump, edit nex
 
 // A decision can put a total on the map that has to be held, with an id from `next_id`.
 pub fn Returns.decide(edit self, id: Int, decision: Decision, edit next_id: Int) {
-  // A total that's rejected on the map leaves it at once.
+  // A total that's rejected on the map leaves it at once, and its figures are barred.
   claim if decision is :reject and (old @hold_in_use) is some(hold) and hold.id == id {
-    succeeds and @total_in_use != hold.report
+    succeeds and @total_in_use != hold.report and @bars(hold.report)
   }
 
-  // Nor does a decision on anything else end its hold, while its figures are on the map.
+  // So are those of any other report that's rejected, unless an earlier copy has been accepted.
+  claim if succeeds and decision is :reject and (old self).find_hold(id) is some(hold) {
+    @bars(hold.report) or (old self).has_accepted(hold.report)
+  }
+
+  // Only their own approval lets barred figures back.
+  claim every figures: Report {
+    if (old self).bars(figures) and not @bars(figures) {
+      decision is :approve and (old self).is_hold_of(id, figures)
+    }
+  }
+
+  // No decision on anything else ends the hold of a total whose figures are still on the map.
   claim if succeeds {
     @keeps_hold_of(old self) or (old self).bears_on_hold_in_use(id, decision)
   }
@@ -183,11 +204,11 @@ pub fn Returns.accepted_for(self, scope: Scope) -> Report? {
 }
 
 pub fn Returns.find_hold(self, id: Int) -> Hold? {
+  if @hold_in_use is some(hold) and hold.id == id { return hold }
   for _, slot in @parts {
     if slot.find_hold(id) is some(hold) { return hold }
   }
 
-  if @hold_in_use is some(hold) and hold.id == id { return hold }
   @total.find_hold(id) else @limit.find_hold(id)
 }
 
@@ -201,13 +222,38 @@ pub spec fn Returns.keeps_hold_of(self, earlier: Returns) -> Bool {
     or (@hold_in_use is some(now) and now.id == before.id and now.report == total)
 }
 
+// Whether an editor has rejected these figures, and they're neither accepted nor on the map.
+pub spec fn Returns.bars(self, figures: Report) -> Bool {
+  @slot_for(figures.scope) is some(slot) and slot.bars(figures) and not @has_accepted(figures)
+}
+
+pub spec fn Returns.keeps_bars_of(self, earlier: Returns) -> Bool {
+  every figures: Report {
+    if earlier.bars(figures) { @bars(figures) }
+  }
+}
+
+pub spec fn Returns.has_accepted(self, figures: Report) -> Bool {
+  (@slot_for(figures.scope)?.accepted is some(report) and report.has_figures_of(figures))
+    or (@total_in_use is some(total) and total.has_figures_of(figures))
+}
+
+spec fn Returns.slot_for(self, scope: Scope) -> Slot? {
+  match scope {
+    :part(part) => @parts.get(part)
+    :total(_) => @total
+    :limit => @limit
+  }
+}
+
 // Whether this decides on the hold of the total on the map, or approves a copy of that total.
 pub spec fn Returns.bears_on_hold_in_use(self, id: Int, decision: Decision) -> Bool {
   own = @hold_in_use else return false
-  own.id == id
-    or (decision is :approve
-      and @find_hold(id) is some(hold)
-      and hold.report.has_figures_of(own.report))
+  own.id == id or (decision is :approve and @is_hold_of(id, own.report))
+}
+
+pub spec fn Returns.is_hold_of(self, id: Int, figures: Report) -> Bool {
+  @find_hold(id) is some(hold) and hold.report.has_figures_of(figures)
 }
 
 // The holds that no editor has decided on.
@@ -234,6 +280,8 @@ fn Returns.offer(edit self, report: Report, max_jump: u32, id: Int) -> Outcome {
     review.is_fair_step((old @parts).get(part)?.accepted, report, max_jump)
   }
 
+  claim @keeps_bars_of(old self)
+
   match report.scope {
     :part(part) => {
       edit slot = @parts.get_or_insert(part, Slot.new())
@@ -245,6 +293,8 @@ fn Returns.offer(edit self, report: Report, max_jump: u32, id: Int) -> Outcome {
 }
 
 fn Returns.decide_total_in_use(edit self, hold: Hold, decision: Decision) {
+  proved require hold.report.scope is :total(_)
+
   @hold_in_use = none
   @total.reconsider(hold, decision)
   match decision {
@@ -274,6 +324,8 @@ fn Returns.choose_total(edit self) {
       shown.as_of <= total.as_of or (shown.scope is :part(part) and not total.covers(part))
     }
   }
+
+  claim @keeps_bars_of(old self)
 
   if @total.accepted is some(latest) {
     if @displaced_by(latest).all(shown => shown.as_of <= latest.as_of) { @total_in_use = latest }

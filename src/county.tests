@@ -181,6 +181,18 @@ test "a total that takes a held one's place gets a new id, unless its figures ar
   expect evening.held().is_empty()
 }
 
+test "a limit that falls too far waits for an editor, and stays out if it's rejected" (
+  decision: Decision,
+) {
+  var evening = evening_after([limit(0, 900), part("P1", 1, 30, 30), limit(2, 90)])
+  expect evening.held() == [(1, :limit_drop)] and evening.returns.uncounted_at_most() == 840
+
+  evening.decide(1, decision)
+  evening.poll([limit(3, 90)])
+  expect evening.held().is_empty()
+  expect evening.returns.uncounted_at_most() == if decision is :approve { 30 } else { 840 }
+}
+
 test "a hold passes to the same figures with a later time, even if its grounds are gone" (
   decision: Decision,
 ) {

@@ -49,10 +49,14 @@ pub table DecisionError | explanation: Str {
 
 pub fn Slot.new() -> Slot { Slot {} }
 
-pub fn Slot.is_only_for(self, part: Part) -> Bool {
-  (if @accepted is some(report) { report.is_for(part) } else { true })
-    and (if @held is some(hold) { hold.report.is_for(part) } else { true })
-    and @rejected.all(hold => hold.report.is_for(part))
+pub fn Slot.is_only_for(self, part: Part) -> Bool { @has_only(report => report.is_for(part)) }
+pub fn Slot.is_only_for_totals(self) -> Bool { @has_only(report => report.scope is :total(_)) }
+pub fn Slot.is_only_for_limits(self) -> Bool { @has_only(report => report.scope is :limit) }
+
+// Whether an editor has rejected these figures, and no accepted report has them.
+pub spec fn Slot.bars(self, figures: Report) -> Bool {
+  (any hold in @rejected { hold.report.has_figures_of(figures) })
+    and not (@accepted is some(report) and report.has_figures_of(figures))
 }
 
 // The time of the newest report that has been accepted, even if an editor has rejected it since.
@@ -69,6 +73,10 @@ pub fn Slot.offer(edit self, report: Report, suspicion: Suspicion?, id: Int) -> 
   // No server can bring back figures that an editor has rejected.
   claim if result is :accepted {
     not (old @rejected).any(hold => hold.report.says_same_as(report))
+  }
+
+  claim every figures: Report {
+    if (old self).bars(figures) { @bars(figures) }
   }
 
   if @is_stale(report) { return :stale }
@@ -119,12 +127,19 @@ pub fn Slot.find_hold(self, id: Int) -> Hold? {
 // An editor may approve a report that they rejected earlier, unless a newer one has been accepted.
 pub fn Slot.decide(edit self, id: Int, decision: Decision) {
   claim if fails or decision is :reject { identical(@accepted, old @accepted) }
+  claim every figures: Report {
+    if (old self).bars(figures) and not @bars(figures) {
+      decision is :approve
+        and (old self).find_hold(id) is some(hold)
+        and hold.report.has_figures_of(figures)
+    }
+  }
 
   hold = @find_hold(id) else fail DecisionError.no_such_hold
   if decision is :approve and @is_stale(hold.report) { fail DecisionError.overtaken }
 
   if @held?.id == id { @held = none }
-  @rejected.retain(earlier => earlier.id != id)
+  @rejected.retain(earlier => earlier != hold)
   match decision {
     :approve => @approve(hold.report)
     :reject => @rejected.push(hold)
@@ -133,15 +148,18 @@ pub fn Slot.decide(edit self, id: Int, decision: Decision) {
 
 // Decides on a report that was held after it had been accepted. Another may have followed it here.
 pub fn Slot.reconsider(edit self, hold: Hold, decision: Decision) {
-  is_current = @accepted == hold.report
+  claim if decision is :reject { @bars(hold.report) }
+
   match decision {
-    :approve => if is_current {
+    :approve => if @accepted == hold.report {
       @approve(hold.report)
     } else {
       @approved_as_of = max(@approved_as_of else hold.report.as_of, hold.report.as_of)
     }
-    :reject => {
-      if is_current { (@accepted, @withdrawn_as_of) = (none, hold.report.as_of) }
+    :reject => if @accepted is some(current) and current.says_same_as(hold.report) {
+      @rejected.push(Hold { ..hold, report: current })
+      (@accepted, @withdrawn_as_of) = (none, current.as_of)
+    } else {
       @rejected.push(hold)
     }
   }
@@ -161,6 +179,12 @@ pub fn Slot.is_doubted_at(self, moment: Moment, settled: Moment? = none) -> Bool
     is_overtaken = @accepted is some(current) and hold.report.as_of <= current.as_of
     hold.is_between(settled, moment) and not is_overtaken
   })
+}
+
+fn Slot.has_only(self, belongs: fn(Report) -> Bool) -> Bool {
+  (if @accepted is some(report) { belongs(report) } else { true })
+    and (if @held is some(hold) { belongs(hold.report) } else { true })
+    and @rejected.all(hold => belongs(hold.report))
 }
 
 fn Slot.is_stale(self, report: Report) -> Bool {
