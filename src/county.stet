@@ -23,15 +23,16 @@ pub type Returns {
   claim @total.is_only_for_totals() and @limit.is_only_for_limits()
   claim if @total_in_use is some(total) { total.scope is :total(_) }
   claim if @hold_in_use is some(hold) { hold.report.scope is :total(_) }
+  claim every method { @follows(old self) }
 
-  // No accepted report is ever replaced by an older one, and only a total can be taken back.
-  claim every method {
-    @total.follows(old @total)
-      and is_no_older(@limit.accepted, old @limit.accepted)
-      and every part, slot in old @parts {
-        @parts.get(part) is some(now) and is_no_older(now.accepted, slot.accepted)
-      }
-  }
+// No accepted report is ever replaced by an older one, and only a total can be taken back.
+pub spec fn Returns.follows(self, earlier: Returns) -> Bool {
+  @total.follows(earlier.total)
+    and is_no_older(@limit.accepted, earlier.limit.accepted)
+    and every part, slot in earlier.parts {
+      @parts.get(part) is some(now) and is_no_older(now.accepted, slot.accepted)
+    }
+}
 
 spec fn is_no_older(report: Report?, than: Report?) -> Bool {
   before = than else return true
@@ -125,27 +126,12 @@ pub fn Returns.receive(edit self, reports: [Report], max_jump: MaxJump, edit nex
 
 // A decision can put a total on the map that has to be held, with an id from `next_id`.
 pub fn Returns.decide(edit self, id: Int, decision: Decision, edit next_id: Int) {
-  // A total that's rejected on the map leaves it at once, and its figures are barred.
+  // A total that's rejected on the map leaves it at once.
   claim if decision is :reject and (old @hold_in_use) is some(hold) and hold.id == id {
-    succeeds and @total_in_use != hold.report and @bars(hold.report)
+    succeeds and @total_in_use != hold.report
   }
 
-  // So are those of any other report that's rejected, unless an earlier copy has been accepted.
-  claim if succeeds and decision is :reject and (old self).find_hold(id) is some(hold) {
-    @bars(hold.report) or (old self).has_accepted(hold.report)
-  }
-
-  // Only their own approval lets barred figures back.
-  claim every figures: Report {
-    if (old self).bars(figures) and not @bars(figures) {
-      decision is :approve and (old self).is_hold_of(id, figures)
-    }
-  }
-
-  // No decision on anything else ends the hold of a total whose figures are still on the map.
-  claim if succeeds {
-    @keeps_hold_of(old self) or (old self).bears_on_hold_in_use(id, decision)
-  }
+  claim if succeeds { @follows_decision(old self, id, decision) } else { identical(self, old self) }
 
   if @hold_in_use is some(hold) and hold.id == id {
     @decide_total_in_use(hold, decision)
@@ -169,7 +155,8 @@ pub fn Returns.decide(edit self, id: Int, decision: Decision, edit next_id: Int)
 
 // Holds the total on the map if its parts give grounds, and ends the hold of one that has left it.
 pub fn Returns.review_total_in_use(edit self, edit next_id: Int) {
-  claim @keeps_hold_of(old self)
+  claim @keeps_hold_of(old self) and @keeps_bars_of(old self)
+  claim if @hold_in_use is some(hold) { @total_in_use == hold.report }
 
   total = @total_in_use else {
     @hold_in_use = none
@@ -219,7 +206,7 @@ pub spec fn Returns.keeps_hold_of(self, earlier: Returns) -> Bool {
   before = earlier.hold_in_use else return true
   total = @total_in_use else return true
   not total.has_figures_of(before.report)
-    or (@hold_in_use is some(now) and now.id == before.id and now.report == total)
+    or (@hold_in_use is some(now) and now.id == before.id and now.report.has_figures_of(total))
 }
 
 // Whether an editor has rejected these figures, and they're neither accepted nor on the map.
@@ -246,14 +233,26 @@ spec fn Returns.slot_for(self, scope: Scope) -> Slot? {
   }
 }
 
-// Whether this decides on the hold of the total on the map, or approves a copy of that total.
-pub spec fn Returns.bears_on_hold_in_use(self, id: Int, decision: Decision) -> Bool {
-  own = @hold_in_use else return false
-  own.id == id or (decision is :approve and @is_hold_of(id, own.report))
-}
+pub spec fn Returns.follows_decision(self, earlier: Returns, id: Int, decision: Decision) -> Bool {
+  hold = earlier.find_hold(id) else return false
+  decided = hold.report
+  is_on_map = earlier.hold_in_use?.id == id
 
-pub spec fn Returns.is_hold_of(self, id: Int, figures: Report) -> Bool {
-  @find_hold(id) is some(hold) and hold.report.has_figures_of(figures)
+  // What's rejected is barred, unless it's a later copy of something that has been accepted.
+  is_barred = @bars(decided) or (not is_on_map and earlier.has_accepted(decided))
+
+  // Only their own approval lets barred figures back.
+  keeps_other_bars = every figures: Report {
+    if earlier.bars(figures) {
+      @bars(figures) or (decision is :approve and decided.has_figures_of(figures))
+    }
+  }
+
+  // The total on the map stays held, unless this decides on it or approves a copy of it.
+  is_copy = earlier.hold_in_use is some(own) and decided.has_figures_of(own.report)
+  keeps_hold = @keeps_hold_of(earlier) or is_on_map or (decision is :approve and is_copy)
+
+  (decision is :approve or is_barred) and keeps_other_bars and keeps_hold
 }
 
 // The holds that no editor has decided on.

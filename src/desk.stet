@@ -12,6 +12,19 @@ pub type Desk {
   pub readonly servers: Map<Source, ServerStatus> = Map(),
   next_hold_id: Int = 1,
 }
+  claim every method { @follows(old self) }
+
+// No county's returns are lost, and none of their reports is replaced by an older one.
+pub spec fn Desk.follows(self, earlier: Desk) -> Bool {
+  every race, before in earlier.races { @races.get(race) is some(now) and now.follows(before) }
+}
+
+// Rejected figures stay barred, and a total that was held on the map stays held while it's there.
+pub spec fn Desk.waits_for_editor(self, earlier: Desk) -> Bool {
+  every race, before in earlier.races {
+    @races.get(race) is some(now) and now.keeps_bars_of(before) and now.keeps_hold_of(before)
+  }
+}
 
 pub Desk is Bytes { is_saved = true }
 
@@ -35,6 +48,8 @@ pub fn Desk.new(election_id: Str) -> Desk { Desk { election_id } }
 
 // Takes in one poll's answers together, so that neither server has to come first.
 pub fn Desk.receive(edit self, answers: [(Source, Answer)], election: Election, now: Moment) {
+  claim @waits_for_editor(old self)
+
   var arrived = Map<Race, List<Report>>()
   for (source, answer) in answers {
     @servers.get_or_insert(source, ServerStatus {}).record(answer, now)
@@ -45,13 +60,35 @@ pub fn Desk.receive(edit self, answers: [(Source, Answer)], election: Election, 
     }
   }
 
+  spec start = @races
   for race, batch in arrived {
+    invariant every other, before in start {
+      @races.get(other) is some(after)
+        and if _rest.has(other) {
+          identical(after, before)
+        } else {
+          after.follows(before) and after.keeps_bars_of(before) and after.keeps_hold_of(before)
+        }
+    }
+
     max_jump = election.counties[race.county].max_jump
     @races.get_or_insert(race, Returns.new()).receive(batch, max_jump, edit @next_hold_id)
   }
 }
 
 pub fn Desk.decide(edit self, id: Int, decision: Decision) {
+  // The decision is made in the returns that have this hold, and the others are left alone.
+  claim if succeeds {
+    any race, before in old @races {
+      @races.get(race) is some(now) and now.follows_decision(before, id, decision)
+    }
+  }
+
+  claim every race, before in old @races {
+    @races.get(race) is some(now)
+      and (identical(now, before) or now.follows_decision(before, id, decision))
+  }
+
   for _, edit each in @races {
     if each.find_hold(id) is none { continue }
     each.decide(id, decision, edit @next_hold_id)
@@ -65,6 +102,8 @@ pub fn Desk.decide(edit self, id: Int, decision: Decision) {
 }
 
 pub fn Desk.review_totals_in_use(edit self) {
+  claim @waits_for_editor(old self)
+
   for _, edit each in @races { each.review_total_in_use(edit @next_hold_id) }
 }
 

@@ -38,6 +38,10 @@ pub fn update<E>(folder: Path, election: Election, change: fn(edit Desk) fails E
   // The map never shows what isn't saved, or a crash could let a stale report take it back.
   claim before write_map(_, state, _) { save_desk(state: state) returned _ }
 
+  // What's saved builds on the desk that was read, and that was read after taking the lock.
+  claim before save_desk(_, state) { last read_desk returned was and state.follows(was) }
+  claim before read_desk(_, _) { io.lock returned _ }
+
   _lock = io.lock("{folder}/") catch e { fail unusable(e) }
   var state = read_desk(folder, election)
   change(edit state)
