@@ -107,14 +107,15 @@ pub fn Returns.receive(edit self, reports: [Report], max_jump: MaxJump, edit nex
   // Only an editor can take back a total.
   claim is_no_older(@total.accepted, old @total.accepted)
 
-  // No poll ends the hold of a total whose figures are still on the map.
-  claim @keeps_hold_of(old self)
-
-  // No poll brings back what an editor has rejected.
-  claim @keeps_bars_of(old self)
+  claim @follows_poll(old self, reports)
 
   // In the order of their times, each total meets the parts as they were when it was added up.
-  for report in reports.sorted_by(report => (report.as_of, report.scope is :total(_))) {
+  in_order = reports.sorted_by(report => (report.as_of, report.scope is :total(_)))
+  for index, report in in_order {
+    invariant every done in 0..index { @has_heard(in_order[done]) }
+    invariant @accepts_only(reports, since: old self)
+    invariant @follows(old self) and @keeps_bars_of(old self)
+
     outcome = @offer(report, max_jump.of_scope(report.scope), next_id)
     if outcome is :held(_) { next_id += 1 }
     if outcome is :accepted and report.scope is :total(_) { @choose_total() }
@@ -122,6 +123,13 @@ pub fn Returns.receive(edit self, reports: [Report], max_jump: MaxJump, edit nex
 
   @choose_total()
   @review_total_in_use(edit next_id)
+
+  // These steps keep the proof quick.
+  prove every report in reports { @has_heard(report) }
+  prove @accepts_only(reports, since: old self)
+  prove @follows(old self)
+  prove @keeps_hold_of(old self)
+  prove @keeps_bars_of(old self)
 }
 
 // A decision can put a total on the map that has to be held, with an id from `next_id`.
@@ -225,12 +233,38 @@ pub spec fn Returns.has_accepted(self, figures: Report) -> Bool {
     or (@total_in_use is some(total) and total.has_figures_of(figures))
 }
 
+pub spec fn Returns.has_heard(self, report: Report) -> Bool {
+  @slot_for(report.scope) is some(slot) and slot.has_heard(report)
+}
+
+// Whether each accepted report is one of these, or was accepted already.
+pub spec fn Returns.accepts_only(self, reports: [Report], since: Returns) -> Bool {
+  every scope: Scope {
+    if @accepted_for(scope) is some(report) {
+      since.accepted_for(scope) == report or reports.has(report)
+    }
+  }
+}
+
 spec fn Returns.slot_for(self, scope: Scope) -> Slot? {
   match scope {
     :part(part) => @parts.get(part)
     :total(_) => @total
     :limit => @limit
   }
+}
+
+pub spec fn Returns.follows_poll(self, earlier: Returns, reports: [Report]) -> Bool {
+  opaque
+
+  // Each of these reports is taken in, and no other is accepted.
+  is_taken_in =
+    (every report in reports { @has_heard(report) }) and @accepts_only(reports, since: earlier)
+
+  // No poll does what only an editor may.
+  waits_for_editor = @keeps_hold_of(earlier) and @keeps_bars_of(earlier)
+
+  @follows(earlier) and is_taken_in and waits_for_editor
 }
 
 pub spec fn Returns.follows_decision(self, earlier: Returns, id: Int, decision: Decision) -> Bool {
@@ -280,6 +314,10 @@ fn Returns.offer(edit self, report: Report, max_jump: u32, id: Int) -> Outcome {
   }
 
   claim @keeps_bars_of(old self)
+  claim @has_heard(report) and @accepts_only([report], since: old self)
+  claim every earlier: Report {
+    if (old self).has_heard(earlier) { @has_heard(earlier) }
+  }
 
   match report.scope {
     :part(part) => {

@@ -2,7 +2,7 @@
 import bytes { Bytes }
 import ./county { Returns }
 import ./election { Election, Invalid }
-import ./feed { Feed, Refusal }
+import ./feed { Entry, Feed, Refusal }
 import ./reports { Report, Scope, Source }
 import ./slot { Decision, DecisionError, Hold }
 
@@ -50,25 +50,30 @@ pub fn Desk.new(election_id: Str) -> Desk { Desk { election_id } }
 pub fn Desk.receive(edit self, answers: [(Source, Answer)], election: Election, now: Moment) {
   claim @waits_for_editor(old self)
 
-  var arrived = Map<Race, List<Report>>()
-  for (source, answer) in answers {
-    @servers.get_or_insert(source, ServerStatus {}).record(answer, now)
-    :changed(feed, _) = answer else continue
-    for entry in feed.entries {
-      race = Race { contest: entry.contest, county: entry.county }
-      arrived.get_or_insert(race, []).push(entry.report)
+  // Each report goes to the returns of its own contest and county, and to no others.
+  claim every race: Race, report: Report {
+    if is_sent(answers, race, report) { @returns_in(race).has_heard(report) }
+  }
+
+  claim every race: Race, scope: Scope {
+    if @accepted_for(race, scope) is some(report) {
+      (old self).accepted_for(race, scope) == report or is_sent(answers, race, report)
     }
   }
 
-  spec start = @races
+  for (source, answer) in answers {
+    @servers.get_or_insert(source, ServerStatus {}).record(answer, now)
+  }
+
+  arrived = reports_by_race(answers)
+  spec start = self
   for race, batch in arrived {
-    invariant every other, before in start {
-      @races.get(other) is some(after)
-        and if _rest.has(other) {
-          identical(after, before)
-        } else {
-          after.follows(before) and after.keeps_bars_of(before) and after.keeps_hold_of(before)
-        }
+    invariant every other: Race {
+      if arrived.get(other) is some(reports) and not _rest.has(other) {
+        @races.get(other) is some(after) and after.follows_poll(start.returns_in(other), reports)
+      } else {
+        identical(@races.get(other), start.races.get(other))
+      }
     }
 
     max_jump = election.counties[race.county].max_jump
@@ -138,6 +143,44 @@ pub fn Desk.check_fits(self, election: Election) {
     contest = election.contests.get(race.contest) else continue
     for report in each.all_reports() { election.check_names(contest, race.county, report) }
   }
+}
+
+spec fn is_sent(answers: [(Source, Answer)], race: Race, report: Report) -> Bool {
+  any each in answers {
+    each.1 is :changed(feed, _) and any entry in feed.entries { is_entry_of(entry, race, report) }
+  }
+}
+
+spec fn is_entry_of(entry: Entry, race: Race, report: Report) -> Bool {
+  entry.contest == race.contest and entry.county == race.county and entry.report == report
+}
+
+fn reports_by_race(answers: [(Source, Answer)]) -> Map<Race, List<Report>> {
+  claim every race: Race, report: Report {
+    (result.get(race) is some(reports) and reports.has(report)) == is_sent(answers, race, report)
+  }
+
+  var arrived = Map<Race, List<Report>>()
+  for index, (_, answer) in answers {
+    invariant every race: Race, report: Report {
+      (arrived.get(race) is some(reports) and reports.has(report))
+        == is_sent(answers[..index], race, report)
+    }
+
+    :changed(feed, _) = answer else continue
+    for row, entry in feed.entries {
+      invariant every race: Race, report: Report {
+        (arrived.get(race) is some(reports) and reports.has(report))
+          == (is_sent(answers[..index], race, report)
+            or any done in 0..row { is_entry_of(feed.entries[done], race, report) })
+      }
+
+      race = Race { contest: entry.contest, county: entry.county }
+      arrived.get_or_insert(race, []).push(entry.report)
+    }
+  }
+
+  arrived
 }
 
 fn ServerStatus.record(edit self, answer: Answer, now: Moment) {

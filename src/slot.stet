@@ -59,6 +59,13 @@ pub spec fn Slot.bars(self, figures: Report) -> Bool {
     and not (@accepted is some(report) and report.has_figures_of(figures))
 }
 
+// Whether this report or one no older has been accepted or is held, or its figures were rejected.
+pub spec fn Slot.has_heard(self, report: Report) -> Bool {
+  (@newest_accepted() is some(newest) and newest >= report.as_of)
+    or (@held is some(hold) and hold.report.as_of >= report.as_of)
+    or any hold in @rejected { hold.report.has_figures_of(report) }
+}
+
 // The time of the newest report that has been accepted, even if an editor has rejected it since.
 pub fn Slot.newest_accepted(self) -> Moment? { @accepted?.as_of else @withdrawn_as_of }
 
@@ -77,6 +84,12 @@ pub fn Slot.offer(edit self, report: Report, suspicion: Suspicion?, id: Int) -> 
 
   claim every figures: Report {
     if (old self).bars(figures) { @bars(figures) }
+  }
+
+  // No report is dropped, except for one that's no older.
+  claim @has_heard(report)
+  claim every earlier: Report {
+    if (old self).has_heard(earlier) { @has_heard(earlier) }
   }
 
   if @is_stale(report) { return :stale }
