@@ -1,7 +1,7 @@
 // All that's known of one contest in one county, and which of its reports are on the map.
 import bytes { Bytes }
 import ./election { MaxJump }
-import ./reports { Counts, Part, Report, Scope }
+import ./reports { Counts, Measure, Part, Report, Scope }
 import ./review
 import ./slot { Decision, DecisionError, Hold, Outcome, Slot }
 
@@ -43,6 +43,24 @@ pub Returns is Bytes
 
 pub fn Returns.new() -> Returns { Returns {} }
 
+// The county's ballots on the map, or a choice's votes there.
+pub spec fn Returns.on_map(self, measure: Measure) -> Int {
+  opaque
+
+  amount_with(@total_in_use, @parts, measure)
+}
+
+// What this total and the accepted parts outside it come to.
+spec fn amount_with(total: Report?, parts: Map<Part, Slot>, measure: Measure) -> Int {
+  (if total is some(sum) { sum.amount(measure) } else { 0 })
+    + parts.entry_list().sum(entry => amount_beside(total, entry.key, entry.value, measure))
+}
+
+spec fn amount_beside(total: Report?, part: Part, slot: Slot, measure: Measure) -> Int {
+  report = slot.accepted else return 0
+  if total is some(sum) and sum.covers(part) { 0 } else { report.amount(measure) }
+}
+
 // The reports on the map: the total in use, and each part that it doesn't include.
 pub fn Returns.shown(self) -> List<Report> {
   // No ballot is on the map twice.
@@ -55,6 +73,10 @@ pub fn Returns.shown(self) -> List<Report> {
 
   // Nothing on it has figures that are barred.
   claim every report in result { not @bars(report) }
+
+  claim every measure: Measure {
+    result.sum(report => report.amount(measure)) == @on_map(measure)
+  }
 
   var shown = List<Report>()
   if @total_in_use is some(total) { shown.push(total) }
@@ -72,6 +94,7 @@ pub fn Returns.uncounted_at_most(self) -> Int? {
     uncounted >= 0
       and @limit.accepted is some(limit)
       and uncounted + @shown().sum(report => Int(report.ballots)) == limit.ballots
+      and uncounted + @on_map(:ballots) == limit.ballots
   }
 
   limit = try @limit.accepted
@@ -85,6 +108,15 @@ pub fn Returns.uncounted_at_most(self) -> Int? {
 
 // Whether figures on the map are known to be wrong, by reports that can't take their place yet.
 pub fn Returns.is_outdated(self) -> Bool {
+  // A total can't hide a correction that's later than it.
+  claim every part, slot in @parts {
+    if @total_in_use is some(total)
+        and total.covers(part)
+        and slot.accepted?.correction is some(own) {
+      result or own.at <= total.as_of
+    }
+  }
+
   if @total_in_use is some(total) {
     // Parts that have caught up would be on the map, unless they came to less than the total.
     if @has_revised_part(total, total.as_of) or @have_parts_caught_up(total) { return true }
@@ -207,7 +239,13 @@ pub fn Returns.find_hold(self, id: Int) -> Hold? {
   @total.find_hold(id) else @limit.find_hold(id)
 }
 
-pub spec fn Returns.is_total_in_use_held(self) -> Bool { @hold_in_use is not none }
+// Whether a precinct, a batch, a total or the limit waits for an editor.
+pub spec fn Returns.has_hold(self) -> Bool {
+  @hold_in_use is not none
+    or @total.held is not none
+    or @limit.held is not none
+    or any _, slot in @parts { slot.held is not none }
+}
 
 // If a total was held on the map, and its figures are there now, they're held under the same id.
 pub spec fn Returns.keeps_hold_of(self, earlier: Returns) -> Bool {
@@ -291,7 +329,7 @@ pub spec fn Returns.follows_decision(self, earlier: Returns, id: Int, decision: 
 
 // The holds that no editor has decided on.
 pub fn Returns.holds(self) -> List<Hold> {
-  claim if @is_total_in_use_held() { not result.is_empty() }
+  claim result.is_empty() == not @has_hold()
 
   var holds = @parts.filter_map((_, slot) => slot.held)
   if @hold_in_use is some(hold) { holds.push(hold) }

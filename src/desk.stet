@@ -61,7 +61,16 @@ pub fn Desk.receive(edit self, answers: [(Source, Answer)], election: Election, 
     }
   }
 
-  for (source, answer) in answers {
+  // A server's refusals are those of its latest feed, whatever has failed since.
+  claim every source: Source {
+    @refusals_of(source) == refusals_after(answers, source, (old self).refusals_of(source))
+  }
+
+  for index, (source, answer) in answers {
+    invariant every each: Source {
+      @refusals_of(each) == refusals_after(answers[..index], each, (old self).refusals_of(each))
+    }
+
     @servers.get_or_insert(source, ServerStatus {}).record(answer, now)
   }
 
@@ -82,6 +91,8 @@ pub fn Desk.receive(edit self, answers: [(Source, Answer)], election: Election, 
 }
 
 pub fn Desk.decide(edit self, id: Int, decision: Decision) {
+  claim every source: Source { @refusals_of(source) == (old self).refusals_of(source) }
+
   // The decision is made in the returns that have this hold, and the others are left alone.
   claim if succeeds {
     any race, before in old @races {
@@ -130,6 +141,12 @@ pub fn Desk.holds(self) -> List<(Race, Hold)> {
 
 // Whether either server's latest feed had a report for this contest that couldn't be used.
 pub fn Desk.has_refusal(self, contest: Str) -> Bool {
+  claim every source: Source {
+    every refusal in @refusals_of(source) {
+      if refusal.contest is none or refusal.contest == contest { result }
+    }
+  }
+
   @servers.any((_, status) => {
     status.refusals.any(refusal => refusal.contest is none or refusal.contest == contest)
   })
@@ -143,6 +160,21 @@ pub fn Desk.check_fits(self, election: Election) {
     contest = election.contests.get(race.contest) else continue
     for report in each.all_reports() { election.check_names(contest, race.county, report) }
   }
+}
+
+pub spec fn Desk.refusals_of(self, source: Source) -> [Refusal] {
+  status = @servers.get(source) else return []
+  status.refusals
+}
+
+spec fn refusals_after(
+  answers: [(Source, Answer)],
+  source: Source,
+  earlier: [Refusal],
+) -> [Refusal] {
+  latest = answers.last() else return earlier
+  if latest.0 == source and latest.1 is :changed(feed, _) { return feed.refusals }
+  refusals_after(answers[..answers.size - 1], source, earlier)
 }
 
 spec fn is_sent(answers: [(Source, Answer)], race: Race, report: Report) -> Bool {

@@ -76,6 +76,11 @@ pub data ReportUsed {
 }
 
 pub fn build(state: Desk, election: Election, now: Moment) -> MapData {
+  claim result.contests.size == election.contests.size
+  claim every written in result.contests {
+    election.contests.get(written.id) is some(contest) and is_true_to(written, state, contest)
+  }
+
   MapData {
     election: election.id,
     written_at: now,
@@ -90,17 +95,7 @@ fn server(source: Source, status: ServerStatus) -> Server {
 }
 
 fn contest_result(state: Desk, election: Election, id: Str, contest: Contest) -> ContestResult {
-  // As the figures are written, no rival can catch the leader of a contest that's marked.
-  claim if result.unbeatable {
-    is_out_of_reach(result.figures.value) and result.cautions.is_empty()
-  }
-
-  // No total that's held on the map supports the mark.
-  claim if result.unbeatable {
-    every county in contest.counties {
-      not state.returns_in(Race { contest: id, county }).is_total_in_use_held()
-    }
-  }
+  claim result.id == id and is_true_to(result, state, contest)
 
   choices = contest.choices.keys()
   county_ids = contest.counties.keys()
@@ -109,9 +104,9 @@ fn contest_result(state: Desk, election: Election, id: Str, contest: Contest) ->
   var counties = List<CountyResult>(), cautions = List<Caution>()
   if state.has_refusal(id) { cautions.push(:refused_report) }
   for index, county_id in county_ids {
-    invariant every done in 0..index {
-      if all_returns[done].is_total_in_use_held() { not cautions.is_empty() }
-    }
+    invariant cautions.is_empty()
+      == (not state.has_refusal(id)
+        and every done in 0..index { is_beyond_doubt(all_returns[done]) })
 
     local = county_result(county_id, election.counties[county_id], choices, all_returns[index])
     for caution in local.cautions { cautions.push_unique(caution) }
@@ -130,6 +125,42 @@ fn contest_result(state: Desk, election: Election, id: Str, contest: Contest) ->
   }
 }
 
+// The figures and the limit come from every one of the contest's counties. A hold, a refused report
+// or outdated figures give a caution and take the mark away. No rival can catch a marked leader.
+spec fn is_true_to(written: ContestResult, state: Desk, contest: Contest) -> Bool {
+  opaque
+
+  all_returns =
+    contest.counties.keys().map(county => state.returns_in(Race { contest: written.id, county }))
+  is_undoubted = not state.has_refusal(written.id)
+    and every each in all_returns { is_beyond_doubt(each) }
+
+  totals = written.figures.value
+  is_clear = totals.uncounted_at_most is some(most) and totals.margin > most
+
+  adds_up(totals, contest.choices.keys(), all_returns)
+    and written.cautions.is_empty() == is_undoubted
+    and written.unbeatable == (is_clear and is_undoubted)
+    and (not written.unbeatable or is_out_of_reach(totals))
+}
+
+spec fn is_beyond_doubt(known: Returns) -> Bool { not known.has_hold() and not known.is_outdated() }
+
+spec fn adds_up(written: Figures, choices: [Text], counties: [Returns]) -> Bool {
+  written.ballots == counties.sum(each => each.on_map(:ballots))
+    and (every choice in choices {
+      written.votes.get(choice) is some(votes)
+        and votes == counties.sum(each => each.on_map(:votes(choice)))
+    })
+    and if written.uncounted_at_most is some(most) {
+      (every each in counties { each.limit.accepted is not none })
+        and most >= 0
+        and written.ballots + most == counties.sum(each => each.limit.accepted?.ballots else 0)
+    } else {
+      true
+    }
+}
+
 spec fn is_out_of_reach(written: Figures) -> Bool {
   written.uncounted_at_most is some(most)
     and written.leader is some(leader)
@@ -143,7 +174,10 @@ fn county_result(
   choices: [Text],
   known: Returns,
 ) -> CountyResult {
-  claim if known.is_total_in_use_held() { result.cautions.has(:held_report) }
+  claim result.cautions.has(:held_report) == known.has_hold()
+  claim result.cautions.has(:outdated_figures) == known.is_outdated()
+  claim result.cautions.is_empty() == is_beyond_doubt(known)
+  claim if are_distinct(choices) { adds_up(result.figures.value, choices, [known]) }
 
   shown = known.shown()
   used = shown.map(report => report_used(report))
@@ -174,6 +208,11 @@ spec fn are_distinct(choices: [Text]) -> Bool {
 fn figures(choices: [Text], counted: Standing, shown: [Report]) -> Figures {
   require counted.votes.size == choices.size
   claim if counted.is_unbeatable() and are_distinct(choices) { is_out_of_reach(result) }
+  claim result.margin == (counted.lead()?.margin else 0)
+  claim result.ballots == counted.ballots and result.uncounted_at_most == counted.uncounted_at_most
+  claim if are_distinct(choices) {
+    every index, choice in choices { result.votes.get(choice) == counted.votes[index] }
+  }
 
   var votes = Map<Text, Int>()
   for index, choice in choices {

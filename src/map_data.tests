@@ -48,6 +48,25 @@ test "a county that hasn't been heard from keeps a contest open" {
   expect not map_after(alder + [row(limit(0, 900), "judge", "brook")]).contests[1].unbeatable
 }
 
+test "a hold of any kind, in any of a contest's counties, withholds the mark" {
+  county = each("alder", "brook")
+  clear = [
+    row(part("P1", 5, 900, 0), "judge"),
+    row(limit(0, 900), "judge"),
+    row(limit(0, 9), "judge", "brook"),
+  ]
+  trouble = each(
+    part(if county == "alder" { "P2" } else { "Q1" }, 6, 0, 1001),
+    part("M1", 6, 0, 2001),
+    total("M1", 6, 0, 3001),
+    limit(0, 8),
+  )
+
+  expect map_after(clear).contests[1].unbeatable
+  judge = map_after(clear + [row(trouble, "judge", county)]).contests[1]
+  expect judge.cautions == [:held_report] and not judge.unbeatable
+}
+
 test "each caution withholds the mark" (caution: Caution) {
   trouble = match caution {
     :held_report => row(total("P1 P2", 6, 350, 550))

@@ -42,6 +42,16 @@ pub fn Report.parts(self) -> List<Part> {
 // A choice that a report leaves out has no votes in it.
 pub fn Report.votes_for(self, choice: Str) -> Int { @votes.get(choice) else 0 }
 
+// One of the numbers in a report.
+pub type Measure = ballots | votes(Text)
+
+pub spec fn Report.amount(self, measure: Measure) -> Int {
+  match measure {
+    :ballots => @ballots
+    :votes(choice) => @votes_for(choice)
+  }
+}
+
 // Later reports keep repeating a correction, so it only explains a change from before its time.
 pub fn Report.is_corrected_after(self, moment: Moment) -> Bool {
   @correction is some(correction) and correction.at > moment

@@ -1,6 +1,6 @@
 // Who leads, by how much, and whether the remaining ballots can change that.
 import ./county { Returns }
-import ./reports { Report }
+import ./reports { Measure, Report }
 
 pub data Lead {
   leader: Size,  // a position in the list of votes
@@ -21,13 +21,33 @@ pub fn Standing.of(choices: [Text], counties: [Returns]) -> Standing {
       == counties.flat_map(each => each.shown()).sum(report => report.votes_for(choice))
   }
 
+  claim every index, choice in choices {
+    result.votes[index] == counties.sum(each => each.on_map(:votes(choice)))
+  }
+
+  claim result.ballots == counties.sum(each => each.on_map(:ballots))
+
   // One county with no known limit makes the whole unknown.
   claim if result.uncounted_at_most is some(most) {
     (every each in counties { each.uncounted_at_most() is not none })
       and most == counties.sum(each => each.uncounted_at_most() else 0)
   }
 
+  claim if result.uncounted_at_most is some(most) {
+    (every each in counties { each.limit.accepted is not none })
+      and most >= 0
+      and result.ballots + most == counties.sum(each => each.limit.accepted?.ballots else 0)
+  }
+
   shown = counties.flat_map(each => each.shown())
+  proof adds_up_by_county(counties, :ballots)
+  prove every choice in choices {
+    shown.sum(report => report.votes_for(choice))
+      == counties.sum(each => each.on_map(:votes(choice)))
+  } by {
+    adds_up_by_county(counties, :votes(choice))
+  }
+
   Standing {
     ballots: shown.sum(report => Int(report.ballots)),
     votes: choices.map(choice => votes_in(shown, choice)),
@@ -83,6 +103,14 @@ pub fn Standing.is_unbeatable(self) -> Bool {
 
   lead = @lead() else return false
   @uncounted_at_most is some(most) and lead.margin > most
+}
+
+proof fn adds_up_by_county(counties: [Returns], measure: Measure) {
+  require every each in counties { each.shown() returns _ }
+  claim counties.flat_map(each => each.shown()).sum(report => report.amount(measure))
+    == counties.sum(each => each.on_map(measure))
+
+  if counties.size > 0 { adds_up_by_county(counties[..counties.size - 1], measure) }
 }
 
 fn votes_in(reports: [Report], choice: Str) -> Size {
