@@ -30,6 +30,7 @@ Reports
 Holds
 - A report is held if its ballots or a choice's votes rise by more than `max_jump`, even in a correction or a first report. It's also held if it lowers a count with no new correction, lacks the latest correction, or differs from an accepted report with the same time.
 - A total is also compared with the reports that it would displace. It's held if it loses a precinct or batch with no new correction, or includes one whose report is held or rejected, unless a later total has been approved.
+- A total's jump is measured from the reports that it would displace, or from the last accepted total if none of its parts has been corrected or approved since.
 - A total that's exactly the sum of its accepted parts isn't a jump, and may fall if one of them has been corrected or approved since the last total.
 - A limit is held if it falls by more than `max_jump.total`, or differs from one with the same time.
 - A hold ends by itself when a newer report is accepted. If newer figures are held too, they take its place under a new id.

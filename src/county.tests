@@ -124,6 +124,24 @@ test "once an editor has approved a total, only a new doubt holds the next ones"
   expect returns.holds().map(hold => hold.suspicion) == [:jump, :doubted_part]
 }
 
+test "a total that a correction or an editor has overruled doesn't excuse the next one's jump" (
+  is_corrected: Bool,
+) {
+  var evening = evening_after([total("P1", 1, 290, 0), total("P1", 2, 580, 0)])
+  (mended, again) = (part("P1", 3, 110, 0), total("P1", 4, 580, 0))
+  if is_corrected {
+    evening.poll([part("P1", 0, 10, 0), corrected(mended, 3)])
+  } else {
+    evening.poll([mended])
+    evening.decide(1, :approve)
+  }
+
+  expect evening.returns.shown().map(report => report.ballots) == [110]
+  evening.poll([if is_corrected { corrected(again, 3) } else { again }])
+  expect evening.returns.shown().map(report => report.ballots) == [110]
+  expect evening.returns.holds().map(hold => hold.suspicion) == [:jump]
+}
+
 test "each kind of report has its own allowed jump" (extra: Bool) {
   over: u32 = if extra { 1 } else { 0 }
   report = each(part("P1", 1, 100, over), part("M1", 1, 200, over), total("P1", 1, 300, over))

@@ -64,9 +64,10 @@ pub fn of_total(total: Report, context: Context, max_jump: u32) -> Suspicion? {
   if context.has_doubted_part { return :doubted_part }
   if lacks_part_correction(total, context) { return :lacks_correction }
 
+  // A total that's waiting has been reviewed, so this one may build on it, unless it's overruled.
   counts = total.counts()
-  if context.previous is some(before) and not counts.exceeds(before.counts(), max_jump) {
-    return none
+  if context.previous is some(before) and not context.has_revised_part {
+    if not counts.exceeds(before.counts(), max_jump) { return none }
   }
 
   jump_from(Counts.of(context.displaced), counts, max_jump)

@@ -1,0 +1,122 @@
+// Plays random nights on which the servers may send any figures, several to a poll, and watches
+// only the counts on the map: rules 3 and 4 in NOTES.md.
+import ./county { Returns }
+import ./election { MaxJump }
+import ./reports { Report }
+import ./samples { corrected, part, total }
+import ./slot { Decision }
+
+type Place = Int where 0 <= it <= 1
+type Minute = Int where 0 <= it <= 4
+type Votes = u32 where it <= 4
+
+const names: List<Text> = ["P1", "P2"]
+const max_jump = MaxJump { precinct: 2, mail_batch: 2, total: 3 }
+
+// `age` is how far behind the clock a report is.
+data Sent {
+  is_total: Bool,
+  place: Place,
+  age: Minute,
+  ash: Votes,
+  birch: Votes,
+  is_corrected: Bool,
+}
+
+type Step = poll(Sent) | poll_two(Sent, Sent) | decide(pick: u8, Decision)
+
+data Night {
+  known: Returns = Returns.new(),
+  next_id: Int = 1,
+  now: Int = 4,
+  approved: List<Report> = [],
+  corrected_at: List<Moment> = [],
+}
+
+fn Night.report(self, sent: Sent) -> Report {
+  at = @now - sent.age
+  report = if sent.is_total {
+    total(names[..sent.place + 1].join(" "), at, sent.ash, sent.birch)
+  } else {
+    part(names[sent.place], at, sent.ash, sent.birch)
+  }
+
+  if sent.is_corrected { corrected(report, at) } else { report }
+}
+
+// Returns the poll's reports, or none for a decision.
+fn Night.play(edit self, step: Step) -> List<Report>? {
+  @now += 1
+  reports: List<Report> = match step {
+    :poll(sent) => [@report(sent)]
+    :poll_two(first, second) => [@report(first), @report(second)]
+    :decide(pick, decision) => {
+      holds = @known.holds()
+      if holds.is_empty() { return none }
+      hold = holds[Int(pick) % holds.size]
+      @known.decide(hold.id, decision, edit @next_id) catch :overtaken { return none }
+      if decision is :approve { @approved.push(hold.report) }
+      return none
+    }
+  }
+
+  @corrected_at += reports.filter_map(report => report.correction?.at)
+  @known.receive(reports, max_jump, edit @next_id)
+  reports
+}
+
+fn counts(reports: [Report]) -> [Int; 3] {
+  [
+    reports.sum(report => Int(report.ballots)),
+    reports.sum(report => report.votes_for("ash")),
+    reports.sum(report => report.votes_for("birch")),
+  ]
+}
+
+fn rises_over(after: [Report], before: [Report], allowed: Int) -> Bool {
+  (new_counts, old_counts) = (counts(after), counts(before))
+  any index in 0..3 { new_counts[index] > old_counts[index] + allowed }
+}
+
+test "a poll lowers a count only after a correction or an approval that's later than the map" (
+  steps: List<Step>,
+) {
+  var night = Night {}
+  for step in steps {
+    before = night.known.shown()
+    if night.play(step) is none { continue }
+    if rises_over(before, night.known.shown(), 0) {
+      revisions = night.corrected_at + night.approved.map(report => report.as_of)
+      expect before.any(report => revisions.any(time => time > report.as_of))
+    }
+  }
+}
+
+// Whether one of its precincts has had a correction or an approval that's later than it.
+fn Night.is_overruled(self, sum: Report) -> Bool {
+  sum.parts().any(own => {
+    is_corrected =
+      @known.accepted_for(:part(own)) is some(report) and report.is_corrected_after(sum.as_of)
+    is_corrected or @approved.any(report => report.is_for(own) and report.as_of > sum.as_of)
+  })
+}
+
+test "a total jumps over what it displaces only by building on an earlier one that still stands" (
+  steps: List<Step>,
+) {
+  var night = Night {}
+  for step in steps {
+    before = night.known.shown()
+    last = night.known.accepted_for(:total(Set()))
+    reports = night.play(step) else continue
+    [sent] = reports else continue
+    if sent.scope is :part(_) or before.has(sent) or not night.known.shown().has(sent) { continue }
+
+    displaced = before.filter(report => report.parts().any(own => sent.covers(own)))
+    if rises_over([sent], displaced, max_jump.total) {
+      expect last is some(sum)
+        and not rises_over([sent], [sum], max_jump.total)
+        and not night.is_overruled(Report { ..sent, as_of: sum.as_of })
+    }
+  }
+}
