@@ -1,4 +1,6 @@
 // All that's known of one contest in one county, and which of its reports are on the map.
+part county_rules
+
 import bytes { Bytes }
 import ./election { MaxJump }
 import ./reports { Counts, Measure, Part, Report, Scope }
@@ -25,41 +27,9 @@ pub type Returns {
   claim if @hold_in_use is some(hold) { hold.report.scope is :total(_) }
   claim every method { @follows(old self) }
 
-// No accepted report is ever replaced by an older one, and only a total can be taken back.
-pub spec fn Returns.follows(self, earlier: Returns) -> Bool {
-  @total.follows(earlier.total)
-    and is_no_older(@limit.accepted, earlier.limit.accepted)
-    and every part, slot in earlier.parts {
-      @parts.get(part) is some(now) and is_no_older(now.accepted, slot.accepted)
-    }
-}
-
-spec fn is_no_older(report: Report?, than: Report?) -> Bool {
-  before = than else return true
-  report is some(after) and after.as_of >= before.as_of
-}
-
 pub Returns is Bytes
 
 pub fn Returns.new() -> Returns { Returns {} }
-
-// The county's ballots on the map, or a choice's votes there.
-pub spec fn Returns.on_map(self, measure: Measure) -> Int {
-  opaque
-
-  amount_with(@total_in_use, @parts, measure)
-}
-
-// What this total and the accepted parts outside it come to.
-spec fn amount_with(total: Report?, parts: Map<Part, Slot>, measure: Measure) -> Int {
-  (if total is some(sum) { sum.amount(measure) } else { 0 })
-    + parts.entry_list().sum(entry => amount_beside(total, entry.key, entry.value, measure))
-}
-
-spec fn amount_beside(total: Report?, part: Part, slot: Slot, measure: Measure) -> Int {
-  report = slot.accepted else return 0
-  if total is some(sum) and sum.covers(part) { 0 } else { report.amount(measure) }
-}
 
 // The reports on the map: the total in use, and each part that it doesn't include.
 pub fn Returns.shown(self) -> List<Report> {
@@ -237,94 +207,6 @@ pub fn Returns.find_hold(self, id: Int) -> Hold? {
   }
 
   @total.find_hold(id) else @limit.find_hold(id)
-}
-
-// Whether a precinct, a batch, a total or the limit waits for an editor.
-pub spec fn Returns.has_hold(self) -> Bool {
-  @hold_in_use is not none
-    or @total.held is not none
-    or @limit.held is not none
-    or any _, slot in @parts { slot.held is not none }
-}
-
-// If a total was held on the map, and its figures are there now, they're held under the same id.
-pub spec fn Returns.keeps_hold_of(self, earlier: Returns) -> Bool {
-  before = earlier.hold_in_use else return true
-  total = @total_in_use else return true
-  not total.has_figures_of(before.report)
-    or (@hold_in_use is some(now) and now.id == before.id and now.report.has_figures_of(total))
-}
-
-// Whether an editor has rejected these figures, and they're neither accepted nor on the map.
-pub spec fn Returns.bars(self, figures: Report) -> Bool {
-  @slot_for(figures.scope) is some(slot) and slot.bars(figures) and not @has_accepted(figures)
-}
-
-pub spec fn Returns.keeps_bars_of(self, earlier: Returns) -> Bool {
-  every figures: Report {
-    if earlier.bars(figures) { @bars(figures) }
-  }
-}
-
-pub spec fn Returns.has_accepted(self, figures: Report) -> Bool {
-  (@slot_for(figures.scope)?.accepted is some(report) and report.has_figures_of(figures))
-    or (@total_in_use is some(total) and total.has_figures_of(figures))
-}
-
-pub spec fn Returns.has_heard(self, report: Report) -> Bool {
-  @slot_for(report.scope) is some(slot) and slot.has_heard(report)
-}
-
-// Whether each accepted report is one of these, or was accepted already.
-pub spec fn Returns.accepts_only(self, reports: [Report], since: Returns) -> Bool {
-  every scope: Scope {
-    if @accepted_for(scope) is some(report) {
-      since.accepted_for(scope) == report or reports.has(report)
-    }
-  }
-}
-
-spec fn Returns.slot_for(self, scope: Scope) -> Slot? {
-  match scope {
-    :part(part) => @parts.get(part)
-    :total(_) => @total
-    :limit => @limit
-  }
-}
-
-pub spec fn Returns.follows_poll(self, earlier: Returns, reports: [Report]) -> Bool {
-  opaque
-
-  // Each of these reports is taken in, and no other is accepted.
-  is_taken_in =
-    (every report in reports { @has_heard(report) }) and @accepts_only(reports, since: earlier)
-
-  // No poll does what only an editor may.
-  waits_for_editor = @keeps_hold_of(earlier) and @keeps_bars_of(earlier)
-
-  @follows(earlier) and is_taken_in and waits_for_editor
-}
-
-pub spec fn Returns.follows_decision(self, earlier: Returns, id: Int, decision: Decision) -> Bool {
-  hold = earlier.find_hold(id) else return false
-  decided = hold.report
-  is_on_map = earlier.hold_in_use?.id == id
-
-  // What's rejected is barred, unless it's a later copy of something that has been accepted.
-  is_barred = @bars(decided) or (not is_on_map and earlier.has_accepted(decided))
-
-  // Only their own approval lets barred figures back.
-  keeps_other_bars = every figures: Report {
-    if earlier.bars(figures) {
-      @bars(figures) or (decision is :approve and decided.has_figures_of(figures))
-    }
-  }
-
-  // The total on the map stays held, unless this decides on it or approves a copy of it.
-  is_copy = earlier.hold_in_use is some(own) and decided.has_figures_of(own.report)
-  keeps_hold = @keeps_hold_of(earlier) or is_on_map or (decision is :approve and is_copy)
-
-  (decision is :approve or is_barred) and keeps_other_bars and keeps_hold
 }
 
 // The holds that no editor has decided on.
