@@ -52,6 +52,15 @@ pub spec fn Report.amount(self, measure: Measure) -> Int {
   }
 }
 
+pub spec fn amount_in(reports: [Report], measure: Measure) -> Int {
+  reports.sum(report => report.amount(measure))
+}
+
+// Whether it declares a correction that was made after `earlier`.
+pub spec fn Report.corrects(self, earlier: Report) -> Bool {
+  @correction is some(correction) and correction.at > earlier.as_of
+}
+
 // Later reports keep repeating a correction, so it only explains a change from before its time.
 pub fn Report.is_corrected_after(self, moment: Moment) -> Bool {
   @correction is some(correction) and correction.at > moment
@@ -64,6 +73,7 @@ pub fn Report.reflects(self, correction: Correction) -> Bool {
 pub fn Report.counts(self) -> Counts {
   claim result.ballots == @ballots
   claim every choice: Text { result.votes_for(choice) == @votes_for(choice) }
+  claim every measure: Measure { result.amount(measure) == @amount(measure) }
 
   Counts.of([self])
 }
@@ -87,6 +97,10 @@ pub fn Report.says_same_as(self, other: Report) -> Bool {
 // Whether this total is exactly the sum of `parts`, which has one report at most for each part that
 // it includes, and no others.
 pub fn Report.is_sum_of(self, parts: [Report]) -> Bool {
+  claim result
+    == (parts.size == @parts().size
+      and every measure: Measure { @amount(measure) == amount_in(parts, measure) })
+
   parts.size == @parts().size and Counts.of(parts).equals(@counts())
 }
 
@@ -98,6 +112,8 @@ pub fn Counts.of(reports: [Report]) -> Counts {
   claim every choice: Text {
     result.votes_for(choice) == reports.sum(report => report.votes_for(choice))
   }
+
+  claim every measure: Measure { result.amount(measure) == amount_in(reports, measure) }
 
   var votes = Map<Text, Size>()
   for report in reports {
@@ -117,11 +133,25 @@ pub fn Counts.of(reports: [Report]) -> Counts {
 
 pub fn Counts.votes_for(self, choice: Str) -> Int { @votes.get(choice) else 0 }
 
+pub spec fn Counts.amount(self, measure: Measure) -> Int {
+  match measure {
+    :ballots => @ballots
+    :votes(choice) => @votes_for(choice)
+  }
+}
+
 // Whether the ballots or any choice's votes are over `allowance` more than in `other`.
 pub fn Counts.exceeds(self, other: Counts, allowance: u32 = 0) -> Bool {
   claim result
     == (@ballots > other.ballots + allowance
       or any choice: Text { @votes_for(choice) > other.votes_for(choice) + allowance })
+  claim result == any measure: Measure { @amount(measure) > other.amount(measure) + allowance }
+
+  prove @amount(:ballots) == @ballots and other.amount(:ballots) == other.ballots
+  prove every choice: Text {
+    @amount(:votes(choice)) == @votes_for(choice)
+      and other.amount(:votes(choice)) == other.votes_for(choice)
+  }
 
   @ballots > other.ballots + allowance
     or @votes.any((choice, count) => count > other.votes_for(choice) + allowance)

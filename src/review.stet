@@ -1,5 +1,5 @@
 // Decides whether a report has to wait for an editor.
-import ./reports { Counts, Report }
+import ./reports { Counts, Measure, Report, amount_in }
 
 pub table Suspicion    | explanation: Str {
   jump                 | "it adds more than one report may"
@@ -13,18 +13,22 @@ pub table Suspicion    | explanation: Str {
   shown_below_parts    | "it is on the map now, but its precincts and batches come to more"
 }
 
-// No count falls without a new correction, and the ballots don't jump.
+// No count falls without a new correction, and none jumps.
 pub spec fn is_fair_step(previous: Report?, report: Report, max_jump: u32) -> Bool {
-  before = previous else return report.ballots <= max_jump
-  is_declared = report.correction is some(correction) and correction.at > before.as_of
-  is_no_lower = report.ballots >= before.ballots
-    and every choice, count in before.votes { report.votes_for(choice) >= count }
-  (is_declared or is_no_lower) and report.ballots <= before.ballots + max_jump
+  before = previous else return every measure: Measure { report.amount(measure) <= max_jump }
+  every measure: Measure {
+    (report.corrects(before) or report.amount(measure) >= before.amount(measure))
+      and report.amount(measure) <= before.amount(measure) + max_jump
+  }
 }
 
 // `previous` is the last report that was accepted for the same precinct or batch.
 pub fn of_part(report: Report, previous: Report?, max_jump: u32) -> Suspicion? {
   claim if result is none { is_fair_step(previous, report, max_jump) }
+
+  // A fair step is only held for its time, or if it may be an old copy.
+  claim if is_fair_step(previous, report, max_jump) { result is not some(:jump | :drop) }
+  claim if previous?.as_of == report.as_of { result is not none }
 
   counts = report.counts()
   before = previous else return jump_from(Counts.of([]), counts, max_jump)
@@ -47,6 +51,21 @@ pub data Context {
 }
 
 pub fn of_total(total: Report, context: Context, max_jump: u32) -> Suspicion? {
+  // Unless its parts bear it out, it has no part in doubt, and no count in it jumps.
+  claim if result is none and not total.is_sum_of(context.parts) {
+    not context.has_doubted_part and every measure: Measure {
+      total.amount(measure) <= amount_in(context.displaced, measure) + max_jump
+        or (context.previous is some(before)
+          and not context.has_revised_part
+          and total.amount(measure) <= before.amount(measure) + max_jump)
+    }
+  }
+
+  // Unless revised parts bear it out, a count falls only by a correction.
+  claim if result is none and not (total.is_sum_of(context.parts) and context.has_revised_part) {
+    is_no_drop(total, context)
+  }
+
   // The parts have been reviewed already, so they can vouch for a total that matches them.
   is_borne_out = total.is_sum_of(context.parts)
   if context.previous is some(before) {
@@ -73,6 +92,20 @@ pub fn of_total(total: Report, context: Context, max_jump: u32) -> Suspicion? {
   jump_from(Counts.of(context.displaced), counts, max_jump)
 }
 
+// No count is below the last total's, or that of the reports that it can displace, unless it
+// corrects them.
+pub spec fn is_no_drop(total: Report, context: Context) -> Bool {
+  is_exempt = any shown in context.displaced { shown.as_of > total.as_of or total.corrects(shown) }
+  every measure: Measure {
+    (is_exempt or total.amount(measure) >= amount_in(context.displaced, measure))
+      and if context.previous is some(before) {
+        total.corrects(before) or total.amount(measure) >= before.amount(measure)
+      } else {
+        true
+      }
+  }
+}
+
 // Reviews a total that's on the map already, since its parts' reports may arrive after it. `parts`
 // has those that are accepted, and `held_dates` the dates of those that are held. Reports up to
 // `settled` don't count.
@@ -94,6 +127,13 @@ pub fn of_shown_total(
 
 // A limit that rises can only delay a call. One that falls too far can make a wrong one.
 pub fn of_limit(limit: Report, previous: Report?, max_jump: u32) -> Suspicion? {
+  claim (result is none)
+    == if previous is some(before) {
+      before.as_of != limit.as_of and limit.ballots + max_jump >= before.ballots
+    } else {
+      true
+    }
+
   before = try previous
   if before.as_of == limit.as_of { return :conflict }
   if Int(before.ballots) - limit.ballots > max_jump { :limit_drop } else { none }
@@ -108,6 +148,8 @@ fn loses_part(before: Report, total: Report) -> Bool {
 }
 
 fn lowers_count(total: Report, context: Context) -> Bool {
+  claim result or is_no_drop(total, context)
+
   if context.previous is some(before) and is_undeclared_drop(before, total) { return true }
 
   // A count may rightly have been higher after the total's time, or before its correction.
