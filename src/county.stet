@@ -3,7 +3,7 @@ part county_rules
 
 import bytes { Bytes }
 import ./election { MaxJump }
-import ./reports { Counts, Measure, Part, Report, Scope }
+import ./reports { Counts, Measure, Part, Report, Scope, amount_in }
 import ./review
 import ./slot { Decision, DecisionError, Hold, Outcome, Slot }
 
@@ -39,6 +39,12 @@ pub fn Returns.shown(self) -> List<Report> {
   // None is left off it, unless it's only in a total that isn't in use.
   claim every part, slot in @parts {
     if slot.accepted is not none { result.any(report => report.covers(part)) }
+  }
+
+  // Nothing else is on it.
+  claim every report in result {
+    identical(@total_in_use, report)
+      or any part, slot in @parts { identical(slot.accepted, report) and not @is_in_total(part) }
   }
 
   // Nothing on it has figures that are barred.
@@ -233,6 +239,16 @@ fn Returns.offer(edit self, report: Report, max_jump: u32, id: Int) -> Outcome {
     review.is_fair_step((old @parts).get(part)?.accepted, report, max_jump)
   }
 
+  claim if result is :accepted and report.scope is :total(_) {
+    (old self).is_fair_total(report, max_jump)
+  }
+
+  // Nothing else changes on the map than a precinct or batch outside the total, by its own step.
+  claim every measure: Measure {
+    @on_map(measure) - (old self).on_map(measure)
+      == if result is :accepted { (old self).step_on_map(report, measure) } else { 0 }
+  }
+
   claim @keeps_bars_of(old self)
   claim @has_heard(report) and @accepts_only([report], since: old self)
   claim every earlier: Report {
@@ -305,17 +321,38 @@ fn Returns.have_parts_caught_up(self, total: Report) -> Bool {
 }
 
 fn Returns.has_revised_part(self, total: Report, after: Moment) -> Bool {
+  claim result == @is_revised(total, after)
+
   @parts.any((part, slot) => total.covers(part) and slot.is_revised_after(after))
 }
 
 // The reports that would leave the map if this total were used.
 fn Returns.displaced_by(self, total: Report) -> List<Report> {
-  @shown().filter(shown => if shown.scope is :part(part) { total.covers(part) } else { true })
+  claim every measure: Measure {
+    amount_in(result, measure) == @amount_displaced(total, measure)
+  }
+
+  claim (any shown in result { shown.as_of > total.as_of }) == @has_to_wait(total)
+  claim (any shown in result { total.corrects(shown) }) == @is_corrected_by(total)
+
+  var displaced = List<Report>()
+  if @total_in_use is some(earlier) { displaced.push(earlier) }
+  for part, slot in @parts {
+    if slot.accepted is some(report) and total.covers(part) and not @is_in_total(part) {
+      displaced.push(report)
+    }
+  }
+
+  displaced
 }
 
 // The accepted reports of the parts that the total includes.
 fn Returns.parts_of(self, total: Report) -> List<Report> {
-  total.parts().filter_map(part => @accepted_for(:part(part)))
+  claim every measure: Measure {
+    amount_in(result, measure) == amount_inside(total, @parts, measure)
+  }
+
+  @parts.filter_map((part, slot) => if total.covers(part) { slot.accepted } else { none })
 }
 
 // A hold stands for a run of reports, so it has the date of the first as well as the latest.

@@ -109,8 +109,102 @@ spec fn amount_with(total: Report?, parts: Map<Part, Slot>, measure: Measure) ->
 }
 
 spec fn amount_beside(total: Report?, part: Part, slot: Slot, measure: Measure) -> Int {
-  report = slot.accepted else return 0
-  if total is some(sum) and sum.covers(part) { 0 } else { report.amount(measure) }
+  if total is some(sum) and sum.covers(part) { 0 } else { accepted_amount(slot, measure) }
+}
+
+// What the accepted parts that this total includes come to.
+spec fn amount_inside(total: Report, parts: Map<Part, Slot>, measure: Measure) -> Int {
+  parts.entry_list()
+    .sum(entry => if total.covers(entry.key) { accepted_amount(entry.value, measure) } else { 0 })
+}
+
+spec fn accepted_amount(slot: Slot, measure: Measure) -> Int {
+  if slot.accepted is some(report) { report.amount(measure) } else { 0 }
+}
+
+// What would leave the map if this total were used.
+spec fn Returns.amount_displaced(self, total: Report, measure: Measure) -> Int {
+  (if @total_in_use is some(sum) { sum.amount(measure) } else { 0 })
+    + @parts.entry_list().sum(entry => if total.covers(entry.key) {
+      amount_beside(@total_in_use, entry.key, entry.value, measure)
+    } else {
+      0
+    })
+}
+
+// What accepting a precinct's or a batch's report would add to the map.
+spec fn Returns.step_on_map(self, report: Report, measure: Measure) -> Int {
+  :part(part) = report.scope else return 0
+  if @is_in_total(part) { return 0 }
+  report.amount(measure)
+    - if @parts.get(part) is some(slot) { accepted_amount(slot, measure) } else { 0 }
+}
+
+// Whether this total may be accepted without an editor.
+spec fn Returns.is_fair_total(self, total: Report, max_jump: u32) -> Bool {
+  is_borne_out = @is_borne_out(total)
+  every measure: Measure {
+    (is_borne_out or @is_no_jump(total, measure, max_jump))
+      and (@may_lower(total)
+        or @has_to_wait(total)
+        or total.amount(measure) >= @amount_displaced(total, measure))
+  }
+}
+
+// It's measured from the map, or from the last total if that hasn't been overruled.
+spec fn Returns.is_no_jump(self, total: Report, measure: Measure, max_jump: u32) -> Bool {
+  total.amount(measure) <= @amount_displaced(total, measure) + max_jump
+    or (@total.accepted is some(last)
+      and not @is_revised(total, last.as_of)
+      and total.amount(measure) <= last.amount(measure) + max_jump)
+}
+
+// Whether a report has a new correction, or is a total of parts that have been revised.
+spec fn Returns.may_lower(self, report: Report) -> Bool {
+  match report.scope {
+    :part(part) => @parts.get(part)?.accepted is some(before) and report.corrects(before)
+    :total(_) => @is_corrected_by(report)
+      or (@is_borne_out(report)
+        and @total.accepted is some(last)
+        and @is_revised(report, last.as_of))
+    :limit => false
+  }
+}
+
+spec fn Returns.is_borne_out(self, total: Report) -> Bool {
+  every measure: Measure {
+    total.amount(measure) == amount_inside(total, @parts, measure)
+  }
+}
+
+// Whether one of the total's parts has a correction or an approved report that's later than
+// `after`.
+spec fn Returns.is_revised(self, total: Report, after: Moment) -> Bool {
+  any part, slot in @parts {
+    total.covers(part)
+      and ((slot.approved_as_of is some(approved) and approved > after)
+        or (slot.accepted?.correction is some(correction) and correction.at > after))
+  }
+}
+
+// Whether this total would displace a newer report.
+spec fn Returns.has_to_wait(self, total: Report) -> Bool {
+  (@total_in_use is some(sum) and sum.as_of > total.as_of) or any part, slot in @parts {
+    total.covers(part)
+      and not @is_in_total(part)
+      and slot.accepted is some(own)
+      and own.as_of > total.as_of
+  }
+}
+
+// Whether this total corrects a report that it would displace.
+spec fn Returns.is_corrected_by(self, total: Report) -> Bool {
+  (@total_in_use is some(sum) and total.corrects(sum)) or any part, slot in @parts {
+    total.covers(part)
+      and not @is_in_total(part)
+      and slot.accepted is some(own)
+      and total.corrects(own)
+  }
 }
 
 spec fn Returns.slot_for(self, scope: Scope) -> Slot? {

@@ -15,6 +15,15 @@ test "the servers' reports compete by their times, in each race" {
   expect state.returns_in(Race { ..mayor, contest: "judge" }).shown()[0].ballots == 4
 }
 
+test "each county has its own allowed jump" {
+  var strict = spring_election()
+  strict.counties["brook"].max_jump.precinct = 10
+  rows = [row(part("P1", 5, 11, 0), "judge"), row(part("Q1", 5, 11, 0), "judge", "brook")]
+  var state = Desk.new("2027-spring")
+  deliver(edit state, :county, rows, strict)
+  expect state.holds().map(((race, _)) => race.county) == ["brook"]
+}
+
 test "hold ids are unique across races, and a decision makes the next poll a full one" {
   var state = desk_with([row(part("P1", 5, 5000, 0)), row(part("P1", 5, 5000, 0), "judge")])
   expect state.holds().map(((race, hold)) => "{hold.id} {race.contest}") == ["1 mayor", "2 judge"]

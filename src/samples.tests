@@ -101,8 +101,13 @@ pub fn feed_json(rows: [Text]) -> Text {
 }
 
 // Polls one server, which sends these rows, an hour into the night.
-pub fn deliver(edit state: Desk, source: Source, rows: [Text]) {
-  parsed = feed.parse(feed_json(rows), source, spring_election(), minute(60))
+pub fn deliver(
+  edit state: Desk,
+  source: Source,
+  rows: [Text],
+  setup: Election = spring_election(),
+) {
+  parsed = feed.parse(feed_json(rows), source, setup, minute(60))
   validators = Validators { fingerprint: [0; 32], etag: "1", last_modified: none }
-  state.receive([(source, Answer.changed(parsed, validators))], spring_election(), minute(60))
+  state.receive([(source, Answer.changed(parsed, validators))], setup, minute(60))
 }
