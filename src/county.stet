@@ -1,5 +1,5 @@
 // All that's known of one contest in one county, and which of its reports are on the map.
-part county_rules
+part county_rules, county_lemmas
 
 import bytes { Bytes }
 import ./election { MaxJump }
@@ -23,13 +23,20 @@ pub type Returns {
 }
   claim every part, slot in @parts { slot.is_only_for(part) }
   claim @total.is_only_for_totals() and @limit.is_only_for_limits()
-  claim if @total_in_use is some(total) { total.scope is :total(_) }
+  claim if @total_in_use is some(total) {
+    total.scope is :total(_) and @total.newest_accepted() is some(newest) and total.as_of <= newest
+  }
+
   claim if @hold_in_use is some(hold) { hold.report.scope is :total(_) }
   claim every method { @follows(old self) }
 
 pub Returns is Bytes
 
-pub fn Returns.new() -> Returns { Returns {} }
+pub fn Returns.new() -> Returns {
+  claim result.is_at_rest()
+
+  Returns {}
+}
 
 // The reports on the map: the total in use, and each part that it doesn't include.
 pub fn Returns.shown(self) -> List<Report> {
@@ -117,20 +124,39 @@ pub fn Returns.receive(edit self, reports: [Report], max_jump: MaxJump, edit nex
 
   claim @follows_poll(old self, reports)
 
+  claim @is_at_rest()
+
+  // Whether an accepted report has corrected a count, or a total has given way to revised parts.
+  spec var is_declared = false
+
   // In the order of their times, each total meets the parts as they were when it was added up.
   in_order = reports.sorted_by(report => (report.as_of, report.scope is :total(_)))
   for index, report in in_order {
     invariant every done in 0..index { @has_heard(in_order[done]) }
     invariant @accepts_only(reports, since: old self)
-    invariant @follows(old self) and @keeps_bars_of(old self)
+    invariant is_no_older(@total.accepted, old @total.accepted)
+    invariant @follows(old self)
+    invariant @keeps_bars_of(old self)
+    invariant is_declared or @keeps_floor_of(old self)
 
+    spec may_lower = @may_lower(report)
     outcome = @offer(report, max_jump.of_scope(report.scope), next_id)
+    spec is_declared = is_declared or (outcome is :accepted and may_lower)
     if outcome is :held(_) { next_id += 1 }
-    if outcome is :accepted and report.scope is :total(_) { @choose_total() }
+    if outcome is :accepted and report.scope is :total(_) {
+      spec is_declared = is_declared or @hides_revision()
+      @choose_total()
+    }
   }
 
+  spec is_declared = is_declared or @hides_revision()
   @choose_total()
   @review_total_in_use(edit next_id)
+
+  // Rule 3 in NOTES.md: otherwise the poll has lowered no count on the map.
+  prove if (old self).is_at_rest() and not is_declared {
+    every measure: Measure { @on_map(measure) >= (old self).on_map(measure) }
+  }
 
   // These steps keep the proof quick.
   prove every report in reports { @has_heard(report) }
@@ -147,6 +173,7 @@ pub fn Returns.decide(edit self, id: Int, decision: Decision, edit next_id: Int)
     succeeds and @total_in_use != hold.report
   }
 
+  claim if succeeds { @is_at_rest() }
   claim if succeeds { @follows_decision(old self, id, decision) } else { identical(self, old self) }
 
   if @hold_in_use is some(hold) and hold.id == id {
@@ -173,6 +200,15 @@ pub fn Returns.decide(edit self, id: Int, decision: Decision, edit next_id: Int)
 pub fn Returns.review_total_in_use(edit self, edit next_id: Int) {
   claim @keeps_hold_of(old self) and @keeps_bars_of(old self)
   claim if @hold_in_use is some(hold) { @total_in_use == hold.report }
+  claim identical(self, Returns {
+    ..old self,
+    hold_in_use: @hold_in_use,
+    settled_as_of: @settled_as_of,
+  })
+
+  claim every measure: Measure {
+    @floor(measure) == (old self).floor(measure) and @on_map(measure) == (old self).on_map(measure)
+  }
 
   total = @total_in_use else {
     @hold_in_use = none
@@ -243,6 +279,8 @@ fn Returns.offer(edit self, report: Report, max_jump: u32, id: Int) -> Outcome {
     (old self).is_fair_total(report, max_jump)
   }
 
+  claim @keeps_floor_of(old self) or (result is :accepted and (old self).may_lower(report))
+
   // Nothing else changes on the map than a precinct or batch outside the total, by its own step.
   claim every measure: Measure {
     @on_map(measure) - (old self).on_map(measure)
@@ -250,12 +288,13 @@ fn Returns.offer(edit self, report: Report, max_jump: u32, id: Int) -> Outcome {
   }
 
   claim @keeps_bars_of(old self)
+  claim is_no_older(@total.accepted, old @total.accepted)
   claim @has_heard(report) and @accepts_only([report], since: old self)
   claim every earlier: Report {
     if (old self).has_heard(earlier) { @has_heard(earlier) }
   }
 
-  match report.scope {
+  outcome = match report.scope {
     :part(part) => {
       edit slot = @parts.get_or_insert(part, Slot.new())
       slot.offer(report, review.of_part(report, slot.accepted, max_jump), id)
@@ -263,6 +302,21 @@ fn Returns.offer(edit self, report: Report, max_jump: u32, id: Int) -> Outcome {
     :total(_) => @total.offer(report, review.of_total(report, @context_of(report), max_jump), id)
     :limit => @limit.offer(report, review.of_limit(report, @limit.accepted, max_jump), id)
   }
+
+  prove if report.scope is :part(part) { differs_by_part(old @parts, @parts, part) }
+  prove every measure: Measure {
+    if not (outcome is :accepted and (old self).may_lower(report)) {
+      @floor(measure) >= (old self).floor(measure)
+    }
+  } by {
+    match report.scope {
+      :part(part) => floor_after_part(old self, self, part, measure)
+      :total(_) if outcome is :accepted => floor_after_total(old self, self, report, measure)
+      else => floor_after_nothing(old self, self, measure)
+    }
+  }
+
+  outcome
 }
 
 fn Returns.decide_total_in_use(edit self, hold: Hold, decision: Decision) {
@@ -299,15 +353,30 @@ fn Returns.choose_total(edit self) {
   }
 
   claim @keeps_bars_of(old self)
+  claim identical(self, Returns { ..old self, total_in_use: @total_in_use })
+  claim @keeps_floor_of(old self) or (old self).hides_revision()
+  claim @is_at_rest()
 
   if @total.accepted is some(latest) {
     if @displaced_by(latest).all(shown => shown.as_of <= latest.as_of) { @total_in_use = latest }
   }
 
+  spec due = @total_in_use
   if @total_in_use is some(total) and @can_parts_replace(total) { @total_in_use = none }
+
+  prove every measure: Measure {
+    @floor(measure) == @on_map(measure)
+      and ((old self).hides_revision() or @on_map(measure) >= (old self).floor(measure))
+  } by {
+    floor_after_choice(old self, self, due, measure)
+  }
 }
 
 fn Returns.can_parts_replace(self, total: Report) -> Bool {
+  // They say the same as the total, or else none is older and they're no lower unless revised.
+  claim if result { @is_borne_out(total) or @is_overtaken(total) }
+  claim if @is_overtaken(total) { result }
+
   parts = @parts_of(total)
   if total.is_sum_of(parts) { return true }
   if not @have_parts_caught_up(total) { return false }
@@ -316,6 +385,8 @@ fn Returns.can_parts_replace(self, total: Report) -> Bool {
 
 // Whether each part in the total has its own report, and none of those is older than the total.
 fn Returns.have_parts_caught_up(self, total: Report) -> Bool {
+  claim result == @has_caught_up_with(total)
+
   total.parts()
     .all(part => @accepted_for(:part(part)) is some(report) and report.as_of >= total.as_of)
 }

@@ -104,6 +104,8 @@ pub spec fn Returns.on_map(self, measure: Measure) -> Int {
 
 // What this total and the accepted parts outside it come to.
 spec fn amount_with(total: Report?, parts: Map<Part, Slot>, measure: Measure) -> Int {
+  opaque
+
   (if total is some(sum) { sum.amount(measure) } else { 0 })
     + parts.entry_list().sum(entry => amount_beside(total, entry.key, entry.value, measure))
 }
@@ -114,6 +116,8 @@ spec fn amount_beside(total: Report?, part: Part, slot: Slot, measure: Measure) 
 
 // What the accepted parts that this total includes come to.
 spec fn amount_inside(total: Report, parts: Map<Part, Slot>, measure: Measure) -> Int {
+  opaque
+
   parts.entry_list()
     .sum(entry => if total.covers(entry.key) { accepted_amount(entry.value, measure) } else { 0 })
 }
@@ -124,6 +128,8 @@ spec fn accepted_amount(slot: Slot, measure: Measure) -> Int {
 
 // What would leave the map if this total were used.
 spec fn Returns.amount_displaced(self, total: Report, measure: Measure) -> Int {
+  opaque
+
   (if @total_in_use is some(sum) { sum.amount(measure) } else { 0 })
     + @parts.entry_list().sum(entry => if total.covers(entry.key) {
       amount_beside(@total_in_use, entry.key, entry.value, measure)
@@ -161,6 +167,8 @@ spec fn Returns.is_no_jump(self, total: Report, measure: Measure, max_jump: u32)
 
 // Whether a report has a new correction, or is a total of parts that have been revised.
 spec fn Returns.may_lower(self, report: Report) -> Bool {
+  opaque
+
   match report.scope {
     :part(part) => @parts.get(part)?.accepted is some(before) and report.corrects(before)
     :total(_) => @is_corrected_by(report)
@@ -175,6 +183,55 @@ spec fn Returns.is_borne_out(self, total: Report) -> Bool {
   every measure: Measure {
     total.amount(measure) == amount_inside(total, @parts, measure)
   }
+}
+
+// Whether the total's parts are all as new as it, and come to no less unless one has been revised.
+spec fn Returns.is_overtaken(self, total: Report) -> Bool {
+  @has_caught_up_with(total)
+    and (@is_revised(total, total.as_of) or every measure: Measure {
+      total.amount(measure) <= amount_inside(total, @parts, measure)
+    })
+}
+
+spec fn Returns.has_caught_up_with(self, total: Report) -> Bool {
+  every part: Part {
+    if total.covers(part) {
+      @parts.get(part)?.accepted is some(own) and own.as_of >= total.as_of
+    }
+  }
+}
+
+// The least that the map can show once its total has been chosen again. Partway through a poll,
+// a late precinct can be counted that the latest total is about to displace.
+spec fn Returns.floor(self, measure: Measure) -> Int {
+  opaque
+
+  latest = @total.accepted else return @on_map(measure)
+  if @has_to_wait(latest) or (@total_in_use is none and @is_overtaken(latest)) {
+    return @on_map(measure)
+  }
+
+  min(@on_map(measure), amount_with(latest, @parts, measure))
+}
+
+spec fn Returns.keeps_floor_of(self, earlier: Returns) -> Bool {
+  every measure: Measure { @floor(measure) >= earlier.floor(measure) }
+}
+
+// Whether no lower total is about to go on the map. Every poll and decision leaves it so.
+pub spec fn Returns.is_at_rest(self) -> Bool {
+  every measure: Measure { @floor(measure) == @on_map(measure) }
+}
+
+// Whether the total that's due on the map has a part that was corrected or approved after it.
+spec fn Returns.hides_revision(self) -> Bool {
+  opaque
+
+  @due_total() is some(total) and @is_revised(total, total.as_of)
+}
+
+spec fn Returns.due_total(self) -> Report? {
+  if @total.accepted is some(latest) and not @has_to_wait(latest) { latest } else { @total_in_use }
 }
 
 // Whether one of the total's parts has a correction or an approved report that's later than

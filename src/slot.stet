@@ -77,6 +77,8 @@ pub fn Slot.offer(edit self, report: Report, suspicion: Suspicion?, id: Int) -> 
     identical(@accepted, old @accepted)
   }
 
+  claim @approved_as_of == old @approved_as_of
+
   // No server can bring back figures that an editor has rejected.
   claim if result is :accepted {
     not (old @rejected).any(hold => hold.report.says_same_as(report))
