@@ -124,7 +124,7 @@ pub fn Returns.receive(edit self, reports: [Report], max_jump: MaxJump, edit nex
 
   claim @follows_poll(old self, reports)
 
-  claim @is_at_rest()
+  claim @is_at_rest() and @holds_doubted_total()
 
   // Whether an accepted report has corrected a count, or a total has given way to revised parts.
   spec var is_declared = false
@@ -173,7 +173,7 @@ pub fn Returns.decide(edit self, id: Int, decision: Decision, edit next_id: Int)
     succeeds and @total_in_use != hold.report
   }
 
-  claim if succeeds { @is_at_rest() }
+  claim if succeeds { @is_at_rest() and @holds_doubted_total() }
   claim if succeeds { @follows_decision(old self, id, decision) } else { identical(self, old self) }
 
   if @hold_in_use is some(hold) and hold.id == id {
@@ -199,7 +199,15 @@ pub fn Returns.decide(edit self, id: Int, decision: Decision, edit next_id: Int)
 // Holds the total on the map if its parts give grounds, and ends the hold of one that has left it.
 pub fn Returns.review_total_in_use(edit self, edit next_id: Int) {
   claim @keeps_hold_of(old self) and @keeps_bars_of(old self)
-  claim if @hold_in_use is some(hold) { @total_in_use == hold.report }
+  claim @holds_doubted_total()
+
+  // A hold needs grounds, or is an earlier one. Only an approval settles any grounds.
+  claim if @hold_in_use is some(hold) {
+    @has_grounds_against(hold.report)
+      or (old @hold_in_use is some(earlier) and earlier.report.has_figures_of(hold.report))
+  }
+
+  claim @settled_as_of == old @settled_as_of or @settled_as_of == @total.approved_as_of
   claim identical(self, Returns {
     ..old self,
     hold_in_use: @hold_in_use,
@@ -428,6 +436,14 @@ fn Returns.parts_of(self, total: Report) -> List<Report> {
 
 // A hold stands for a run of reports, so it has the date of the first as well as the latest.
 fn Returns.held_dates_in(self, total: Report) -> List<Moment> {
+  claim every date: Moment {
+    result.has(date) == any part, slot in @parts {
+      total.covers(part)
+        and slot.held is some(hold)
+        and (hold.since == date or hold.report.as_of == date)
+    }
+  }
+
   var dates = List<Moment>()
   for part, slot in @parts {
     if slot.held is some(hold) and total.covers(part) {

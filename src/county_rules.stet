@@ -58,6 +58,26 @@ pub spec fn Returns.keeps_hold_of(self, earlier: Returns) -> Bool {
     or (@hold_in_use is some(now) and now.id == before.id and now.report.has_figures_of(total))
 }
 
+// The total on the map is held if there are grounds against it, and no other total has that hold.
+pub spec fn Returns.holds_doubted_total(self) -> Bool {
+  if @hold_in_use is some(hold) { return @total_in_use == hold.report }
+  not (@total_in_use is some(total) and @has_grounds_against(total))
+}
+
+// One of its parts has a held report, or their accepted reports come to more than it.
+spec fn Returns.has_grounds_against(self, total: Report) -> Bool {
+  opaque
+
+  has_held_part = any part, slot in @parts {
+    total.covers(part)
+      and slot.held is some(hold)
+      and (review.bears_on(total, hold.since, @settled_as_of)
+        or review.bears_on(total, hold.report.as_of, @settled_as_of))
+  }
+
+  has_held_part or review.come_to_more(@parts_of(total), total, @settled_as_of)
+}
+
 pub spec fn Returns.keeps_bars_of(self, earlier: Returns) -> Bool {
   every figures: Report {
     if earlier.bars(figures) { @bars(figures) }

@@ -115,6 +115,10 @@ pub fn of_shown_total(
   held_dates: [Moment],
   settled: Moment?,
 ) -> Suspicion? {
+  claim (result is not none)
+    == (come_to_more(parts, total, settled)
+      or any date in held_dates { bears_on(total, date, settled) })
+
   if held_dates.any(date => is_between(date, settled, total.as_of)) { return :shown_over_held_part }
 
   // A count may rightly have been higher after the total's time, or before its correction.
@@ -123,6 +127,16 @@ pub fn of_shown_total(
   })
 
   if Counts.of(floor).exceeds(total.counts()) { :shown_below_parts } else { none }
+}
+
+// Whether a report of this date can raise a doubt about the total.
+pub spec fn bears_on(total: Report, date: Moment, settled: Moment?) -> Bool {
+  date <= total.as_of and if settled is some(approved) { date > approved } else { true }
+}
+
+pub spec fn come_to_more(parts: [Report], total: Report, settled: Moment?) -> Bool {
+  counted = parts.filter(part => bears_on(total, part.as_of, settled) and not total.corrects(part))
+  any measure: Measure { amount_in(counted, measure) > total.amount(measure) }
 }
 
 // A limit that rises can only delay a call. One that falls too far can make a wrong one.
