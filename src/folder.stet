@@ -15,6 +15,8 @@ pub fn read_election(folder: Path) -> Election {
 }
 
 pub fn read_desk(folder: Path, election: Election) -> Desk {
+  claim never uses files except [files.read, io.sync]
+
   saved = io.read("{folder}/desk.bin") catch e {
     if e.reason is :missing { return Desk.new(election.id) }
     fail unusable(e)

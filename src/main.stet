@@ -31,6 +31,9 @@ type Interval = Duration where it > 0s, "has to be more than 0s"
 Options is cli.Cli { command as "COMMAND" }
 Polling is cli.Cli { interval as "--every TIME" }
 
+// Every change goes through the one function whose claims protect the saved desk.
+claim never uses files except [files.read, folder.read_desk, folder.update]
+
 const exit_incomplete: u8 = 1
 const exit_unusable: u8 = 2
 
