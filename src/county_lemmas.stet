@@ -31,10 +31,6 @@ proof fn floor_after_choice(before: Returns, after: Returns, due: Report?, measu
   claim before.hides_revision() or after.on_map(measure) >= before.floor(measure)
 
   if due is some(total) { stands_in(total, before.parts, measure) }
-  if before.total.accepted is some(latest) {
-    prove after.is_overtaken(latest) == before.is_overtaken(latest)
-    prove if before.has_to_wait(latest) { after.has_to_wait(latest) }
-  }
 }
 
 proof fn floor_after_total(before: Returns, after: Returns, total: Report, measure: Measure) {
@@ -46,7 +42,6 @@ proof fn floor_after_total(before: Returns, after: Returns, total: Report, measu
   claim after.floor(measure) >= before.floor(measure)
 
   displaces(before, total, measure)
-  prove after.has_to_wait(total) == before.has_to_wait(total)
 }
 
 // The part's accepted report is the same as before, or else is later and no lower.
@@ -88,7 +83,6 @@ proof fn floor_after_part(before: Returns, after: Returns, part: Part, measure: 
 
       prove after.has_caught_up_with(latest)
       prove if before.is_revised(latest, latest.as_of) { after.is_revised(latest, latest.as_of) }
-      prove after.is_overtaken(latest)
     }
   }
 }

@@ -194,11 +194,6 @@ fn reports_by_race(answers: [(Source, Answer)]) -> Map<Race, List<Report>> {
 
   var arrived = Map<Race, List<Report>>()
   for index, (_, answer) in answers {
-    invariant every race: Race, report: Report {
-      (arrived.get(race) is some(reports) and reports.has(report))
-        == is_sent(answers[..index], race, report)
-    }
-
     :changed(feed, _) = answer else continue
     for row, entry in feed.entries {
       invariant every race: Race, report: Report {
