@@ -144,13 +144,15 @@ pub fn Returns.receive(edit self, reports: [Report], max_jump: MaxJump, edit nex
     spec is_declared = is_declared or (outcome is :accepted and may_lower)
     if outcome is :held(_) { next_id += 1 }
     if outcome is :accepted and report.scope is :total(_) {
-      spec is_declared = is_declared or @hides_revision()
+      spec hid_revision = @hides_revision()
       @choose_total()
+      spec is_declared = is_declared or (hid_revision and @total_in_use is none)
     }
   }
 
-  spec is_declared = is_declared or @hides_revision()
+  spec hid_revision = @hides_revision()
   @choose_total()
+  spec is_declared = is_declared or (hid_revision and @total_in_use is none)
   @review_total_in_use(edit next_id)
 
   // Rule 3 in NOTES.md: otherwise the poll has lowered no count on the map.
@@ -362,7 +364,7 @@ fn Returns.choose_total(edit self) {
 
   claim @keeps_bars_of(old self)
   claim identical(self, Returns { ..old self, total_in_use: @total_in_use })
-  claim @keeps_floor_of(old self) or (old self).hides_revision()
+  claim @keeps_floor_of(old self) or ((old self).hides_revision() and @total_in_use is none)
   claim @is_at_rest()
 
   if @total.accepted is some(latest) {
@@ -374,7 +376,8 @@ fn Returns.choose_total(edit self) {
 
   prove every measure: Measure {
     @floor(measure) == @on_map(measure)
-      and ((old self).hides_revision() or @on_map(measure) >= (old self).floor(measure))
+      and (((old self).hides_revision() and @total_in_use is none)
+        or @on_map(measure) >= (old self).floor(measure))
   } by {
     floor_after_choice(old self, self, due, measure)
   }

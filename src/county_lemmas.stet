@@ -28,7 +28,8 @@ proof fn floor_after_choice(before: Returns, after: Returns, due: Report?, measu
   }
 
   claim after.floor(measure) == after.on_map(measure)
-  claim before.hides_revision() or after.on_map(measure) >= before.floor(measure)
+  claim (before.hides_revision() and after.total_in_use is none)
+    or after.on_map(measure) >= before.floor(measure)
 
   if due is some(total) { stands_in(total, before.parts, measure) }
 }
