@@ -53,17 +53,31 @@ A corrected report has `"correction": {"at": TIME, "reason": TEXT}`. Later repor
 
 ## What's proved, and what's only tested
 
+The numbers are those of the rules in [NOTES.md](NOTES.md). The proofs begin with the reports that were read from the feeds and from desk.bin, and end with the data that's then written as JSON. They cover the calls that return, and don't rule out a panic.
+
 Proved:
-- No precinct or mail batch is in two of the reports chosen for a county, and none with an accepted report of its own is left out. Each choice's votes are added up from just those reports.
-- In a county's returns, an accepted report is never replaced by an older one, and never lost, except for a total that an editor rejects. The step that puts a total on the map never displaces a newer report.
-- A precinct's or a batch's report gets past review only if it adds no more ballots than allowed, and lowers no count without a new correction.
-- If a contest is marked unbeatable, its figures have a known limit, and the leader stays ahead even if that many ballots all go to one rival. A known limit is the sum, over every county, of its stated limit less the ballots chosen. The servers' limits are taken on trust.
-- A contest isn't marked unbeatable while a total on its map is held. No poll ends that hold while the total stays on the map, and rejecting it takes the total off at once. A report that's offered with rejected figures isn't accepted.
-- A change writes the map only after the save of the desk has succeeded.
+- **Nothing counts twice (1).** No precinct or mail batch is in two of the reports chosen for a county, and none with an accepted report of its own is left out. The ballots and votes are added up from just those reports.
+- **Nothing newer is lost (2).** No poll or decision loses a county's returns, or replaces an accepted report by an older one. Only an editor can take back a total. A poll gives each report to its own contest and county, and to no other. There it's accepted or held, unless one that's no older has been, or its figures were rejected. A total never displaces a newer report, and gives way only to parts that add up to it exactly or are no older.
+- **When a count may fall (3).** A poll lowers no count on a county's map, unless it accepts a report that corrects an earlier one, or a total gives way to parts of which one was corrected or approved after it.
+  - One such event lets off that county's whole poll. Even then, a precinct's or a batch's own count falls only by its own correction.
+  - This starts from returns as a poll or a decision left them, which isn't checked when desk.bin is read.
+- **When a count may jump (4).** Without an editor, a precinct's or a batch's ballots and votes rise by no more than is allowed. A total adds no more than is allowed to the reports that it would displace, or to the last accepted total if none of its parts has been corrected or approved since, unless it's exactly the sum of its accepted parts. A limit falls by no more than is allowed.
+  - These bound each report, and not a whole poll. Several steps can reach the map together, as when a total gives way to its parts.
+  - After each poll and decision, a total on the map is held if either ground in NOTES.md applies, and a new hold needs one of them.
+- **The mark (5).** A contest's ballots and votes are the sums over all its counties. A known `uncounted_at_most` is the sum of all their stated limits, less those ballots. The servers' limits are taken on trust.
+  - A contest has a caution just when one of its counties has any hold or outdated figures, or a server's latest feed had a refused report for it. A total that hides a later correction is outdated.
+  - It's marked just when it has no caution and its margin exceeds a known `uncounted_at_most`. The leader then stays ahead even if all those ballots go to one rival.
+- **Saving (6).** Only one function writes files. It takes the lock before it reads the desk, saves a desk that keeps the reports as in (2), and writes the map only after that save has succeeded.
+- **A held total (7).** Its hold lasts through any poll or decision that leaves the same figures on the map, unless an editor decides on it or approves a copy of it. This ends once other figures have taken their place.
+- **A rejected total (8).** Rejecting the total on the map takes it off at once. No poll or decision brings those figures back, except their own approval. The same goes for any other rejected report, unless an earlier copy had been accepted.
 
 Only tested:
-- Reading the feeds, conditional requests, gathering each contest's counties, and copying the figures into map.json.
-- Reviewing totals and limits, going back from a total to its precincts, an editor's other decisions, and the other cautions. Random nights with late and reordered reports are compared with a model of the true count.
-- Which totals on the map get a hold, and that a rejected one stays off through later polls. Random nights with wrong figures and an editor are checked after every step.
-- Crashes, power cuts, failing servers and commands that run at once, in simulation.
+- Reading the feeds and refusing their bad reports, conditional requests, and choosing the `max_jump` for a report's county and kind.
+- The other reasons for a hold, that a fair report isn't held, that an approved one goes on the map, and that holds have ids of their own.
+- The other ways to be outdated, and that `uncounted_at_most` is known when it should be.
+- Encoding desk.bin and map.json, and the map's other fields, such as its times and its lists of counties and reports.
+- That honest servers get no total held (9), and that the map ends at the true count. Random nights with late and reordered reports are compared with a model. Others, with wrong figures and an editor, check the holds and the map's counts after every step.
+- Crashes, power cuts, failing servers and commands that run at once, in simulation (6).
 - A state with 10,000 precincts and 10 contests, where a poll takes about a second and 200 MB.
+
+Checked at run time: when desk.bin is read, each report has to be filed under its own precinct, batch or kind, the total on the map can't be newer than the latest accepted one, and the names have to fit election.json. Otherwise the command refuses to run.
