@@ -25,7 +25,7 @@ Reports
 - Neither server outranks the other: the later `as_of` wins. A report that a feed stops listing stays.
 - A report is refused if it's malformed, has more votes than ballots, names an unknown county, precinct or choice, is corrected after its `as_of`, or is dated over 5 minutes ahead. The rest of its feed is used. Contests that election.json lacks are skipped.
 - A refused report is a caution on its contest, or on all if its contest can't be read, until that server sends a feed without it.
-- A feed is fetched in full after a refusal, a failed poll, an editor's decision, or a change to election.json or the address. A server gets two tries and 30 seconds, and redirects aren't followed.
+- A feed is fetched in full after a refusal, a failed poll, an editor's decision, or a change to election.json or the address. A server gets two tries and 30 seconds, and redirects aren't followed. A feed of over 256 MiB counts as a failed poll.
 
 Holds
 - A report is held if its ballots or a choice's votes rise by more than `max_jump`, even in a correction or a first report. It's also held if it lowers a count with no new correction, lacks the latest correction, or differs from an accepted report with the same time.

@@ -1,12 +1,15 @@
 // Asks a results server for its feed, unless that hasn't changed.
 import json
 import sha256
-import system
 import web
 import ./desk { Answer, Validators }
 import ./election { Election }
 import ./feed
 import ./reports { Source }
+
+// Memory is set aside for the length that a response states, so a wrong one could end the program.
+// The feed of a state with 10,000 precincts and 10 contests has under 20 MB.
+const max_feed_bytes = 256 << 20
 
 pub type Server { pub readonly source: Source, api: web.Client }
 
@@ -24,7 +27,7 @@ pub fn Server.fetch(self, known: Validators?, election: Election) -> Answer {
     if last.last_modified is some(time) { headers.push(("if-modified-since", time)) }
   }
 
-  result = @api.send("/", web.Request { headers, max_body: system.no_limit })
+  result = @api.send("/", web.Request { headers, max_body: max_feed_bytes })
   :response(response) = result else return :failed(result.describe())
   if response.status == 304 and not headers.is_empty() { return :unchanged }
   if response.status != 200 { return :failed("it responded with status {response.status}") }

@@ -12,7 +12,7 @@ import time
 SIZES = {"c0": 5000, **{f"c{n}": 100 for n in range(1, 51)}}
 CONTESTS = [f"race{n}" for n in range(10)]
 PRECINCTS = {county: [f"p{n}" for n in range(size)] for county, size in SIZES.items()}
-feeds, statuses = {}, []
+feeds, stated_lengths, statuses = {}, {}, []
 
 
 class Servers(http.server.BaseHTTPRequestHandler):
@@ -23,7 +23,7 @@ class Servers(http.server.BaseHTTPRequestHandler):
         statuses.append(status)
         self.send_response(status)
         self.send_header("ETag", etag)
-        self.send_header("Content-Length", str(len(body)))
+        self.send_header("Content-Length", str(stated_lengths.get(self.path, len(body))))
         self.end_headers()
         if status == 200:
             self.wfile.write(body)
@@ -63,11 +63,12 @@ def publish_totals(minute, ash, birch, max_ballots):
     publish("/state", rows)
 
 
-def run(*arguments):
+def run(*arguments, exit_code=0):
     urls = {"STATE_URL": os.environ["URL"] + "/state", "COUNTY_URL": os.environ["URL"] + "/county"}
     began = time.monotonic()
     done = subprocess.run([os.environ["PROGRAM"], *arguments], env={**os.environ, **urls},
-                          check=True, stdout=subprocess.PIPE, text=True)
+                          stdout=subprocess.PIPE, text=True)
+    assert done.returncode == exit_code, done.returncode
     print(f"{arguments[0]}: {time.monotonic() - began:.1f} s")
     return done.stdout
 
@@ -121,3 +122,11 @@ assert run("poll", ".") == "100,508 reports are held.\n"
 assert run("holds", ".").count("on the map now") == 510
 run("reject", ".", "100001")
 expect_first_contest(900_000, 800_000, unbeatable=False)
+
+# A length that no feed could have only costs that server's poll.
+stated_lengths["/state"] = 99_999_999_999_999
+run("poll", ".", exit_code=1)
+expect_first_contest(900_000, 800_000, unbeatable=False)
+with open("map.json") as file:
+    failed = [each["source"] for each in json.load(file)["servers"] if each["error"]]
+assert failed == ["state"], failed
