@@ -57,8 +57,8 @@ The numbers are those of the rules in [NOTES.md](NOTES.md). The proofs begin wit
 
 Proved:
 - **Nothing counts twice (1).** No precinct or mail batch is in two of the reports chosen for a county, and none with an accepted report of its own is left out. The ballots and votes are added up from just those reports.
-- **Nothing newer is lost (2).** No poll or decision loses a county's returns, or replaces an accepted report by an older one. Only an editor can take back a total. A poll gives each report to its own contest and county, and to no other. There it's accepted or held, unless one that's no older has been, or its figures were rejected. A total never displaces a newer report, and gives way only to parts that add up to it exactly or are no older.
-- **When a count may fall (3).** A poll lowers no count on a county's map, unless it accepts a report that corrects an earlier one, or a total gives way to parts of which one was corrected or approved after it.
+- **Nothing newer is lost (2).** No poll or decision loses a county's returns, or replaces an accepted report by an older one. Only an editor can take back a total. A report can be accepted only in its own contest and county. There it's accepted or held, unless one that's no older has been, or its figures were rejected. A total never displaces a newer report, and unless it's rejected, gives way to its parts only if they add up to it exactly or are no older.
+- **When a count may fall (3).** A poll lowers no count on a county's map, unless it accepts a report that corrects an earlier one, or revised parts take over. Those are parts of which one was corrected or approved after a total, and either that total gives way to them or the next is exactly their sum.
   - One such event lets off that county's whole poll. Even then, a precinct's or a batch's own count falls only by its own correction.
   - This starts from returns as a poll or a decision left them, which isn't checked when desk.bin is read.
 - **When a count may jump (4).** Without an editor, a precinct's or a batch's ballots and votes rise by no more than is allowed. A total adds no more than is allowed to the reports that it would displace, or to the last accepted total if none of its parts has been corrected or approved since, unless it's exactly the sum of its accepted parts. A limit falls by no more than is allowed.
