@@ -424,3 +424,17 @@ test "a total that an earlier release left on the map is held, though no feed ha
     expect mayor_in_full() == "700-900, 4500 left"
   })
 }
+
+test "two servers that differ about one time are put to an editor, even if one is held already" {
+  with_newsroom(() => {
+    publish("county", [limit(0, 1000), part("P1", 5, 300, 50)])
+    expect polled() == ""
+    publish("county", [part("P1", 10, 100, 900)])
+    publish("state", [part("P1", 10, 900, 100)])
+    expect polled() == "1 report is held." and mayor_in_full() == "900-100, 0 left, held_report"
+    expect run_command("holds night").stdout.contains("differs from a report with the same time")
+
+    editor("approve", 1)
+    expect polled() == "" and mayor_in_full() == "100-900 unbeatable, 0 left"
+  })
+}
