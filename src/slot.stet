@@ -94,6 +94,11 @@ pub fn Slot.offer(edit self, report: Report, suspicion: Suspicion?, id: Int) -> 
     if (old self).has_heard(earlier) { @has_heard(earlier) }
   }
 
+  // Without an editor, a hold only gives way to a later report, or to its own figures.
+  claim if old @held is some(before) and @held?.id != before.id {
+    report.as_of > before.report.as_of or report.has_figures_of(before.report)
+  }
+
   if @is_stale(report) { return :stale }
   if @accepted is some(current) {
     // Once an editor has settled a conflict, the other server's version isn't held in its turn.
