@@ -33,7 +33,7 @@ Holds
 - A total's jump is measured from the reports that it would displace, or from the last accepted total if none of its parts has been corrected or approved since.
 - A total that's exactly the sum of its accepted parts isn't a jump, and may fall if one of them has been corrected or approved since the last total.
 - A limit is held if it falls by more than `max_jump.total`, or differs from one with the same time.
-- A hold ends by itself when a newer report is accepted. If newer figures are held too, they take its place under a new id.
+- A hold ends by itself when a newer report is accepted, or the held one passes review later. Other figures with the same time don't end it. If newer figures are held too, they take its place under a new id.
 - Rejected figures are ignored from then on. An editor can still approve their id, unless a newer report has been accepted.
 - An approved report can be replaced only by a later one.
 

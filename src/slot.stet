@@ -216,13 +216,21 @@ fn Slot.approve(edit self, report: Report) {
 
   @approved_as_of = report.as_of
   @accept(report)
+
+  // The editor has chosen among the reports for this time.
+  if @held?.report.as_of == report.as_of { @held = none }
 }
 
 fn Slot.accept(edit self, report: Report) {
   require not @is_stale(report)
 
   @accepted = report
-  if @held is some(hold) and hold.report.as_of <= report.as_of { @held = none }
+  edit hold = @held else return
+  if hold.report.as_of == report.as_of and not hold.report.says_same_as(report) {
+    hold.suspicion = :conflict
+  } else if hold.report.as_of <= report.as_of {
+    @held = none
+  }
 }
 
 fn Hold.is_between(self, start: Moment?, end: Moment) -> Bool {
