@@ -113,6 +113,34 @@ test "the map is outdated by a corrected total that has to wait" {
   expect returns.is_outdated()
 }
 
+test "a total that doesn't carry a precinct's correction is outdated, even if it came first" {
+  (one, two, sum) = (part("P1", 5, 90, 10), part("P2", 5, 10, 30), total("P1 P2", 10, 100, 40))
+  expect after_polls([one, two, sum, corrected(part("P1", 8, 9, 10), 8)]).is_outdated()
+
+  fixed = corrected(part("P1", each(8, 10, 12), 9, 10), 8)
+  expect after_polls([sum, fixed, total("P1 P2", 13, 101, 40)]).is_outdated()
+  expect not after_polls([sum, fixed, corrected(total("P1 P2", 13, 19, 40), 13)]).is_outdated()
+}
+
+test "a corrected total that has to wait outdates the map, whatever else was corrected" {
+  wrong = each(total("P1 P2", 1, 90, 10), part("P1", 1, 90, 10))
+  (other, fixed) = (corrected(part("P3", 9, 1, 1), 8), corrected(total("P1 P2 P3", 5, 11, 91), 5))
+  expect after_polls([wrong, other, fixed]).is_outdated()
+}
+
+test "a total is outdated by one that waits and overrules it, even if that's the sum of its parts" {
+  var evening = evening_after([total("P1 P2", 5, 90, 10), part("P3", 9, 1, 1)])
+  evening.poll([part("P1", 0, 4, 5), part("P2", 6, 5, 5)])
+  if each(true, false) {
+    evening.poll([corrected(total("P1 P2 P3", 7, 10, 11), 7)])
+  } else {
+    evening.poll([total("P1 P2 P3", each(5, 7), 10, 11)])
+    evening.decide(1, :approve)
+  }
+
+  expect evening.held().is_empty() and evening.returns.is_outdated()
+}
+
 test "once an editor has approved a total, only a new doubt holds the next ones" {
   var returns = after_polls([part("P1", 2, 150, 10), total("P1", 3, 15, 10)]), next_id = 3
   returns.decide(1, :reject, edit next_id)
