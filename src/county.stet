@@ -100,6 +100,20 @@ pub fn Returns.is_outdated(self) -> Bool {
     }
   }
 
+  // Nor one that it doesn't carry, unless an editor has approved a total since.
+  claim every part, slot in @parts {
+    if @total_in_use is some(total)
+        and total.covers(part)
+        and slot.accepted?.correction is some(own) {
+      result or total.reflects(own) or (@settled_as_of is some(settled) and own.at <= settled)
+    }
+  }
+
+  // Nor can it hide a total that corrects it, or that an editor has approved in its place.
+  claim if @total_in_use is some(total) and @total.accepted is some(latest) and latest != total {
+    result or not (latest.corrects(total) or @total.approved_as_of == latest.as_of)
+  }
+
   if @total_in_use is some(total) {
     // Parts that have caught up would be on the map, unless they came to less than the total.
     if @has_revised_part(total, total.as_of) or @have_parts_caught_up(total) { return true }

@@ -3,7 +3,7 @@
 import ./county { Returns }
 import ./election { MaxJump }
 import ./reports { Report }
-import ./samples { corrected, limit, part, part_named, total }
+import ./samples { corrected, limit, minute, part, part_named, total }
 import ./standing { Standing }
 
 type Place = Int where 0 <= it <= 2
@@ -143,5 +143,40 @@ test "with honest servers, a total on the map is held only along with a precinct
     holds = night.known.holds()
     if holds.any(hold => hold.report.scope is :part(_)) { has_held_part = true }
     expect has_held_part or not holds.any(hold => night.known.shown().has(hold.report))
+  }
+}
+
+// When the place was last corrected, by its accepted report or by the latest total.
+fn Night.known_corrections(self, place: Place) -> List<Moment> {
+  var times = List<Moment>()
+  if @known.accepted_for(:part(part_named(names[place])))?.correction is some(own) {
+    times.push(own.at)
+  }
+
+  // A total that's just the sum of the reports on the map has nothing to add to them.
+  sum = @known.accepted_for(:total(Set())) else return times
+  inside = @known.shown().filter(report => report.scope is :part(own) and sum.covers(own))
+  if sum.correction is some(latest) and not sum.is_sum_of(inside) {
+    if @history.any(counts => counts[place].corrected_at.map(at => minute(at)) == latest.at) {
+      times.push(latest.at)
+    }
+  }
+
+  times
+}
+
+test "figures from before a known correction are never on the map without a caution" (
+  events: List<Event>,
+) {
+  var night = Night {}
+  for event in events {
+    night.play(event)
+    for place in 0..3 {
+      for shown in night.known.shown() {
+        if not shown.covers(part_named(names[place])) { continue }
+        expect night.known.is_outdated()
+          or night.known_corrections(place).all(time => time <= shown.as_of)
+      }
+    }
   }
 }
