@@ -117,18 +117,28 @@ pub fn Returns.is_outdated(self) -> Bool {
   if @total_in_use is some(total) {
     // Parts that have caught up would be on the map, unless they came to less than the total.
     if @has_revised_part(total, total.as_of) or @have_parts_caught_up(total) { return true }
+    if @lacks_part_correction(total) { return true }
   }
 
   latest = @total.accepted else return false
-  if @total_in_use == latest or latest.is_sum_of(@parts_of(latest)) { return false }
+  if @total_in_use is some(total) {
+    if total == latest { return false }
+
+    // If the two have the same time, an editor has chosen the latest.
+    if latest.is_corrected_after(total.as_of) or latest.as_of == total.as_of { return true }
+  } else if latest.is_sum_of(@parts_of(latest)) {
+    return false
+  }
+
   displaced = @displaced_by(latest)
   if @total.approved_as_of is some(approved) and displaced.any(shown => shown.as_of < approved) {
     return true
   }
 
+  // A total doesn't say which part was corrected, so only the time can show that it's on the map.
   correction = latest.correction else return false
   displaced.any(shown => shown.as_of < correction.at)
-    and not displaced.any(shown => shown.reflects(correction))
+    and not displaced.any(shown => shown.correction?.at == correction.at)
 }
 
 // Takes in what a poll has brought. New holds get ids from `next_id`.
@@ -420,6 +430,15 @@ fn Returns.has_revised_part(self, total: Report, after: Moment) -> Bool {
   claim result == @is_revised(total, after)
 
   @parts.any((part, slot) => total.covers(part) and slot.is_revised_after(after))
+}
+
+// Whether the total on the map doesn't carry a part's correction that no editor has settled.
+fn Returns.lacks_part_correction(self, total: Report) -> Bool {
+  @parts.any((part, slot) => {
+    correction = slot.accepted?.correction else return false
+    is_settled = @settled_as_of is some(settled) and correction.at <= settled
+    total.covers(part) and not total.reflects(correction) and not is_settled
+  })
 }
 
 // The reports that would leave the map if this total were used.
