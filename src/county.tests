@@ -91,6 +91,33 @@ test "a total that's waiting can break the limit too" {
   expect returns.shown().size == 1 and returns.uncounted_at_most() is none
 }
 
+test "newer precincts inside a total can break the limit, by their ballots or their votes" {
+  start: List<Report> = [limit(0, 100), total("P1 P2", 5, 60, 30)]
+  expect after_polls(start + [part("P1", 9, 50, 40)]).uncounted_at_most() == 10
+  expect after_polls(start + [part("P1", 9, 5, 41)]).uncounted_at_most() is none
+  expect after_polls(start + [part("P2", 4, 30, 10), part("P1", 9, 35, 26)]).uncounted_at_most()
+    is none
+}
+
+test "a total that's waiting breaks the limit together with what's outside it" {
+  start: List<Report> = [limit(0, 100), part("P1", 9, 30, 0), part("P3", 1, 35, 0)]
+  expect after_polls(start + [total("P1 M1", 5, 30, 35)]).uncounted_at_most() == 35
+  expect after_polls(start + [total("P1 M1", 5, 20, 70)]).uncounted_at_most() is none
+}
+
+test "figures that a correction or an editor has overruled don't break the limit" {
+  (wrong, later) = (part("P2", 4, 0, 60), part("P1", 9, 30, 10))
+  sum = total("P1 P2 P3", 5, 60, 30)
+  expect after_polls([limit(0, 100), corrected(sum, 5), wrong, later]).uncounted_at_most() == 10
+
+  var evening = evening_after([limit(0, 100), sum, wrong, later])
+  evening.decide(1, :approve)
+  expect evening.returns.uncounted_at_most() == 10
+
+  swapped = corrected(part("P1", 9, 10, 90), 9)
+  expect after_polls([limit(0, 100), total("P1", 5, 90, 10), swapped]).uncounted_at_most() == 0
+}
+
 test "a total is outdated by a correction inside it, until the next total" {
   sum = total("P1 P2", 1, 30, 30)
   fixed = corrected(part("P1", 5, 1, 1), 5)
