@@ -1,9 +1,9 @@
 // Plays random nights on which the servers may send any figures, several to a poll, and watches
-// only the counts on the map: rules 3 and 4 in NOTES.md.
+// only the counts on the map: rules 3, 4 and 5 in NOTES.md.
 import ./county { Returns }
 import ./election { MaxJump }
 import ./reports { Report }
-import ./samples { corrected, part, total }
+import ./samples { corrected, limit, part, part_named, total }
 import ./slot { Decision }
 
 type Place = Int where 0 <= it <= 1
@@ -31,6 +31,7 @@ data Night {
   now: Int = 4,
   approved: List<Report> = [],
   corrected_at: List<Moment> = [],
+  has_corrections: Bool = true,
 }
 
 fn Night.report(self, sent: Sent) -> Report {
@@ -41,7 +42,7 @@ fn Night.report(self, sent: Sent) -> Report {
     part(names[sent.place], at, sent.ash, sent.birch)
   }
 
-  if sent.is_corrected { corrected(report, at) } else { report }
+  if sent.is_corrected and @has_corrections { corrected(report, at) } else { report }
 }
 
 // Returns the poll's reports, or none for a decision.
@@ -118,5 +119,27 @@ test "a total jumps over what it displaces only by building on an earlier one th
         and not rises_over([sent], [sum], max_jump.total)
         and not night.is_overruled(Report { ..sent, as_of: sum.as_of })
     }
+  }
+}
+
+test "no accepted reports come to more than the map and what it says is left" (
+  steps: List<Step>,
+  max_ballots: Votes,
+) {
+  var night = Night { has_corrections: false }
+  night.known.receive([limit(0, max_ballots + 2)], max_jump, edit night.next_id)
+  for step in steps {
+    if step is :decide(_, :approve) { continue }
+    _ = night.play(step)
+
+    // A hold takes the mark away in any case.
+    if not night.known.holds().is_empty() { continue }
+    most = night.known.uncounted_at_most() else continue
+    parts = names.filter_map(name => night.known.accepted_for(:part(part_named(name))))
+    expect not rises_over(parts, night.known.shown(), most)
+
+    sum = night.known.accepted_for(:total(Set())) else continue
+    beside = parts.filter(report => not report.parts().any(own => sum.covers(own)))
+    expect not rises_over(beside + [sum], night.known.shown(), most)
   }
 }

@@ -101,6 +101,7 @@ test "with no corrections, the map only grows, never passes the truth, and makes
     after = night.standing()
     (ash, birch) = night.true_votes()
     expect before.votes[0] <= after.votes[0] <= ash and before.votes[1] <= after.votes[1] <= birch
+    expect (after.uncounted_at_most is none) == (night.known.accepted_for(:limit) is none)
     if after.uncounted_at_most is some(most) { expect after.ballots + most >= ash + birch }
     if called is none and after.is_unbeatable() { called = after.lead()?.leader }
     if called is some(leader) {
@@ -131,6 +132,7 @@ test "honest servers need no editor, and the map ends at the truth" (
   votes = night.standing().votes
   expect (votes[0], votes[1]) == night.true_votes()
   expect night.known.holds().is_empty() and not night.known.is_outdated()
+  expect night.known.uncounted_at_most() == max_ballots - votes.sum()
 }
 
 test "with honest servers, a total on the map is held only along with a precinct or batch" (
