@@ -86,7 +86,23 @@ pub fn Returns.uncounted_at_most(self) -> Int? {
   // A count that's above the limit shows that it isn't one.
   if counted > limit.ballots { return none }
   if @total.accepted is some(latest) and latest.ballots > limit.ballots { return none }
-  limit.ballots - counted
+  uncounted = limit.ballots - counted
+  if @has_unshown_rise_over(u32(uncounted)) { none } else { uncounted }
+}
+
+// Whether accepted reports that aren't on the map would add more than this to one of its counts.
+fn Returns.has_unshown_rise_over(self, allowance: u32) -> Bool {
+  if @total.accepted is some(latest) and not @has_revised_part(latest, latest.as_of) {
+    if latest.counts().exceeds(Counts.of(@displaced_by(latest)), allowance) { return true }
+  }
+
+  total = @total_in_use else return false
+  inside = @parts_of(total)
+    .filter(part => not total.is_corrected_after(part.as_of) and not @is_settled(part.as_of))
+
+  // If none is newer and they come to more, it's the total that's in doubt, and it has a hold.
+  inside.any(part => part.as_of > total.as_of)
+    and Counts.of(inside).exceeds(total.counts(), allowance)
 }
 
 // Whether figures on the map are known to be wrong, by reports that can't take their place yet.
@@ -436,9 +452,12 @@ fn Returns.has_revised_part(self, total: Report, after: Moment) -> Bool {
 fn Returns.lacks_part_correction(self, total: Report) -> Bool {
   @parts.any((part, slot) => {
     correction = slot.accepted?.correction else return false
-    is_settled = @settled_as_of is some(settled) and correction.at <= settled
-    total.covers(part) and not total.reflects(correction) and not is_settled
+    total.covers(part) and not total.reflects(correction) and not @is_settled(correction.at)
   })
+}
+
+fn Returns.is_settled(self, moment: Moment) -> Bool {
+  @settled_as_of is some(settled) and moment <= settled
 }
 
 // The reports that would leave the map if this total were used.
