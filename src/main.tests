@@ -438,3 +438,19 @@ test "two servers that differ about one time are put to an editor, even if one i
     expect polled() == "" and mayor_in_full() == "100-900 unbeatable, 0 left"
   })
 }
+
+test "rejecting a later copy of the total on the map takes those figures off it" {
+  with_newsroom(() => {
+    total_before_typo(typo_at: 142)
+    expect polled() == "1 report is held."
+    publish("state", [total("P1 P2 P3", 143, 4700, 1300)])
+    expect polled() == "2 reports are held."
+    editor("reject", 1)
+    editor("reject", 2)
+    expect mayor_in_full() == "700-900, 4500 left"
+    expect polled() == "" and mayor_in_full() == "700-900, 4500 left"
+
+    editor("approve", 2)
+    expect mayor_in_full() == "4700-1300 unbeatable, 100 left"
+  })
+}
