@@ -19,8 +19,8 @@ pub spec fn Returns.follows_decision(self, earlier: Returns, id: Int, decision: 
   decided = hold.report
   is_on_map = earlier.hold_in_use?.id == id
 
-  // What's rejected is barred, unless it's a later copy of something that has been accepted.
-  is_barred = @bars(decided) or (not is_on_map and earlier.has_accepted(decided))
+  // What's rejected is barred. Only a total can be taken back if a copy of it has been accepted.
+  is_barred = @bars(decided) or (decided.scope is not :total(_) and earlier.has_accepted(decided))
 
   // Only their own approval lets barred figures back.
   keeps_other_bars = every figures: Report {

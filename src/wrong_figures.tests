@@ -28,7 +28,7 @@ data Newsroom {
   desk: Desk = Desk.new("2027-spring"),
   ids: List<Int> = [],  // every hold that the editor has seen
   approved: List<Report> = [],
-  taken_off: List<Report> = [],  // totals that were rejected while on the map
+  taken_off: List<Report> = [],  // totals that were rejected
   newest_shown: Moment = minute(0),
 }
 
@@ -87,8 +87,9 @@ fn Newsroom.decide(edit self, id: Int, decision: Decision) -> Int? {
 
   if is_on_map {
     expect @shown_total() == if decision is :approve { some(report) } else { none }
-    if decision is :reject { @taken_off.push(report) }
   }
+
+  if decision is :reject and report.scope is :total(_) { @taken_off.push(report) }
 
   id
 }
