@@ -43,7 +43,7 @@ A total on the map
 - Reports dated no later than an approved total are left out of both checks, for that total and later ones.
 - The checks are made when a whole poll has been taken in, after each decision, and on a desk that an earlier release saved.
 - The total stays on the map, and the hold lasts until an editor decides or the total leaves the map, even if the grounds are gone. If a total with the same figures takes its place, the hold and its id pass to that one, unless an editor has just approved it.
-- A newer total that's held on arrival has a separate hold and needs its own decision, even if its figures are the same. Rejecting it doesn't take an earlier copy off the map.
+- A newer total that's held on arrival has a separate hold, even if its figures are the same. If they are, a decision on it applies to the copy on the map too.
 - If it's rejected, the county shows its accepted precincts and batches. The total no longer counts against the limit, and later totals aren't compared with it, but older ones are still stale.
 
 Choosing the reports

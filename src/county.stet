@@ -221,12 +221,16 @@ pub fn Returns.decide(edit self, id: Int, decision: Decision, edit next_id: Int)
   if @hold_in_use is some(hold) and hold.id == id {
     @decide_total_in_use(hold, decision)
   } else {
-    report = copy (@find_hold(id) else fail DecisionError.no_such_hold).report
+    found = copy (@find_hold(id) else fail DecisionError.no_such_hold)
+    report = found.report
     match report.scope {
       :part(part) => @parts[part].decide(id, decision)
+      :total(_) if decision is :reject => @reject_total(found)
       :total(_) => @total.decide(id, decision)
       :limit => @limit.decide(id, decision)
     }
+
+    prove @follows(old self)
 
     // The editor has vouched for the figures on the map, by way of a later copy.
     if decision is :approve and @hold_in_use is some(hold) and hold.report.says_same_as(report) {
@@ -378,6 +382,16 @@ fn Returns.decide_total_in_use(edit self, hold: Hold, decision: Decision) {
     :approve => @settled_as_of = hold.report.as_of
     :reject => @total_in_use = none
   }
+}
+
+// An earlier copy of it may have been accepted, and may be on the map.
+fn Returns.reject_total(edit self, hold: Hold) {
+  proved require hold.report.scope is :total(_)
+  claim @bars(hold.report) and @keeps_bars_of(old self)
+  claim identical(self, Returns { ..old self, total: @total, total_in_use: @total_in_use })
+
+  @total.reconsider(hold, :reject)
+  if @total_in_use is some(total) and total.says_same_as(hold.report) { @total_in_use = none }
 }
 
 fn Returns.context_of(self, total: Report) -> review.Context {

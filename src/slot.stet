@@ -158,18 +158,23 @@ pub fn Slot.decide(edit self, id: Int, decision: Decision) {
   hold = @find_hold(id) else fail DecisionError.no_such_hold
   if decision is :approve and @is_stale(hold.report) { fail DecisionError.overtaken }
 
-  if @held?.id == id { @held = none }
-  @rejected.retain(earlier => earlier != hold)
+  @remove(hold)
   match decision {
     :approve => @approve(hold.report)
     :reject => @rejected.push(hold)
   }
 }
 
-// Decides on a report that was held after it had been accepted. Another may have followed it here.
+// Decides on a report whose figures may have been accepted. Another may have followed them here.
 pub fn Slot.reconsider(edit self, hold: Hold, decision: Decision) {
   claim if decision is :reject { @bars(hold.report) }
+  claim every figures: Report {
+    if (old self).bars(figures) and not @bars(figures) {
+      decision is :approve and hold.report.has_figures_of(figures)
+    }
+  }
 
+  @remove(hold)
   match decision {
     :approve => if @accepted == hold.report {
       @approve(hold.report)
@@ -209,6 +214,11 @@ fn Slot.has_only(self, belongs: fn(Report) -> Bool) -> Bool {
 
 fn Slot.is_stale(self, report: Report) -> Bool {
   @newest_accepted() is some(newest) and report.as_of < newest
+}
+
+fn Slot.remove(edit self, hold: Hold) {
+  if @held?.id == hold.id { @held = none }
+  @rejected.retain(earlier => earlier != hold)
 }
 
 fn Slot.approve(edit self, report: Report) {
