@@ -351,3 +351,51 @@ test "a total that a decision puts back on the map is held at once" {
   expect evening.returns.shown() == [total("P1", 5, 10, 10)]
   expect evening.held() == [(2, :shown_below_parts)]
 }
+
+test "a total stays held after the precinct's conflicting report has been rejected" {
+  sum = total("P1 P2", 5, 90, 10)
+  var evening = evening_after([part("P1", 4, 9, 10), part("P1", 4, 90, 10), sum])
+  evening.decide(1, :reject)
+  evening.poll([sum])
+  expect evening.held() == [(2, :doubted_part)]
+}
+
+test "a jump that's older than the one that's held doesn't get in with its total" (
+  is_rejected: Bool,
+) {
+  var evening = evening_after([part("P1", 9, 150, 10)])
+  if is_rejected { evening.decide(1, :reject) }
+  evening.poll([part("P1", 4, each(140, 150), 10), total("P1 P2", 5, 150, 10)])
+  expect evening.returns.shown().is_empty() and evening.held().last() == (2, :doubted_part)
+}
+
+test "a total on the map is held even if the jump in it is mended in the same poll" {
+  var evening = evening_after([total("P1 P2", 5, 200, 10)])
+  evening.poll([part("P1", 4, 150, 0), part("P1", 9, 15, 0)])
+  expect evening.held() == [(2, :shown_over_held_part)]
+}
+
+test "one more vote doesn't end the hold of a total with a jump in it" (is_on_map: Bool) {
+  (sum, typo) = (total("P1 P2", 5, 200, 10), part("P1", 4, 150, 0))
+  var evening =
+    evening_after([total("P1 P2", 1, 1, 1)] + if is_on_map { [sum, typo] } else { [typo, sum] })
+  before = evening.returns.shown()
+  evening.poll([part("P1", 9, 15, 0)])
+  evening.poll([total("P1 P2", each(7, 10), 201, 10)])
+  expect evening.returns.shown() == before and evening.held().last() == (3, :doubted_part)
+
+  evening.decide(3, :approve)
+  evening.poll([total("P1 P2", 11, 202, 10)])
+  expect evening.held().is_empty() and evening.returns.shown() == [total("P1 P2", 11, 202, 10)]
+}
+
+test "a jump casts no doubt on totals from before it or after its mend, or once it's borne out" {
+  (first, jump) = (total("P1 P2", 1, 1, 1), part("P1", 4, 150, 0))
+  sum = total("P1 P2", each(3, 9), 20, 10)
+  expect shown_after([first, jump, part("P1", 9, 15, 0), sum]) == [sum]
+
+  var evening = evening_after([first, jump, part("P1", 9, 160, 0)])
+  evening.decide(2, :approve)
+  evening.poll([total("P1 P2", 5, 200, 10)])
+  expect evening.held().is_empty() and evening.returns.shown() == [total("P1 P2", 5, 200, 10)]
+}

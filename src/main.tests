@@ -454,3 +454,25 @@ test "rejecting a later copy of the total on the map takes those figures off it"
     expect mayor_in_full() == "4700-1300 unbeatable, 100 left"
   })
 }
+
+test "a lagging total with a typo in it stays held after the county has mended the precinct" (
+  is_rejected: Bool,
+) {
+  with_newsroom(() => {
+    allow_larger_jumps()
+    publish("state", [limit(130, 6100), total("P1 P2 P3", 132, 710, 910)])
+    publish("county", [part("P3", 140, 4000, 400)])
+    expect polled() == "1 report is held."
+    publish("state", [total("P1 P2 P3", 141, 4700, 1300)])
+    expect polled() == "2 reports are held."
+    if is_rejected { editor("reject", 1) }
+
+    publish("county", [part("P3", 149, 400, 400)])
+    expect polled() == "1 report is held."
+    publish("state", [total("P1 P2 P3", 141, 4700, 1300), limit(141, 6100)])
+    expect polled() == "1 report is held." and mayor_in_full() == "710-910, 4480 left, held_report"
+
+    publish("state", [total("P1 P2 P3", 150, 1100, 1300)])
+    expect polled() == "" and mayor_in_full() == "1100-1300, 3700 left"
+  })
+}
