@@ -1,0 +1,82 @@
+// Plays random nights on which a precinct's count has a typo at some minutes, and so has the total
+// for that minute. No editor approves anything, so once the typo's own report has arrived, it must
+// never be on the map without a hold: rule 4 in NOTES.md.
+import ./county { Returns }
+import ./election { MaxJump }
+import ./reports { Report }
+import ./samples { minute, part, total }
+
+type Minute = Int where 0 <= it <= 5
+
+// A typo is a jump for a precinct, but not for a total.
+const typo = 150
+const max_jump = MaxJump { precinct: 100, mail_batch: 100, total: 300 }
+
+type Sent =
+  | own(Minute)
+  | sum(Minute)
+  | unmended_sum(Minute)  // with the typo, whether or not the precinct has it by then
+
+type Step = poll(Sent) | poll_two(Sent, Sent) | reject(pick: u8)
+
+data Night {
+  has_typo: [Bool; 6],
+  known: Returns = Returns.new(),
+  next_id: Int = 1,
+  seen_typos: List<Moment> = [],  // those that weren't stale when they arrived
+}
+
+fn Night.report(self, sent: Sent) -> Report {
+  match sent {
+    :own(at) => part("P1", at, ash_at(at, @has_typo[at]), 0)
+    :sum(at) => total("P1 P2", at, ash_at(at, @has_typo[at]), u32(at))
+    :unmended_sum(at) => total("P1 P2", at, ash_at(at, true), u32(at))
+  }
+}
+
+fn ash_at(at: Minute, has_typo: Bool) -> u32 {
+  u32(at / 2 + if has_typo { typo } else { 0 })
+}
+
+fn shows_typo(report: Report) -> Bool { report.votes_for("ash") >= typo }
+
+fn Night.poll(edit self, sent: [Sent]) {
+  for each in sent {
+    :own(at) = each else continue
+    newest = @known.accepted_for(@report(each).scope)?.as_of else minute(0)
+    if @has_typo[at] and minute(at) >= newest { @seen_typos.push(minute(at)) }
+  }
+
+  @known.receive(sent.map(each => @report(each)), max_jump, edit @next_id)
+}
+
+fn Night.play(edit self, step: Step) {
+  match step {
+    :poll(sent) => @poll([sent])
+    :poll_two(first, second) => @poll([first, second])
+    :reject(pick) => {
+      holds = @known.holds()
+      if holds.is_empty() { return }
+      @known.decide(holds[Int(pick) % holds.size].id, :reject, edit @next_id)
+    }
+  }
+}
+
+test "a typo whose own report has arrived is never on the map without a hold" (
+  has_typo: [Bool; 6],
+  steps: List<Step>,
+) {
+  var night = Night { has_typo }, is_caught = false
+  for step in steps {
+    night.play(step)
+    shown = night.known.shown()
+    wrong = shown.first_where(report => shows_typo(report)) else {
+      is_caught = false
+      continue
+    }
+
+    // Once it's caught on the map, a later total that still has it is no excuse.
+    is_caught = is_caught or night.seen_typos.has(wrong.as_of)
+    expect not is_caught or night.known.holds().any(hold => hold.report == wrong)
+  }
+}
