@@ -30,6 +30,7 @@ Reports
 Holds
 - A report is held if its ballots or a choice's votes rise by more than `max_jump`, even in a correction or a first report. It's also held if it lowers a count with no new correction, lacks the latest correction, or differs from an accepted report with the same time.
 - A total is also compared with the reports that it would displace. It's held if it loses a precinct or batch with no new correction, or includes one whose report is held or rejected, unless a later total has been approved.
+- A precinct's or a batch's figures that don't pass review are suspect from their date until its next accepted report. They're cleared if that report is no lower in any count. Otherwise a total dated in that span is held, even if it comes after the hold has ended. So is one that's no lower than a held total, or the one on the map, from that span. Approving a total ends this for the reports up to its date.
 - A total's jump is measured from the reports that it would displace, or from the last accepted total if none of its parts has been corrected or approved since.
 - A total that's exactly the sum of its accepted parts isn't a jump, and may fall if one of them has been corrected or approved since the last total.
 - A limit is held if it falls by more than `max_jump.total`, or differs from one with the same time.
@@ -38,7 +39,7 @@ Holds
 - An approved report can be replaced only by a later one.
 
 A total on the map
-- It gets a hold of its own if a report for one of its precincts or batches is held, and is dated no later than it. Where held reports have followed one another, the first one's date counts too.
+- It gets a hold of its own if a report for one of its precincts or batches is held, and is dated no later than it. Where held reports have followed one another, the first one's date counts too. So do suspect figures from whose span it is, unless a correction has taken their place.
 - It also gets one if the accepted reports of its precincts and batches come to more ballots, or more votes for a choice. Only those count that are dated no later than it, and no earlier than any correction that it carries.
 - Reports dated no later than an approved total are left out of both checks, for that total and later ones.
 - The checks are made when a whole poll has been taken in, after each decision, and on a desk that an earlier release saved.

@@ -278,6 +278,7 @@ pub fn Returns.review_total_in_use(edit self, edit next_id: Int) {
 
   earlier = @hold_in_use.take()
   suspicion = review.of_shown_total(total, @parts_of(total), @held_dates_in(total), @settled_as_of)
+  prove (suspicion is not none) == @has_grounds_against(total)
 
   // Nor does a later time take it out, so the same figures keep their hold and its id.
   if earlier is some(hold) and hold.report.says_same_as(total) {
@@ -400,10 +401,44 @@ fn Returns.context_of(self, total: Report) -> review.Context {
     displaced: @displaced_by(total),
     parts: @parts_of(total),
     has_revised_part: @total.accepted is some(last) and @has_revised_part(total, last.as_of),
-    has_doubted_part: @parts.any((part, slot) => {
+    has_doubted_part: @may_have_suspect(total) or @parts.any((part, slot) => {
       total.covers(part) and slot.is_doubted_at(total.as_of, settled: @total.approved_as_of)
     }),
   }
+}
+
+// Whether a new total may have a part's suspect figures, even if that part has been mended since.
+fn Returns.may_have_suspect(self, total: Report) -> Bool {
+  // A copy of the total that's held on the map takes over its hold instead.
+  if @hold_in_use is some(hold) and hold.report.says_same_as(total) { return false }
+
+  // If it's no lower than the total on the map, or a held one, it may have whatever that has.
+  counts = total.counts()
+  var moments: List<Moment> = [total.as_of]
+  if @total_in_use is some(shown) and not shown.counts().exceeds(counts) {
+    moments.extend([@hold_in_use?.since else shown.as_of, shown.as_of])
+  }
+
+  if @total.held is some(hold) and not hold.report.counts().exceeds(counts) {
+    moments.extend([hold.since, hold.report.as_of])
+  }
+
+  dates = moments.flat_map(moment => @suspect_dates_in(total, moment, with_corrected: true))
+  dates.any(date => not (@total.approved_as_of is some(approved) and date <= approved))
+}
+
+fn Returns.suspect_dates_in(
+  self,
+  total: Report,
+  moment: Moment,
+  with_corrected: Bool,
+) -> List<Moment> {
+  var dates = List<Moment>()
+  for part, slot in @parts {
+    if total.covers(part) { dates += slot.suspects.dates_at(moment, with_corrected) }
+  }
+
+  dates
 }
 
 // The map moves to the latest total unless that would displace something newer, and from a total to
@@ -506,14 +541,17 @@ fn Returns.parts_of(self, total: Report) -> List<Report> {
 // A hold stands for a run of reports, so it has the date of the first as well as the latest.
 fn Returns.held_dates_in(self, total: Report) -> List<Moment> {
   claim every date: Moment {
-    result.has(date) == any part, slot in @parts {
-      total.covers(part)
-        and slot.held is some(hold)
-        and (hold.since == date or hold.report.as_of == date)
-    }
+    result.has(date)
+      == (@suspect_dates_in(total, total.as_of, with_corrected: false).has(date)
+        or any part, slot in @parts {
+          total.covers(part)
+            and slot.held is some(hold)
+            and (hold.since == date or hold.report.as_of == date)
+        })
   }
 
-  var dates = List<Moment>()
+  // Figures that were corrected before an editor saw them only leave the total outdated.
+  var dates = @suspect_dates_in(total, total.as_of, with_corrected: false)
   for part, slot in @parts {
     if slot.held is some(hold) and total.covers(part) {
       dates.extend([hold.since, hold.report.as_of])

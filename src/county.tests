@@ -366,13 +366,19 @@ test "a jump that's older than the one that's held doesn't get in with its total
   var evening = evening_after([part("P1", 9, 150, 10)])
   if is_rejected { evening.decide(1, :reject) }
   evening.poll([part("P1", 4, each(140, 150), 10), total("P1 P2", 5, 150, 10)])
-  expect evening.returns.shown().is_empty() and evening.held().last() == (2, :doubted_part)
+  expect evening.returns.shown().is_empty() and evening.held().last() is some((_, :doubted_part))
 }
 
 test "a total on the map is held even if the jump in it is mended in the same poll" {
   var evening = evening_after([total("P1 P2", 5, 200, 10)])
   evening.poll([part("P1", 4, 150, 0), part("P1", 9, 15, 0)])
   expect evening.held() == [(2, :shown_over_held_part)]
+}
+
+test "a jump that's corrected in the same poll leaves the total on the map outdated, not held" {
+  var evening = evening_after([total("P1 P2", 5, 200, 10)])
+  evening.poll([part("P1", 4, 150, 0), corrected(part("P1", 9, 15, 0), 9)])
+  expect evening.held().is_empty() and evening.returns.is_outdated()
 }
 
 test "one more vote doesn't end the hold of a total with a jump in it" (is_on_map: Bool) {

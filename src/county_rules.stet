@@ -64,7 +64,7 @@ pub spec fn Returns.holds_doubted_total(self) -> Bool {
   not (@total_in_use is some(total) and @has_grounds_against(total))
 }
 
-// One of its parts has a held report, or their accepted reports come to more than it.
+// One of its parts has a held report or suspect figures, or their accepted reports come to more.
 spec fn Returns.has_grounds_against(self, total: Report) -> Bool {
   opaque
 
@@ -75,7 +75,11 @@ spec fn Returns.has_grounds_against(self, total: Report) -> Bool {
         or review.bears_on(total, hold.report.as_of, @settled_as_of))
   }
 
-  has_held_part or review.come_to_more(@parts_of(total), total, @settled_as_of)
+  has_suspect = any date in @suspect_dates_in(total, total.as_of, with_corrected: false) {
+    review.bears_on(total, date, @settled_as_of)
+  }
+
+  has_held_part or has_suspect or review.come_to_more(@parts_of(total), total, @settled_as_of)
 }
 
 pub spec fn Returns.keeps_bars_of(self, earlier: Returns) -> Bool {

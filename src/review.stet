@@ -7,7 +7,7 @@ pub table Suspicion    | explanation: Str {
   conflict             | "it differs from a report with the same time"
   lacks_correction     | "it doesn't carry the latest correction, so it may be an old copy"
   loses_part           | "it leaves out a precinct or batch that the last total included"
-  doubted_part         | "it includes a precinct or batch whose report is held or was rejected"
+  doubted_part         | "it includes a precinct or batch whose report is or was in doubt"
   limit_drop           | "it lowers the limit by more than one report may"
   shown_over_held_part | "it is on the map now, but a precinct or batch in it was held"
   shown_below_parts    | "it is on the map now, but its precincts and batches come to more"
@@ -47,7 +47,7 @@ pub data Context {
   displaced: List<Report>,  // the reports on the map that it would take the place of
   parts: List<Report>,      // the parts' own accepted reports
   has_revised_part: Bool,   // one was corrected or approved since the last total
-  has_doubted_part: Bool,   // one has a report that's held or was rejected
+  has_doubted_part: Bool,   // one has a report that's held, rejected or suspect
 }
 
 pub fn of_total(total: Report, context: Context, max_jump: u32) -> Suspicion? {
@@ -107,8 +107,8 @@ pub spec fn is_no_drop(total: Report, context: Context) -> Bool {
 }
 
 // Reviews a total that's on the map already, since its parts' reports may arrive after it. `parts`
-// has those that are accepted, and `held_dates` the dates of those that are held. Reports up to
-// `settled` don't count.
+// has those that are accepted, and `held_dates` the dates of those that are held or suspect.
+// Reports up to `settled` don't count.
 pub fn of_shown_total(
   total: Report,
   parts: [Report],

@@ -3,6 +3,7 @@
 import bytes { Bytes }
 import ./reports { Part, Report }
 import ./review { Suspicion }
+import ./suspects { Suspects }
 
 pub data Hold {
   id: Int,
@@ -17,6 +18,7 @@ pub type Slot {
   pub readonly held: Hold? = none,
   pub readonly rejected: List<Hold> = [],
   pub readonly withdrawn_as_of: Moment? = none,  // that of the last to be accepted, then rejected
+  pub readonly suspects: Suspects = Suspects.new(),
 }
   claim every method { @follows(old self) }
 
@@ -107,6 +109,9 @@ pub fn Slot.offer(edit self, report: Report, suspicion: Suspicion?, id: Int) -> 
       return :repeated
     }
   }
+
+  is_suspect = suspicion is not none or @rejected.any(hold => hold.report.says_same_as(report))
+  if is_suspect and report.scope is :part(_) { @suspects.add(report) }
 
   if edit @rejected.first_where(hold => hold.report.says_same_as(report)) is some(hold) {
     hold.renew(report)
@@ -235,6 +240,7 @@ fn Slot.accept(edit self, report: Report) {
   require not @is_stale(report)
 
   @accepted = report
+  @suspects.weigh_against(report)
   edit hold = @held else return
   if hold.report.as_of == report.as_of and not hold.report.says_same_as(report) {
     hold.suspicion = :conflict

@@ -29,6 +29,7 @@ data Newsroom {
   ids: List<Int> = [],  // every hold that the editor has seen
   approved: List<Report> = [],
   taken_off: List<Report> = [],  // totals that were rejected
+  suspects: List<Report> = [],   // precincts and batches that weren't stale, and weren't accepted
   newest_shown: Moment = minute(0),
 }
 
@@ -49,7 +50,15 @@ fn Newsroom.own_hold(self) -> Hold? {
   @known().holds().filter(hold => hold.report == sum).first()
 }
 
-fn Newsroom.send(edit self, report: Report) { deliver(edit @desk, :county, [row(report)]) }
+fn Newsroom.send(edit self, report: Report) {
+  deliver(edit @desk, :county, [row(report)])
+  if report.scope is not :part(_) { return }
+  if @known().accepted_for(report.scope) is some(accepted) {
+    if accepted.as_of > report.as_of or accepted == report { return }
+  }
+
+  @suspects.push(report)
+}
 
 // Returns the id that was decided on, if any.
 fn Newsroom.play(edit self, step: Step) -> Int? {
@@ -119,6 +128,13 @@ fn Newsroom.has_grounds_against(self, sum: Report) -> Bool {
   ash > sum.votes_for("ash") or birch > sum.votes_for("birch")
 }
 
+// Whether a report that's no longer held, or never had a hold of its own, could be in the total.
+fn Newsroom.has_suspect_in(self, sum: Report) -> Bool {
+  @suspects.any(
+    report => report.parts().any(own => sum.covers(own)) and @bears_on(sum, report.as_of)
+  )
+}
+
 test "in any order, a total on the map is held just when there are or were grounds against it" (
   steps: List<Step>,
 ) {
@@ -134,8 +150,10 @@ test "in any order, a total on the map is held just when there are or were groun
     is_approved = decided is not none and newsroom.approved.last() == sum
     if before is some(hold) and hold.report.says_same_as(sum) and not is_approved {
       expect own?.id == hold.id
+    } else if newsroom.has_grounds_against(sum) {
+      expect own is not none
     } else {
-      expect (own is not none) == newsroom.has_grounds_against(sum)
+      expect own is none or newsroom.has_suspect_in(sum)
     }
 
     is_marked = map_data.build(newsroom.desk, spring_election(), minute(61)).contests[0].unbeatable
