@@ -476,3 +476,22 @@ test "a lagging total with a typo in it stays held after the county has mended t
     expect polled() == "" and mayor_in_full() == "1100-1300, 3700 left"
   })
 }
+
+test "a total doesn't quietly undo the approval of a lower precinct" {
+  with_newsroom(() => {
+    (one, two) = (part("P1", 2, 900, 100), part("P2", 4, 100, 300))
+    publish("state", [limit(0, 1500), one, two, total("P1 P2", 5, 1000, 400)])
+    expect polled() == ""
+
+    // It's a conflict at the same time, and a drop at a later one.
+    publish("county", [part("P1", each(2, 3), 90, 100)])
+    expect polled() == "1 report is held."
+    editor("approve", 1)
+    expect mayor_in_full() == "1000-400, 100 left, held_report"
+
+    publish("state", [total("P1 P2", 6, 1001, 400)])
+    expect polled() == "2 reports are held."
+    editor("reject", 2)
+    expect polled() == "1 report is held." and mayor_in_full() == "190-400, 910 left, held_report"
+  })
+}
