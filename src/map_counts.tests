@@ -143,3 +143,23 @@ test "no accepted reports come to more than the map and what it says is left" (
     expect not rises_over(beside + [sum], night.known.shown(), most)
   }
 }
+
+test "when an editor lowers a precinct on the map, no total hides that without a caution" (
+  steps: List<Step>,
+) {
+  var night = Night { has_corrections: false }
+  for step in steps {
+    (before, approvals) = (night.known.shown(), night.approved.size)
+    _ = night.play(step)
+    if night.approved.size == approvals { continue }
+
+    // An approved total settles the reports up to its time.
+    approved = night.approved[approvals]
+    if night.approved.any(report => report.scope is :total(_)) { return }
+    earlier = before.first_where(report => report.scope == approved.scope) else continue
+    if rises_over([earlier], [approved], 0) and not night.known.shown().has(approved) {
+      expect night.known.is_outdated()
+        or night.known.holds().any(hold => night.known.shown().has(hold.report))
+    }
+  }
+}
