@@ -30,7 +30,7 @@ Reports
 Holds
 - A report is held if its ballots or a choice's votes rise by more than `max_jump`, even in a correction or a first report. It's also held if it lowers a count with no new correction, lacks the latest correction, or differs from an accepted report with the same time.
 - A total is also compared with the reports that it would displace. It's held if it loses a precinct or batch with no new correction, or includes one whose report is held or rejected, unless a later total has been approved.
-- A precinct's or a batch's figures that don't pass review are suspect from their date until its next accepted report. They're cleared if that report is no lower in any count. Otherwise a total dated in that span is held, even if it comes after the hold has ended. So is one that's no lower than a held total, or the one on the map, from that span. Approving a total ends this for the reports up to its date.
+- A precinct's or a batch's figures that don't pass review are suspect from their date until its next accepted report. So are those that an approved report replaces with no correction, from the date of that report. They're cleared if that report is no lower in any count. Otherwise a total dated in that span is held, even if it comes after the hold has ended. So is one that's no lower than a held total, or the one on the map, from that span. Approving a total ends this for the reports up to its date.
 - A total's jump is measured from the reports that it would displace, or from the last accepted total if none of its parts has been corrected or approved since.
 - A total that's exactly the sum of its accepted parts isn't a jump, and may fall if one of them has been corrected or approved since the last total.
 - A limit is held if it falls by more than `max_jump.total`, or differs from one with the same time.

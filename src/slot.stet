@@ -229,6 +229,13 @@ fn Slot.remove(edit self, hold: Hold) {
 fn Slot.approve(edit self, report: Report) {
   require not @is_stale(report)
 
+  // Unless a correction was declared, the servers' totals may keep the figures that this replaces.
+  if @accepted is some(overruled) and report.scope is :part(_) {
+    if not report.is_corrected_after(overruled.as_of) {
+      @suspects.add(Report { ..overruled, as_of: report.as_of })
+    }
+  }
+
   @approved_as_of = report.as_of
   @accept(report)
 

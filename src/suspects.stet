@@ -1,5 +1,6 @@
-// A precinct's or a batch's figures that didn't pass review, and that no accepted report has borne
-// out. They outlast their hold, since a lagging total may still have them.
+// A precinct's or a batch's figures that didn't pass review or that an editor overruled, and that
+// no accepted report has borne out. They outlast any hold, since a lagging total may still have
+// them.
 import bytes { Bytes }
 import ./reports { Report }
 
