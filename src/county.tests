@@ -155,6 +155,13 @@ test "a corrected total that has to wait outdates the map, whatever else was cor
   expect after_polls([wrong, other, fixed]).is_outdated()
 }
 
+test "a waiting total's correction isn't forgotten when the next one carries another" {
+  parts: List<Report> = [part("P1", 1, 90, 10), corrected(part("P3", 9, 1, 1), 8)]
+  sums = [5, 8].map(at => corrected(total("P1 P3", at, 11, 11), at))
+  expect after_polls(parts + sums).is_outdated()
+  expect not after_polls(parts + [corrected(total("P1 P2 P3", 8, 95, 15), 8)]).is_outdated()
+}
+
 test "a total is outdated by one that waits and overrules it, even if that's the sum of its parts" {
   var evening = evening_after([total("P1 P2", 5, 90, 10), part("P3", 9, 1, 1)])
   evening.poll([part("P1", 0, 4, 5), part("P2", 6, 5, 5)])
@@ -393,6 +400,19 @@ test "one more vote doesn't end the hold of a total with a jump in it" (is_on_ma
   evening.decide(3, :approve)
   evening.poll([total("P1 P2", 11, 202, 10)])
   expect evening.held().is_empty() and evening.returns.shown() == [total("P1 P2", 11, 202, 10)]
+}
+
+test "a total that's held for building on another stays held when that one is rejected" {
+  next = total("P1 P2", 10, 201, 10)
+  var evening =
+    evening_after([total("P1 P2", 5, 200, 10), part("P1", 4, 150, 0), part("P1", 9, 15, 0), next])
+  evening.decide(2, :reject)
+  evening.poll([next])
+  expect evening.held() == [(3, :doubted_part)]
+
+  mended = total("P1 P2", 11, 66, 10)
+  evening.poll([mended])
+  expect evening.held().is_empty() and evening.returns.shown() == [mended]
 }
 
 test "a jump casts no doubt on totals from before it or after its mend, or once it's borne out" {
