@@ -67,7 +67,10 @@ test "a typo whose own report has arrived is never on the map without a hold" (
   steps: List<Step>,
 ) {
   var night = Night { has_typo }, is_caught = false
+  var heirs = List<Report>()  // the totals that wait, and did so beside one that was caught
   for step in steps {
+    waiting = night.known.holds().map(hold => hold.report)
+    heirs = waiting.filter(report => is_caught or heirs.has(report))
     night.play(step)
     shown = night.known.shown()
     wrong = shown.first_where(report => shows_typo(report)) else {
@@ -76,7 +79,7 @@ test "a typo whose own report has arrived is never on the map without a hold" (
     }
 
     // Once it's caught on the map, a later total that still has it is no excuse.
-    is_caught = is_caught or night.seen_typos.has(wrong.as_of)
+    is_caught = is_caught or night.seen_typos.has(wrong.as_of) or heirs.has(wrong)
     expect not is_caught or night.known.holds().any(hold => hold.report == wrong)
   }
 }
