@@ -52,7 +52,7 @@ Choosing the reports
 - The map goes back to precincts and batches when they add up to the total exactly, or when all are at least as new as it and come to no less, or to less by a correction or an approval.
 - Until then, a newer precinct inside a total isn't shown. If it's a correction, the contest has the caution `outdated_figures`.
 - So it has if the total on the map doesn't carry the correction of one of its precincts or batches, unless a total that's no older than that correction has been approved.
-- So it has if a corrected or approved total has to wait, and what it would displace is older than that change. Precincts and batches are let off if they add up to it, or if one of them has its very correction.
+- So it has if a corrected or approved total has to wait, and what it would displace is older than that change. Precincts and batches are let off if they add up to it, or if one of them has its very correction and those that are no newer than it come to no more.
 - To withdraw a batch, a server corrects it to zero. One that's only dropped from a total is added beside it.
 - A limit is unknown while the chosen reports or the latest total exceed it. It's also unknown while a waiting total, or the precincts and batches inside the total on the map if one is newer than it, would add more ballots or more votes for a choice than are left. Figures that a correction or an approval has overruled don't count for that.
 - The mark `unbeatable` is worked out afresh each time, so a correction, a raised limit or a caution can remove it.

@@ -151,8 +151,12 @@ pub fn Returns.is_outdated(self) -> Bool {
     return true
   }
 
-  // A total doesn't say which part was corrected, so only the time can show that it's on the map.
+  // A total only names its latest correction, but lower counts give away an earlier one.
   correction = latest.correction else return false
+  earlier = displaced.filter(shown => shown.as_of <= latest.as_of)
+  if Counts.of(earlier).exceeds(latest.counts()) { return true }
+
+  // It doesn't say which part was corrected, so only the time can show that this is on the map.
   displaced.any(shown => shown.as_of < correction.at)
     and not displaced.any(shown => shown.correction?.at == correction.at)
 }
@@ -420,7 +424,12 @@ fn Returns.may_have_suspect(self, total: Report) -> Bool {
   }
 
   if @total.held is some(hold) and not hold.report.counts().exceeds(counts) {
-    moments.extend([hold.since, hold.report.as_of])
+    // Rejecting the total that the held one built on doesn't clear it.
+    for earlier in [hold] + @total.rejected {
+      if not earlier.report.counts().exceeds(counts) {
+        moments.extend([earlier.since, earlier.report.as_of])
+      }
+    }
   }
 
   dates = moments.flat_map(moment => @suspect_dates_in(total, moment, with_corrected: true))
