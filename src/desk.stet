@@ -141,10 +141,8 @@ pub fn Desk.holds(self) -> List<(Race, Hold)> {
 
 // Whether either server's latest feed had a report for this contest that couldn't be used.
 pub fn Desk.has_refusal(self, contest: Str) -> Bool {
-  claim every source: Source {
-    every refusal in @refusals_of(source) {
-      if refusal.contest is none or refusal.contest == contest { result }
-    }
+  claim result == any source: Source {
+    any refusal in @refusals_of(source) { refusal.contest is none or refusal.contest == contest }
   }
 
   @servers.any((_, status) => {
