@@ -4,8 +4,19 @@
 - SPEC.md gives no format for the servers' feeds. The one in README.md is invented, and real servers would need an adapter.
 - SPEC.md doesn't say who knows the upper limit on remaining ballots. Here the servers state the most ballots that a county can have in all, and what's counted is taken from that.
 - SPEC.md doesn't say what a suspicious jump is. Here the newsroom sets a size for each county.
-- A total that lacks a correction that one of its precincts has is held if it arrives after that precinct. If it arrives first, it's held only on the two grounds under "A total on the map", so not if the correction lowered the count. Should that be a third ground?
-- A newer total is reviewed against the one on the map even while that one is held. If it differs by a single vote and is accepted, the hold ends, and it's held only on grounds of its own. Should it inherit the hold, as the same figures do?
+
+Each of the next six can get the wrong candidate marked unbeatable. Figures are Ash/Birch.
+- Later totals aren't compared with a rejected one. So if 4,700/1,300 is rejected for a precinct's typo, and the county mends that precinct, a later total of 4,701/1,300 is accepted. Should totals be held after a rejection, until one is approved or matches its precincts?
+- A total that's held because its precincts come to more loses its hold when the next total is accepted. If 1,400/100 is held for a precinct of 50/150, then 1,450/200 goes on the map with no hold. Should a total that's no lower inherit the hold?
+- A rejected limit is ignored for good, like any figures. If 2,000 is rejected in favor of 1,000, and the county later raises its limit to 2,000, the map keeps 1,000 with no caution. Should a rejected limit that's higher be held again when it has a later time?
+- A stale report is ignored, whatever it says. So a correction is lost if the other server's uncorrected copy arrived first with a later `as_of`. A typo that's first seen after its mend casts no doubt on any total. Should these be held?
+- A refusal's caution ends with the server's next clean feed, even if that's an old copy from a cache. Should it last until a newer report for that precinct is accepted?
+- A total names only its latest correction. If it has to wait, and a precinct on the map has that correction, an earlier one is noticed only if the counts give it away. Could the servers list every correction that a total includes?
+
+And these:
+- A total on the map that lacks a correction that one of its precincts has gives the caution `outdated_figures`, and no hold. If the state never carries corrections, the caution lasts until the precincts take over. Should the editor get a hold to decide on?
+- `max_jump` bounds each report. If one feed has four for a precinct, each adding 1,500, the map rises by 6,000 with no hold. Should it bound a poll?
+- When precincts take over from a total, one precinct's correction lets the county fall by any amount, even if the fall is in another precinct. Should such a fall be held?
 
 ## Rules that must always hold
 1. No ballot is counted twice: a total is never added to a precinct or a mail batch that it includes.
@@ -30,7 +41,8 @@ Reports
 Holds
 - A report is held if its ballots or a choice's votes rise by more than `max_jump`, even in a correction or a first report. It's also held if it lowers a count with no new correction, lacks the latest correction, or differs from an accepted report with the same time.
 - A total is also compared with the reports that it would displace. It's held if it loses a precinct or batch with no new correction, or includes one whose report is held or rejected, unless a later total has been approved.
-- A precinct's or a batch's figures that don't pass review are suspect from their date until its next accepted report. So are those that an approved report replaces with no correction, from the date of that report. They're cleared if that report is no lower in any count. Otherwise a total dated in that span is held, even if it comes after the hold has ended. So is one that's no lower than a held total, or the one on the map, from that span. Approving a total ends this for the reports up to its date.
+- A precinct's or a batch's figures are suspect if they don't pass review, or if an approved report replaces them with no correction. Their span runs from that report's date to the next accepted one's. An accepted report that's no lower in any count clears them.
+- A total that's dated in such a span is held, even if it arrives after the precinct's hold has ended. So is a total that's no lower than one from that span which is held or on the map. This doesn't apply if it's exactly the sum of its accepted parts, or if a total that's no older than the suspect figures has been approved.
 - A total's jump is measured from the reports that it would displace, or from the last accepted total if none of its parts has been corrected or approved since.
 - A total that's exactly the sum of its accepted parts isn't a jump, and may fall if one of them has been corrected or approved since the last total.
 - A limit is held if it falls by more than `max_jump.total`, or differs from one with the same time.
@@ -39,7 +51,7 @@ Holds
 - An approved report can be replaced only by a later one.
 
 A total on the map
-- It gets a hold of its own if a report for one of its precincts or batches is held, and is dated no later than it. Where held reports have followed one another, the first one's date counts too. So do suspect figures from whose span it is, unless a correction has taken their place.
+- It gets a hold of its own if a report for one of its precincts or batches is held, and is dated no later than it. Where held reports have followed one another, the first one's date counts too. Suspect figures count as held if the total is dated in their span, unless a correction ended it.
 - It also gets one if the accepted reports of its precincts and batches come to more ballots, or more votes for a choice. Only those count that are dated no later than it, and no earlier than any correction that it carries.
 - Reports dated no later than an approved total are left out of both checks, for that total and later ones.
 - The checks are made when a whole poll has been taken in, after each decision, and on a desk that an earlier release saved.
@@ -51,8 +63,8 @@ Choosing the reports
 - The map uses the latest total, and every precinct and batch that it doesn't include. A total that would displace a newer report isn't used, and the map stays as it was.
 - The map goes back to precincts and batches when they add up to the total exactly, or when all are at least as new as it and come to no less, or to less by a correction or an approval.
 - Until then, a newer precinct inside a total isn't shown. If it's a correction, the contest has the caution `outdated_figures`.
-- So it has if the total on the map doesn't carry the correction of one of its precincts or batches, unless a total that's no older than that correction has been approved.
-- So it has if a corrected or approved total has to wait, and what it would displace is older than that change. Precincts and batches are let off if they add up to it, or if one of them has its very correction and those that are no newer than it come to no more.
+- It also has that caution if the total on the map doesn't carry the correction of one of its precincts or batches, unless a total that's no older than that correction has been approved.
+- It has it too if a corrected or approved total has to wait, and what it would displace is older than that change. Precincts and batches are let off if they add up to that total. They're also let off if one of them has the same correction, and those that are no newer than the total don't exceed it.
 - To withdraw a batch, a server corrects it to zero. One that's only dropped from a total is added beside it.
 - A limit is unknown while the chosen reports or the latest total exceed it. It's also unknown while a waiting total, or the precincts and batches inside the total on the map if one is newer than it, would add more ballots or more votes for a choice than are left. Figures that a correction or an approval has overruled don't count for that.
 - The mark `unbeatable` is worked out afresh each time, so a correction, a raised limit or a caution can remove it.

@@ -22,7 +22,7 @@ Polls a state server and a county server, chooses a consistent set of their prec
 
 The exit code is 1 if a server failed or a report was refused (the map is still written), or if a hold can't be decided on. It's 2 if a setting or a file can't be used.
 
-A jump inside a total can't be seen until the precinct's own report arrives, so until then the total may be on the map and support the mark `unbeatable`. If that report is then held, or the precincts and batches come to more than the total, the total gets a hold of its own. It stays on the map with a caution. Approving it keeps it there, and rejecting it puts the county back on its accepted precincts and batches.
+A jump inside a total can't be seen until the precinct's own report arrives, so until then the total may be on the map and support the mark `unbeatable`. If that report is then held, or the precincts and batches come to more than the total, the total gets a hold of its own. It stays on the map with a caution. Approving it keeps it there, and rejecting it puts the county back on its accepted precincts and batches. A total that may still have a precinct's typo is held even after the county has mended that precinct.
 
 ## The folder
 
@@ -35,7 +35,7 @@ A jump inside a total can't be seen until the precinct's own report arrives, so 
 | `ballots`, `votes` | What's counted in the reports that were chosen. A county lists them in `reports`, each with its source and time. |
 | `leader`, `margin`, `margin_points` | The lead over the runner-up, in votes and in percentage points. A tie has no leader. |
 | `oldest_as_of`, `newest_as_of` | The range of those reports' times. |
-| `uncounted_at_most` | The county's `limit` less its `ballots`, summed for a contest. It's null if any county's isn't known. |
+| `uncounted_at_most` | The county's `limit` less its `ballots`, summed for a contest. It's null if any county's isn't known, or its reports show that the limit is too low. |
 | `cautions` | `held_report`, `refused_report`, or `outdated_figures` if a correction can't be shown yet. |
 | `unbeatable` | For a contest: `margin` exceeds `uncounted_at_most`, and there are no cautions. |
 
@@ -57,27 +57,27 @@ The numbers are those of the rules in [NOTES.md](NOTES.md). The proofs begin wit
 
 Proved:
 - **Nothing counts twice (1).** No precinct or mail batch is in two of the reports chosen for a county, and none with an accepted report of its own is left out. The ballots and votes are added up from just those reports.
-- **Nothing newer is lost (2).** No poll or decision loses a county's returns, or replaces an accepted report by an older one. Only an editor can take back a total. A report can be accepted only in its own contest and county. There it's accepted or held, unless one that's no older has been, or its figures were rejected. A total never displaces a newer report, and unless it's rejected, gives way to its parts only if they add up to it exactly or are no older.
+- **Nothing newer is lost (2).** No poll or decision loses a county's returns, or replaces an accepted report by an older one. Only an editor can take back a total. A report can be accepted only in its own contest and county. There it's accepted or held, unless one that's no older has been, or its figures were rejected. A poll ends the hold on an arriving report only for a later report, or by accepting the same figures. A total never displaces a newer report, and unless it's rejected, gives way to its parts only if they add up to it exactly or are no older.
 - **When a count may fall (3).** A poll lowers no count on a county's map, unless it accepts a report that corrects an earlier one, or revised parts take over. Those are parts of which one was corrected or approved after a total, and either that total gives way to them or the next is exactly their sum.
   - One such event lets off that county's whole poll. Even then, a precinct's or a batch's own count falls only by its own correction.
   - This starts from returns as a poll or a decision left them, which isn't checked when desk.bin is read.
 - **When a count may jump (4).** Without an editor, a precinct's or a batch's ballots and votes rise by no more than is allowed. A total adds no more than is allowed to the reports that it would displace, or to the last accepted total if none of its parts has been corrected or approved since, unless it's exactly the sum of its accepted parts. A limit falls by no more than is allowed.
   - These bound each report, and not a whole poll. Several steps can reach the map together, as when a total gives way to its parts.
-  - After each poll and decision, a total on the map is held if either ground in NOTES.md applies, and a new hold needs one of them.
+  - After each poll and decision, a total on the map is held if one of its parts has a held report or they come to more than it, as NOTES.md says. A new hold needs one of those grounds, or a part's suspect figures. Keeping track of those is only tested.
 - **The mark (5).** A contest's ballots and votes are the sums over all its counties. A known `uncounted_at_most` is the sum of all their stated limits, less those ballots. The servers' limits are taken on trust.
-  - A contest has a caution just when one of its counties has any hold or outdated figures, or a server's latest feed had a refused report for it. A total that hides a later correction is outdated.
+  - A contest has a caution just when one of its counties has any hold or outdated figures, or a server's latest feed had a refused report for it. The total on the map is outdated if it doesn't carry a part's correction, unless an editor has approved a total since. So it is if the latest total has to wait, and corrects it or was approved.
   - It's marked just when it has no caution and its margin exceeds a known `uncounted_at_most`. The leader then stays ahead even if all those ballots go to one rival.
 - **Saving (6).** Only one function writes files. It takes the lock before it reads the desk, saves a desk that keeps the reports as in (2), and writes the map only after that save has succeeded.
 - **A held total (7).** Its hold lasts through any poll or decision that leaves the same figures on the map, unless an editor decides on it or approves a copy of it. This ends once other figures have taken their place.
-- **A rejected total (8).** Rejecting the total on the map takes it off at once. No poll or decision brings those figures back, except their own approval. The same goes for any other rejected report, unless an earlier copy had been accepted.
+- **A rejected total (8).** Rejecting a total takes its figures off the map at once, even an earlier copy of them. No poll or decision brings them back, except their own approval. The same goes for any other rejected report, unless an earlier copy had been accepted. Figures that differ by one vote count as new.
 
 Only tested:
 - Reading the feeds and refusing their bad reports, conditional requests, and choosing the `max_jump` for a report's county and kind.
-- The other reasons for a hold, that a fair report isn't held, that an approved one goes on the map, and that holds have ids of their own.
-- The other ways to be outdated, and that `uncounted_at_most` is known when it should be.
+- That a precinct's held or rejected typo doesn't get in with a total (4), the other reasons for a hold, that a fair report isn't held, that an approved fall is shown or has a caution, and that holds have ids of their own.
+- The other ways to be outdated, and that `uncounted_at_most` is known when it should be, and unknown when reports that aren't on the map break the limit.
 - Encoding desk.bin and map.json, and the map's other fields, such as its times and its lists of counties and reports.
 - That honest servers get no total held (9), and that the map ends at the true count. Random nights with late and reordered reports are compared with a model. Others, with wrong figures and an editor, check the holds and the map's counts after every step.
 - Crashes, power cuts, failing servers and commands that run at once, in simulation (6).
-- A state with 10,000 precincts and 10 contests, where a poll takes about a second and 200 MB.
+- A state with 10,000 precincts and 10 contests, where a poll takes about a second and up to 260 MB.
 
 Checked at run time: when desk.bin is read, each report has to be filed under its own precinct, batch or kind, the total on the map can't be newer than the latest accepted one, and the names have to fit election.json. Otherwise the command refuses to run.
