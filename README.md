@@ -57,7 +57,7 @@ The numbers are those of the rules in [NOTES.md](NOTES.md). The proofs begin wit
 
 Proved:
 - **Nothing counts twice (1).** No precinct or mail batch is in two of the reports chosen for a county, and none with an accepted report of its own is left out. The ballots and votes are added up from just those reports.
-- **Nothing newer is lost (2).** No poll or decision loses a county's returns, or replaces an accepted report by an older one. Only an editor can take back a total. A report can be accepted only in its own contest and county. There it's accepted or held, unless one that's no older has been, or its figures were rejected. A poll ends the hold on an arriving report only for a later report, or by accepting the same figures. A total never displaces a newer report, and unless it's rejected, gives way to its parts only if they add up to it exactly or are no older.
+- **Nothing newer is lost (2).** No poll or decision loses a county's returns, or replaces an accepted report by an older one. Only an editor can take back a total. A report can be accepted only in its own contest and county. There it's accepted or held, unless one that's no older has been, or its figures were rejected. A report that was held on arrival can be displaced only by a later one, or by its own figures. A total never displaces a newer report, and unless it's rejected, gives way to its parts only if they add up to it exactly or are no older.
 - **When a count may fall (3).** A poll lowers no count on a county's map, unless it accepts a report that corrects an earlier one, or revised parts take over. Those are parts of which one was corrected or approved after a total, and either that total gives way to them or the next is exactly their sum.
   - One such event lets off that county's whole poll. Even then, a precinct's or a batch's own count falls only by its own correction.
   - This starts from returns as a poll or a decision left them, which isn't checked when desk.bin is read.
