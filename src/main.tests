@@ -495,3 +495,69 @@ test "a total doesn't quietly undo the approval of a lower precinct" {
     expect polled() == "1 report is held." and mayor_in_full() == "190-400, 910 left, held_report"
   })
 }
+
+// A total with one more vote follows a rejected one, and is hold 3.
+fn total_after_rejected_one() {
+  reject_typo_inside_total()
+  editor("reject", 2)
+  publish("county", [part("P3", 149, 400, 400)])
+  expect polled() == ""
+  publish("state", [total("P1 P2 P3", 151, 4701, 1300)])
+  expect polled() == "1 report is held." and held_ids() == [3]
+}
+
+test "a total that follows a rejected one is held, until one matches its precincts" {
+  with_newsroom(() => {
+    total_after_rejected_one()
+    expect mayor_in_full() == "1100-1300, 3700 left, held_report"
+    expect run_command("holds night").stdout
+      .starts_with("Hold 3: mayor, alder, total: it follows a doubted total\n")
+
+    publish("state", [total("P1 P2 P3", 155, 1100, 1300)])
+    expect polled() == ""
+    publish("state", [total("P1 P2 P3", 160, 1200, 1350)])
+    expect polled() == "" and mayor_in_full() == "1200-1350, 3550 left"
+  })
+}
+
+test "a corrected total that follows a rejected one is held too, and its approval ends the doubt" {
+  with_newsroom(() => {
+    total_after_rejected_one()
+    publish("state", [corrected(total("P1 P2 P3", 155, 1150, 1320), 155)])
+    expect polled() == "1 report is held." and held_ids() == [4] and mayor() == "1100-1300"
+
+    editor("approve", 4)
+    expect mayor_in_full() == "1150-1320, 3630 left"
+    publish("state", [corrected(total("P1 P2 P3", 160, 1200, 1350), 155)])
+    expect polled() == "" and mayor_in_full() == "1200-1350, 3550 left"
+  })
+}
+
+// The total on the map is hold 1, and the one that follows it is hold 2.
+fn total_after_held_one() {
+  allow_larger_jumps()
+  publish("state", [limit(130, 1700), total("P1 P2", 130, 1400, 100)])
+  expect polled() == ""
+  publish("county", [part("P1", 129, 50, 150)])
+  expect polled() == "1 report is held."
+  publish("state", [total("P1 P2", 135, 1450, 200)])
+  expect polled() == "2 reports are held." and held_ids() == [1, 2]
+}
+
+test "a total that follows one that's held on the map waits until that one is approved" {
+  with_newsroom(() => {
+    total_after_held_one()
+    expect mayor_in_full() == "1400-100, 200 left, held_report"
+    editor("approve", 1)
+    expect polled() == "" and mayor_in_full() == "1450-200 unbeatable, 50 left"
+  })
+}
+
+test "a total that follows one that's held on the map stays held when that one is rejected" {
+  with_newsroom(() => {
+    total_after_held_one()
+    editor("reject", 1)
+    expect held_ids() == [2] and mayor_in_full() == "50-150, 1500 left, held_report"
+    expect polled() == "1 report is held." and held_ids() == [2]
+  })
+}
