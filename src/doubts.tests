@@ -1,0 +1,128 @@
+// Plays random nights on which the servers may send anything and an editor decides at random. Each
+// test keeps its own list of what's in doubt, to check that no doubt ends too soon or too late.
+import ./county { Returns }
+import ./election { MaxJump }
+import ./reports { Report }
+import ./samples { corrected, part, total }
+import ./slot { Decision, Hold }
+
+// With so few values, times often tie, figures often repeat, and totals often match their parts.
+type Place = Int where 0 <= it <= 1
+type Age = Int where 0 <= it <= 3
+type Votes = u32 where it <= 3
+
+const names: List<Text> = ["P1", "P2"]
+const max_jump = MaxJump { precinct: 2, mail_batch: 2, total: 3 }
+
+// The report is `age` behind the clock, and its correction is `corrected` behind the report.
+data Sent { is_total: Bool, place: Place, age: Age, ash: Votes, birch: Votes, corrected: Age? }
+
+type Step = send(Sent) | resend(pick: u8, Age) | decide(pick: u8, Decision)
+
+// What a step came to.
+type Event = arrived(Report) | decided(Hold, Decision) | nothing
+
+data Night {
+  known: Returns = Returns.new(),
+  next_id: Int = 1,
+  steps: Int = 0,
+  sent: List<Report> = [],
+  ids: List<Int> = [],  // every hold that the editor has seen
+}
+
+fn Night.now(self) -> Int { 6 + @steps / 3 }
+
+fn Night.report(self, sent: Sent) -> Report {
+  at = @now() - sent.age
+  report = if sent.is_total {
+    total(names[..sent.place + 1].join(" "), at, sent.ash, sent.birch)
+  } else {
+    part(names[sent.place], at, sent.ash, sent.birch)
+  }
+
+  if sent.corrected is some(age) { corrected(report, at - age) } else { report }
+}
+
+fn Night.play(edit self, step: Step) -> Event {
+  @steps += 1
+  match step {
+    :send(sent) => @poll(@report(sent))
+    :resend(pick, later) => {
+      if @sent.is_empty() { return :nothing }
+      earlier = @sent[@sent.size - 1 - Int(pick) % @sent.size]
+      @poll(Report { ..earlier, as_of: earlier.as_of + 1m * later })
+    }
+    :decide(pick, decision) => @decide(pick, decision)
+  }
+}
+
+fn Night.poll(edit self, report: Report) -> Event {
+  @sent.push(report)
+  @known.receive([report], max_jump, edit @next_id)
+  :arrived(report)
+}
+
+fn Night.decide(edit self, pick: u8, decision: Decision) -> Event {
+  for hold in @known.holds() { @ids.push_unique(hold.id) }
+  @ids.retain(id => @known.find_hold(id) is not none)
+  if @ids.is_empty() { return :nothing }
+
+  id = @ids[@ids.size - 1 - Int(pick) % @ids.size]
+  hold = copy (@known.find_hold(id) else panic("it was just found"))
+  @known.decide(id, decision, edit @next_id) catch :overtaken { return :nothing }
+  :decided(hold, decision)
+}
+
+fn Night.shown_total(self) -> Report? {
+  @known.shown().filter(report => report.scope is :total(_)).first()
+}
+
+fn Night.latest_total(self) -> Report? { @known.accepted_for(:total(Set())) }
+
+fn Night.adds_up_to(self, sum: Report) -> Bool {
+  parts = sum.parts().filter_map(own => @known.accepted_for(:part(own)))
+  parts.size == sum.parts().size and ["ash", "birch"].all(choice => {
+    parts.sum(report => report.votes_for(choice)) == sum.votes_for(choice)
+  })
+}
+
+// Whether a total has to be held, given the dates of the rejections that count.
+fn Night.must_hold(self, sum: Report, rejections: [Moment]) -> Bool {
+  if @adds_up_to(sum) { return false }
+  if @shown_total() is some(shown) {
+    if shown.says_same_as(sum) { return false }
+    if shown.as_of <= sum.as_of and @known.holds().any(hold => hold.report == shown) { return true }
+  }
+
+  rejections.any(date => date <= sum.as_of)
+}
+
+test "a total that follows a doubted one needs an editor, and no other is held for that" (
+  steps: List<Step>,
+) {
+  var night = Night {}, rejections = List<Moment>()
+  for step in steps {
+    before = copy night
+    match night.play(step) {
+      :arrived(sum) if sum.scope is :total(_) => {
+        must_hold = before.must_hold(sum, rejections)
+        if night.latest_total() != before.latest_total() {
+          expect not must_hold
+          rejections.retain(date => date > sum.as_of)
+        } else if night.known.find_hold(before.next_id) is some(hold) {
+          expect (hold.suspicion.explanation == "it follows a doubted total") == must_hold
+        }
+      }
+      :decided(hold, :approve) if hold.report.scope is :total(_) => {
+        rejections.retain(date => date > hold.report.as_of)
+      }
+      :decided(hold, :reject) if hold.report.scope is :total(_) => {
+        // The rejection takes back any earlier copy too.
+        for each in [some(hold.report), before.shown_total(), before.latest_total()] {
+          if each is some(sum) and sum.says_same_as(hold.report) { rejections.push(sum.as_of) }
+        }
+      }
+      else => {}
+    }
+  }
+}
