@@ -5,9 +5,7 @@
 - SPEC.md doesn't say who knows the upper limit on remaining ballots. Here the servers state the most ballots that a county can have in all, and what's counted is taken from that.
 - SPEC.md doesn't say what a suspicious jump is. Here the newsroom sets a size for each county.
 
-Each of the next six can get the wrong candidate marked unbeatable. Figures are Ash/Birch.
-- Later totals aren't compared with a rejected one. So if 4,700/1,300 is rejected for a precinct's typo, and the county mends that precinct, a later total of 4,701/1,300 is accepted. Should totals be held after a rejection, until one is approved or matches its precincts?
-- A total that's held because its precincts come to more loses its hold when the next total is accepted. If 1,400/100 is held for a precinct of 50/150, then 1,450/200 goes on the map with no hold. Should a total that's no lower inherit the hold?
+Each of the next four can get the wrong candidate marked unbeatable. Figures are Ash/Birch.
 - A rejected limit is ignored for good, like any figures. If 2,000 is rejected in favor of 1,000, and the county later raises its limit to 2,000, the map keeps 1,000 with no caution. Should a rejected limit that's higher be held again when it has a later time?
 - A stale report is ignored, whatever it says. So a correction is lost if the other server's uncorrected copy arrived first with a later `as_of`. A typo that's first seen after its mend casts no doubt on any total. Should these be held?
 - A refusal's caution ends with the server's next clean feed, even if that's an old copy from a cache. Should it last until a newer report for that precinct is accepted?
@@ -28,6 +26,7 @@ And these:
 7. A total that's held on the map never supports the mark `unbeatable` until an editor approves it.
 8. A total that an editor rejects is off the map, and no poll brings it back.
 9. Servers that only send true figures, however late or out of order, never get a total on the map held, unless one of their precinct or batch reports is held.
+10. While a total is held on the map or a rejection counts, no later total with other figures is accepted unless an editor approves it or its parts add up to it.
 
 ## Other rules
 Reports
@@ -43,6 +42,8 @@ Holds
 - A total is also compared with the reports that it would displace. It's held if it loses a precinct or batch with no new correction, or includes one whose report is held or rejected, unless a later total has been approved.
 - A precinct's or a batch's figures are suspect if they don't pass review, or if an approved report replaces them with no correction. Their span runs from that report's date to the next accepted one's. An accepted report that's no lower in any count clears them.
 - A total that's dated in such a span is held, even if it arrives after the precinct's hold has ended. So is a total that's no lower than one from that span which is held or on the map. This doesn't apply if it's exactly the sum of its accepted parts, or if a total that's no older than the suspect figures has been approved.
+- While a total is held on the map, and after any total is rejected, each arriving total that's no older is held, even a corrected one. It's listed as following a doubted total, whatever else is wrong with it. This doesn't apply if it's exactly the sum of its accepted parts, or has the figures of the total on the map.
+- A rejection counts from the date that its total had then, and from that of any accepted copy. It stops counting once a total that's no older is accepted or approved after it. Repeats of the rejected figures neither move nor revive it.
 - A total's jump is measured from the reports that it would displace, or from the last accepted total if none of its parts has been corrected or approved since.
 - A total that's exactly the sum of its accepted parts isn't a jump, and may fall if one of them has been corrected or approved since the last total.
 - A limit is held if it falls by more than `max_jump.total`, or differs from one with the same time.
@@ -57,7 +58,7 @@ A total on the map
 - The checks are made when a whole poll has been taken in, after each decision, and on a desk that an earlier release saved.
 - The total stays on the map, and the hold lasts until an editor decides or the total leaves the map, even if the grounds are gone. If a total with the same figures takes its place, the hold and its id pass to that one, unless an editor has just approved it.
 - A newer total that's held on arrival has a separate hold, even if its figures are the same. If they are, a decision on it applies to the copy on the map too.
-- If it's rejected, the county shows its accepted precincts and batches. The total no longer counts against the limit, and later totals aren't compared with it, but older ones are still stale.
+- If it's rejected, the county shows its accepted precincts and batches. The total no longer counts against the limit, and later totals may be lower than it, but older ones are still stale.
 
 Choosing the reports
 - The map uses the latest total, and every precinct and batch that it doesn't include. A total that would displace a newer report isn't used, and the map stays as it was.

@@ -20,6 +20,10 @@ pub type Returns {
 
   // The time of the last approved total that's no later than it. Reports up to then are settled.
   settled_as_of: Moment? = none,
+
+  // The dates that totals had when they were rejected, until one that's no older is accepted or
+  // approved. Earlier releases didn't save these, so read them by `rejection_dates`.
+  rejections: List<Moment>? = none,
 }
   claim every part, slot in @parts { slot.is_only_for(part) }
   claim @total.is_only_for_totals() and @limit.is_only_for_limits()
@@ -222,11 +226,12 @@ pub fn Returns.decide(edit self, id: Int, decision: Decision, edit next_id: Int)
   claim if succeeds { @is_at_rest() and @holds_doubted_total() }
   claim if succeeds { @follows_decision(old self, id, decision) } else { identical(self, old self) }
 
-  if @hold_in_use is some(hold) and hold.id == id {
-    @decide_total_in_use(hold, decision)
+  found = copy (@find_hold(id) else fail DecisionError.no_such_hold)
+  report = found.report
+  rejections = @rejections_after(report, decision)
+  if @hold_in_use?.id == id {
+    @decide_total_in_use(found, decision)
   } else {
-    found = copy (@find_hold(id) else fail DecisionError.no_such_hold)
-    report = found.report
     match report.scope {
       :part(part) => @parts[part].decide(id, decision)
       :total(_) if decision is :reject => @reject_total(found)
@@ -242,6 +247,7 @@ pub fn Returns.decide(edit self, id: Int, decision: Decision, edit next_id: Int)
     }
   }
 
+  @rejections = rejections
   @choose_total()
   @review_total_in_use(edit next_id)
 }
@@ -353,6 +359,7 @@ fn Returns.offer(edit self, report: Report, max_jump: u32, id: Int) -> Outcome {
     if (old self).has_heard(earlier) { @has_heard(earlier) }
   }
 
+  var rejections = @rejection_dates()
   outcome = match report.scope {
     :part(part) => {
       edit slot = @parts.get_or_insert(part, Slot.new())
@@ -361,6 +368,12 @@ fn Returns.offer(edit self, report: Report, max_jump: u32, id: Int) -> Outcome {
     :total(_) => @total.offer(report, review.of_total(report, @context_of(report), max_jump), id)
     :limit => @limit.offer(report, review.of_limit(report, @limit.accepted, max_jump), id)
   }
+
+  if outcome is :accepted and report.scope is :total(_) {
+    rejections.retain(date => date > report.as_of)
+  }
+
+  @rejections = rejections
 
   prove if report.scope is :part(part) { differs_by_part(old @parts, @parts, part) }
   prove every measure: Measure {
@@ -408,7 +421,44 @@ fn Returns.context_of(self, total: Report) -> review.Context {
     has_doubted_part: @may_have_suspect(total) or @parts.any((part, slot) => {
       total.covers(part) and slot.is_doubted_at(total.as_of, settled: @total.approved_as_of)
     }),
+    follows_doubted: @follows_doubted(total),
   }
+}
+
+// Whether a new total may have the mistake of one that's held on the map or was rejected.
+fn Returns.follows_doubted(self, total: Report) -> Bool {
+  if @total_in_use is some(shown) {
+    if shown.says_same_as(total) { return false }
+
+    // Until the poll ends, the hold may be that of a total which has left the map.
+    is_held = @hold_in_use is some(hold) and hold.report.says_same_as(shown)
+    if is_held and shown.as_of <= total.as_of { return true }
+  }
+
+  @rejection_dates().any(date => date <= total.as_of)
+}
+
+// The dates of the rejections that count. For a desk that an earlier release saved, they're taken
+// from when each rejected total was first held, since repeats have moved its own date.
+fn Returns.rejection_dates(self) -> List<Moment> {
+  if @rejections is some(dates) { return dates }
+  @total.rejected.map(hold => hold.since).filter(date => {
+    not (@total.accepted is some(latest) and latest.as_of > date)
+      and not (@total.approved_as_of is some(approved) and approved >= date)
+  })
+}
+
+fn Returns.rejections_after(self, decided: Report, decision: Decision) -> List<Moment> {
+  var dates = @rejection_dates()
+  if decided.scope is not :total(_) { return dates }
+  if decision is :approve { return dates.filter(date => date > decided.as_of) }
+
+  // Any accepted copy is rejected with it.
+  for each in [some(decided), @total.accepted, @total_in_use] {
+    if each is some(total) and total.says_same_as(decided) { dates.push_unique(total.as_of) }
+  }
+
+  dates
 }
 
 // Whether a new total may have a part's suspect figures, even if that part has been mended since.

@@ -250,15 +250,73 @@ test "a held part that's repeated with a later time in the same poll still holds
   expect evening.held() == [(1, :jump)]
 }
 
-test "a total that takes a held one's place gets a new id, unless its figures are the same" {
+test "a total takes a held one's place only by an approval, unless its figures are the same" {
   var evening = swapped_total()
   evening.poll([total("P1 P2", 6, 90, 10)])
   expect evening.held() == [(1, :shown_below_parts)]
   evening.poll([total("P1 P2", 7, 91, 10)])
-  expect evening.held() == [(2, :shown_below_parts)]
-  expect evening.decide(1, :approve) fails :no_such_hold
+  expect evening.held() == [(1, :shown_below_parts), (2, :follows_doubted)]
   evening.poll([total("P1 P2", 8, 91, 45)])
-  expect evening.held().is_empty()
+  expect evening.held() == [(1, :shown_below_parts), (3, :follows_doubted)]
+
+  evening.decide(3, :approve)
+  expect evening.held().is_empty() and evening.returns.shown() == [total("P1 P2", 8, 91, 45)]
+  expect evening.decide(1, :approve) fails :no_such_hold
+}
+
+test "a held total that has left the map holds no later total of the same poll" {
+  var evening = swapped_total()
+  later = total("P1 P2", 8, 100, 50)
+  evening.poll([part("P2", 6, 90, 0), total("P1 P2", 7, 95, 45), later])
+  expect evening.held().is_empty() and evening.returns.shown() == [later]
+}
+
+// The total at 5 is rejected, and the precincts come to 10/20.
+fn rejected_total() -> Evening {
+  var evening =
+    evening_after([part("P1", 1, 5, 10), part("P2", 1, 5, 10), total("P1 P2", 5, 400, 20)])
+  evening.decide(1, :reject)
+  evening
+}
+
+test "a rejection counts from its total's date, which repeats neither move nor revive" {
+  var evening = rejected_total()
+  evening.poll([total("P1 P2", 9, 400, 20)])
+  evening.poll([total("P1 P2", 4, 10, 20)])
+  evening.poll([total("P1 P2", each(5, 6), 11, 20)])
+  expect evening.held() == [(2, :follows_doubted)]
+
+  evening.poll([total("P1 P2", 7, 10, 20)])
+  evening.poll([total("P1 P2", 10, 400, 20)])
+  evening.poll([total("P1 P2", 11, 12, 20)])
+  expect evening.held().is_empty() and evening.returns.shown() == [total("P1 P2", 11, 12, 20)]
+}
+
+test "each rejection counts until a total is accepted that's no older than its own" {
+  var evening = rejected_total()
+  evening.poll([total("P1 P2", 9, 50, 20)])
+  evening.decide(2, :reject)
+  evening.poll([total("P1 P2", 6, 10, 20), total("P1 P2", 7, 11, 20), total("P1 P2", 10, 51, 20)])
+  expect evening.held() == [(3, :follows_doubted)]
+  expect evening.returns.shown() == [total("P1 P2", 7, 11, 20)]
+}
+
+test "rejecting a total for a conflict holds the next one, unless it's a copy of the map's" {
+  var evening = evening_after([total("P1", 5, 10, 10), total("P1", 5, 90, 10)])
+  evening.decide(1, :reject)
+  evening.poll([total("P1", 5, 10, 10), total("P1", 6, 91, 10)])
+  expect evening.held() == [(2, :follows_doubted)]
+
+  evening.poll([total("P1", 7, 10, 10), total("P1", 8, 11, 10)])
+  expect evening.held().is_empty() and evening.returns.shown() == [total("P1", 8, 11, 10)]
+}
+
+test "rejecting a later copy of the total on the map holds the totals between the two" {
+  var evening =
+    evening_after([total("P1 P2", 5, 200, 10), part("P1", 7, 150, 0), total("P1 P2", 9, 200, 10)])
+  evening.decide(2, :reject)
+  evening.poll([total("P1 P2", 6, 201, 10)])
+  expect evening.held() == [(1, :jump), (3, :follows_doubted)]
 }
 
 test "a limit that falls too far waits for an editor, and stays out if it's rejected" (
@@ -315,6 +373,8 @@ test "a total that's taken off the map stays off, and older ones are still stale
 
   mended = total("P1 P2", 5, 10, 50)
   evening.poll([mended])
+  expect evening.held() == [(2, :follows_doubted)]
+  evening.decide(2, :approve)
   expect evening.returns.shown() == [mended] and evening.held().is_empty()
 }
 
@@ -327,9 +387,11 @@ test "a total that's taken off the map can be approved, until a newer one has be
   expect changed_mind.held().is_empty()
 
   evening.poll([total("P1 P2", 8, 50, 50)])
+  evening.decide(2, :approve)
   expect evening.decide(1, :approve) fails :overtaken
-  evening.poll([part("P2", 7, 0, 50)])
-  evening.decide(2, :reject)
+  evening.poll([total("P1 P2", 10, 51, 50)])
+  evening.poll([part("P1", 9, 5, 51)])
+  evening.decide(3, :reject)
   expect evening.decide(1, :approve) fails :overtaken
 }
 
@@ -395,7 +457,8 @@ test "one more vote doesn't end the hold of a total with a jump in it" (is_on_ma
   before = evening.returns.shown()
   evening.poll([part("P1", 9, 15, 0)])
   evening.poll([total("P1 P2", each(7, 10), 201, 10)])
-  expect evening.returns.shown() == before and evening.held().last() == (3, :doubted_part)
+  expect evening.returns.shown() == before
+  expect evening.held().last() == (3, if is_on_map { :follows_doubted } else { :doubted_part })
 
   evening.decide(3, :approve)
   evening.poll([total("P1 P2", 11, 202, 10)])
@@ -408,7 +471,11 @@ test "a total that's held for building on another stays held when that one is re
     evening_after([total("P1 P2", 5, 200, 10), part("P1", 4, 150, 0), part("P1", 9, 15, 0), next])
   evening.decide(2, :reject)
   evening.poll([next])
-  expect evening.held() == [(3, :doubted_part)]
+  expect evening.held() == [(3, :follows_doubted)]
+
+  // The rejection stops counting here, but the precinct's typo is still suspect.
+  evening.poll([total("P1", 9, 15, 0), next])
+  expect evening.held() == [(3, :follows_doubted)]
 
   mended = total("P1 P2", 11, 66, 10)
   evening.poll([mended])

@@ -333,7 +333,7 @@ test "a held total that's sent again after its precinct is mended stays held" {
   })
 }
 
-test "a rejected total leaves the map, and later ones aren't compared with it" {
+test "a rejected total leaves the map, and a later one that matches its precincts may be lower" {
   with_newsroom(() => {
     reject_typo_inside_total()
     editor("reject", 2)
@@ -559,5 +559,20 @@ test "a total that follows one that's held on the map stays held when that one i
     editor("reject", 1)
     expect held_ids() == [2] and mayor_in_full() == "50-150, 1500 left, held_report"
     expect polled() == "1 report is held." and held_ids() == [2]
+  })
+}
+
+// An earlier release saved this after rejecting the total at 141, which the state repeated at 153.
+const rejected_total_desk: [u8] = embed "saved_samples/rejected_total.bin"
+
+test "a total that was rejected under an earlier release holds the next one" {
+  with_newsroom(() => {
+    allow_larger_jumps()
+    write_file("night/desk.bin", rejected_total_desk)
+    publish("state", [total("P1 P2 P3", 151, 4701, 1300)])
+    expect polled() == "1 report is held." and mayor() == "1100-1300"
+
+    publish("state", [total("P1 P2 P3", 152, 1100, 1300), total("P1 P2 P3", 160, 1200, 1350)])
+    expect polled() == "" and mayor() == "1200-1350"
   })
 }

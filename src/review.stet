@@ -11,6 +11,7 @@ pub table Suspicion    | explanation: Str {
   limit_drop           | "it lowers the limit by more than one report may"
   shown_over_held_part | "it is on the map now, but a precinct or batch in it was held"
   shown_below_parts    | "it is on the map now, but its precincts and batches come to more"
+  follows_doubted      | "it follows a doubted total"
 }
 
 // No count falls without a new correction, and none jumps.
@@ -48,6 +49,7 @@ pub data Context {
   parts: List<Report>,      // the parts' own accepted reports
   has_revised_part: Bool,   // one was corrected or approved since the last total
   has_doubted_part: Bool,   // one has a report that's held, rejected or suspect
+  follows_doubted: Bool,    // a total that's no later is held on the map, or its rejection counts
 }
 
 pub fn of_total(total: Report, context: Context, max_jump: u32) -> Suspicion? {
@@ -68,6 +70,7 @@ pub fn of_total(total: Report, context: Context, max_jump: u32) -> Suspicion? {
 
   // The parts have been reviewed already, so they can vouch for a total that matches them.
   is_borne_out = total.is_sum_of(context.parts)
+  if context.follows_doubted and not is_borne_out { return :follows_doubted }
   if context.previous is some(before) {
     if before.as_of == total.as_of { return :conflict }
     if loses_part(before, total) { return :loses_part }

@@ -6,6 +6,7 @@ const nothing_known = Context {
   parts: [],
   has_revised_part: false,
   has_doubted_part: false,
+  follows_doubted: false,
 }
 
 fn after_part(previous: Report, report: Report) -> Suspicion? { of_part(report, previous, 100) }
