@@ -17,7 +17,7 @@ Polls a state server and a county server, chooses a consistent set of their prec
 | Command | What it does |
 |-|-|
 | `poll FOLDER` | Fetches both feeds with conditional requests, and writes the map. With `--every 30s`, it keeps polling. |
-| `holds FOLDER` | Lists the held reports, each beside the accepted one. |
+| `holds FOLDER` | Lists the held reports, each beside the accepted one. A total also has a `parts:` line, with the sum, number and times of its accepted precincts and batches. For a total on the map, that replaces the `accepted:` line. |
 | `approve FOLDER ID`, `reject FOLDER ID` | Decides on a held report, and writes the map. A poller may be running meanwhile. |
 
 The exit code is 1 if a server failed or a report was refused (the map is still written), or if a hold can't be decided on. It's 2 if a setting or a file can't be used.

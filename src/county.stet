@@ -229,7 +229,7 @@ pub fn Returns.decide(edit self, id: Int, decision: Decision, edit next_id: Int)
   found = copy (@find_hold(id) else fail DecisionError.no_such_hold)
   report = found.report
   rejections = @rejections_after(report, decision)
-  if @hold_in_use?.id == id {
+  if @is_held_on_map(id) {
     @decide_total_in_use(found, decision)
   } else {
     match report.scope {
@@ -315,6 +315,8 @@ pub fn Returns.find_hold(self, id: Int) -> Hold? {
 
   @total.find_hold(id) else @limit.find_hold(id)
 }
+
+pub fn Returns.is_held_on_map(self, id: Int) -> Bool { @hold_in_use?.id == id }
 
 // The holds that no editor has decided on.
 pub fn Returns.holds(self) -> List<Hold> {
@@ -589,7 +591,7 @@ fn Returns.displaced_by(self, total: Report) -> List<Report> {
 }
 
 // The accepted reports of the parts that the total includes.
-fn Returns.parts_of(self, total: Report) -> List<Report> {
+pub fn Returns.parts_of(self, total: Report) -> List<Report> {
   claim every measure: Measure {
     amount_in(result, measure) == amount_inside(total, @parts, measure)
   }

@@ -129,6 +129,15 @@ pub fn Desk.accepted_for(self, race: Race, scope: Scope) -> Report? {
   (try @races.get(race)).accepted_for(scope)
 }
 
+pub fn Desk.parts_of(self, race: Race, total: Report) -> List<Report> {
+  known = @races.get(race) else return []
+  known.parts_of(total)
+}
+
+pub fn Desk.is_held_on_map(self, race: Race, id: Int) -> Bool {
+  @races.get(race) is some(known) and known.is_held_on_map(id)
+}
+
 // The holds that wait for an editor, oldest first.
 pub fn Desk.holds(self) -> List<(Race, Hold)> {
   var holds = List<(Race, Hold)>()

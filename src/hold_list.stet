@@ -1,7 +1,7 @@
 // Describes the held reports to an editor.
 import printf
 import ./desk { Desk }
-import ./reports { Report, Scope }
+import ./reports { Counts, Report, Scope }
 
 pub fn lines(state: Desk) -> List<Text> {
   var lines = List<Text>()
@@ -11,7 +11,10 @@ pub fn lines(state: Desk) -> List<Text> {
     subject = "{race.contest}, {race.county}, {scope_name(scope)}"
     lines.push("Hold {hold.id}: {subject}: {hold.suspicion.explanation}")
     lines.push("  held:     {describe(hold.report)}")
-    lines.push("  accepted: {accepted}")
+    if not state.is_held_on_map(race, hold.id) { lines.push("  accepted: {accepted}") }
+    if scope is :total(_) {
+      lines.push("  parts:    {describe_parts(hold.report, state.parts_of(race, hold.report))}")
+    }
   }
 
   // The names and reasons are a server's own text.
@@ -36,5 +39,21 @@ fn describe(report: Report) -> Text {
     facts.push("corrected at {correction.at} ({correction.reason})")
   }
 
+  facts.join(", ")
+}
+
+fn describe_parts(total: Report, parts: [Report]) -> Text {
+  times = parts.map(part => part.as_of)
+  (some(oldest), some(newest)) = (times.min(), times.max()) else return "nothing"
+  sum = Counts.of(parts)
+
+  // The total's choices come first, so that the two lines are easy to compare.
+  var choices = Set.of(total.votes.keys())
+  choices.extend(sum.votes.keys())
+
+  var facts: List<Text> = ["{sum.ballots} ballots"]
+  for choice in choices { facts.push("{choice} {sum.votes_for(choice)}") }
+  facts.push("in {parts.size.with_commas()} of {total.parts().size.with_noun("part", "parts")}")
+  facts.push("as of {oldest} to {newest}")
   facts.join(", ")
 }

@@ -15,6 +15,7 @@ test "each hold is shown beside what's accepted, with no control characters" {
     Hold 3: mayor, alder, total: it adds more than one report may
       held:     4001 ballots, ash 4000, birch 1, in 2 parts, from the state as of 2027-03-01T00:04:00.000Z, corrected at 2027-03-01T00:03:00.000Z (typing error)
       accepted: nothing
+      parts:    nothing
     """
 }
 
@@ -27,4 +28,27 @@ test "a total's own hold says that it's on the map, and why it's doubted" {
     Hold 1: mayor, alder, total: it is on the map now, but its precincts and batches come to more
     Hold 3: judge, alder, total: it is on the map now, but a precinct or batch in it was held
     """
+}
+
+test "a total is listed with its accepted parts, which replace the accepted line on the map" {
+  var state = Desk.new("2027-spring")
+  deliver(edit state, :state, [row(total("P1 P2", 10, 1400, 100))])
+  deliver(edit state, :county, [row(part("P1", 9, 50, 150))])
+  deliver(edit state, :county, [row(part("M1", 12, 1, 2)), row(part("P3", 3, 7, 7))])
+  deliver(edit state, :state, [row(total("P1 P2 M1", 15, 1450, 200))])
+  expect lines(state).join("\n") == """
+    Hold 1: mayor, alder, total: it is on the map now, but its precincts and batches come to more
+      held:     1500 ballots, ash 1400, birch 100, in 2 parts, from the state as of 2027-03-01T00:10:00.000Z
+      parts:    200 ballots, ash 50, birch 150, in 1 of 2 parts, as of 2027-03-01T00:09:00.000Z to 2027-03-01T00:09:00.000Z
+    Hold 2: mayor, alder, total: it follows a doubted total
+      held:     1650 ballots, ash 1450, birch 200, in 3 parts, from the state as of 2027-03-01T00:15:00.000Z
+      accepted: 1500 ballots, ash 1400, birch 100, in 2 parts, from the state as of 2027-03-01T00:10:00.000Z
+      parts:    203 ballots, ash 51, birch 152, in 2 of 3 parts, as of 2027-03-01T00:09:00.000Z to 2027-03-01T00:12:00.000Z
+    """
+}
+
+test "the parts' choices are in the total's order, with any that it leaves out" {
+  sum = Report { ..total("P1", 5, 0, 9), votes: Map.of_pairs([("birch", 9)]) }
+  expect describe_parts(sum, [part("P1", 4, 1, 2)])
+    .starts_with("3 ballots, birch 2, ash 1, in 1 of 1 part, as of")
 }

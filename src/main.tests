@@ -510,8 +510,12 @@ test "a total that follows a rejected one is held, until one matches its precinc
   with_newsroom(() => {
     total_after_rejected_one()
     expect mayor_in_full() == "1100-1300, 3700 left, held_report"
-    expect run_command("holds night").stdout
-      .starts_with("Hold 3: mayor, alder, total: it follows a doubted total\n")
+    expect run_command("holds night").stdout.trim() == """
+      Hold 3: mayor, alder, total: it follows a doubted total
+        held:     6001 ballots, ash 4701, birch 1300, in 3 parts, from the state as of 2027-03-01T02:31:00.000Z
+        accepted: nothing
+        parts:    2400 ballots, ash 1100, birch 1300, in 3 of 3 parts, as of 2027-03-01T02:10:00.000Z to 2027-03-01T02:29:00.000Z
+      """
 
     publish("state", [total("P1 P2 P3", 155, 1100, 1300)])
     expect polled() == ""

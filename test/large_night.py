@@ -119,7 +119,9 @@ expect_first_contest(1_200_000, 700_000, unbeatable=False)
 # Late precincts have more votes for Birch than the totals do, so all 510 of those are held too.
 publish_precincts(2, 60, 90)
 assert run("poll", ".") == "100,508 reports are held.\n"
-assert run("holds", ".").count("on the map now") == 510
+listing = run("holds", ".")
+assert listing.count("on the map now") == listing.count("  parts: ") == 510
+assert listing.count("in 5,000 of 5,000 parts") == 10
 run("reject", ".", "100001")
 expect_first_contest(900_000, 800_000, unbeatable=False)
 
