@@ -580,3 +580,24 @@ test "a total that was rejected under an earlier release holds the next one" {
     expect polled() == "" and mayor() == "1200-1350"
   })
 }
+
+test "a rejected limit is held again each time that it comes with a later date" {
+  with_newsroom(() => {
+    publish("county", [limit(120, 1000), part("P1", 130, 600, 300)])
+    expect polled() == ""
+    publish("state", [limit(120, 2000)])
+    expect polled() == "1 report is held."
+    editor("reject", 1)
+
+    publish("county", [limit(150, 2000), part("P1", 130, 600, 300)])
+    expect polled() == "1 report is held." and held_ids() == [2]
+    expect mayor_in_full() == "600-300, 100 left, held_report"
+    editor("reject", 2)
+    expect mayor_in_full() == "600-300 unbeatable, 100 left" and polled() == ""
+
+    publish("county", [limit(160, 2000), part("P1", 130, 600, 300)])
+    expect polled() == "1 report is held."
+    editor("approve", 3)
+    expect mayor_in_full() == "600-300, 1100 left"
+  })
+}
