@@ -3,7 +3,7 @@
 import ./county { Returns }
 import ./election { MaxJump }
 import ./reports { Report }
-import ./samples { corrected, part, total }
+import ./samples { corrected, limit, part, total }
 import ./slot { Decision, Hold }
 
 // With so few values, times often tie, figures often repeat, and totals often match their parts.
@@ -123,6 +123,49 @@ test "a total that follows a doubted one needs an editor, and no other is held f
         }
       }
       else => {}
+    }
+  }
+}
+
+type MaxBallots = u32 where it <= 5
+type LimitStep = send(Age, MaxBallots) | decide(pick: u8, Decision)
+
+test "a higher limit is never ignored, unless an editor has rejected it at that date or later" (
+  steps: List<LimitStep>,
+) {
+  var night = Night {}, rejected = List<Report>()
+  for step in steps {
+    before = copy night.known
+    night.steps += 1
+    event = match step {
+      :send(age, ballots) => night.poll(limit(night.now() - age, ballots))
+      :decide(pick, decision) => night.decide(pick, decision)
+    }
+
+    match event {
+      :decided(hold, :reject) => rejected.push(hold.report)
+      :decided(hold, :approve) => rejected.retain(each => each.ballots != hold.report.ballots)
+      :arrived(sent) => {
+        current = before.limit.accepted else continue
+        dates = rejected.filter(each => each.ballots == sent.ballots).map(each => each.as_of)
+        is_news = sent.ballots > current.ballots and dates.all(date => date < sent.as_of)
+        holds = night.known.holds()
+        if dates.is_empty() {
+          if sent.as_of > current.as_of and sent.ballots >= current.ballots {
+            expect night.known.limit.accepted == sent
+          }
+
+          continue
+        }
+
+        expect night.known.limit.accepted == current
+        if not is_news {
+          expect holds == before.holds()
+        } else if sent.as_of > current.as_of {
+          expect holds.any(hold => hold.report.as_of >= sent.as_of)
+        }
+      }
+      :nothing => {}
     }
   }
 }
