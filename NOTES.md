@@ -5,8 +5,7 @@
 - SPEC.md doesn't say who knows the upper limit on remaining ballots. Here the servers state the most ballots that a county can have in all, and what's counted is taken from that.
 - SPEC.md doesn't say what a suspicious jump is. Here the newsroom sets a size for each county.
 
-Each of the next four can get the wrong candidate marked unbeatable. Figures are Ash/Birch.
-- A rejected limit is ignored for good, like any figures. If 2,000 is rejected in favor of 1,000, and the county later raises its limit to 2,000, the map keeps 1,000 with no caution. Should a rejected limit that's higher be held again when it has a later time?
+Each of the next three can get the wrong candidate marked unbeatable. Figures are Ash/Birch.
 - A stale report is ignored, whatever it says. So a correction is lost if the other server's uncorrected copy arrived first with a later `as_of`. A typo that's first seen after its mend casts no doubt on any total. Should these be held?
 - A refusal's caution ends with the server's next clean feed, even if that's an old copy from a cache. Should it last until a newer report for that precinct is accepted?
 - A total names only its latest correction. If it has to wait, and a precinct on the map has that correction, an earlier one is noticed only if the counts give it away. Could the servers list every correction that a total includes?
@@ -49,6 +48,7 @@ Holds
 - A limit is held if it falls by more than `max_jump.total`, or differs from one with the same time.
 - A hold ends by itself when a newer report is accepted, or the held one passes review later. Other figures with the same time don't end it. If newer figures are held too, they take its place under a new id.
 - Rejected figures are ignored from then on. An editor can still approve their id, unless a newer report has been accepted.
+- But a rejected limit is held again, under a new id, if it's higher than the accepted one and dated later than it was when last rejected. Approving it takes back all its rejections.
 - An approved report can be replaced only by a later one.
 
 A total on the map

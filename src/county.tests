@@ -492,3 +492,30 @@ test "a jump casts no doubt on totals from before it or after its mend, or once 
   evening.poll([total("P1 P2", 5, 200, 10)])
   expect evening.held().is_empty() and evening.returns.shown() == [total("P1 P2", 5, 200, 10)]
 }
+
+// A limit of 200 at 0 is rejected in favor of 100.
+fn rejected_limit() -> Evening {
+  var evening = evening_after([limit(0, 100), limit(0, 200)])
+  evening.decide(1, :reject)
+  evening
+}
+
+test "a rejected limit that was ignored while it was lower is held once it's higher" {
+  var evening = rejected_limit()
+  evening.poll([limit(1, 300), limit(5, 200)])
+  expect evening.held().is_empty()
+  evening.poll([limit(3, 100), limit(5, 200), limit(6, 200)])
+  expect evening.held() == [(2, :rejected_limit)] and evening.returns.uncounted_at_most() == 100
+}
+
+test "approving a limit by any of its ids takes back all of its rejections" {
+  var evening = rejected_limit()
+  evening.poll([limit(1, 200)])
+  evening.decide(2, :reject)
+  evening.poll([limit(2, 200)])
+  evening.decide(each(1, 2, 3), :approve)
+  expect evening.held().is_empty() and evening.returns.limit.accepted == limit(2, 200)
+
+  evening.poll([limit(3, 150), limit(4, 200)])
+  expect evening.held().is_empty() and evening.returns.limit.accepted == limit(4, 200)
+}

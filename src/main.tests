@@ -601,3 +601,16 @@ test "a rejected limit is held again each time that it comes with a later date" 
     expect mayor_in_full() == "600-300, 1100 left"
   })
 }
+
+// An earlier release saved this after rejecting a limit of 2,000 at 120, and ignoring it at 150.
+const rejected_limit_desk: [u8] = embed "saved_samples/rejected_limit.bin"
+
+test "a limit that was rejected under an earlier release is held again if it's later" {
+  with_newsroom(() => {
+    write_file("night/desk.bin", rejected_limit_desk)
+    publish("state", [limit(120, 2000)])
+    expect polled() == ""
+    publish("state", [limit(150, 2000)])
+    expect polled() == "1 report is held." and mayor_in_full() == "600-300, 100 left, held_report"
+  })
+}

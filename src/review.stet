@@ -12,6 +12,7 @@ pub table Suspicion    | explanation: Str {
   shown_over_held_part | "it is on the map now, but a precinct or batch in it was held"
   shown_below_parts    | "it is on the map now, but its precincts and batches come to more"
   follows_doubted      | "it follows a doubted total"
+  rejected_limit       | "it was rejected before, but it raises the limit and has a later time"
 }
 
 // No count falls without a new correction, and none jumps.

@@ -10,6 +10,9 @@ pub data Hold {
   report: Report,
   suspicion: Suspicion,
   since: Moment,  // the time of the first in this run of held reports
+
+  // A rejected limit's time when it was rejected, which repeats don't move.
+  rejected_as_of: Moment? = none,
 }
 
 pub type Slot {
@@ -110,18 +113,22 @@ pub fn Slot.offer(edit self, report: Report, suspicion: Suspicion?, id: Int) -> 
     }
   }
 
-  is_suspect = suspicion is not none or @rejected.any(hold => hold.report.says_same_as(report))
-  if is_suspect and report.scope is :part(_) { @suspects.add(report) }
+  is_rejected = @has_rejected(report)
+  if (is_rejected or suspicion is not none) and report.scope is :part(_) { @suspects.add(report) }
 
-  if edit @rejected.first_where(hold => hold.report.says_same_as(report)) is some(hold) {
-    hold.renew(report)
-    return :repeated
-  }
+  if is_rejected {
+    is_held_again = @raises_limit_again(report)
+    for edit hold in @rejected {
+      if hold.report.says_same_as(report) { hold.renew(report) }
+    }
 
-  reason = suspicion else {
+    if not is_held_again { return :repeated }
+  } else if suspicion is none {
     @accept(report)
     return :accepted
   }
+
+  reason = suspicion else :rejected_limit
 
   if edit @held is some(hold) {
     if hold.report.says_same_as(report) {
@@ -164,8 +171,17 @@ pub fn Slot.decide(edit self, id: Int, decision: Decision) {
   if decision is :approve and @is_stale(hold.report) { fail DecisionError.overtaken }
 
   @remove(hold)
+  is_limit = hold.report.scope is :limit
   match decision {
-    :approve => @approve(hold.report)
+    :approve => {
+      // A limit that was held again has earlier rejections, which this takes back.
+      if is_limit {
+        @rejected.retain(earlier => not earlier.report.says_same_as(hold.report))
+      }
+
+      @approve(hold.report)
+    }
+    :reject if is_limit => @rejected.push(Hold { ..hold, rejected_as_of: hold.report.as_of })
     :reject => @rejected.push(hold)
   }
 }
@@ -219,6 +235,21 @@ fn Slot.has_only(self, belongs: fn(Report) -> Bool) -> Bool {
 
 fn Slot.is_stale(self, report: Report) -> Bool {
   @newest_accepted() is some(newest) and report.as_of < newest
+}
+
+fn Slot.has_rejected(self, figures: Report) -> Bool {
+  @rejected.any(hold => hold.report.says_same_as(figures))
+}
+
+// Whether it's a limit above the accepted one, and later than each rejection of its figures.
+fn Slot.raises_limit_again(self, report: Report) -> Bool {
+  current = @accepted else return false
+  if report.scope is not :limit or report.ballots <= current.ballots { return false }
+
+  // An earlier release only saved when a rejected limit was first held.
+  @rejected.all(hold => {
+    not hold.report.says_same_as(report) or report.as_of > (hold.rejected_as_of else hold.since)
+  })
 }
 
 fn Slot.remove(edit self, hold: Hold) {
