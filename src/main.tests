@@ -614,3 +614,21 @@ test "a limit that was rejected under an earlier release is held again if it's l
     expect polled() == "1 report is held." and mayor_in_full() == "600-300, 100 left, held_report"
   })
 }
+
+test "a correction that arrives after a later copy without it gives a caution" {
+  with_newsroom(() => {
+    allow_larger_jumps()
+    publish("state", [limit(140, 2600), part("P1", 140, 1400, 100), part("P2", 140, 300, 700)])
+    expect polled() == ""
+    publish("county", [corrected(part("P1", 135, 140, 100), 135)])
+    expect polled() == "" and mayor_in_full() == "1700-800, 100 left, outdated_figures"
+    publish("county", [])
+    expect polled() == "" and mayor_in_full() == "1700-800, 100 left, outdated_figures"
+
+    publish("county", [corrected(part("P1", 145, 140, 100), 135)])
+    expect polled() == "1 report is held."
+    expect run_command("holds night").stdout.contains("it lowers a count")
+    editor("approve", 1)
+    expect mayor_in_full() == "440-800, 1360 left"
+  })
+}
