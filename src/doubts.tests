@@ -169,3 +169,64 @@ test "a higher limit is never ignored, unless an editor has rejected it at that 
     }
   }
 }
+
+// Whether a report has the stale one's precinct in it, or both are totals, and lacks its
+// correction.
+fn lacks_correction_of(report: Report, stale: Report) -> Bool {
+  is_related = if stale.scope is :part(own) {
+    report.covers(own)
+  } else {
+    report.scope is :total(_)
+  }
+
+  is_related and stale.correction is some(correction) and not report.reflects(correction)
+}
+
+fn Night.is_lost_correction(self, report: Report) -> Bool {
+  newer = @known.accepted_for(report.scope) else return false
+  report.as_of < newer.as_of
+    and lacks_correction_of(newer, report)
+    and ["ash", "birch"].any(choice => newer.votes_for(choice) != report.votes_for(choice))
+}
+
+fn has_same_correction(one: Report, other: Report) -> Bool {
+  one.correction?.at == other.correction?.at
+    and (one.scope == other.scope or (one.scope is :total(_) and other.scope is :total(_)))
+}
+
+test "a stale correction changes nothing but the caution, which lasts while the map lacks it" (
+  steps: List<Step>,
+) {
+  // The twin isn't told of the stale corrections.
+  var night = Night {}, twin = Night {}
+  var heard = List<Report>(), standing = List<Report>(), rejected = List<Hold>()
+  for step in steps {
+    before = copy night
+    match night.play(step) {
+      :arrived(report) => if not before.is_lost_correction(report) {
+        _ = twin.poll(report)
+      } else if not rejected.any(hold => hold.report.says_same_as(report)) {
+        if not heard.any(earlier => has_same_correction(earlier, report)) { standing.push(report) }
+        heard.push(report)
+      }
+      :decided(hold, decision) => {
+        twin.known.decide(hold.id, decision, edit twin.next_id)
+        if decision is :reject {
+          rejected.push(hold)
+        } else {
+          rejected.retain(earlier => earlier.id != hold.id)
+          standing.retain(stale => {
+            stale.is_corrected_after(hold.report.as_of)
+              or not lacks_correction_of(hold.report, stale)
+          })
+        }
+      }
+      :nothing => {}
+    }
+
+    shown = night.known.shown()
+    expect shown == twin.known.shown() and night.known.holds() == twin.known.holds()
+    is_hidden = standing.any(stale => shown.any(report => lacks_correction_of(report, stale)))
+    expect night.known.is_outdated() == (is_hidden or twin.known.is_outdated())
+  }
+}

@@ -182,3 +182,21 @@ test "figures from before a known correction are never on the map without a caut
     }
   }
 }
+
+test "with honest servers, stale reports give no caution, and no total follows a doubted one" (
+  events: List<Event>,
+) {
+  // Totals may be held as jumps here. The twin is told of no stale report.
+  var night = Night { max_jump: MaxJump { precinct: 90, mail_batch: 90, total: 15 } }
+  var twin = copy night
+  for event in events {
+    twin.sent.retain(report => {
+      not (twin.known.accepted_for(report.scope) is some(newer) and newer.as_of > report.as_of)
+    })
+
+    night.play(event)
+    twin.play(event)
+    expect night.known.is_outdated() == twin.known.is_outdated()
+    expect night.known.holds().all(hold => hold.suspicion is not :follows_doubted)
+  }
+}
