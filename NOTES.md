@@ -6,7 +6,7 @@
 - SPEC.md doesn't say what a suspicious jump is. Here the newsroom sets a size for each county.
 
 Each of the next three can get the wrong candidate marked unbeatable. Figures are Ash/Birch.
-- A stale report is ignored, whatever it says. So a correction is lost if the other server's uncorrected copy arrived first with a later `as_of`. A typo that's first seen after its mend casts no doubt on any total. Should these be held?
+- A typo that's first seen after its mend casts no doubt on any total. Should it be held?
 - A refusal's caution ends with the server's next clean feed, even if that's an old copy from a cache. Should it last until a newer report for that precinct is accepted?
 - A total names only its latest correction. If it has to wait, and a precinct on the map has that correction, an earlier one is noticed only if the counts give it away. Could the servers list every correction that a total includes?
 
@@ -26,6 +26,8 @@ And these:
 8. A total that an editor rejects is off the map, and no poll brings it back.
 9. Servers that only send true figures, however late or out of order, never get a total on the map held, unless one of their precinct or batch reports is held.
 10. While a total is held on the map or a rejection counts, no later total with other figures is accepted unless an editor approves it or its parts add up to it.
+11. A stale correction never replaces a newer report, and its caution doesn't end just because a feed drops it.
+12. With no precinct or batch held and nothing rejected, true feeds that keep README.md's terms get no hold or caution from rules 10 and 11, or from the rule on rejected limits.
 
 ## Other rules
 Reports
@@ -66,6 +68,8 @@ Choosing the reports
 - Until then, a newer precinct inside a total isn't shown. If it's a correction, the contest has the caution `outdated_figures`.
 - It also has that caution if the total on the map doesn't carry the correction of one of its precincts or batches, unless a total that's no older than that correction has been approved.
 - It has it too if a corrected or approved total has to wait, and what it would displace is older than that change. Precincts and batches are let off if they add up to that total. They're also let off if one of them has the same correction, and those that are no newer than the total don't exceed it.
+- A stale report's correction is remembered if the accepted report lacks it and has other counts, unless its figures were rejected. The contest has that caution while the report on the map that includes its precinct or batch carries neither it nor a later one. For a total's correction, that goes for any total on the map.
+- Approving a report that lacks a remembered correction in that way, and is dated no earlier than it, ends its caution for good, and that of earlier corrections to the same thing. An approval also overrules the correction of the accepted report that it replaces, but not one that's first heard of afterwards.
 - To withdraw a batch, a server corrects it to zero. One that's only dropped from a total is added beside it.
 - A limit is unknown while the chosen reports or the latest total exceed it. It's also unknown while a waiting total, or the precincts and batches inside the total on the map if one is newer than it, would add more ballots or more votes for a choice than are left. Figures that a correction or an approval has overruled don't count for that.
 - The mark `unbeatable` is worked out afresh each time, so a correction, a raised limit or a caution can remove it.

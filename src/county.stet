@@ -6,6 +6,7 @@ import ./election { MaxJump }
 import ./reports { Counts, Measure, Part, Report, Scope, amount_in }
 import ./review
 import ./slot { Decision, DecisionError, Hold, Outcome, Slot }
+import ./stale_corrections { StaleCorrections }
 
 pub type Returns {
   parts: Map<Part, Slot> = Map(),
@@ -24,6 +25,8 @@ pub type Returns {
   // The dates that totals had when they were rejected, until one that's no older is accepted or
   // approved. Earlier releases didn't save these, so read them by `rejection_dates`.
   rejections: List<Moment>? = none,
+
+  stale_corrections: StaleCorrections = StaleCorrections.new(),
 }
   claim every part, slot in @parts { slot.is_only_for(part) }
   claim @total.is_only_for_totals() and @limit.is_only_for_limits()
@@ -134,6 +137,7 @@ pub fn Returns.is_outdated(self) -> Bool {
     result or not (latest.corrects(total) or @total.approved_as_of == latest.as_of)
   }
 
+  if @lacks_stale_correction() { return true }
   if @total_in_use is some(total) {
     // Parts that have caught up would be on the map, unless they came to less than the total.
     if @has_revised_part(total, total.as_of) or @have_parts_caught_up(total) { return true }
@@ -229,6 +233,7 @@ pub fn Returns.decide(edit self, id: Int, decision: Decision, edit next_id: Int)
   found = copy (@find_hold(id) else fail DecisionError.no_such_hold)
   report = found.report
   rejections = @rejections_after(report, decision)
+  replaced = @accepted_for(report.scope)
   if @is_held_on_map(id) {
     @decide_total_in_use(found, decision)
   } else {
@@ -248,6 +253,7 @@ pub fn Returns.decide(edit self, id: Int, decision: Decision, edit next_id: Int)
   }
 
   @rejections = rejections
+  if decision is :approve { @stale_corrections.overrule(report, replaced) }
   @choose_total()
   @review_total_in_use(edit next_id)
 }
@@ -376,6 +382,7 @@ fn Returns.offer(edit self, report: Report, max_jump: u32, id: Int) -> Outcome {
   }
 
   @rejections = rejections
+  if outcome is :stale { @note_correction(report) }
 
   prove if report.scope is :part(part) { differs_by_part(old @parts, @parts, part) }
   prove every measure: Measure {
@@ -391,6 +398,19 @@ fn Returns.offer(edit self, report: Report, max_jump: u32, id: Int) -> Outcome {
   }
 
   outcome
+}
+
+// Rejected figures are ignored, along with their correction.
+fn Returns.note_correction(edit self, stale: Report) {
+  slot = match stale.scope {
+    :part(part) => @parts.get(part) else return
+    :total(_) => @total
+    :limit => return
+  }
+
+  if slot.accepted is some(accepted) and not slot.has_rejected(stale) {
+    @stale_corrections.note(stale, accepted)
+  }
 }
 
 fn Returns.decide_total_in_use(edit self, hold: Hold, decision: Decision) {
@@ -563,6 +583,21 @@ fn Returns.lacks_part_correction(self, total: Report) -> Bool {
   @parts.any((part, slot) => {
     correction = slot.accepted?.correction else return false
     total.covers(part) and not total.reflects(correction) and not @is_settled(correction.at)
+  })
+}
+
+// Whether a report on the map lacks a stale report's correction that no editor has overruled.
+fn Returns.lacks_stale_correction(self) -> Bool {
+  @stale_corrections.latest.any((subject, stale) => {
+    shown = if subject is some(part) and not @is_in_total(part) {
+      @accepted_for(:part(part))
+    } else {
+      @total_in_use
+    }
+
+    not stale.is_overruled
+      and shown is some(report)
+      and stale_corrections.lacks(report, subject, stale.at)
   })
 }
 

@@ -519,3 +519,72 @@ test "approving a limit by any of its ids takes back all of its rejections" {
   evening.poll([limit(3, 150), limit(4, 200)])
   expect evening.held().is_empty() and evening.returns.limit.accepted == limit(4, 200)
 }
+
+test "a stale correction gives no caution if the accepted report has it, or has its counts" {
+  (newer, stale) = (part("P1", 9, 90, 10), corrected(part("P1", 5, 9, 10), 5))
+  expect after_polls([newer, stale]).is_outdated()
+  expect not after_polls([corrected(newer, each(5, 6)), stale]).is_outdated()
+  expect not after_polls([part("P1", 9, 9, 10), stale]).is_outdated()
+  expect not after_polls([limit(9, 100), corrected(limit(5, 50), 5)]).is_outdated()
+}
+
+test "a stale correction's caution follows whichever report on the map has the precinct" {
+  var evening = evening_after([part("P1", 9, 90, 10), corrected(part("P1", 5, 9, 10), 5)])
+  evening.poll([total("P1 P2", 10, 91, 10)])
+  expect evening.returns.is_outdated()
+  evening.poll([corrected(total("P1 P2", 11, 92, 10), each(5, 6))])
+  expect not evening.returns.is_outdated()
+  evening.poll([part("P1", 12, 91, 10), part("P2", 12, 5, 5)])
+  expect evening.returns.shown().size == 2 and evening.returns.is_outdated()
+}
+
+test "a stale total's correction gives a caution while any total on the map lacks it" {
+  var evening = evening_after([total("P1", 9, 90, 10), corrected(total("P1", 5, 9, 10), 5)])
+  evening.poll([total("P1 P2", 10, 91, 10)])
+  expect evening.returns.is_outdated()
+  evening.poll([part("P1", 11, 90, 10), part("P2", 11, 5, 5)])
+  expect not evening.returns.is_outdated()
+}
+
+test "approving a report that lacks a stale correction ends its caution for good" {
+  stale = corrected(part("P1", 5, 9, 10), 5)
+  var evening = evening_after([part("P1", 9, 90, 10), stale, part("P2", 9, 150, 0)])
+  evening.decide(1, :approve)
+  expect evening.returns.is_outdated()
+
+  evening.poll([each(part("P1", 10, 300, 10), total("P1 P2", 10, 900, 10))])
+  evening.decide(2, :approve)
+  evening.poll([stale])
+  expect evening.held().is_empty() and not evening.returns.is_outdated()
+}
+
+test "approving a report over an accepted correction overrules that, though it's sent again" (
+  is_total: Bool,
+) {
+  (fixed, newer) = if is_total {
+    (corrected(total("P1", 5, 9, 10), 5), total("P1", 9, 90, 10))
+  } else {
+    (corrected(part("P1", 5, 9, 10), 5), part("P1", 9, 90, 10))
+  }
+
+  var evening = evening_after([fixed, newer])
+  evening.decide(1, :approve)
+  evening.poll([fixed, newer])
+  expect evening.returns.shown() == [newer] and not evening.returns.is_outdated()
+}
+
+test "an approval that came before a stale correction was heard of doesn't overrule it" {
+  var evening = evening_after([part("P1", 9, 150, 10)])
+  evening.decide(1, :approve)
+  evening.poll([corrected(part("P1", 5, 15, 10), 5)])
+  expect evening.returns.is_outdated()
+}
+
+test "a correction that an editor rejected gives no caution once it's stale" {
+  wrong = corrected(part("P1", 5, 150, 10), 5)
+  var evening = evening_after([wrong])
+  evening.decide(1, :reject)
+  evening.poll([part("P1", 9, 15, 10)])
+  evening.poll([wrong])
+  expect evening.held().is_empty() and not evening.returns.is_outdated()
+}

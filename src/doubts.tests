@@ -189,9 +189,14 @@ fn Night.is_lost_correction(self, report: Report) -> Bool {
     and ["ash", "birch"].any(choice => newer.votes_for(choice) != report.votes_for(choice))
 }
 
-fn has_same_correction(one: Report, other: Report) -> Bool {
-  one.correction?.at == other.correction?.at
-    and (one.scope == other.scope or (one.scope is :total(_) and other.scope is :total(_)))
+// Whether both are for one precinct or are totals, and the first has the other's correction.
+fn stands_for(report: Report, other: Report) -> Bool {
+  (report.scope == other.scope or (report.scope is :total(_) and other.scope is :total(_)))
+    and not lacks_correction_of(report, other)
+}
+
+fn overrules(approved: Report, stale: Report) -> Bool {
+  lacks_correction_of(approved, stale) and not stale.is_corrected_after(approved.as_of)
 }
 
 test "a stale correction changes nothing but the caution, which lasts while the map lacks it" (
@@ -199,15 +204,14 @@ test "a stale correction changes nothing but the caution, which lasts while the 
 ) {
   // The twin isn't told of the stale corrections.
   var night = Night {}, twin = Night {}
-  var heard = List<Report>(), standing = List<Report>(), rejected = List<Hold>()
+  var stale = List<Report>(), overruled = List<Report>(), rejected = List<Hold>()
   for step in steps {
     before = copy night
     match night.play(step) {
       :arrived(report) => if not before.is_lost_correction(report) {
         _ = twin.poll(report)
       } else if not rejected.any(hold => hold.report.says_same_as(report)) {
-        if not heard.any(earlier => has_same_correction(earlier, report)) { standing.push(report) }
-        heard.push(report)
+        stale.push(report)
       }
       :decided(hold, decision) => {
         twin.known.decide(hold.id, decision, edit twin.next_id)
@@ -215,10 +219,11 @@ test "a stale correction changes nothing but the caution, which lasts while the 
           rejected.push(hold)
         } else {
           rejected.retain(earlier => earlier.id != hold.id)
-          standing.retain(stale => {
-            stale.is_corrected_after(hold.report.as_of)
-              or not lacks_correction_of(hold.report, stale)
-          })
+          if before.known.accepted_for(hold.report.scope) is some(replaced) {
+            if overrules(hold.report, replaced) { overruled.push(replaced) }
+          }
+
+          overruled += stale.filter(each => overrules(hold.report, each))
         }
       }
       :nothing => {}
@@ -226,7 +231,8 @@ test "a stale correction changes nothing but the caution, which lasts while the 
 
     shown = night.known.shown()
     expect shown == twin.known.shown() and night.known.holds() == twin.known.holds()
-    is_hidden = standing.any(stale => shown.any(report => lacks_correction_of(report, stale)))
+    standing = stale.filter(each => not overruled.any(later => stands_for(later, each)))
+    is_hidden = standing.any(each => shown.any(report => lacks_correction_of(report, each)))
     expect night.known.is_outdated() == (is_hidden or twin.known.is_outdated())
   }
 }

@@ -151,6 +151,10 @@ pub fn Slot.all_reports(self) -> List<Report> {
   all
 }
 
+pub fn Slot.has_rejected(self, figures: Report) -> Bool {
+  @rejected.any(hold => hold.report.says_same_as(figures))
+}
+
 pub fn Slot.find_hold(self, id: Int) -> Hold? {
   if @held is some(hold) and hold.id == id { return hold }
   @rejected.first_where(hold => hold.id == id)
@@ -235,10 +239,6 @@ fn Slot.has_only(self, belongs: fn(Report) -> Bool) -> Bool {
 
 fn Slot.is_stale(self, report: Report) -> Bool {
   @newest_accepted() is some(newest) and report.as_of < newest
-}
-
-fn Slot.has_rejected(self, figures: Report) -> Bool {
-  @rejected.any(hold => hold.report.says_same_as(figures))
 }
 
 // Whether it's a limit above the accepted one, and later than each rejection of its figures.

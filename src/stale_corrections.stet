@@ -1,0 +1,52 @@
+// Corrections that came in stale reports. Those stay off the map, but they show that a newer report
+// without the correction may be an old copy.
+import bytes { Bytes }
+import ./reports { Part, Report }
+
+// The latest for each precinct or batch, and under none, the latest for a total. Whatever carries
+// or overrules that one does the same for those before it.
+pub type StaleCorrections { pub readonly latest: Map<Part?, StaleCorrection> = Map() }
+pub StaleCorrections is Bytes
+
+// One that's overruled is kept, or the next copy of its report would bring it back.
+pub data StaleCorrection { at: Moment, is_overruled: Bool = false }
+
+pub fn StaleCorrections.new() -> StaleCorrections { StaleCorrections {} }
+
+// Whether the report includes what was corrected, and has no correction that's as late.
+pub fn lacks(report: Report, subject: Part?, at: Moment) -> Bool {
+  is_affected = if subject is some(part) { report.covers(part) } else { report.scope is :total(_) }
+  is_affected and not (report.correction is some(own) and own.at >= at)
+}
+
+// Remembers the report's correction if it's stale, and the accepted one lacks that and differs.
+pub fn StaleCorrections.note(edit self, report: Report, accepted: Report) {
+  correction = report.correction else return
+  if report.as_of >= accepted.as_of or accepted.reflects(correction) { return }
+  if not report.counts().equals(accepted.counts()) { @remember(report, correction.at) }
+}
+
+// `replaced` was accepted until now. A server may go on sending it, so its correction counts too.
+pub fn StaleCorrections.overrule(edit self, approved: Report, replaced: Report?) {
+  if replaced is some(earlier) and earlier.correction is some(correction) {
+    if overrules(approved, subject_of(earlier), correction.at) { @remember(earlier, correction.at) }
+  }
+
+  for subject, edit stale in @latest {
+    if overrules(approved, subject, stale.at) { stale.is_overruled = true }
+  }
+}
+
+fn StaleCorrections.remember(edit self, report: Report, at: Moment) {
+  subject = subject_of(report)
+  if @latest.get(subject) is some(known) and known.at >= at { return }
+  @latest[subject] = StaleCorrection { at }
+}
+
+fn overrules(approved: Report, subject: Part?, at: Moment) -> Bool {
+  at <= approved.as_of and lacks(approved, subject, at)
+}
+
+fn subject_of(report: Report) -> Part? {
+  if report.scope is :part(own) { own } else { none }
+}
