@@ -632,3 +632,21 @@ test "a correction that arrives after a later copy without it gives a caution" {
     expect mayor_in_full() == "440-800, 1360 left"
   })
 }
+
+test "a lagging total with a typo in it is held after the county has declared its correction" {
+  with_newsroom(() => {
+    allow_larger_jumps()
+    publish("county", [limit(130, 6100), part("P1", 130, 400, 500), part("P2", 130, 300, 400)])
+    expect polled() == ""
+    publish("state", [total("P1 P2 P3", 132, 800, 1000)])
+    expect polled() == ""
+    publish("county", [part("P3", 140, 4000, 400)])
+    expect polled() == "1 report is held."
+    publish("county", [corrected(part("P3", 149, 400, 400), 149)])
+    expect polled() == ""
+
+    publish("state", [total("P1 P2 P3", 141, 4700, 1300)])
+    expect polled() == "1 report is held."
+    expect mayor_in_full() == "800-1000, 4300 left, held_report, outdated_figures"
+  })
+}

@@ -4,7 +4,7 @@
 import ./county { Returns }
 import ./election { MaxJump }
 import ./reports { Report }
-import ./samples { minute, part, total }
+import ./samples { corrected, minute, part, total }
 
 type Minute = Int where 0 <= it <= 5
 
@@ -82,4 +82,20 @@ test "a typo whose own report has arrived is never on the map without a hold" (
     is_caught = is_caught or night.seen_typos.has(wrong.as_of) or heirs.has(wrong)
     expect not is_caught or night.known.holds().any(hold => hold.report == wrong)
   }
+}
+
+test "a total with a typo that has been seen stays off the map, however the typo is mended" {
+  typo_at = each(0..3)
+  sum_at = typo_at + each(0..2)
+  mended_at = sum_at + each(1..3)
+  var night = Night { has_typo: [true; 6] }
+  night.known.receive([total("P1 P2", -1, 0, 0)], max_jump, edit night.next_id)
+  night.poll([:own(typo_at)])
+  if each(true, false) { night.play(:reject(pick: 0)) }
+
+  mend = part("P1", mended_at, ash_at(mended_at, false), 0)
+  sent = if each(true, false) { corrected(mend, each(typo_at..mended_at + 1)) } else { mend }
+  night.known.receive([sent], max_jump, edit night.next_id)
+  night.poll([:sum(sum_at)])
+  expect not night.known.shown().any(report => shows_typo(report))
 }
