@@ -137,6 +137,13 @@ pub fn Returns.is_outdated(self) -> Bool {
     result or not (latest.corrects(total) or @total.approved_as_of == latest.as_of)
   }
 
+  // No report on the map can hide a stale correction that no editor has overruled.
+  claim every subject, stale in @stale_corrections.latest {
+    result
+      or stale.is_overruled
+      or every report in @shown() { not stale_corrections.lacks(report, subject, stale.at) }
+  }
+
   if @lacks_stale_correction() { return true }
   if @total_in_use is some(total) {
     // Parts that have caught up would be on the map, unless they came to less than the total.
@@ -176,6 +183,9 @@ pub fn Returns.receive(edit self, reports: [Report], max_jump: MaxJump, edit nex
 
   claim @follows_poll(old self, reports)
 
+  // Rule 11 in NOTES.md: no poll forgets or overrules a stale correction.
+  claim @stale_corrections.keeps((old self).stale_corrections)
+
   claim @is_at_rest() and @holds_doubted_total()
 
   // Whether an accepted report has corrected a count, or a total has given way to revised parts.
@@ -189,6 +199,7 @@ pub fn Returns.receive(edit self, reports: [Report], max_jump: MaxJump, edit nex
     invariant is_no_older(@total.accepted, old @total.accepted)
     invariant @follows(old self)
     invariant @keeps_bars_of(old self)
+    invariant @stale_corrections.keeps((old self).stale_corrections)
     invariant is_declared or @keeps_floor_of(old self)
 
     spec may_lower = @may_lower(report)
@@ -227,16 +238,46 @@ pub fn Returns.decide(edit self, id: Int, decision: Decision, edit next_id: Int)
     succeeds and @total_in_use != hold.report
   }
 
+  // Any total's rejection counts, and only approving one that's no older ends that.
+  claim if succeeds and (old self).find_hold(id) is some(hold) {
+    is_total = hold.report.scope is :total(_)
+    (not is_total or decision is :approve or @counts_rejection(hold.report.as_of))
+      and every date: Moment {
+        if (old self).counts_rejection(date) {
+          @counts_rejection(date)
+            == not (is_total and decision is :approve and date <= hold.report.as_of)
+        }
+      }
+  }
+
   claim if succeeds { @is_at_rest() and @holds_doubted_total() }
   claim if succeeds { @follows_decision(old self, id, decision) } else { identical(self, old self) }
 
-  found = copy (@find_hold(id) else fail DecisionError.no_such_hold)
-  report = found.report
-  rejections = @rejections_after(report, decision)
-  replaced = @accepted_for(report.scope)
-  if @is_held_on_map(id) {
-    @decide_total_in_use(found, decision)
+  decided = copy (@find_hold(id) else fail DecisionError.no_such_hold).report
+  rejections = @rejections_after(decided, decision)
+  replaced = @accepted_for(decided.scope)
+  @carry_out(id, decision, edit next_id)
+
+  spec carried_out = self
+  @rejections = rejections
+  if decision is :approve { @stale_corrections.overrule(decided, replaced) }
+  prove @differs_only_in_doubts(carried_out)
+}
+
+// What a decision does to the holds, the accepted reports and the map.
+fn Returns.carry_out(edit self, id: Int, decision: Decision, edit next_id: Int) {
+  claim if decision is :reject and (old @hold_in_use) is some(hold) and hold.id == id {
+    succeeds and @total_in_use != hold.report
+  }
+
+  claim if succeeds { @is_at_rest() and @holds_doubted_total() }
+  claim if succeeds { @follows_decision(old self, id, decision) } else { identical(self, old self) }
+
+  if @hold_in_use is some(hold) and hold.id == id {
+    @decide_total_in_use(hold, decision)
   } else {
+    found = copy (@find_hold(id) else fail DecisionError.no_such_hold)
+    report = found.report
     match report.scope {
       :part(part) => @parts[part].decide(id, decision)
       :total(_) if decision is :reject => @reject_total(found)
@@ -252,8 +293,6 @@ pub fn Returns.decide(edit self, id: Int, decision: Decision, edit next_id: Int)
     }
   }
 
-  @rejections = rejections
-  if decision is :approve { @stale_corrections.overrule(report, replaced) }
   @choose_total()
   @review_total_in_use(edit next_id)
 }
@@ -352,6 +391,19 @@ fn Returns.offer(edit self, report: Report, max_jump: u32, id: Int) -> Outcome {
     (old self).is_fair_total(report, max_jump)
   }
 
+  // Rule 10 in NOTES.md.
+  claim if result is :accepted and report.scope is :total(_) and (old self).doubts(report.as_of) {
+    (old self).is_borne_out(report) or (old self).shows_figures_of(report)
+  }
+
+  // Only an accepted total that's no older ends a rejection, and no report starts one.
+  claim every date: Moment {
+    @counts_rejection(date)
+      == ((old self).counts_rejection(date)
+        and not (result is :accepted and report.scope is :total(_) and date <= report.as_of))
+  }
+
+  claim @stale_corrections.keeps((old self).stale_corrections)
   claim @keeps_floor_of(old self) or (result is :accepted and (old self).may_lower(report))
 
   // Nothing else changes on the map than a precinct or batch outside the total, by its own step.
@@ -367,7 +419,7 @@ fn Returns.offer(edit self, report: Report, max_jump: u32, id: Int) -> Outcome {
     if (old self).has_heard(earlier) { @has_heard(earlier) }
   }
 
-  var rejections = @rejection_dates()
+  rejections = @rejection_dates()
   outcome = match report.scope {
     :part(part) => {
       edit slot = @parts.get_or_insert(part, Slot.new())
@@ -376,13 +428,6 @@ fn Returns.offer(edit self, report: Report, max_jump: u32, id: Int) -> Outcome {
     :total(_) => @total.offer(report, review.of_total(report, @context_of(report), max_jump), id)
     :limit => @limit.offer(report, review.of_limit(report, @limit.accepted, max_jump), id)
   }
-
-  if outcome is :accepted and report.scope is :total(_) {
-    rejections.retain(date => date > report.as_of)
-  }
-
-  @rejections = rejections
-  if outcome is :stale { @note_correction(report) }
 
   prove if report.scope is :part(part) { differs_by_part(old @parts, @parts, part) }
   prove every measure: Measure {
@@ -397,19 +442,32 @@ fn Returns.offer(edit self, report: Report, max_jump: u32, id: Int) -> Outcome {
     }
   }
 
+  @note_outcome(report, outcome, rejections)
   outcome
 }
 
-// Rejected figures are ignored, along with their correction.
-fn Returns.note_correction(edit self, stale: Report) {
-  slot = match stale.scope {
+// Keeps track of the doubts that outlast a report. `rejections` are those that counted before it.
+fn Returns.note_outcome(edit self, report: Report, outcome: Outcome, rejections: [Moment]) {
+  claim @differs_only_in_doubts(old self)
+  claim @stale_corrections.keeps((old self).stale_corrections)
+  claim every date: Moment {
+    @counts_rejection(date)
+      == (rejections.has(date)
+        and not (outcome is :accepted and report.scope is :total(_) and date <= report.as_of))
+  }
+
+  is_new_total = outcome is :accepted and report.scope is :total(_)
+  @rejections = rejections.filter(date => not (is_new_total and date <= report.as_of))
+
+  slot = match report.scope {
     :part(part) => @parts.get(part) else return
     :total(_) => @total
     :limit => return
   }
 
-  if slot.accepted is some(accepted) and not slot.has_rejected(stale) {
-    @stale_corrections.note(stale, accepted)
+  // Rejected figures are ignored, along with their correction.
+  if outcome is :stale and slot.accepted is some(accepted) and not slot.has_rejected(report) {
+    @stale_corrections.note(report, accepted)
   }
 }
 
@@ -449,6 +507,8 @@ fn Returns.context_of(self, total: Report) -> review.Context {
 
 // Whether a new total may have the mistake of one that's held on the map or was rejected.
 fn Returns.follows_doubted(self, total: Report) -> Bool {
+  claim result == (@doubts(total.as_of) and not @shows_figures_of(total))
+
   if @total_in_use is some(shown) {
     if shown.says_same_as(total) { return false }
 
@@ -471,16 +531,28 @@ fn Returns.rejection_dates(self) -> List<Moment> {
 }
 
 fn Returns.rejections_after(self, decided: Report, decision: Decision) -> List<Moment> {
+  claim decided.scope is not :total(_) or decision is :approve or result.has(decided.as_of)
+  claim every date: Moment {
+    if @counts_rejection(date) {
+      result.has(date)
+        == not (decided.scope is :total(_) and decision is :approve and date <= decided.as_of)
+    }
+  }
+
   var dates = @rejection_dates()
   if decided.scope is not :total(_) { return dates }
   if decision is :approve { return dates.filter(date => date > decided.as_of) }
 
   // Any accepted copy is rejected with it.
-  for each in [some(decided), @total.accepted, @total_in_use] {
-    if each is some(total) and total.says_same_as(decided) { dates.push_unique(total.as_of) }
+  for each in [@total.accepted, @total_in_use] {
+    invariant every date: Moment {
+      if @counts_rejection(date) { dates.has(date) }
+    }
+
+    if each is some(total) and total.says_same_as(decided) { dates.push(total.as_of) }
   }
 
-  dates
+  dates + [decided.as_of]
 }
 
 // Whether a new total may have a part's suspect figures, even if that part has been mended since.

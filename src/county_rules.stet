@@ -82,6 +82,35 @@ spec fn Returns.has_grounds_against(self, total: Report) -> Bool {
   has_held_part or has_suspect or review.come_to_more(@parts_of(total), total, @settled_as_of)
 }
 
+// Whether a total that's no later than this is held on the map, or has a rejection that counts.
+spec fn Returns.doubts(self, date: Moment) -> Bool {
+  opaque
+
+  (@hold_in_use is some(hold)
+      and @total_in_use is some(shown)
+      and hold.report.has_figures_of(shown)
+      and shown.as_of <= date)
+    or any earlier: Moment { @counts_rejection(earlier) and earlier <= date }
+}
+
+spec fn Returns.shows_figures_of(self, total: Report) -> Bool {
+  @total_in_use is some(shown) and shown.has_figures_of(total)
+}
+
+// Nothing differs but the rejections that count and the stale corrections, so the map is the same.
+spec fn Returns.differs_only_in_doubts(self, other: Returns) -> Bool {
+  identical(self, Returns {
+    ..other,
+    rejections: @rejections,
+    stale_corrections: @stale_corrections,
+  })
+    and every measure: Measure {
+      @floor(measure) == other.floor(measure) and @on_map(measure) == other.on_map(measure)
+    }
+}
+
+pub spec fn Returns.counts_rejection(self, date: Moment) -> Bool { @rejection_dates().has(date) }
+
 pub spec fn Returns.keeps_bars_of(self, earlier: Returns) -> Bool {
   every figures: Report {
     if earlier.bars(figures) { @bars(figures) }

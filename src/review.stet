@@ -54,6 +54,9 @@ pub data Context {
 }
 
 pub fn of_total(total: Report, context: Context, max_jump: u32) -> Suspicion? {
+  claim (result is some(:follows_doubted))
+    == (context.follows_doubted and not total.is_sum_of(context.parts))
+
   // Unless its parts bear it out, it has no part in doubt, and no count in it jumps.
   claim if result is none and not total.is_sum_of(context.parts) {
     not context.has_doubted_part and every measure: Measure {

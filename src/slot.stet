@@ -84,6 +84,8 @@ pub fn Slot.offer(edit self, report: Report, suspicion: Suspicion?, id: Int) -> 
 
   claim @approved_as_of == old @approved_as_of
 
+  claim if report.scope is :part(part) and (old self).is_only_for(part) { @is_only_for(part) }
+
   // No server can bring back figures that an editor has rejected.
   claim if result is :accepted {
     not (old @rejected).any(hold => hold.report.says_same_as(report))
@@ -104,6 +106,17 @@ pub fn Slot.offer(edit self, report: Report, suspicion: Suspicion?, id: Int) -> 
     report.as_of > before.report.as_of or report.has_figures_of(before.report)
   }
 
+  // A later and higher limit isn't ignored, unless it was rejected with that time or a later one.
+  claim if report.scope is :limit
+      and old @accepted is some(before)
+      and report.as_of > before.as_of
+      and report.ballots > before.ballots
+      and (every hold in old @rejected {
+        not hold.report.has_figures_of(report) or hold.time_when_rejected() < report.as_of
+      }) {
+    result is :accepted or (@held is some(hold) and hold.report.as_of >= report.as_of)
+  }
+
   if @is_stale(report) { return :stale }
   if @accepted is some(current) {
     // Once an editor has settled a conflict, the other server's version isn't held in its turn.
@@ -118,10 +131,7 @@ pub fn Slot.offer(edit self, report: Report, suspicion: Suspicion?, id: Int) -> 
 
   if is_rejected {
     is_held_again = @raises_limit_again(report)
-    for edit hold in @rejected {
-      if hold.report.says_same_as(report) { hold.renew(report) }
-    }
-
+    @renew_rejected(report)
     if not is_held_again { return :repeated }
   } else if suspicion is none {
     @accept(report)
@@ -246,10 +256,20 @@ fn Slot.raises_limit_again(self, report: Report) -> Bool {
   current = @accepted else return false
   if report.scope is not :limit or report.ballots <= current.ballots { return false }
 
-  // An earlier release only saved when a rejected limit was first held.
   @rejected.all(hold => {
-    not hold.report.says_same_as(report) or report.as_of > (hold.rejected_as_of else hold.since)
+    not hold.report.says_same_as(report) or report.as_of > hold.time_when_rejected()
   })
+}
+
+// A limit that was rejected again has an id for each time.
+fn Slot.renew_rejected(edit self, same: Report) {
+  claim identical(self, Slot { ..old self, rejected: @rejected })
+  claim @rejected.size == (old @rejected).size
+    and every index, hold in @rejected { hold.report.has_figures_of((old @rejected)[index].report) }
+
+  for edit hold in @rejected {
+    if hold.report.says_same_as(same) { hold.renew(same) }
+  }
 }
 
 fn Slot.remove(edit self, hold: Hold) {
@@ -290,6 +310,9 @@ fn Slot.accept(edit self, report: Report) {
 fn Hold.is_between(self, start: Moment?, end: Moment) -> Bool {
   @since <= end and not (start is some(earlier) and @report.as_of <= earlier)
 }
+
+// An earlier release only saved when a rejected limit was first held.
+fn Hold.time_when_rejected(self) -> Moment { @rejected_as_of else @since }
 
 // Keeps the latest copy, which can still be approved after the earlier ones have been overtaken.
 fn Hold.renew(edit self, same: Report) {

@@ -13,6 +13,14 @@ pub data StaleCorrection { at: Moment, is_overruled: Bool = false }
 
 pub fn StaleCorrections.new() -> StaleCorrections { StaleCorrections {} }
 
+// Whether each that no editor had overruled still stands, or a later one has taken its place.
+pub spec fn StaleCorrections.keeps(self, earlier: StaleCorrections) -> Bool {
+  every subject, before in earlier.latest {
+    before.is_overruled
+      or (@latest.get(subject) is some(now) and now.at >= before.at and not now.is_overruled)
+  }
+}
+
 // Whether the report includes what was corrected, and has no correction that's as late.
 pub fn lacks(report: Report, subject: Part?, at: Moment) -> Bool {
   is_affected = if subject is some(part) { report.covers(part) } else { report.scope is :total(_) }
@@ -21,6 +29,8 @@ pub fn lacks(report: Report, subject: Part?, at: Moment) -> Bool {
 
 // Remembers the report's correction if it's stale, and the accepted one lacks that and differs.
 pub fn StaleCorrections.note(edit self, report: Report, accepted: Report) {
+  claim @keeps(old self)
+
   correction = report.correction else return
   if report.as_of >= accepted.as_of or accepted.reflects(correction) { return }
   if not report.counts().equals(accepted.counts()) { @remember(report, correction.at) }
