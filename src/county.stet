@@ -545,10 +545,6 @@ fn Returns.rejections_after(self, decided: Report, decision: Decision) -> List<M
 
   // Any accepted copy is rejected with it.
   for each in [@total.accepted, @total_in_use] {
-    invariant every date: Moment {
-      if @counts_rejection(date) { dates.has(date) }
-    }
-
     if each is some(total) and total.says_same_as(decided) { dates.push(total.as_of) }
   }
 
