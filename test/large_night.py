@@ -45,9 +45,9 @@ def publish(path, rows):
     feeds[path] = json.dumps({"election": "large", "reports": rows}).encode()
 
 
-def publish_precincts(minute, ash, birch):
+def publish_precincts(minute, ash, birch, **fields):
     publish("/county", [
-        row("precinct", contest, county, minute, id=name, **counts(ash, birch))
+        row("precinct", contest, county, minute, id=name, **counts(ash, birch), **fields)
         for contest in CONTESTS for county in SIZES for name in PRECINCTS[county]
     ])
 
@@ -125,7 +125,18 @@ assert listing.count("in 5,000 of 5,000 parts") == 10
 run("reject", ".", "100001")
 expect_first_contest(900_000, 800_000, unbeatable=False)
 
+# Every precinct has a stale correction, and every total follows one that's held or was rejected.
+publish_precincts(1, 50, 90, correction={"at": "2020-11-03T21:01:00Z", "reason": "typing error"})
+publish_totals(5, 121, 90, max_ballots=200)
+run("poll", ".")
+assert run("holds", ".").count("follows a doubted total") == 510
+expect_first_contest(900_000, 800_000, unbeatable=False)
+with open("map.json") as file:
+    counties = [county for contest in json.load(file)["contests"] for county in contest["counties"]]
+assert all("outdated_figures" in county["cautions"] for county in counties)
+
 # A length that no feed could have only costs that server's poll.
+publish_totals(6, 121, 90, max_ballots=200)
 stated_lengths["/state"] = 99_999_999_999_999
 run("poll", ".", exit_code=1)
 expect_first_contest(900_000, 800_000, unbeatable=False)
