@@ -1,19 +1,10 @@
 # Notes
 
 ## Open questions
-- SPEC.md gives no format for the servers' feeds. The one in README.md is invented, and real servers would need an adapter.
-- SPEC.md doesn't say who knows the upper limit on remaining ballots. Here the servers state the most ballots that a county can have in all, and what's counted is taken from that.
-- SPEC.md doesn't say what a suspicious jump is. Here the newsroom sets a size for each county.
-
-Each of the next three can get the wrong candidate marked unbeatable. Figures are Ash/Birch.
-- A typo that's first seen after its mend casts no doubt on any total. Should it be held?
-- A refusal's caution ends with the server's next clean feed, even if that's an old copy from a cache. Should it last until a newer report for that precinct is accepted?
-- A total names only its latest correction. If it has to wait, and a precinct on the map has that correction, an earlier one is noticed only if the counts give it away. Could the servers list every correction that a total includes?
-
-And these:
-- A total on the map that lacks a correction that one of its precincts has gives the caution `outdated_figures`, and no hold. If the state never carries corrections, the caution lasts until the precincts take over. Should the editor get a hold to decide on?
-- `max_jump` bounds each report. If one feed has four for a precinct, each adding 1,500, the map rises by 6,000 with no hold. Should it bound a poll?
-- When precincts take over from a total, one precinct's correction lets the county fall by any amount, even if the fall is in another precinct. Should such a fall be held?
+Figures are Ash/Birch. The first two can get the wrong candidate marked unbeatable.
+- The total on the map is only held once a whole poll is in. So if P1 50/150 and the next total, 1,450/200, come in one poll, 1,400/100 is never held and the next total is accepted. Should a total be checked before the next one of the same poll?
+- A held correction ends, like any hold, when a newer report is accepted or held. If that one lacks it, the correction is only remembered when its feed is next sent in full. Should it be remembered at once?
+- A stale total's correction gives a caution on any total that lacks it. If the later total leaves out the corrected precinct, both may be true, which goes against rule 12. A total doesn't say which precinct was corrected, so the caution is given. Should a total with fewer precincts be let off?
 
 ## Rules that must always hold
 1. No ballot is counted twice: a total is never added to a precinct or a mail batch that it includes.
@@ -27,7 +18,7 @@ And these:
 9. Servers that only send true figures, however late or out of order, never get a total on the map held, unless one of their precinct or batch reports is held.
 10. While a total is held on the map or a rejection counts, no later total with other figures is accepted unless an editor approves it or its parts add up to it.
 11. A stale correction never replaces a newer report, and its caution doesn't end just because a feed drops it.
-12. With no precinct or batch held and nothing rejected, true feeds that keep README.md's terms get no hold or caution from rules 10 and 11, or from the rule on rejected limits.
+12. With no precinct or batch held and nothing rejected, true feeds that keep README.md's terms get no hold or caution from rules 10 and 11, or from the rule on rejected limits. The last open question has the one exception.
 
 ## Other rules
 Reports

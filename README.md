@@ -24,6 +24,8 @@ The exit code is 1 if a server failed or a report was refused (the map is still 
 
 A jump inside a total can't be seen until the precinct's own report arrives, so until then the total may be on the map and support the mark `unbeatable`. If that report is then held, or the precincts and batches come to more than the total, the total gets a hold of its own. It stays on the map with a caution. Approving it keeps it there, and rejecting it puts the county back on its accepted precincts and batches. A total that may still have a precinct's typo is held even after the county has mended that precinct.
 
+While a total is held on the map, and after you reject any total, the totals that follow it are held too, unless their precincts and batches add up to them or they repeat the total on the map. A rejection counts until a total that's no older is accepted or approved. A rejected limit is held again if it's higher than the accepted one and comes with a later time. A correction that arrives after a newer report without it stays off the map, but gives a caution.
+
 ## The folder
 
 - **election.json** is yours: the counties, their precincts and the contests, as in [demo/night](demo/night/election.json). `max_jump` is the most ballots that one report may add without an editor.
@@ -51,6 +53,20 @@ Both servers send `{"election": ID, "reports": [...]}`, as in [demo/feeds](demo/
 
 A corrected report has `"correction": {"at": TIME, "reason": TEXT}`. Later reports keep carrying it, as do totals that include it. [NOTES.md](NOTES.md) says which reports are held, and how the set is chosen.
 
+## Limits
+
+Each of these can leave a wrong figure or a wrong mark. Only the last gives a caution.
+- The servers' limits on the ballots are taken on trust, and a mistake that adds no more than `max_jump` isn't a jump.
+- `max_jump` bounds a report, and not a poll. If one feed has four reports for a precinct, each adding 1,500, the map can rise by 6,000 with no hold.
+- When precincts take over from a total, one precinct's correction lets the county fall by any amount, even if the fall is in another precinct.
+- A precinct's typo that's first seen after its mend casts no doubt on any total.
+- A total names only its latest correction, which is taken to include all earlier ones. If it has to wait, and a precinct on the map has that correction, an earlier one is noticed only if the counts give it away.
+- A total isn't held for following one that was doubted only later, even in the same poll.
+- If a correction is held, and a newer report without it ends that hold, there's no caution until a server sends the correction again.
+- A refusal's caution ends with the server's next clean feed, even if that's an old copy from a cache.
+- A feed of over 256 MiB counts as a failed poll. After any failed poll, the map keeps that server's earlier figures, and shows its error.
+- A total that lacks one of its precincts' corrections can stay on the map, with `outdated_figures` and no hold. If the state never carries corrections, that lasts until the precincts take over.
+
 ## What's proved, and what's only tested
 
 The numbers are those of the rules in [NOTES.md](NOTES.md). The proofs begin with the reports that were read from the feeds and from desk.bin, and end with the data that's then written as JSON. They cover the calls that return, and don't rule out a panic.
@@ -70,14 +86,18 @@ Proved:
 - **Saving (6).** Only one function writes files. It takes the lock before it reads the desk, saves a desk that keeps the reports as in (2), and writes the map only after that save has succeeded.
 - **A held total (7).** Its hold lasts through any poll or decision that leaves the same figures on the map, unless an editor decides on it or approves a copy of it. This ends once other figures have taken their place.
 - **A rejected total (8).** Rejecting a total takes its figures off the map at once, even an earlier copy of them. No poll or decision brings them back, except their own approval. The same goes for any other rejected report, unless an earlier copy had been accepted. Figures that differ by one vote count as new.
+- **The totals after a doubted one (10).** While a total is held on the map or its rejection counts, an arriving total that's no older is accepted only if it's the sum of its accepted parts or has the figures of the total on the map. Rejecting any total starts that count, and only accepting or approving one that's no older ends it. This is proved of each report and each decision.
+- **A higher limit.** One that's later and higher than the accepted one is accepted or held, unless a limit that's no older is held already, or it was rejected with that time or a later one. Recording the time of a rejection is only tested.
+- **A stale correction (11).** Once it's remembered, no poll forgets it, except for a later correction to the same thing. Until it's overruled, the contest has a caution whenever a report on the map that it bears on lacks it. Which corrections are remembered, and which approvals overrule them, is only tested.
 
 Only tested:
 - Reading the feeds and refusing their bad reports, conditional requests, and choosing the `max_jump` for a report's county and kind.
 - That a precinct's held or rejected typo doesn't get in with a total (4), the other reasons for a hold, that a fair report isn't held, that an approved fall is shown or has a caution, and that holds have ids of their own.
 - The other ways to be outdated, and that `uncounted_at_most` is known when it should be, and unknown when reports that aren't on the map break the limit.
+- The list of holds, and working out the rejections that count in a desk that an earlier release saved.
 - Encoding desk.bin and map.json, and the map's other fields, such as its times and its lists of counties and reports.
-- That honest servers get no total held (9), and that the map ends at the true count. Random nights with late and reordered reports are compared with a model. Others, with wrong figures and an editor, check the holds and the map's counts after every step.
+- That honest servers get no total held (9) and no caution from a stale report (12), and that the map ends at the true count. Random nights with late and reordered reports are compared with a model. Others, with wrong figures and an editor, check the holds and the map's counts after every step.
 - Crashes, power cuts, failing servers and commands that run at once, in simulation (6).
-- A state with 10,000 precincts and 10 contests, where a poll takes about a second and up to 260 MB.
+- A state with 10,000 precincts and 10 contests, where a poll takes about a second and up to 290 MB.
 
 Checked at run time: when desk.bin is read, each report has to be filed under its own precinct, batch or kind, the total on the map can't be newer than the latest accepted one, and the names have to fit election.json. Otherwise the command refuses to run.
