@@ -88,7 +88,7 @@ Proved:
 - **A rejected total (8).** Rejecting a total takes its figures off the map at once, even an earlier copy of them. No poll or decision brings them back, except their own approval. The same goes for any other rejected report, unless an earlier copy had been accepted. Figures that differ by one vote count as new.
 - **The totals after a doubted one (10).** While a total is held on the map or its rejection counts, an arriving total that's no older is accepted only if it's the sum of its accepted parts or has the figures of the total on the map. Rejecting any total starts that count, and only accepting or approving one that's no older ends it. This is proved of each report and each decision.
 - **A higher limit.** One that's later and higher than the accepted one is accepted or held, unless a limit that's no older is held already, or it was rejected with that time or a later one. Recording the time of a rejection is only tested.
-- **A stale correction (11).** Once it's remembered, no poll forgets it, except for a later correction to the same thing. Until it's overruled, the contest has a caution whenever a report on the map that it bears on lacks it. Which corrections are remembered, and which approvals overrule them, is only tested.
+- **A stale correction (11).** Once it's remembered, no poll forgets it, except for a later correction to the same thing. Until it's overruled, the contest has a caution whenever a report on the map that it bears on lacks it. Which corrections are remembered, which reports count as lacking one, and which approvals overrule it, are only tested.
 
 Only tested:
 - Reading the feeds and refusing their bad reports, conditional requests, and choosing the `max_jump` for a report's county and kind.
