@@ -1,12 +1,12 @@
 # Notes
 
 ## Open questions
-Figures are Ash/Birch. The first two can get the wrong candidate marked unbeatable.
-- The total on the map is only held once a whole poll is in. So if P1 50/150 and the next total, 1,450/200, come in one poll, 1,400/100 is never held and the next total is accepted. Should a total be checked before the next one of the same poll?
-- A held correction ends, like any hold, when a newer report is accepted or held. If that one lacks it, the correction is only remembered when its feed is next sent in full. Should it be remembered at once?
-- A stale total's correction gives a caution on any total that lacks it. If the later total leaves out the corrected precinct, both may be true, which goes against rule 12. A total doesn't say which precinct was corrected, so the caution is given. Should a total with fewer precincts be let off?
+Both are about a county whose totals are set aside, and both can get a lead marked too soon.
+- Its limit is only tested against the parts, and against the latest accepted total, each alone. So with a limit of 3,000, a total of 2,800 and a batch of 1,000 outside it, `uncounted_at_most` is known, though it would be null if they were restored. Should the total and the parts outside it be added up?
+- A total's correction gives no caution once any of its parts carries a later one, though that may be another precinct's. Only lower counts can then give it away. Should a later correction count only if all the parts are as new as the total's?
 
 ## Rules that must always hold
+These hold whether or not a county's totals are set aside.
 1. No ballot is counted twice: a total is never added to a precinct or a mail batch that it includes.
 2. A stale response never replaces a newer report.
 3. A count goes down only by a declared correction, or by an editor's decision.
@@ -18,7 +18,9 @@ Figures are Ash/Birch. The first two can get the wrong candidate marked unbeatab
 9. Servers that only send true figures, however late or out of order, never get a total on the map held, unless one of their precinct or batch reports is held.
 10. While a total is held on the map or a rejection counts, no later total with other figures is accepted unless an editor approves it or its parts add up to it.
 11. A stale correction never replaces a newer report, and its caution doesn't end just because a feed drops it.
-12. With no precinct or batch held and nothing rejected, true feeds that keep README.md's terms get no hold or caution from rules 10 and 11, or from the rule on rejected limits. The last open question has the one exception.
+12. With no precinct or batch held and nothing rejected, true feeds that keep README.md's terms get no hold or caution from rules 10 and 11, or from the rule on rejected limits. The one exception is that a stale total's correction gives a caution on any total that lacks it, even one with fewer precincts.
+13. While a county's totals are set aside, its figures are exactly the sum of its accepted precincts and batches. No poll or crash switches it either way.
+14. After restoring, the figures, cautions and holds are those that the same reports and decisions would have given with no switch.
 
 ## Other rules
 Reports
@@ -27,7 +29,7 @@ Reports
 - Neither server outranks the other: the later `as_of` wins. A report that a feed stops listing stays.
 - A report is refused if it's malformed, has more votes than ballots, names an unknown county, precinct or choice, is corrected after its `as_of`, or is dated over 5 minutes ahead. The rest of its feed is used. Contests that election.json lacks are skipped.
 - A refused report is a caution on its contest, or on all if its contest can't be read, until that server sends a feed without it.
-- A feed is fetched in full after a refusal, a failed poll, an editor's decision, or a change to election.json or the address. A server gets two tries and 30 seconds, and redirects aren't followed. A feed of over 256 MiB counts as a failed poll.
+- A feed is fetched in full after a refusal, a failed poll, a decision on a hold, or a change to election.json or the address. A server gets two tries and 30 seconds, and redirects aren't followed. A feed of over 256 MiB counts as a failed poll.
 
 Holds
 - A report is held if its ballots or a choice's votes rise by more than `max_jump`, even in a correction or a first report. It's also held if it lowers a count with no new correction, lacks the latest correction, or differs from an accepted report with the same time.
@@ -64,6 +66,19 @@ Choosing the reports
 - To withdraw a batch, a server corrects it to zero. One that's only dropped from a total is added beside it.
 - A limit is unknown while the chosen reports or the latest total exceed it. It's also unknown while a waiting total, or the precincts and batches inside the total on the map if one is newer than it, would add more ballots or more votes for a choice than are left. Figures that a correction or an approval has overruled don't count for that.
 - The mark `unbeatable` is worked out afresh each time, so a correction, a raised limit or a caution can remove it.
+
+Totals that are set aside
+- The rules above go on out of sight, where "the map" means what it would be with no switch. A switch doesn't make the next poll a full one, since that could change what's accepted.
+- The county shows all its accepted precincts and batches (its parts), and no total.
+- A switch is refused for all its contests if any would lose ballots or a choice's votes, unless `--allow-fall` is given. Restoring is always refused if a total would take the place of a newer part. Each contest that's in the way is named, and one that's already as asked never is.
+- A switch covers the contests that election.json has for the county at that time, even if there are none. One that's added later isn't set aside, and one that's taken out and put back is as it was.
+- A total's hold gives no `held_report`, and `poll` doesn't count it. It's listed under its id as set aside, and can be decided on.
+- The limit is unknown just when there's none, or the parts or the latest accepted total exceed it.
+- The county has `outdated_figures` just when one of these is so:
+  - A part lacks its own remembered correction, which no approval has overruled.
+  - The latest accepted total, or a held one, has a correction. One of its accepted parts is older than the correction, and none carries it or a later one.
+  - The latest accepted total isn't held, and its accepted parts that are dated no later than it come to more ballots, or more votes for a choice. A hold on a later copy of it doesn't count.
+- `ballots_waiting` is how many more ballots a county would show if it were switched, or else 0, even if that switch would be refused. It's no caution.
 
 Files
 - election.json may change during the night. If it loses a county, precinct or choice that a saved report of a listed contest names, commands refuse to run until it's put back.
