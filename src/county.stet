@@ -1,5 +1,6 @@
 // All that's known of one contest in one county, and which of its reports are on the map.
-part county_rules, county_lemmas
+// Here "the map" is as it would be with no totals set aside. A View gives what's written.
+part county_view, county_rules, county_lemmas
 
 import bytes { Bytes }
 import ./election { MaxJump }
@@ -87,14 +88,19 @@ pub fn Returns.uncounted_at_most(self) -> Int? {
       and uncounted + @on_map(:ballots) == limit.ballots
   }
 
+  uncounted = try @left_after(@shown())
+  if @has_unshown_rise_over(u32(uncounted)) { none } else { uncounted }
+}
+
+// The limit less these reports' ballots.
+fn Returns.left_after(self, shown: [Report]) -> Int? {
   limit = try @limit.accepted
-  counted = @shown().sum(report => Int(report.ballots))
+  counted = shown.sum(report => Int(report.ballots))
 
   // A count that's above the limit shows that it isn't one.
   if counted > limit.ballots { return none }
   if @total.accepted is some(latest) and latest.ballots > limit.ballots { return none }
-  uncounted = limit.ballots - counted
-  if @has_unshown_rise_over(u32(uncounted)) { none } else { uncounted }
+  limit.ballots - counted
 }
 
 // Whether accepted reports that aren't on the map would add more than this to one of its counts.
