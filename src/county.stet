@@ -150,7 +150,7 @@ pub fn Returns.is_outdated(self) -> Bool {
       or every report in @shown() { not stale_corrections.lacks(report, subject, stale.at) }
   }
 
-  if @lacks_stale_correction() { return true }
+  if @lacks_stale_correction(@total_in_use) { return true }
   if @total_in_use is some(total) {
     // Parts that have caught up would be on the map, unless they came to less than the total.
     if @has_revised_part(total, total.as_of) or @have_parts_caught_up(total) { return true }
@@ -660,13 +660,13 @@ fn Returns.lacks_part_correction(self, total: Report) -> Bool {
   })
 }
 
-// Whether a report on the map lacks a stale report's correction that no editor has overruled.
-fn Returns.lacks_stale_correction(self) -> Bool {
+// Whether this total, or a part outside it, lacks a stale correction that no editor has overruled.
+fn Returns.lacks_stale_correction(self, total: Report?) -> Bool {
   @stale_corrections.latest.any((subject, stale) => {
-    shown = if subject is some(part) and not @is_in_total(part) {
+    shown = if subject is some(part) and not (total is some(sum) and sum.covers(part)) {
       @accepted_for(:part(part))
     } else {
-      @total_in_use
+      total
     }
 
     not stale.is_overruled

@@ -1,4 +1,4 @@
-import ./samples { limit, part, total }
+import ./samples { corrected, limit, part, total }
 
 // Gives each report in a poll of its own, and then sets the totals aside.
 fn set_aside_after(reports: [Report]) -> View {
@@ -33,4 +33,75 @@ test "what's uncounted is the limit less the parts, unless they or the latest to
 test "a held total doesn't break the parts' limit, and nor does one with a batch beside it" {
   expect left_beside_parts([limit(0, 100), total("P1 P2", 5, 900, 50)]) == 40
   expect left_beside_parts([limit(0, 100), total("P1 P2", 5, 50, 50), part("M1", 6, 5, 5)]) == 30
+}
+
+test "a total's hold gives no caution, but that of a part or a limit does" {
+  start: List<Report> = [limit(0, 900), total("P1 P2", 5, 30, 30)]
+  view = set_aside_after(start + [each(total("P1 P2", 6, 900, 30), part("P1", 4, 31, 0))])
+  expect not view.is_held() and View { ..view, totals_set_aside: false }.is_held()
+
+  other = each(part("P1", 6, 101, 0), part("M1", 6, 201, 0), limit(1, 10))
+  expect set_aside_after(start + [other]).is_held()
+}
+
+fn is_outdated_after(reports: [Report]) -> Bool { set_aside_after(reports).is_outdated() }
+
+test "a part's stale correction gives a caution even if a total has it, and a total's gives none" {
+  stale: List<Report> = [part("P1", 5, 9, 9), corrected(part("P1", 3, 1, 9), 3)]
+  expect is_outdated_after(stale)
+
+  // P2 carries a later correction, so the total's own gives no caution.
+  view = set_aside_after(
+    stale + [corrected(part("P2", 6, 1, 1), 6), corrected(total("P1 P2", 7, 30, 30), 6)]
+  )
+
+  expect view.is_outdated() and not view.known.is_outdated()
+
+  totals = set_aside_after([
+    part("P1", 1, 9, 9),
+    total("P1 P2", 5, 30, 30),
+    corrected(total("P1 P2", 3, 20, 20), 3),
+  ])
+
+  expect not totals.is_outdated() and totals.known.is_outdated()
+}
+
+test "an accepted or held total's correction gives a caution if it may be missing from its parts" {
+  sum = corrected(total("P1 P2", 9, each(30, 900), 30), 5)
+  older = part("P1", 4, 9, 9)
+  expect is_outdated_after([older, sum])
+  expect is_outdated_after([older, sum, corrected(part("P2", 6, 1, 1), 4)])
+  expect is_outdated_after([older, sum, corrected(part("P3", 6, 1, 1), 5)])
+
+  expect not is_outdated_after([older, sum, corrected(part("P2", 6, 1, 1), each(5, 6))])
+  expect not is_outdated_after([part("P1", 5, 9, 9), part("P3", 4, 9, 9), sum])
+  expect not is_outdated_after([sum])
+}
+
+test "a held total's correction gives a caution until it's rejected" {
+  var view = set_aside_after([part("P1", 4, 9, 9), corrected(total("P1 P2", 9, 900, 30), 5)])
+  var next_id = 2
+  view.known.decide(1, :reject, edit next_id)
+  expect not view.is_outdated()
+}
+
+test "parts that come to more than the latest total give a caution, unless it's held" {
+  (sum, lower) = (total("P1 P2", 5, 30, 30), part("P1", 5, 0, 31))
+  var view = set_aside_after([sum, lower]), next_id = 2
+  expect view.known.is_held_on_map(1) and not view.is_outdated()
+
+  view.known.decide(1, :approve, edit next_id)
+  expect view.is_outdated()
+  expect not is_outdated_after([sum, part("P1", 6, 0, 31), part("P3", 1, 0, 31)])
+}
+
+test "a total that's waiting is compared with its parts, even while an earlier one is held" {
+  view = set_aside_after([
+    total("P1", 2, 30, 30),
+    part("P2", 9, 1, 1),
+    total("P1 P2", 5, 30, 30),
+    part("P1", 1, 0, 31),
+  ])
+
+  expect view.known.is_held_on_map(1) and view.is_outdated()
 }
