@@ -4,6 +4,12 @@ part of county
 // The switch is kept outside the returns, so that it can't affect what's accepted, held or chosen.
 pub data View { known: Returns, totals_set_aside: Bool = false }
 
+// Why a county can't be switched to its parts, or back to its totals.
+pub table Obstacle | explanation: Str {
+  newer_report     | "restoring would put a total in place of a newer report"
+  fall             | "its ballots or a choice's votes would fall, which needs --allow-fall"
+}
+
 pub fn View.shown(self) -> List<Report> {
   // No ballot is on the map twice, and no accepted precinct or batch is left off it.
   claim every part: Part { result.count(report => report.covers(part)) <= 1 }
@@ -56,6 +62,35 @@ pub fn View.is_held(self) -> Bool {
 pub fn View.is_outdated(self) -> Bool {
   if @totals_set_aside { @known.are_parts_outdated() } else { @known.is_outdated() }
 }
+
+pub fn View.obstacle_to_switch(self, allow_fall: Bool) -> Obstacle? {
+  claim (result is none) == @may_switch(allow_fall)
+  claim (result is some(:newer_report)) == @would_hide_newer_report()
+
+  // The parts outside the total are on the map either way.
+  total = try @known.total_in_use
+  parts = @known.parts_of(total)
+  if @totals_set_aside and parts.any(part => part.as_of > total.as_of) { return :newer_report }
+
+  (sum, inside) = (total.counts(), Counts.of(parts))
+  would_fall = if @totals_set_aside { inside.exceeds(sum) } else { sum.exceeds(inside) }
+  if would_fall and not allow_fall { :fall } else { none }
+}
+
+pub spec fn View.may_switch(self, allow_fall: Bool) -> Bool {
+  opaque
+
+  keeps_counts = every measure: Measure { @switched().on_map(measure) >= @on_map(measure) }
+  (allow_fall or keeps_counts) and not @would_hide_newer_report()
+}
+
+spec fn View.would_hide_newer_report(self) -> Bool {
+  @totals_set_aside and @known.total_in_use is some(total) and any part, slot in @known.parts {
+    total.covers(part) and slot.accepted is some(own) and own.as_of > total.as_of
+  }
+}
+
+pub spec fn View.switched(self) -> View { View { ..self, totals_set_aside: not @totals_set_aside } }
 
 // Whether a precinct, a batch, the limit, or a total that isn't set aside waits for an editor.
 pub spec fn View.has_hold(self) -> Bool {

@@ -105,3 +105,20 @@ test "a total that's waiting is compared with its parts, even while an earlier o
 
   expect view.known.is_held_on_map(1) and view.is_outdated()
 }
+
+test "a switch that lowers the ballots or a choice's votes has to be allowed" {
+  sum = total("P1 P2", 5, 30, 30)
+  more_ballots = Report { ..part("P1", 5, 30, 30), ballots: 61 }
+  lower = set_aside_after([sum, each(part("P1", 5, 0, 31), more_ballots)])
+  expect lower.obstacle_to_switch(false) == :fall and lower.obstacle_to_switch(true) is none
+
+  higher = set_aside_after([sum, part("P1", 4, 30, 29), part("M1", 9, 5, 5)])
+  expect higher.obstacle_to_switch(false) is none
+  expect View { ..higher, totals_set_aside: false }.obstacle_to_switch(false) == :fall
+  expect View { ..higher, totals_set_aside: false }.obstacle_to_switch(true) is none
+}
+
+test "a total can't be restored in place of a newer part, however high it is" (allow_fall: Bool) {
+  view = set_aside_after([total("P1 P2", 5, 30, 30), part("P1", 6, each(1, 99), 1)])
+  expect view.obstacle_to_switch(allow_fall) == :newer_report
+}

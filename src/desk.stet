@@ -1,6 +1,6 @@
 // Everything that's kept from one run to the next.
 import bytes { Bytes }
-import ./county { Returns }
+import ./county { Obstacle, Returns, View }
 import ./election { Election, Invalid }
 import ./feed { Entry, Feed, Refusal }
 import ./reports { Report, Scope, Source }
@@ -11,6 +11,7 @@ pub type Desk {
   races: Map<Race, Returns> = Map(),
   pub readonly servers: Map<Source, ServerStatus> = Map(),
   next_hold_id: Int = 1,
+  pub readonly totals_set_aside: Set<Race> = Set(),
 }
   claim every method { @follows(old self) }
 
@@ -44,11 +45,19 @@ pub data Validators { fingerprint: [u8; 32], etag: Text?, last_modified: Text? }
 
 pub type Answer = changed(Feed, Validators) | unchanged | failed(Text)
 
+pub table Switch | outcome: Str {
+  set_aside      | "set aside"
+  restore        | "restored"
+}
+
+pub data SwitchRefused { obstacles: List<(Race, Obstacle)> }
+
 pub fn Desk.new(election_id: Str) -> Desk { Desk { election_id } }
 
 // Takes in one poll's answers together, so that neither server has to come first.
 pub fn Desk.receive(edit self, answers: [(Source, Answer)], election: Election, now: Moment) {
   claim @waits_for_editor(old self)
+  claim @totals_set_aside == old @totals_set_aside
 
   // Each report goes to the returns of its own contest and county, and to no others.
   claim every race: Race, report: Report {
@@ -92,6 +101,7 @@ pub fn Desk.receive(edit self, answers: [(Source, Answer)], election: Election, 
 
 pub fn Desk.decide(edit self, id: Int, decision: Decision) {
   claim every source: Source { @refusals_of(source) == (old self).refusals_of(source) }
+  claim @totals_set_aside == old @totals_set_aside
 
   // The decision is made in the returns that have this hold, and the others are left alone.
   claim if succeeds {
@@ -117,13 +127,53 @@ pub fn Desk.decide(edit self, id: Int, decision: Decision) {
   fail DecisionError.no_such_hold
 }
 
+// Switches all of these races, or none.
+pub fn Desk.switch_totals(edit self, races: [Race], switch: Switch, allow_fall: Bool) {
+  // Rule 14 in NOTES.md. Even the validators stay, since a full poll could change what's accepted.
+  claim identical(self, Desk { ..old self, totals_set_aside: @totals_set_aside })
+
+  claim every race: Race {
+    @totals_set_aside.has(race)
+      == if succeeds and races.has(race) {
+        switch is :set_aside
+      } else {
+        (old @totals_set_aside).has(race)
+      }
+  }
+
+  claim succeeds == every race in races {
+    (old @totals_set_aside).has(race) == (switch is :set_aside)
+      or (old self).view_of(race).may_switch(allow_fall)
+  }
+
+  sets_aside = switch is :set_aside
+  var obstacles = List<(Race, Obstacle)>()
+  for race in races {
+    if @totals_set_aside.has(race) == sets_aside { continue }
+    obstacle = @view_of(race).obstacle_to_switch(allow_fall) else continue
+    obstacles.push((race, obstacle))
+  }
+
+  if not obstacles.is_empty() { fail SwitchRefused { obstacles } }
+  if sets_aside {
+    @totals_set_aside.extend(races)
+  } else {
+    @totals_set_aside.retain(race => not races.has(race))
+  }
+}
+
 pub fn Desk.review_totals_in_use(edit self) {
   claim @waits_for_editor(old self)
+  claim @totals_set_aside == old @totals_set_aside
 
   for _, edit each in @races { each.review_total_in_use(edit @next_hold_id) }
 }
 
 pub fn Desk.returns_in(self, race: Race) -> Returns { @races.get(race) else Returns.new() }
+
+pub fn Desk.view_of(self, race: Race) -> View {
+  View { known: @returns_in(race), totals_set_aside: @totals_set_aside.has(race) }
+}
 
 pub fn Desk.accepted_for(self, race: Race, scope: Scope) -> Report? {
   (try @races.get(race)).accepted_for(scope)

@@ -1,4 +1,4 @@
-import ./samples { deliver, election_json, minute, part, row, spring_election }
+import ./samples { deliver, election_json, minute, part, row, spring_election, total }
 
 const mayor = Race { contest: "mayor", county: "alder" }
 
@@ -64,4 +64,32 @@ test "a validator that a server can't take doesn't block every later poll" {
   var state = desk_with([])
   state.receive([(:county, :failed("status 400"))], spring_election(), minute(61))
   expect state.servers[:county].validators is none
+}
+
+const judge = Race { contest: "judge", county: "alder" }
+
+test "a switch is made in all its races or none, and changes nothing else" {
+  var state = desk_with([row(total("P1 P2", 5, 9, 9))])
+  before = copy state
+  expect state.switch_totals([judge, mayor], :set_aside, false) fails SwitchRefused {
+    obstacles: [(mayor, :fall)],
+  }
+
+  expect state == before
+
+  state.switch_totals([judge, mayor], :set_aside, true)
+  expect state == Desk { ..before, totals_set_aside: Set.of([judge, mayor]) }
+  expect bytes.try_decode<Desk>(bytes.encode(state)) == state
+
+  state.switch_totals([judge, mayor], :restore, false)
+  expect state == before
+}
+
+test "a race that's already as asked is never in the way" {
+  var state = desk_with([row(total("P1 P2", 5, 9, 9))])
+  deliver(edit state, :county, [row(part("P1", 6, 20, 1))])
+  state.switch_totals([mayor], :restore, false)
+  state.switch_totals([mayor], :set_aside, true)
+  state.switch_totals([judge, mayor], :set_aside, false)
+  expect state.totals_set_aside == Set.of([judge, mayor])
 }
