@@ -1,7 +1,7 @@
 // What's written to map.json. README.md describes it.
 import format { Flat }
 import json { Json }
-import ./county { Returns }
+import ./county { View }
 import ./desk { Desk, Race, ServerStatus }
 import ./election { Contest, Election }
 import ./reports { Correction, Part, Report, Source }
@@ -38,6 +38,7 @@ pub data CountyResult {
   precincts: Int,
   precincts_reporting: Int,
   limit: Limit?,
+  totals_set_aside: Bool,
   cautions: List<Caution>,
   reports: List<ReportUsed>,
 }
@@ -99,26 +100,25 @@ fn contest_result(state: Desk, election: Election, id: Str, contest: Contest) ->
 
   choices = contest.choices.keys()
   county_ids = contest.counties.keys()
-  all_returns = county_ids.map(county => state.returns_in(Race { contest: id, county }))
+  views = county_ids.map(county => state.view_of(Race { contest: id, county }))
 
   var counties = List<CountyResult>(), cautions = List<Caution>()
   if state.has_refusal(id) { cautions.push(:refused_report) }
   for index, county_id in county_ids {
     invariant cautions.is_empty()
-      == (not state.has_refusal(id)
-        and every done in 0..index { is_beyond_doubt(all_returns[done]) })
+      == (not state.has_refusal(id) and every done in 0..index { is_beyond_doubt(views[done]) })
 
-    local = county_result(county_id, election.counties[county_id], choices, all_returns[index])
+    local = county_result(county_id, election.counties[county_id], choices, views[index])
     for caution in local.cautions { cautions.push_unique(caution) }
     counties.push(local)
   }
 
-  overall = Standing.of(choices, all_returns)
+  overall = Standing.of(choices, views)
   ContestResult {
     id,
     name: contest.name,
     choices: contest.choices,
-    figures: Flat(figures(choices, overall, all_returns.flat_map(each => each.shown()))),
+    figures: Flat(figures(choices, overall, views.flat_map(each => each.shown()))),
     unbeatable: overall.is_unbeatable() and cautions.is_empty(),
     cautions,
     counties,
@@ -130,32 +130,31 @@ fn contest_result(state: Desk, election: Election, id: Str, contest: Contest) ->
 spec fn is_true_to(written: ContestResult, state: Desk, contest: Contest) -> Bool {
   opaque
 
-  all_returns =
-    contest.counties.keys().map(county => state.returns_in(Race { contest: written.id, county }))
-  is_undoubted = not state.has_refusal(written.id)
-    and every each in all_returns { is_beyond_doubt(each) }
+  views = contest.counties.keys().map(county => state.view_of(Race { contest: written.id, county }))
+  is_undoubted = not state.has_refusal(written.id) and every each in views { is_beyond_doubt(each) }
 
   totals = written.figures.value
   is_clear = totals.uncounted_at_most is some(most) and totals.margin > most
 
-  adds_up(totals, contest.choices.keys(), all_returns)
+  adds_up(totals, contest.choices.keys(), views)
     and written.cautions.is_empty() == is_undoubted
     and written.unbeatable == (is_clear and is_undoubted)
     and (not written.unbeatable or is_out_of_reach(totals))
 }
 
-spec fn is_beyond_doubt(known: Returns) -> Bool { not known.has_hold() and not known.is_outdated() }
+spec fn is_beyond_doubt(view: View) -> Bool { not view.has_hold() and not view.is_outdated() }
 
-spec fn adds_up(written: Figures, choices: [Text], counties: [Returns]) -> Bool {
+spec fn adds_up(written: Figures, choices: [Text], counties: [View]) -> Bool {
   written.ballots == counties.sum(each => each.on_map(:ballots))
     and (every choice in choices {
       written.votes.get(choice) is some(votes)
         and votes == counties.sum(each => each.on_map(:votes(choice)))
     })
     and if written.uncounted_at_most is some(most) {
-      (every each in counties { each.limit.accepted is not none })
+      (every each in counties { each.known.limit.accepted is not none })
         and most >= 0
-        and written.ballots + most == counties.sum(each => each.limit.accepted?.ballots else 0)
+        and written.ballots + most
+          == counties.sum(each => each.known.limit.accepted?.ballots else 0)
     } else {
       true
     }
@@ -168,32 +167,28 @@ spec fn is_out_of_reach(written: Figures) -> Bool {
     and every rival, votes in written.votes { rival == leader or votes + most < leading }
 }
 
-fn county_result(
-  id: Str,
-  county: election.County,
-  choices: [Text],
-  known: Returns,
-) -> CountyResult {
-  claim result.cautions.has(:held_report) == known.has_hold()
-  claim result.cautions.has(:outdated_figures) == known.is_outdated()
-  claim result.cautions.is_empty() == is_beyond_doubt(known)
-  claim if are_distinct(choices) { adds_up(result.figures.value, choices, [known]) }
+fn county_result(id: Str, county: election.County, choices: [Text], view: View) -> CountyResult {
+  claim result.cautions.has(:held_report) == view.has_hold()
+  claim result.cautions.has(:outdated_figures) == view.is_outdated()
+  claim result.cautions.is_empty() == is_beyond_doubt(view)
+  claim if are_distinct(choices) { adds_up(result.figures.value, choices, [view]) }
 
-  shown = known.shown()
+  shown = view.shown()
   used = shown.map(report => report_used(report))
   var cautions = List<Caution>()
-  if not known.holds().is_empty() { cautions.push(:held_report) }
-  if known.is_outdated() { cautions.push(:outdated_figures) }
+  if view.is_held() { cautions.push(:held_report) }
+  if view.is_outdated() { cautions.push(:outdated_figures) }
 
   CountyResult {
     id,
     name: county.name,
-    figures: Flat(figures(choices, Standing.of(choices, [known]), shown)),
+    figures: Flat(figures(choices, Standing.of(choices, [view]), shown)),
     precincts: county.precincts.size,
     precincts_reporting: used.sum(report => report.precincts.size),
-    limit: known.limit.accepted.map(limit => {
+    limit: view.known.limit.accepted.map(limit => {
       Limit { max_ballots: limit.ballots, source: limit.source, as_of: limit.as_of }
     }),
+    totals_set_aside: view.totals_set_aside,
     cautions,
     reports: used,
   }

@@ -23,7 +23,7 @@ test "a contest is written with its margin, its times and its limit" {
     "oldest_as_of":"2027-03-01T00:05:00.000Z","newest_as_of":"2027-03-01T00:07:00.000Z",
     "precincts":3,"precincts_reporting":2,
     "limit":{"max_ballots":1000,"source":"county","as_of":"2027-03-01T00:00:00.000Z"},
-    "cautions":[],"reports":[
+    "totals_set_aside":false,"cautions":[],"reports":[
     {"is_total":true,"precincts":["P1","P2"],"mail_batches":[],"source":"county",
     "as_of":"2027-03-01T00:05:00.000Z","ballots":900,"votes":{"ash":550,"birch":350}},
     {"is_total":false,"precincts":[],"mail_batches":["M1"],"source":"county",
@@ -77,4 +77,22 @@ test "each caution withholds the mark" (caution: Caution) {
   expect map_after(decided()).contests[0].unbeatable
   mayor = map_after(decided() + [trouble]).contests[0]
   expect mayor.cautions == [caution] and not mayor.unbeatable
+}
+
+test "a contest adds the parts of a county that's set aside to the total of one that isn't" {
+  var state = Desk.new("2027-spring")
+  alder = [limit(0, 1000), part("P1", 1, 900, 0), total("P1 P2", 5, 900, 50)]
+  brook = [limit(0, 100), part("Q1", 1, 1, 1), total("Q1", 5, 10, 20)]
+  deliver(edit state, :state, alder.map(report => row(report, "judge")))
+  deliver(edit state, :state, brook.map(report => row(report, "judge", "brook")))
+  deliver(edit state, :state, [row(total("P1 P2", 6, 9000, 50), "judge")])
+  state.switch_totals([Race { contest: "judge", county: "alder" }], :set_aside, true)
+
+  judge = build(state, spring_election(), minute(61)).contests[1]
+  written = judge.figures.value
+  expect written.votes.values() == [910, 20] and written.uncounted_at_most == 170
+  expect judge.unbeatable and judge.cautions.is_empty()
+  expect judge.counties.map(county => county.totals_set_aside) == [true, false]
+  expect judge.counties.map(county => county.reports[0].is_total) == [false, true]
+  expect judge.counties[0].precincts_reporting == 1 and written.oldest_as_of == minute(1)
 }

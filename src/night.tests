@@ -1,6 +1,6 @@
 // Plays random nights against a model of the true count. The servers never lie, but any report that
 // was once true may arrive at any later time, in any order, or never.
-import ./county { Returns }
+import ./county { Returns, View }
 import ./election { MaxJump }
 import ./reports { Report }
 import ./samples { corrected, limit, minute, part, part_named, total }
@@ -82,7 +82,7 @@ fn Night.send_total(edit self, at: Int) {
 
 fn Night.standing(self) -> Standing {
   choices: List<Text> = ["ash", "birch"]
-  Standing.of(choices, [@known])
+  Standing.of(choices, [View { known: @known }])
 }
 
 fn Night.true_votes(self) -> (Int, Int) {

@@ -1,5 +1,5 @@
 // Who leads, by how much, and whether the remaining ballots can change that.
-import ./county { Returns }
+import ./county { View }
 import ./reports { Measure, Report }
 
 pub data Lead {
@@ -14,7 +14,7 @@ pub data Standing {
 }
 
 // Adds up one county, or all the counties of a contest.
-pub fn Standing.of(choices: [Text], counties: [Returns]) -> Standing {
+pub fn Standing.of(choices: [Text], counties: [View]) -> Standing {
   // Each choice has the votes of the reports on the map, and no others.
   claim result.votes.size == choices.size and every index, choice in choices {
     result.votes[index]
@@ -34,9 +34,9 @@ pub fn Standing.of(choices: [Text], counties: [Returns]) -> Standing {
   }
 
   claim if result.uncounted_at_most is some(most) {
-    (every each in counties { each.limit.accepted is not none })
+    (every each in counties { each.known.limit.accepted is not none })
       and most >= 0
-      and result.ballots + most == counties.sum(each => each.limit.accepted?.ballots else 0)
+      and result.ballots + most == counties.sum(each => each.known.limit.accepted?.ballots else 0)
   }
 
   shown = counties.flat_map(each => each.shown())
@@ -105,7 +105,7 @@ pub fn Standing.is_unbeatable(self) -> Bool {
   @uncounted_at_most is some(most) and lead.margin > most
 }
 
-proof fn adds_up_by_county(counties: [Returns], measure: Measure) {
+proof fn adds_up_by_county(counties: [View], measure: Measure) {
   require every each in counties { each.shown() returns _ }
   claim counties.flat_map(each => each.shown()).sum(report => report.amount(measure))
     == counties.sum(each => each.on_map(measure))

@@ -1,3 +1,4 @@
+import ./county { Returns }
 import ./election { MaxJump }
 import ./samples { limit, part, total }
 
@@ -5,10 +6,10 @@ fn standing(votes: List<Size>, uncounted_at_most: Int?) -> Standing {
   Standing { ballots: votes.sum(), votes, uncounted_at_most }
 }
 
-fn county_with(reports: [Report]) -> Returns {
+fn county_with(reports: [Report]) -> View {
   var returns = Returns.new(), next_id = 1
   returns.receive(reports, MaxJump { precinct: 100, mail_batch: 100, total: 100 }, edit next_id)
-  returns
+  View { known: returns }
 }
 
 test "the margin is over the runner-up, and a tie has no leader" {
@@ -30,5 +31,5 @@ test "counties add up, and each needs a limit" {
   alder = county_with([part("P1", 0, 5, 5), total("P1 P2", 1, 30, 10), limit(0, 45)])
   brook = county_with([part("Q1", 0, 2, 1), limit(0, 5)])
   expect Standing.of(choices, [alder, brook]) == standing([11, 32, 0], 7)
-  expect Standing.of(choices, [alder, brook, Returns.new()]) == standing([11, 32, 0], none)
+  expect Standing.of(choices, [alder, brook, county_with([])]) == standing([11, 32, 0], none)
 }
