@@ -32,6 +32,8 @@ pub Desk is Bytes { is_saved = true }
 // One contest in one county.
 pub data Race { contest: Text, county: Text }
 
+pub fn Race.name(self) -> Text { "{@contest}, {@county}" }
+
 pub data ServerStatus {
   answered_at: Moment? = none,   // when it last sent a feed, or said that it hadn't changed
   error: Text? = none,           // why the latest poll failed

@@ -39,6 +39,18 @@ pub fn parse(contents: [u8]) -> Election {
   election
 }
 
+// The ids of the county's contests in the map's order, or of just the one that's named.
+pub fn Election.contests_in(self, county_id: Str, only: Text?) -> List<Text> {
+  if not @counties.has(county_id) { fail Invalid { message: "there's no county {county_id}" } }
+  id = only else return @contests.keys().filter(each => @contests[each].counties.has(county_id))
+  contest = @contests.get(id) else fail Invalid { message: "there's no contest {id}" }
+  if not contest.counties.has(county_id) {
+    fail Invalid { message: "contest {id} isn't in county {county_id}" }
+  }
+
+  [id]
+}
+
 // Fails unless the election has everything that the report names.
 pub fn Election.check_names(self, contest: Contest, county_id: Str, report: Report) {
   if not contest.counties.has(county_id) {

@@ -8,7 +8,7 @@ pub fn lines(state: Desk) -> List<Text> {
   for (race, hold) in state.holds() {
     scope = hold.report.scope
     accepted = state.accepted_for(race, scope).map(report => describe(report)) else "nothing"
-    subject = "{race.contest}, {race.county}, {scope_name(scope)}"
+    subject = "{race.name()}, {scope_name(scope)}"
     lines.push("Hold {hold.id}: {subject}: {hold.suspicion.explanation}")
     lines.push("  held:     {describe(hold.report)}")
     if not state.is_held_on_map(race, hold.id) { lines.push("  accepted: {accepted}") }

@@ -1,13 +1,14 @@
 // election-table poll FOLDER [--every TIME] | holds FOLDER | approve FOLDER ID | reject FOLDER ID
+//   | set-aside FOLDER COUNTY | restore FOLDER COUNTY, each with [--contest ID] [--allow-fall]
 //
 // Polls the servers at STATE_URL and COUNTY_URL, writes FOLDER/map.json, and lets an editor decide
-// on the reports that are held.
+// on the reports that are held, or set a county's totals aside.
 import cli
 import client
 import settings
 import system
 import tasks
-import ./desk { Desk }
+import ./desk { Desk, Race, Switch, SwitchRefused }
 import ./folder { Unusable }
 import ./hold_list
 import ./servers { Server }
@@ -21,15 +22,24 @@ type Command =
   | holds(folder: cli.File)             // list the reports that wait for an editor
   | approve(folder: cli.File, id: Int)  // accept a held report
   | reject(folder: cli.File, id: Int)   // keep a held report off the map
+  // show precincts and batches, and no total
+  | set_aside(folder: cli.File, county: Text, Switching)
+  | restore(folder: cli.File, county: Text, Switching)  // use the county's totals again
 
 data Polling {
   interval: Interval?,  // keep polling, with this long between polls, such as 30s
+}
+
+data Switching {
+  contest: Text?,    // switch only this contest, and not all the county's
+  allow_fall: Bool,  // switch even if the ballots or a choice's votes would fall
 }
 
 type Interval = Duration where it > 0s, "has to be more than 0s"
 
 Options is cli.Cli { command as "COMMAND" }
 Polling is cli.Cli { interval as "--every TIME" }
+Switching is cli.Cli { contest as "--contest ID" }
 
 // Every change goes through the one function whose claims protect the saved desk.
 claim never uses files except [files.read, folder.read_desk, folder.update]
@@ -113,6 +123,27 @@ fn decide(path: Path, id: Int, decision: Decision) -> u8 {
   0
 }
 
+fn switch_totals(path: Path, county: Str, switch: Switch, options: Switching) -> u8 {
+  election = folder.read_election(path)
+  contests = election.contests_in(county, options.contest) catch e {
+    warn(e.message)
+    return exit_incomplete
+  }
+
+  races = contests.map(contest => Race { contest, county })
+  _ = folder.update(
+    path,
+    election,
+    (edit saved) => saved.switch_totals(races, switch, options.allow_fall),
+  ) catch SwitchRefused(e) {
+    for (race, obstacle) in e.obstacles { warn("{race.name()}: {obstacle.explanation}") }
+    return exit_incomplete
+  }
+
+  for race in races { Console.print("{race.name()}: totals {switch.outcome}") }
+  0
+}
+
 fn warn(message: Str) { Log.line("election-table: {system.unquoted_line(message)}") }
 
 fn run(command: Command) -> u8 {
@@ -126,6 +157,8 @@ fn run(command: Command) -> u8 {
     :holds(place) => list_holds(place.path())
     :approve(place, id) => decide(place.path(), id, :approve)
     :reject(place, id) => decide(place.path(), id, :reject)
+    :set_aside(place, county, options) => switch_totals(place.path(), county, :set_aside, options)
+    :restore(place, county, options) => switch_totals(place.path(), county, :restore, options)
   }
 }
 

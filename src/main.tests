@@ -5,7 +5,7 @@ import sha256
 import tasks
 import server/scenarios {
   CommandResult, FakeResponse, PeerRequest, Peers, check_concurrent, peer_address, read_file,
-  run_command, set_peer, start_command, wait, write_file,
+  read_file_bytes, run_command, set_peer, start_command, wait, write_file,
 }
 import ./reports { Report }
 import ./samples { corrected, election_json, feed_json, limit, part, row, total }
@@ -40,10 +40,15 @@ fn written_map() -> json.Doc {
   json.parse(read_file("night/map.json") else panic("there's no map"))
 }
 
+fn mayor_in(map: json.Doc) -> json.Node {
+  found = map.at("contests").items().first_where(contest => contest.at("id").text() == "mayor")
+  found else panic("there's no race for mayor")
+}
+
 // The mayor's race as the map has it, such as "60-40" or "60-40 unbeatable".
 fn mayor() -> Text {
   map = written_map()
-  contest = map.at("contests").item(0)
+  contest = mayor_in(map)
   mark = if contest.at("unbeatable").bool() { " unbeatable" } else { "" }
   "{contest.at("votes").at("ash").int()}-{contest.at("votes").at("birch").int()}{mark}"
 }
@@ -266,8 +271,9 @@ test "two editors at once act as if one went first" {
 // The mayor's race with what's uncounted and its cautions, such as "60-40, 5 left, held_report".
 fn mayor_in_full() -> Text {
   map = written_map()
-  contest = map.at("contests").item(0)
-  var facts: List<Text> = [mayor(), "{contest.at("uncounted_at_most").int()} left"]
+  contest = mayor_in(map)
+  most = contest.at("uncounted_at_most").opt_int()
+  var facts: List<Text> = [mayor(), if most is some(left) { "{left} left" } else { "no limit" }]
   for caution in contest.at("cautions").items() { facts.push(caution.text()) }
   facts.join(", ")
 }
@@ -648,5 +654,166 @@ test "a lagging total with a typo in it is held after the county has declared it
     publish("state", [total("P1 P2 P3", 141, 4700, 1300)])
     expect polled() == "1 report is held."
     expect mayor_in_full() == "800-1000, 4300 left, held_report, outdated_figures"
+  })
+}
+
+// Leaves only these contests in the election, each with Alder as its one county.
+fn use_contests(ids: [Str]) {
+  contest = `{"name":"A race","choices":{"ash":"Ash","birch":"Birch"},"counties":["alder"]}`
+  contests = ids.map(id => json.quote(id) + ":" + contest).join(",")
+  allow_larger_jumps()
+  counties =
+    (read_file("night/election.json") else panic("it was just written")).cut_text(`"contests"`).0
+  write_file("night/election.json", counties + `"contests":{` + contests + "}}")
+}
+
+// What a poll that brings only these reports prints.
+fn poll_of(reports: [Report]) -> Text {
+  publish("county", reports)
+  polled()
+}
+
+// What a command that works prints.
+fn output(command: Str) -> Text {
+  result = run_command(command)
+  expect result.exit_code == 0 and result.stderr == ""
+  result.stdout.trim()
+}
+
+// Why a switch is refused, which has to leave both files alone.
+fn refusal(command: Str) -> Text {
+  before = (read_file("night/map.json"), read_file_bytes("night/desk.bin"))
+  result = run_command(command)
+  expect result.exit_code == 1 and result.stdout == ""
+  expect (read_file("night/map.json"), read_file_bytes("night/desk.bin")) == before
+  result.stderr.replace("election-table: ", "").trim()
+}
+
+// Whether Alder's totals are set aside, in each contest.
+fn switches() -> List<Bool> {
+  map = written_map()
+  map.at("contests")
+    .items()
+    .map(contest => contest.at("counties").item(0).at("totals_set_aside").bool())
+}
+
+fn first_total() {
+  expect poll_of([limit(120, 3000), total("P1 P2 P3", 130, 600, 600)]) == ""
+}
+
+// The state has stopped, and its last total hides newer precincts.
+fn frozen_county() {
+  use_contests(["mayor"])
+  first_total()
+  precincts = [part("P1", 125, 200, 200), part("P2", 150, 300, 800), part("P3", 150, 300, 900)]
+  expect poll_of(precincts) == ""
+}
+
+fn frozen_county_set_aside() {
+  frozen_county()
+  expect output("set-aside night alder") == "mayor, alder: totals set aside"
+}
+
+test "a county whose totals are set aside runs on its precincts" {
+  with_newsroom(() => {
+    frozen_county()
+    expect mayor_in_full() == "600-600, 1800 left" and switches() == [false]
+    for _ in 0..2 {
+      expect output("set-aside night alder") == "mayor, alder: totals set aside"
+      expect mayor_in_full() == "800-1900 unbeatable, 300 left" and switches() == [true]
+    }
+
+    map = written_map()
+    used = mayor_in(map).at("counties").item(0).at("reports").items()
+    expect used.map(report => report.at("is_total").bool()) == [false, false, false]
+  })
+}
+
+test "totals can't be restored until one has caught up with the precincts" {
+  with_newsroom(() => {
+    frozen_county_set_aside()
+    for command in ["restore night alder", "restore night alder --allow-fall"] {
+      expect refusal(command)
+        == "mayor, alder: restoring would put a total in place of a newer report"
+    }
+
+    expect poll_of([total("P1 P2 P3", 160, 850, 1950)]) == ""
+    expect mayor_in_full() == "800-1900 unbeatable, 300 left"
+    for _ in 0..2 {
+      expect output("restore night alder") == "mayor, alder: totals restored"
+      expect mayor_in_full() == "850-1950 unbeatable, 200 left" and switches() == [false]
+    }
+  })
+}
+
+test "a switch applies to all of a county's contests or none, unless one is named" {
+  with_newsroom(() => {
+    use_contests(["clerk", "mayor"])
+    first_total()
+    expect poll_of([part("P1", 125, 200, 200)]) == ""
+    expect refusal("set-aside night alder")
+      == "mayor, alder: its ballots or a choice's votes would fall, which needs --allow-fall"
+    expect refusal("set-aside night elm") == "there's no county elm"
+    expect refusal("set-aside night alder --contest sheriff") == "there's no contest sheriff"
+    expect refusal("restore night brook --contest mayor") == "contest mayor isn't in county brook"
+    expect output("set-aside night brook") == "" and switches() == [false, false]
+
+    expect output("set-aside night alder --contest clerk") == "clerk, alder: totals set aside"
+    expect switches() == [true, false] and mayor() == "600-600"
+
+    expect output("set-aside night alder --allow-fall")
+      == "clerk, alder: totals set aside\nmayor, alder: totals set aside"
+    expect switches() == [true, true] and mayor_in_full() == "200-200, 2600 left"
+  })
+}
+
+test "a county can be set aside before the first poll, but not for a contest that's added later" {
+  with_newsroom(() => {
+    use_contests(["mayor"])
+    expect output("STATE_URL= COUNTY_URL= set-aside night alder")
+      == "mayor, alder: totals set aside"
+    expect switches() == [true]
+
+    use_contests(["clerk", "mayor"])
+    first_total()
+    expect switches() == [false, true] and mayor_in_full() == "0-0, 3000 left"
+  })
+}
+
+test "a total that's set aside gives a caution until its correction reaches a precinct" {
+  with_newsroom(() => {
+    frozen_county_set_aside()
+    expect poll_of([corrected(total("P1 P2 P3", 160, 1400, 1300), 158)]) == ""
+    expect mayor_in_full() == "800-1900, 300 left, outdated_figures"
+    expect poll_of([corrected(part("P3", 158, 900, 300), 158)]) == ""
+    expect mayor_in_full() == "1400-1300, 300 left" and switches() == [true]
+  })
+}
+
+test "a total that's set aside can still show that the limit is too low" {
+  with_newsroom(() => {
+    frozen_county_set_aside()
+    expect poll_of([total("P1 P2 P3", 160, 1000, 2100)]) == ""
+    expect mayor_in_full() == "800-1900, no limit"
+    expect poll_of([limit(165, 3200)]) == ""
+    expect mayor_in_full() == "800-1900 unbeatable, 500 left"
+  })
+}
+
+test "setting aside an approved lower total doesn't bring back the mark" {
+  with_newsroom(() => {
+    use_contests(["mayor"])
+    expect poll_of([limit(120, 1700), part("P1", 125, 1400, 100)]) == ""
+    expect poll_of([total("P1", 130, 140, 100)]) == "1 report is held."
+    editor("approve", 1)
+    expect output("set-aside night alder") == "mayor, alder: totals set aside"
+    expect mayor_in_full() == "1400-100, 200 left, outdated_figures"
+  })
+}
+
+test "a night that an earlier release saved opens with nothing set aside" {
+  with_newsroom(() => {
+    write_file("night/desk.bin", unreviewed_desk)
+    expect polled() == "2 reports are held." and switches() == [false, false]
   })
 }
