@@ -190,6 +190,11 @@ pub fn Desk.is_held_on_map(self, race: Race, id: Int) -> Bool {
   @races.get(race) is some(known) and known.is_held_on_map(id)
 }
 
+// Such a hold can still be decided on, but nothing on the map waits for it.
+pub fn Desk.is_set_aside(self, race: Race, hold: Hold) -> Bool {
+  hold.report.scope is :total(_) and @totals_set_aside.has(race)
+}
+
 // The holds that wait for an editor, oldest first.
 pub fn Desk.holds(self) -> List<(Race, Hold)> {
   var holds = List<(Race, Hold)>()

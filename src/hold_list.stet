@@ -9,7 +9,13 @@ pub fn lines(state: Desk) -> List<Text> {
     scope = hold.report.scope
     accepted = state.accepted_for(race, scope).map(report => describe(report)) else "nothing"
     subject = "{race.name()}, {scope_name(scope)}"
-    lines.push("Hold {hold.id}: {subject}: {hold.suspicion.explanation}")
+    reason = if state.is_set_aside(race, hold) {
+      "its county's totals are set aside"
+    } else {
+      hold.suspicion.explanation
+    }
+
+    lines.push("Hold {hold.id}: {subject}: {reason}")
     lines.push("  held:     {describe(hold.report)}")
     if not state.is_held_on_map(race, hold.id) { lines.push("  accepted: {accepted}") }
     if scope is :total(_) {

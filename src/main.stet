@@ -74,7 +74,7 @@ fn poll(path: Path, sources: [Server]) -> u8 {
   state =
     folder.update(path, election, (edit saved) => { saved.receive(answers, election, Clock.now()) })
 
-  waiting = state.holds().size
+  waiting = state.holds().count(((race, hold)) => not state.is_set_aside(race, hold))
   if waiting > 0 {
     Console.print("{waiting.with_noun("report is", "reports are")} held.")
   }

@@ -780,6 +780,45 @@ test "a county can be set aside before the first poll, but not for a contest tha
   })
 }
 
+test "a total that's held while it's set aside is only listed, and a held precinct still counts" {
+  with_newsroom(() => {
+    frozen_county_set_aside()
+    expect poll_of([total("P1 P2 P3", 160, 9000, 600)]) == ""
+    expect mayor_in_full() == "800-1900 unbeatable, 300 left"
+    expect output("holds night") == """
+      Hold 1: mayor, alder, total: its county's totals are set aside
+        held:     9600 ballots, ash 9000, birch 600, in 3 parts, from the county as of 2027-03-01T02:40:00.000Z
+        accepted: 1200 ballots, ash 600, birch 600, in 3 parts, from the county as of 2027-03-01T02:10:00.000Z
+        parts:    2700 ballots, ash 800, birch 1900, in 3 of 3 parts, as of 2027-03-01T02:05:00.000Z to 2027-03-01T02:30:00.000Z
+      """
+
+    expect poll_of([part("P2", 165, 2300, 800)]) == "1 report is held."
+    expect mayor_in_full() == "800-1900, 300 left, held_report"
+    expect output("holds night").contains("Hold 2: mayor, alder, precinct P2: it adds more")
+
+    editor(each("approve", "reject"), 1)
+    expect held_ids() == [2] and mayor() == "800-1900" and switches() == [true]
+  })
+}
+
+test "a total that's held on the map can be set aside, and comes back with its hold" {
+  with_newsroom(() => {
+    use_contests(["mayor"])
+    expect poll_of([limit(120, 1700), total("P1 P2", 130, 1400, 100)]) == ""
+    expect poll_of([part("P1", 129, 50, 150)]) == "1 report is held."
+    listing = output("holds night")
+
+    expect output("set-aside night alder --allow-fall") == "mayor, alder: totals set aside"
+    expect mayor_in_full() == "50-150, 1500 left" and polled() == ""
+    expect output("holds night").lines()[1..] == listing.lines()[1..]
+    expect refusal("restore night alder").contains("would fall")
+
+    expect output("restore night alder --allow-fall") == "mayor, alder: totals restored"
+    expect mayor_in_full() == "1400-100, 200 left, held_report"
+    expect output("holds night") == listing and polled() == "1 report is held."
+  })
+}
+
 test "a total that's set aside gives a caution until its correction reaches a precinct" {
   with_newsroom(() => {
     frozen_county_set_aside()
