@@ -63,11 +63,20 @@ pub fn View.is_outdated(self) -> Bool {
   if @totals_set_aside { @known.are_parts_outdated() } else { @known.is_outdated() }
 }
 
+// How many more ballots the county would show if it were switched.
+pub fn View.ballots_waiting(self) -> Int {
+  claim result == max(@switched().on_map(:ballots) - @on_map(:ballots), 0)
+
+  // The parts outside the total are on the map either way.
+  total = @known.total_in_use else return 0
+  inside = @known.parts_of(total).sum(part => Int(part.ballots))
+  max(if @totals_set_aside { total.ballots - inside } else { inside - total.ballots }, 0)
+}
+
 pub fn View.obstacle_to_switch(self, allow_fall: Bool) -> Obstacle? {
   claim (result is none) == @may_switch(allow_fall)
   claim (result is some(:newer_report)) == @would_hide_newer_report()
 
-  // The parts outside the total are on the map either way.
   total = try @known.total_in_use
   parts = @known.parts_of(total)
   if @totals_set_aside and parts.any(part => part.as_of > total.as_of) { return :newer_report }

@@ -122,3 +122,10 @@ test "a total can't be restored in place of a newer part, however high it is" (a
   view = set_aside_after([total("P1 P2", 5, 30, 30), part("P1", 6, each(1, 99), 1)])
   expect view.obstacle_to_switch(allow_fall) == :newer_report
 }
+
+test "only the total that restoring would use has ballots waiting" {
+  start: List<Report> = [total("P1", 2, 30, 30), part("P1", 1, 5, 5), part("P2", 9, 1, 1)]
+  view = set_aside_after(start + [total("P1 P2", 5, 90, 90), total("P1 P2", 10, 900, 90)])
+  expect view.ballots_waiting() == 50
+  expect View { ..view, totals_set_aside: false }.ballots_waiting() == 0
+}

@@ -697,6 +697,15 @@ fn switches() -> List<Bool> {
     .map(contest => contest.at("counties").item(0).at("totals_set_aside").bool())
 }
 
+// The mayor's race has one county, so the two have the same ballots waiting.
+fn waiting() -> Int {
+  map = written_map()
+  contest = mayor_in(map)
+  ballots = contest.at("ballots_waiting").int()
+  expect contest.at("counties").item(0).at("ballots_waiting").int() == ballots
+  ballots
+}
+
 fn first_total() {
   expect poll_of([limit(120, 3000), total("P1 P2 P3", 130, 600, 600)]) == ""
 }
@@ -717,10 +726,11 @@ fn frozen_county_set_aside() {
 test "a county whose totals are set aside runs on its precincts" {
   with_newsroom(() => {
     frozen_county()
-    expect mayor_in_full() == "600-600, 1800 left" and switches() == [false]
+    expect mayor_in_full() == "600-600, 1800 left" and switches() == [false] and waiting() == 1500
     for _ in 0..2 {
       expect output("set-aside night alder") == "mayor, alder: totals set aside"
       expect mayor_in_full() == "800-1900 unbeatable, 300 left" and switches() == [true]
+      expect waiting() == 0
     }
 
     map = written_map()
@@ -738,10 +748,11 @@ test "totals can't be restored until one has caught up with the precincts" {
     }
 
     expect poll_of([total("P1 P2 P3", 160, 850, 1950)]) == ""
-    expect mayor_in_full() == "800-1900 unbeatable, 300 left"
+    expect mayor_in_full() == "800-1900 unbeatable, 300 left" and waiting() == 100
     for _ in 0..2 {
       expect output("restore night alder") == "mayor, alder: totals restored"
       expect mayor_in_full() == "850-1950 unbeatable, 200 left" and switches() == [false]
+      expect waiting() == 0
     }
   })
 }
@@ -809,7 +820,7 @@ test "a total that's held on the map can be set aside, and comes back with its h
     listing = output("holds night")
 
     expect output("set-aside night alder --allow-fall") == "mayor, alder: totals set aside"
-    expect mayor_in_full() == "50-150, 1500 left" and polled() == ""
+    expect mayor_in_full() == "50-150, 1500 left" and waiting() == 1300 and polled() == ""
     expect output("holds night").lines()[1..] == listing.lines()[1..]
     expect refusal("restore night alder").contains("would fall")
 
@@ -833,7 +844,7 @@ test "a total that's set aside can still show that the limit is too low" {
   with_newsroom(() => {
     frozen_county_set_aside()
     expect poll_of([total("P1 P2 P3", 160, 1000, 2100)]) == ""
-    expect mayor_in_full() == "800-1900, no limit"
+    expect mayor_in_full() == "800-1900, no limit" and waiting() == 400
     expect poll_of([limit(165, 3200)]) == ""
     expect mayor_in_full() == "800-1900 unbeatable, 500 left"
   })

@@ -25,6 +25,7 @@ pub data ContestResult {
   choices: Map<Text, Text>,
   figures: Flat<Figures>,
   unbeatable: Bool,
+  ballots_waiting: Int,
   cautions: List<Caution>,
   counties: List<CountyResult>,
 }
@@ -39,6 +40,7 @@ pub data CountyResult {
   precincts_reporting: Int,
   limit: Limit?,
   totals_set_aside: Bool,
+  ballots_waiting: Int,
   cautions: List<Caution>,
   reports: List<ReportUsed>,
 }
@@ -120,6 +122,7 @@ fn contest_result(state: Desk, election: Election, id: Str, contest: Contest) ->
     choices: contest.choices,
     figures: Flat(figures(choices, overall, views.flat_map(each => each.shown()))),
     unbeatable: overall.is_unbeatable() and cautions.is_empty(),
+    ballots_waiting: counties.sum(county => county.ballots_waiting),
     cautions,
     counties,
   }
@@ -189,6 +192,7 @@ fn county_result(id: Str, county: election.County, choices: [Text], view: View) 
       Limit { max_ballots: limit.ballots, source: limit.source, as_of: limit.as_of }
     }),
     totals_set_aside: view.totals_set_aside,
+    ballots_waiting: view.ballots_waiting(),
     cautions,
     reports: used,
   }

@@ -16,14 +16,14 @@ test "a contest is written with its margin, its times and its limit" {
     "ballots":950,"votes":{"ash":560,"birch":390},"leader":"ash","margin":170,
     "margin_points":17.89,"uncounted_at_most":50,
     "oldest_as_of":"2027-03-01T00:05:00.000Z","newest_as_of":"2027-03-01T00:07:00.000Z",
-    "unbeatable":true,"cautions":[],"counties":[
+    "unbeatable":true,"ballots_waiting":0,"cautions":[],"counties":[
     {"id":"alder","name":"Alder County",
     "ballots":950,"votes":{"ash":560,"birch":390},"leader":"ash","margin":170,
     "margin_points":17.89,"uncounted_at_most":50,
     "oldest_as_of":"2027-03-01T00:05:00.000Z","newest_as_of":"2027-03-01T00:07:00.000Z",
     "precincts":3,"precincts_reporting":2,
     "limit":{"max_ballots":1000,"source":"county","as_of":"2027-03-01T00:00:00.000Z"},
-    "totals_set_aside":false,"cautions":[],"reports":[
+    "totals_set_aside":false,"ballots_waiting":0,"cautions":[],"reports":[
     {"is_total":true,"precincts":["P1","P2"],"mail_batches":[],"source":"county",
     "as_of":"2027-03-01T00:05:00.000Z","ballots":900,"votes":{"ash":550,"birch":350}},
     {"is_total":false,"precincts":[],"mail_batches":["M1"],"source":"county",
@@ -95,4 +95,14 @@ test "a contest adds the parts of a county that's set aside to the total of one 
   expect judge.counties.map(county => county.totals_set_aside) == [true, false]
   expect judge.counties.map(county => county.reports[0].is_total) == [false, true]
   expect judge.counties[0].precincts_reporting == 1 and written.oldest_as_of == minute(1)
+}
+
+test "a contest's waiting ballots are its counties' sum, and are no caution" {
+  alder = [limit(0, 1000), total("P1 P2", 5, 900, 0), part("P1", 6, 930, 0)]
+  brook = [limit(0, 100), total("Q1 M1", 5, 10, 20), part("Q1", 6, 14, 20)]
+  rows =
+    alder.map(report => row(report, "judge")) + brook.map(report => row(report, "judge", "brook"))
+  judge = map_after(rows).contests[1]
+  expect judge.counties.map(county => county.ballots_waiting) == [30, 4]
+  expect judge.ballots_waiting == 34 and judge.unbeatable
 }
