@@ -1,5 +1,5 @@
 // election-table poll FOLDER [--every TIME] | holds FOLDER | approve FOLDER ID | reject FOLDER ID
-//   | set-aside FOLDER COUNTY | restore FOLDER COUNTY, each with [--contest ID] [--allow-fall]
+//   | behind FOLDER | (set-aside | restore) FOLDER COUNTY [--contest ID] [--allow-fall]
 //
 // Polls the servers at STATE_URL and COUNTY_URL, writes FOLDER/map.json, and lets an editor decide
 // on the reports that are held, or set a county's totals aside.
@@ -8,6 +8,7 @@ import client
 import settings
 import system
 import tasks
+import ./behind_list
 import ./desk { Desk, Race, Switch, SwitchRefused }
 import ./folder { Unusable }
 import ./hold_list
@@ -23,6 +24,7 @@ type Command =
   | approve(folder: cli.File, id: Int)  // accept a held report
   | reject(folder: cli.File, id: Int)   // keep a held report off the map
   // show precincts and batches, and no total
+  | behind(folder: cli.File)            // list the counties that have ballots waiting
   | set_aside(folder: cli.File, county: Text, Switching)
   | restore(folder: cli.File, county: Text, Switching)  // use the county's totals again
 
@@ -123,6 +125,14 @@ fn decide(path: Path, id: Int, decision: Decision) -> u8 {
   0
 }
 
+fn list_behind(path: Path) -> u8 {
+  election = folder.read_election(path)
+  lines = behind_list.lines(folder.read_desk(path, election), election)
+  if lines.is_empty() { Console.print("Nothing is waiting.") }
+  for line in lines { Console.print(line) }
+  0
+}
+
 fn switch_totals(path: Path, county: Str, switch: Switch, options: Switching) -> u8 {
   election = folder.read_election(path)
   contests = election.contests_in(county, options.contest) catch e {
@@ -157,6 +167,7 @@ fn run(command: Command) -> u8 {
     :holds(place) => list_holds(place.path())
     :approve(place, id) => decide(place.path(), id, :approve)
     :reject(place, id) => decide(place.path(), id, :reject)
+    :behind(place) => list_behind(place.path())
     :set_aside(place, county, options) => switch_totals(place.path(), county, :set_aside, options)
     :restore(place, county, options) => switch_totals(place.path(), county, :restore, options)
   }

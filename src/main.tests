@@ -714,6 +714,7 @@ fn first_total() {
 fn frozen_county() {
   use_contests(["mayor"])
   first_total()
+  expect output("behind night") == "Nothing is waiting."
   precincts = [part("P1", 125, 200, 200), part("P2", 150, 300, 800), part("P3", 150, 300, 900)]
   expect poll_of(precincts) == ""
 }
@@ -727,6 +728,7 @@ test "a county whose totals are set aside runs on its precincts" {
   with_newsroom(() => {
     frozen_county()
     expect mayor_in_full() == "600-600, 1800 left" and switches() == [false] and waiting() == 1500
+    expect output("behind night") == "mayor, alder: 1500 waiting"
     for _ in 0..2 {
       expect output("set-aside night alder") == "mayor, alder: totals set aside"
       expect mayor_in_full() == "800-1900 unbeatable, 300 left" and switches() == [true]
@@ -775,6 +777,10 @@ test "a switch applies to all of a county's contests or none, unless one is name
     expect output("set-aside night alder --allow-fall")
       == "clerk, alder: totals set aside\nmayor, alder: totals set aside"
     expect switches() == [true, true] and mayor_in_full() == "200-200, 2600 left"
+    expect output("behind night") == """
+      mayor, alder: 800 waiting, totals set aside
+      clerk, alder: 0 waiting, totals set aside
+      """
   })
 }
 
@@ -865,5 +871,13 @@ test "a night that an earlier release saved opens with nothing set aside" {
   with_newsroom(() => {
     write_file("night/desk.bin", unreviewed_desk)
     expect polled() == "2 reports are held." and switches() == [false, false]
+  })
+}
+
+test "behind needs no server, and writes nothing" {
+  with_newsroom(() => {
+    expect output("STATE_URL= COUNTY_URL= behind night") == "Nothing is waiting."
+    expect read_file("night/map.json") is none and read_file_bytes("night/desk.bin") is none
+    expect Peers.feeds_sent == 0
   })
 }
