@@ -27,7 +27,7 @@ pub type Returns {
   // approved. Earlier releases didn't save these, so read them by `rejection_dates`.
   rejections: List<Moment>? = none,
 
-  stale_corrections: StaleCorrections = StaleCorrections.new(),
+  pub readonly stale_corrections: StaleCorrections = StaleCorrections.new(),
 }
   claim every part, slot in @parts { slot.is_only_for(part) }
   claim @total.is_only_for_totals() and @limit.is_only_for_limits()

@@ -26,6 +26,7 @@ data Night {
   history: List<[TrueCount; 3]> = [[TrueCount {}, TrueCount {}, TrueCount {}]],
   sent: List<Report> = [limit(0, max_ballots)],
   known: Returns = Returns.new(),
+  totals_set_aside: Bool = false,
   max_jump: MaxJump = MaxJump { precinct: 90, mail_batch: 90, total: 90 },
 }
 
@@ -82,7 +83,7 @@ fn Night.send_total(edit self, at: Int) {
 
 fn Night.standing(self) -> Standing {
   choices: List<Text> = ["ash", "birch"]
-  Standing.of(choices, [View { known: @known }])
+  Standing.of(choices, [View { known: @known, totals_set_aside: @totals_set_aside }])
 }
 
 fn Night.true_votes(self) -> (Int, Int) {
@@ -92,7 +93,7 @@ fn Night.true_votes(self) -> (Int, Int) {
 test "with no corrections, the map only grows, never passes the truth, and makes no wrong call" (
   events: List<Event>,
 ) {
-  var night = Night {}, called: Size? = none
+  var night = Night { totals_set_aside: each(false, true) }, called: Size? = none
   for event in events {
     if event is :correct(_, _, _) { continue }
     before = night.standing()
@@ -133,6 +134,21 @@ test "honest servers need no editor, and the map ends at the truth" (
   expect (votes[0], votes[1]) == night.true_votes()
   expect night.known.holds().is_empty() and not night.known.is_outdated()
   expect night.known.uncounted_at_most() == max_ballots - votes.sum()
+}
+
+test "with honest servers and totals set aside, the parts end at the truth, with no caution" (
+  events: List<Event>,
+) {
+  var night = Night { totals_set_aside: true }
+  for event in events { night.play(event) }
+  for place in 0..3 { night.play(:send_part(place, age: 0)) }
+  night.play(:send_total(age: 0))
+  night.play(:poll)
+
+  standing = night.standing()
+  expect (standing.votes[0], standing.votes[1]) == night.true_votes()
+  expect standing.uncounted_at_most == max_ballots - standing.ballots
+  expect not View { known: night.known, totals_set_aside: true }.is_outdated()
 }
 
 test "with honest servers, a total on the map is held only along with a precinct or batch" (
