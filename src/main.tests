@@ -881,3 +881,61 @@ test "behind needs no server, and writes nothing" {
     expect Peers.feeds_sent == 0
   })
 }
+
+test "a switch doesn't make the next poll a full one" {
+  with_newsroom(() => {
+    frozen_county()
+    sent = copy Peers.feeds_sent
+    expect output("set-aside night alder") == "mayor, alder: totals set aside"
+    expect polled() == "" and Peers.feeds_sent == sent
+  })
+}
+
+test "whatever fails during a switch, it's made in all contests or none, and saved if it's shown" {
+  with_newsroom(() => {
+    use_contests(["clerk", "mayor"])
+    first_total()
+    sets_aside = each(true, false)
+    if not sets_aside { _ = output("set-aside night alder --allow-fall") }
+
+    command = if sets_aside { "set-aside" } else { "restore" }
+    result = simulate(() => run_command("{command} night alder --allow-fall"))
+    was_shown = switches() == [sets_aside, sets_aside]
+    expect was_shown or (result.exit_code != 0 and switches() == [not sets_aside, not sets_aside])
+
+    expect polled() == ""
+    is_set_aside = switches()[0]
+    expect switches()[1] == is_set_aside and (is_set_aside == sets_aside or not was_shown)
+    expect mayor() == if is_set_aside { "0-0" } else { "600-600" }
+  })
+}
+
+test "whatever fails during a poll, totals stay set aside" {
+  with_newsroom(() => {
+    frozen_county_set_aside()
+    publish("state", [total("P1 P2 P3", 160, 850, 1950)])
+    _ = simulate(() => run_command("poll night"))
+    expect switches() == [true] and mayor() == "800-1900 unbeatable"
+    expect polled() == "" and switches() == [true] and waiting() == 100
+  })
+}
+
+test "a switch works beside two polls and another editor" {
+  with_newsroom(() => {
+    frozen_county()
+    expect poll_of([part("M1", 150, 0, 2001)]) == "1 report is held."
+    publish("state", [part("P1", 155, 250, 200)])
+    commands: List<Text> = ["poll night", "set-aside night alder", "approve night 1", "poll night"]
+    results = simulate(only: [], () => tasks.map(commands, command => run_command(command)))
+    expect results.all(result => result.exit_code == 0)
+    expect switches() == [true] and mayor() == "850-3901"
+  })
+}
+
+test "two switches at once act as if one went first" {
+  with_newsroom(() => {
+    frozen_county()
+    other = each("restore night alder", "set-aside night alder", "behind night")
+    check_concurrent("set-aside night alder", other, reads: ["behind night"])
+  })
+}
