@@ -109,6 +109,18 @@ publish_totals(3, 120, 70, max_ballots=200)
 run("poll", ".")
 expect_first_contest(1_200_000, 700_000, unbeatable=True)
 
+# The largest county goes back to its precincts, and then to its totals again.
+assert run("behind", ".") == "Nothing is waiting.\n"
+run("set-aside", ".", "c0", exit_code=1)
+assert run("set-aside", "--allow-fall", ".", "c0").count("c0: totals set aside\n") == 10
+expect_first_contest(900_000, 550_000, unbeatable=False)
+assert run("behind", ".").splitlines() == [
+    f"{contest}, c0: 450000 waiting, totals set aside" for contest in CONTESTS
+]
+assert run("restore", "--contest", "race0", ".", "c0") == "race0, c0: totals restored\n"
+expect_first_contest(1_200_000, 700_000, unbeatable=True)
+run("restore", ".", "c0")
+
 publish_precincts(4, 5000, 70)
 assert run("poll", ".") == "100,000 reports are held.\n"
 assert run("holds", ".").count("\n") == 300_000
@@ -134,6 +146,14 @@ expect_first_contest(900_000, 800_000, unbeatable=False)
 with open("map.json") as file:
     counties = [county for contest in json.load(file)["contests"] for county in contest["counties"]]
 assert all("outdated_figures" in county["cautions"] for county in counties)
+
+# The stale corrections still give a caution when it's the precincts that are on the map.
+run("set-aside", ".", "c0", "--allow-fall")
+assert run("holds", ".").count("its county's totals are set aside") == 19
+with open("map.json") as file:
+    largest = [contest["counties"][0] for contest in json.load(file)["contests"]]
+assert all(len(county["reports"]) == 5000 for county in largest)
+assert all("outdated_figures" in county["cautions"] for county in largest)
 
 # A length that no feed could have only costs that server's poll.
 publish_totals(6, 121, 90, max_ballots=200)
