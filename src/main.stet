@@ -19,13 +19,12 @@ import ./slot { Decision, DecisionError }
 data Options { command: Command }
 
 type Command =
-  | poll(folder: cli.File, Polling)     // fetch from STATE_URL and COUNTY_URL, and write the map
-  | holds(folder: cli.File)             // list the reports that wait for an editor
+  | poll(folder: cli.File, Polling)  // fetch from STATE_URL and COUNTY_URL, and write the map
+  | holds(folder: cli.File)  // list the reports that wait for an editor
   | approve(folder: cli.File, id: Int)  // accept a held report
-  | reject(folder: cli.File, id: Int)   // keep a held report off the map
-  // show precincts and batches, and no total
-  | behind(folder: cli.File)            // list the counties that have ballots waiting
-  | set_aside(folder: cli.File, county: Text, Switching)
+  | reject(folder: cli.File, id: Int)  // keep a held report off the map
+  | behind(folder: cli.File)  // list the counties that have ballots waiting
+  | set_aside(folder: cli.File, county: Text, Switching)  // show precincts and batches only
   | restore(folder: cli.File, county: Text, Switching)  // use the county's totals again
 
 data Polling {

@@ -874,6 +874,12 @@ test "a night that an earlier release saved opens with nothing set aside" {
   })
 }
 
+test "the help says what set-aside does" {
+  with_newsroom(() => {
+    expect output("--help").contains("COUNTY  show precincts and batches only")
+  })
+}
+
 test "behind needs no server, and writes nothing" {
   with_newsroom(() => {
     expect output("STATE_URL= COUNTY_URL= behind night") == "Nothing is waiting."
