@@ -705,6 +705,11 @@ pub fn Returns.parts_of(self, total: Report) -> List<Report> {
     amount_in(result, measure) == amount_inside(total, @parts, measure)
   }
 
+  claim every report: Report {
+    result.has(report)
+      == any part, slot in @parts { total.covers(part) and slot.accepted == report }
+  }
+
   @parts.filter_map((part, slot) => if total.covers(part) { slot.accepted } else { none })
 }
 

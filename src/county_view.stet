@@ -22,7 +22,11 @@ pub fn View.shown(self) -> List<Report> {
 
   // Rule 13 in NOTES.md.
   claim if @totals_set_aside {
-    every report in result { report.scope is :part(_) }
+    every report in result {
+      report.scope is :part(_) and any _, slot in @known.parts { identical(slot.accepted, report) }
+    }
+  } else {
+    identical(result, @known.shown())
   }
 
   claim every measure: Measure {
@@ -60,6 +64,18 @@ pub fn View.is_held(self) -> Bool {
 
 // Whether figures on the map are known to be wrong, by reports that can't take their place yet.
 pub fn View.is_outdated(self) -> Bool {
+  claim result == if @totals_set_aside { @known.has_outdated_parts() } else { @known.is_outdated() }
+
+  // A total that's set aside can't hide a correction that's later than all that's shown of it.
+  claim if @totals_set_aside
+      and @known.total.accepted is some(latest)
+      and latest.correction is some(correction) {
+    parts = @known.parts_of(latest)
+    result
+      or parts.is_empty()
+      or any part in parts { part.as_of >= correction.at or part.reflects(correction) }
+  }
+
   if @totals_set_aside { @known.are_parts_outdated() } else { @known.is_outdated() }
 }
 
@@ -80,6 +96,17 @@ pub fn View.obstacle_to_switch(self, allow_fall: Bool) -> Obstacle? {
   total = try @known.total_in_use
   parts = @known.parts_of(total)
   if @totals_set_aside and parts.any(part => part.as_of > total.as_of) { return :newer_report }
+
+  prove every measure: Measure {
+    @switched().on_map(measure) - @on_map(measure)
+      == if @totals_set_aside {
+        total.amount(measure) - amount_in(parts, measure)
+      } else {
+        amount_in(parts, measure) - total.amount(measure)
+      }
+  } by {
+    stands_in(total, @known.parts, measure)
+  }
 
   (sum, inside) = (total.counts(), Counts.of(parts))
   would_fall = if @totals_set_aside { inside.exceeds(sum) } else { sum.exceeds(inside) }
@@ -118,16 +145,56 @@ pub spec fn View.on_map(self, measure: Measure) -> Int {
   }
 }
 
+// The three ways to be outdated while the totals are set aside.
+spec fn Returns.has_outdated_parts(self) -> Bool {
+  lacks_stale = any subject, stale in @stale_corrections.latest {
+    not stale.is_overruled
+      and subject is some(part)
+      and @parts.get(part)?.accepted is some(own)
+      and not carries(own, stale.at)
+  }
+
+  lacks_total_correction = @may_hide_correction_of(@total.accepted)
+    or @may_hide_correction_of(@total.held?.report)
+    or @may_hide_correction_of(@hold_in_use?.report)
+
+  come_to_more = @total.accepted is some(latest)
+    and @hold_in_use?.report != latest
+    and any measure: Measure {
+      amount_in(@parts_of(latest).filter(part => part.as_of <= latest.as_of), measure)
+        > latest.amount(measure)
+    }
+
+  lacks_stale or lacks_total_correction or come_to_more
+}
+
+spec fn Returns.may_hide_correction_of(self, total: Report?) -> Bool {
+  sum = total else return false
+  correction = sum.correction else return false
+  (any part, slot in @parts {
+    sum.covers(part) and slot.accepted is some(own) and own.as_of < correction.at
+  })
+    and not any part, slot in @parts {
+      sum.covers(part) and slot.accepted is some(own) and carries(own, correction.at)
+    }
+}
+
+spec fn carries(report: Report, at: Moment) -> Bool {
+  report.correction is some(own) and own.at >= at
+}
+
 fn Returns.accepted_parts(self) -> List<Report> { @parts.filter_map((_, slot) => slot.accepted) }
 
 // A total that's set aside can still show that its parts are wrong.
 fn Returns.are_parts_outdated(self) -> Bool {
+  claim result == @has_outdated_parts()
+
   if @lacks_stale_correction(none) { return true }
-  for each in [@total.accepted, @total.held?.report, @hold_in_use?.report] {
-    if each is some(total) and @do_parts_lack_correction(total) { return true }
-  }
+  if @total.held is some(hold) and @do_parts_lack_correction(hold.report) { return true }
+  if @hold_in_use is some(hold) and @do_parts_lack_correction(hold.report) { return true }
 
   latest = @total.accepted else return false
+  if @do_parts_lack_correction(latest) { return true }
   if @hold_in_use?.report == latest { return false }
   earlier = @parts_of(latest).filter(part => part.as_of <= latest.as_of)
   Counts.of(earlier).exceeds(latest.counts())
@@ -136,6 +203,8 @@ fn Returns.are_parts_outdated(self) -> Bool {
 // The total doesn't say which part was corrected, so it may be any that's older than the
 // correction.
 fn Returns.do_parts_lack_correction(self, total: Report) -> Bool {
+  claim result == @may_hide_correction_of(total)
+
   correction = total.correction else return false
   parts = @parts_of(total)
   parts.any(part => part.as_of < correction.at) and not parts.any(part => part.reflects(correction))

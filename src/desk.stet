@@ -174,6 +174,9 @@ pub fn Desk.review_totals_in_use(edit self) {
 pub fn Desk.returns_in(self, race: Race) -> Returns { @races.get(race) else Returns.new() }
 
 pub fn Desk.view_of(self, race: Race) -> View {
+  claim result.totals_set_aside == @totals_set_aside.has(race)
+  claim identical(result.known, @races.get(race) else Returns.new())
+
   View { known: @returns_in(race), totals_set_aside: @totals_set_aside.has(race) }
 }
 

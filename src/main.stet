@@ -64,6 +64,8 @@ fn configured_servers() -> List<Server> {
 }
 
 fn poll(path: Path, sources: [Server]) -> u8 {
+  claim Desk.switch_totals never called
+
   election = folder.read_election(path)
 
   // The folder isn't locked yet, so a slow server doesn't keep an editor waiting.

@@ -174,6 +174,8 @@ fn county_result(id: Str, county: election.County, choices: [Text], view: View) 
   claim result.cautions.has(:held_report) == view.has_hold()
   claim result.cautions.has(:outdated_figures) == view.is_outdated()
   claim result.cautions.is_empty() == is_beyond_doubt(view)
+  claim result.totals_set_aside == view.totals_set_aside
+  claim result.ballots_waiting == max(view.switched().on_map(:ballots) - view.on_map(:ballots), 0)
   claim if are_distinct(choices) { adds_up(result.figures.value, choices, [view]) }
 
   shown = view.shown()
