@@ -116,11 +116,17 @@ fn contest_result(state: Desk, election: Election, id: Str, contest: Contest) ->
   }
 
   overall = Standing.of(choices, views)
+  totals = figures(choices, overall, views.flat_map(each => each.shown()))
+
+  // These steps keep the proof quick.
+  prove are_distinct(choices)
+  prove adds_up(totals, choices, views)
+
   ContestResult {
     id,
     name: contest.name,
     choices: contest.choices,
-    figures: Flat(figures(choices, overall, views.flat_map(each => each.shown()))),
+    figures: Flat(totals),
     unbeatable: overall.is_unbeatable() and cautions.is_empty(),
     ballots_waiting: counties.sum(county => county.ballots_waiting),
     cautions,
