@@ -85,6 +85,7 @@ pub fn View.ballots_waiting(self) -> Int {
 
   // The parts outside the total are on the map either way.
   total = @known.total_in_use else return 0
+  proof stands_in(total, @known.parts, :ballots)
   inside = @known.parts_of(total).sum(part => Int(part.ballots))
   max(if @totals_set_aside { total.ballots - inside } else { inside - total.ballots }, 0)
 }
