@@ -175,6 +175,24 @@ test "while totals are set aside, the figures, the limit and the cautions are th
   }
 }
 
+test "while totals are set aside, only a part's own correction or an approval lowers a count" (
+  steps: List<Step>,
+) {
+  var night = Night {}
+  night.switch(:set_aside, false)
+  for step in steps {
+    if step is :switch(_, _) { continue }
+    before = night.written(night.desk).figures.value.votes
+    night.play(step)
+
+    after = night.written(night.desk).figures.value.votes
+    if before.any((choice, count) => after[choice] < count) {
+      expect step is :decide(_, :approve)
+        or (step is :send_part(sent) and sent.corrected is not none)
+    }
+  }
+}
+
 // doubts.tests checks which corrections are remembered and overruled.
 fn Night.lacks_stale(self, parts: [Report]) -> Bool {
   @twin.returns_in(mayor).stale_corrections.latest.any((subject, stale) => {
