@@ -19,12 +19,22 @@ Polls a state server and a county server, chooses a consistent set of their prec
 | `poll FOLDER` | Fetches both feeds with conditional requests, and writes the map. With `--every 30s`, it keeps polling. |
 | `holds FOLDER` | Lists the held reports, each beside the accepted one. A total also has a `parts:` line, with the sum, number and times of its accepted precincts and batches. For a total on the map, that replaces the `accepted:` line. |
 | `approve FOLDER ID`, `reject FOLDER ID` | Decides on a held report, and writes the map. A poller may be running meanwhile. |
+| `behind FOLDER` | Lists each contest and county that has ballots waiting or is set aside, with the most waiting first. |
+| `set-aside FOLDER COUNTY`, `restore FOLDER COUNTY` | Runs a county on its precincts and batches, or on its totals again, and writes the map. It applies to all the county's contests, or to one with `--contest ID`. A poller may be running meanwhile. |
 
-The exit code is 1 if a server failed or a report was refused (the map is still written), or if a hold can't be decided on. It's 2 if a setting or a file can't be used.
+The exit code is 1 if a server failed or a report was refused (the map is still written), or if a hold can't be decided on or a switch is refused. It's 2 if a setting or a file can't be used.
 
 A jump inside a total can't be seen until the precinct's own report arrives, so until then the total may be on the map and support the mark `unbeatable`. If that report is then held, or the precincts and batches come to more than the total, the total gets a hold of its own. It stays on the map with a caution. Approving it keeps it there, and rejecting it puts the county back on its accepted precincts and batches. A total that may still have a precinct's typo is held even after the county has mended that precinct.
 
 While a total is held on the map, and after you reject any total, the totals that follow it are held too, unless their precincts and batches add up to them or they repeat the total on the map. A rejection counts until a total that's no older is accepted or approved. A rejected limit is held again if it's higher than the accepted one and comes with a later time. A correction that arrives after a newer report without it stays off the map, but gives a caution.
+
+## Setting a county's totals aside
+
+If the state stops, its last total can hide newer precincts all night. `behind` shows where, and `set-aside` puts the county on all its accepted precincts and batches (its parts) until you `restore` it. Its totals are still accepted, held and chosen out of sight, so restoring gives the map that you'd have had anyway.
+
+- Nothing is switched if the county's ballots or a choice's votes would fall in any of the contests, unless you give `--allow-fall`. Even then, a total can't be restored in place of a newer report.
+- A total's hold gives no caution meanwhile, and `poll` doesn't count it. `holds` still lists it, and you can decide on it.
+- A total can still show that the limit is too low, or that the parts are outdated. [NOTES.md](NOTES.md) says when.
 
 ## The folder
 
@@ -40,6 +50,8 @@ While a total is held on the map, and after you reject any total, the totals tha
 | `uncounted_at_most` | The county's `limit` less its `ballots`, summed for a contest. It's null if any county's isn't known, or its reports show that the limit is too low. |
 | `cautions` | `held_report`, `refused_report`, or `outdated_figures` if a correction can't be shown yet. |
 | `unbeatable` | For a contest: `margin` exceeds `uncounted_at_most`, and there are no cautions. |
+| `totals_set_aside` | For a county: it's running on its parts. This isn't a caution. |
+| `ballots_waiting` | How many more ballots a county would show if it were switched, or else 0, summed for a contest. The switch may still be refused. This isn't a caution either. |
 
 ## The feeds
 
@@ -63,13 +75,14 @@ Each of these can leave a wrong figure or a wrong mark. Only the last gives a ca
 - A total names only its latest correction, which is taken to include all earlier ones. If it has to wait, and a precinct on the map has that correction, an earlier one is noticed only if the counts give it away.
 - A total isn't held for following one that was doubted only later, even in the same poll.
 - If a correction is held, and a newer report without it ends that hold, there's no caution until a server sends the correction again.
+- While totals are set aside, the limit isn't tested against a total together with the parts outside it. A total's correction gives no caution if it only came in a stale report, or if any of its parts carries a later one, unless the counts give it away.
 - A refusal's caution ends with the server's next clean feed, even if that's an old copy from a cache.
 - A feed of over 256 MiB counts as a failed poll. After any failed poll, the map keeps that server's earlier figures, and shows its error.
 - A total that lacks one of its precincts' corrections can stay on the map, with `outdated_figures` and no hold. If the state never carries corrections, that lasts until the precincts take over.
 
 ## What's proved, and what's only tested
 
-The numbers are those of the rules in [NOTES.md](NOTES.md). The proofs begin with the reports that were read from the feeds and from desk.bin, and end with the data that's then written as JSON. They cover the calls that return, and don't rule out a panic.
+The numbers are those of the rules in [NOTES.md](NOTES.md). The proofs begin with the reports that were read from the feeds and from desk.bin, and end with the data that's then written as JSON. They cover the calls that return, and don't rule out a panic. Under rules 2, 3, 4, 7 and 10, "the map" is as it would be with no totals set aside.
 
 Proved:
 - **Nothing counts twice (1).** No precinct or mail batch is in two of the reports chosen for a county, and none with an accepted report of its own is left out. The ballots and votes are added up from just those reports.
@@ -81,7 +94,7 @@ Proved:
   - These bound each report, and not a whole poll. Several steps can reach the map together, as when a total gives way to its parts.
   - After each poll and decision, a total on the map is held if one of its parts has a held report or they come to more than it, as NOTES.md says. A new hold needs one of those grounds, or a part's suspect figures. Keeping track of those is only tested.
 - **The mark (5).** A contest's ballots and votes are the sums over all its counties. A known `uncounted_at_most` is the sum of all their stated limits, less those ballots. The servers' limits are taken on trust.
-  - A contest has a caution just when one of its counties has any hold or outdated figures, or a server's latest feed had a refused report for it. The total on the map is outdated if it doesn't carry a part's correction, unless an editor has approved a total since. So it is if the latest total has to wait, and corrects it or was approved.
+  - A contest has a caution just when one of its counties has outdated figures or any hold but that of a total that's set aside, or a server's latest feed had a refused report for it. A total on the map is outdated if it doesn't carry a part's correction, unless an editor has approved a total since. So it is if the latest total has to wait, and corrects it or was approved.
   - It's marked just when it has no caution and its margin exceeds a known `uncounted_at_most`. The leader then stays ahead even if all those ballots go to one rival.
 - **Saving (6).** Only one function writes files. It takes the lock before it reads the desk, saves a desk that keeps the reports as in (2), and writes the map only after that save has succeeded.
 - **A held total (7).** Its hold lasts through any poll or decision that leaves the same figures on the map, unless an editor decides on it or approves a copy of it. This ends once other figures have taken their place.
@@ -89,11 +102,15 @@ Proved:
 - **The totals after a doubted one (10).** While a total is held on the map or its rejection counts, an arriving total that's no older is accepted only if it's the sum of its accepted parts or has the figures of the total on the map. Rejecting any total starts that count, and only accepting or approving one that's no older ends it. This is proved of each report and each decision.
 - **A higher limit.** One that's later and higher than the accepted one is accepted or held, unless a limit that's no older is held already, or it was rejected with that time or a later one. Recording the time of a rejection is only tested.
 - **A stale correction (11).** Once it's remembered, no poll forgets it, except for a later correction to the same thing. Until it's overruled, the contest has a caution whenever a report on the map that it bears on lacks it. Which corrections are remembered, which reports count as lacking one, and which approvals overrule it, are only tested.
+- **Totals that are set aside (13).** The county shows no total, and its ballots and votes are exactly the sum of its accepted parts. Its `uncounted_at_most` is known just when there's a limit that neither they nor the latest accepted total exceed, and it's outdated in just the three ways that NOTES.md gives. No poll, and no decision on a hold, switches it.
+- **A switch (14).** It's made in all its contests or none, and changes nothing else on the desk. It's refused just when a count would fall without `--allow-fall`, or a total would take the place of a newer part. A county's `ballots_waiting` is what a switch would add to its ballots, or else 0.
 
 Only tested:
+- That later polls and decisions go just as they would have with no switch (14), and that a county that's set aside falls only by a correction or an approval (3). Random nights are compared with a twin that's never switched.
+- Which contests a switch applies to, the list from `behind`, a contest's sum of `ballots_waiting`, and the number of holds that `poll` prints.
 - Reading the feeds and refusing their bad reports, conditional requests, and choosing the `max_jump` for a report's county and kind.
 - That a precinct's held or rejected typo doesn't get in with a total (4), the other reasons for a hold, that a fair report isn't held, that an approved fall is shown or has a caution, and that holds have ids of their own.
-- The other ways to be outdated, and that `uncounted_at_most` is known when it should be, and unknown when reports that aren't on the map break the limit.
+- With no totals set aside: the other ways to be outdated, and that `uncounted_at_most` is known when it should be, and unknown when reports that aren't on the map break the limit.
 - The list of holds, and working out the rejections that count in a desk that an earlier release saved.
 - Encoding desk.bin and map.json, and the map's other fields, such as its times and its lists of counties and reports.
 - That honest servers get no total held (9) and no caution from a stale report (12), and that the map ends at the true count. Random nights with late and reordered reports are compared with a model. Others, with wrong figures and an editor, check the holds and the map's counts after every step.
