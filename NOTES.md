@@ -1,9 +1,9 @@
 # Notes
 
 ## Open questions
-Both are about a county whose totals are set aside, and both can get a lead marked too soon.
-- Its limit is only tested against the parts, and against the latest accepted total, each alone. So with a limit of 3,000, a total of 2,800 and a batch of 1,000 outside it, `uncounted_at_most` is known, though it would be null if they were restored. Should the total and the parts outside it be added up?
-- A total's correction gives no caution once any of its parts carries a later one, though that may be another precinct's. Only lower counts can then give it away. Should a later correction count only if all the parts are as new as the total's?
+Figures are Ash/Birch. Both are about a county whose totals are set aside, and both give a mark that it wouldn't have otherwise.
+- A total's correction gives no caution once any of its parts carries a later one, though that may be another precinct's. Say the limit is 1,800, P1 is 900/0 at 02:04, and P2 is 900/0, corrected at 02:10. A total of 900/900 at 02:09 has P1's correction of 02:05, but Ash is marked unbeatable at 1,800/0. Should only the same correction end the caution, as it does with no switch?
+- The limit is tested against the parts, and against the latest accepted total, but each alone. So a limit of 3,000 stays known beside a total of 2,800 and a batch of 1,100 outside it. Should those two be added up?
 
 ## Rules that must always hold
 These hold whether or not a county's totals are set aside.
