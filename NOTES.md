@@ -1,9 +1,9 @@
 # Notes
 
 ## Open questions
-Figures are Ash/Birch. Both are about a county whose totals are set aside, and both give a mark that it wouldn't have otherwise.
-- A total's correction gives no caution once any of its parts carries a later one, though that may be another precinct's. Say the limit is 1,800, P1 is 900/0 at 02:04, and P2 is 900/0, corrected at 02:10. A total of 900/900 at 02:09 has P1's correction of 02:05, but Ash is marked unbeatable at 1,800/0. Should only the same correction end the caution, as it does with no switch?
-- The limit is tested against the parts, and against the latest accepted total, but each alone. So a limit of 3,000 stays known beside a total of 2,800 and a batch of 1,100 outside it. Should those two be added up?
+Figures are Ash/Birch. Both are about `catch-up` in a county whose totals are set aside.
+- Should it ever restore a total in place of a newer part? Say the parts come to 2,700 ballots, one of them is dated 02:45, and a total of 2,800 is dated 02:40. Then 100 are waiting, but rule 2 forbids the switch, as it does for `restore`. So it's skipped, even with `--allow-fall`, and the exit code is 1.
+- Should it leave a held total aside? Say you set aside a total of 1,400/200 that's held on the map, because its P1 of 1,300/100 was a typo. That total has ballots waiting, so `catch-up` restores it, with its hold and the caution `held_report`. Rejecting the total first prevents that.
 
 ## Rules that must always hold
 These hold whether or not a county's totals are set aside.
@@ -21,6 +21,8 @@ These hold whether or not a county's totals are set aside.
 12. With no precinct or batch held and nothing rejected, true feeds that keep README.md's terms get no hold or caution from rules 10 and 11, or from the rule on rejected limits. The one exception is that a stale total's correction gives a caution on any total that lacks it, even one with fewer precincts.
 13. While a county's totals are set aside, its figures are exactly the sum of its accepted precincts and batches. No poll or crash switches it either way.
 14. After restoring, the figures, cautions and holds are those that the same reports and decisions would have given with no switch.
+15. `catch-up` never lowers a county's ballots, and each number that it prints is what that county gained in that contest.
+16. A crash leaves all of a `catch-up`'s switches saved, or none.
 
 ## Other rules
 Reports
@@ -70,17 +72,18 @@ Choosing the reports
 Totals that are set aside
 - The rules above go on out of sight, where "the map" means what it would be with no switch. A switch doesn't make the next poll a full one, since that could change what's accepted.
 - The county shows all its accepted precincts and batches (its parts), and no total.
-- A switch is refused for all its contests if any would lose ballots or a choice's votes, unless `--allow-fall` is given. Restoring is always refused if a total would take the place of a newer part. Each contest that's in the way is named, and one that's already as asked never is.
-- A switch covers the contests that election.json has for the county at that time, even if there are none. One that's added later isn't set aside, and one that's taken out and put back is as it was.
+- A `set-aside` or a `restore` is refused for all its contests if any would lose ballots or a choice's votes, unless `--allow-fall` is given. Restoring is always refused if a total would take the place of a newer part. Each contest that's in the way is named, and one that's already as asked never is.
+- Either covers the contests that election.json has for the county at that time, even if there are none. One that's added later isn't set aside, and one that's taken out and put back is as it was.
+- `catch-up` switches each contest and county that has ballots waiting, and skips just those where a `set-aside` or a `restore` of that contest alone would be refused. It names those in `behind`'s order. It writes the map even if it switches nothing.
 - A total's hold gives no `held_report`, and `poll` doesn't count it. It's listed under its id as set aside, and can be decided on.
-- The limit is unknown just when there's none, or the parts or the latest accepted total exceed it.
+- The limit is unknown just when there's none, or the parts exceed it, or the latest accepted total and the parts outside it together do.
 - The county has `outdated_figures` just when one of these is so:
   - A part lacks its own remembered correction, which no approval has overruled.
-  - The latest accepted total, or a held one, has a correction. One of its accepted parts is older than the correction, and none carries it or a later one.
+  - The latest accepted total, or a held one, has a correction. One of its accepted parts is older than the correction, and none carries a correction with that very time.
   - The latest accepted total isn't held, and its accepted parts that are dated no later than it come to more ballots, or more votes for a choice. A hold on a later copy of it doesn't count.
 - `ballots_waiting` is how many more ballots a county would show if it were switched, or else 0, even if that switch would be refused. It's no caution.
 
 Files
 - election.json may change during the night. If it loses a county, precinct or choice that a saved report of a listed contest names, commands refuse to run until it's put back.
-- A crash can leave the map one change behind the desk, until the next poll.
+- A crash can leave the map one change behind the desk, until the next poll or `catch-up`.
 - With `--every`, an unusable file stops the first poll, and only skips later ones.
