@@ -67,7 +67,7 @@ A corrected report has `"correction": {"at": TIME, "reason": TEXT}`. Later repor
 
 ## Limits
 
-Each of these can leave a wrong figure or a wrong mark. Only the last gives a caution.
+Each of these can leave a wrong figure or a wrong mark. Only the last two give a caution.
 - The servers' limits on the ballots are taken on trust, and a mistake that adds no more than `max_jump` isn't a jump.
 - `max_jump` bounds a report, and not a poll. If one feed has four reports for a precinct, each adding 1,500, the map can rise by 6,000 with no hold.
 - When precincts take over from a total, one precinct's correction lets the county fall by any amount, even if the fall is in another precinct.
@@ -75,10 +75,11 @@ Each of these can leave a wrong figure or a wrong mark. Only the last gives a ca
 - A total names only its latest correction, which is taken to include all earlier ones. If it has to wait, and a precinct on the map has that correction, an earlier one is noticed only if the counts give it away.
 - A total isn't held for following one that was doubted only later, even in the same poll.
 - If a correction is held, and a newer report without it ends that hold, there's no caution until a server sends the correction again.
-- While totals are set aside, the limit isn't tested against a total together with the parts outside it. A total's correction gives no caution if it only came in a stale report, or if any of its parts carries a later one, unless the counts give it away.
+- While totals are set aside, the limit isn't tested against a total together with the parts outside it. A total's correction gives no caution if it only came in a stale report.
 - A refusal's caution ends with the server's next clean feed, even if that's an old copy from a cache.
 - A feed of over 256 MiB counts as a failed poll. After any failed poll, the map keeps that server's earlier figures, and shows its error.
 - A total that lacks one of its precincts' corrections can stay on the map, with `outdated_figures` and no hold. If the state never carries corrections, that lasts until the precincts take over.
+- While totals are set aside, a part has to carry the very correction that the total has. If one precinct was corrected twice and the total has only the first, `outdated_figures` may be needless, and keep the mark off a safe lead.
 
 ## What's proved, and what's only tested
 

@@ -66,14 +66,15 @@ pub fn View.is_held(self) -> Bool {
 pub fn View.is_outdated(self) -> Bool {
   claim result == if @totals_set_aside { @known.has_outdated_parts() } else { @known.is_outdated() }
 
-  // A total that's set aside can't hide a correction that's later than all that's shown of it.
+  // A total that's set aside can't hide its correction behind another: either a part has that very
+  // one, or all that's shown of the total is as new as it.
   claim if @totals_set_aside
       and @known.total.accepted is some(latest)
       and latest.correction is some(correction) {
     parts = @known.parts_of(latest)
     result
-      or parts.is_empty()
-      or any part in parts { part.as_of >= correction.at or part.reflects(correction) }
+      or (every part in parts { part.as_of >= correction.at })
+      or any part in parts { part.correction?.at == correction.at }
   }
 
   if @totals_set_aside { @known.are_parts_outdated() } else { @known.is_outdated() }
@@ -176,7 +177,7 @@ spec fn Returns.may_hide_correction_of(self, total: Report?) -> Bool {
     sum.covers(part) and slot.accepted is some(own) and own.as_of < correction.at
   })
     and not any part, slot in @parts {
-      sum.covers(part) and slot.accepted is some(own) and carries(own, correction.at)
+      sum.covers(part) and slot.accepted is some(own) and own.correction?.at == correction.at
     }
 }
 
@@ -202,11 +203,12 @@ fn Returns.are_parts_outdated(self) -> Bool {
 }
 
 // The total doesn't say which part was corrected, so it may be any that's older than the
-// correction.
+// correction. A part's later correction may be to something else, so only the same time will do.
 fn Returns.do_parts_lack_correction(self, total: Report) -> Bool {
   claim result == @may_hide_correction_of(total)
 
   correction = total.correction else return false
   parts = @parts_of(total)
-  parts.any(part => part.as_of < correction.at) and not parts.any(part => part.reflects(correction))
+  parts.any(part => part.as_of < correction.at)
+    and not parts.any(part => part.correction?.at == correction.at)
 }

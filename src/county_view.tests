@@ -50,7 +50,7 @@ test "a part's stale correction gives a caution even if a total has it, and a to
   stale: List<Report> = [part("P1", 5, 9, 9), corrected(part("P1", 3, 1, 9), 3)]
   expect is_outdated_after(stale)
 
-  // P2 carries a later correction, so the total's own gives no caution.
+  // P2 carries the total's correction, so that one gives no caution.
   view = set_aside_after(
     stale + [corrected(part("P2", 6, 1, 1), 6), corrected(total("P1 P2", 7, 30, 30), 6)]
   )
@@ -70,12 +70,25 @@ test "an accepted or held total's correction gives a caution if it may be missin
   sum = corrected(total("P1 P2", 9, each(30, 900), 30), 5)
   older = part("P1", 4, 9, 9)
   expect is_outdated_after([older, sum])
-  expect is_outdated_after([older, sum, corrected(part("P2", 6, 1, 1), 4)])
+  expect is_outdated_after([older, sum, corrected(part("P2", 6, 1, 1), each(4, 6))])
   expect is_outdated_after([older, sum, corrected(part("P3", 6, 1, 1), 5)])
 
-  expect not is_outdated_after([older, sum, corrected(part("P2", 6, 1, 1), each(5, 6))])
+  expect not is_outdated_after([older, sum, corrected(part("P2", 6, 1, 1), 5)])
   expect not is_outdated_after([part("P1", 5, 9, 9), part("P3", 4, 9, 9), sum])
   expect not is_outdated_after([sum])
+}
+
+test "a precinct that's corrected twice leaves a caution, until a total has the second correction" {
+  reports: List<Report> = [
+    part("P1", 1, 9, 9),
+    corrected(part("P2", 5, 8, 8), 5),
+    corrected(total("P1 P2", 6, 17, 17), 5),
+    corrected(part("P2", 7, 7, 7), 7),
+    corrected(total("P1 P2", 8, 16, 16), 7),
+  ]
+
+  expect not is_outdated_after(reports[..3]) and is_outdated_after(reports[..4])
+  expect not is_outdated_after(reports)
 }
 
 test "a held total's correction gives a caution until it's rejected" {

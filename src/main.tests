@@ -846,6 +846,19 @@ test "a total that's set aside gives a caution until its correction reaches a pr
   })
 }
 
+test "another precinct's later correction doesn't end the caution of a total that's set aside" {
+  with_newsroom(() => {
+    use_contests(["mayor"])
+    expect output("set-aside night alder") == "mayor, alder: totals set aside"
+    later = corrected(part("P2", 130, 900, 0), 130)
+    expect poll_of([limit(120, 1800), part("P1", 124, 900, 0), later]) == ""
+    expect poll_of([corrected(total("P1 P2", 129, 900, 900), 125)]) == ""
+    expect mayor_in_full() == "1800-0, 0 left, outdated_figures"
+    expect poll_of([corrected(part("P1", 125, 0, 900), 125)]) == ""
+    expect mayor_in_full() == "900-900, 0 left"
+  })
+}
+
 test "a total that's set aside can still show that the limit is too low" {
   with_newsroom(() => {
     frozen_county_set_aside()

@@ -116,7 +116,7 @@ fn Night.totals_contradict(self, parts: [Report]) -> Bool {
   for sum in held + [latest].filter_map(each => each) {
     correction = sum.correction else continue
     is_carried =
-      inside(sum, parts).any(own => own.correction is some(its) and its.at >= correction.at)
+      inside(sum, parts).any(own => own.correction is some(its) and its.at == correction.at)
     if not is_carried and inside(sum, parts).any(own => own.as_of < correction.at) { return true }
   }
 
