@@ -75,7 +75,7 @@ Each of these can leave a wrong figure or a wrong mark. Only the last two give a
 - A total names only its latest correction, which is taken to include all earlier ones. If it has to wait, and a precinct on the map has that correction, an earlier one is noticed only if the counts give it away.
 - A total isn't held for following one that was doubted only later, even in the same poll.
 - If a correction is held, and a newer report without it ends that hold, there's no caution until a server sends the correction again.
-- While totals are set aside, the limit isn't tested against a total together with the parts outside it. A total's correction gives no caution if it only came in a stale report.
+- While totals are set aside, a total's correction gives no caution if it only came in a stale report.
 - A refusal's caution ends with the server's next clean feed, even if that's an old copy from a cache.
 - A feed of over 256 MiB counts as a failed poll. After any failed poll, the map keeps that server's earlier figures, and shows its error.
 - A total that lacks one of its precincts' corrections can stay on the map, with `outdated_figures` and no hold. If the state never carries corrections, that lasts until the precincts take over.
@@ -103,7 +103,7 @@ Proved:
 - **The totals after a doubted one (10).** While a total is held on the map or its rejection counts, an arriving total that's no older is accepted only if it's the sum of its accepted parts or has the figures of the total on the map. Rejecting any total starts that count, and only accepting or approving one that's no older ends it. This is proved of each report and each decision.
 - **A higher limit.** One that's later and higher than the accepted one is accepted or held, unless a limit that's no older is held already, or it was rejected with that time or a later one. Recording the time of a rejection is only tested.
 - **A stale correction (11).** Once it's remembered, no poll forgets it, except for a later correction to the same thing. Until it's overruled, the contest has a caution whenever a report on the map that it bears on lacks it. Which corrections are remembered, which reports count as lacking one, and which approvals overrule it, are only tested.
-- **Totals that are set aside (13).** The county shows no total, and its ballots and votes are exactly the sum of its accepted parts. Its `uncounted_at_most` is known just when there's a limit that neither they nor the latest accepted total exceed, and it's outdated in just the three ways that NOTES.md gives. No poll, and no decision on a hold, switches it.
+- **Totals that are set aside (13).** The county shows no total, and its ballots and votes are exactly the sum of its accepted parts. Its `uncounted_at_most` is known just when there's a limit that covers them, and also covers the latest accepted total together with the parts outside it. It's outdated in just the three ways that NOTES.md gives. No poll, and no decision on a hold, switches it.
 - **A switch (14).** It's made in all its contests or none, and changes nothing else on the desk. It's refused just when a count would fall without `--allow-fall`, or a total would take the place of a newer part. A county's `ballots_waiting` is what a switch would add to its ballots, or else 0.
 
 Only tested:

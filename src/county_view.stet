@@ -47,12 +47,13 @@ pub fn View.uncounted_at_most(self) -> Int? {
   claim if @totals_set_aside {
     (result is not none)
       == (@known.limit.accepted is some(limit)
-        and max(@on_map(:ballots), @known.total.accepted?.ballots else 0) <= limit.ballots)
+        and @on_map(:ballots) <= limit.ballots
+        and amount_with(@known.total.accepted, @known.parts, :ballots) <= limit.ballots)
   } else {
     result == @known.uncounted_at_most()
   }
 
-  if @totals_set_aside { @known.left_after(@shown()) } else { @known.uncounted_at_most() }
+  if @totals_set_aside { @known.left_after_parts() } else { @known.uncounted_at_most() }
 }
 
 // Whether a hold gives a caution.
@@ -186,6 +187,17 @@ spec fn carries(report: Report, at: Moment) -> Bool {
 }
 
 fn Returns.accepted_parts(self) -> List<Report> { @parts.filter_map((_, slot) => slot.accepted) }
+
+// A total that's set aside can still show, with the parts outside it, that the limit is too low.
+fn Returns.left_after_parts(self) -> Int? {
+  parts = @accepted_parts()
+  left = try @left_after(parts)
+  latest = @total.accepted else return left
+
+  // The parts outside it count either way, so it only has to fit in place of those inside it.
+  inside = @parts_of(latest).sum(part => Int(part.ballots))
+  if latest.ballots - inside > left { none } else { left }
+}
 
 // A total that's set aside can still show that its parts are wrong.
 fn Returns.are_parts_outdated(self) -> Bool {

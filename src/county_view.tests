@@ -30,9 +30,27 @@ test "what's uncounted is the limit less the parts, unless they or the latest to
   expect left_beside_parts([limit(0, 100), total("P1 P2", 5, 50, 51)]) is none
 }
 
-test "a held total doesn't break the parts' limit, and nor does one with a batch beside it" {
+test "the limit has to cover the latest total together with the parts outside it" {
+  beside: List<Report> = [total("P1 P2", 5, 50, 50), part(each("M1", "P3"), each(4, 6), 5, 5)]
+  expect left_beside_parts(beside + [limit(0, each(100, 109))]) is none
+  expect left_beside_parts(beside + [limit(0, 110)]) == 40
+}
+
+test "it's the latest total that the limit has to cover, even while that one has to wait" {
+  waiting: List<Report> = [
+    total("P1", 2, 31, 30),
+    part("P2", 9, 1, 1),
+    part("M1", 9, 5, 5),
+    total("P1 P2", 5, 50, 50),
+  ]
+
+  expect left_beside_parts(waiting + [limit(0, 109)]) is none
+  expect left_beside_parts(waiting + [limit(0, 110)]) == 38
+}
+
+test "a held total or batch doesn't break the parts' limit" {
   expect left_beside_parts([limit(0, 100), total("P1 P2", 5, 900, 50)]) == 40
-  expect left_beside_parts([limit(0, 100), total("P1 P2", 5, 50, 50), part("M1", 6, 5, 5)]) == 30
+  expect left_beside_parts([limit(0, 100), total("P1 P2", 5, 50, 50), part("M1", 6, 201, 0)]) == 40
 }
 
 test "a total's hold gives no caution, but that of a part or a limit does" {

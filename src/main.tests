@@ -869,6 +869,19 @@ test "a total that's set aside can still show that the limit is too low" {
   })
 }
 
+test "a total that's set aside and a batch outside it can break the limit together" {
+  with_newsroom(() => {
+    use_contests(["mayor"])
+    expect output("set-aside night alder") == "mayor, alder: totals set aside"
+    expect poll_of([limit(120, 3000), part("P1", 125, 900, 100), part("M1", 125, 1000, 100)]) == ""
+    expect mayor_in_full() == "1900-200 unbeatable, 900 left"
+    expect poll_of([total("P1 P2 P3", 130, 1000, 1800)]) == ""
+    expect mayor_in_full() == "1900-200, no limit" and waiting() == 1800
+    expect poll_of([limit(140, 3899)]) == "" and mayor_in_full() == "1900-200, no limit"
+    expect poll_of([limit(145, 3900)]) == "" and mayor_in_full() == "1900-200, 1800 left"
+  })
+}
+
 test "setting aside an approved lower total doesn't bring back the mark" {
   with_newsroom(() => {
     use_contests(["mayor"])

@@ -109,6 +109,13 @@ fn come_to_more(reports: [Report], others: [Report]) -> Bool {
   any index in 0..2 { votes(reports)[index] > votes(others)[index] }
 }
 
+// The ballots of the latest accepted total, and of the parts outside it.
+fn Night.ballots_with_latest_total(self, parts: [Report]) -> Int {
+  sum = @twin.accepted_for(mayor, :total(Set())) else return 0
+  outside = parts.filter(report => not inside(sum, parts).has(report))
+  votes([sum] + outside).sum()
+}
+
 // Whether the totals show that the parts are out of date.
 fn Night.totals_contradict(self, parts: [Report]) -> Bool {
   held = @twin.holds().map(((_, hold)) => hold.report).filter(report => report.scope is :total(_))
@@ -157,7 +164,7 @@ test "while totals are set aside, the figures, the limit and the cautions are th
     expect figures.votes.values() == votes(parts) and figures.ballots == votes(parts).sum()
 
     most = night.twin.accepted_for(mayor, :limit)?.ballots
-    highest = max(figures.ballots, night.twin.accepted_for(mayor, :total(Set()))?.ballots else 0)
+    highest = max(figures.ballots, night.ballots_with_latest_total(parts))
     left = if most is some(ballots) and highest <= ballots {
       some(ballots - figures.ballots)
     } else {
