@@ -1,3 +1,4 @@
+import ./desk { Race }
 import ./samples { deliver, part, row, spring_election, total }
 
 // The rows for a total that hides this many of a batch's ballots.

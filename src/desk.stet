@@ -208,6 +208,21 @@ pub fn Desk.holds(self) -> List<(Race, Hold)> {
   holds.sorted_by(((_, hold)) => hold.id)
 }
 
+// The races that have ballots waiting or are set aside, each with its number waiting. The most
+// waiting come first, and ties stay in the map's order.
+pub fn Desk.behind(self, election: Election) -> List<(Race, Int)> {
+  var behind = List<(Race, Int)>()
+  for id, contest in election.contests {
+    for county in contest.counties {
+      race = Race { contest: id, county }
+      waiting = @view_of(race).ballots_waiting()
+      if waiting > 0 or @totals_set_aside.has(race) { behind.push((race, waiting)) }
+    }
+  }
+
+  behind.sorted_by(((_, waiting)) => -waiting)
+}
+
 // Whether either server's latest feed had a report for this contest that couldn't be used.
 pub fn Desk.has_refusal(self, contest: Str) -> Bool {
   claim result == any source: Source {
