@@ -54,6 +54,11 @@ pub table Switch | outcome: Str {
 
 pub data SwitchRefused { obstacles: List<(Race, Obstacle)> }
 
+// What a catch-up did with the races that had ballots waiting.
+pub data CatchUp { switched: List<Gain> = [], skipped: List<(Race, Obstacle)> = [] }
+
+pub data Gain { race: Race, switch: Switch, ballots: Int }
+
 pub fn Desk.new(election_id: Str) -> Desk { Desk { election_id } }
 
 // Takes in one poll's answers together, so that neither server has to come first.
@@ -162,6 +167,25 @@ pub fn Desk.switch_totals(edit self, races: [Race], switch: Switch, allow_fall: 
   } else {
     @totals_set_aside.retain(race => not races.has(race))
   }
+}
+
+// Switches each race that has ballots waiting, unless that race's own switch would be refused.
+pub fn Desk.catch_up(edit self, election: Election, allow_fall: Bool) -> CatchUp {
+  var done = CatchUp {}
+  for (race, waiting) in @behind(election) {
+    if waiting == 0 { continue }
+    if @view_of(race).obstacle_to_switch(allow_fall) is some(obstacle) {
+      done.skipped.push((race, obstacle))
+    } else if @totals_set_aside.has(race) {
+      _ = @totals_set_aside.swap_remove(race)
+      done.switched.push(Gain { race, switch: :restore, ballots: waiting })
+    } else {
+      _ = @totals_set_aside.add(race)
+      done.switched.push(Gain { race, switch: :set_aside, ballots: waiting })
+    }
+  }
+
+  done
 }
 
 pub fn Desk.review_totals_in_use(edit self) {

@@ -93,3 +93,43 @@ test "a race that's already as asked is never in the way" {
   state.switch_totals([judge, mayor], :set_aside, false)
   expect state.totals_set_aside == Set.of([judge, mayor])
 }
+
+// The rows for a total of 10/10 that hides a newer report of one of its batches.
+fn hiding(race: Race, ash: u32, birch: u32) -> List<Text> {
+  reports = [total("M1 M2", 5, 10, 10), part("M1", 6, ash, birch)]
+  reports.map(report => row(report, race.contest, race.county))
+}
+
+test "a catch-up skips a race whose votes would fall, and changes nothing but the others' switches" {
+  var state = desk_with(hiding(mayor, 9, 90) + hiding(judge, 10, 17))
+  before = copy state
+  expect state.catch_up(spring_election(), false) == CatchUp {
+    switched: [Gain { race: judge, switch: :set_aside, ballots: 7 }],
+    skipped: [(mayor, :fall)],
+  }
+
+  expect state == Desk { ..before, totals_set_aside: Set.of([judge]) }
+  expect state.catch_up(spring_election(), true)
+    == CatchUp { switched: [Gain { race: mayor, switch: :set_aside, ballots: 79 }] }
+}
+
+test "a catch-up leaves a race that would gain nothing, on either side" (allow_fall: Bool) {
+  var state = desk_with(hiding(mayor, 10, 10) + hiding(judge, 11, 9))
+  state.switch_totals([each(mayor, judge)], :set_aside, true)
+  before = copy state
+  expect state.catch_up(spring_election(), allow_fall) == CatchUp {} and state == before
+}
+
+test "a catch-up leaves a contest that the election no longer has" {
+  var state = desk_with(hiding(judge, 10, 17)), shorter = spring_election()
+  _ = shorter.contests.swap_remove("judge")
+  expect state.catch_up(shorter, true) == CatchUp {} and state.totals_set_aside.is_empty()
+}
+
+test "a catch-up doesn't restore a total in place of a newer report" (allow_fall: Bool) {
+  var state = desk_with(hiding(mayor, 1, each(1, 11)))
+  state.switch_totals([mayor], :set_aside, true)
+  expect state.catch_up(spring_election(), allow_fall)
+    == CatchUp { skipped: [(mayor, :newer_report)] }
+  expect state.totals_set_aside.has(mayor)
+}
