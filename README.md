@@ -21,8 +21,9 @@ Polls a state server and a county server, chooses a consistent set of their prec
 | `approve FOLDER ID`, `reject FOLDER ID` | Decides on a held report, and writes the map. A poller may be running meanwhile. |
 | `behind FOLDER` | Lists each contest and county that has ballots waiting or is set aside, with the most waiting first. |
 | `set-aside FOLDER COUNTY`, `restore FOLDER COUNTY` | Runs a county on its precincts and batches, or on its totals again, and writes the map. It applies to all the county's contests, or to one with `--contest ID`. A poller may be running meanwhile. |
+| `catch-up FOLDER` | Switches each contest and county that has ballots waiting, either way, and writes the map. It prints the ballots that each switch added, in `behind`'s order. A poller may be running meanwhile. |
 
-The exit code is 1 if a server failed or a report was refused (the map is still written), or if a hold can't be decided on or a switch is refused. It's 2 if a setting or a file can't be used.
+The exit code is 1 if a server failed or a report was refused (the map is still written), or if a hold can't be decided on or a switch is refused or skipped. It's 2 if a setting or a file can't be used.
 
 A jump inside a total can't be seen until the precinct's own report arrives, so until then the total may be on the map and support the mark `unbeatable`. If that report is then held, or the precincts and batches come to more than the total, the total gets a hold of its own. It stays on the map with a caution. Approving it keeps it there, and rejecting it puts the county back on its accepted precincts and batches. A total that may still have a precinct's typo is held even after the county has mended that precinct.
 
@@ -35,6 +36,8 @@ If the state stops, its last total can hide newer precincts all night. `behind` 
 - Nothing is switched if the county's ballots or a choice's votes would fall in any of the contests, unless you give `--allow-fall`. Even then, a total can't be restored in place of a newer report.
 - A total's hold gives no caution meanwhile, and `poll` doesn't count it. `holds` still lists it, and you can decide on it.
 - A total can still show that the limit is too low, or that the parts are outdated. [NOTES.md](NOTES.md) says when.
+
+`catch-up` makes every switch that adds ballots: it sets the totals aside, or restores them if they're set aside already. It skips a contest in a county if a choice's votes would fall there, unless you give `--allow-fall`, and always if a total would take the place of a newer report. It names those on standard error, and still switches the rest. A total that's held on the map is restored like any other, with its caution, so reject one that you want to stay off.
 
 ## The folder
 

@@ -1,5 +1,6 @@
 // election-table poll FOLDER [--every TIME] | holds FOLDER | approve FOLDER ID | reject FOLDER ID
 //   | behind FOLDER | (set-aside | restore) FOLDER COUNTY [--contest ID] [--allow-fall]
+//   | catch-up FOLDER [--allow-fall]
 //
 // Polls the servers at STATE_URL and COUNTY_URL, writes FOLDER/map.json, and lets an editor decide
 // on the reports that are held, or set a county's totals aside.
@@ -9,7 +10,7 @@ import settings
 import system
 import tasks
 import ./behind_list
-import ./desk { Desk, Race, Switch, SwitchRefused }
+import ./desk { CatchUp, Desk, Race, Switch, SwitchRefused }
 import ./folder { Unusable }
 import ./hold_list
 import ./servers { Server }
@@ -26,6 +27,7 @@ type Command =
   | behind(folder: cli.File)  // list the counties that have ballots waiting
   | set_aside(folder: cli.File, county: Text, Switching)  // show precincts and batches only
   | restore(folder: cli.File, county: Text, Switching)  // use the county's totals again
+  | catch_up(folder: cli.File, CatchingUp)  // switch wherever ballots are waiting
 
 data Polling {
   interval: Interval?,  // keep polling, with this long between polls, such as 30s
@@ -34,6 +36,10 @@ data Polling {
 data Switching {
   contest: Text?,    // switch only this contest, and not all the county's
   allow_fall: Bool,  // switch even if the ballots or a choice's votes would fall
+}
+
+data CatchingUp {
+  allow_fall: Bool,  // switch even where a choice's votes would fall
 }
 
 type Interval = Duration where it > 0s, "has to be more than 0s"
@@ -64,7 +70,7 @@ fn configured_servers() -> List<Server> {
 }
 
 fn poll(path: Path, sources: [Server]) -> u8 {
-  claim Desk.switch_totals never called
+  claim Desk.switch_totals never called and Desk.catch_up never called
 
   election = folder.read_election(path)
 
@@ -155,6 +161,22 @@ fn switch_totals(path: Path, county: Str, switch: Switch, options: Switching) ->
   0
 }
 
+fn catch_up(path: Path, allow_fall: Bool) -> u8 {
+  election = folder.read_election(path)
+
+  // What's waiting is worked out under the lock, so no poll can change it before it's switched.
+  var done = CatchUp {}
+  _ = folder.update(path, election, (edit saved) => { done = saved.catch_up(election, allow_fall) })
+
+  if done.switched.is_empty() and done.skipped.is_empty() { Console.print("Nothing is waiting.") }
+  for gain in done.switched {
+    Console.print("{gain.race.name()}: totals {gain.switch.outcome}, {gain.ballots} added")
+  }
+
+  for (race, obstacle) in done.skipped { warn("{race.name()}: {obstacle.explanation}") }
+  if done.skipped.is_empty() { 0 } else { exit_incomplete }
+}
+
 fn warn(message: Str) { Log.line("election-table: {system.unquoted_line(message)}") }
 
 fn run(command: Command) -> u8 {
@@ -171,6 +193,7 @@ fn run(command: Command) -> u8 {
     :behind(place) => list_behind(place.path())
     :set_aside(place, county, options) => switch_totals(place.path(), county, :set_aside, options)
     :restore(place, county, options) => switch_totals(place.path(), county, :restore, options)
+    :catch_up(place, options) => catch_up(place.path(), options.allow_fall)
   }
 }
 

@@ -971,3 +971,144 @@ test "two switches at once act as if one went first" {
     check_concurrent("set-aside night alder", other, reads: ["behind night"])
   })
 }
+
+// The contests are clerk and mayor, and each has the counties Alder and Elm.
+fn use_two_counties() {
+  jumps = `{"precinct":1500,"mail_batch":2000,"total":5000}`
+  county = `{"name":"A county","precincts":["P1","P2","P3"],"max_jump":` + jumps + "}"
+  contest = `{"name":"A race","choices":{"ash":"Ash","birch":"Birch"},"counties":["alder","elm"]}`
+  setup = json.object()
+    .put("id", "2027-spring")
+    .raw("counties", json.object().raw("alder", county).raw("elm", county).finish())
+    .raw("contests", json.object().raw("clerk", contest).raw("mayor", contest).finish())
+
+  write_file("night/election.json", setup.finish())
+}
+
+fn rows(reports: [Report], contest: Str = "mayor", county: Str = "alder") -> List<Text> {
+  reports.map(report => row(report, contest, county))
+}
+
+fn poll_rows(sent: [Text]) {
+  Peers.feeds["county"] = feed_json(sent)
+  expect polled() == ""
+}
+
+fn early_total() -> List<Report> { [limit(120, 3000), total("P1 P2 P3", 130, 600, 600)] }
+
+fn newer_precincts() -> List<Report> {
+  [part("P1", 125, 200, 200), part("P2", 150, 300, 800), part("P3", 150, 300, 900)]
+}
+
+fn later_total() -> List<Report> { [total("P1 P2 P3", 160, 850, 1950)] }
+
+// One contest in one county as the map has it, such as "60-40 set aside, 5 left, 0 waiting".
+fn race(contest: Str = "mayor", county: Str = "alder") -> Text {
+  map = written_map()
+  whole = map.at("contests").items().first_where(each => each.at("id").text() == contest)
+  counties = (whole else panic("there's no such contest")).at("counties").items()
+  local = counties.first_where(each => each.at("id").text() == county) else panic("no such county")
+
+  votes = "{local.at("votes").at("ash").int()}-{local.at("votes").at("birch").int()}"
+  note = if local.at("totals_set_aside").bool() { " set aside" } else { "" }
+  left = local.at("uncounted_at_most").int()
+  "{votes}{note}, {left} left, {local.at("ballots_waiting").int()} waiting"
+}
+
+fn caught_up_with_precincts() {
+  use_two_counties()
+  poll_rows(rows(early_total()))
+  expect output("catch-up night") == "Nothing is waiting."
+  poll_rows(rows(newer_precincts()))
+  expect output("catch-up night") == "mayor, alder: totals set aside, 1500 added"
+  expect race() == "800-1900 set aside, 300 left, 0 waiting"
+}
+
+test "catch-up sets totals aside, and restores them once they're ahead" {
+  with_newsroom(() => {
+    caught_up_with_precincts()
+    expect output("catch-up night") == "Nothing is waiting."
+    expect race() == "800-1900 set aside, 300 left, 0 waiting"
+
+    poll_rows(rows(later_total()))
+    expect output("catch-up night") == "mayor, alder: totals restored, 100 added"
+    expect race() == "850-1950, 200 left, 0 waiting"
+  })
+}
+
+// Both contests in Elm are behind their precincts, and mayor in Alder is behind its total.
+fn three_races_behind() {
+  caught_up_with_precincts()
+  early = early_total()
+  poll_rows(rows(early, "clerk") + rows(early, "clerk", "elm") + rows(early, "mayor", "elm"))
+
+  precincts = newer_precincts()
+  in_elm = rows(precincts, "mayor", "elm") + rows(precincts, "clerk", "elm")
+  poll_rows(rows(later_total()) + in_elm + rows(precincts[..1], "clerk"))
+}
+
+test "catch-up switches both ways in behind's order, and leaves a race with nothing waiting" {
+  with_newsroom(() => {
+    three_races_behind()
+    expect output("catch-up night") == """
+      clerk, elm: totals set aside, 1500 added
+      mayor, elm: totals set aside, 1500 added
+      mayor, alder: totals restored, 100 added
+      """
+
+    expect race("clerk", "alder") == "600-600, 1800 left, 0 waiting"
+    expect race("clerk", "elm") == "800-1900 set aside, 300 left, 0 waiting"
+    expect race("mayor", "elm") == "800-1900 set aside, 300 left, 0 waiting"
+    expect race("mayor", "alder") == "850-1950, 200 left, 0 waiting"
+  })
+}
+
+test "catch-up skips a race whose votes would fall, unless that's allowed" {
+  with_newsroom(() => {
+    use_two_counties()
+    poll_rows(rows(early_total()) + rows(early_total(), "clerk"))
+    lower = [part("P2", 150, 200, 800), part("P3", 150, 200, 900)]
+    poll_rows(rows(newer_precincts()) + rows(lower, "clerk"))
+
+    reason = "its ballots or a choice's votes would fall, which needs --allow-fall"
+    stderr = "election-table: clerk, alder: {reason}\n"
+    stdout = "mayor, alder: totals set aside, 1500 added\n"
+    expect run_command("catch-up night") == CommandResult { exit_code: 1, stdout, stderr }
+    expect race() == "800-1900 set aside, 300 left, 0 waiting"
+    expect race("clerk") == "600-600, 1800 left, 900 waiting"
+    expect run_command("catch-up night") == CommandResult { exit_code: 1, stderr }
+
+    expect output("catch-up night --allow-fall") == "clerk, alder: totals set aside, 900 added"
+    expect race("clerk") == "400-1700 set aside, 900 left, 0 waiting"
+  })
+}
+
+test "catch-up skips a total that's older than one of its precincts, even if a fall is allowed" {
+  with_newsroom(() => {
+    caught_up_with_precincts()
+    poll_rows(rows(later_total() + [part("P1", 165, 210, 200)]))
+    reason = "restoring would put a total in place of a newer report"
+    expect run_command(each("catch-up night", "catch-up night --allow-fall"))
+      == CommandResult { exit_code: 1, stderr: "election-table: mayor, alder: {reason}\n" }
+    expect race() == "810-1900 set aside, 290 left, 90 waiting"
+  })
+}
+
+test "a held total that catch-up restores keeps its hold and its caution" {
+  with_newsroom(() => {
+    reject_typo_inside_total()
+    _ = output("set-aside night alder --allow-fall")
+    expect output("catch-up night") == "mayor, alder: totals restored, 4400 added"
+    expect held_ids() == [2] and mayor_in_full() == "4700-1300, 100 left, held_report"
+  })
+}
+
+test "catch-up calls no server, and doesn't make the next poll a full one" {
+  with_newsroom(() => {
+    frozen_county()
+    sent = copy Peers.feeds_sent
+    expect output("STATE_URL= COUNTY_URL= catch-up night")
+      == "mayor, alder: totals set aside, 1500 added"
+    expect polled() == "" and Peers.feeds_sent == sent and switches() == [true]
+  })
+}
