@@ -4,8 +4,8 @@ import json
 import sha256
 import tasks
 import server/scenarios {
-  CommandResult, FakeResponse, PeerRequest, Peers, check_concurrent, peer_address, read_file,
-  read_file_bytes, run_command, set_peer, start_command, wait, write_file,
+  CommandResult, FakeResponse, PeerRequest, Peers, check_all_or_nothing, check_concurrent,
+  peer_address, read_file, read_file_bytes, run_command, set_peer, start_command, wait, write_file,
 }
 import ./reports { Report }
 import ./samples { corrected, election_json, feed_json, limit, part, row, total }
@@ -1110,5 +1110,67 @@ test "catch-up calls no server, and doesn't make the next poll a full one" {
     expect output("STATE_URL= COUNTY_URL= catch-up night")
       == "mayor, alder: totals set aside, 1500 added"
     expect polled() == "" and Peers.feeds_sent == sent and switches() == [true]
+  })
+}
+
+test "a crash leaves all of a catch-up's switches saved, or none" {
+  with_newsroom(() => {
+    three_races_behind()
+    check_all_or_nothing("catch-up night", reads: ["behind night"], ignored_files: [
+      "night/map.json",
+    ])
+  })
+}
+
+fn three_races() -> List<Text> { [race("clerk", "elm"), race("mayor", "elm"), race()] }
+
+test "whatever fails during a catch-up, what's shown is saved, and the next one finishes the map" {
+  with_newsroom(() => {
+    three_races_behind()
+    before = three_races()
+    result = simulate(() => run_command("catch-up night"))
+    shown = three_races()
+
+    again = output("catch-up night")
+    in_elm = "800-1900 set aside, 300 left, 0 waiting"
+    expect three_races() == [in_elm, in_elm, "850-1950, 200 left, 0 waiting"]
+    if shown == before {
+      expect result.exit_code != 0 and result.stdout == ""
+    } else {
+      expect shown == three_races() and again == "Nothing is waiting."
+    }
+  })
+}
+
+test "a catch-up beside a poll prints what the county gained, whichever goes first" {
+  with_newsroom(() => {
+    frozen_county()
+    publish("state", [each(part("P1", 155, 250, 200), total("P1 P2 P3", 160, 850, 1950))])
+    check_concurrent("catch-up night", "poll night", reads: ["behind night"])
+  })
+}
+
+test "a catch-up beside another editor acts as if one went first" {
+  with_newsroom(() => {
+    three_races_behind()
+    other = each("catch-up night", "set-aside night elm", "restore night alder")
+    check_concurrent("catch-up night", other, reads: ["behind night"])
+  })
+}
+
+test "catch-up works while a poller runs" {
+  with_newsroom(() => {
+    frozen_county()
+    poller = start_command("poll night --every 30s")
+    wait(5s)
+    expect output("catch-up night") == "mayor, alder: totals set aside, 1500 added"
+
+    publish("state", later_total())
+    wait(30s)
+    expect race() == "800-1900 set aside, 300 left, 100 waiting"
+    expect output("catch-up night") == "mayor, alder: totals restored, 100 added"
+    wait(30s)
+    expect race() == "850-1950, 200 left, 0 waiting" and poller.exit_code() is none
+    poller.signal(:term)
   })
 }
