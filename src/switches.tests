@@ -1,6 +1,6 @@
 // Plays random nights on which the servers may send anything, and an editor decides and switches at
 // random. Each night has a twin that's never switched, from which a plain model works out the map.
-import ./desk { Desk, Race, Switch }
+import ./desk { CatchUp, Desk, Gain, Race, Switch }
 import ./election { Election, MaxJump }
 import ./map_data { ContestResult }
 import ./reports { Report }
@@ -26,6 +26,7 @@ type Step =
   | send_limit(Votes)
   | decide(pick: u8, Decision)
   | switch(Switch, allow_fall: Bool)
+  | catch_up(allow_fall: Bool)
 
 data Night {
   setup: Election = small_election(),
@@ -62,6 +63,7 @@ fn Night.play(edit self, step: Step) {
       @desk.decide(id, decision)
     }
     :switch(switch, allow_fall) => @switch(switch, allow_fall)
+    :catch_up(allow_fall) => @catch_up(allow_fall)
   }
 }
 
@@ -74,11 +76,7 @@ fn Night.poll(edit self, report: Report, correction_age: Age?) {
 
 fn Night.switch(edit self, switch: Switch, allow_fall: Bool) {
   (before, after) = (@shown(@is_set_aside), @shown(switch is :set_aside))
-  hides_newer = after.any(sum => {
-    sum.scope is :total(_) and inside(sum, before).any(own => own.as_of > sum.as_of)
-  })
-
-  is_allowed = not hides_newer and (allow_fall or not come_to_more(before, after))
+  is_allowed = not hides_newer(before, after) and (allow_fall or not come_to_more(before, after))
   @desk.switch_totals([mayor], switch, allow_fall) catch _ {
     expect not is_allowed
     return
@@ -86,6 +84,28 @@ fn Night.switch(edit self, switch: Switch, allow_fall: Bool) {
 
   expect is_allowed
   @is_set_aside = switch is :set_aside
+}
+
+fn Night.catch_up(edit self, allow_fall: Bool) {
+  (before, after) = (@shown(@is_set_aside), @shown(not @is_set_aside))
+  ballots = votes(after).sum() - votes(before).sum()
+  expected = if ballots <= 0 {
+    CatchUp {}
+  } else if hides_newer(before, after) {
+    CatchUp { skipped: [(mayor, :newer_report)] }
+  } else if come_to_more(before, after) and not allow_fall {
+    CatchUp { skipped: [(mayor, :fall)] }
+  } else {
+    switch: Switch = if @is_set_aside { :restore } else { :set_aside }
+    CatchUp { switched: [Gain { race: mayor, switch, ballots }] }
+  }
+
+  expect @desk.catch_up(@setup, allow_fall) == expected
+  if not expected.switched.is_empty() { @is_set_aside = not @is_set_aside }
+}
+
+fn hides_newer(before: [Report], after: [Report]) -> Bool {
+  after.any(sum => sum.scope is :total(_) and inside(sum, before).any(own => own.as_of > sum.as_of))
 }
 
 fn Night.shown(self, is_set_aside: Bool) -> List<Report> {
@@ -156,7 +176,7 @@ test "while totals are set aside, the figures, the limit and the cautions are th
   var night = Night {}
   night.switch(:set_aside, false)
   for step in steps {
-    if step is :switch(_, _) { continue }
+    if step is :switch(_, _) | :catch_up(_) { continue }
     night.play(step)
 
     written = night.written(night.desk)
@@ -188,7 +208,7 @@ test "while totals are set aside, only a part's own correction or an approval lo
   var night = Night {}
   night.switch(:set_aside, false)
   for step in steps {
-    if step is :switch(_, _) { continue }
+    if step is :switch(_, _) | :catch_up(_) { continue }
     before = night.written(night.desk).figures.value.votes
     night.play(step)
 
@@ -197,6 +217,24 @@ test "while totals are set aside, only a part's own correction or an approval lo
       expect step is :decide(_, :approve)
         or (step is :send_part(sent) and sent.corrected is not none)
     }
+  }
+}
+
+test "after any step, a catch-up adds to the map just the ballots that it reports" (
+  steps: List<Step>,
+  allow_fall: Bool,
+) {
+  var night = Night {}
+  for step in steps {
+    night.play(step)
+    var state = copy night.desk
+    done = state.catch_up(night.setup, allow_fall)
+
+    (before, after) = (night.written(night.desk).figures.value, night.written(state).figures.value)
+    expect after.ballots == before.ballots + done.switched.sum(gain => gain.ballots)
+    expect done.switched.all(gain => gain.ballots > 0)
+    expect allow_fall or before.votes.all((choice, count) => after.votes[choice] >= count)
+    expect state.catch_up(night.setup, allow_fall) == CatchUp { skipped: done.skipped }
   }
 }
 
