@@ -163,3 +163,32 @@ expect_first_contest(900_000, 800_000, unbeatable=False)
 with open("map.json") as file:
     failed = [each["source"] for each in json.load(file)["servers"] if each["error"]]
 assert failed == ["state"], failed
+
+# On a new night, every county falls behind its precincts, and then behind its totals.
+os.remove("desk.bin")
+stated_lengths.clear()
+publish_precincts(1, 60, 40)
+publish_totals(2, 61, 40, max_ballots=200)
+run("poll", ".")
+assert run("catch-up", ".") == "Nothing is waiting.\n"
+
+in_order = [(contest, "c0") for contest in CONTESTS]
+in_order += [(contest, county) for contest in CONTESTS for county in SIZES if county != "c0"]
+publish("/county", [
+    row("precinct", contest, county, 3, id=name, **counts(70, 60))
+    for contest, county in in_order for name in PRECINCTS[county][1:]
+])
+run("poll", ".")
+assert run("catch-up", ".").splitlines() == [
+    f"{contest}, {county}: totals set aside, {29 * SIZES[county] - 30} added"
+    for contest, county in in_order
+]
+expect_first_contest(699_490, 598_980, unbeatable=False)
+
+publish_totals(4, 120, 70, max_ballots=200)
+run("poll", ".")
+assert run("catch-up", ".").splitlines() == [
+    f"{contest}, {county}: totals restored, {60 * SIZES[county] + 30} added"
+    for contest, county in in_order
+]
+expect_first_contest(1_200_000, 700_000, unbeatable=True)
