@@ -131,6 +131,9 @@ spec fn View.would_hide_newer_report(self) -> Bool {
 
 pub spec fn View.switched(self) -> View { View { ..self, totals_set_aside: not @totals_set_aside } }
 
+// What a switch would do to the county's ballots.
+pub spec fn View.gain(self) -> Int { @switched().on_map(:ballots) - @on_map(:ballots) }
+
 // Whether a precinct, a batch, the limit, or a total that isn't set aside waits for an editor.
 pub spec fn View.has_hold(self) -> Bool {
   if not @totals_set_aside { return @known.has_hold() }
@@ -190,7 +193,23 @@ fn Returns.accepted_parts(self) -> List<Report> { @parts.filter_map((_, slot) =>
 
 // A total that's set aside can still show, with the parts outside it, that the limit is too low.
 fn Returns.left_after_parts(self) -> Int? {
+  claim if result is some(left) {
+    left >= 0
+      and @limit.accepted is some(limit)
+      and left + amount_with(none, @parts, :ballots) == limit.ballots
+  }
+
+  claim (result is not none)
+    == (@limit.accepted is some(limit)
+      and amount_with(none, @parts, :ballots) <= limit.ballots
+      and amount_with(@total.accepted, @parts, :ballots) <= limit.ballots)
+
   parts = @accepted_parts()
+  prove parts.sum(part => Int(part.ballots)) == amount_with(none, @parts, :ballots)
+  if @total.accepted is some(latest) {
+    proof stands_in(latest, @parts, :ballots)
+  }
+
   left = try @left_after(parts)
   latest = @total.accepted else return left
 

@@ -3,7 +3,7 @@ import bytes { Bytes }
 import ./county { Obstacle, Returns, View }
 import ./election { Election, Invalid }
 import ./feed { Entry, Feed, Refusal }
-import ./reports { Report, Scope, Source }
+import ./reports { Measure, Report, Scope, Source }
 import ./slot { Decision, DecisionError, Hold }
 
 pub type Desk {
@@ -171,21 +171,81 @@ pub fn Desk.switch_totals(edit self, races: [Race], switch: Switch, allow_fall: 
 
 // Switches each race that has ballots waiting, unless that race's own switch would be refused.
 pub fn Desk.catch_up(edit self, election: Election, allow_fall: Bool) -> CatchUp {
-  var done = CatchUp {}
-  for (race, waiting) in @behind(election) {
-    if waiting == 0 { continue }
-    if @view_of(race).obstacle_to_switch(allow_fall) is some(obstacle) {
-      done.skipped.push((race, obstacle))
-    } else if @totals_set_aside.has(race) {
-      _ = @totals_set_aside.swap_remove(race)
-      done.switched.push(Gain { race, switch: :restore, ballots: waiting })
-    } else {
-      _ = @totals_set_aside.add(race)
-      done.switched.push(Gain { race, switch: :set_aside, ballots: waiting })
+  claim identical(self, Desk { ..old self, totals_set_aside: @totals_set_aside })
+
+  // Rule 15 in NOTES.md. No choice's votes fall either, unless that's allowed.
+  claim every race: Race, measure: Measure {
+    if measure is :ballots or not allow_fall {
+      @view_of(race).on_map(measure) >= (old self).view_of(race).on_map(measure)
+    }
+  }
+
+  claim every gain in result.switched {
+    gain.ballots
+        == @view_of(gain.race).on_map(:ballots) - (old self).view_of(gain.race).on_map(:ballots)
+      and @totals_set_aside.has(gain.race) == (gain.switch is :set_aside)
+  }
+
+  // Each race with ballots waiting is switched or skipped, as it reports, and no other is.
+  claim every race: Race {
+    is_switched = any gain in result.switched { gain.race == race }
+    is_skipped = any each in result.skipped { each.0 == race }
+    is_due = is_in(election, race) and (old self).view_of(race).gain() > 0
+    may_switch = (old self).view_of(race).may_switch(allow_fall)
+    is_switched == (is_due and may_switch)
+      and is_skipped == (is_due and not may_switch)
+      and is_switched == (@totals_set_aside.has(race) != (old @totals_set_aside).has(race))
+  }
+
+  done = @plan_catch_up(election, allow_fall)
+  for index, gain in done.switched {
+    invariant every race: Race {
+      (@totals_set_aside.has(race) != (old @totals_set_aside).has(race))
+        == any earlier in 0..index { done.switched[earlier].race == race }
+    }
+
+    match gain.switch {
+      :set_aside => @totals_set_aside.add(gain.race)
+      :restore => _ = @totals_set_aside.swap_remove(gain.race)
     }
   }
 
   done
+}
+
+fn Desk.plan_catch_up(self, election: Election, allow_fall: Bool) -> CatchUp {
+  claim every gain in result.switched {
+    gain.ballots == @view_of(gain.race).gain()
+      and @totals_set_aside.has(gain.race) == (gain.switch is :restore)
+  }
+
+  claim every race: Race {
+    is_due = is_in(election, race) and @view_of(race).gain() > 0
+    may_switch = @view_of(race).may_switch(allow_fall)
+    (any gain in result.switched { gain.race == race }) == (is_due and may_switch)
+      and (any each in result.skipped { each.0 == race }) == (is_due and not may_switch)
+  }
+
+  var plan = CatchUp {}
+  behind = @behind(election)
+  for index, (race, waiting) in behind {
+    invariant every other: Race {
+      is_due = @view_of(other).gain() > 0 and any earlier in 0..index { behind[earlier].0 == other }
+      may_switch = @view_of(other).may_switch(allow_fall)
+      (any gain in plan.switched { gain.race == other }) == (is_due and may_switch)
+        and (any each in plan.skipped { each.0 == other }) == (is_due and not may_switch)
+    }
+
+    if waiting == 0 { continue }
+    if @view_of(race).obstacle_to_switch(allow_fall) is some(obstacle) {
+      plan.skipped.push((race, obstacle))
+    } else {
+      switch: Switch = if @totals_set_aside.has(race) { :restore } else { :set_aside }
+      plan.switched.push(Gain { race, switch, ballots: waiting })
+    }
+  }
+
+  plan
 }
 
 pub fn Desk.review_totals_in_use(edit self) {
@@ -235,9 +295,35 @@ pub fn Desk.holds(self) -> List<(Race, Hold)> {
 // The races that have ballots waiting or are set aside, each with its number waiting. The most
 // waiting come first, and ties stay in the map's order.
 pub fn Desk.behind(self, election: Election) -> List<(Race, Int)> {
+  claim every each in result {
+    is_in(election, each.0) and each.1 == max(@view_of(each.0).gain(), 0)
+  }
+
+  claim every race: Race {
+    if is_in(election, race) and @view_of(race).gain() > 0 {
+      any each in result { each.0 == race }
+    }
+  }
+
   var behind = List<(Race, Int)>()
   for id, contest in election.contests {
+    invariant every other: Race {
+      if is_in(election, other) and not _rest.has(other.contest) and @view_of(other).gain() > 0 {
+        any each in behind { each.0 == other }
+      }
+    }
+
+    spec earlier = behind
     for county in contest.counties {
+      invariant every each in earlier { behind.has(each) }
+      invariant every other: Race {
+        is_done =
+          other.contest == id and contest.counties.has(other.county) and not _rest.has(other.county)
+        if is_done and @view_of(other).gain() > 0 {
+          any each in behind { each.0 == other }
+        }
+      }
+
       race = Race { contest: id, county }
       waiting = @view_of(race).ballots_waiting()
       if waiting > 0 or @totals_set_aside.has(race) { behind.push((race, waiting)) }
@@ -271,6 +357,10 @@ pub fn Desk.check_fits(self, election: Election) {
 pub spec fn Desk.refusals_of(self, source: Source) -> [Refusal] {
   status = @servers.get(source) else return []
   status.refusals
+}
+
+spec fn is_in(election: Election, race: Race) -> Bool {
+  election.contests.get(race.contest) is some(contest) and contest.counties.has(race.county)
 }
 
 spec fn refusals_after(

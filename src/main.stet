@@ -162,6 +162,10 @@ fn switch_totals(path: Path, county: Str, switch: Switch, options: Switching) ->
 }
 
 fn catch_up(path: Path, allow_fall: Bool) -> u8 {
+  // Rule 16 in NOTES.md: all the switches are in one save.
+  claim folder.update.calls.size <= 1
+  claim never uses network
+
   election = folder.read_election(path)
 
   // What's waiting is worked out under the lock, so no poll can change it before it's switched.
