@@ -313,9 +313,7 @@ pub fn Desk.behind(self, election: Election) -> List<(Race, Int)> {
       }
     }
 
-    spec earlier = behind
     for county in contest.counties {
-      invariant every each in earlier { behind.has(each) }
       invariant every other: Race {
         is_done =
           other.contest == id and contest.counties.has(other.county) and not _rest.has(other.county)
