@@ -107,18 +107,20 @@ Proved:
 - **A higher limit.** One that's later and higher than the accepted one is accepted or held, unless a limit that's no older is held already, or it was rejected with that time or a later one. Recording the time of a rejection is only tested.
 - **A stale correction (11).** Once it's remembered, no poll forgets it, except for a later correction to the same thing. Until it's overruled, the contest has a caution whenever a report on the map that it bears on lacks it. Which corrections are remembered, which reports count as lacking one, and which approvals overrule it, are only tested.
 - **Totals that are set aside (13).** The county shows no total, and its ballots and votes are exactly the sum of its accepted parts. Its `uncounted_at_most` is known just when there's a limit that covers them, and also covers the latest accepted total together with the parts outside it. It's outdated in just the three ways that NOTES.md gives. No poll, and no decision on a hold, switches it.
-- **A switch (14).** It's made in all its contests or none, and changes nothing else on the desk. It's refused just when a count would fall without `--allow-fall`, or a total would take the place of a newer part. A county's `ballots_waiting` is what a switch would add to its ballots, or else 0.
+- **A switch (14).** A `set-aside` or a `restore` is made in all its contests or none, and changes nothing else on the desk. It's refused just when a count would fall without `--allow-fall`, or a total would take the place of a newer part. A county's `ballots_waiting` is what a switch would add to its ballots, or else 0.
+- **Catching up (15, 16).** It lowers no county's ballots, nor a choice's votes without `--allow-fall`. Each number that it reports is what that county gained in that contest. It switches just the contests and counties that have ballots waiting and whose own switch wouldn't be refused, and reports the others with ballots waiting as skipped. It changes nothing else on the desk, updates the folder at most once, and calls no server.
 
 Only tested:
 - That later polls and decisions go just as they would have with no switch (14), and that a county that's set aside falls only by a correction or an approval (3). Random nights are compared with a twin that's never switched.
-- Which contests a switch applies to, the list from `behind`, a contest's sum of `ballots_waiting`, and the number of holds that `poll` prints.
+- What `catch-up` prints from its report: the wording, the order, one line for each switch, the reason for a skip, and the exit code.
+- Which contests a `set-aside` or a `restore` applies to, the list from `behind`, a contest's sum of `ballots_waiting`, and the number of holds that `poll` prints.
 - Reading the feeds and refusing their bad reports, conditional requests, and choosing the `max_jump` for a report's county and kind.
 - That a precinct's held or rejected typo doesn't get in with a total (4), the other reasons for a hold, that a fair report isn't held, that an approved fall is shown or has a caution, and that holds have ids of their own.
 - With no totals set aside: the other ways to be outdated, and that `uncounted_at_most` is known when it should be, and unknown when reports that aren't on the map break the limit.
 - The list of holds, and working out the rejections that count in a desk that an earlier release saved.
 - Encoding desk.bin and map.json, and the map's other fields, such as its times and its lists of counties and reports.
 - That honest servers get no total held (9) and no caution from a stale report (12), and that the map ends at the true count. Random nights with late and reordered reports are compared with a model. Others, with wrong figures and an editor, check the holds and the map's counts after every step.
-- Crashes, power cuts, failing servers and commands that run at once, in simulation (6).
+- Crashes, power cuts, failing servers and commands that run at once, in simulation (6, 16).
 - A state with 10,000 precincts and 10 contests, where a poll takes about a second and up to 290 MB.
 
 Checked at run time: when desk.bin is read, each report has to be filed under its own precinct, batch or kind, the total on the map can't be newer than the latest accepted one, and the names have to fit election.json. Otherwise the command refuses to run.
