@@ -25,7 +25,7 @@ Polls a state server and a county server, chooses a consistent set of their prec
 
 The exit code is 1 if a server failed or a report was refused (the map is still written), or if a hold can't be decided on or a switch is refused or skipped. It's 2 if a setting or a file can't be used.
 
-A jump inside a total can't be seen until the precinct's own report arrives, so until then the total may be on the map and support the mark `unbeatable`. If that report is then held, or the precincts and batches come to more than the total, the total gets a hold of its own. It stays on the map with a caution. Approving it keeps it there, and rejecting it puts the county back on its accepted precincts and batches. A total that may still have a precinct's typo is held even after the county has mended that precinct.
+A jump inside a total can't be seen until the precinct's own report arrives, so until then the total may be on the map and support the mark `unbeatable`. If that report is then held, or the precincts and batches come to more than the total, the total gets a hold of its own. Only reports dated no later than the total count for this. The total stays on the map with a caution. Approving it keeps it there, and rejecting it puts the county back on its accepted precincts and batches. A total that may still have a precinct's typo is held even after the county has mended that precinct.
 
 While a total is held on the map, and after you reject any total, the totals that follow it are held too, unless their precincts and batches add up to them or they repeat the total on the map. A rejection counts until a total that's no older is accepted or approved. A rejected limit is held again if it's higher than the accepted one and comes with a later time. A correction that arrives after a newer report without it stays off the map, but gives a caution.
 
@@ -86,32 +86,43 @@ Each of these can leave a wrong figure or a wrong mark. Only the last two give a
 
 ## What's proved, and what's only tested
 
-The numbers are those of the rules in [NOTES.md](NOTES.md). The proofs begin with the reports that were read from the feeds and from desk.bin, and end with the data that's then written as JSON. They cover the calls that return, and don't rule out a panic. Under rules 2, 3, 4, 7 and 10, "the map" is as it would be with no totals set aside.
+The numbers are those of the rules in [NOTES.md](NOTES.md). The proofs begin with the reports that were read from the feeds and from desk.bin, and end with the data that's then written as JSON. They don't rule out a panic. A "part" is a precinct or a mail batch.
+
+Rules 2, 3, 4, 7 and 10 are proved of the map as it would be with no totals set aside. They don't cover a switch: `set-aside` and `catch-up` can put older precincts in place of a newer total, even a corrected one.
 
 Proved:
-- **Nothing counts twice (1).** No precinct or mail batch is in two of the reports chosen for a county, and none with an accepted report of its own is left out. The ballots and votes are added up from just those reports.
-- **Nothing newer is lost (2).** No poll or decision loses a county's returns, or replaces an accepted report by an older one. Only an editor can take back a total. A report can be accepted only in its own contest and county. There it's accepted or held, unless one that's no older has been, or its figures were rejected. A report that was held on arrival can be displaced only by a later one, or by its own figures. A total never displaces a newer report, and unless it's rejected, gives way to its parts only if they add up to it exactly or are no older.
-- **When a count may fall (3).** A poll lowers no count on a county's map, unless it accepts a report that corrects an earlier one, or revised parts take over. Those are parts of which one was corrected or approved after a total, and either that total gives way to them or the next is exactly their sum.
-  - One such event lets off that county's whole poll. Even then, a precinct's or a batch's own count falls only by its own correction.
-  - This starts from returns as a poll or a decision left them, which isn't checked when desk.bin is read.
-- **When a count may jump (4).** Without an editor, a precinct's or a batch's ballots and votes rise by no more than is allowed. A total adds no more than is allowed to the reports that it would displace, or to the last accepted total if none of its parts has been corrected or approved since, unless it's exactly the sum of its accepted parts. A limit falls by no more than is allowed.
+- **Nothing counts twice (1).** No precinct or mail batch is in two of the reports chosen for a county, and none with an accepted report of its own is left out. The ballots and votes are added up from just those reports. This goes by the names in the feeds, so a batch that the servers name differently is counted twice.
+- **Nothing newer is lost (2).** No poll or decision loses a county's returns, or replaces an accepted report by an older one. Only an editor can take back a total.
+  - Each report goes to its own contest and county. It's accepted or held there, unless its figures were rejected, or one with the same time or a later one was accepted or held first. In those cases it may be dropped, even if it's a correction.
+  - A report that was held on arrival gives way only to an editor, a later report, or its own figures.
+  - A total never displaces a newer report. Unless it's rejected, it gives way to its parts only if they add up to it exactly or are no older.
+- **When a count may fall (3).** A poll lowers a county's counts only if it accepts a correction, or if a total is replaced after one of its parts was corrected or approved. What replaces it then is its parts, or a total that's exactly their sum.
+  - In such a poll, the county may fall by any amount. A part's own count still falls only by its own correction.
+  - This assumes that desk.bin is as the program left it.
+- **When a count may jump (4).** Without an editor, a part's ballots and votes rise by no more than `max_jump`. So do a total's, unless it's exactly the sum of its accepted parts.
+  - A total is measured from the reports that it would displace. It may also be measured from the last accepted total, if none of its parts has been corrected or approved since.
+  - The check on a limit catches any fall of more than `max_jump`. That each new limit is checked against the accepted one is only tested.
   - These bound each report, and not a whole poll. Several steps can reach the map together, as when a total gives way to its parts.
-  - After each poll and decision, a total on the map is held if one of its parts has a held report or they come to more than it, as NOTES.md says. A new hold needs one of those grounds, or a part's suspect figures. Keeping track of those is only tested.
+  - After each poll and decision, a total on the map is held if one of its parts has a held report, or its parts come to more than it. Only reports dated no later than the total count, and NOTES.md gives the exceptions after a correction or an approval.
+  - The only other ground for a new hold on it is a part's suspect figures. Keeping track of those is only tested.
 - **The mark (5).** A contest's ballots and votes are the sums over all its counties. A known `uncounted_at_most` is the sum of all their stated limits, less those ballots. The servers' limits are taken on trust.
-  - A contest has a caution just when one of its counties has outdated figures or any hold but that of a total that's set aside, or a server's latest feed had a refused report for it. A total on the map is outdated if it doesn't carry a part's correction, unless an editor has approved a total since. So it is if the latest total has to wait, and corrects it or was approved.
-  - It's marked just when it has no caution and its margin exceeds a known `uncounted_at_most`. The leader then stays ahead even if all those ballots go to one rival.
-- **Saving (6).** Only one function writes files. It takes the lock before it reads the desk, saves a desk that keeps the reports as in (2), and writes the map only after that save has succeeded.
+  - A contest is marked just when it has no caution and its margin exceeds a known `uncounted_at_most`. The leader then stays ahead even if all those ballots go to one rival.
+  - It has a caution just when one of its counties has a hold or outdated figures, or a server's latest feed had a refused report for it. The hold of a total that's set aside doesn't count.
+  - A total on the map is outdated if it lacks a part's correction, unless an editor has approved a total since. It's also outdated if a newer total that corrects it, or was approved, has to wait.
+  - It isn't proved that every correction is shown or gives a caution. [Limits](#limits) and [REVIEWS.md](REVIEWS.md) have nights on which one doesn't, and the mark is wrong.
+- **Saving (6).** Only one function writes files. It takes the lock before it reads the desk, saves a desk that keeps the reports as in (2), and writes the map only after that save has succeeded. That it keeps the lock until then is only tested.
 - **A held total (7).** Its hold lasts through any poll or decision that leaves the same figures on the map, unless an editor decides on it or approves a copy of it. This ends once other figures have taken their place.
 - **A rejected total (8).** Rejecting a total takes its figures off the map at once, even an earlier copy of them. No poll or decision brings them back, except their own approval. The same goes for any other rejected report, unless an earlier copy had been accepted. Figures that differ by one vote count as new.
-- **The totals after a doubted one (10).** While a total is held on the map or its rejection counts, an arriving total that's no older is accepted only if it's the sum of its accepted parts or has the figures of the total on the map. Rejecting any total starts that count, and only accepting or approving one that's no older ends it. This is proved of each report and each decision.
+- **The totals after a doubted one (10).** While a total is held on the map or its rejection counts, an arriving total that's no older is accepted only if it's the sum of its accepted parts or has the figures of the total on the map. Any total's rejection counts until a total that's no older is accepted or approved. This is proved of each report and each decision.
 - **A higher limit.** One that's later and higher than the accepted one is accepted or held, unless a limit that's no older is held already, or it was rejected with that time or a later one. Recording the time of a rejection is only tested.
-- **A stale correction (11).** Once it's remembered, no poll forgets it, except for a later correction to the same thing. Until it's overruled, the contest has a caution whenever a report on the map that it bears on lacks it. Which corrections are remembered, which reports count as lacking one, and which approvals overrule it, are only tested.
+- **A stale correction (11).** Once it's remembered, no poll forgets it, except for a later correction to the same thing. Until it's overruled, the contest has a caution whenever a report on the map that it bears on lacks it. Which corrections are remembered, which reports count as lacking one, and which approvals overrule it, are only tested. A limit's correction is never remembered.
 - **Totals that are set aside (13).** The county shows no total, and its ballots and votes are exactly the sum of its accepted parts. Its `uncounted_at_most` is known just when there's a limit that covers them, and also covers the latest accepted total together with the parts outside it. It's outdated in just the three ways that NOTES.md gives. No poll, and no decision on a hold, switches it.
 - **A switch (14).** A `set-aside` or a `restore` is made in all its contests or none, and changes nothing else on the desk. It's refused just when a count would fall without `--allow-fall`, or a total would take the place of a newer part. A county's `ballots_waiting` is what a switch would add to its ballots, or else 0.
 - **Catching up (15, 16).** It lowers no county's ballots, nor a choice's votes without `--allow-fall`. Each number that it reports is what that county gained in that contest. It switches just the contests and counties that have ballots waiting and whose own switch wouldn't be refused, and reports the others with ballots waiting as skipped. It changes nothing else on the desk, updates the folder at most once, and calls no server.
 
 Only tested:
 - That later polls and decisions go just as they would have with no switch (14), and that a county that's set aside falls only by a correction or an approval (3). Random nights are compared with a twin that's never switched.
+- Reading the command line, and passing its choices, such as `--allow-fall`, to the proved code.
 - What `catch-up` prints from its report: the wording, the order, one line for each switch, the reason for a skip, and the exit code.
 - Which contests a `set-aside` or a `restore` applies to, the list from `behind`, a contest's sum of `ballots_waiting`, and the number of holds that `poll` prints.
 - Reading the feeds and refusing their bad reports, conditional requests, and choosing the `max_jump` for a report's county and kind.
