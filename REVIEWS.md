@@ -50,3 +50,48 @@ One precinct's correction of 10 votes also let another fall from 1,900 to 19 wit
 - 180 approvals, polls and catch-ups, 16 at a time, and a poller while election.json was half written.
 - A desk.bin that's cut short is refused. It has no checksum, so a flipped bit can change a count unnoticed. The folder may be a link, but a map.json or election.json that links out of it is refused.
 - Feeds that list a whole night's history for 5,000 precincts took 3 s, or 11 s with 300,000 suspicious reports.
+
+## 2027-01-09, a second review, at 090ae6b
+
+The terms are those of the review above, and M1 is a mail batch. The code hasn't changed, so that review's bugs are still open. Everything here was seen in the built program, and no total was set aside unless that's said.
+
+### Bugs, worst first
+
+All three lose a correction that came in a total, and mark Ash unbeatable when Birch leads. Each follows the detailed rules in NOTES.md but breaks a broader promise, so the owner should see the fixes. README.md's Limits give none of them.
+
+**1. A corrected total that leaves out a batch brings back that batch's old figures.** Every report is true, and no editor acts. The county's totals have only precincts, and the state's have mail too.
+- Input: Poll 1 brings a limit of 2,700, and P1 300/700 and M1 1,400/100, both at 02:05. Poll 2 brings the state's total of P1 and M1, 440/800 at 02:10, corrected at 02:10 (M1 was really 140/100). Poll 3 brings the county's total of P1 alone, 310/700 at 02:20, corrected at 02:20.
+- Right answer: the map stays at 440/800, or has a hold or a caution, and there's no mark. The true count is 450/800. SPEC.md says that a stale response never replaces a newer report, and the 02:20 total says nothing of M1.
+- What it did: M1's 02:05 report replaced its corrected 02:10 figures. The map had 1,710/800, **no hold or caution, and Ash unbeatable**, also after another poll.
+- If the batch has no report of its own, its ballots vanish. Take a total of P1 and M1, 1,700/800 at 02:10, and then poll 3. The map falls to 310/700, with no caution and nothing waiting. NOTES.md says that a batch has to be corrected to zero to be withdrawn. Without its correction, the same total is held.
+
+**2. Precincts with a later time undo a total's correction, even if none of them carries it.** This is Night D of the ticket "Doubts that end too soon", with the correction in a total.
+- Input: Poll 1 brings a limit of 2,600, and P1 1,400/100 and P2 300/700, both at 02:20. Poll 2 brings a total of P1 and P2, 440/800 at 02:15, corrected at 02:15.
+- Right answer: a caution, and no mark. README.md says that "a correction that arrives after a newer report without it stays off the map, but gives a caution". Sent as P1 140/100, the same correction does give `outdated_figures`.
+- What it did: 1,700/800, **no hold or caution, and Ash unbeatable**, also after another poll.
+- The other order ends the same way. Date the precincts 02:05, and the corrected total puts 440/800 on the map. The same precincts, sent again as of 02:20, then take it back to 1,700/800 and the mark, with no hold. After P1's own correction, that copy of P1 is held.
+- So does a stale total. Take the 02:05 precincts with an uncorrected total of both, 1,700/800 at 02:20, and then poll 2. The map keeps the mark, on precincts that are older than the correction. README.md gives this gap only for totals that are set aside.
+
+**3. Rejecting a total also loses the correction in the good total before it.**
+- Input: Poll 1 brings a limit of 3,000, and P1 1,400/100 and P2 300/700, both at 02:05. Poll 2 brings a total of P1 and P2, 440/800 at 02:15, corrected at 02:15. Poll 3 brings a total of 2,040/900 at 02:21, with the same correction. Poll 4 brings P3 1,600/100 at 02:20, a typo for 160/100. P3 and the 02:21 total are held. Reject both.
+- Right answer: `outdated_figures`, and no mark. README.md gives that caution "if a correction can't be shown yet". Nobody rejected the 02:15 total, and P1 and P2 are older than its correction. The true count is 600/900.
+- What it did: 1,700/800, **no caution, and Ash unbeatable**. Sending the 02:15 total again changed nothing, and `holds` printed `Nothing is held.`
+
+### For the owner to decide
+
+README.md's Limits don't give these, except in part the second.
+1. **`catch-up` can take a hold's caution away, and so make a call.** Take a limit of 2,000 and a total of P1 and P2, 440/500 at 02:10. Then P1 1,400/100 (a typo) and P2 40/400, both at 02:09, get that total held. `catch-up` prints `totals set aside, 1000 added` and exits 0. Ash is unbeatable at 1,440/500, and `poll` stops counting the hold, which nobody has looked at. Should it skip a county whose total is held on the map?
+2. **A report isn't looked at again while its server answers 304.** So the same feeds give different maps with and without an ETag.
+   - Take a limit of 1,500 and the county's P1 1,400/0 at 02:05. Its correction to 0/1,501 at 02:10 is held, and the state's P1 1,400/0 at 02:12 ends that hold. With no ETag, the next poll gives `outdated_figures`. With one, Ash stays marked at each poll, though the county's feed still lists the correction.
+   - A total that's held as a jump stays held after its parts arrive and add up to it exactly. With no ETag, that hold ends at once.
+3. **Precincts that contradict a total with the same time replace it with no hold, if they come to more.** Take a limit of 2,000 and a total of P1 and P2, 180/500 at 02:10. A later poll with P1 1,400/100 and P2 40/400, both at 02:10, marks Ash. If all come in one poll, the total is held.
+4. **A mistyped contest id is skipped in silence.** A correction sent for `Mayor` in place of `mayor` left the old figures and the mark, with exit code 0. A mistyped county or precinct is refused, with a caution.
+5. **A poll that's under way writes the map from the old election.json.** I added a county to the contest during a slow poll, and `catch-up` rightly took the mark off. The poll then put it back, without that county, until the next poll.
+6. **An opening total of zeros counts its precincts as reporting.** The map had `precincts_reporting` 3 of 3 with no ballots, and stayed at 0/0 after P1 came in with 1,400/100. README.md doesn't describe that field.
+
+### What else I tried, and found no bug in
+- HTTP: addresses with a query or a trailing slash, chunked bodies and those with no length, a body cut short, a 304 that wasn't asked for, a redirect, a 503, and weak, empty, repeated and very long ETags. A feed of exactly 256 MiB is read, and one byte more is a failed poll. A key in a failing address didn't reach map.json. I didn't try a working https server.
+- 600 random nights saved by four earlier releases, and carried on by this one. Each kept its votes and its holds' ids. The last of those releases refuses today's desk.bin as damaged, and leaves it usable.
+- 4,800 random nights of true but late reports, checked for figures that go back in time or hide a correction. Those in which the county's totals leave out mail found bug 1. Those with full totals, and no editor or one who approves, found nothing. With random rejections, 39 hid a correction. In the seven shortest, the editor had rejected that very correction, and I didn't read the rest.
+- election.json with repeated or misspelt keys, a raised `max_jump`, and a contest taken out and put back. Odd folder names, options before the folder, time zones, and times under a millisecond apart.
+- A poller ran 3,400 polls in a steady 4 MB. No command took over 2 s with 3,000 counties and 20 contests, 30,000 contests, 20,000 batches in one county, or 200,000 refused reports.
