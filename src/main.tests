@@ -1174,3 +1174,40 @@ test "catch-up works while a poller runs" {
     poller.signal(:term)
   })
 }
+
+fn the_pair(at: Int) -> List<Report> { [part("P1", at, 1400, 100), part("P2", at, 300, 700)] }
+fn the_fix() -> Report { corrected(total("P1 P2", 135, 440, 800), 135) }
+
+// Polls that hold nothing, on a night with just the mayor's race.
+fn quiet_polls(polls: [List<Report>]) {
+  use_contests(["mayor"])
+  for reports in polls { expect poll_of(reports) == "" }
+}
+
+test "precincts that undo a total's correction give a caution, whichever comes first" {
+  with_newsroom(() => {
+    first = [limit(120, 2600)]
+    quiet_polls(match each(0..3) {
+      0 => [first + the_pair(140), [the_fix()]]
+      1 => [first + the_pair(125), [the_fix()], the_pair(140)]
+      else => [first + the_pair(125) + [total("P1 P2", 140, 1700, 800)], [the_fix()]]
+    })
+
+    expect mayor_in_full() == "1700-800, 100 left, outdated_figures"
+    expect poll_of([]) == "" and mayor_in_full() == "1700-800, 100 left, outdated_figures"
+  })
+}
+
+test "rejecting a total doesn't lose the correction in the one before it" {
+  with_newsroom(() => {
+    typo = corrected(total("P1 P2 P3", 141, 2040, 900), 135)
+    quiet_polls([[limit(120, 3000)] + the_pair(125), [the_fix()], [typo]])
+    expect poll_of([part("P3", 140, 1600, 100)]) == "2 reports are held."
+    editor("reject", 1)
+    editor("reject", 2)
+    expect mayor_in_full() == "1700-800, 500 left, outdated_figures"
+
+    expect poll_of([corrected(part("P1", 135, 140, 100), 135)]) == ""
+    expect mayor_in_full() == "440-800, 1760 left"
+  })
+}
