@@ -1,0 +1,172 @@
+// Plays random nights on which the servers may send anything, a total may include any of the parts,
+// and an editor decides at random. Each test checks that no correction is undone in silence.
+import ./county { Returns, View }
+import ./election { MaxJump }
+import ./reports { Report }
+import ./samples { corrected, part, part_named, total }
+import ./slot { Decision }
+
+// With so few values, times often tie, figures often repeat, and totals often match their parts.
+type Place = Int where 0 <= it <= 2
+type Places = Int where 1 <= it <= 7  // a bit for each place
+type Age = Int where 0 <= it <= 3
+type Votes = u32 where it <= 2
+
+const names: List<Text> = ["P1", "P2", "M1"]
+const max_jump = MaxJump { precinct: 3, mail_batch: 3, total: 3 }
+
+// The report is `age` behind the clock, and its correction is `corrected` behind the report.
+data Sent { age: Age, ash: Votes, birch: Votes, corrected: Age? }
+
+type Step =
+  | send_part(Place, Sent)
+  | send_total(Places, Sent)
+  | send_sum(Places, age: Age, corrected: Age?)  // a total of the accepted parts
+  | resend(pick: u8, later: Age)
+  | decide(pick: u8, Decision)
+
+// What a step came to.
+type Event = arrived(Report) | decided(Report, Decision) | nothing
+
+data Night {
+  known: Returns = Returns.new(),
+  next_id: Int = 1,
+  steps: Int = 0,
+  sent: List<Report> = [],
+  rejected: List<Report> = [],
+}
+
+fn Night.now(self) -> Int { 6 + @steps / 3 }
+
+fn included(places: Places) -> List<Text> {
+  [0, 1, 2].filter(place => ((places >> place) & 1) == 1).map(place => names[place])
+}
+
+fn Night.play(edit self, step: Step) -> Event {
+  @steps += 1
+  match step {
+    :send_part(place, sent) => {
+      @send(part(names[place], @now() - sent.age, sent.ash, sent.birch), sent.age, sent.corrected)
+    }
+    :send_total(places, sent) => {
+      sum = total(included(places).join(" "), @now() - sent.age, sent.ash, sent.birch)
+      @send(sum, sent.age, sent.corrected)
+    }
+    :send_sum(places, age, correction_age) => {
+      parts = included(places).filter_map(name => @known.accepted_for(:part(part_named(name))))
+      (ash, birch) = (u32(votes(parts, "ash")), u32(votes(parts, "birch")))
+      @send(total(included(places).join(" "), @now() - age, ash, birch), age, correction_age)
+    }
+    :resend(pick, later) => {
+      if @sent.is_empty() { return :nothing }
+      earlier = @sent[@sent.size - 1 - Int(pick) % @sent.size]
+      @poll(Report { ..earlier, as_of: earlier.as_of + 1m * later })
+    }
+    :decide(pick, decision) => @decide(pick, decision)
+  }
+}
+
+fn Night.send(edit self, report: Report, age: Age, correction_age: Age?) -> Event {
+  earlier = correction_age else return @poll(report)
+  @poll(corrected(report, @now() - age - earlier))
+}
+
+fn Night.poll(edit self, report: Report) -> Event {
+  @sent.push(report)
+  @known.receive([report], max_jump, edit @next_id)
+  :arrived(report)
+}
+
+fn Night.decide(edit self, pick: u8, decision: Decision) -> Event {
+  holds = @known.holds()
+  if holds.is_empty() { return :nothing }
+
+  hold = holds[Int(pick) % holds.size]
+  @known.decide(hold.id, decision, edit @next_id) catch :overtaken { return :nothing }
+  if decision is :reject { @rejected.push(hold.report) }
+  :decided(hold.report, decision)
+}
+
+fn Night.is_rejected(self, figures: Report) -> Bool {
+  @rejected.any(report => report.says_same_as(figures))
+}
+
+fn Night.view(self, totals_set_aside: Bool) -> View { View { known: @known, totals_set_aside } }
+
+fn Night.latest_total(self) -> Report? { @known.accepted_for(:total(Set())) }
+
+// The total on the map, and then the latest.
+fn Night.accepted_totals(self) -> List<Report> {
+  var totals = @known.shown().filter(report => report.scope is :total(_))
+  if @latest_total() is some(latest) { totals.push(latest) }
+  totals
+}
+
+fn Night.inside(self, sum: Report) -> List<Report> {
+  sum.parts().filter_map(own => @known.accepted_for(:part(own)))
+}
+
+fn Night.adds_up_to(self, sum: Report) -> Bool {
+  parts = @inside(sum)
+  parts.size == sum.parts().size
+    and ["ash", "birch"].all(choice => votes(parts, choice) == sum.votes_for(choice))
+}
+
+fn votes(reports: [Report], choice: Str) -> Int { reports.sum(report => report.votes_for(choice)) }
+
+fn carries(report: Report, at: Moment) -> Bool { report.correction is some(own) and own.at >= at }
+
+// A total's correction, with the first total that brought it.
+data Remembered { at: Moment, first: Report, has_ended: Bool = false }
+
+fn remember(edit corrections: List<Remembered>, sum: Report) {
+  at = sum.correction?.at else return
+  if not corrections.any(each => each.at == at) { corrections.push(Remembered { at, first: sum }) }
+}
+
+// The four ways in which the servers can end a correction's caution.
+fn Night.ends(self, correction: Remembered) -> Bool {
+  (at, first) = (correction.at, correction.first)
+  parts = @inside(first)
+  if parts.any(own => own.correction?.at == at) or @adds_up_to(first) { return true }
+  if parts.count(own => own.as_of >= at) == first.parts().size {
+    if parts.any(own => own.is_corrected_after(at)) { return true }
+  }
+
+  latest = @latest_total() else return false
+  first.parts().all(own => latest.covers(own)) and carries(latest, at) and @adds_up_to(latest)
+}
+
+test "a total's correction gives a caution on its precincts, until it's known to be in them" (
+  steps: List<Step>,
+) {
+  var night = Night {}, corrections = List<Remembered>(), newest: Moment? = none
+  for step in steps {
+    match night.play(step) {
+      :arrived(sum) if sum.scope is :total(_) => {
+        is_stale = newest is some(date) and sum.as_of < date
+        if is_stale and not night.is_rejected(sum) { remember(edit corrections, sum) }
+      }
+      :decided(sum, :reject) => {
+        corrections.retain(each => each.has_ended or not each.first.says_same_as(sum))
+      }
+      :decided(sum, :approve) if sum.scope is :total(_) => for edit each in corrections {
+        if each.at <= sum.as_of and not carries(sum, each.at) { each.has_ended = true }
+      }
+      else => {}
+    }
+
+    if night.latest_total() is some(latest) { newest = latest.as_of }
+    for sum in night.accepted_totals() { remember(edit corrections, sum) }
+    for edit each in corrections { each.has_ended = each.has_ended or night.ends(each) }
+
+    standing = corrections.filter(each => not each.has_ended)
+    for view in [night.view(false), night.view(true)] {
+      is_undone = view.shown().any(report => {
+        report.scope is :part(own) and standing.any(each => each.first.covers(own))
+      })
+
+      expect view.is_outdated() or not is_undone
+    }
+  }
+}
