@@ -17,8 +17,8 @@ These hold whether or not a county's totals are set aside.
 8. A total that an editor rejects is off the map, and no poll brings it back.
 9. Servers that only send true figures, however late or out of order, never get a total on the map held, unless one of their precinct or batch reports is held.
 10. While a total is held on the map or a rejection counts, no later total with other figures is accepted unless an editor approves it or its parts add up to it.
-11. A stale correction never replaces a newer report, and its caution doesn't end just because a feed drops it.
-12. With no precinct or batch held and nothing rejected, true feeds that keep README.md's terms get no hold or caution from rules 10 and 11, or from the rule on rejected limits. The one exception is that a stale total's correction gives a caution on any total that lacks it, even one with fewer precincts.
+11. A stale correction never replaces a newer report. Neither its caution nor that of a total's correction ends just because a feed drops it.
+12. With no precinct or batch held and nothing rejected, true feeds that keep README.md's terms get no hold or caution from rules 10 and 11, or from the rule on rejected limits. The exceptions are for a total's correction. If it's stale, it gives a caution on any total that lacks it, even one with fewer precincts. And its caution on that total's parts may be needless, if a precinct's report is missing or it was corrected twice.
 13. While a county's totals are set aside, its figures are exactly the sum of its accepted precincts and batches. No poll or crash switches it either way.
 14. After restoring, the figures, cautions and holds are those that the same reports and decisions would have given with no switch.
 15. `catch-up` never lowers a county's ballots, and each number that it prints is what that county gained in that contest.
@@ -69,6 +69,18 @@ Choosing the reports
 - A limit is unknown while the chosen reports or the latest total exceed it. It's also unknown while a waiting total, or the precincts and batches inside the total on the map if one is newer than it, would add more ballots or more votes for a choice than are left. Figures that a correction or an approval has overruled don't count for that.
 - The mark `unbeatable` is worked out afresh each time, so a correction, a raised limit or a caution can remove it.
 
+A total's correction
+- Each one that comes in an accepted or a stale total is remembered, with the first total that brought it. A stale total is older than one that has been accepted, and doesn't count if its figures were rejected.
+- While any precinct or batch of that total is on the map by its own report, the county has `outdated_figures`. That ends for good once:
+  - one of their accepted reports carries that very correction;
+  - they all have accepted reports that are no older than the correction, and one carries a later one;
+  - they add up exactly to that total;
+  - the latest accepted total includes them all, carries that correction or a later one, and is exactly the sum of its accepted parts; or
+  - an editor approves a total that lacks the correction and is dated no earlier than it. That doesn't end one that's first heard of afterwards.
+- The parts are added up for this as a total with the correction arrives, when a whole poll has been taken in, and after each decision.
+- Until it ends, it's forgotten if its first total's figures are rejected. Another total can then bring it, and an accepted one that has it does so at once.
+- A desk that an earlier release saved starts with the corrections in its total on the map and its latest accepted one.
+
 Totals that are set aside
 - The rules above go on out of sight, where "the map" means what it would be with no switch. A switch doesn't make the next poll a full one, since that could change what's accepted.
 - The county shows all its accepted precincts and batches (its parts), and no total.
@@ -79,6 +91,7 @@ Totals that are set aside
 - The limit is unknown just when there's none, or the parts exceed it, or the latest accepted total and the parts outside it together do.
 - The county has `outdated_figures` just when one of these is so:
   - A part lacks its own remembered correction, which no approval has overruled.
+  - A part belongs to a total whose correction is remembered, and hasn't ended.
   - The latest accepted total, or a held one, has a correction. One of its accepted parts is older than the correction, and none carries a correction with that very time.
   - The latest accepted total isn't held, and its accepted parts that are dated no later than it come to more ballots, or more votes for a choice. A hold on a later copy of it doesn't count.
 - `ballots_waiting` is how many more ballots a county would show if it were switched, or else 0, even if that switch would be refused. It's no caution.

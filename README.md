@@ -29,6 +29,8 @@ A jump inside a total can't be seen until the precinct's own report arrives, so 
 
 While a total is held on the map, and after you reject any total, the totals that follow it are held too, unless their precincts and batches add up to them or they repeat the total on the map. A rejection counts until a total that's no older is accepted or approved. A rejected limit is held again if it's higher than the accepted one and comes with a later time. A correction that arrives after a newer report without it stays off the map, but gives a caution.
 
+A total doesn't say which precinct was corrected. So after a corrected total, even a stale one, its precincts and batches give a caution whenever they're on the map themselves, until the feeds show that they have the correction or you approve a total without it.
+
 ## Setting a county's totals aside
 
 If the state stops, its last total can hide newer precincts all night. `behind` shows where, and `set-aside` puts the county on all its accepted precincts and batches (its parts) until you `restore` it. Its totals are still accepted, held and chosen out of sight, so restoring gives the map that you'd have had anyway.
@@ -70,7 +72,7 @@ A corrected report has `"correction": {"at": TIME, "reason": TEXT}`. Later repor
 
 ## Limits
 
-Each of these can leave a wrong figure or a wrong mark. Only the last two give a caution.
+Each of these can leave a wrong figure or a wrong mark. Only the last three give a caution.
 - The servers' limits on the ballots are taken on trust, and a mistake that adds no more than `max_jump` isn't a jump.
 - `max_jump` bounds a report, and not a poll. If one feed has four reports for a precinct, each adding 1,500, the map can rise by 6,000 with no hold.
 - When precincts take over from a total, one precinct's correction lets the county fall by any amount, even if the fall is in another precinct.
@@ -78,11 +80,12 @@ Each of these can leave a wrong figure or a wrong mark. Only the last two give a
 - A total names only its latest correction, which is taken to include all earlier ones. If it has to wait, and a precinct on the map has that correction, an earlier one is noticed only if the counts give it away.
 - A total isn't held for following one that was doubted only later, even in the same poll.
 - If a correction is held, and a newer report without it ends that hold, there's no caution until a server sends the correction again.
-- While totals are set aside, a total's correction gives no caution if it only came in a stale report.
+- An earlier release didn't keep a corrected total that was stale or has been replaced. On a desk that it saved, that total's precincts give no caution until a server sends it again.
 - A refusal's caution ends with the server's next clean feed, even if that's an old copy from a cache.
 - A feed of over 256 MiB counts as a failed poll. After any failed poll, the map keeps that server's earlier figures, and shows its error.
 - A total that lacks one of its precincts' corrections can stay on the map, with `outdated_figures` and no hold. If the state never carries corrections, that lasts until the precincts take over.
 - While totals are set aside, a part has to carry the very correction that the total has. If one precinct was corrected twice and the total has only the first, `outdated_figures` may be needless, and keep the mark off a safe lead.
+- With true feeds, the caution that a total's correction gives on its precincts may be needless too, if a precinct's report is missing or it was corrected twice. That's so whether or not totals are set aside.
 
 ## What's proved, and what's only tested
 
@@ -116,7 +119,7 @@ Proved:
 - **The totals after a doubted one (10).** While a total is held on the map or its rejection counts, an arriving total that's no older is accepted only if it's the sum of its accepted parts or has the figures of the total on the map. Any total's rejection counts until a total that's no older is accepted or approved. This is proved of each report and each decision.
 - **A higher limit.** One that's later and higher than the accepted one is accepted or held, unless a limit that's no older is held already, or it was rejected with that time or a later one. Recording the time of a rejection is only tested.
 - **A stale correction (11).** Once it's remembered, no poll forgets it, except for a later correction to the same thing. Until it's overruled, the contest has a caution whenever a report on the map that it bears on lacks it. Which corrections are remembered, which reports count as lacking one, and which approvals overrule it, are only tested. A limit's correction is never remembered.
-- **Totals that are set aside (13).** The county shows no total, and its ballots and votes are exactly the sum of its accepted parts. Its `uncounted_at_most` is known just when there's a limit that covers them, and also covers the latest accepted total together with the parts outside it. It's outdated in just the three ways that NOTES.md gives. No poll, and no decision on a hold, switches it.
+- **Totals that are set aside (13).** The county shows no total, and its ballots and votes are exactly the sum of its accepted parts. Its `uncounted_at_most` is known just when there's a limit that covers them, and also covers the latest accepted total together with the parts outside it. It's outdated in just the four ways that NOTES.md gives. No poll, and no decision on a hold, switches it.
 - **A switch (14).** A `set-aside` or a `restore` is made in all its contests or none, and changes nothing else on the desk. It's refused just when a count would fall without `--allow-fall`, or a total would take the place of a newer part. A county's `ballots_waiting` is what a switch would add to its ballots, or else 0.
 - **Catching up (15, 16).** It lowers no county's ballots, nor a choice's votes without `--allow-fall`. Each number that it reports is what that county gained in that contest. It switches just the contests and counties that have ballots waiting and whose own switch wouldn't be refused, and reports the others with ballots waiting as skipped. It changes nothing else on the desk, updates the folder at most once, and calls no server.
 

@@ -161,6 +161,7 @@ test "a total's correction gives a caution on its precincts, until it's known to
     for edit each in corrections { each.has_ended = each.has_ended or night.ends(each) }
 
     standing = corrections.filter(each => not each.has_ended)
+    expect night.known.total_corrections.standing == Map.of(standing, each => (each.at, each.first))
     for view in [night.view(false), night.view(true)] {
       is_undone = view.shown().any(report => {
         report.scope is :part(own) and standing.any(each => each.first.covers(own))

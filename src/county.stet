@@ -1,6 +1,6 @@
 // All that's known of one contest in one county, and which of its reports are on the map.
 // Here "the map" is as it would be with no totals set aside. A View gives what's written.
-part county_view, county_rules, county_lemmas
+part county_view, county_corrections, county_rules, county_lemmas
 
 import bytes { Bytes }
 import ./election { MaxJump }
@@ -8,6 +8,7 @@ import ./reports { Counts, Measure, Part, Report, Scope, amount_in }
 import ./review
 import ./slot { Decision, DecisionError, Hold, Outcome, Slot }
 import ./stale_corrections { StaleCorrections }
+import ./total_corrections { TotalCorrections }
 
 pub type Returns {
   parts: Map<Part, Slot> = Map(),
@@ -28,6 +29,7 @@ pub type Returns {
   rejections: List<Moment>? = none,
 
   pub readonly stale_corrections: StaleCorrections = StaleCorrections.new(),
+  pub readonly total_corrections: TotalCorrections = TotalCorrections.new(),
 }
   claim every part, slot in @parts { slot.is_only_for(part) }
   claim @total.is_only_for_totals() and @limit.is_only_for_limits()
@@ -151,6 +153,7 @@ pub fn Returns.is_outdated(self) -> Bool {
   }
 
   if @lacks_stale_correction(@total_in_use) { return true }
+  if @may_undo_total_correction(@total_in_use) { return true }
   if @total_in_use is some(total) {
     // Parts that have caught up would be on the map, unless they came to less than the total.
     if @has_revised_part(total, total.as_of) or @have_parts_caught_up(total) { return true }
@@ -219,6 +222,7 @@ pub fn Returns.receive(edit self, reports: [Report], max_jump: MaxJump, edit nex
     }
   }
 
+  @review_corrections()
   spec hid_revision = @hides_revision()
   @choose_total()
   spec is_declared = is_declared or (hid_revision and @total_in_use is none)
@@ -267,6 +271,7 @@ pub fn Returns.decide(edit self, id: Int, decision: Decision, edit next_id: Int)
   spec carried_out = self
   @rejections = rejections
   if decision is :approve { @stale_corrections.overrule(decided, replaced) }
+  @decide_corrections(decided, decision)
   prove @differs_only_in_doubts(carried_out)
 }
 
@@ -472,9 +477,9 @@ fn Returns.note_outcome(edit self, report: Report, outcome: Outcome, rejections:
   }
 
   // Rejected figures are ignored, along with their correction.
-  if outcome is :stale and slot.accepted is some(accepted) and not slot.has_rejected(report) {
-    @stale_corrections.note(report, accepted)
-  }
+  is_stale = slot.is_stale(report) and not slot.has_rejected(report)
+  if is_stale and slot.accepted is some(accepted) { @stale_corrections.note(report, accepted) }
+  if outcome is :accepted or (is_stale and report.scope is :total(_)) { @note_correction(report) }
 }
 
 fn Returns.decide_total_in_use(edit self, hold: Hold, decision: Decision) {

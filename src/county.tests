@@ -538,11 +538,13 @@ test "a stale correction's caution follows whichever report on the map has the p
   expect evening.returns.shown().size == 2 and evening.returns.is_outdated()
 }
 
-test "a stale total's correction gives a caution while any total on the map lacks it" {
+test "a stale total's correction gives a caution on any total that lacks it, and on its parts" {
   var evening = evening_after([total("P1", 9, 90, 10), corrected(total("P1", 5, 9, 10), 5)])
   evening.poll([total("P1 P2", 10, 91, 10)])
   expect evening.returns.is_outdated()
   evening.poll([part("P1", 11, 90, 10), part("P2", 11, 5, 5)])
+  expect evening.returns.is_outdated()
+  evening.poll([corrected(part("P1", 12, 90, 10), 5)])
   expect not evening.returns.is_outdated()
 }
 
@@ -587,4 +589,80 @@ test "a correction that an editor rejected gives no caution once it's stale" {
   evening.poll([part("P1", 9, 15, 10)])
   evening.poll([wrong])
   expect evening.held().is_empty() and not evening.returns.is_outdated()
+}
+
+// The precincts on the map are later than a total's correction at 5, and neither carries it.
+fn undone_correction() -> Evening {
+  parts = [part("P1", 9, 40, 10), part("P2", 9, 10, 10)]
+  evening = evening_after(parts + [corrected(total("P1 P2", 6, 55, 20), 5)])
+  expect evening.returns.shown() == parts and evening.returns.is_outdated()
+  evening
+}
+
+test "a total's correction ends for good once it's known to be in the parts" {
+  var evening = undone_correction()
+  evening.poll([
+    each(
+      corrected(part("P1", 10, 41, 10), 5),
+      corrected(part("P1", 10, 41, 10), 7),
+      part("P1", 10, 45, 10),
+      corrected(total("P1 P2", 10, 50, 20), 7),
+    ),
+  ])
+
+  expect evening.held().is_empty() and not evening.returns.is_outdated()
+  evening.poll([part("P2", 11, 12, 10), corrected(total("P1 P2", 6, 55, 20), 5)])
+  expect evening.returns.shown().size == 2 and not evening.returns.is_outdated()
+}
+
+test "a total's correction isn't ended by an earlier one, by another part's, or by an old copy" {
+  var evening = undone_correction()
+  evening.poll([
+    each(
+      corrected(part("P1", 10, 41, 10), 4),
+      corrected(part("P3", 10, 41, 10), each(5, 7)),
+      total("P1 P2", 10, 50, 20),
+    ),
+  ])
+
+  expect evening.returns.is_outdated()
+}
+
+test "a later correction doesn't end a total's while one of its parts is missing or older" {
+  var evening = evening_after([part("P1", 9, 40, 10), corrected(total("P1 P2", 6, 55, 20), 5)])
+  if each(true, false) { evening.poll([part("P2", 4, 1, 1)]) }
+  evening.poll([corrected(part("P1", 10, 41, 10), 10)])
+  expect evening.returns.total_corrections.standing.size == 1
+  evening.poll([part("P2", 5, 1, 1)])
+  expect not evening.returns.is_outdated()
+}
+
+test "a total's correction ends even if what ends it is replaced in the same poll" {
+  var twice = evening_after([corrected(total("P1 P2", 6, 55, 20), 5)])
+  twice.poll([corrected(part("P1", 5, 9, 9), 5), corrected(part("P1", 7, 8, 8), 7)])
+  expect twice.returns.total_corrections.standing.is_empty()
+
+  var matched = Evening {}
+  sum = corrected(total("P1", 6, 9, 9), 5)
+  matched.poll([part("P1", 5, 9, 9), sum, part("P1", 7, 10, 10)])
+  expect matched.returns.shown() == [part("P1", 7, 10, 10)] and not matched.returns.is_outdated()
+}
+
+test "approving a total that lacks a total's correction ends its caution for good" {
+  var evening = undone_correction()
+  evening.poll([total("P1 P2", 10, 50, 20)])
+  evening.decide(1, :approve)
+  evening.poll([corrected(total("P1 P2", 6, 55, 20), 5)])
+  expect evening.returns.shown().size == 2 and not evening.returns.is_outdated()
+}
+
+test "rejecting a total forgets its correction, unless an accepted total has that too" (
+  has_another: Bool,
+) {
+  var evening = evening_after([corrected(total("P1 P2", 6, 55, 20), 5), part("P3", 9, 1, 1)])
+  if has_another { evening.poll([corrected(total("P1 P2 P3", 7, 70, 30), 5)]) }
+  evening.poll([part("P1", 5, 9, 21)])
+  evening.decide(1, :reject)
+  evening.poll([corrected(total("P1 P2", 5, 55, 20), 5)])
+  expect evening.held().is_empty() and evening.returns.is_outdated() == has_another
 }

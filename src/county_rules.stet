@@ -97,12 +97,14 @@ spec fn Returns.shows_figures_of(self, total: Report) -> Bool {
   @total_in_use is some(shown) and shown.has_figures_of(total)
 }
 
-// Nothing differs but the rejections that count and the stale corrections, so the map is the same.
+// Nothing differs but the rejections that count and the remembered corrections, so the map is the
+// same.
 spec fn Returns.differs_only_in_doubts(self, other: Returns) -> Bool {
   identical(self, Returns {
     ..other,
     rejections: @rejections,
     stale_corrections: @stale_corrections,
+    total_corrections: @total_corrections,
   })
     and every measure: Measure {
       @floor(measure) == other.floor(measure) and @on_map(measure) == other.on_map(measure)

@@ -151,7 +151,7 @@ pub spec fn View.on_map(self, measure: Measure) -> Int {
   }
 }
 
-// The three ways to be outdated while the totals are set aside.
+// The four ways to be outdated while the totals are set aside.
 spec fn Returns.has_outdated_parts(self) -> Bool {
   lacks_stale = any subject, stale in @stale_corrections.latest {
     not stale.is_overruled
@@ -171,7 +171,11 @@ spec fn Returns.has_outdated_parts(self) -> Bool {
         > latest.amount(measure)
     }
 
-  lacks_stale or lacks_total_correction or come_to_more
+  shows_doubted_part = any _, first in @total_corrections.standing {
+    any part, slot in @parts { first.covers(part) and slot.accepted is not none }
+  }
+
+  lacks_stale or lacks_total_correction or come_to_more or shows_doubted_part
 }
 
 spec fn Returns.may_hide_correction_of(self, total: Report?) -> Bool {
@@ -222,7 +226,7 @@ fn Returns.left_after_parts(self) -> Int? {
 fn Returns.are_parts_outdated(self) -> Bool {
   claim result == @has_outdated_parts()
 
-  if @lacks_stale_correction(none) { return true }
+  if @lacks_stale_correction(none) or @may_undo_total_correction(none) { return true }
   if @total.held is some(hold) and @do_parts_lack_correction(hold.report) { return true }
   if @hold_in_use is some(hold) and @do_parts_lack_correction(hold.report) { return true }
 

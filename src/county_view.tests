@@ -64,7 +64,7 @@ test "a total's hold gives no caution, but that of a part or a limit does" {
 
 fn is_outdated_after(reports: [Report]) -> Bool { set_aside_after(reports).is_outdated() }
 
-test "a part's stale correction gives a caution even if a total has it, and a total's gives none" {
+test "a part's stale correction gives a caution even if a total has it, and so does a total's" {
   stale: List<Report> = [part("P1", 5, 9, 9), corrected(part("P1", 3, 1, 9), 3)]
   expect is_outdated_after(stale)
 
@@ -81,7 +81,7 @@ test "a part's stale correction gives a caution even if a total has it, and a to
     corrected(total("P1 P2", 3, 20, 20), 3),
   ])
 
-  expect not totals.is_outdated() and totals.known.is_outdated()
+  expect totals.is_outdated() and totals.known.is_outdated()
 }
 
 test "an accepted or held total's correction gives a caution if it may be missing from its parts" {
@@ -92,7 +92,10 @@ test "an accepted or held total's correction gives a caution if it may be missin
   expect is_outdated_after([older, sum, corrected(part("P3", 6, 1, 1), 5)])
 
   expect not is_outdated_after([older, sum, corrected(part("P2", 6, 1, 1), 5)])
-  expect not is_outdated_after([part("P1", 5, 9, 9), part("P3", 4, 9, 9), sum])
+
+  // Only an accepted total's correction casts doubt on parts that are as new as it.
+  expect is_outdated_after([part("P1", 5, 9, 9), part("P3", 4, 9, 9), sum]) == (sum.ballots == 60)
+  expect not is_outdated_after([part("P3", 4, 9, 9), sum])
   expect not is_outdated_after([sum])
 }
 

@@ -248,11 +248,14 @@ fn Desk.plan_catch_up(self, election: Election, allow_fall: Bool) -> CatchUp {
   plan
 }
 
-pub fn Desk.review_totals_in_use(edit self) {
+pub fn Desk.review_totals(edit self) {
   claim @waits_for_editor(old self)
   claim @totals_set_aside == old @totals_set_aside
 
-  for _, edit each in @races { each.review_total_in_use(edit @next_hold_id) }
+  for _, edit each in @races {
+    each.review_total_in_use(edit @next_hold_id)
+    each.recall_corrections()
+  }
 }
 
 pub fn Desk.returns_in(self, race: Race) -> Returns { @races.get(race) else Returns.new() }

@@ -3,7 +3,7 @@
 import ./county { Returns }
 import ./election { MaxJump }
 import ./reports { Report }
-import ./samples { corrected, limit, part, total }
+import ./samples { corrected, limit, part, shows_doubted_part, total }
 import ./slot { Decision, Hold }
 
 // With so few values, times often tie, figures often repeat, and totals often match their parts.
@@ -233,6 +233,11 @@ test "a stale correction changes nothing but the caution, which lasts while the 
     expect shown == twin.known.shown() and night.known.holds() == twin.known.holds()
     standing = stale.filter(each => not overruled.any(later => stands_for(later, each)))
     is_hidden = standing.any(each => shown.any(report => lacks_correction_of(report, each)))
-    expect night.known.is_outdated() == (is_hidden or twin.known.is_outdated())
+    if is_hidden or shows_doubted_part(night.known, shown) {
+      expect night.known.is_outdated()
+    } else if not shows_doubted_part(twin.known, shown) {
+      // The twin may have had a total's correction from a later total, and so have it for longer.
+      expect night.known.is_outdated() == twin.known.is_outdated()
+    }
   }
 }

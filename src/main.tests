@@ -1211,3 +1211,27 @@ test "rejecting a total doesn't lose the correction in the one before it" {
     expect mayor_in_full() == "440-800, 1760 left"
   })
 }
+
+// An earlier release saved this after P1 900/100 and P2 300/700 at 140, and then `the_fix`.
+const waiting_correction_desk: [u8] = embed "saved_samples/waiting_correction.bin"
+
+test "a total's correction that an earlier release left waiting gives a caution" {
+  with_newsroom(() => {
+    write_file("night/desk.bin", waiting_correction_desk)
+    expect polled() == "" and mayor_in_full() == "1200-800, 600 left, outdated_figures"
+  })
+}
+
+// The same night went on. The editor overruled `the_fix`, and P3's correction at 125. Then M1 50/0
+// came at 145, and a stale copy of it that was corrected at 144.
+const stale_corrections_desk: [u8] = embed "saved_samples/stale_corrections.bin"
+
+test "stale corrections stand or stay overruled as an earlier release saved them" {
+  with_newsroom(() => {
+    write_file("night/desk.bin", stale_corrections_desk)
+    expect poll_of([the_fix(), corrected(part("P3", 125, 1, 1), 125)]) == ""
+    expect mayor_in_full() == "1255-805, 540 left, outdated_figures"
+    expect poll_of([corrected(part("M1", 146, 50, 0), 144)]) == ""
+    expect mayor_in_full() == "1255-805, 540 left"
+  })
+}

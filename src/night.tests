@@ -3,7 +3,7 @@
 import ./county { Returns, View }
 import ./election { MaxJump }
 import ./reports { Report }
-import ./samples { corrected, limit, minute, part, part_named, total }
+import ./samples { corrected, limit, minute, part, part_named, shows_doubted_part, total }
 import ./standing { Standing }
 
 type Place = Int where 0 <= it <= 2
@@ -199,7 +199,7 @@ test "figures from before a known correction are never on the map without a caut
   }
 }
 
-test "with honest servers, stale reports give no caution, and no total follows a doubted one" (
+test "with honest servers, stale reports give no other caution, and no total follows a doubted one" (
   events: List<Event>,
 ) {
   // Totals may be held as jumps here. The twin is told of no stale report.
@@ -212,7 +212,35 @@ test "with honest servers, stale reports give no caution, and no total follows a
 
     night.play(event)
     twin.play(event)
-    expect night.known.is_outdated() == twin.known.is_outdated()
+
+    // The next test covers the caution that a total's correction gives on its parts.
+    shown = night.known.shown()
+    if not shows_doubted_part(night.known, shown) and not shows_doubted_part(twin.known, shown) {
+      expect night.known.is_outdated() == twin.known.is_outdated()
+    }
+
     expect night.known.holds().all(hold => hold.suspicion is not :follows_doubted)
   }
+}
+
+test "with honest servers, a total's correction only stands while its precinct's report lacks it" (
+  events: List<Event>,
+) {
+  var night = Night {}
+  for event in events {
+    night.play(event)
+    for place in 0..3 {
+      // A report that's missing, older or corrected again can't show that the correction is in it.
+      at = night.known.accepted_for(:part(part_named(names[place])))?.correction?.at else continue
+      expect not night.known.total_corrections.standing.has(at)
+    }
+  }
+}
+
+test "with honest servers, a precinct that's corrected twice can give a needless caution" {
+  var night = Night { totals_set_aside: true }
+  events: List<Event> = [:count(0, 5, 5), :correct(1, 3, 3), :send_total(age: 0), :correct(1, 2, 2)]
+  for event in events + [:send_part(0, age: 0), :send_part(1, age: 0), :poll] { night.play(event) }
+  expect (night.standing().votes[0], night.standing().votes[1]) == night.true_votes()
+  expect View { known: night.known, totals_set_aside: true }.is_outdated()
 }

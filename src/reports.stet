@@ -39,6 +39,10 @@ pub fn Report.parts(self) -> List<Part> {
   }
 }
 
+pub fn Report.includes_all_of(self, other: Report) -> Bool {
+  other.parts().all(part => @covers(part))
+}
+
 // A choice that a report leaves out has no votes in it.
 pub fn Report.votes_for(self, choice: Str) -> Int { @votes.get(choice) else 0 }
 
@@ -66,9 +70,10 @@ pub fn Report.is_corrected_after(self, moment: Moment) -> Bool {
   @correction is some(correction) and correction.at > moment
 }
 
-pub fn Report.reflects(self, correction: Correction) -> Bool {
-  @correction is some(own) and own.at >= correction.at
-}
+pub fn Report.reflects(self, correction: Correction) -> Bool { @carries(correction.at) }
+
+// Whether it has the correction that was made at this time, or a later one.
+pub fn Report.carries(self, at: Moment) -> Bool { @correction is some(own) and own.at >= at }
 
 pub fn Report.counts(self) -> Counts {
   claim result.ballots == @ballots

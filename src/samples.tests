@@ -1,5 +1,6 @@
 // Short ways to write reports in tests. The contest is between Ash and Birch.
 import json
+import ./county { Returns }
 import ./desk { Answer, Desk, Validators }
 import ./election { Election }
 import ./feed
@@ -110,4 +111,12 @@ pub fn deliver(
   parsed = feed.parse(feed_json(rows), source, setup, minute(60))
   validators = Validators { fingerprint: [0; 32], etag: "1", last_modified: none }
   state.receive([(source, Answer.changed(parsed, validators))], setup, minute(60))
+}
+
+// Whether a part is shown whose total brought a correction that still stands. corrections.tests
+// checks which of those do.
+pub fn shows_doubted_part(known: Returns, shown: [Report]) -> Bool {
+  known.total_corrections.standing.any((_, first) => {
+    shown.any(report => report.scope is :part(own) and first.covers(own))
+  })
 }

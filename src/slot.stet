@@ -247,7 +247,7 @@ fn Slot.has_only(self, belongs: fn(Report) -> Bool) -> Bool {
     and @rejected.all(hold => belongs(hold.report))
 }
 
-fn Slot.is_stale(self, report: Report) -> Bool {
+pub fn Slot.is_stale(self, report: Report) -> Bool {
   @newest_accepted() is some(newest) and report.as_of < newest
 }
 

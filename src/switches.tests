@@ -5,7 +5,8 @@ import ./election { Election, MaxJump }
 import ./map_data { ContestResult }
 import ./reports { Report }
 import ./samples {
-  corrected, deliver, limit, minute, part, part_named, row, spring_election, total,
+  corrected, deliver, limit, minute, part, part_named, row, shows_doubted_part, spring_election,
+  total,
 }
 import ./slot { Decision }
 
@@ -136,6 +137,12 @@ fn Night.ballots_with_latest_total(self, parts: [Report]) -> Int {
   votes([sum] + outside).sum()
 }
 
+fn Night.are_outdated(self, parts: [Report]) -> Bool {
+  @totals_contradict(parts)
+    or @lacks_stale(parts)
+    or shows_doubted_part(@twin.returns_in(mayor), parts)
+}
+
 // Whether the totals show that the parts are out of date.
 fn Night.totals_contradict(self, parts: [Report]) -> Bool {
   held = @twin.holds().map(((_, hold)) => hold.report).filter(report => report.scope is :total(_))
@@ -195,8 +202,7 @@ test "while totals are set aside, the figures, the limit and the cautions are th
 
     is_held = night.twin.holds().any(((_, hold)) => hold.report.scope is not :total(_))
     expect written.cautions.has(:held_report) == is_held
-    expect written.cautions.has(:outdated_figures)
-      == (night.totals_contradict(parts) or night.lacks_stale(parts))
+    expect written.cautions.has(:outdated_figures) == night.are_outdated(parts)
     expect written.unbeatable
       == (written.cautions.is_empty() and left is some(ballots) and figures.margin > ballots)
   }

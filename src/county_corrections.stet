@@ -1,0 +1,87 @@
+// How long a total's correction casts doubt on the reports of its precincts and batches.
+part of county
+
+// Whether a part that may lack a total's correction is on the map beside this total.
+fn Returns.may_undo_total_correction(self, total: Report?) -> Bool {
+  @total_corrections.standing.any((_, first) => @parts.any((part, slot) => {
+    slot.accepted is not none
+      and first.covers(part)
+      and not (total is some(sum) and sum.covers(part))
+  }))
+}
+
+// Takes in the correction of a part that has just been accepted, or of an accepted or stale total.
+// A later report in the same poll may replace what ends the doubt, so this can't wait.
+fn Returns.note_correction(edit self, report: Report) {
+  at = report.correction?.at else return
+  if report.scope is :total(_) { @total_corrections.remember(report) }
+
+  if @total_corrections.standing.get(at) is some(first) {
+    has_ended = if report.scope is :part(part) {
+      first.covers(part)
+    } else {
+      @do_parts_reflect(first, at)
+    }
+
+    if has_ended { @total_corrections.end(at) }
+  }
+
+  if report.scope is :total(_) { @end_corrections_in_latest_total() }
+}
+
+// Ends the corrections that the accepted reports now reflect.
+fn Returns.review_corrections(edit self) {
+  for at in @total_corrections.standing.keys() {
+    if @do_parts_reflect(@total_corrections.standing[at], at) { @total_corrections.end(at) }
+  }
+
+  @end_corrections_in_latest_total()
+}
+
+fn Returns.decide_corrections(edit self, decided: Report, decision: Decision) {
+  if decided.scope is :total(_) {
+    match decision {
+      :approve =>
+        @total_corrections.end_where((at, _) => { at <= decided.as_of and not decided.carries(at) })
+      :reject => @total_corrections.forget(decided)
+    }
+  }
+
+  // One may just have been approved, or have the correction of a total that was rejected.
+  @note_accepted_totals()
+  @review_corrections()
+}
+
+// An earlier release didn't remember these, but it kept the accepted totals, and the time of the
+// last correction that an editor overruled.
+pub fn Returns.recall_corrections(edit self) {
+  if @stale_corrections.latest.get(none) is some(stale) and stale.is_overruled {
+    @total_corrections.end(stale.at)
+  }
+
+  @note_accepted_totals()
+}
+
+fn Returns.note_accepted_totals(edit self) {
+  if @total_in_use is some(total) { @note_correction(total) }
+  if @total.accepted is some(latest) { @note_correction(latest) }
+}
+
+// Whether the parts of `first` are known to have the correction that it brought.
+fn Returns.do_parts_reflect(self, first: Report, at: Moment) -> Bool {
+  parts = @parts_of(first)
+  if parts.any(part => part.correction?.at == at) or first.is_sum_of(parts) { return true }
+
+  // A later correction only shows that this one was made too if no part can be from before it.
+  parts.any(part => part.is_corrected_after(at))
+    and first.parts().all(part => @accepted_for(:part(part)) is some(own) and own.as_of >= at)
+}
+
+// If the latest total is the sum of its parts, they have whatever corrections it has.
+fn Returns.end_corrections_in_latest_total(edit self) {
+  if @total_corrections.standing.is_empty() { return }
+  latest = @total.accepted else return
+  if not latest.is_sum_of(@parts_of(latest)) { return }
+
+  @total_corrections.end_where((at, first) => latest.carries(at) and latest.includes_all_of(first))
+}
