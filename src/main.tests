@@ -1235,3 +1235,58 @@ test "stale corrections stand or stay overruled as an earlier release saved them
     expect mayor_in_full() == "1255-805, 540 left"
   })
 }
+
+// Why catch-up skips the mayor's race, with or without --allow-fall. The race has to stay as it is.
+fn reason_for_skip() -> Text {
+  before = (mayor_in_full(), switches(), waiting())
+  result = run_command("catch-up night")
+  expect result.exit_code == 1 and result.stdout == ""
+  expect run_command("catch-up night --allow-fall") == result
+  expect (mayor_in_full(), switches(), waiting()) == before
+  result.stderr.trim().strip_prefix("election-table: mayor, alder: ") else panic("it isn't named")
+}
+
+const would_be_outdated = "the switch would leave outdated figures on the map"
+
+// P1 was really 140/0, but only the total says so.
+fn precincts_before_corrected_total() {
+  precincts = [part("P1", 124, 1400, 0), part("P2", 124, 100, 100), part("P3", 124, 0, 1400)]
+  quiet_polls([[limit(120, 4300)] + precincts, [corrected(total("P1 P2 P3", 126, 240, 1500), 125)]])
+}
+
+fn second_correction() {
+  reports = [total("P1 P2 P3", 131, 1440, 1550), part("P2", 132, 1300, 150)]
+  expect poll_of(reports.map(report => corrected(report, 130))) == ""
+}
+
+test "catch-up doesn't put precincts from before a correction in place of the total" {
+  with_newsroom(() => {
+    precincts_before_corrected_total()
+    expect reason_for_skip() == would_be_outdated and mayor_in_full() == "240-1500, 2560 left"
+    expect output("behind night") == "mayor, alder: 1260 waiting"
+
+    second_correction()
+    expect reason_for_skip() == would_be_outdated and mayor_in_full() == "1440-1550, 1310 left"
+    expect output("set-aside night alder --allow-fall") == "mayor, alder: totals set aside"
+    expect mayor_in_full() == "2700-1550, 50 left, outdated_figures"
+  })
+}
+
+test "catch-up sets a corrected total aside once its precincts have its corrections" {
+  with_newsroom(() => {
+    precincts_before_corrected_total()
+    second_correction()
+    expect poll_of([corrected(part("P1", 125, 140, 0), 125), part("P3", 140, 0, 1500)]) == ""
+    expect output("catch-up night") == "mayor, alder: totals set aside, 100 added"
+    expect mayor_in_full() == "1440-1650, 1210 left"
+  })
+}
+
+test "catch-up doesn't undo the approval of a lower total" {
+  with_newsroom(() => {
+    quiet_polls([[limit(120, 1700), part("P1", 125, 1400, 100)]])
+    expect poll_of([total("P1", 130, 140, 100)]) == "1 report is held."
+    editor("approve", 1)
+    expect reason_for_skip() == would_be_outdated and mayor_in_full() == "140-100, 1460 left"
+  })
+}
