@@ -180,6 +180,13 @@ pub fn Desk.catch_up(edit self, election: Election, allow_fall: Bool) -> CatchUp
     }
   }
 
+  // Rule 17 in NOTES.md.
+  claim every race: Race {
+    if @totals_set_aside.has(race) != (old @totals_set_aside).has(race) {
+      not @view_of(race).is_outdated()
+    }
+  }
+
   claim every gain in result.switched {
     gain.ballots
         == @view_of(gain.race).on_map(:ballots) - (old self).view_of(gain.race).on_map(:ballots)

@@ -244,6 +244,19 @@ test "after any step, a catch-up adds to the map just the ballots that it report
   }
 }
 
+test "after any step, a catch-up switches no county onto outdated figures" (
+  steps: List<Step>,
+  allow_fall: Bool,
+) {
+  var night = Night {}
+  for step in steps {
+    night.play(step)
+    var state = copy night.desk
+    if state.catch_up(night.setup, allow_fall).switched.is_empty() { continue }
+    expect not night.written(state).cautions.has(:outdated_figures)
+  }
+}
+
 // doubts.tests checks which corrections are remembered and overruled.
 fn Night.lacks_stale(self, parts: [Report]) -> Bool {
   @twin.returns_in(mayor).stale_corrections.latest.any((subject, stale) => {
