@@ -1,8 +1,7 @@
 # Notes
 
 ## Open questions
-Figures are Ash/Birch. Both are about `catch-up` in a county whose totals are set aside.
-- Should it ever restore a total in place of a newer part? Say the parts come to 2,700 ballots, one of them is dated 02:45, and a total of 2,800 is dated 02:40. Then 100 are waiting, but rule 2 forbids the switch, as it does for `restore`. So it's skipped, even with `--allow-fall`, and the exit code is 1.
+Figures are Ash/Birch. This is about `catch-up` in a county whose totals are set aside.
 - Should it leave a held total aside? Say you set aside a total of 1,400/200 that's held on the map, because its P1 of 1,300/100 was a typo. That total has ballots waiting, so `catch-up` restores it, with its hold and the caution `held_report`. Rejecting the total first prevents that.
 
 ## Rules that must always hold
@@ -87,7 +86,7 @@ Totals that are set aside
 - The county shows all its accepted precincts and batches (its parts), and no total.
 - A `set-aside` or a `restore` is refused for all its contests if any would lose ballots or a choice's votes, unless `--allow-fall` is given. Restoring is always refused if a total would take the place of a newer part. Each contest that's in the way is named, and one that's already as asked never is.
 - Either covers the contests that election.json has for the county at that time, even if there are none. One that's added later isn't set aside, and one that's taken out and put back is as it was.
-- `catch-up` switches each contest and county that has ballots waiting, and skips just those where a `set-aside` or a `restore` of that contest alone would be refused. It names those in `behind`'s order. It writes the map even if it switches nothing.
+- `catch-up` switches each contest and county that has ballots waiting, and skips just those where a `set-aside` or a `restore` of that contest alone would be refused, or would break rule 17, even if the county is outdated already. It names those in `behind`'s order, with a fall as the reason only if `--allow-fall` would help. It writes the map even if it switches nothing.
 - A total's hold gives no `held_report`, and `poll` doesn't count it. It's listed under its id as set aside, and can be decided on.
 - The limit is unknown just when there's none, or the parts exceed it, or the latest accepted total and the parts outside it together do.
 - The county has `outdated_figures` just when one of these is so:

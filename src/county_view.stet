@@ -4,10 +4,12 @@ part of county
 // The switch is kept outside the returns, so that it can't affect what's accepted, held or chosen.
 pub data View { known: Returns, totals_set_aside: Bool = false }
 
-// Why a county can't be switched to its parts, or back to its totals.
+// Why a county can't be switched to its parts, or back to its totals. Only a catch-up is stopped by
+// those after `fall`.
 pub table Obstacle | explanation: Str {
   newer_report     | "restoring would put a total in place of a newer report"
   fall             | "its ballots or a choice's votes would fall, which needs --allow-fall"
+  outdated         | "the switch would leave outdated figures on the map"
 }
 
 pub fn View.shown(self) -> List<Report> {
@@ -114,6 +116,22 @@ pub fn View.obstacle_to_switch(self, allow_fall: Bool) -> Obstacle? {
   (sum, inside) = (total.counts(), Counts.of(parts))
   would_fall = if @totals_set_aside { inside.exceeds(sum) } else { sum.exceeds(inside) }
   if would_fall and not allow_fall { :fall } else { none }
+}
+
+// An editor hasn't chosen the county, so a catch-up is stopped by more than a switch is.
+pub fn View.obstacle_to_catch_up(self, allow_fall: Bool) -> Obstacle? {
+  claim (result is none) == @may_catch_up(allow_fall)
+
+  // A fall is only given as the reason if allowing it would help.
+  obstacle = @obstacle_to_switch(allow_fall)
+  if obstacle is some(:newer_report) { return obstacle }
+
+  is_outdated = if @totals_set_aside { @known.is_outdated() } else { @known.are_parts_outdated() }
+  if is_outdated { :outdated } else { obstacle }
+}
+
+pub spec fn View.may_catch_up(self, allow_fall: Bool) -> Bool {
+  @may_switch(allow_fall) and not @switched().is_outdated()
 }
 
 pub spec fn View.may_switch(self, allow_fall: Bool) -> Bool {

@@ -169,7 +169,7 @@ pub fn Desk.switch_totals(edit self, races: [Race], switch: Switch, allow_fall: 
   }
 }
 
-// Switches each race that has ballots waiting, unless that race's own switch would be refused.
+// Switches each race that has ballots waiting, unless something stands in its way.
 pub fn Desk.catch_up(edit self, election: Election, allow_fall: Bool) -> CatchUp {
   claim identical(self, Desk { ..old self, totals_set_aside: @totals_set_aside })
 
@@ -198,7 +198,7 @@ pub fn Desk.catch_up(edit self, election: Election, allow_fall: Bool) -> CatchUp
     is_switched = any gain in result.switched { gain.race == race }
     is_skipped = any each in result.skipped { each.0 == race }
     is_due = is_in(election, race) and (old self).view_of(race).gain() > 0
-    may_switch = (old self).view_of(race).may_switch(allow_fall)
+    may_switch = (old self).view_of(race).may_catch_up(allow_fall)
     is_switched == (is_due and may_switch)
       and is_skipped == (is_due and not may_switch)
       and is_switched == (@totals_set_aside.has(race) != (old @totals_set_aside).has(race))
@@ -228,7 +228,7 @@ fn Desk.plan_catch_up(self, election: Election, allow_fall: Bool) -> CatchUp {
 
   claim every race: Race {
     is_due = is_in(election, race) and @view_of(race).gain() > 0
-    may_switch = @view_of(race).may_switch(allow_fall)
+    may_switch = @view_of(race).may_catch_up(allow_fall)
     (any gain in result.switched { gain.race == race }) == (is_due and may_switch)
       and (any each in result.skipped { each.0 == race }) == (is_due and not may_switch)
   }
@@ -238,13 +238,13 @@ fn Desk.plan_catch_up(self, election: Election, allow_fall: Bool) -> CatchUp {
   for index, (race, waiting) in behind {
     invariant every other: Race {
       is_due = @view_of(other).gain() > 0 and any earlier in 0..index { behind[earlier].0 == other }
-      may_switch = @view_of(other).may_switch(allow_fall)
+      may_switch = @view_of(other).may_catch_up(allow_fall)
       (any gain in plan.switched { gain.race == other }) == (is_due and may_switch)
         and (any each in plan.skipped { each.0 == other }) == (is_due and not may_switch)
     }
 
     if waiting == 0 { continue }
-    if @view_of(race).obstacle_to_switch(allow_fall) is some(obstacle) {
+    if @view_of(race).obstacle_to_catch_up(allow_fall) is some(obstacle) {
       plan.skipped.push((race, obstacle))
     } else {
       switch: Switch = if @totals_set_aside.has(race) { :restore } else { :set_aside }

@@ -94,6 +94,8 @@ fn Night.catch_up(edit self, allow_fall: Bool) {
     CatchUp {}
   } else if hides_newer(before, after) {
     CatchUp { skipped: [(mayor, :newer_report)] }
+  } else if @is_outdated(not @is_set_aside) {
+    CatchUp { skipped: [(mayor, :outdated)] }
   } else if come_to_more(before, after) and not allow_fall {
     CatchUp { skipped: [(mayor, :fall)] }
   } else {
@@ -137,7 +139,9 @@ fn Night.ballots_with_latest_total(self, parts: [Report]) -> Int {
   votes([sum] + outside).sum()
 }
 
-fn Night.are_outdated(self, parts: [Report]) -> Bool {
+fn Night.is_outdated(self, is_set_aside: Bool) -> Bool {
+  if not is_set_aside { return @written(@twin).cautions.has(:outdated_figures) }
+  parts = @shown(true)
   @totals_contradict(parts)
     or @lacks_stale(parts)
     or shows_doubted_part(@twin.returns_in(mayor), parts)
@@ -202,7 +206,7 @@ test "while totals are set aside, the figures, the limit and the cautions are th
 
     is_held = night.twin.holds().any(((_, hold)) => hold.report.scope is not :total(_))
     expect written.cautions.has(:held_report) == is_held
-    expect written.cautions.has(:outdated_figures) == night.are_outdated(parts)
+    expect written.cautions.has(:outdated_figures) == night.is_outdated(true)
     expect written.unbeatable
       == (written.cautions.is_empty() and left is some(ballots) and figures.margin > ballots)
   }
