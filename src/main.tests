@@ -1094,11 +1094,12 @@ test "catch-up skips a total that's older than one of its precincts, even if a f
   })
 }
 
-test "a held total that catch-up restores keeps its hold and its caution" {
+test "a held total is only restored by name, and keeps its hold and its caution" {
   with_newsroom(() => {
     reject_typo_inside_total()
     _ = output("set-aside night alder --allow-fall")
-    expect output("catch-up night") == "mayor, alder: totals restored, 4400 added"
+    expect reason_for_skip() == total_is_held
+    expect output("restore night alder --contest mayor") == "mayor, alder: totals restored"
     expect held_ids() == [2] and mayor_in_full() == "4700-1300, 100 left, held_report"
   })
 }
@@ -1247,6 +1248,7 @@ fn reason_for_skip() -> Text {
 }
 
 const would_be_outdated = "the switch would leave outdated figures on the map"
+const total_is_held = "its total is held, and waits for an editor"
 
 // P1 was really 140/0, but only the total says so.
 fn precincts_before_corrected_total() {
@@ -1288,5 +1290,30 @@ test "catch-up doesn't undo the approval of a lower total" {
     expect poll_of([total("P1", 130, 140, 100)]) == "1 report is held."
     editor("approve", 1)
     expect reason_for_skip() == would_be_outdated and mayor_in_full() == "140-100, 1460 left"
+  })
+}
+
+test "catch-up doesn't set a held total aside until an editor has decided on it" {
+  with_newsroom(() => {
+    quiet_polls([[limit(120, 2000), total("P1 P2", 130, 440, 500)]])
+    expect poll_of([part("P1", 129, 1400, 100), part("P2", 129, 40, 400)]) == "1 report is held."
+    expect reason_for_skip() == total_is_held
+    expect mayor_in_full() == "440-500, 1060 left, held_report" and waiting() == 1000
+
+    editor("approve", 1)
+    expect reason_for_skip() == would_be_outdated
+  })
+}
+
+test "catch-up doesn't restore a held total that an editor has set aside" {
+  with_newsroom(() => {
+    early = [limit(120, 6000), part("P1", 130, 300, 100), part("P2", 130, 400, 100)]
+    quiet_polls([early, [total("P1 P2 P3", 141, 4700, 300)]])
+    expect poll_of([part("P3", 140, 4000, 100)]) == "2 reports are held."
+    expect output("set-aside night alder --allow-fall") == "mayor, alder: totals set aside"
+    expect reason_for_skip() == total_is_held and mayor() == "700-200" and switches() == [true]
+
+    editor("approve", 2)
+    expect output("catch-up night") == "mayor, alder: totals restored, 4100 added"
   })
 }
