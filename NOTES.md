@@ -22,7 +22,7 @@ These hold whether or not a county's totals are set aside.
 14. After restoring, the figures, cautions and holds are those that the same reports and decisions would have given with no switch.
 15. `catch-up` never lowers a county's ballots, and each number that it prints is what that county gained in that contest.
 16. A crash leaves all of a `catch-up`'s switches saved, or none.
-17. `catch-up` never switches a county onto outdated figures.
+17. `catch-up` never switches a county onto outdated figures, or onto or off a total that's held.
 
 ## Other rules
 Reports

@@ -58,6 +58,8 @@ pub spec fn Returns.keeps_hold_of(self, earlier: Returns) -> Bool {
     or (@hold_in_use is some(now) and now.id == before.id and now.report.has_figures_of(total))
 }
 
+pub spec fn Returns.holds_total_on_map(self) -> Bool { @hold_in_use is not none }
+
 // The total on the map is held if there are grounds against it, and no other total has that hold.
 pub spec fn Returns.holds_doubted_total(self) -> Bool {
   if @hold_in_use is some(hold) { return @total_in_use == hold.report }

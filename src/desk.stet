@@ -183,7 +183,7 @@ pub fn Desk.catch_up(edit self, election: Election, allow_fall: Bool) -> CatchUp
   // Rule 17 in NOTES.md.
   claim every race: Race {
     if @totals_set_aside.has(race) != (old @totals_set_aside).has(race) {
-      not @view_of(race).is_outdated()
+      not @view_of(race).is_outdated() and not @returns_in(race).holds_total_on_map()
     }
   }
 

@@ -248,7 +248,7 @@ test "after any step, a catch-up adds to the map just the ballots that it report
   }
 }
 
-test "after any step, a catch-up switches no county onto outdated figures" (
+test "after any step, a catch-up leaves no outdated figures, and moves no held total" (
   steps: List<Step>,
   allow_fall: Bool,
 ) {
@@ -258,6 +258,10 @@ test "after any step, a catch-up switches no county onto outdated figures" (
     var state = copy night.desk
     if state.catch_up(night.setup, allow_fall).switched.is_empty() { continue }
     expect not night.written(state).cautions.has(:outdated_figures)
+
+    shown = night.desk.view_of(mayor).shown() + state.view_of(mayor).shown()
+    expect not state.holds()
+      .any(((_, hold)) => hold.report.scope is :total(_) and shown.has(hold.report))
   }
 }
 
