@@ -1,8 +1,8 @@
 # Notes
 
 ## Open questions
-Figures are Ash/Birch. This is about `catch-up` in a county whose totals are set aside.
-- Should it leave a held total aside? Say you set aside a total of 1,400/200 that's held on the map, because its P1 of 1,300/100 was a typo. That total has ballots waiting, so `catch-up` restores it, with its hold and the caution `held_report`. Rejecting the total first prevents that.
+Figures are Ash/Birch.
+- Should `catch-up` also skip a county whose newest total was held on arrival? Say a total of 600/600 is on the map, newer precincts come to 800/1,900, and a total of 9,000/600 is held as a jump. The total on the map isn't held, so `catch-up` sets it aside. The other total's hold then gives no caution, and Birch can be marked before you've looked at it.
 
 ## Rules that must always hold
 These hold whether or not a county's totals are set aside.
@@ -22,7 +22,7 @@ These hold whether or not a county's totals are set aside.
 14. After restoring, the figures, cautions and holds are those that the same reports and decisions would have given with no switch.
 15. `catch-up` never lowers a county's ballots, and each number that it prints is what that county gained in that contest.
 16. A crash leaves all of a `catch-up`'s switches saved, or none.
-17. `catch-up` never switches a county onto outdated figures, or onto or off a total that's held.
+17. `catch-up` never switches a county onto outdated figures, or onto or off a total that's held on the map.
 
 ## Other rules
 Reports

@@ -39,7 +39,12 @@ If the state stops, its last total can hide newer precincts all night. `behind` 
 - A total's hold gives no caution meanwhile, and `poll` doesn't count it. `holds` still lists it, and you can decide on it.
 - A total can still show that the limit is too low, or that the parts are outdated. [NOTES.md](NOTES.md) says when.
 
-`catch-up` makes every switch that adds ballots: it sets the totals aside, or restores them if they're set aside already. It skips a contest in a county if a choice's votes would fall there, unless you give `--allow-fall`, and always if a total would take the place of a newer report, or the county would then have `outdated_figures`. It names those on standard error, and still switches the rest. A total that's held on the map is restored like any other, with its caution, so reject one that you want to stay off.
+`catch-up` makes every switch that adds ballots: it sets the totals aside, or restores them if they're set aside already. It skips a contest in a county if a choice's votes would fall there, unless you give `--allow-fall`, and always if:
+- a total would take the place of a newer report;
+- its total is held on the map, or would be once restored; or
+- the county would then have `outdated_figures`.
+
+It names those on standard error, and still switches the rest. In the last two cases, you can still use `set-aside` or `restore`.
 
 ## The folder
 

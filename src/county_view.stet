@@ -9,6 +9,7 @@ pub data View { known: Returns, totals_set_aside: Bool = false }
 pub table Obstacle | explanation: Str {
   newer_report     | "restoring would put a total in place of a newer report"
   fall             | "its ballots or a choice's votes would fall, which needs --allow-fall"
+  held_total       | "its total is held, and waits for an editor"
   outdated         | "the switch would leave outdated figures on the map"
 }
 
@@ -125,13 +126,14 @@ pub fn View.obstacle_to_catch_up(self, allow_fall: Bool) -> Obstacle? {
   // A fall is only given as the reason if allowing it would help.
   obstacle = @obstacle_to_switch(allow_fall)
   if obstacle is some(:newer_report) { return obstacle }
+  if @known.hold_in_use is not none { return :held_total }
 
   is_outdated = if @totals_set_aside { @known.is_outdated() } else { @known.are_parts_outdated() }
   if is_outdated { :outdated } else { obstacle }
 }
 
 pub spec fn View.may_catch_up(self, allow_fall: Bool) -> Bool {
-  @may_switch(allow_fall) and not @switched().is_outdated()
+  @may_switch(allow_fall) and not @known.holds_total_on_map() and not @switched().is_outdated()
 }
 
 pub spec fn View.may_switch(self, allow_fall: Bool) -> Bool {

@@ -133,3 +133,14 @@ test "a catch-up doesn't restore a total in place of a newer report" (allow_fall
     == CatchUp { skipped: [(mayor, :newer_report)] }
   expect state.totals_set_aside.has(mayor)
 }
+
+test "a catch-up skips only the race whose total is held on the map" (allow_fall: Bool) {
+  var state = desk_with([row(total("M1 M2", 5, 10, 10))] + hiding(judge, 10, 17))
+  held_on_arrival = row(total("M1 M2", 9, 9000, 10), "judge")
+  deliver(edit state, :county, [row(part("M1", 4, 90, 10)), held_on_arrival])
+  expect state.holds().size == 2
+  expect state.catch_up(spring_election(), allow_fall) == CatchUp {
+    switched: [Gain { race: judge, switch: :set_aside, ballots: 7 }],
+    skipped: [(mayor, :held_total)],
+  }
+}

@@ -94,6 +94,8 @@ fn Night.catch_up(edit self, allow_fall: Bool) {
     CatchUp {}
   } else if hides_newer(before, after) {
     CatchUp { skipped: [(mayor, :newer_report)] }
+  } else if @twin.holds().any(((_, hold)) => @shown(false).has(hold.report)) {
+    CatchUp { skipped: [(mayor, :held_total)] }
   } else if @is_outdated(not @is_set_aside) {
     CatchUp { skipped: [(mayor, :outdated)] }
   } else if come_to_more(before, after) and not allow_fall {
