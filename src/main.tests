@@ -1317,3 +1317,28 @@ test "catch-up doesn't restore a held total that an editor has set aside" {
     expect output("catch-up night") == "mayor, alder: totals restored, 4100 added"
   })
 }
+
+fn total_without_batch() -> Report { corrected(total("P1", 140, 310, 700), 140) }
+
+test "a corrected total that leaves out a batch is held, and gives a caution if it's approved" {
+  with_newsroom(() => {
+    early = [limit(120, 2700), part("P1", 125, 300, 700), part("M1", 125, 1400, 100)]
+    quiet_polls([early, [corrected(total("P1 M1", 130, 440, 800), 130)]])
+    expect poll_of([total_without_batch()]) == "1 report is held."
+    expect output("holds night").contains("it leaves out a precinct or batch")
+    expect mayor_in_full() == "440-800, 1460 left, held_report"
+
+    editor("approve", 1)
+    expect mayor_in_full() == "1710-800, 190 left, outdated_figures"
+    expect poll_of([corrected(part("M1", 130, 140, 100), 130)]) == ""
+    expect mayor_in_full() == "450-800, 1450 left"
+  })
+}
+
+test "a batch that has no report of its own doesn't vanish with a corrected total" {
+  with_newsroom(() => {
+    quiet_polls([[limit(120, 2700), total("P1 M1", 130, 1700, 800)]])
+    expect poll_of([total_without_batch()]) == "1 report is held."
+    expect mayor_in_full() == "1700-800, 200 left, held_report"
+  })
+}
