@@ -23,6 +23,7 @@ These hold whether or not a county's totals are set aside.
 15. `catch-up` never lowers a county's ballots, and each number that it prints is what that county gained in that contest.
 16. A crash leaves all of a `catch-up`'s switches saved, or none.
 17. `catch-up` never switches a county onto outdated figures, or onto or off a total that's held on the map.
+18. Unless an editor acts, a precinct or batch that's on the map stays on it.
 
 ## Other rules
 Reports

@@ -171,3 +171,29 @@ test "a total's correction gives a caution on its precincts, until it's known to
     }
   }
 }
+
+test "no poll takes a part off the map or out of the latest total, unless an editor let it go" (
+  steps: List<Step>,
+) {
+  var night = Night {}, approved = List<Report>()
+  for step in steps {
+    (before, last) = (night.known.shown(), night.latest_total())
+    match night.play(step) {
+      :decided(sum, :approve) if sum.scope is :total(_) => approved.push(sum)
+      :arrived(_) => {
+        if last is some(sum) {
+          expect night.latest_total() is some(latest) and sum.parts().all(own => latest.covers(own))
+        }
+
+        // An approved total may have had to wait, so it's a later one that drops the part.
+        for shown in before {
+          for own in shown.parts() {
+            expect night.known.shown().any(report => report.covers(own))
+              or approved.any(sum => sum.as_of >= shown.as_of and not sum.covers(own))
+          }
+        }
+      }
+      else => {}
+    }
+  }
+}

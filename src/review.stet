@@ -1,5 +1,5 @@
 // Decides whether a report has to wait for an editor.
-import ./reports { Counts, Measure, Report, amount_in }
+import ./reports { Counts, Measure, Part, Report, amount_in }
 
 pub table Suspicion    | explanation: Str {
   jump                 | "it adds more than one report may"
@@ -56,6 +56,11 @@ pub data Context {
 pub fn of_total(total: Report, context: Context, max_jump: u32) -> Suspicion? {
   claim (result is some(:follows_doubted))
     == (context.follows_doubted and not total.is_sum_of(context.parts))
+
+  // Nothing excuses leaving out a part of the last total.
+  claim if result is none and context.previous is some(before) {
+    every part: Part { if before.covers(part) { total.covers(part) } }
+  }
 
   // Unless its parts bear it out, it has no part in doubt, and no count in it jumps.
   claim if result is none and not total.is_sum_of(context.parts) {
