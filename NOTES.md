@@ -36,7 +36,8 @@ Reports
 
 Holds
 - A report is held if its ballots or a choice's votes rise by more than `max_jump`, even in a correction or a first report. It's also held if it lowers a count with no new correction, lacks the latest correction, or differs from an accepted report with the same time.
-- A total is also compared with the reports that it would displace. It's held if it loses a precinct or batch with no new correction, or includes one whose report is held or rejected, unless a later total has been approved.
+- A total is also compared with the reports that it would displace. It's held if it includes a precinct or batch whose report is held or rejected, unless a later total has been approved.
+- A total is held if it leaves out a precinct or batch of the last accepted total, even if it's corrected. The same goes for one of the total on the map, unless a total that's no older than that has been approved, and the latest hasn't been rejected.
 - A precinct's or a batch's figures are suspect if they don't pass review, or if an approved report replaces them with no correction. Their span runs from that report's date to the next accepted one's. An accepted report that's no lower in any count clears them.
 - A total that's dated in such a span is held, even if it arrives after the precinct's hold has ended. So is a total that's no lower than one from that span which is held or on the map. This doesn't apply if it's exactly the sum of its accepted parts, or if a total that's no older than the suspect figures has been approved.
 - While a total is held on the map, and after any total is rejected, each arriving total that's no older is held, even a corrected one. It's listed as following a doubted total, whatever else is wrong with it. This doesn't apply if it's exactly the sum of its accepted parts, or has the figures of the total on the map.
@@ -66,7 +67,7 @@ Choosing the reports
 - It has it too if a corrected or approved total has to wait, and what it would displace is older than that change. Precincts and batches are let off if they add up to that total. They're also let off if one of them has the same correction, and those that are no newer than the total don't exceed it.
 - A stale report's correction is remembered if the accepted report lacks it and has other counts, unless its figures were rejected. The contest has that caution while the report on the map that includes its precinct or batch carries neither it nor a later one. For a total's correction, that goes for any total on the map.
 - Approving a report that lacks a remembered correction in that way, and is dated no earlier than it, ends its caution for good, and that of earlier corrections to the same thing. An approval also overrules the correction of the accepted report that it replaces, but not one that's first heard of afterwards.
-- To withdraw a batch, a server corrects it to zero. One that's only dropped from a total is added beside it.
+- To withdraw a batch, a server corrects it to zero. If an editor approves a total that only drops it, its own report is added beside that.
 - A limit is unknown while the chosen reports or the latest total exceed it. It's also unknown while a waiting total, or the precincts and batches inside the total on the map if one is newer than it, would add more ballots or more votes for a choice than are left. Figures that a correction or an approval has overruled don't count for that.
 - The mark `unbeatable` is worked out afresh each time, so a correction, a raised limit or a caution can remove it.
 

@@ -29,6 +29,8 @@ A jump inside a total can't be seen until the precinct's own report arrives, so 
 
 While a total is held on the map, and after you reject any total, the totals that follow it are held too, unless their precincts and batches add up to them or they repeat the total on the map. A rejection counts until a total that's no older is accepted or approved. A rejected limit is held again if it's higher than the accepted one and comes with a later time. A correction that arrives after a newer report without it stays off the map, but gives a caution.
 
+A total that leaves out a precinct or batch of the last one is held, even if it's corrected.
+
 A total doesn't say which precinct was corrected. So after a corrected total, even a stale one, its precincts and batches give a caution whenever they're on the map themselves, until the feeds show that they have the correction or you approve a total without it.
 
 ## Setting a county's totals aside

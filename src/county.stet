@@ -513,7 +513,18 @@ fn Returns.context_of(self, total: Report) -> review.Context {
       total.covers(part) and slot.is_doubted_at(total.as_of, settled: @total.approved_as_of)
     }),
     follows_doubted: @follows_doubted(total),
+    drops_shown_part: @drops_shown_part(total),
   }
+}
+
+// The total on the map needn't be the last that was accepted, which may be waiting or rejected.
+fn Returns.drops_shown_part(self, total: Report) -> Bool {
+  shown = @total_in_use else return false
+
+  // Once an editor has approved a total since, it's the latest that says which parts to keep.
+  is_approved_since = @total.approved_as_of is some(approved) and approved >= shown.as_of
+  if is_approved_since and @total.accepted is not none { return false }
+  not total.includes_all_of(shown)
 }
 
 // Whether a new total may have the mistake of one that's held on the map or was rejected.

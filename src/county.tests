@@ -666,3 +666,22 @@ test "rejecting a total forgets its correction, unless an accepted total has tha
   evening.poll([corrected(total("P1 P2", 5, 55, 20), 5)])
   expect evening.held().is_empty() and evening.returns.is_outdated() == has_another
 }
+
+test "a total has to keep the parts of the one on the map, even if a later one was rejected" {
+  (shown, waiting) = (total("P1 M1", 5, 30, 30), total("P1 P2 M1", 6, 40, 40))
+  var evening = evening_after([shown, part("P2", 9, 5, 5), waiting])
+  evening.poll([part("P2", 10, 150, 5), total("P1 P2 M1", 11, 40, 40)])
+  evening.decide(2, :reject)
+  evening.poll([part("P1", 12, 9, 9), corrected(total("P1", 13, 9, 9), 13)])
+  expect evening.held() == [(1, :jump), (3, :loses_part)] and evening.returns.shown().has(shown)
+}
+
+test "once a total that drops a batch is approved, the next may drop it too, though it had to wait" {
+  shown = total("P1 M1", 5, 30, 30)
+  var evening = evening_after([shown, part("P2", 9, 5, 5), total("P1 P2", 6, 40, 40)])
+  evening.decide(1, :approve)
+  expect evening.returns.shown().has(shown)
+
+  evening.poll([total("P1 P2", 10, 41, 40)])
+  expect evening.held().is_empty() and evening.returns.shown() == [total("P1 P2", 10, 41, 40)]
+}

@@ -106,6 +106,14 @@ test "a total jumps over what it displaces only by building on an earlier one th
   steps: List<Step>,
 ) {
   var night = Night {}
+
+  // Few nights come to have a waiting total by chance.
+  if each(false, true) {
+    for report in [part("P1", 4, 0, 0), total("P1", 3, 1, 1)] {
+      night.known.receive([report], max_jump, edit night.next_id)
+    }
+  }
+
   for step in steps {
     before = night.known.shown()
     last = night.known.accepted_for(:total(Set()))

@@ -51,6 +51,7 @@ pub data Context {
   has_revised_part: Bool,   // one was corrected or approved since the last total
   has_doubted_part: Bool,   // one has a report that's held, rejected or suspect
   follows_doubted: Bool,    // a total that's no later is held on the map, or its rejection counts
+  drops_shown_part: Bool,   // it leaves out one that the total on the map has to keep
 }
 
 pub fn of_total(total: Report, context: Context, max_jump: u32) -> Suspicion? {
@@ -59,7 +60,9 @@ pub fn of_total(total: Report, context: Context, max_jump: u32) -> Suspicion? {
 
   // Nothing excuses leaving out a part of the last total.
   claim if result is none and context.previous is some(before) {
-    every part: Part { if before.covers(part) { total.covers(part) } }
+    every part: Part {
+      if before.covers(part) { total.covers(part) }
+    }
   }
 
   // Unless its parts bear it out, it has no part in doubt, and no count in it jumps.
@@ -82,13 +85,14 @@ pub fn of_total(total: Report, context: Context, max_jump: u32) -> Suspicion? {
   if context.follows_doubted and not is_borne_out { return :follows_doubted }
   if context.previous is some(before) {
     if before.as_of == total.as_of { return :conflict }
-    if loses_part(before, total) { return :loses_part }
+    if not total.includes_all_of(before) { return :loses_part }
     if before.correction is some(correction) and not total.reflects(correction) {
       is_in_parts = context.parts.any(part => part.reflects(correction))
       if not (is_borne_out and is_in_parts) { return :lacks_correction }
     }
   }
 
+  if context.drops_shown_part { return :loses_part }
   if is_borne_out and context.has_revised_part { return none }
   if lowers_count(total, context) { return :drop }
   if is_borne_out { return none }
@@ -167,10 +171,6 @@ pub fn of_limit(limit: Report, previous: Report?, max_jump: u32) -> Suspicion? {
 
 fn is_between(date: Moment, after: Moment?, up_to: Moment) -> Bool {
   date <= up_to and not (after is some(start) and date <= start)
-}
-
-fn loses_part(before: Report, total: Report) -> Bool {
-  not total.is_corrected_after(before.as_of) and before.parts().any(part => not total.covers(part))
 }
 
 fn lowers_count(total: Report, context: Context) -> Bool {

@@ -7,6 +7,7 @@ const nothing_known = Context {
   has_revised_part: false,
   has_doubted_part: false,
   follows_doubted: false,
+  drops_shown_part: false,
 }
 
 fn after_part(previous: Report, report: Report) -> Suspicion? { of_part(report, previous, 100) }
@@ -82,7 +83,7 @@ test "a total can't bring in a part that's in doubt, or quietly lose one" {
   context = Context { ..nothing_known, has_doubted_part: true }
   expect of_total(total("P1", 9, 50, 40), context, 100) == :doubted_part
   expect after_total(total("P1 M1", 0, 5, 5), [], total("P1", 1, 5, 5)) == :loses_part
-  expect after_total(total("P1 M1", 0, 5, 5), [], corrected(total("P1", 1, 5, 5), 1)) is none
+  expect after_total(total("P1 M1", 0, 5, 5), [], corrected(total("P1", 1, 5, 5), 1)) == :loses_part
 }
 
 test "a limit may rise freely, and fall by up to the allowed jump" {
