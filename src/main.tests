@@ -1342,3 +1342,21 @@ test "a batch that has no report of its own doesn't vanish with a corrected tota
     expect mayor_in_full() == "1700-800, 200 left, held_report"
   })
 }
+
+test "a limit's correction gives a caution if it's stale, and holds a later limit that lacks it" {
+  with_newsroom(() => {
+    stale = corrected(limit(135, 3000), 135)
+    quiet_polls([[part("P1", 130, 600, 300), limit(140, 1000)], [stale], []])
+    if each(false, true) { _ = output("set-aside night alder") }
+    expect mayor_in_full() == "600-300, 100 left, outdated_figures"
+    expect poll_of([corrected(limit(145, 3000), 135)]) == ""
+    expect mayor_in_full() == "600-300, 2100 left"
+
+    expect poll_of([limit(150, 1000)]) == "1 report is held."
+    expect output("holds night").contains("limit: it doesn't carry the latest correction")
+    expect mayor_in_full() == "600-300, 2100 left, held_report"
+    editor("approve", 1)
+    expect mayor_in_full() == "600-300 unbeatable, 100 left"
+    expect poll_of([stale]) == "" and mayor_in_full() == "600-300 unbeatable, 100 left"
+  })
+}
