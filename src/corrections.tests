@@ -3,7 +3,7 @@
 import ./county { Returns, View }
 import ./election { MaxJump }
 import ./reports { Report }
-import ./samples { corrected, part, part_named, total }
+import ./samples { corrected, limit, part, part_named, total }
 import ./slot { Decision }
 
 // With so few values, times often tie, figures often repeat, and totals often match their parts.
@@ -197,3 +197,51 @@ test "no poll takes a part off the map or out of the latest total, unless an edi
     }
   }
 }
+
+type LimitStep = send(Age, max_ballots: Votes, corrected: Age?) | decide(pick: u8, Decision)
+
+// Sends the limit, or else a precinct with as many ballots.
+fn Night.play_as(edit self, step: LimitStep, is_limit: Bool) -> Event {
+  @steps += 1
+  match step {
+    :send(age, ballots, correction_age) => {
+      at = @now() - age
+      @send(
+        if is_limit { limit(at, ballots) } else { part("P1", at, ballots, 0) },
+        age,
+        correction_age,
+      )
+    }
+    :decide(pick, decision) => @decide(pick, decision)
+  }
+}
+
+// A limit may fall with no new correction, and a higher one is held again after its rejection.
+fn Night.has_rule_of_its_own(self, sent: Report) -> Bool {
+  current = @known.accepted_for(:limit) else return false
+  if @is_rejected(sent) { return sent.ballots > current.ballots }
+
+  is_old_copy = current.correction is some(last) and not carries(sent, last.at)
+  is_fall = sent.as_of > current.as_of and sent.ballots < current.ballots
+  is_fall and not is_old_copy and not sent.is_corrected_after(current.as_of)
+}
+
+test "a limit's corrections are treated like a precinct's" (steps: List<LimitStep>) {
+  var night = Night {}, twin = Night {}
+  for step in steps {
+    var next = copy night
+    if next.play_as(step, is_limit: true) is :arrived(sent) and night.has_rule_of_its_own(sent) {
+      continue
+    }
+
+    night = next
+    _ = twin.play_as(step, is_limit: false)
+    expect night.held() == twin.held()
+    expect night.known.limit.accepted?.ballots == twin.known.shown().first()?.ballots
+    for totals_set_aside in [false, true] {
+      expect night.view(totals_set_aside).is_outdated() == twin.known.is_outdated()
+    }
+  }
+}
+
+fn Night.held(self) -> List<Text> { @known.holds().map(hold => "{hold.id}: {hold.suspicion}") }

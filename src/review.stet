@@ -159,7 +159,13 @@ pub spec fn come_to_more(parts: [Report], total: Report, settled: Moment?) -> Bo
 pub fn of_limit(limit: Report, previous: Report?, max_jump: u32) -> Suspicion? {
   claim (result is none)
     == if previous is some(before) {
-      before.as_of != limit.as_of and limit.ballots + max_jump >= before.ballots
+      before.as_of != limit.as_of
+        and limit.ballots + max_jump >= before.ballots
+        and if before.correction is some(last) {
+          limit.correction is some(own) and own.at >= last.at
+        } else {
+          true
+        }
     } else {
       true
     }
