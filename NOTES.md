@@ -44,7 +44,7 @@ Holds
 - A rejection counts from the date that its total had then, and from that of any accepted copy. It stops counting once a total that's no older is accepted or approved after it. Repeats of the rejected figures neither move nor revive it.
 - A total's jump is measured from the reports that it would displace, or from the last accepted total if none of its parts has been corrected or approved since.
 - A total that's exactly the sum of its accepted parts isn't a jump, and may fall if one of them has been corrected or approved since the last total.
-- A limit is held if it falls by more than `max_jump.total`, or differs from one with the same time.
+- A limit is held if it falls by more than `max_jump.total`, lacks the accepted limit's correction, or differs from one with the same time.
 - A hold ends by itself when a newer report is accepted, or the held one passes review later. Other figures with the same time don't end it. If newer figures are held too, they take its place under a new id.
 - Rejected figures are ignored from then on. An editor can still approve their id, unless a newer report has been accepted.
 - But a rejected limit is held again, under a new id, if it's higher than the accepted one and dated later than it was when last rejected. Approving it takes back all its rejections.
@@ -65,7 +65,7 @@ Choosing the reports
 - Until then, a newer precinct inside a total isn't shown. If it's a correction, the contest has the caution `outdated_figures`.
 - It also has that caution if the total on the map doesn't carry the correction of one of its precincts or batches, unless a total that's no older than that correction has been approved.
 - It has it too if a corrected or approved total has to wait, and what it would displace is older than that change. Precincts and batches are let off if they add up to that total. They're also let off if one of them has the same correction, and those that are no newer than the total don't exceed it.
-- A stale report's correction is remembered if the accepted report lacks it and has other counts, unless its figures were rejected. The contest has that caution while the report on the map that includes its precinct or batch carries neither it nor a later one. For a total's correction, that goes for any total on the map.
+- A stale report's correction is remembered if the accepted report lacks it and has other counts, unless its figures were rejected. The contest has that caution while the report on the map that includes its precinct or batch carries neither it nor a later one. For a total's correction, that goes for any total on the map, and for a limit's, for the accepted limit.
 - Approving a report that lacks a remembered correction in that way, and is dated no earlier than it, ends its caution for good, and that of earlier corrections to the same thing. An approval also overrules the correction of the accepted report that it replaces, but not one that's first heard of afterwards.
 - To withdraw a batch, a server corrects it to zero. If an editor approves a total that only drops it, its own report is added beside that.
 - A limit is unknown while the chosen reports or the latest total exceed it. It's also unknown while a waiting total, or the precincts and batches inside the total on the map if one is newer than it, would add more ballots or more votes for a choice than are left. Figures that a correction or an approval has overruled don't count for that.
@@ -92,7 +92,7 @@ Totals that are set aside
 - A total's hold gives no `held_report`, and `poll` doesn't count it. It's listed under its id as set aside, and can be decided on.
 - The limit is unknown just when there's none, or the parts exceed it, or the latest accepted total and the parts outside it together do.
 - The county has `outdated_figures` just when one of these is so:
-  - A part lacks its own remembered correction, which no approval has overruled.
+  - A part or the limit lacks its own remembered correction, which no approval has overruled.
   - A part belongs to a total whose correction is remembered, and hasn't ended.
   - The latest accepted total, or a held one, has a correction. One of its accepted parts is older than the correction, and none carries a correction with that very time.
   - The latest accepted total isn't held, and its accepted parts that are dated no later than it come to more ballots, or more votes for a choice. A hold on a later copy of it doesn't count.

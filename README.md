@@ -27,7 +27,7 @@ The exit code is 1 if a server failed or a report was refused (the map is still 
 
 A jump inside a total can't be seen until the precinct's own report arrives, so until then the total may be on the map and support the mark `unbeatable`. If that report is then held, or the precincts and batches come to more than the total, the total gets a hold of its own. Only reports dated no later than the total count for this. The total stays on the map with a caution. Approving it keeps it there, and rejecting it puts the county back on its accepted precincts and batches. A total that may still have a precinct's typo is held even after the county has mended that precinct.
 
-While a total is held on the map, and after you reject any total, the totals that follow it are held too, unless their precincts and batches add up to them or they repeat the total on the map. A rejection counts until a total that's no older is accepted or approved. A rejected limit is held again if it's higher than the accepted one and comes with a later time. A correction that arrives after a newer report without it stays off the map, but gives a caution.
+While a total is held on the map, and after you reject any total, the totals that follow it are held too, unless their precincts and batches add up to them or they repeat the total on the map. A rejection counts until a total that's no older is accepted or approved. A rejected limit is held again if it's higher than the accepted one and comes with a later time. A correction that arrives after a newer report without it stays off the map, but gives a caution. That goes for a limit's too, and a later limit that lacks the accepted one's correction is held.
 
 A total that leaves out a precinct or batch of the last one is held, even if it's corrected.
 
@@ -125,8 +125,8 @@ Proved:
 - **A rejected total (8).** Rejecting a total takes its figures off the map at once, even an earlier copy of them. No poll or decision brings them back, except their own approval. The same goes for any other rejected report, unless an earlier copy had been accepted. Figures that differ by one vote count as new.
 - **The totals after a doubted one (10).** While a total is held on the map or its rejection counts, an arriving total that's no older is accepted only if it's the sum of its accepted parts or has the figures of the total on the map. Any total's rejection counts until a total that's no older is accepted or approved. This is proved of each report and each decision.
 - **A higher limit.** One that's later and higher than the accepted one is accepted or held, unless a limit that's no older is held already, or it was rejected with that time or a later one. Recording the time of a rejection is only tested.
-- **A stale correction (11).** Once it's remembered, no poll forgets it, except for a later correction to the same thing. Until it's overruled, the contest has a caution whenever a report on the map that it bears on lacks it. Which corrections are remembered, which reports count as lacking one, and which approvals overrule it, are only tested. A limit's correction is never remembered.
-- **Totals that are set aside (13).** The county shows no total, and its ballots and votes are exactly the sum of its accepted parts. Its `uncounted_at_most` is known just when there's a limit that covers them, and also covers the latest accepted total together with the parts outside it. It's outdated in just the four ways that NOTES.md gives. No poll, and no decision on a hold, switches it.
+- **A stale correction (11).** Once it's remembered, no poll forgets it, except for a later correction to the same thing. Until it's overruled, the contest has a caution whenever a report on the map that it bears on lacks it. Which corrections are remembered, which reports count as lacking one, and which approvals overrule it, are only tested.
+- **Totals that are set aside (13).** The county shows no total, and its ballots and votes are exactly the sum of its accepted parts. Its `uncounted_at_most` is known just when there's a limit that covers them, and also covers the latest accepted total together with the parts outside it. It's outdated in just the ways that NOTES.md gives. No poll, and no decision on a hold, switches it.
 - **A switch (14).** A `set-aside` or a `restore` is made in all its contests or none, and changes nothing else on the desk. It's refused just when a count would fall without `--allow-fall`, or a total would take the place of a newer part. A county's `ballots_waiting` is what a switch would add to its ballots, or else 0.
 - **Catching up (15, 16).** It lowers no county's ballots, nor a choice's votes without `--allow-fall`. Each number that it reports is what that county gained in that contest. It switches just the contests and counties that have ballots waiting and whose own switch wouldn't be refused, and reports the others with ballots waiting as skipped. It changes nothing else on the desk, updates the folder at most once, and calls no server.
 

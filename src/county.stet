@@ -152,6 +152,9 @@ pub fn Returns.is_outdated(self) -> Bool {
       or every report in @shown() { not stale_corrections.lacks(report, subject, stale.at) }
   }
 
+  // Nor can the limit, nor a part of a total whose correction stands.
+  claim result or not (@has_outdated_limit() or @shows_doubted_part(@total_in_use))
+
   if @lacks_stale_correction(@total_in_use) { return true }
   if @may_undo_total_correction(@total_in_use) { return true }
   if @total_in_use is some(total) {
@@ -473,7 +476,7 @@ fn Returns.note_outcome(edit self, report: Report, outcome: Outcome, rejections:
   slot = match report.scope {
     :part(part) => @parts.get(part) else return
     :total(_) => @total
-    :limit => return
+    :limit => @limit
   }
 
   // Rejected figures are ignored, along with their correction.
@@ -676,8 +679,13 @@ fn Returns.lacks_part_correction(self, total: Report) -> Bool {
   })
 }
 
-// Whether this total, or a part outside it, lacks a stale correction that no editor has overruled.
+// Whether the limit, this total or a part outside it lacks a stale correction that no editor has
+// overruled.
 fn Returns.lacks_stale_correction(self, total: Report?) -> Bool {
+  if @stale_corrections.of_limit is some(stale) and @limit.accepted is some(limit) {
+    if not stale.is_overruled and not limit.carries(stale.at) { return true }
+  }
+
   @stale_corrections.latest.any((subject, stale) => {
     shown = if subject is some(part) and not (total is some(sum) and sum.covers(part)) {
       @accepted_for(:part(part))

@@ -525,7 +525,8 @@ test "a stale correction gives no caution if the accepted report has it, or has 
   expect after_polls([newer, stale]).is_outdated()
   expect not after_polls([corrected(newer, each(5, 6)), stale]).is_outdated()
   expect not after_polls([part("P1", 9, 9, 10), stale]).is_outdated()
-  expect not after_polls([limit(9, 100), corrected(limit(5, 50), 5)]).is_outdated()
+  expect after_polls([limit(9, 100), corrected(limit(5, 50), 5)]).is_outdated()
+  expect not after_polls([limit(9, 50), corrected(limit(5, 50), 5)]).is_outdated()
 }
 
 test "a stale correction's caution follows whichever report on the map has the precinct" {
@@ -684,4 +685,16 @@ test "once a total that drops a batch is approved, the next may drop it too, tho
 
   evening.poll([total("P1 P2", 10, 41, 40)])
   expect evening.held().is_empty() and evening.returns.shown() == [total("P1 P2", 10, 41, 40)]
+}
+
+test "a limit's correction and a total's don't stand for each other" {
+  (sum, most) = (total("P1", 9, 90, 10), limit(9, 900))
+  (stale, decided) = each(
+    (corrected(limit(5, 950), 5), total("P1", 10, 900, 10)),
+    (corrected(total("P1", 5, 9, 10), 5), limit(10, 200)),
+  )
+
+  var evening = evening_after([sum, most, stale, decided])
+  evening.decide(1, :approve)
+  expect evening.returns.is_outdated()
 }

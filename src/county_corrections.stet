@@ -41,8 +41,7 @@ fn Returns.review_corrections(edit self) {
 fn Returns.decide_corrections(edit self, decided: Report, decision: Decision) {
   if decided.scope is :total(_) {
     match decision {
-      :approve =>
-        @total_corrections.end_where((at, _) => { at <= decided.as_of and not decided.carries(at) })
+      :approve => @total_corrections.end_where((at, _) => decided.overrules(at))
       :reject => @total_corrections.forget(decided)
     }
   }

@@ -171,7 +171,7 @@ pub spec fn View.on_map(self, measure: Measure) -> Int {
   }
 }
 
-// The four ways to be outdated while the totals are set aside.
+// The ways to be outdated while the totals are set aside.
 spec fn Returns.has_outdated_parts(self) -> Bool {
   lacks_stale = any subject, stale in @stale_corrections.latest {
     not stale.is_overruled
@@ -191,11 +191,29 @@ spec fn Returns.has_outdated_parts(self) -> Bool {
         > latest.amount(measure)
     }
 
-  shows_doubted_part = any _, first in @total_corrections.standing {
-    any part, slot in @parts { first.covers(part) and slot.accepted is not none }
-  }
+  lacks_stale
+    or @has_outdated_limit()
+    or @shows_doubted_part(none)
+    or lacks_total_correction
+    or come_to_more
+}
 
-  lacks_stale or lacks_total_correction or come_to_more or shows_doubted_part
+spec fn Returns.has_outdated_limit(self) -> Bool {
+  @stale_corrections.of_limit is some(stale)
+    and not stale.is_overruled
+    and @limit.accepted is some(limit)
+    and not carries(limit, stale.at)
+}
+
+// Whether a part of a total whose correction stands is on the map beside this total.
+spec fn Returns.shows_doubted_part(self, total: Report?) -> Bool {
+  any _, first in @total_corrections.standing {
+    any part, slot in @parts {
+      first.covers(part)
+        and slot.accepted is not none
+        and not (total is some(sum) and sum.covers(part))
+    }
+  }
 }
 
 spec fn Returns.may_hide_correction_of(self, total: Report?) -> Bool {

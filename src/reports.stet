@@ -75,6 +75,9 @@ pub fn Report.reflects(self, correction: Correction) -> Bool { @carries(correcti
 // Whether it has the correction that was made at this time, or a later one.
 pub fn Report.carries(self, at: Moment) -> Bool { @correction is some(own) and own.at >= at }
 
+// Whether an editor who approves it decides against a correction that was made at this time.
+pub fn Report.overrules(self, at: Moment) -> Bool { at <= @as_of and not @carries(at) }
+
 pub fn Report.counts(self) -> Counts {
   claim result.ballots == @ballots
   claim every choice: Text { result.votes_for(choice) == @votes_for(choice) }

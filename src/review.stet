@@ -172,6 +172,10 @@ pub fn of_limit(limit: Report, previous: Report?, max_jump: u32) -> Suspicion? {
 
   before = try previous
   if before.as_of == limit.as_of { return :conflict }
+  if before.correction is some(correction) and not limit.reflects(correction) {
+    return :lacks_correction
+  }
+
   if Int(before.ballots) - limit.ballots > max_jump { :limit_drop } else { none }
 }
 
