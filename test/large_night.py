@@ -41,6 +41,10 @@ def counts(ash, birch):
     return {"ballots": ash + birch, "votes": {"ash": ash, "birch": birch}}
 
 
+def correction_at(minute):
+    return {"at": f"2020-11-03T21:{minute:02}:00Z", "reason": "typing error"}
+
+
 def publish(path, rows):
     feeds[path] = json.dumps({"election": "large", "reports": rows}).encode()
 
@@ -138,7 +142,7 @@ run("reject", ".", "100001")
 expect_first_contest(900_000, 800_000, unbeatable=False)
 
 # Every precinct has a stale correction, and every total follows one that's held or was rejected.
-publish_precincts(1, 50, 90, correction={"at": "2020-11-03T21:01:00Z", "reason": "typing error"})
+publish_precincts(1, 50, 90, correction=correction_at(1))
 publish_totals(5, 121, 90, max_ballots=200)
 run("poll", ".")
 assert run("holds", ".").count("follows a doubted total") == 510
@@ -192,3 +196,29 @@ assert run("catch-up", ".").splitlines() == [
     for contest, county in in_order
 ]
 expect_first_contest(1_200_000, 700_000, unbeatable=True)
+
+# Every total is corrected 20 times, and no precinct has that yet, so none may take its place.
+publish("/state", [
+    row("total", contest, county, minute, correction=correction_at(minute),
+        includes={"precincts": PRECINCTS[county], "mail_batches": []},
+        **counts((120 - minute) * SIZES[county], 70 * SIZES[county]))
+    for contest, county in in_order for minute in range(5, 25)
+])
+run("poll", ".")
+publish("/county", [
+    row("precinct", contest, county, 30, id=name, **counts(120, 80))
+    for contest, county in in_order for name in PRECINCTS[county][1:]
+])
+run("poll", ".")
+assert run("catch-up", "--allow-fall", ".", exit_code=1) == ""
+expect_first_contest(960_000, 700_000, unbeatable=False)
+
+# The precincts take over by themselves, with a caution until they carry a later correction.
+publish_precincts(31, 120, 80)
+run("poll", ".")
+expect_first_contest(1_200_000, 800_000, unbeatable=False)
+publish_precincts(32, 96, 80, correction=correction_at(32))
+run("poll", ".")
+expect_first_contest(960_000, 800_000, unbeatable=False)
+with open("map.json") as file:
+    assert all(contest["cautions"] == [] for contest in json.load(file)["contests"])
