@@ -68,19 +68,34 @@ fn Returns.note_accepted_totals(edit self) {
 
 // Whether the parts of `first` are known to have the correction that it brought.
 fn Returns.do_parts_reflect(self, first: Report, at: Moment) -> Bool {
-  parts = @parts_of(first)
-  if parts.any(part => part.correction?.at == at) or first.is_sum_of(parts) { return true }
+  if @has_corrected_part(first, time => time == at) or @do_parts_add_up_to(first) { return true }
 
   // A later correction only shows that this one was made too if no part can be from before it.
-  parts.any(part => part.is_corrected_after(at))
-    and first.parts().all(part => @accepted_for(:part(part)) is some(own) and own.as_of >= at)
+  @has_corrected_part(first, time => time > at)
+    and first.parts().all(part => @parts.get(part)?.accepted is some(own) and own.as_of >= at)
+}
+
+fn Returns.has_corrected_part(self, total: Report, is_wanted: fn(Moment) -> Bool) -> Bool {
+  @parts.any((part, slot) => {
+    slot.accepted?.correction is some(own) and is_wanted(own.at) and total.covers(part)
+  })
+}
+
+// Each poll asks this for every correction that stands, so the ballots are compared first.
+fn Returns.do_parts_add_up_to(self, total: Report) -> Bool {
+  var ballots = 0
+  for part, slot in @parts {
+    if slot.accepted is some(own) and total.covers(part) { ballots += own.ballots }
+  }
+
+  ballots == total.ballots and total.is_sum_of(@parts_of(total))
 }
 
 // If the latest total is the sum of its parts, they have whatever corrections it has.
 fn Returns.end_corrections_in_latest_total(edit self) {
   if @total_corrections.standing.is_empty() { return }
   latest = @total.accepted else return
-  if not latest.is_sum_of(@parts_of(latest)) { return }
+  if not @do_parts_add_up_to(latest) { return }
 
   @total_corrections.end_where((at, first) => latest.carries(at) and latest.includes_all_of(first))
 }
