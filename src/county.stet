@@ -263,6 +263,10 @@ pub fn Returns.decide(edit self, id: Int, decision: Decision, edit next_id: Int)
       }
   }
 
+  claim if succeeds and (old self).find_hold(id) is some(hold) {
+    @keeps_corrections_after(old self, hold.report, decision)
+  }
+
   claim if succeeds { @is_at_rest() and @holds_doubted_total() }
   claim if succeeds { @follows_decision(old self, id, decision) } else { identical(self, old self) }
 
@@ -417,6 +421,17 @@ fn Returns.offer(edit self, report: Report, max_jump: u32, id: Int) -> Outcome {
         and not (result is :accepted and report.scope is :total(_) and date <= report.as_of))
   }
 
+  // Rule 11: an accepted total's correction is remembered, and no report ends one without cause.
+  claim if result is :accepted and report.scope is :total(_) { @remembers(report) }
+  claim @keeps_corrections_of(old self)
+
+  // Rule 18.
+  claim if result is :accepted and report.scope is :total(_) and old @total.accepted is some(last) {
+    every part: Part {
+      if last.covers(part) { report.covers(part) }
+    }
+  }
+
   claim @stale_corrections.keeps((old self).stale_corrections)
   claim @keeps_floor_of(old self) or (result is :accepted and (old self).may_lower(report))
 
@@ -462,7 +477,9 @@ fn Returns.offer(edit self, report: Report, max_jump: u32, id: Int) -> Outcome {
 
 // Keeps track of the doubts that outlast a report. `rejections` are those that counted before it.
 fn Returns.note_outcome(edit self, report: Report, outcome: Outcome, rejections: [Moment]) {
-  claim @differs_only_in_doubts(old self)
+  proved require outcome is not :accepted or identical(@accepted_for(report.scope), report)
+  claim @differs_only_in_doubts(old self) and @keeps_corrections_of(old self)
+  claim if outcome is :accepted and report.scope is :total(_) { @remembers(report) }
   claim @stale_corrections.keeps((old self).stale_corrections)
   claim every date: Moment {
     @counts_rejection(date)

@@ -13,6 +13,18 @@ fn Returns.may_undo_total_correction(self, total: Report?) -> Bool {
 // Takes in the correction of a part that has just been accepted, or of an accepted or stale total.
 // A later report in the same poll may replace what ends the doubt, so this can't wait.
 fn Returns.note_correction(edit self, report: Report) {
+  proved require if report.scope is :part(part) {
+    identical(@parts.get(part)?.accepted, report)
+  } else {
+    true
+  }
+
+  claim @differs_only_in_total_corrections(old self) and @keeps_corrections_of(old self)
+  claim report.scope is not :total(_) or @remembers(report)
+  claim every total: Report {
+    if (old self).remembers(total) { @remembers(total) }
+  }
+
   at = report.correction?.at else return
   if report.scope is :total(_) { @total_corrections.remember(report) }
 
@@ -31,6 +43,8 @@ fn Returns.note_correction(edit self, report: Report) {
 
 // Ends the corrections that the accepted reports now reflect.
 fn Returns.review_corrections(edit self) {
+  claim @differs_only_in_total_corrections(old self) and @keeps_corrections_of(old self)
+
   for at in @total_corrections.standing.keys() {
     if @do_parts_reflect(@total_corrections.standing[at], at) { @total_corrections.end(at) }
   }
@@ -39,6 +53,8 @@ fn Returns.review_corrections(edit self) {
 }
 
 fn Returns.decide_corrections(edit self, decided: Report, decision: Decision) {
+  claim @keeps_corrections_after(old self, decided, decision)
+
   if decided.scope is :total(_) {
     match decision {
       :approve => @total_corrections.end_where((at, _) => decided.overrules(at))
@@ -62,12 +78,16 @@ pub fn Returns.recall_corrections(edit self) {
 }
 
 fn Returns.note_accepted_totals(edit self) {
+  claim @differs_only_in_total_corrections(old self) and @keeps_corrections_of(old self)
+
   if @total_in_use is some(total) { @note_correction(total) }
   if @total.accepted is some(latest) { @note_correction(latest) }
 }
 
 // Whether the parts of `first` are known to have the correction that it brought.
 fn Returns.do_parts_reflect(self, first: Report, at: Moment) -> Bool {
+  claim not result or @is_in_parts(first, at)
+
   if @has_corrected_part(first, time => time == at) or @do_parts_add_up_to(first) { return true }
 
   // A later correction only shows that this one was made too if no part can be from before it.
@@ -83,6 +103,8 @@ fn Returns.has_corrected_part(self, total: Report, is_wanted: fn(Moment) -> Bool
 
 // Each poll asks this for every correction that stands, so the ballots are compared first.
 fn Returns.do_parts_add_up_to(self, total: Report) -> Bool {
+  claim not result or @is_borne_out(total)
+
   var ballots = 0
   for part, slot in @parts {
     if slot.accepted is some(own) and total.covers(part) { ballots += own.ballots }
@@ -93,6 +115,11 @@ fn Returns.do_parts_add_up_to(self, total: Report) -> Bool {
 
 // If the latest total is the sum of its parts, they have whatever corrections it has.
 fn Returns.end_corrections_in_latest_total(edit self) {
+  claim @differs_only_in_total_corrections(old self) and @keeps_corrections_of(old self)
+  claim every total: Report {
+    if (old self).remembers(total) { @remembers(total) }
+  }
+
   if @total_corrections.standing.is_empty() { return }
   latest = @total.accepted else return
   if not @do_parts_add_up_to(latest) { return }

@@ -113,6 +113,62 @@ spec fn Returns.differs_only_in_doubts(self, other: Returns) -> Bool {
     }
 }
 
+spec fn Returns.differs_only_in_total_corrections(self, other: Returns) -> Bool {
+  identical(self, Returns { ..other, total_corrections: @total_corrections })
+}
+
+// Whether the total's correction, if it has one, stands or has ended.
+spec fn Returns.remembers(self, total: Report) -> Bool {
+  at = total.correction?.at else return true
+  @total_corrections.standing.has(at) or @total_corrections.ended.has(at)
+}
+
+// Each total's correction that stood still does, unless the accepted reports show that it was made.
+spec fn Returns.keeps_corrections_of(self, earlier: Returns) -> Bool {
+  every at, first in earlier.total_corrections.standing { @keeps_correction(first, at) }
+}
+
+// An editor can also overrule one, or reject the total that brought it.
+spec fn Returns.keeps_corrections_after(
+  self,
+  earlier: Returns,
+  decided: Report,
+  decision: Decision,
+) -> Bool {
+  every at, first in earlier.total_corrections.standing {
+    @keeps_correction(first, at)
+      or (decided.scope is :total(_) and match decision {
+        :approve => at <= decided.as_of and not carries(decided, at)
+        :reject => first.has_figures_of(decided)
+      })
+  }
+}
+
+spec fn Returns.keeps_correction(self, first: Report, at: Moment) -> Bool {
+  is_in_latest = @total.accepted is some(latest)
+    and carries(latest, at)
+    and @is_borne_out(latest)
+    and every part: Part {
+      if first.covers(part) { latest.covers(part) }
+    }
+
+  identical(@total_corrections.standing.get(at), first) or @is_in_parts(first, at) or is_in_latest
+}
+
+// One of the total's parts has its correction, or all are as new and one has a later one, or they
+// add up to it.
+spec fn Returns.is_in_parts(self, first: Report, at: Moment) -> Bool {
+  are_as_new = every part: Part {
+    if first.covers(part) { @parts.get(part)?.accepted is some(own) and own.as_of >= at }
+  }
+
+  @is_borne_out(first) or any part, slot in @parts {
+    first.covers(part)
+      and slot.accepted?.correction is some(own)
+      and (own.at == at or (own.at > at and are_as_new))
+  }
+}
+
 pub spec fn Returns.counts_rejection(self, date: Moment) -> Bool { @rejection_dates().has(date) }
 
 pub spec fn Returns.keeps_bars_of(self, earlier: Returns) -> Bool {

@@ -40,6 +40,10 @@ pub fn Report.parts(self) -> List<Part> {
 }
 
 pub fn Report.includes_all_of(self, other: Report) -> Bool {
+  claim result == every part: Part {
+    if other.covers(part) { @covers(part) }
+  }
+
   other.parts().all(part => @covers(part))
 }
 

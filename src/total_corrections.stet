@@ -25,9 +25,9 @@ pub fn TotalCorrections.end(edit self, at: Moment) {
 }
 
 pub fn TotalCorrections.end_where(edit self, has_ended: fn(Moment, Report) -> Bool) {
-  for at in @standing.keys() {
-    if has_ended(at, @standing[at]) { @end(at) }
-  }
+  ending = @standing.filter((at, first) => has_ended(at, first))
+  @standing.retain((at, _) => not ending.has(at))
+  @ended.extend(ending.keys())
 }
 
 // Another total can still bring a correction that's forgotten.
