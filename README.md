@@ -79,26 +79,46 @@ A corrected report has `"correction": {"at": TIME, "reason": TEXT}`. Later repor
 
 ## Limits
 
-Each of these can leave a wrong figure or a wrong mark. Only the last three give a caution.
+Each of these can leave a wrong figure or a wrong mark, with no caution. [REVIEWS.md](REVIEWS.md) has a night for most of them.
+
+Jumps and typos:
 - The servers' limits on the ballots are taken on trust, and a mistake that adds no more than `max_jump` isn't a jump.
 - `max_jump` bounds a report, and not a poll. If one feed has four reports for a precinct, each adding 1,500, the map can rise by 6,000 with no hold.
-- When precincts take over from a total, one precinct's correction lets the county fall by any amount, even if the fall is in another precinct.
-- A precinct's typo that's first seen after its mend casts no doubt on any total.
-- A total names only its latest correction, which is taken to include all earlier ones. If it has to wait, and a precinct on the map has that correction, an earlier one is noticed only if the counts give it away.
+- A precinct's typo that's first seen after its mend casts no doubt on any total. Nor does one that's dated just after the total, even if you reject it.
 - A total isn't held for following one that was doubted only later, even in the same poll.
-- If a correction is held, and a newer report without it ends that hold, there's no caution until a server sends the correction again.
+- If two suspicious reports for one thing have the same time, only the first is held. You aren't shown the other before you approve it.
+- Precincts that contradict a total with the same time replace it with no hold, if they come in a later poll and add up to more.
+- A total that was held on arrival doesn't stop `catch-up` from setting its county's totals aside, and its hold then gives no caution.
+
+Corrections:
+- When precincts take over from a total, one precinct's correction lets the county fall by any amount, even if the fall is in another precinct.
+- A total names only its latest correction. If that one is in a precinct on the map, an earlier one that no total brought is noticed only if the counts give it away.
+- A correction with the same time as a report that you approved is dropped, whether it's to a precinct, a batch, a total or a limit.
+- If a correction is held, and a newer report without it ends that hold, there's no caution until a server sends the correction again. A server that answers 304 doesn't count as sending it, so that can last as long as its feed is unchanged.
+- If a held correction gives way to a held typo, rejecting the typo forgets the correction too.
 - An earlier release didn't keep a corrected total that was stale or has been replaced. On a desk that it saved, that total's precincts give no caution until a server sends it again.
+
+Feeds and files:
+- A batch that the servers name differently is counted twice.
+- A report with a mistyped contest id is skipped in silence, even if it's a correction.
+- If a batch on the map is always newer than the totals that include it, they all wait. The county can then be frozen while `behind` and `catch-up` say that nothing is waiting.
+- A total counts all its precincts in `precincts_reporting`, even an opening total of zeros. That one also hides their own reports, like any other total.
 - A refusal's caution ends with the server's next clean feed, even if that's an old copy from a cache.
 - A feed of over 256 MiB counts as a failed poll. After any failed poll, the map keeps that server's earlier figures, and shows its error.
+- A poll that's under way when you change election.json writes the map from the old one, until the next poll.
+- desk.bin has no checksum, so a flipped bit can change a count unnoticed.
+
+These give a caution, which may keep the mark off a safe lead:
 - A total that lacks one of its precincts' corrections can stay on the map, with `outdated_figures` and no hold. If the state never carries corrections, that lasts until the precincts take over.
-- While totals are set aside, a part has to carry the very correction that the total has. If one precinct was corrected twice and the total has only the first, `outdated_figures` may be needless, and keep the mark off a safe lead.
+- While totals are set aside, a part has to carry the very correction that the total has. If one precinct was corrected twice and the total has only the first, `outdated_figures` may be needless.
 - With true feeds, the caution that a total's correction gives on its precincts may be needless too, if a precinct's report is missing or it was corrected twice. That's so whether or not totals are set aside.
+- A total that's held as a jump stays held while its server answers 304, even once its parts add up to it.
 
 ## What's proved, and what's only tested
 
 The numbers are those of the rules in [NOTES.md](NOTES.md). The proofs begin with the reports that were read from the feeds and from desk.bin, and end with the data that's then written as JSON. They don't rule out a panic. A "part" is a precinct or a mail batch.
 
-Rules 2, 3, 4, 7 and 10 are proved of the map as it would be with no totals set aside. They don't cover a switch: `set-aside` and `catch-up` can put older precincts in place of a newer total, even a corrected one.
+Rules 2, 3, 4, 7 and 10 are proved of the map as it would be with no totals set aside. They don't cover a switch: `set-aside` and `catch-up` can put older precincts in place of a newer total, though `catch-up` never leaves outdated figures that way (17).
 
 Proved:
 - **Nothing counts twice (1).** No precinct or mail batch is in two of the reports chosen for a county, and none with an accepted report of its own is left out. The ballots and votes are added up from just those reports. This goes by the names in the feeds, so a batch that the servers name differently is counted twice.
@@ -111,7 +131,7 @@ Proved:
   - This assumes that desk.bin is as the program left it.
 - **When a count may jump (4).** Without an editor, a part's ballots and votes rise by no more than `max_jump`. So do a total's, unless it's exactly the sum of its accepted parts.
   - A total is measured from the reports that it would displace. It may also be measured from the last accepted total, if none of its parts has been corrected or approved since.
-  - The check on a limit catches any fall of more than `max_jump`. That each new limit is checked against the accepted one is only tested.
+  - The check on a limit catches any fall of more than `max_jump`, and any limit that lacks the last one's correction. That each new limit is checked against the accepted one is only tested.
   - These bound each report, and not a whole poll. Several steps can reach the map together, as when a total gives way to its parts.
   - After each poll and decision, a total on the map is held if one of its parts has a held report, or its parts come to more than it. Only reports dated no later than the total count, and NOTES.md gives the exceptions after a correction or an approval.
   - The only other ground for a new hold on it is a part's suspect figures. Keeping track of those is only tested.
@@ -119,16 +139,20 @@ Proved:
   - A contest is marked just when it has no caution and its margin exceeds a known `uncounted_at_most`. The leader then stays ahead even if all those ballots go to one rival.
   - It has a caution just when one of its counties has a hold or outdated figures, or a server's latest feed had a refused report for it. The hold of a total that's set aside doesn't count.
   - A total on the map is outdated if it lacks a part's correction, unless an editor has approved a total since. It's also outdated if a newer total that corrects it, or was approved, has to wait.
-  - It isn't proved that every correction is shown or gives a caution. [Limits](#limits) and [REVIEWS.md](REVIEWS.md) have nights on which one doesn't, and the mark is wrong.
+  - It isn't proved that every correction is shown or gives a caution. [Limits](#limits) has ways in which one doesn't, and the mark is wrong.
 - **Saving (6).** Only one function writes files. It takes the lock before it reads the desk, saves a desk that keeps the reports as in (2), and writes the map only after that save has succeeded. That it keeps the lock until then is only tested.
 - **A held total (7).** Its hold lasts through any poll or decision that leaves the same figures on the map, unless an editor decides on it or approves a copy of it. This ends once other figures have taken their place.
 - **A rejected total (8).** Rejecting a total takes its figures off the map at once, even an earlier copy of them. No poll or decision brings them back, except their own approval. The same goes for any other rejected report, unless an earlier copy had been accepted. Figures that differ by one vote count as new.
 - **The totals after a doubted one (10).** While a total is held on the map or its rejection counts, an arriving total that's no older is accepted only if it's the sum of its accepted parts or has the figures of the total on the map. Any total's rejection counts until a total that's no older is accepted or approved. This is proved of each report and each decision.
 - **A higher limit.** One that's later and higher than the accepted one is accepted or held, unless a limit that's no older is held already, or it was rejected with that time or a later one. Recording the time of a rejection is only tested.
-- **A stale correction (11).** Once it's remembered, no poll forgets it, except for a later correction to the same thing. Until it's overruled, the contest has a caution whenever a report on the map that it bears on lacks it. Which corrections are remembered, which reports count as lacking one, and which approvals overrule it, are only tested.
+- **A stale correction (11).** Once it's remembered, no poll forgets it, except for a later correction to the same thing. Until it's overruled, the contest has a caution whenever a report on the map that it bears on lacks it. A limit's gives one whenever the accepted limit lacks it. Which corrections are remembered, which reports count as lacking one, and which approvals overrule it, are only tested.
+- **A total's correction (11).** It's remembered when a poll accepts its total. While it stands, the county has a caution whenever one of its first total's parts is on the map, with totals set aside or not.
+  - It stops standing only in the five ways that NOTES.md gives, or if its first total is rejected. This is proved of each report, of the check that ends a poll, and of each decision. In the proof, parts that add up to a total needn't all have reported.
+  - It's only tested that a stale or an approved total's correction is remembered, that one does end when it should and stays ended, and what's recalled when desk.bin is read.
+- **A total keeps its parts (18).** No poll accepts a total that leaves out a precinct or batch of the last accepted one, unless that one has been rejected. That a part with no report of its own stays on the map through every poll is only tested.
 - **Totals that are set aside (13).** The county shows no total, and its ballots and votes are exactly the sum of its accepted parts. Its `uncounted_at_most` is known just when there's a limit that covers them, and also covers the latest accepted total together with the parts outside it. It's outdated in just the ways that NOTES.md gives. No poll, and no decision on a hold, switches it.
 - **A switch (14).** A `set-aside` or a `restore` is made in all its contests or none, and changes nothing else on the desk. It's refused just when a count would fall without `--allow-fall`, or a total would take the place of a newer part. A county's `ballots_waiting` is what a switch would add to its ballots, or else 0.
-- **Catching up (15, 16).** It lowers no county's ballots, nor a choice's votes without `--allow-fall`. Each number that it reports is what that county gained in that contest. It switches just the contests and counties that have ballots waiting and whose own switch wouldn't be refused, and reports the others with ballots waiting as skipped. It changes nothing else on the desk, updates the folder at most once, and calls no server.
+- **Catching up (15, 16, 17).** It lowers no county's ballots, nor a choice's votes without `--allow-fall`. Each number that it reports is what that county gained in that contest. No county that it switches is then outdated, or has a total that's held on the map or would be once restored. Apart from those, it switches just the contests and counties that have ballots waiting and whose own switch wouldn't be refused, and reports the others with ballots waiting as skipped. It changes nothing else on the desk, updates the folder at most once, and calls no server.
 
 Only tested:
 - That later polls and decisions go just as they would have with no switch (14), and that a county that's set aside falls only by a correction or an approval (3). Random nights are compared with a twin that's never switched.
@@ -142,6 +166,6 @@ Only tested:
 - Encoding desk.bin and map.json, and the map's other fields, such as its times and its lists of counties and reports.
 - That honest servers get no total held (9) and no caution from a stale report (12), and that the map ends at the true count. Random nights with late and reordered reports are compared with a model. Others, with wrong figures and an editor, check the holds and the map's counts after every step.
 - Crashes, power cuts, failing servers and commands that run at once, in simulation (6, 16).
-- A state with 10,000 precincts and 10 contests, where a poll takes about a second and up to 290 MB.
+- A state with 10,000 precincts and 10 contests, where a poll takes about a second and up to 290 MB. One that brings 20 corrected totals for every county takes about 4 seconds and 630 MB, and later ones up to 400 MB.
 
 Checked at run time: when desk.bin is read, each report has to be filed under its own precinct, batch or kind, the total on the map can't be newer than the latest accepted one, and the names have to fit election.json. Otherwise the command refuses to run.

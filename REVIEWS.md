@@ -1,5 +1,7 @@
 # Reviews
 
+Each review describes the program as it was then. The first one's bugs 1 and 2 have been fixed since. So have the second one's three bugs, its first point for the owner, and the lost caution of a stale total's correction while totals are set aside. The owner lets the rest stand, and README.md's Limits give those that can leave a wrong figure or mark.
+
 ## 2027-01-09, at b1caed5
 
 Figures are Ash/Birch, and ballots are their sum. There's one county, with precincts P1, P2 and P3, and jumps of 1,500, 2,000 and 5,000. A total includes all three unless others are given, and a first limit is dated 02:00. Everything here was seen in the built program.
