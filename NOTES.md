@@ -1,9 +1,5 @@
 # Notes
 
-## Open questions
-Figures are Ash/Birch.
-- Should `catch-up` also skip a county whose newest total was held on arrival? Say a total of 600/600 is on the map, newer precincts come to 800/1,900, and a total of 9,000/600 is held as a jump. The total on the map isn't held, so `catch-up` sets it aside. The other total's hold then gives no caution, and Birch can be marked before you've looked at it.
-
 ## Rules that must always hold
 These hold whether or not a county's totals are set aside.
 1. No ballot is counted twice: a total is never added to a precinct or a mail batch that it includes.
