@@ -1,14 +1,7 @@
+import ./nights/night { night_after }
 import ./samples { corrected, limit, part, total }
 
-// Gives each report in a poll of its own, and then sets the totals aside.
-fn set_aside_after(reports: [Report]) -> View {
-  var known = Returns.new(), next_id = 1
-  for report in reports {
-    known.receive([report], MaxJump { precinct: 100, mail_batch: 200, total: 300 }, edit next_id)
-  }
-
-  View { known, totals_set_aside: true }
-}
+fn set_aside_after(reports: [Report]) -> View { night_after(reports).view(totals_set_aside: true) }
 
 test "with its totals set aside, a county shows every accepted part, and no total" {
   (inside, sum, outside) = (part("P1", 1, 9, 9), total("P1 P2", 5, 30, 30), part("M1", 7, 1, 2))
@@ -113,19 +106,18 @@ test "a precinct that's corrected twice leaves a caution, until a total has the 
 }
 
 test "a held total's correction gives a caution until it's rejected" {
-  var view = set_aside_after([part("P1", 4, 9, 9), corrected(total("P1 P2", 9, 900, 30), 5)])
-  var next_id = 2
-  view.known.decide(1, :reject, edit next_id)
-  expect not view.is_outdated()
+  var night = night_after([part("P1", 4, 9, 9), corrected(total("P1 P2", 9, 900, 30), 5)])
+  night.decide(1, :reject)
+  expect not night.view(totals_set_aside: true).is_outdated()
 }
 
 test "parts that come to more than the latest total give a caution, unless it's held" {
   (sum, lower) = (total("P1 P2", 5, 30, 30), part("P1", 5, 0, 31))
-  var view = set_aside_after([sum, lower]), next_id = 2
-  expect view.known.is_held_on_map(1) and not view.is_outdated()
+  var night = night_after([sum, lower])
+  expect night.known.is_held_on_map(1) and not night.view(totals_set_aside: true).is_outdated()
 
-  view.known.decide(1, :approve, edit next_id)
-  expect view.is_outdated()
+  night.decide(1, :approve)
+  expect night.view(totals_set_aside: true).is_outdated()
   expect not is_outdated_after([sum, part("P1", 6, 0, 31), part("P3", 1, 0, 31)])
 }
 
