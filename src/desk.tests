@@ -1,4 +1,4 @@
-import ./samples { deliver, election_json, minute, part, row, spring_election, total }
+import ./samples { deliver, election_json, hiding, minute, part, row, spring_election, total }
 
 const mayor = Race { contest: "mayor", county: "alder" }
 
@@ -92,12 +92,6 @@ test "a race that's already as asked is never in the way" {
   state.switch_totals([mayor], :set_aside, true)
   state.switch_totals([judge, mayor], :set_aside, false)
   expect state.totals_set_aside == Set.of([judge, mayor])
-}
-
-// The rows for a total of 10/10 that hides a newer report of one of its batches.
-fn hiding(race: Race, ash: u32, birch: u32) -> List<Text> {
-  reports = [total("M1 M2", 5, 10, 10), part("M1", 6, ash, birch)]
-  reports.map(report => row(report, race.contest, race.county))
 }
 
 test "a catch-up skips a race whose votes would fall, and changes nothing but the others' switches" {

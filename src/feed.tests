@@ -11,6 +11,26 @@ fn refusal(bad_row: Text) -> Text {
   feed.refusals[0].message.trim_prefix("report 2: ")
 }
 
+type Minute = Int where 0 <= it <= 60
+type Votes = u32 where it <= 2000
+
+test "a report with any times and counts is read as it was sent" (
+  at: Minute,
+  ash: Votes,
+  birch: Votes,
+  correction_age: Minute?,
+) {
+  plain = each(
+    part(each("P1", "M1"), at, ash, birch),
+    total(each("P1", "P1 P2", "P1 P2 M1"), at, ash, birch),
+    limit(at, ash),
+  )
+
+  sent = if correction_age is some(age) { corrected(plain, at - age) } else { plain }
+  expect read_rows([row(sent)]).entries.map(entry => entry.report)
+    == [Report { ..sent, source: :county }]
+}
+
 test "each kind of report is read" {
   sent = [
     corrected(part("P1", 5, 3, 4), 2),

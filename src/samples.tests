@@ -1,7 +1,6 @@
 // Short ways to write reports in tests. The contest is between Ash and Birch.
 import json
-import ./county { Returns }
-import ./desk { Answer, Desk, Validators }
+import ./desk { Answer, Desk, Race, Validators }
 import ./election { Election }
 import ./feed
 import ./reports { Correction, Part, Report, Scope, Source }
@@ -113,10 +112,8 @@ pub fn deliver(
   state.receive([(source, Answer.changed(parsed, validators))], setup, minute(60))
 }
 
-// Whether a part is shown whose total brought a correction that still stands. corrections.tests
-// checks which of those do.
-pub fn shows_doubted_part(known: Returns, shown: [Report]) -> Bool {
-  known.total_corrections.standing.any((_, first) => {
-    shown.any(report => report.scope is :part(own) and first.covers(own))
-  })
+// The rows for a total of 10/10 that hides a newer report of one of its batches.
+pub fn hiding(race: Race, ash: u32, birch: u32) -> List<Text> {
+  reports = [total("M1 M2", 5, 10, 10), part("M1", 6, ash, birch)]
+  reports.map(report => row(report, race.contest, race.county))
 }

@@ -20,6 +20,7 @@ pub data Night {
   desk: Desk,
   known: Returns = Returns.new(),  // what the desk has for the mayor's race
   sent: List<Report> = [],
+  approved: List<Report> = [],
   rejected: List<Hold> = [],  // those that the editor hasn't approved since
   steps: Int = 0,
   steps_per_minute: Int,
@@ -52,12 +53,15 @@ pub fn Night.poll(edit self, reports: [Report]) {
 }
 
 pub fn Night.decide(edit self, id: Int, decision: Decision) {
-  hold = @known.find_hold(id)
+  found = @known.find_hold(id)
   @desk.decide(id, decision)
   @known = @desk.returns_in(mayor)
+
+  hold = found else panic("the desk has just decided on it")
   @rejected.retain(earlier => earlier.id != id)
-  if decision is :reject {
-    @rejected.push(hold else panic("the desk has just found it"))
+  match decision {
+    :approve => @approved.push(hold.report)
+    :reject => @rejected.push(hold)
   }
 }
 
@@ -102,6 +106,15 @@ fn Night.decide_on(edit self, hold: Hold, decision: Decision) -> Event {
   :decided(hold, decision)
 }
 
+// Takes the step that a twin of this night has taken.
+pub fn Night.follow(edit self, event: Event) {
+  match event {
+    :arrived(report) => @poll([report])
+    :decided(hold, decision) => @decide(hold.id, decision)
+    :nothing => {}
+  }
+}
+
 // Generated numbers are often small, so this counts back from the last item.
 fn pick_recent<T: Copy>(items: [T], pick: u8) -> T? {
   if items.is_empty() { none } else { items[items.size - 1 - Int(pick) % items.size] }
@@ -133,6 +146,10 @@ pub fn Night.latest_total(self) -> Report? { @known.accepted_for(:total(Set())) 
 
 pub fn Night.accepted(self, name: Str) -> Report? { @known.accepted_for(:part(part_named(name))) }
 
+pub fn Night.has_rejected(self, figures: Report) -> Bool {
+  @rejected.any(hold => hold.report.says_same_as(figures))
+}
+
 pub fn Night.parts_inside(self, sum: Report) -> List<Report> {
   sum.parts().filter_map(own => @known.accepted_for(:part(own)))
 }
@@ -140,6 +157,14 @@ pub fn Night.parts_inside(self, sum: Report) -> List<Report> {
 pub fn Night.adds_up_to(self, sum: Report) -> Bool {
   parts = @parts_inside(sum)
   parts.size == sum.parts().size and votes_in(parts) == votes_in([sum])
+}
+
+// Whether one of these reports is for a part of a total whose correction still stands.
+// corrections.tests checks which of those do.
+pub fn Night.has_part_of_corrected_total(self, reports: [Report]) -> Bool {
+  @known.total_corrections.standing.any((_, first) => {
+    reports.any(report => report.scope is :part(own) and first.covers(own))
+  })
 }
 
 // Ash's votes, and then Birch's.

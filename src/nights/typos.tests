@@ -1,10 +1,10 @@
 // Plays random nights on which a precinct's count has a typo at some minutes, and so has the total
 // for that minute. No editor approves anything, so once the typo's own report has arrived, it must
 // never be on the map without a hold: rule 4 in NOTES.md.
-import ./county { Returns }
-import ./election { MaxJump }
-import ./reports { Report }
-import ./samples { corrected, minute, part, total }
+import ../election { MaxJump }
+import ../reports { Report }
+import ../samples { corrected, minute, part, total }
+import ./night { Night }
 
 type Minute = Int where 0 <= it <= 5
 
@@ -19,14 +19,12 @@ type Sent =
 
 type Step = poll(Sent) | poll_two(Sent, Sent) | reject(pick: u8)
 
-data Night {
+data Typos {
   has_typo: [Bool; 6],
-  known: Returns = Returns.new(),
-  next_id: Int = 1,
-  seen_typos: List<Moment> = [],  // those that weren't stale when they arrived
+  seen: List<Moment> = [],  // those that weren't stale when they arrived
 }
 
-fn Night.report(self, sent: Sent) -> Report {
+fn Typos.report(self, sent: Sent) -> Report {
   match sent {
     :own(at) => part("P1", at, ash_at(at, @has_typo[at]), 0)
     :sum(at) => total("P1 P2", at, ash_at(at, @has_typo[at]), u32(at))
@@ -40,25 +38,20 @@ fn ash_at(at: Minute, has_typo: Bool) -> u32 {
 
 fn shows_typo(report: Report) -> Bool { report.votes_for("ash") >= typo }
 
-fn Night.poll(edit self, sent: [Sent]) {
+fn Typos.send(edit self, edit night: Night, sent: [Sent]) {
+  newest = night.accepted("P1")?.as_of else minute(0)
   for each in sent {
-    :own(at) = each else continue
-    newest = @known.accepted_for(@report(each).scope)?.as_of else minute(0)
-    if @has_typo[at] and minute(at) >= newest { @seen_typos.push(minute(at)) }
+    if each is :own(at) and @has_typo[at] and minute(at) >= newest { @seen.push(minute(at)) }
   }
 
-  @known.receive(sent.map(each => @report(each)), max_jump, edit @next_id)
+  night.poll(sent.map(each => @report(each)))
 }
 
-fn Night.play(edit self, step: Step) {
+fn Typos.play(edit self, edit night: Night, step: Step) {
   match step {
-    :poll(sent) => @poll([sent])
-    :poll_two(first, second) => @poll([first, second])
-    :reject(pick) => {
-      holds = @known.holds()
-      if holds.is_empty() { return }
-      @known.decide(holds[Int(pick) % holds.size].id, :reject, edit @next_id)
-    }
+    :poll(sent) => @send(edit night, [sent])
+    :poll_two(first, second) => @send(edit night, [first, second])
+    :reject(pick) => _ = night.decide_on_waiting(pick, :reject)
   }
 }
 
@@ -66,12 +59,12 @@ test "a typo whose own report has arrived is never on the map without a hold" (
   has_typo: [Bool; 6],
   steps: List<Step>,
 ) {
-  var night = Night { has_typo }, is_caught = false
+  var night = Night.new(max_jump), typos = Typos { has_typo }, is_caught = false
   var heirs = List<Report>()  // the totals that wait, and did so beside one that was caught
   for step in steps {
     waiting = night.known.holds().map(hold => hold.report)
     heirs = waiting.filter(report => is_caught or heirs.has(report))
-    night.play(step)
+    typos.play(edit night, step)
     shown = night.known.shown()
     wrong = shown.first_where(report => shows_typo(report)) else {
       is_caught = false
@@ -79,7 +72,7 @@ test "a typo whose own report has arrived is never on the map without a hold" (
     }
 
     // Once it's caught on the map, a later total that still has it is no excuse.
-    is_caught = is_caught or night.seen_typos.has(wrong.as_of) or heirs.has(wrong)
+    is_caught = is_caught or typos.seen.has(wrong.as_of) or heirs.has(wrong)
     expect not is_caught or night.known.holds().any(hold => hold.report == wrong)
   }
 }
@@ -88,14 +81,14 @@ test "a total with a typo that has been seen stays off the map, however the typo
   typo_at = each(0..3)
   sum_at = typo_at + each(0..2)
   mended_at = sum_at + each(1..3)
-  var night = Night { has_typo: [true; 6] }
-  night.known.receive([total("P1 P2", -1, 0, 0)], max_jump, edit night.next_id)
-  night.poll([:own(typo_at)])
-  if each(true, false) { night.play(:reject(pick: 0)) }
+  var night = Night.new(max_jump), typos = Typos { has_typo: [true; 6] }
+  night.poll([total("P1 P2", -1, 0, 0)])
+  typos.send(edit night, [:own(typo_at)])
+  if each(true, false) { night.decide(1, :reject) }
 
   mend = part("P1", mended_at, ash_at(mended_at, false), 0)
   sent = if each(true, false) { corrected(mend, each(typo_at..mended_at + 1)) } else { mend }
-  night.known.receive([sent], max_jump, edit night.next_id)
-  night.poll([:sum(sum_at)])
+  night.poll([sent])
+  typos.send(edit night, [:sum(sum_at)])
   expect not night.known.shown().any(report => shows_typo(report))
 }

@@ -1,10 +1,10 @@
 // Plays random nights on which the servers may send anything and an editor decides at random. Each
 // test keeps its own list of what's in doubt, to check that no doubt ends too soon or too late.
-import ./county { Returns }
-import ./election { MaxJump }
-import ./reports { Report }
-import ./samples { corrected, limit, part, shows_doubted_part, total }
-import ./slot { Decision, Hold }
+import ../election { MaxJump }
+import ../reports { Report }
+import ../samples { limit, part, total }
+import ../slot { Decision, Hold }
+import ./night { Event, Night }
 
 // With so few values, times often tie, figures often repeat, and totals often match their parts.
 type Place = Int where 0 <= it <= 1
@@ -19,77 +19,28 @@ data Sent { is_total: Bool, place: Place, age: Age, ash: Votes, birch: Votes, co
 
 type Step = send(Sent) | resend(pick: u8, Age) | decide(pick: u8, Decision)
 
-// What a step came to.
-type Event = arrived(Report) | decided(Hold, Decision) | nothing
-
-data Night {
-  known: Returns = Returns.new(),
-  next_id: Int = 1,
-  steps: Int = 0,
-  sent: List<Report> = [],
-  ids: List<Int> = [],  // every hold that the editor has seen
+fn Night.play(edit self, step: Step) -> Event {
+  @tick()
+  match step {
+    :send(sent) => @send(@report(sent), sent.corrected)
+    :resend(pick, later) => @resend(pick, later)
+    :decide(pick, decision) => @decide_on_waiting_or_rejected(pick, decision)
+  }
 }
-
-fn Night.now(self) -> Int { 6 + @steps / 3 }
 
 fn Night.report(self, sent: Sent) -> Report {
   at = @now() - sent.age
-  report = if sent.is_total {
+  if sent.is_total {
     total(names[..sent.place + 1].join(" "), at, sent.ash, sent.birch)
   } else {
     part(names[sent.place], at, sent.ash, sent.birch)
   }
-
-  if sent.corrected is some(age) { corrected(report, at - age) } else { report }
-}
-
-fn Night.play(edit self, step: Step) -> Event {
-  @steps += 1
-  match step {
-    :send(sent) => @poll(@report(sent))
-    :resend(pick, later) => {
-      if @sent.is_empty() { return :nothing }
-      earlier = @sent[@sent.size - 1 - Int(pick) % @sent.size]
-      @poll(Report { ..earlier, as_of: earlier.as_of + 1m * later })
-    }
-    :decide(pick, decision) => @decide(pick, decision)
-  }
-}
-
-fn Night.poll(edit self, report: Report) -> Event {
-  @sent.push(report)
-  @known.receive([report], max_jump, edit @next_id)
-  :arrived(report)
-}
-
-fn Night.decide(edit self, pick: u8, decision: Decision) -> Event {
-  for hold in @known.holds() { @ids.push_unique(hold.id) }
-  @ids.retain(id => @known.find_hold(id) is not none)
-  if @ids.is_empty() { return :nothing }
-
-  id = @ids[@ids.size - 1 - Int(pick) % @ids.size]
-  hold = copy (@known.find_hold(id) else panic("it was just found"))
-  @known.decide(id, decision, edit @next_id) catch :overtaken { return :nothing }
-  :decided(hold, decision)
-}
-
-fn Night.shown_total(self) -> Report? {
-  @known.shown().filter(report => report.scope is :total(_)).first()
-}
-
-fn Night.latest_total(self) -> Report? { @known.accepted_for(:total(Set())) }
-
-fn Night.adds_up_to(self, sum: Report) -> Bool {
-  parts = sum.parts().filter_map(own => @known.accepted_for(:part(own)))
-  parts.size == sum.parts().size and ["ash", "birch"].all(choice => {
-    parts.sum(report => report.votes_for(choice)) == sum.votes_for(choice)
-  })
 }
 
 // Whether a total has to be held, given the dates of the rejections that count.
 fn Night.must_hold(self, sum: Report, rejections: [Moment]) -> Bool {
   if @adds_up_to(sum) { return false }
-  if @shown_total() is some(shown) {
+  if @total_on_map() is some(shown) {
     if shown.says_same_as(sum) { return false }
     if shown.as_of <= sum.as_of and @known.holds().any(hold => hold.report == shown) { return true }
   }
@@ -97,10 +48,15 @@ fn Night.must_hold(self, sum: Report, rejections: [Moment]) -> Bool {
   rejections.any(date => date <= sum.as_of)
 }
 
+// The first hold that the last step brought.
+fn Night.new_hold(self, since: Night) -> Hold? {
+  @known.holds().filter(hold => since.known.find_hold(hold.id) is none).min_by(hold => hold.id)
+}
+
 test "a total that follows a doubted one needs an editor, and no other is held for that" (
   steps: List<Step>,
 ) {
-  var night = Night {}, rejections = List<Moment>()
+  var night = Night.new(max_jump), rejections = List<Moment>()
   for step in steps {
     before = copy night
     match night.play(step) {
@@ -109,7 +65,7 @@ test "a total that follows a doubted one needs an editor, and no other is held f
         if night.latest_total() != before.latest_total() {
           expect not must_hold
           rejections.retain(date => date > sum.as_of)
-        } else if night.known.find_hold(before.next_id) is some(hold) {
+        } else if night.new_hold(since: before) is some(hold) {
           expect (hold.suspicion.explanation == "it follows a doubted total") == must_hold
         }
       }
@@ -118,7 +74,7 @@ test "a total that follows a doubted one needs an editor, and no other is held f
       }
       :decided(hold, :reject) if hold.report.scope is :total(_) => {
         // The rejection takes back any earlier copy too.
-        for each in [some(hold.report), before.shown_total(), before.latest_total()] {
+        for each in [some(hold.report), before.total_on_map(), before.latest_total()] {
           if each is some(sum) and sum.says_same_as(hold.report) { rejections.push(sum.as_of) }
         }
       }
@@ -133,13 +89,13 @@ type LimitStep = send(Age, MaxBallots) | decide(pick: u8, Decision)
 test "a higher limit is never ignored, unless an editor has rejected it at that date or later" (
   steps: List<LimitStep>,
 ) {
-  var night = Night {}, rejected = List<Report>()
+  var night = Night.new(max_jump), rejected = List<Report>()
   for step in steps {
     before = copy night.known
-    night.steps += 1
+    night.tick()
     event = match step {
-      :send(age, ballots) => night.poll(limit(night.now() - age, ballots))
-      :decide(pick, decision) => night.decide(pick, decision)
+      :send(age, ballots) => night.send(limit(night.now() - age, ballots))
+      :decide(pick, decision) => night.decide_on_waiting_or_rejected(pick, decision)
     }
 
     match event {
@@ -203,22 +159,19 @@ test "a stale correction changes nothing but the caution, which lasts while the 
   steps: List<Step>,
 ) {
   // The twin isn't told of the stale corrections.
-  var night = Night {}, twin = Night {}
-  var stale = List<Report>(), overruled = List<Report>(), rejected = List<Hold>()
+  var night = Night.new(max_jump), twin = Night.new(max_jump)
+  var stale = List<Report>(), overruled = List<Report>()
   for step in steps {
     before = copy night
     match night.play(step) {
       :arrived(report) => if not before.is_lost_correction(report) {
-        _ = twin.poll(report)
-      } else if not rejected.any(hold => hold.report.says_same_as(report)) {
+        twin.poll([report])
+      } else if not night.has_rejected(report) {
         stale.push(report)
       }
       :decided(hold, decision) => {
-        twin.known.decide(hold.id, decision, edit twin.next_id)
-        if decision is :reject {
-          rejected.push(hold)
-        } else {
-          rejected.retain(earlier => earlier.id != hold.id)
+        twin.decide(hold.id, decision)
+        if decision is :approve {
           if before.known.accepted_for(hold.report.scope) is some(replaced) {
             if overrules(hold.report, replaced) { overruled.push(replaced) }
           }
@@ -233,9 +186,9 @@ test "a stale correction changes nothing but the caution, which lasts while the 
     expect shown == twin.known.shown() and night.known.holds() == twin.known.holds()
     standing = stale.filter(each => not overruled.any(later => stands_for(later, each)))
     is_hidden = standing.any(each => shown.any(report => lacks_correction_of(report, each)))
-    if is_hidden or shows_doubted_part(night.known, shown) {
+    if is_hidden or night.has_part_of_corrected_total(shown) {
       expect night.known.is_outdated()
-    } else if not shows_doubted_part(twin.known, shown) {
+    } else if not twin.has_part_of_corrected_total(shown) {
       // The twin may have had a total's correction from a later total, and so have it for longer.
       expect night.known.is_outdated() == twin.known.is_outdated()
     }

@@ -1,10 +1,10 @@
 // Plays random nights on which the servers may send any figures, several to a poll, and watches
 // only the counts on the map: rules 3, 4 and 5 in NOTES.md.
-import ./county { Returns }
-import ./election { MaxJump }
-import ./reports { Report }
-import ./samples { corrected, limit, part, part_named, total }
-import ./slot { Decision }
+import ../election { MaxJump }
+import ../reports { Report }
+import ../samples { corrected, limit, part, total }
+import ../slot { Decision }
+import ./night { Night }
 
 type Place = Int where 0 <= it <= 1
 type Minute = Int where 0 <= it <= 4
@@ -25,44 +25,34 @@ data Sent {
 
 type Step = poll(Sent) | poll_two(Sent, Sent) | decide(pick: u8, Decision)
 
-data Night {
-  known: Returns = Returns.new(),
-  next_id: Int = 1,
-  now: Int = 4,
-  approved: List<Report> = [],
-  corrected_at: List<Moment> = [],
-  has_corrections: Bool = true,
-}
+// The clock moves on at every step, so that a night has many different times.
+fn new_night() -> Night { Night.new(max_jump, steps_per_minute: 1) }
 
-fn Night.report(self, sent: Sent) -> Report {
-  at = @now - sent.age
+fn Night.report(self, sent: Sent, has_corrections: Bool) -> Report {
+  at = @now() - sent.age
   report = if sent.is_total {
     total(names[..sent.place + 1].join(" "), at, sent.ash, sent.birch)
   } else {
     part(names[sent.place], at, sent.ash, sent.birch)
   }
 
-  if sent.is_corrected and @has_corrections { corrected(report, at) } else { report }
+  if sent.is_corrected and has_corrections { corrected(report, at) } else { report }
 }
 
 // Returns the poll's reports, or none for a decision.
-fn Night.play(edit self, step: Step) -> List<Report>? {
-  @now += 1
-  reports: List<Report> = match step {
-    :poll(sent) => [@report(sent)]
-    :poll_two(first, second) => [@report(first), @report(second)]
+fn Night.play(edit self, step: Step, has_corrections: Bool = true) -> List<Report>? {
+  @tick()
+  sent: List<Sent> = match step {
+    :poll(only) => [only]
+    :poll_two(first, second) => [first, second]
     :decide(pick, decision) => {
-      holds = @known.holds()
-      if holds.is_empty() { return none }
-      hold = holds[Int(pick) % holds.size]
-      @known.decide(hold.id, decision, edit @next_id) catch :overtaken { return none }
-      if decision is :approve { @approved.push(hold.report) }
+      _ = @decide_on_waiting(pick, decision)
       return none
     }
   }
 
-  @corrected_at += reports.filter_map(report => report.correction?.at)
-  @known.receive(reports, max_jump, edit @next_id)
+  reports = sent.map(each => @report(each, has_corrections))
+  @poll(reports)
   reports
 }
 
@@ -82,12 +72,13 @@ fn rises_over(after: [Report], before: [Report], allowed: Int) -> Bool {
 test "a poll lowers a count only after a correction or an approval that's later than the map" (
   steps: List<Step>,
 ) {
-  var night = Night {}
+  var night = new_night()
   for step in steps {
     before = night.known.shown()
     if night.play(step) is none { continue }
     if rises_over(before, night.known.shown(), 0) {
-      revisions = night.corrected_at + night.approved.map(report => report.as_of)
+      revisions = night.sent.filter_map(report => report.correction?.at)
+        + night.approved.map(report => report.as_of)
       expect before.any(report => revisions.any(time => time > report.as_of))
     }
   }
@@ -105,18 +96,17 @@ fn Night.is_overruled(self, sum: Report) -> Bool {
 test "a total jumps over what it displaces only by building on an earlier one that still stands" (
   steps: List<Step>,
 ) {
-  var night = Night {}
+  var night = new_night()
 
   // Few nights come to have a waiting total by chance.
   if each(false, true) {
-    for report in [part("P1", 4, 0, 0), total("P1", 3, 1, 1)] {
-      night.known.receive([report], max_jump, edit night.next_id)
-    }
+    night.poll([part("P1", night.now(), 0, 0)])
+    night.poll([total("P1", night.now() - 1, 1, 1)])
   }
 
   for step in steps {
     before = night.known.shown()
-    last = night.known.accepted_for(:total(Set()))
+    last = night.latest_total()
     reports = night.play(step) else continue
     [sent] = reports else continue
     if sent.scope is :part(_) or before.has(sent) or not night.known.shown().has(sent) { continue }
@@ -134,19 +124,19 @@ test "no accepted reports come to more than the map and what it says is left" (
   steps: List<Step>,
   max_ballots: Votes,
 ) {
-  var night = Night { has_corrections: false }
-  night.known.receive([limit(0, max_ballots + 2)], max_jump, edit night.next_id)
+  var night = new_night()
+  night.poll([limit(0, max_ballots + 2)])
   for step in steps {
     if step is :decide(_, :approve) { continue }
-    _ = night.play(step)
+    _ = night.play(step, has_corrections: false)
 
     // A hold takes the mark away in any case.
     if not night.known.holds().is_empty() { continue }
     most = night.known.uncounted_at_most() else continue
-    parts = names.filter_map(name => night.known.accepted_for(:part(part_named(name))))
+    parts = names.filter_map(name => night.accepted(name))
     expect not rises_over(parts, night.known.shown(), most)
 
-    sum = night.known.accepted_for(:total(Set())) else continue
+    sum = night.latest_total() else continue
     beside = parts.filter(report => not report.parts().any(own => sum.covers(own)))
     expect not rises_over(beside + [sum], night.known.shown(), most)
   }
@@ -155,10 +145,10 @@ test "no accepted reports come to more than the map and what it says is left" (
 test "when an editor lowers a precinct on the map, no total hides that without a caution" (
   steps: List<Step>,
 ) {
-  var night = Night { has_corrections: false }
+  var night = new_night()
   for step in steps {
     (before, approvals) = (night.known.shown(), night.approved.size)
-    _ = night.play(step)
+    _ = night.play(step, has_corrections: false)
     if night.approved.size == approvals { continue }
 
     // An approved total settles the reports up to its time.

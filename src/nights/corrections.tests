@@ -1,10 +1,10 @@
 // Plays random nights on which the servers may send anything, a total may include any of the parts,
 // and an editor decides at random. Each test checks that no correction is undone in silence.
-import ./county { Returns, View }
-import ./election { MaxJump }
-import ./reports { Report }
-import ./samples { corrected, limit, part, part_named, total }
-import ./slot { Decision }
+import ../election { MaxJump }
+import ../reports { Report }
+import ../samples { limit, part, total }
+import ../slot { Decision }
+import ./night { Event, Night, votes_in }
 
 // With so few values, times often tie, figures often repeat, and totals often match their parts.
 type Place = Int where 0 <= it <= 2
@@ -25,94 +25,29 @@ type Step =
   | resend(pick: u8, later: Age)
   | decide(pick: u8, Decision)
 
-// What a step came to.
-type Event = arrived(Report) | decided(Report, Decision) | nothing
-
-data Night {
-  known: Returns = Returns.new(),
-  next_id: Int = 1,
-  steps: Int = 0,
-  sent: List<Report> = [],
-  rejected: List<Report> = [],
-}
-
-fn Night.now(self) -> Int { 6 + @steps / 3 }
-
 fn included(places: Places) -> List<Text> {
   [0, 1, 2].filter(place => ((places >> place) & 1) == 1).map(place => names[place])
 }
 
 fn Night.play(edit self, step: Step) -> Event {
-  @steps += 1
+  @tick()
   match step {
     :send_part(place, sent) => {
-      @send(part(names[place], @now() - sent.age, sent.ash, sent.birch), sent.age, sent.corrected)
+      @send(part(names[place], @now() - sent.age, sent.ash, sent.birch), sent.corrected)
     }
     :send_total(places, sent) => {
       sum = total(included(places).join(" "), @now() - sent.age, sent.ash, sent.birch)
-      @send(sum, sent.age, sent.corrected)
+      @send(sum, sent.corrected)
     }
     :send_sum(places, age, correction_age) => {
-      parts = included(places).filter_map(name => @known.accepted_for(:part(part_named(name))))
-      (ash, birch) = (u32(votes(parts, "ash")), u32(votes(parts, "birch")))
-      @send(total(included(places).join(" "), @now() - age, ash, birch), age, correction_age)
+      votes = votes_in(included(places).filter_map(name => @accepted(name)))
+      sum = total(included(places).join(" "), @now() - age, u32(votes[0]), u32(votes[1]))
+      @send(sum, correction_age)
     }
-    :resend(pick, later) => {
-      if @sent.is_empty() { return :nothing }
-      earlier = @sent[@sent.size - 1 - Int(pick) % @sent.size]
-      @poll(Report { ..earlier, as_of: earlier.as_of + 1m * later })
-    }
-    :decide(pick, decision) => @decide(pick, decision)
+    :resend(pick, later) => @resend(pick, later)
+    :decide(pick, decision) => @decide_on_waiting(pick, decision)
   }
 }
-
-fn Night.send(edit self, report: Report, age: Age, correction_age: Age?) -> Event {
-  earlier = correction_age else return @poll(report)
-  @poll(corrected(report, @now() - age - earlier))
-}
-
-fn Night.poll(edit self, report: Report) -> Event {
-  @sent.push(report)
-  @known.receive([report], max_jump, edit @next_id)
-  :arrived(report)
-}
-
-fn Night.decide(edit self, pick: u8, decision: Decision) -> Event {
-  holds = @known.holds()
-  if holds.is_empty() { return :nothing }
-
-  hold = holds[Int(pick) % holds.size]
-  @known.decide(hold.id, decision, edit @next_id) catch :overtaken { return :nothing }
-  if decision is :reject { @rejected.push(hold.report) }
-  :decided(hold.report, decision)
-}
-
-fn Night.is_rejected(self, figures: Report) -> Bool {
-  @rejected.any(report => report.says_same_as(figures))
-}
-
-fn Night.view(self, totals_set_aside: Bool) -> View { View { known: @known, totals_set_aside } }
-
-fn Night.latest_total(self) -> Report? { @known.accepted_for(:total(Set())) }
-
-// The total on the map, and then the latest.
-fn Night.accepted_totals(self) -> List<Report> {
-  var totals = @known.shown().filter(report => report.scope is :total(_))
-  if @latest_total() is some(latest) { totals.push(latest) }
-  totals
-}
-
-fn Night.inside(self, sum: Report) -> List<Report> {
-  sum.parts().filter_map(own => @known.accepted_for(:part(own)))
-}
-
-fn Night.adds_up_to(self, sum: Report) -> Bool {
-  parts = @inside(sum)
-  parts.size == sum.parts().size
-    and ["ash", "birch"].all(choice => votes(parts, choice) == sum.votes_for(choice))
-}
-
-fn votes(reports: [Report], choice: Str) -> Int { reports.sum(report => report.votes_for(choice)) }
 
 fn carries(report: Report, at: Moment) -> Bool { report.correction is some(own) and own.at >= at }
 
@@ -127,7 +62,7 @@ fn remember(edit corrections: List<Remembered>, sum: Report) {
 // The four ways in which the servers can end a correction's caution.
 fn Night.ends(self, correction: Remembered) -> Bool {
   (at, first) = (correction.at, correction.first)
-  parts = @inside(first)
+  parts = @parts_inside(first)
   if parts.any(own => own.correction?.at == at) or @adds_up_to(first) { return true }
   if parts.count(own => own.as_of >= at) == first.parts().size {
     if parts.any(own => own.is_corrected_after(at)) { return true }
@@ -140,24 +75,28 @@ fn Night.ends(self, correction: Remembered) -> Bool {
 test "a total's correction gives a caution on its precincts, until it's known to be in them" (
   steps: List<Step>,
 ) {
-  var night = Night {}, corrections = List<Remembered>(), newest: Moment? = none
+  var night = Night.new(max_jump), corrections = List<Remembered>(), newest: Moment? = none
   for step in steps {
     match night.play(step) {
       :arrived(sum) if sum.scope is :total(_) => {
         is_stale = newest is some(date) and sum.as_of < date
-        if is_stale and not night.is_rejected(sum) { remember(edit corrections, sum) }
+        if is_stale and not night.has_rejected(sum) { remember(edit corrections, sum) }
       }
-      :decided(sum, :reject) => {
-        corrections.retain(each => each.has_ended or not each.first.says_same_as(sum))
+      :decided(hold, :reject) => {
+        corrections.retain(each => each.has_ended or not each.first.says_same_as(hold.report))
       }
-      :decided(sum, :approve) if sum.scope is :total(_) => for edit each in corrections {
+      :decided(hold, :approve) if hold.report.scope is :total(_) => for edit each in corrections {
+        sum = hold.report
         if each.at <= sum.as_of and not carries(sum, each.at) { each.has_ended = true }
       }
       else => {}
     }
 
     if night.latest_total() is some(latest) { newest = latest.as_of }
-    for sum in night.accepted_totals() { remember(edit corrections, sum) }
+    for accepted in [night.total_on_map(), night.latest_total()] {
+      if accepted is some(sum) { remember(edit corrections, sum) }
+    }
+
     for edit each in corrections { each.has_ended = each.has_ended or night.ends(each) }
 
     standing = corrections.filter(each => not each.has_ended)
@@ -175,25 +114,21 @@ test "a total's correction gives a caution on its precincts, until it's known to
 test "no poll takes a part off the map or out of the latest total, unless an editor let it go" (
   steps: List<Step>,
 ) {
-  var night = Night {}, approved = List<Report>()
+  var night = Night.new(max_jump)
   for step in steps {
     (before, last) = (night.known.shown(), night.latest_total())
-    match night.play(step) {
-      :decided(sum, :approve) if sum.scope is :total(_) => approved.push(sum)
-      :arrived(_) => {
-        if last is some(sum) {
-          expect night.latest_total() is some(latest) and sum.parts().all(own => latest.covers(own))
-        }
+    if night.play(step) is not :arrived(_) { continue }
+    if last is some(sum) {
+      expect night.latest_total() is some(latest) and sum.parts().all(own => latest.covers(own))
+    }
 
-        // An approved total may have had to wait, so it's a later one that drops the part.
-        for shown in before {
-          for own in shown.parts() {
-            expect night.known.shown().any(report => report.covers(own))
-              or approved.any(sum => sum.as_of >= shown.as_of and not sum.covers(own))
-          }
-        }
+    // An approved total may have had to wait, so it's a later one that drops the part.
+    approved = night.approved.filter(report => report.scope is :total(_))
+    for shown in before {
+      for own in shown.parts() {
+        expect night.known.shown().any(report => report.covers(own))
+          or approved.any(sum => sum.as_of >= shown.as_of and not sum.covers(own))
       }
-      else => {}
     }
   }
 }
@@ -202,24 +137,20 @@ type LimitStep = send(Age, max_ballots: Votes, corrected: Age?) | decide(pick: u
 
 // Sends the limit, or else a precinct with as many ballots.
 fn Night.play_as(edit self, step: LimitStep, is_limit: Bool) -> Event {
-  @steps += 1
+  @tick()
   match step {
     :send(age, ballots, correction_age) => {
       at = @now() - age
-      @send(
-        if is_limit { limit(at, ballots) } else { part("P1", at, ballots, 0) },
-        age,
-        correction_age,
-      )
+      @send(if is_limit { limit(at, ballots) } else { part("P1", at, ballots, 0) }, correction_age)
     }
-    :decide(pick, decision) => @decide(pick, decision)
+    :decide(pick, decision) => @decide_on_waiting(pick, decision)
   }
 }
 
 // A limit may fall with no new correction, and a higher one is held again after its rejection.
 fn Night.has_rule_of_its_own(self, sent: Report) -> Bool {
   current = @known.accepted_for(:limit) else return false
-  if @is_rejected(sent) { return sent.ballots > current.ballots }
+  if @has_rejected(sent) { return sent.ballots > current.ballots }
 
   is_old_copy = current.correction is some(last) and not carries(sent, last.at)
   is_fall = sent.as_of > current.as_of and sent.ballots < current.ballots
@@ -227,7 +158,7 @@ fn Night.has_rule_of_its_own(self, sent: Report) -> Bool {
 }
 
 test "a limit's corrections are treated like a precinct's" (steps: List<LimitStep>) {
-  var night = Night {}, twin = Night {}
+  var night = Night.new(max_jump), twin = Night.new(max_jump)
   for step in steps {
     var next = copy night
     if next.play_as(step, is_limit: true) is :arrived(sent) and night.has_rule_of_its_own(sent) {
@@ -243,5 +174,3 @@ test "a limit's corrections are treated like a precinct's" (steps: List<LimitSte
     }
   }
 }
-
-fn Night.held(self) -> List<Text> { @known.holds().map(hold => "{hold.id}: {hold.suspicion}") }
