@@ -138,6 +138,18 @@ test "catch-up skips a total that's older than one of its precincts, even if a f
   })
 }
 
+test "a total that was held on arrival doesn't stop catch-up, and then gives no caution" {
+  with_newsroom(() => {
+    frozen_county()
+    expect poll(county: [total("P1 P2 P3", 160, 9000, 600)]) == "1 report is held."
+    expect race() == "600-600, 1800 left, held_report, 1500 waiting"
+
+    expect output("catch-up night") == "mayor, alder: totals set aside, 1500 added"
+    expect race() == "800-1900 unbeatable, 300 left, set aside"
+    expect output("holds night").starts_with("Hold 1: mayor, alder, total: ")
+  })
+}
+
 test "a held total is only restored by name, and keeps its hold and its caution" {
   with_newsroom(() => {
     reject_typo_inside_total()

@@ -2,7 +2,7 @@
 import server/scenarios { Peers, run_command }
 import ../reports { Report }
 import ../samples { corrected, limit, part, total }
-import ./newsroom { Servers, editor, output, poll, race, with_newsroom }
+import ./newsroom { Servers, editor, output, poll, race, with_newsroom, written_map }
 import ./scenes { corrected_total, uncorrected_precincts }
 
 with scenarios
@@ -80,5 +80,19 @@ test "a batch that has no report of its own doesn't vanish with a corrected tota
     expect poll(county: [limit(120, 2700), total("P1 M1", 130, 1700, 800)]) == ""
     expect poll(county: [total_without_batch()]) == "1 report is held."
     expect race() == "1700-800, 200 left, held_report"
+  })
+}
+
+test "a batch that's corrected to zero stays withdrawn when its first report is sent again" {
+  with_newsroom(() => {
+    batch = part("M1", 125, 1400, 100)
+    expect poll(county: [limit(120, 2500), part("P1", 125, 300, 700), batch]) == ""
+    expect race() == "1700-800 unbeatable, 0 left"
+
+    expect poll(county: [corrected(part("M1", 130, 0, 0), 130)]) == ""
+    expect race() == "300-700, 1500 left"
+    map = written_map()
+    expect map.at("contests").item(0).at("counties").item(0).at("precincts_reporting").int() == 1
+    expect poll(state: [batch]) == "" and race() == "300-700, 1500 left"
   })
 }

@@ -2,7 +2,9 @@
 import tasks
 import server/scenarios { CommandResult, Peers, check_concurrent, run_command }
 import ../samples { limit, part }
-import ./newsroom { Servers, editor, poll, publish, race, rows, with_newsroom }
+import ./newsroom {
+  Servers, editor, poll, publish, race, refusal, rows, use_election, with_newsroom,
+}
 
 with scenarios
 with Peers = Servers {}
@@ -43,6 +45,17 @@ test "an editor can't approve figures that have changed since they looked" {
     result = run_command("approve night 1")
     expect result.exit_code == 1 and result.stderr.contains("given way to a newer report")
     expect race() == "40-10, no limit, held_report"
+  })
+}
+
+test "raising max_jump ends a hold, though the feeds haven't changed" {
+  with_newsroom(() => {
+    expect poll(county: [part("P1", 125, 1600, 0)]) == "1 report is held."
+    expect poll() == "1 report is held." and Peers.feeds_sent == 2
+
+    use_election(precinct_jump: 1600)
+    expect poll() == "" and race() == "1600-0, no limit"
+    expect refusal("approve night 1").starts_with("hold 1 doesn't exist")
   })
 }
 

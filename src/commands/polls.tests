@@ -1,8 +1,10 @@
 // Polling, and what happens when a server, a file or the machine fails.
+import json
 import server/scenarios {
   CommandResult, Peers, read_file, run_command, set_peer, start_command, wait, write_file,
 }
-import ../samples { corrected, limit, part, total }
+import ../reports { Report }
+import ../samples { corrected, limit, part, row, total }
 import ./newsroom {
   Servers, complaint, poll, publish, race, rows, use_election, with_newsroom, written_map,
 }
@@ -31,6 +33,52 @@ test "a night with a lagging state, a correction and a late batch" {
     // A cache serves the evening's first feed again.
     expect poll(county: [limit(0, 1500), one, two]) == ""
     expect race() == "750-450 unbeatable, 100 left"
+  })
+}
+
+// P1's report in a race with a third choice, and 810 ballots.
+fn three_way(at: Int, birch: u32) -> Report {
+  var report = Report { ..part("P1", at, 300, birch), ballots: 810 }
+  report.votes["cedar"] = 201
+  report
+}
+
+// The first contest's leader and margins, as they're written.
+fn lead() -> List<Text> {
+  map = written_map()
+  ["leader", "margin", "margin_points"].map(
+    field => json.encode(map.at("contests").item(0).at(field).raw())
+  )
+}
+
+test "a lead of one vote is marked when no ballot is left, and a tie has no leader" {
+  with_newsroom(() => {
+    use_election(choices: "ash birch cedar")
+    expect poll(county: [limit(120, 810), three_way(125, birch: 299)]) == ""
+    expect race() == "300-299 unbeatable, 0 left" and lead() == [`"ash"`, "1", "0.12"]
+    expect poll(county: [three_way(130, birch: 300)]) == ""
+    expect race() == "300-300, 0 left" and lead() == ["null", "0", "0.00"]
+  })
+}
+
+// The source and the time of each report on the map in the first race.
+fn sources() -> List<Text> {
+  map = written_map()
+  reports = map.at("contests").item(0).at("counties").item(0).at("reports").items()
+  reports.map(report => "{report.at("source").text()} {report.at("as_of").text()}")
+}
+
+test "a report that both servers send is the county's, and times are compared in UTC" {
+  with_newsroom(() => {
+    same = part("P1", 125, 40, 10)
+    expect poll(county: [same], state: [same]) == ""
+    expect sources() == ["county 2027-03-01T02:05:00.000Z"]
+
+    in_utc = row(part("P1", 130, 50, 10))
+    local = in_utc.replace("2027-03-01T02:10:00.000Z", "2027-02-28T21:10:00-05:00")
+    publish("state", [local])
+    expect local != in_utc and poll() == ""
+    expect race() == "50-10, no limit" and sources() == ["state 2027-03-01T02:10:00.000Z"]
   })
 }
 

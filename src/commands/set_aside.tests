@@ -4,7 +4,7 @@ import server/scenarios { Peers, check_concurrent, read_file, read_file_bytes, r
 import ../samples { corrected, limit, part, total }
 import ./newsroom {
   Servers, editor, held_ids, output, poll, publish, race, refusal, rows, use_election,
-  which_are_totals, with_newsroom,
+  which_are_totals, with_newsroom, written_map,
 }
 import ./scenes { early_total, frozen_county }
 
@@ -83,6 +83,25 @@ test "a county can be set aside before the first poll, but not for a contest tha
     use_election(contests: "clerk mayor")
     expect poll(county: early_total()) == ""
     expect race("clerk") == "0-0, no limit" and race() == "0-0, 3000 left, set aside, 1200 waiting"
+  })
+}
+
+test "a contest that's taken out of the election and put back is as it was" {
+  with_newsroom(() => {
+    use_election(contests: "clerk mayor")
+    expect poll(county: [part("P1", 125, 40, 10)]) == ""
+    expect output("set-aside night alder --contest mayor") == "mayor, alder: totals set aside"
+
+    use_election(contests: "clerk")
+    expect poll(county: [part("P1", 130, 50, 10)]) == ""
+    map = written_map()
+    expect map.at("contests").items().map(contest => "{contest.at("id").text()}") == ["clerk"]
+    expect output("behind night") == "Nothing is waiting."
+
+    use_election(contests: "clerk mayor")
+    expect output("catch-up night") == "Nothing is waiting."
+    expect race() == "40-10, no limit, set aside"
+    expect poll() == "" and race() == "50-10, no limit, set aside"
   })
 }
 
