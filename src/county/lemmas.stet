@@ -13,10 +13,6 @@ proof fn displaces(known: Returns, total: Report, measure: Measure) {
     >= known.on_map(measure) - known.amount_displaced(total, measure)
 }
 
-spec fn has_same_reports(before: Returns, after: Returns) -> Bool {
-  identical(after.parts, before.parts) and identical(after.total.accepted, before.total.accepted)
-}
-
 proof fn floor_after_choice(before: Returns, after: Returns, due: Report?, measure: Measure) {
   require has_same_reports(before, after)
   require identical(due, before.due_total())
@@ -85,15 +81,6 @@ proof fn floor_after_part(before: Returns, after: Returns, part: Part, measure: 
       prove after.has_caught_up_with(latest)
       prove if before.is_revised(latest, latest.as_of) { after.is_revised(latest, latest.as_of) }
     }
-  }
-}
-
-// Beside any total, the sums differ by just this part's own change.
-spec fn differs_by_part(before: Map<Part, Slot>, after: Map<Part, Slot>, part: Part) -> Bool {
-  every total: Report?, measure: Measure {
-    amount_with(total, after, measure) - amount_with(total, before, measure)
-      == (if after.get(part) is some(slot) { amount_beside(total, part, slot, measure) } else { 0 })
-        - if before.get(part) is some(slot) { amount_beside(total, part, slot, measure) } else { 0 }
   }
 }
 

@@ -1,5 +1,8 @@
-// The terms in which a county's claims are stated. None of this is built into the program.
+// All the terms in which a county's claims are stated. None of this is built into the program. Some
+// restate a function of the code, and are kept apart from it so that one slip can't change both.
 part of county
+
+// --- What a poll or a decision keeps ---
 
 pub spec fn Returns.follows_poll(self, earlier: Returns, reports: [Report]) -> Bool {
   opaque
@@ -50,6 +53,69 @@ spec fn is_no_older(report: Report?, than: Report?) -> Bool {
   report is some(after) and after.as_of >= before.as_of
 }
 
+pub spec fn Returns.has_heard(self, report: Report) -> Bool {
+  @slot_for(report.scope) is some(slot) and slot.has_heard(report)
+}
+
+// Whether each accepted report is one of these, or was accepted already.
+pub spec fn Returns.accepts_only(self, reports: [Report], since: Returns) -> Bool {
+  every scope: Scope {
+    if @accepted_for(scope) is some(report) {
+      since.accepted_for(scope) == report or reports.has(report)
+    }
+  }
+}
+
+pub spec fn Returns.keeps_bars_of(self, earlier: Returns) -> Bool {
+  every figures: Report {
+    if earlier.bars(figures) { @bars(figures) }
+  }
+}
+
+// Whether an editor has rejected these figures, and they're neither accepted nor on the map.
+pub spec fn Returns.bars(self, figures: Report) -> Bool {
+  @slot_for(figures.scope) is some(slot) and slot.bars(figures) and not @has_accepted(figures)
+}
+
+pub spec fn Returns.has_accepted(self, figures: Report) -> Bool {
+  (@slot_for(figures.scope)?.accepted is some(report) and report.has_figures_of(figures))
+    or (@total_in_use is some(total) and total.has_figures_of(figures))
+}
+
+spec fn Returns.slot_for(self, scope: Scope) -> Slot? {
+  match scope {
+    :part(part) => @parts.get(part)
+    :total(_) => @total
+    :limit => @limit
+  }
+}
+
+// Nothing differs but the rejections that count and the remembered corrections, so the map is the
+// same.
+spec fn Returns.differs_only_in_doubts(self, other: Returns) -> Bool {
+  identical(self, Returns {
+    ..other,
+    rejections: @rejections,
+    stale_corrections: @stale_corrections,
+    total_corrections: @total_corrections,
+  })
+    and every measure: Measure {
+      @floor(measure) == other.floor(measure) and @on_map(measure) == other.on_map(measure)
+    }
+}
+
+// --- Holds ---
+
+// Whether a precinct, a batch, a total or the limit waits for an editor.
+pub spec fn Returns.has_hold(self) -> Bool {
+  @hold_in_use is not none
+    or @total.held is not none
+    or @limit.held is not none
+    or any _, slot in @parts { slot.held is not none }
+}
+
+pub spec fn Returns.holds_total_on_map(self) -> Bool { @hold_in_use is not none }
+
 // If a total was held on the map, and its figures are there now, they're held under the same id.
 pub spec fn Returns.keeps_hold_of(self, earlier: Returns) -> Bool {
   before = earlier.hold_in_use else return true
@@ -57,8 +123,6 @@ pub spec fn Returns.keeps_hold_of(self, earlier: Returns) -> Bool {
   not total.has_figures_of(before.report)
     or (@hold_in_use is some(now) and now.id == before.id and now.report.has_figures_of(total))
 }
-
-pub spec fn Returns.holds_total_on_map(self) -> Bool { @hold_in_use is not none }
 
 // The total on the map is held if there are grounds against it, and no other total has that hold.
 pub spec fn Returns.holds_doubted_total(self) -> Bool {
@@ -95,26 +159,16 @@ spec fn Returns.doubts(self, date: Moment) -> Bool {
     or any earlier: Moment { @counts_rejection(earlier) and earlier <= date }
 }
 
+pub spec fn Returns.counts_rejection(self, date: Moment) -> Bool { @rejection_dates().has(date) }
+
 spec fn Returns.shows_figures_of(self, total: Report) -> Bool {
   @total_in_use is some(shown) and shown.has_figures_of(total)
 }
 
-// Nothing differs but the rejections that count and the remembered corrections, so the map is the
-// same.
-spec fn Returns.differs_only_in_doubts(self, other: Returns) -> Bool {
-  identical(self, Returns {
-    ..other,
-    rejections: @rejections,
-    stale_corrections: @stale_corrections,
-    total_corrections: @total_corrections,
-  })
-    and every measure: Measure {
-      @floor(measure) == other.floor(measure) and @on_map(measure) == other.on_map(measure)
-    }
-}
+// --- A total's correction ---
 
-spec fn Returns.differs_only_in_total_corrections(self, other: Returns) -> Bool {
-  identical(self, Returns { ..other, total_corrections: @total_corrections })
+spec fn carries(report: Report, at: Moment) -> Bool {
+  report.correction is some(own) and own.at >= at
 }
 
 // Whether the total's correction, if it has one, stands or has ended.
@@ -169,44 +223,69 @@ spec fn Returns.is_in_parts(self, first: Report, at: Moment) -> Bool {
   }
 }
 
-pub spec fn Returns.counts_rejection(self, date: Moment) -> Bool { @rejection_dates().has(date) }
+spec fn Returns.differs_only_in_total_corrections(self, other: Returns) -> Bool {
+  identical(self, Returns { ..other, total_corrections: @total_corrections })
+}
 
-pub spec fn Returns.keeps_bars_of(self, earlier: Returns) -> Bool {
-  every figures: Report {
-    if earlier.bars(figures) { @bars(figures) }
+// --- Outdated figures ---
+
+// The ways to be outdated while the totals are set aside.
+spec fn Returns.has_outdated_parts(self) -> Bool {
+  lacks_stale = any subject, stale in @stale_corrections.latest {
+    not stale.is_overruled
+      and subject is some(part)
+      and @parts.get(part)?.accepted is some(own)
+      and not carries(own, stale.at)
   }
+
+  lacks_total_correction = @may_hide_correction_of(@total.accepted)
+    or @may_hide_correction_of(@total.held?.report)
+    or @may_hide_correction_of(@hold_in_use?.report)
+
+  come_to_more = @total.accepted is some(latest)
+    and @hold_in_use?.report != latest
+    and any measure: Measure {
+      amount_in(@parts_of(latest).filter(part => part.as_of <= latest.as_of), measure)
+        > latest.amount(measure)
+    }
+
+  lacks_stale
+    or @has_outdated_limit()
+    or @shows_doubted_part(none)
+    or lacks_total_correction
+    or come_to_more
 }
 
-// Whether an editor has rejected these figures, and they're neither accepted nor on the map.
-pub spec fn Returns.bars(self, figures: Report) -> Bool {
-  @slot_for(figures.scope) is some(slot) and slot.bars(figures) and not @has_accepted(figures)
+spec fn Returns.has_outdated_limit(self) -> Bool {
+  @stale_corrections.of_limit is some(stale)
+    and not stale.is_overruled
+    and @limit.accepted is some(limit)
+    and not carries(limit, stale.at)
 }
 
-pub spec fn Returns.has_accepted(self, figures: Report) -> Bool {
-  (@slot_for(figures.scope)?.accepted is some(report) and report.has_figures_of(figures))
-    or (@total_in_use is some(total) and total.has_figures_of(figures))
-}
-
-pub spec fn Returns.has_heard(self, report: Report) -> Bool {
-  @slot_for(report.scope) is some(slot) and slot.has_heard(report)
-}
-
-// Whether each accepted report is one of these, or was accepted already.
-pub spec fn Returns.accepts_only(self, reports: [Report], since: Returns) -> Bool {
-  every scope: Scope {
-    if @accepted_for(scope) is some(report) {
-      since.accepted_for(scope) == report or reports.has(report)
+// Whether a part of a total whose correction stands is on the map beside this total.
+spec fn Returns.shows_doubted_part(self, total: Report?) -> Bool {
+  any _, first in @total_corrections.standing {
+    any part, slot in @parts {
+      first.covers(part)
+        and slot.accepted is not none
+        and not (total is some(sum) and sum.covers(part))
     }
   }
 }
 
-// Whether a precinct, a batch, a total or the limit waits for an editor.
-pub spec fn Returns.has_hold(self) -> Bool {
-  @hold_in_use is not none
-    or @total.held is not none
-    or @limit.held is not none
-    or any _, slot in @parts { slot.held is not none }
+spec fn Returns.may_hide_correction_of(self, total: Report?) -> Bool {
+  sum = total else return false
+  correction = sum.correction else return false
+  (any part, slot in @parts {
+    sum.covers(part) and slot.accepted is some(own) and own.as_of < correction.at
+  })
+    and not any part, slot in @parts {
+      sum.covers(part) and slot.accepted is some(own) and own.correction?.at == correction.at
+    }
 }
+
+// --- Sums ---
 
 // The county's ballots on the map, or a choice's votes there.
 pub spec fn Returns.on_map(self, measure: Measure) -> Int {
@@ -259,6 +338,75 @@ spec fn Returns.step_on_map(self, report: Report, measure: Measure) -> Int {
     - if @parts.get(part) is some(slot) { accepted_amount(slot, measure) } else { 0 }
 }
 
+spec fn has_same_reports(before: Returns, after: Returns) -> Bool {
+  identical(after.parts, before.parts) and identical(after.total.accepted, before.total.accepted)
+}
+
+// Beside any total, the sums differ by just this part's own change.
+spec fn differs_by_part(before: Map<Part, Slot>, after: Map<Part, Slot>, part: Part) -> Bool {
+  every total: Report?, measure: Measure {
+    amount_with(total, after, measure) - amount_with(total, before, measure)
+      == (if after.get(part) is some(slot) { amount_beside(total, part, slot, measure) } else { 0 })
+        - if before.get(part) is some(slot) { amount_beside(total, part, slot, measure) } else { 0 }
+  }
+}
+
+// --- How a total compares with its parts ---
+
+spec fn Returns.is_borne_out(self, total: Report) -> Bool {
+  every measure: Measure {
+    total.amount(measure) == amount_inside(total, @parts, measure)
+  }
+}
+
+// Whether the total's parts are all as new as it, and come to no less unless one has been revised.
+spec fn Returns.is_overtaken(self, total: Report) -> Bool {
+  @has_caught_up_with(total)
+    and (@is_revised(total, total.as_of) or every measure: Measure {
+      total.amount(measure) <= amount_inside(total, @parts, measure)
+    })
+}
+
+spec fn Returns.has_caught_up_with(self, total: Report) -> Bool {
+  every part: Part {
+    if total.covers(part) {
+      @parts.get(part)?.accepted is some(own) and own.as_of >= total.as_of
+    }
+  }
+}
+
+// Whether one of the total's parts has a correction or an approved report that's later than
+// `after`.
+spec fn Returns.is_revised(self, total: Report, after: Moment) -> Bool {
+  any part, slot in @parts {
+    total.covers(part)
+      and ((slot.approved_as_of is some(approved) and approved > after)
+        or (slot.accepted?.correction is some(correction) and correction.at > after))
+  }
+}
+
+// Whether this total would displace a newer report.
+spec fn Returns.has_to_wait(self, total: Report) -> Bool {
+  (@total_in_use is some(sum) and sum.as_of > total.as_of) or any part, slot in @parts {
+    total.covers(part)
+      and not @is_in_total(part)
+      and slot.accepted is some(own)
+      and own.as_of > total.as_of
+  }
+}
+
+// Whether this total corrects a report that it would displace.
+spec fn Returns.is_corrected_by(self, total: Report) -> Bool {
+  (@total_in_use is some(sum) and total.corrects(sum)) or any part, slot in @parts {
+    total.covers(part)
+      and not @is_in_total(part)
+      and slot.accepted is some(own)
+      and total.corrects(own)
+  }
+}
+
+// --- When a count may jump or fall ---
+
 // Whether this total may be accepted without an editor.
 spec fn Returns.is_fair_total(self, total: Report, max_jump: u32) -> Bool {
   is_borne_out = @is_borne_out(total)
@@ -289,28 +437,6 @@ spec fn Returns.may_lower(self, report: Report) -> Bool {
         and @total.accepted is some(last)
         and @is_revised(report, last.as_of))
     :limit => false
-  }
-}
-
-spec fn Returns.is_borne_out(self, total: Report) -> Bool {
-  every measure: Measure {
-    total.amount(measure) == amount_inside(total, @parts, measure)
-  }
-}
-
-// Whether the total's parts are all as new as it, and come to no less unless one has been revised.
-spec fn Returns.is_overtaken(self, total: Report) -> Bool {
-  @has_caught_up_with(total)
-    and (@is_revised(total, total.as_of) or every measure: Measure {
-      total.amount(measure) <= amount_inside(total, @parts, measure)
-    })
-}
-
-spec fn Returns.has_caught_up_with(self, total: Report) -> Bool {
-  every part: Part {
-    if total.covers(part) {
-      @parts.get(part)?.accepted is some(own) and own.as_of >= total.as_of
-    }
   }
 }
 
@@ -347,40 +473,43 @@ spec fn Returns.due_total(self) -> Report? {
   if @total.accepted is some(latest) and not @has_to_wait(latest) { latest } else { @total_in_use }
 }
 
-// Whether one of the total's parts has a correction or an approved report that's later than
-// `after`.
-spec fn Returns.is_revised(self, total: Report, after: Moment) -> Bool {
-  any part, slot in @parts {
-    total.covers(part)
-      and ((slot.approved_as_of is some(approved) and approved > after)
-        or (slot.accepted?.correction is some(correction) and correction.at > after))
+// --- Views and switches ---
+
+// The county's ballots on the map, or a choice's votes there.
+pub spec fn View.on_map(self, measure: Measure) -> Int {
+  opaque
+
+  if @totals_set_aside {
+    @known.parts.entry_list().sum(entry => accepted_amount(entry.value, measure))
+  } else {
+    @known.on_map(measure)
   }
 }
 
-// Whether this total would displace a newer report.
-spec fn Returns.has_to_wait(self, total: Report) -> Bool {
-  (@total_in_use is some(sum) and sum.as_of > total.as_of) or any part, slot in @parts {
-    total.covers(part)
-      and not @is_in_total(part)
-      and slot.accepted is some(own)
-      and own.as_of > total.as_of
+// Whether a precinct, a batch, the limit, or a total that isn't set aside waits for an editor.
+pub spec fn View.has_hold(self) -> Bool {
+  if not @totals_set_aside { return @known.has_hold() }
+  @known.limit.held is not none or any _, slot in @known.parts { slot.held is not none }
+}
+
+pub spec fn View.switched(self) -> View { View { ..self, totals_set_aside: not @totals_set_aside } }
+
+// What a switch would do to the county's ballots.
+pub spec fn View.gain(self) -> Int { @switched().on_map(:ballots) - @on_map(:ballots) }
+
+pub spec fn View.may_switch(self, allow_fall: Bool) -> Bool {
+  opaque
+
+  keeps_counts = every measure: Measure { @switched().on_map(measure) >= @on_map(measure) }
+  (allow_fall or keeps_counts) and not @would_hide_newer_report()
+}
+
+spec fn View.would_hide_newer_report(self) -> Bool {
+  @totals_set_aside and @known.total_in_use is some(total) and any part, slot in @known.parts {
+    total.covers(part) and slot.accepted is some(own) and own.as_of > total.as_of
   }
 }
 
-// Whether this total corrects a report that it would displace.
-spec fn Returns.is_corrected_by(self, total: Report) -> Bool {
-  (@total_in_use is some(sum) and total.corrects(sum)) or any part, slot in @parts {
-    total.covers(part)
-      and not @is_in_total(part)
-      and slot.accepted is some(own)
-      and total.corrects(own)
-  }
-}
-
-spec fn Returns.slot_for(self, scope: Scope) -> Slot? {
-  match scope {
-    :part(part) => @parts.get(part)
-    :total(_) => @total
-    :limit => @limit
-  }
+pub spec fn View.may_catch_up(self, allow_fall: Bool) -> Bool {
+  @may_switch(allow_fall) and not @known.holds_total_on_map() and not @switched().is_outdated()
 }

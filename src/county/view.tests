@@ -1,5 +1,5 @@
-import ./nights/night { night_after }
-import ./samples { corrected, limit, part, total }
+import ../nights/night { night_after }
+import ../samples { corrected, limit, part, total }
 
 fn set_aside_after(reports: [Report]) -> View { night_after(reports).view(totals_set_aside: true) }
 

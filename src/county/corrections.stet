@@ -1,15 +1,6 @@
 // How long a total's correction casts doubt on the reports of its precincts and batches.
 part of county
 
-// Whether a part that may lack a total's correction is on the map beside this total.
-fn Returns.may_undo_total_correction(self, total: Report?) -> Bool {
-  @total_corrections.standing.any((_, first) => @parts.any((part, slot) => {
-    slot.accepted is not none
-      and first.covers(part)
-      and not (total is some(sum) and sum.covers(part))
-  }))
-}
-
 // Takes in the correction of a part that has just been accepted, or of an accepted or stale total.
 // A later report in the same poll may replace what ends the doubt, so this can't wait.
 fn Returns.note_correction(edit self, report: Report) {

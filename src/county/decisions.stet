@@ -1,0 +1,125 @@
+// Carries out an editor's decision on a hold.
+part of county
+
+// A decision can put a total on the map that has to be held, with an id from `next_id`.
+pub fn Returns.decide(edit self, id: Int, decision: Decision, edit next_id: Int) {
+  // A total that's rejected on the map leaves it at once.
+  claim if decision is :reject and (old @hold_in_use) is some(hold) and hold.id == id {
+    succeeds and @total_in_use != hold.report
+  }
+
+  // Any total's rejection counts, and only approving one that's no older ends that.
+  claim if succeeds and (old self).find_hold(id) is some(hold) {
+    is_total = hold.report.scope is :total(_)
+    (not is_total or decision is :approve or @counts_rejection(hold.report.as_of))
+      and every date: Moment {
+        if (old self).counts_rejection(date) {
+          @counts_rejection(date)
+            == not (is_total and decision is :approve and date <= hold.report.as_of)
+        }
+      }
+  }
+
+  claim if succeeds and (old self).find_hold(id) is some(hold) {
+    @keeps_corrections_after(old self, hold.report, decision)
+  }
+
+  claim if succeeds { @is_at_rest() and @holds_doubted_total() }
+  claim if succeeds { @follows_decision(old self, id, decision) } else { identical(self, old self) }
+
+  decided = copy (@find_hold(id) else fail DecisionError.no_such_hold).report
+  rejections = @rejections_after(decided, decision)
+  replaced = @accepted_for(decided.scope)
+  @carry_out(id, decision, edit next_id)
+
+  spec carried_out = self
+  @rejections = rejections
+  if decision is :approve { @stale_corrections.overrule(decided, replaced) }
+  @decide_corrections(decided, decision)
+  prove @differs_only_in_doubts(carried_out)
+}
+
+// What a decision does to the holds, the accepted reports and the map.
+fn Returns.carry_out(edit self, id: Int, decision: Decision, edit next_id: Int) {
+  claim if decision is :reject and (old @hold_in_use) is some(hold) and hold.id == id {
+    succeeds and @total_in_use != hold.report
+  }
+
+  claim if succeeds { @is_at_rest() and @holds_doubted_total() }
+  claim if succeeds { @follows_decision(old self, id, decision) } else { identical(self, old self) }
+
+  if @hold_in_use is some(hold) and hold.id == id {
+    @decide_total_in_use(hold, decision)
+  } else {
+    found = copy (@find_hold(id) else fail DecisionError.no_such_hold)
+    report = found.report
+    match report.scope {
+      :part(part) => @parts[part].decide(id, decision)
+      :total(_) if decision is :reject => @reject_total(found)
+      :total(_) => @total.decide(id, decision)
+      :limit => @limit.decide(id, decision)
+    }
+
+    prove @follows(old self)
+
+    // The editor has vouched for the figures on the map, by way of a later copy.
+    if decision is :approve and @hold_in_use is some(hold) and hold.report.says_same_as(report) {
+      @hold_in_use = none
+    }
+  }
+
+  @choose_total()
+  @review_total_in_use(edit next_id)
+}
+
+fn Returns.decide_total_in_use(edit self, hold: Hold, decision: Decision) {
+  proved require hold.report.scope is :total(_)
+
+  @hold_in_use = none
+  @total.reconsider(hold, decision)
+  match decision {
+    :approve => @settled_as_of = hold.report.as_of
+    :reject => @total_in_use = none
+  }
+}
+
+// An earlier copy of it may have been accepted, and may be on the map.
+fn Returns.reject_total(edit self, hold: Hold) {
+  proved require hold.report.scope is :total(_)
+  claim @bars(hold.report) and @keeps_bars_of(old self)
+  claim identical(self, Returns { ..old self, total: @total, total_in_use: @total_in_use })
+
+  @total.reconsider(hold, :reject)
+  if @total_in_use is some(total) and total.says_same_as(hold.report) { @total_in_use = none }
+}
+
+fn Returns.rejections_after(self, decided: Report, decision: Decision) -> List<Moment> {
+  claim decided.scope is not :total(_) or decision is :approve or result.has(decided.as_of)
+  claim every date: Moment {
+    if @counts_rejection(date) {
+      result.has(date)
+        == not (decided.scope is :total(_) and decision is :approve and date <= decided.as_of)
+    }
+  }
+
+  var dates = @rejection_dates()
+  if decided.scope is not :total(_) { return dates }
+  if decision is :approve { return dates.filter(date => date > decided.as_of) }
+
+  // Any accepted copy is rejected with it.
+  for each in [@total.accepted, @total_in_use] {
+    if each is some(total) and total.says_same_as(decided) { dates.push(total.as_of) }
+  }
+
+  dates + [decided.as_of]
+}
+
+// The dates of the rejections that count. For a desk that an earlier release saved, they're taken
+// from when each rejected total was first held, since repeats have moved its own date.
+fn Returns.rejection_dates(self) -> List<Moment> {
+  if @rejections is some(dates) { return dates }
+  @total.rejected.map(hold => hold.since).filter(date => {
+    not (@total.accepted is some(latest) and latest.as_of > date)
+      and not (@total.approved_as_of is some(approved) and approved >= date)
+  })
+}
