@@ -1,4 +1,5 @@
-// All the grounds for the caution `outdated_figures`.
+// All the grounds for the caution `outdated_figures`. `is_outdated` lists those for the map, and
+// `are_parts_outdated` those for a county whose totals are set aside.
 part of county
 
 // Whether figures on the map are known to be wrong, by reports that can't take their place yet.
@@ -36,53 +37,25 @@ pub fn Returns.is_outdated(self) -> Bool {
   // Nor can the limit, nor a part of a total whose correction stands.
   claim result or not (@has_outdated_limit() or @shows_doubted_part(@total_in_use))
 
-  if @lacks_stale_correction(@total_in_use) { return true }
-  if @may_undo_total_correction(@total_in_use) { return true }
-  if @total_in_use is some(total) {
-    // Parts that have caught up would be on the map, unless they came to less than the total.
-    if @has_revised_part(total, total.as_of) or @have_parts_caught_up(total) { return true }
-    if @lacks_part_correction(total) { return true }
-  }
-
-  latest = @total.accepted else return false
-  if @total_in_use is some(total) {
-    if total == latest { return false }
-
-    // If the two have the same time, an editor has chosen the latest.
-    if latest.is_corrected_after(total.as_of) or latest.as_of == total.as_of { return true }
-  } else if latest.is_sum_of(@parts_of(latest)) {
-    return false
-  }
-
-  displaced = @displaced_by(latest)
-  if @total.approved_as_of is some(approved) and displaced.any(shown => shown.as_of < approved) {
-    return true
-  }
-
-  // A total only names its latest correction, but lower counts give away an earlier one.
-  correction = latest.correction else return false
-  earlier = displaced.filter(shown => shown.as_of <= latest.as_of)
-  if Counts.of(earlier).exceeds(latest.counts()) { return true }
-
-  // It doesn't say which part was corrected, so only the time can show that this is on the map.
-  displaced.any(shown => shown.as_of < correction.at)
-    and not displaced.any(shown => shown.correction?.at == correction.at)
+  @lacks_stale_correction(@total_in_use)
+    or @may_undo_total_correction(@total_in_use)
+    or (@total_in_use is some(total) and @is_outdated_by_parts(total))
+    or (@waiting_total() is some(waiting) and @is_outdated_by_waiting_total(waiting))
 }
 
 // A total that's set aside can still show that its parts are wrong.
 fn Returns.are_parts_outdated(self) -> Bool {
   claim result == @has_outdated_parts()
 
-  if @lacks_stale_correction(none) or @may_undo_total_correction(none) { return true }
-  if @total.held is some(hold) and @do_parts_lack_correction(hold.report) { return true }
-  if @hold_in_use is some(hold) and @do_parts_lack_correction(hold.report) { return true }
-
-  latest = @total.accepted else return false
-  if @do_parts_lack_correction(latest) { return true }
-  if @hold_in_use?.report == latest { return false }
-  earlier = @parts_of(latest).filter(part => part.as_of <= latest.as_of)
-  Counts.of(earlier).exceeds(latest.counts())
+  @lacks_stale_correction(none)
+    or @may_undo_total_correction(none)
+    or @may_parts_lack_correction(@total.accepted)
+    or @may_parts_lack_correction(@total.held?.report)
+    or @may_parts_lack_correction(@hold_in_use?.report)
+    or @do_parts_exceed_latest_total()
 }
+
+// --- Remembered corrections, which count whether or not the totals are set aside ---
 
 // Whether the limit, this total or a part outside it lacks a stale correction that no editor has
 // overruled.
@@ -113,21 +86,89 @@ fn Returns.may_undo_total_correction(self, total: Report?) -> Bool {
   }))
 }
 
-// Whether the total on the map doesn't carry a part's correction that no editor has settled.
-fn Returns.lacks_part_correction(self, total: Report) -> Bool {
+// --- The total on the map, against its own parts ---
+
+fn Returns.is_outdated_by_parts(self, total: Report) -> Bool {
+  @has_revised_part(total, after: total.as_of)
+    or @is_above_newer_parts(total)
+    or @lacks_unsettled_correction(total)
+}
+
+// Parts that have caught up would be on the map in its place, unless they came to less than it.
+fn Returns.is_above_newer_parts(self, total: Report) -> Bool { @have_parts_caught_up(total) }
+
+// Whether the total doesn't carry a part's correction, and no total has been approved since that.
+fn Returns.lacks_unsettled_correction(self, total: Report) -> Bool {
   @parts.any((part, slot) => {
     correction = slot.accepted?.correction else return false
     total.covers(part) and not total.reflects(correction) and not @is_settled(correction.at)
   })
 }
 
-// The total doesn't say which part was corrected, so it may be any that's older than the
-// correction. A part's later correction may be to something else, so only the same time will do.
-fn Returns.do_parts_lack_correction(self, total: Report) -> Bool {
+// --- The map, against a total that can't go on it yet ---
+
+// The latest total, unless it's on the map, or its parts are there and add up to it.
+fn Returns.waiting_total(self) -> read Report? {
+  latest = try @total.accepted
+  is_on_map = if @total_in_use is some(total) {
+    total == latest
+  } else {
+    latest.is_sum_of(@parts_of(latest))
+  }
+
+  if is_on_map { none } else { latest }
+}
+
+fn Returns.is_outdated_by_waiting_total(self, waiting: Report) -> Bool {
+  if @overrules_total_on_map(waiting) { return true }
+
+  displaced = @displaced_by(waiting)
+  @predate_approved_total(displaced)
+    or may_lack_correction_of(waiting, displaced)
+    or give_away_earlier_correction(waiting, displaced)
+}
+
+// If the two have the same time, it's an editor who has chosen the waiting one.
+fn Returns.overrules_total_on_map(self, waiting: Report) -> Bool {
+  total = @total_in_use else return false
+  waiting.is_corrected_after(total.as_of) or waiting.as_of == total.as_of
+}
+
+fn Returns.predate_approved_total(self, reports: [Report]) -> Bool {
+  @total.approved_as_of is some(approved) and reports.any(report => report.as_of < approved)
+}
+
+// A total only names its latest correction, but lower counts give away an earlier one.
+fn give_away_earlier_correction(total: Report, displaced: [Report]) -> Bool {
+  total.correction is not none and exceed_by_its_time(total, displaced)
+}
+
+// --- The parts, against a total that's set aside ---
+
+fn Returns.may_parts_lack_correction(self, total: Report?) -> Bool {
   claim result == @may_hide_correction_of(total)
 
+  sum = total else return false
+  sum.correction is not none and may_lack_correction_of(sum, @parts_of(sum))
+}
+
+// If the latest total is held, it's that one which is in question, and not its parts.
+fn Returns.do_parts_exceed_latest_total(self) -> Bool {
+  latest = @total.accepted else return false
+  @hold_in_use?.report != latest and exceed_by_its_time(latest, @parts_of(latest))
+}
+
+// --- A total, against the reports that are used in its place ---
+
+// The total doesn't say which part was corrected, so it may be any that's older than the
+// correction. A part's later correction may be to something else, so only the same time will do.
+fn may_lack_correction_of(total: Report, reports: [Report]) -> Bool {
   correction = total.correction else return false
-  parts = @parts_of(total)
-  parts.any(part => part.as_of < correction.at)
-    and not parts.any(part => part.correction?.at == correction.at)
+  reports.any(report => report.as_of < correction.at)
+    and not reports.any(report => report.correction?.at == correction.at)
+}
+
+// Whether those that are dated no later than the total come to more than it.
+fn exceed_by_its_time(total: Report, reports: [Report]) -> Bool {
+  Counts.of(reports.filter(report => report.as_of <= total.as_of)).exceeds(total.counts())
 }
