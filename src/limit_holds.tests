@@ -1,6 +1,5 @@
 import ./nights/night { Night, night_after }
 import ./samples { limit, part }
-import ./slot { Decision }
 
 // A limit of 200 at 0 is rejected in favor of 100.
 fn rejected_limit() -> Night {

@@ -1,5 +1,7 @@
 // The reports for one thing, such as a precinct, from both servers: the one that's accepted, and
 // those that an editor has to decide on or has rejected.
+part limit_holds
+
 import bytes { Bytes }
 import ./reports { Part, Report }
 import ./review { Suspicion }
@@ -74,84 +76,78 @@ pub spec fn Slot.has_heard(self, report: Report) -> Bool {
 // The time of the newest report that has been accepted, even if an editor has rejected it since.
 pub fn Slot.newest_accepted(self) -> Moment? { @accepted?.as_of else @withdrawn_as_of }
 
-// `id` is the id for a new hold, if there is one.
-pub fn Slot.offer(edit self, report: Report, suspicion: Suspicion?, id: Int) -> Outcome {
-  claim if result is :accepted {
-    suspicion is none and @accepted is some(now) and identical(now, report)
+// What's true of the slot after a report has been offered to it.
+pub spec fn Slot.follows_offer(
+  self,
+  earlier: Slot,
+  report: Report,
+  suspicion: Suspicion?,
+  outcome: Outcome,
+) -> Bool {
+  // Only a report that passed review is accepted, and no server can bring back rejected figures.
+  accepts_fairly = if outcome is :accepted {
+    suspicion is none
+      and @accepted is some(now)
+      and identical(now, report)
+      and not any hold in earlier.rejected { hold.report.has_figures_of(report) }
   } else {
-    identical(@accepted, old @accepted)
+    identical(@accepted, earlier.accepted)
   }
 
-  claim @approved_as_of == old @approved_as_of
-
-  claim if report.scope is :part(part) and (old self).is_only_for(part) { @is_only_for(part) }
-
-  // No server can bring back figures that an editor has rejected.
-  claim if result is :accepted {
-    not (old @rejected).any(hold => hold.report.says_same_as(report))
-  }
-
-  claim every figures: Report {
-    if (old self).bars(figures) { @bars(figures) }
+  keeps_decisions = @approved_as_of == earlier.approved_as_of and every figures: Report {
+    if earlier.bars(figures) { @bars(figures) }
   }
 
   // No report is dropped, except for one that's no older.
-  claim @has_heard(report)
-  claim every earlier: Report {
-    if (old self).has_heard(earlier) { @has_heard(earlier) }
+  drops_nothing = @has_heard(report) and every other: Report {
+    if earlier.has_heard(other) { @has_heard(other) }
   }
 
   // Without an editor, a hold only gives way to a later report, or to its own figures.
-  claim if old @held is some(before) and @held?.id != before.id {
+  keeps_hold = if earlier.held is some(before) and @held?.id != before.id {
     report.as_of > before.report.as_of or report.has_figures_of(before.report)
+  } else {
+    true
   }
 
-  // A later and higher limit isn't ignored, unless it was rejected with that time or a later one.
-  claim if report.scope is :limit
-      and old @accepted is some(before)
-      and report.as_of > before.as_of
-      and report.ballots > before.ballots
-      and (every hold in old @rejected {
-        not hold.report.has_figures_of(report) or hold.time_when_rejected() < report.as_of
-      }) {
-    result is :accepted or (@held is some(hold) and hold.report.as_of >= report.as_of)
-  }
+  accepts_fairly and keeps_decisions and drops_nothing and keeps_hold
+}
 
-  if @is_stale(report) { return :stale }
-  if @accepted is some(current) {
-    // Once an editor has settled a conflict, the other server's version isn't held in its turn.
-    is_settled = @approved_as_of == current.as_of
-    if report.as_of == current.as_of and (is_settled or report.says_same_as(current)) {
-      return :repeated
+pub spec fn Slot.lifts_bar_only_by_approval(
+  self,
+  earlier: Slot,
+  id: Int,
+  decision: Decision,
+) -> Bool {
+  every figures: Report {
+    if earlier.bars(figures) and not @bars(figures) {
+      decision is :approve
+        and earlier.find_hold(id) is some(hold)
+        and hold.report.has_figures_of(figures)
     }
   }
+}
+
+// `suspicion` is what the report's review found, and `id` is the id for a new hold.
+pub fn Slot.offer(edit self, report: Report, suspicion: Suspicion?, id: Int) -> Outcome {
+  claim @follows_offer(old self, report, suspicion, result)
+  claim if report.scope is :part(part) and (old self).is_only_for(part) { @is_only_for(part) }
+
+  if @is_stale(report) { return :stale }
+  if @is_repeat(report) { return :repeated }
 
   is_rejected = @has_rejected(report)
   if (is_rejected or suspicion is not none) and report.scope is :part(_) { @suspects.add(report) }
 
   if is_rejected {
-    is_held_again = @raises_limit_again(report)
     @renew_rejected(report)
-    if not is_held_again { return :repeated }
-  } else if suspicion is none {
+    :repeated
+  } else if suspicion is some(reason) {
+    @hold(report, reason, id)
+  } else {
     @accept(report)
-    return :accepted
+    :accepted
   }
-
-  reason = suspicion else :rejected_limit
-
-  if edit @held is some(hold) {
-    if hold.report.says_same_as(report) {
-      hold.renew(report)
-      return :repeated
-    }
-
-    if report.as_of <= hold.report.as_of { return :stale }
-  }
-
-  // Different figures get a new id, so that an editor can't approve what they haven't seen.
-  @held = Hold { id, report, suspicion: reason, since: @held?.since else report.as_of }
-  :held(id)
 }
 
 pub fn Slot.all_reports(self) -> List<Report> {
@@ -170,58 +166,52 @@ pub fn Slot.find_hold(self, id: Int) -> Hold? {
   @rejected.first_where(hold => hold.id == id)
 }
 
-// An editor may approve a report that they rejected earlier, unless a newer one has been accepted.
+// Decides on a report that was held on arrival, and never takes back the accepted one. An editor
+// may approve what they rejected earlier, unless a newer report has been accepted.
+//
+// Only a total can be held or rejected after its figures were accepted. So the two methods after
+// this one are used instead to approve the total on the map, and to reject any total.
 pub fn Slot.decide(edit self, id: Int, decision: Decision) {
   claim if fails or decision is :reject { identical(@accepted, old @accepted) }
-  claim every figures: Report {
-    if (old self).bars(figures) and not @bars(figures) {
-      decision is :approve
-        and (old self).find_hold(id) is some(hold)
-        and hold.report.has_figures_of(figures)
-    }
-  }
+  claim @lifts_bar_only_by_approval(old self, id, decision)
 
   hold = @find_hold(id) else fail DecisionError.no_such_hold
   if decision is :approve and @is_stale(hold.report) { fail DecisionError.overtaken }
 
   @remove(hold)
-  is_limit = hold.report.scope is :limit
   match decision {
-    :approve => {
-      // A limit that was held again has earlier rejections, which this takes back.
-      if is_limit {
-        @rejected.retain(earlier => not earlier.report.says_same_as(hold.report))
-      }
-
-      @approve(hold.report)
-    }
-    :reject if is_limit => @rejected.push(Hold { ..hold, rejected_as_of: hold.report.as_of })
+    :approve => @approve(hold.report)
     :reject => @rejected.push(hold)
   }
 }
 
-// Decides on a report whose figures may have been accepted. Another may have followed them here.
-pub fn Slot.reconsider(edit self, hold: Hold, decision: Decision) {
-  claim if decision is :reject { @bars(hold.report) }
+// The total was accepted before it was held. A newer one may have followed it, and stays accepted.
+pub fn Slot.approve_total_on_map(edit self, hold: Hold) {
   claim every figures: Report {
-    if (old self).bars(figures) and not @bars(figures) {
-      decision is :approve and hold.report.has_figures_of(figures)
-    }
+    if (old self).bars(figures) and not @bars(figures) { hold.report.has_figures_of(figures) }
   }
 
   @remove(hold)
-  match decision {
-    :approve => if @accepted == hold.report {
-      @approve(hold.report)
-    } else {
-      @approved_as_of = max(@approved_as_of else hold.report.as_of, hold.report.as_of)
-    }
-    :reject => if @accepted is some(current) and current.says_same_as(hold.report) {
-      @rejected.push(Hold { ..hold, report: current })
-      (@accepted, @withdrawn_as_of) = (none, current.as_of)
-    } else {
-      @rejected.push(hold)
-    }
+  if @accepted == hold.report {
+    @approve(hold.report)
+  } else {
+    @approved_as_of = max(@approved_as_of else hold.report.as_of, hold.report.as_of)
+  }
+}
+
+// Takes back the accepted total too, if it has the same figures.
+pub fn Slot.reject_total(edit self, hold: Hold) {
+  claim @bars(hold.report)
+  claim every figures: Report {
+    if (old self).bars(figures) { @bars(figures) }
+  }
+
+  @remove(hold)
+  if @accepted is some(current) and current.says_same_as(hold.report) {
+    @rejected.push(Hold { ..hold, report: current })
+    (@accepted, @withdrawn_as_of) = (none, current.as_of)
+  } else {
+    @rejected.push(hold)
   }
 }
 
@@ -251,17 +241,30 @@ pub fn Slot.is_stale(self, report: Report) -> Bool {
   @newest_accepted() is some(newest) and report.as_of < newest
 }
 
-// Whether it's a limit above the accepted one, and later than each rejection of its figures.
-fn Slot.raises_limit_again(self, report: Report) -> Bool {
+// Whether it has the accepted report's time, and nothing to add to it. Once an editor has settled a
+// conflict, the other server's version isn't held in its turn.
+fn Slot.is_repeat(self, report: Report) -> Bool {
   current = @accepted else return false
-  if report.scope is not :limit or report.ballots <= current.ballots { return false }
-
-  @rejected.all(hold => {
-    not hold.report.says_same_as(report) or report.as_of > hold.time_when_rejected()
-  })
+  is_settled = @approved_as_of == current.as_of
+  report.as_of == current.as_of and (is_settled or report.says_same_as(current))
 }
 
-// A limit that was rejected again has an id for each time.
+fn Slot.hold(edit self, report: Report, suspicion: Suspicion, id: Int) -> Outcome {
+  if edit @held is some(hold) {
+    if hold.report.says_same_as(report) {
+      hold.renew(report)
+      return :repeated
+    }
+
+    if report.as_of <= hold.report.as_of { return :stale }
+  }
+
+  // Different figures get a new id, so that an editor can't approve what they haven't seen.
+  @held = Hold { id, report, suspicion, since: @held?.since else report.as_of }
+  :held(id)
+}
+
+// The same figures may have been rejected under several ids.
 fn Slot.renew_rejected(edit self, same: Report) {
   claim identical(self, Slot { ..old self, rejected: @rejected })
   claim @rejected.size == (old @rejected).size

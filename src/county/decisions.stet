@@ -57,7 +57,7 @@ fn Returns.carry_out(edit self, id: Int, decision: Decision, edit next_id: Int) 
       :part(part) => @parts[part].decide(id, decision)
       :total(_) if decision is :reject => @reject_total(found)
       :total(_) => @total.decide(id, decision)
-      :limit => @limit.decide(id, decision)
+      :limit => @limit.decide_on_limit(id, decision)
     }
 
     prove @follows(old self)
@@ -76,10 +76,15 @@ fn Returns.decide_total_in_use(edit self, hold: Hold, decision: Decision) {
   proved require hold.report.scope is :total(_)
 
   @hold_in_use = none
-  @total.reconsider(hold, decision)
   match decision {
-    :approve => @settled_as_of = hold.report.as_of
-    :reject => @total_in_use = none
+    :approve => {
+      @total.approve_total_on_map(hold)
+      @settled_as_of = hold.report.as_of
+    }
+    :reject => {
+      @total.reject_total(hold)
+      @total_in_use = none
+    }
   }
 }
 
@@ -89,7 +94,7 @@ fn Returns.reject_total(edit self, hold: Hold) {
   claim @bars(hold.report) and @keeps_bars_of(old self)
   claim identical(self, Returns { ..old self, total: @total, total_in_use: @total_in_use })
 
-  @total.reconsider(hold, :reject)
+  @total.reject_total(hold)
   if @total_in_use is some(total) and total.says_same_as(hold.report) { @total_in_use = none }
 }
 

@@ -112,7 +112,7 @@ fn Returns.offer(edit self, report: Report, max_jump: u32, id: Int) -> Outcome {
       slot.offer(report, review.of_part(report, slot.accepted, max_jump), id)
     }
     :total(_) => @total.offer(report, review.of_total(report, @context_of(report), max_jump), id)
-    :limit => @limit.offer(report, review.of_limit(report, @limit.accepted, max_jump), id)
+    :limit => @limit.offer_limit(report, review.of_limit(report, @limit.accepted, max_jump), id)
   }
 
   prove if report.scope is :part(part) { differs_by_part(old @parts, @parts, part) }
