@@ -43,7 +43,7 @@ pub type Returns {
   claim if @hold_in_use is some(hold) { hold.report.scope is :total(_) }
   claim every method { @follows(old self) }
 
-pub Returns is Bytes
+pub Returns is Bytes { is_saved = true }
 
 pub fn Returns.new() -> Returns {
   claim result.is_at_rest()

@@ -1,16 +1,22 @@
 // Corrections that came in stale reports. Those stay off the map, but they show that a newer report
 // without the correction may be an old copy.
-import bytes { Bytes }
-import ./reports { Part, Report }
+part old_desks/stale_corrections
 
-// The latest for each precinct or batch, under none for a total, and for the limit. Whatever
-// carries or overrules that one does the same for those before it.
-pub type StaleCorrections {
-  pub readonly latest: Map<Part?, StaleCorrection> = Map(),
-  pub readonly of_limit: StaleCorrection? = none,
+import bytes { Bytes }
+import ./reports { Part, Report, Scope }
+
+// The latest for each subject. Whatever carries or overrules that one does the same for those
+// before it.
+pub type StaleCorrections { pub readonly latest: Map<Subject, StaleCorrection> = Map() }
+
+pub StaleCorrections is Bytes {
+  is_saved = true
+  version = 2
+  fn upgrade(take old: StaleCorrectionsV1) -> StaleCorrections { old.upgraded() }
 }
 
-pub StaleCorrections is Bytes
+// What was corrected. All of a county's totals count as one, whichever parts they include.
+pub type Subject = part(Part) | total | limit
 
 // One that's overruled is kept, or the next copy of its report would bring it back.
 pub data StaleCorrection { at: Moment, is_overruled: Bool = false }
@@ -19,17 +25,20 @@ pub fn StaleCorrections.new() -> StaleCorrections { StaleCorrections {} }
 
 // Whether each that no editor had overruled still stands, or a later one has taken its place.
 pub spec fn StaleCorrections.keeps(self, earlier: StaleCorrections) -> Bool {
-  (every subject, before in earlier.latest { is_kept(before, @latest.get(subject)) })
-    and if earlier.of_limit is some(before) { is_kept(before, @of_limit) } else { true }
-}
-
-spec fn is_kept(before: StaleCorrection, after: StaleCorrection?) -> Bool {
-  before.is_overruled or (after is some(now) and now.at >= before.at and not now.is_overruled)
+  every subject, before in earlier.latest {
+    before.is_overruled
+      or (@latest.get(subject) is some(now) and now.at >= before.at and not now.is_overruled)
+  }
 }
 
 // Whether the report includes what was corrected, and has no correction that's as late.
-pub fn lacks(report: Report, subject: Part?, at: Moment) -> Bool {
-  is_affected = if subject is some(part) { report.covers(part) } else { report.scope is :total(_) }
+pub fn lacks(report: Report, subject: Subject, at: Moment) -> Bool {
+  is_affected = match subject {
+    :part(part) => report.covers(part)
+    :total => report.scope is :total(_)
+    :limit => report.scope is :limit
+  }
+
   is_affected and not report.carries(at)
 }
 
@@ -53,20 +62,18 @@ pub fn StaleCorrections.overrule(edit self, approved: Report, replaced: Report?)
       stale.is_overruled = true
     }
   }
-
-  if approved.scope is :limit and edit @of_limit is some(stale) and approved.overrules(stale.at) {
-    stale.is_overruled = true
-  }
 }
 
 fn StaleCorrections.remember(edit self, report: Report, at: Moment) {
-  match report.scope {
-    :part(own) => @latest[own] = later(@latest.get(own), at)
-    :total(_) => @latest[none] = later(@latest.get(none), at)
-    :limit => @of_limit = later(@of_limit, at)
-  }
+  subject = subject_of(report.scope)
+  if @latest.get(subject) is some(known) and known.at >= at { return }
+  @latest[subject] = StaleCorrection { at }
 }
 
-fn later(known: StaleCorrection?, at: Moment) -> StaleCorrection {
-  if known is some(stale) and stale.at >= at { stale } else { StaleCorrection { at } }
+fn subject_of(scope: Scope) -> Subject {
+  match scope {
+    :part(part) => :part(part)
+    :total(_) => :total
+    :limit => :limit
+  }
 }

@@ -61,7 +61,7 @@ fn Returns.decide_corrections(edit self, decided: Report, decision: Decision) {
 // An earlier release didn't remember these, but it kept the accepted totals, and the time of the
 // last correction that an editor overruled.
 pub fn Returns.recall_corrections(edit self) {
-  if @stale_corrections.latest.get(none) is some(stale) and stale.is_overruled {
+  if @stale_corrections.latest.get(:total) is some(stale) and stale.is_overruled {
     @total_corrections.end(stale.at)
   }
 

@@ -60,20 +60,14 @@ fn Returns.are_parts_outdated(self) -> Bool {
 // Whether the limit, this total or a part outside it lacks a stale correction that no editor has
 // overruled.
 fn Returns.lacks_stale_correction(self, total: Report?) -> Bool {
-  if @stale_corrections.of_limit is some(stale) and @limit.accepted is some(limit) {
-    if not stale.is_overruled and not limit.carries(stale.at) { return true }
-  }
-
   @stale_corrections.latest.any((subject, stale) => {
-    shown = if subject is some(part) and not (total is some(sum) and sum.covers(part)) {
-      @accepted_for(:part(part))
-    } else {
-      total
+    checked = match subject {
+      :part(part) if not (total is some(sum) and sum.covers(part)) => @accepted_for(:part(part))
+      :part(_) | :total => total
+      :limit => @limit.accepted
     }
 
-    not stale.is_overruled
-      and shown is some(report)
-      and stale_corrections.lacks(report, subject, stale.at)
+    not stale.is_overruled and checked is some(report) and not report.carries(stale.at)
   })
 }
 

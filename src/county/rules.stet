@@ -233,7 +233,7 @@ spec fn Returns.differs_only_in_total_corrections(self, other: Returns) -> Bool 
 spec fn Returns.has_outdated_parts(self) -> Bool {
   lacks_stale = any subject, stale in @stale_corrections.latest {
     not stale.is_overruled
-      and subject is some(part)
+      and subject is :part(part)
       and @parts.get(part)?.accepted is some(own)
       and not carries(own, stale.at)
   }
@@ -257,7 +257,7 @@ spec fn Returns.has_outdated_parts(self) -> Bool {
 }
 
 spec fn Returns.has_outdated_limit(self) -> Bool {
-  @stale_corrections.of_limit is some(stale)
+  @stale_corrections.latest.get(:limit) is some(stale)
     and not stale.is_overruled
     and @limit.accepted is some(limit)
     and not carries(limit, stale.at)

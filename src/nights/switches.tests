@@ -119,7 +119,7 @@ fn Twins.is_outdated(self, is_set_aside: Bool) -> Bool {
 // doubts.tests checks which corrections are remembered and overruled.
 fn Twins.lacks_stale(self, parts: [Report]) -> Bool {
   @twin.known.stale_corrections.latest.any((subject, stale) => {
-    own = subject else return false
+    :part(own) = subject else return false
     not stale.is_overruled and parts.any(report => {
       report.is_for(own) and not (report.correction is some(its) and its.at >= stale.at)
     })
