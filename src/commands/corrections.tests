@@ -59,6 +59,20 @@ test "rejecting a total doesn't lose the correction in the one before it" {
   })
 }
 
+test "an approval overrules a stale total's correction for good, even once that total is rejected" {
+  with_newsroom(() => {
+    expect poll(county: [total("P1", 129, 90, 10)]) == ""
+    expect poll(county: [corrected(total("P1", 125, 9, 10), 125)]) == ""
+    expect poll(county: [corrected(total("P1", 130, 9, 10), 125)]) == "1 report is held."
+    editor("reject", 1)
+    expect poll(county: [total("P1", 131, 95, 10)]) == "1 report is held."
+    editor("approve", 2)
+
+    expect poll(county: [part("P1", 132, 96, 10), corrected(total("P1", 126, 8, 10), 125)]) == ""
+    expect race() == "96-10, no limit"
+  })
+}
+
 test "a corrected total that leaves out a batch is held, and gives a caution if it's approved" {
   with_newsroom(() => {
     early = [limit(120, 2700), part("P1", 125, 300, 700), part("M1", 125, 1400, 100)]

@@ -48,7 +48,7 @@ fn Returns.decide_corrections(edit self, decided: Report, decision: Decision) {
 
   if decided.scope is :total(_) {
     match decision {
-      :approve => @total_corrections.end_where((at, _) => decided.overrules(at))
+      :approve => @end_overruled_corrections(decided)
       :reject => @total_corrections.forget(decided)
     }
   }
@@ -56,6 +56,15 @@ fn Returns.decide_corrections(edit self, decided: Report, decision: Decision) {
   // One may just have been approved, or have the correction of a total that was rejected.
   @note_accepted_totals()
   @review_corrections()
+}
+
+fn Returns.end_overruled_corrections(edit self, approved: Report) {
+  @total_corrections.end_where((at, _) => approved.overrules(at))
+
+  // A stale one needn't be standing, since its first total may have been rejected.
+  if @stale_corrections.latest.get(:total) is some(stale) and approved.overrules(stale.at) {
+    @total_corrections.end(stale.at)
+  }
 }
 
 // An earlier release didn't remember these, but it kept the accepted totals, and the time of the

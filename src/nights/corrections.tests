@@ -76,6 +76,7 @@ test "a total's correction gives a caution on its precincts, until it's known to
   steps: List<Step>,
 ) {
   var night = Night.new(max_jump), corrections = List<Remembered>(), newest: Moment? = none
+  var ended = Set<Moment>()
   for step in steps {
     match night.play(step) {
       :arrived(sum) if sum.scope is :total(_) => {
@@ -92,12 +93,20 @@ test "a total's correction gives a caution on its precincts, until it's known to
       else => {}
     }
 
+    // Overruling a stale total's correction ends it even if it was forgotten. doubts.tests checks
+    // which of those are overruled.
+    if night.known.stale_corrections.latest.get(:total) is some(stale) and stale.is_overruled {
+      ended.add(stale.at)
+    }
+
     if night.latest_total() is some(latest) { newest = latest.as_of }
     for accepted in [night.total_on_map(), night.latest_total()] {
       if accepted is some(sum) { remember(edit corrections, sum) }
     }
 
-    for edit each in corrections { each.has_ended = each.has_ended or night.ends(each) }
+    for edit each in corrections {
+      each.has_ended = each.has_ended or ended.has(each.at) or night.ends(each)
+    }
 
     standing = corrections.filter(each => not each.has_ended)
     expect night.known.total_corrections.standing == Map.of(standing, each => (each.at, each.first))
@@ -130,6 +139,16 @@ test "no poll takes a part off the map or out of the latest total, unless an edi
           or approved.any(sum => sum.as_of >= shown.as_of and not sum.covers(own))
       }
     }
+  }
+}
+
+test "the repairs for old desks change nothing on a desk of today's" (steps: List<Step>) {
+  var night = Night.new(max_jump)
+  for step in steps {
+    _ = night.play(step)
+    var repaired = copy night.desk
+    repaired.review_totals()
+    expect repaired == night.desk
   }
 }
 
