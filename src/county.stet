@@ -3,7 +3,7 @@
 //
 // Here "the map" is as it would be with no totals set aside. A View gives what's written.
 part county/polls, county/decisions, county/total_holds, county/corrections, county/choice
-part county/uncounted, county/outdated, county/view, county/rules, county/lemmas
+part county/uncounted, county/outdated, county/view, county/rules, county/lemmas, old_desks/county
 
 import bytes { Bytes }
 import ./election { MaxJump }
@@ -28,8 +28,8 @@ pub type Returns {
   settled_as_of: Moment? = none,
 
   // The dates that totals had when they were rejected, until one that's no older is accepted or
-  // approved. Earlier releases didn't save these, so read them by `rejection_dates`.
-  rejections: List<Moment>? = none,
+  // approved.
+  rejections: List<Moment> = [],
 
   pub readonly stale_corrections: StaleCorrections = StaleCorrections.new(),
   pub readonly total_corrections: TotalCorrections = TotalCorrections.new(),
@@ -43,7 +43,11 @@ pub type Returns {
   claim if @hold_in_use is some(hold) { hold.report.scope is :total(_) }
   claim every method { @follows(old self) }
 
-pub Returns is Bytes { is_saved = true }
+pub Returns is Bytes {
+  is_saved = true
+  version = 2
+  fn upgrade(take old: ReturnsV1) -> Returns { old.upgraded() }
+}
 
 pub fn Returns.new() -> Returns {
   claim result.is_at_rest()

@@ -1,4 +1,6 @@
 // Everything that's kept from one run to the next.
+part old_desks/desk
+
 import bytes { Bytes }
 import ./county { Obstacle, Returns, View }
 import ./election { Election, Invalid }
@@ -253,16 +255,6 @@ fn Desk.plan_catch_up(self, election: Election, allow_fall: Bool) -> CatchUp {
   }
 
   plan
-}
-
-pub fn Desk.review_totals(edit self) {
-  claim @waits_for_editor(old self)
-  claim @totals_set_aside == old @totals_set_aside
-
-  for _, edit each in @races {
-    each.review_total_in_use(edit @next_hold_id)
-    each.recall_corrections()
-  }
 }
 
 pub fn Desk.returns_in(self, race: Race) -> Returns { @races.get(race) else Returns.new() }

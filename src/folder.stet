@@ -30,9 +30,7 @@ pub fn read_desk(folder: Path, election: Election) -> Desk {
     fail Unusable { message: "the reports in desk.bin don't fit election.json: {e.message}" }
   }
 
-  // An earlier release may have saved a total without its correction's caution, or without a hold
-  // that it needs. That gets the same id at each read.
-  state.review_totals()
+  state.repair_if_old()
   state
 }
 

@@ -11,7 +11,9 @@ pub fn Slot.offer_limit(edit self, limit: Report, suspicion: Suspicion?, id: Int
       and limit.as_of > before.as_of
       and limit.ballots > before.ballots
       and not any hold in old @rejected {
-        hold.report.has_figures_of(limit) and hold.time_when_rejected() >= limit.as_of
+        hold.report.has_figures_of(limit)
+          and hold.rejected_as_of is some(time)
+          and time >= limit.as_of
       } {
     result is :accepted or (@held is some(hold) and hold.report.as_of >= limit.as_of)
   }
@@ -44,6 +46,6 @@ fn Slot.is_raised_again(self, limit: Report) -> Bool {
   if @is_stale(limit) or @is_repeat(limit) or limit.ballots <= current.ballots { return false }
 
   @has_rejected(limit) and not @rejected.any(hold => {
-    hold.report.says_same_as(limit) and hold.time_when_rejected() >= limit.as_of
+    hold.report.says_same_as(limit) and hold.rejected_as_of is some(time) and time >= limit.as_of
   })
 }

@@ -1,6 +1,6 @@
 // The reports for one thing, such as a precinct, from both servers: the one that's accepted, and
 // those that an editor has to decide on or has rejected.
-part limit_holds
+part limit_holds, old_desks/slot
 
 import bytes { Bytes }
 import ./reports { Part, Report }
@@ -313,9 +313,6 @@ fn Slot.accept(edit self, report: Report) {
 fn Hold.is_between(self, start: Moment?, end: Moment) -> Bool {
   @since <= end and not (start is some(earlier) and @report.as_of <= earlier)
 }
-
-// An earlier release only saved when a rejected limit was first held.
-fn Hold.time_when_rejected(self) -> Moment { @rejected_as_of else @since }
 
 // Keeps the latest copy, which can still be approved after the earlier ones have been overtaken.
 fn Hold.renew(edit self, same: Report) {

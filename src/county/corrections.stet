@@ -67,16 +67,6 @@ fn Returns.end_overruled_corrections(edit self, approved: Report) {
   }
 }
 
-// An earlier release didn't remember these, but it kept the accepted totals, and the time of the
-// last correction that an editor overruled.
-pub fn Returns.recall_corrections(edit self) {
-  if @stale_corrections.latest.get(:total) is some(stale) and stale.is_overruled {
-    @total_corrections.end(stale.at)
-  }
-
-  @note_accepted_totals()
-}
-
 fn Returns.note_accepted_totals(edit self) {
   claim @differs_only_in_total_corrections(old self) and @keeps_corrections_of(old self)
 

@@ -107,7 +107,7 @@ fn Returns.rejections_after(self, decided: Report, decision: Decision) -> List<M
     }
   }
 
-  var dates = @rejection_dates()
+  var dates = copy @rejections
   if decided.scope is not :total(_) { return dates }
   if decision is :approve { return dates.filter(date => date > decided.as_of) }
 
@@ -117,14 +117,4 @@ fn Returns.rejections_after(self, decided: Report, decision: Decision) -> List<M
   }
 
   dates + [decided.as_of]
-}
-
-// The dates of the rejections that count. For a desk that an earlier release saved, they're taken
-// from when each rejected total was first held, since repeats have moved its own date.
-fn Returns.rejection_dates(self) -> List<Moment> {
-  if @rejections is some(dates) { return dates }
-  @total.rejected.map(hold => hold.since).filter(date => {
-    not (@total.accepted is some(latest) and latest.as_of > date)
-      and not (@total.approved_as_of is some(approved) and approved >= date)
-  })
 }

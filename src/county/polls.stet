@@ -105,7 +105,6 @@ fn Returns.offer(edit self, report: Report, max_jump: u32, id: Int) -> Outcome {
     if (old self).has_heard(earlier) { @has_heard(earlier) }
   }
 
-  rejections = @rejection_dates()
   outcome = match report.scope {
     :part(part) => {
       edit slot = @parts.get_or_insert(part, Slot.new())
@@ -128,24 +127,25 @@ fn Returns.offer(edit self, report: Report, max_jump: u32, id: Int) -> Outcome {
     }
   }
 
-  @note_outcome(report, outcome, rejections)
+  @note_outcome(report, outcome)
   outcome
 }
 
-// Keeps track of the doubts that outlast a report. `rejections` are those that counted before it.
-fn Returns.note_outcome(edit self, report: Report, outcome: Outcome, rejections: [Moment]) {
+// Keeps track of the doubts that outlast a report.
+fn Returns.note_outcome(edit self, report: Report, outcome: Outcome) {
   proved require outcome is not :accepted or identical(@accepted_for(report.scope), report)
   claim @differs_only_in_doubts(old self) and @keeps_corrections_of(old self)
   claim if outcome is :accepted and report.scope is :total(_) { @remembers(report) }
   claim @stale_corrections.keeps((old self).stale_corrections)
   claim every date: Moment {
     @counts_rejection(date)
-      == (rejections.has(date)
+      == ((old self).counts_rejection(date)
         and not (outcome is :accepted and report.scope is :total(_) and date <= report.as_of))
   }
 
-  is_new_total = outcome is :accepted and report.scope is :total(_)
-  @rejections = rejections.filter(date => not (is_new_total and date <= report.as_of))
+  if outcome is :accepted and report.scope is :total(_) {
+    @rejections.retain(date => date > report.as_of)
+  }
 
   slot = match report.scope {
     :part(part) => @parts.get(part) else return

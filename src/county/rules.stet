@@ -159,7 +159,7 @@ spec fn Returns.doubts(self, date: Moment) -> Bool {
     or any earlier: Moment { @counts_rejection(earlier) and earlier <= date }
 }
 
-pub spec fn Returns.counts_rejection(self, date: Moment) -> Bool { @rejection_dates().has(date) }
+pub spec fn Returns.counts_rejection(self, date: Moment) -> Bool { @rejections.has(date) }
 
 spec fn Returns.shows_figures_of(self, total: Report) -> Bool {
   @total_in_use is some(shown) and shown.has_figures_of(total)

@@ -38,7 +38,7 @@ fn Returns.follows_doubted(self, total: Report) -> Bool {
     if is_held and shown.as_of <= total.as_of { return true }
   }
 
-  @rejection_dates().any(date => date <= total.as_of)
+  @rejections.any(date => date <= total.as_of)
 }
 
 // Whether a new total may have a part's suspect figures, even if that part has been mended since.
@@ -67,7 +67,7 @@ fn Returns.may_have_suspect(self, total: Report) -> Bool {
 }
 
 // Holds the total on the map if its parts give grounds, and ends the hold of one that has left it.
-pub fn Returns.review_total_in_use(edit self, edit next_id: Int) {
+fn Returns.review_total_in_use(edit self, edit next_id: Int) {
   claim @keeps_hold_of(old self) and @keeps_bars_of(old self)
   claim @holds_doubted_total()
 

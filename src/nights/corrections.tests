@@ -147,7 +147,7 @@ test "the repairs for old desks change nothing on a desk of today's" (steps: Lis
   for step in steps {
     _ = night.play(step)
     var repaired = copy night.desk
-    repaired.review_totals()
+    repaired.repair_if_old()
     expect repaired == night.desk
   }
 }

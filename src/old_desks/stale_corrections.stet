@@ -1,4 +1,4 @@
-// Reads the stale corrections that an earlier release saved.
+// Brings the stale corrections up to date, if an earlier release saved them.
 part of stale_corrections
 
 data StaleCorrectionsV1 {
