@@ -1,7 +1,8 @@
 // All that's known of one contest in one county. This file has the data and the ways to look things
 // up in it, and each file in county/ has one job.
 //
-// Here "the map" is as it would be with no totals set aside. A View gives what's written.
+// Here "on the map" means on the map as it would be with no totals set aside. What's written to
+// map.json is "shown", and comes from a View. The two differ only while totals are set aside.
 part county/polls, county/decisions, county/total_holds, county/corrections, county/choice
 part county/uncounted, county/outdated, county/view, county/rules, county/lemmas, old_desks/county
 
@@ -19,10 +20,10 @@ pub type Returns {
   pub readonly limit: Slot = Slot.new(),
 
   // The total on the map. It may be older than the latest, if that would displace a newer part.
-  total_in_use: Report? = none,
+  total_on_map: Report? = none,
 
   // Its own hold, which is apart from the slot's so that a newer total can be held beside it.
-  hold_in_use: Hold? = none,
+  hold_on_map: Hold? = none,
 
   // The time of the last approved total that's no later than it. Reports up to then are settled.
   settled_as_of: Moment? = none,
@@ -36,11 +37,11 @@ pub type Returns {
 }
   claim every part, slot in @parts { slot.is_only_for(part) }
   claim @total.is_only_for_totals() and @limit.is_only_for_limits()
-  claim if @total_in_use is some(total) {
+  claim if @total_on_map is some(total) {
     total.scope is :total(_) and @total.newest_accepted() is some(newest) and total.as_of <= newest
   }
 
-  claim if @hold_in_use is some(hold) { hold.report.scope is :total(_) }
+  claim if @hold_on_map is some(hold) { hold.report.scope is :total(_) }
   claim every method { @follows(old self) }
 
 pub Returns is Bytes {
@@ -64,7 +65,7 @@ pub fn Returns.accepted_for(self, scope: Scope) -> Report? {
 }
 
 pub fn Returns.find_hold(self, id: Int) -> Hold? {
-  if @hold_in_use is some(hold) and hold.id == id { return hold }
+  if @hold_on_map is some(hold) and hold.id == id { return hold }
   for _, slot in @parts {
     if slot.find_hold(id) is some(hold) { return hold }
   }
@@ -72,14 +73,14 @@ pub fn Returns.find_hold(self, id: Int) -> Hold? {
   @total.find_hold(id) else @limit.find_hold(id)
 }
 
-pub fn Returns.is_held_on_map(self, id: Int) -> Bool { @hold_in_use?.id == id }
+pub fn Returns.is_held_on_map(self, id: Int) -> Bool { @hold_on_map?.id == id }
 
 // The holds that no editor has decided on.
 pub fn Returns.holds(self) -> List<Hold> {
   claim result.is_empty() == not @has_hold()
 
   var holds = @parts.filter_map((_, slot) => slot.held)
-  if @hold_in_use is some(hold) { holds.push(hold) }
+  if @hold_on_map is some(hold) { holds.push(hold) }
   if @total.held is some(hold) { holds.push(hold) }
   if @limit.held is some(hold) { holds.push(hold) }
   holds
@@ -88,7 +89,7 @@ pub fn Returns.holds(self) -> List<Hold> {
 // Every report that's on the map, or could come to be.
 pub fn Returns.all_reports(self) -> List<Report> {
   var all = @total.all_reports() + @limit.all_reports()
-  if @total_in_use is some(total) { all.push(total) }
+  if @total_on_map is some(total) { all.push(total) }
   for _, slot in @parts { all += slot.all_reports() }
   all
 }
@@ -120,5 +121,5 @@ pub fn Returns.parts_of(self, total: Report) -> List<Report> {
 }
 
 fn Returns.is_in_total(self, part: Part) -> Bool {
-  @total_in_use is some(total) and total.covers(part)
+  @total_on_map is some(total) and total.covers(part)
 }

@@ -178,7 +178,7 @@ pub fn Desk.catch_up(edit self, election: Election, allow_fall: Bool) -> CatchUp
   // Rule 15 in NOTES.md. No choice's votes fall either, unless that's allowed.
   claim every race: Race, measure: Measure {
     if measure is :ballots or not allow_fall {
-      @view_of(race).on_map(measure) >= (old self).view_of(race).on_map(measure)
+      @view_of(race).amount_shown(measure) >= (old self).view_of(race).amount_shown(measure)
     }
   }
 
@@ -191,7 +191,8 @@ pub fn Desk.catch_up(edit self, election: Election, allow_fall: Bool) -> CatchUp
 
   claim every gain in result.switched {
     gain.ballots
-        == @view_of(gain.race).on_map(:ballots) - (old self).view_of(gain.race).on_map(:ballots)
+        == @view_of(gain.race).amount_shown(:ballots)
+          - (old self).view_of(gain.race).amount_shown(:ballots)
       and @totals_set_aside.has(gain.race) == (gain.switch is :set_aside)
   }
 

@@ -11,8 +11,8 @@ fn desk_with(rows: [Text]) -> Desk {
 test "the servers' reports compete by their times, in each race" {
   var state = desk_with([row(part("P1", 5, 9, 9))])
   deliver(edit state, :state, [row(part("P1", 4, 1, 1)), row(part("P1", 4, 2, 2), "judge")])
-  expect state.returns_in(mayor).shown() == [part("P1", 5, 9, 9)]
-  expect state.returns_in(Race { ..mayor, contest: "judge" }).shown()[0].ballots == 4
+  expect state.returns_in(mayor).reports_on_map() == [part("P1", 5, 9, 9)]
+  expect state.returns_in(Race { ..mayor, contest: "judge" }).reports_on_map()[0].ballots == 4
 }
 
 test "each county has its own allowed jump" {
@@ -31,7 +31,7 @@ test "hold ids are unique across races, and a decision makes the next poll a ful
   expect state.servers[:county].validators is not none
 
   state.decide(2, :approve)
-  expect state.holds().size == 1 and state.returns_in(mayor).shown().is_empty()
+  expect state.holds().size == 1 and state.returns_in(mayor).reports_on_map().is_empty()
   expect state.servers[:county].validators is none
 }
 

@@ -154,10 +154,10 @@ spec fn is_true_to(written: ContestResult, state: Desk, contest: Contest) -> Boo
 spec fn is_beyond_doubt(view: View) -> Bool { not view.has_hold() and not view.is_outdated() }
 
 spec fn adds_up(written: Figures, choices: [Text], counties: [View]) -> Bool {
-  written.ballots == counties.sum(each => each.on_map(:ballots))
+  written.ballots == counties.sum(each => each.amount_shown(:ballots))
     and (every choice in choices {
       written.votes.get(choice) is some(votes)
-        and votes == counties.sum(each => each.on_map(:votes(choice)))
+        and votes == counties.sum(each => each.amount_shown(:votes(choice)))
     })
     and if written.uncounted_at_most is some(most) {
       (every each in counties { each.known.limit.accepted is not none })
@@ -181,7 +181,8 @@ fn county_result(id: Str, county: election.County, choices: [Text], view: View) 
   claim result.cautions.has(:outdated_figures) == view.is_outdated()
   claim result.cautions.is_empty() == is_beyond_doubt(view)
   claim result.totals_set_aside == view.totals_set_aside
-  claim result.ballots_waiting == max(view.switched().on_map(:ballots) - view.on_map(:ballots), 0)
+  claim result.ballots_waiting
+    == max(view.switched().amount_shown(:ballots) - view.amount_shown(:ballots), 0)
   claim if are_distinct(choices) { adds_up(result.figures.value, choices, [view]) }
 
   shown = view.shown()

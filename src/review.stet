@@ -1,18 +1,25 @@
 // Decides whether a report has to wait for an editor.
+import bytes { Bytes }
 import ./reports { Counts, Measure, Part, Report, amount_in }
 
-pub table Suspicion    | explanation: Str {
-  jump                 | "it adds more than one report may"
-  drop                 | "it lowers a count, with no new correction"
-  conflict             | "it differs from a report with the same time"
-  lacks_correction     | "it doesn't carry the latest correction, so it may be an old copy"
-  loses_part           | "it leaves out a precinct or batch that the last total included"
-  doubted_part         | "it includes a precinct or batch whose report is or was in doubt"
-  limit_drop           | "it lowers the limit by more than one report may"
-  shown_over_held_part | "it is on the map now, but a precinct or batch in it was held"
-  shown_below_parts    | "it is on the map now, but its precincts and batches come to more"
-  follows_doubted      | "it follows a doubted total"
-  rejected_limit       | "it was rejected before, but it raises the limit and has a later time"
+pub table Suspicion     | explanation: Str {
+  jump                  | "it adds more than one report may"
+  drop                  | "it lowers a count, with no new correction"
+  conflict              | "it differs from a report with the same time"
+  lacks_correction      | "it doesn't carry the latest correction, so it may be an old copy"
+  loses_part            | "it leaves out a precinct or batch that the last total included"
+  doubted_part          | "it includes a precinct or batch whose report is or was in doubt"
+  limit_drop            | "it lowers the limit by more than one report may"
+  on_map_over_held_part | "it is on the map now, but a precinct or batch in it was held"
+  on_map_below_parts    | "it is on the map now, but its precincts and batches come to more"
+  follows_doubted       | "it follows a doubted total"
+  rejected_limit        | "it was rejected before, but it raises the limit and has a later time"
+}
+
+// These are the names that they're saved under.
+pub Suspicion is Bytes {
+  on_map_over_held_part as "shown_over_held_part"
+  on_map_below_parts as "shown_below_parts"
 }
 
 // No count falls without a new correction, and none jumps.
@@ -51,7 +58,7 @@ pub data Context {
   has_revised_part: Bool,   // one was corrected or approved since the last total
   has_doubted_part: Bool,   // one has a report that's held, rejected or suspect
   follows_doubted: Bool,    // a total that's no later is held on the map, or its rejection counts
-  drops_shown_part: Bool,   // it leaves out one that the total on the map has to keep
+  drops_part_on_map: Bool,  // it leaves out one that the total on the map has to keep
 }
 
 pub fn of_total(total: Report, context: Context, max_jump: u32) -> Suspicion? {
@@ -92,7 +99,7 @@ pub fn of_total(total: Report, context: Context, max_jump: u32) -> Suspicion? {
     }
   }
 
-  if context.drops_shown_part { return :loses_part }
+  if context.drops_part_on_map { return :loses_part }
   if is_borne_out and context.has_revised_part { return none }
   if lowers_count(total, context) { return :drop }
   if is_borne_out { return none }
@@ -111,7 +118,10 @@ pub fn of_total(total: Report, context: Context, max_jump: u32) -> Suspicion? {
 // No count is below the last total's, or that of the reports that it can displace, unless it
 // corrects them.
 pub spec fn is_no_drop(total: Report, context: Context) -> Bool {
-  is_exempt = any shown in context.displaced { shown.as_of > total.as_of or total.corrects(shown) }
+  is_exempt = any report in context.displaced {
+    report.as_of > total.as_of or total.corrects(report)
+  }
+
   every measure: Measure {
     (is_exempt or total.amount(measure) >= amount_in(context.displaced, measure))
       and if context.previous is some(before) {
@@ -125,7 +135,7 @@ pub spec fn is_no_drop(total: Report, context: Context) -> Bool {
 // Reviews a total that's on the map already, since its parts' reports may arrive after it. `parts`
 // has those that are accepted, and `held_dates` the dates of those that are held or suspect.
 // Reports up to `settled` don't count.
-pub fn of_shown_total(
+pub fn of_total_on_map(
   total: Report,
   parts: [Report],
   held_dates: [Moment],
@@ -135,14 +145,16 @@ pub fn of_shown_total(
     == (come_to_more(parts, total, settled)
       or any date in held_dates { bears_on(total, date, settled) })
 
-  if held_dates.any(date => is_between(date, settled, total.as_of)) { return :shown_over_held_part }
+  if held_dates.any(date => is_between(date, settled, total.as_of)) {
+    return :on_map_over_held_part
+  }
 
   // A count may rightly have been higher after the total's time, or before its correction.
   floor = parts.filter(part => {
     is_between(part.as_of, settled, total.as_of) and not total.is_corrected_after(part.as_of)
   })
 
-  if Counts.of(floor).exceeds(total.counts()) { :shown_below_parts } else { none }
+  if Counts.of(floor).exceeds(total.counts()) { :on_map_below_parts } else { none }
 }
 
 // Whether a report of this date can raise a doubt about the total.
@@ -189,8 +201,8 @@ fn lowers_count(total: Report, context: Context) -> Bool {
   if context.previous is some(before) and is_undeclared_drop(before, total) { return true }
 
   // A count may rightly have been higher after the total's time, or before its correction.
-  floor = context.displaced.filter(shown => {
-    shown.as_of <= total.as_of and not total.is_corrected_after(shown.as_of)
+  floor = context.displaced.filter(report => {
+    report.as_of <= total.as_of and not total.is_corrected_after(report.as_of)
   })
 
   Counts.of(floor).exceeds(total.counts())

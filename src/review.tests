@@ -7,7 +7,7 @@ const nothing_known = Context {
   has_revised_part: false,
   has_doubted_part: false,
   follows_doubted: false,
-  drops_shown_part: false,
+  drops_part_on_map: false,
 }
 
 fn after_part(previous: Report, report: Report) -> Suspicion? { of_part(report, previous, 100) }

@@ -17,7 +17,7 @@ test "a stale correction's caution follows whichever report on the map has the p
   night.poll([corrected(total("P1 P2", 11, 92, 10), each(5, 6))])
   expect not night.known.is_outdated()
   night.poll([part("P1", 12, 91, 10), part("P2", 12, 5, 5)])
-  expect night.known.shown().size == 2 and night.known.is_outdated()
+  expect night.known.reports_on_map().size == 2 and night.known.is_outdated()
 }
 
 test "a stale total's correction gives a caution on any total that lacks it, and on its parts" {
@@ -54,7 +54,7 @@ test "approving a report over an accepted correction overrules that, though it's
   var night = night_after([fixed, newer])
   night.decide(1, :approve)
   night.poll([fixed, newer])
-  expect night.known.shown() == [newer] and not night.known.is_outdated()
+  expect night.known.reports_on_map() == [newer] and not night.known.is_outdated()
 }
 
 test "an approval that came before a stale correction was heard of doesn't overrule it" {

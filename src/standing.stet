@@ -22,10 +22,10 @@ pub fn Standing.of(choices: [Text], counties: [View]) -> Standing {
   }
 
   claim every index, choice in choices {
-    result.votes[index] == counties.sum(each => each.on_map(:votes(choice)))
+    result.votes[index] == counties.sum(each => each.amount_shown(:votes(choice)))
   }
 
-  claim result.ballots == counties.sum(each => each.on_map(:ballots))
+  claim result.ballots == counties.sum(each => each.amount_shown(:ballots))
 
   // One county with no known limit makes the whole unknown.
   claim if result.uncounted_at_most is some(most) {
@@ -43,7 +43,7 @@ pub fn Standing.of(choices: [Text], counties: [View]) -> Standing {
   proof adds_up_by_county(counties, :ballots)
   prove every choice in choices {
     shown.sum(report => report.votes_for(choice))
-      == counties.sum(each => each.on_map(:votes(choice)))
+      == counties.sum(each => each.amount_shown(:votes(choice)))
   } by {
     adds_up_by_county(counties, :votes(choice))
   }
@@ -108,7 +108,7 @@ pub fn Standing.is_unbeatable(self) -> Bool {
 proof fn adds_up_by_county(counties: [View], measure: Measure) {
   require every each in counties { each.shown() returns _ }
   claim counties.flat_map(each => each.shown()).sum(report => report.amount(measure))
-    == counties.sum(each => each.on_map(measure))
+    == counties.sum(each => each.amount_shown(measure))
 
   if counties.size > 0 { adds_up_by_county(counties[..counties.size - 1], measure) }
 }

@@ -1,19 +1,19 @@
 // Chooses the reports that are on the map.
 part of county
 
-// The reports on the map: the total in use, and each part that it doesn't include.
-pub fn Returns.shown(self) -> List<Report> {
+// The reports on the map: the total that was chosen, and each part that it doesn't include.
+pub fn Returns.reports_on_map(self) -> List<Report> {
   // No ballot is on the map twice.
   claim every part: Part { result.count(report => report.covers(part)) <= 1 }
 
-  // None is left off it, unless it's only in a total that isn't in use.
+  // None is left off it, unless it's only in a total that isn't on the map.
   claim every part, slot in @parts {
     if slot.accepted is not none { result.any(report => report.covers(part)) }
   }
 
   // Nothing else is on it.
   claim every report in result {
-    identical(@total_in_use, report)
+    identical(@total_on_map, report)
       or any part, slot in @parts { identical(slot.accepted, report) and not @is_in_total(part) }
   }
 
@@ -21,44 +21,44 @@ pub fn Returns.shown(self) -> List<Report> {
   claim every report in result { not @bars(report) }
 
   claim every measure: Measure {
-    result.sum(report => report.amount(measure)) == @on_map(measure)
+    result.sum(report => report.amount(measure)) == @amount_on_map(measure)
   }
 
-  var shown = List<Report>()
-  if @total_in_use is some(total) { shown.push(total) }
+  var reports = List<Report>()
+  if @total_on_map is some(total) { reports.push(total) }
   for part, slot in @parts {
-    if slot.accepted is some(report) and not @is_in_total(part) { shown.push(report) }
+    if slot.accepted is some(report) and not @is_in_total(part) { reports.push(report) }
   }
 
-  shown
+  reports
 }
 
 // The map moves to the latest total unless that would displace something newer, and from a total to
 // its parts once they can stand in for it. Parts are preferred since they can change one by one.
 fn Returns.choose_total(edit self) {
   // A total never takes the place of anything newer on the map.
-  claim if @total_in_use is some(total) and not identical(@total_in_use, old @total_in_use) {
-    every shown in (old self).shown() {
-      shown.as_of <= total.as_of or (shown.scope is :part(part) and not total.covers(part))
+  claim if @total_on_map is some(total) and not identical(@total_on_map, old @total_on_map) {
+    every report in (old self).reports_on_map() {
+      report.as_of <= total.as_of or (report.scope is :part(part) and not total.covers(part))
     }
   }
 
   claim @keeps_bars_of(old self)
-  claim identical(self, Returns { ..old self, total_in_use: @total_in_use })
-  claim @keeps_floor_of(old self) or ((old self).hides_revision() and @total_in_use is none)
+  claim identical(self, Returns { ..old self, total_on_map: @total_on_map })
+  claim @keeps_floor_of(old self) or ((old self).hides_revision() and @total_on_map is none)
   claim @is_at_rest()
 
   if @total.accepted is some(latest) {
-    if @displaced_by(latest).all(shown => shown.as_of <= latest.as_of) { @total_in_use = latest }
+    if @displaced_by(latest).all(report => report.as_of <= latest.as_of) { @total_on_map = latest }
   }
 
-  spec due = @total_in_use
-  if @total_in_use is some(total) and @can_parts_replace(total) { @total_in_use = none }
+  spec due = @total_on_map
+  if @total_on_map is some(total) and @can_parts_replace(total) { @total_on_map = none }
 
   prove every measure: Measure {
-    @floor(measure) == @on_map(measure)
-      and (((old self).hides_revision() and @total_in_use is none)
-        or @on_map(measure) >= (old self).floor(measure))
+    @floor(measure) == @amount_on_map(measure)
+      and (((old self).hides_revision() and @total_on_map is none)
+        or @amount_on_map(measure) >= (old self).floor(measure))
   } by {
     floor_after_choice(old self, self, due, measure)
   }
@@ -89,11 +89,11 @@ fn Returns.displaced_by(self, total: Report) -> List<Report> {
     amount_in(result, measure) == @amount_displaced(total, measure)
   }
 
-  claim (any shown in result { shown.as_of > total.as_of }) == @has_to_wait(total)
-  claim (any shown in result { total.corrects(shown) }) == @is_corrected_by(total)
+  claim (any report in result { report.as_of > total.as_of }) == @has_to_wait(total)
+  claim (any report in result { total.corrects(report) }) == @is_corrected_by(total)
 
   var displaced = List<Report>()
-  if @total_in_use is some(earlier) { displaced.push(earlier) }
+  if @total_on_map is some(earlier) { displaced.push(earlier) }
   for part, slot in @parts {
     if slot.accepted is some(report) and total.covers(part) and not @is_in_total(part) {
       displaced.push(report)

@@ -70,7 +70,7 @@ fn Returns.end_overruled_corrections(edit self, approved: Report) {
 fn Returns.note_accepted_totals(edit self) {
   claim @differs_only_in_total_corrections(old self) and @keeps_corrections_of(old self)
 
-  if @total_in_use is some(total) { @note_correction(total) }
+  if @total_on_map is some(total) { @note_correction(total) }
   if @total.accepted is some(latest) { @note_correction(latest) }
 }
 

@@ -5,7 +5,7 @@ import ../samples { corrected, part, total }
 fn undone_correction() -> Night {
   parts = [part("P1", 9, 40, 10), part("P2", 9, 10, 10)]
   night = night_after(parts + [corrected(total("P1 P2", 6, 55, 20), 5)])
-  expect night.known.shown() == parts and night.known.is_outdated()
+  expect night.known.reports_on_map() == parts and night.known.is_outdated()
   night
 }
 
@@ -22,7 +22,7 @@ test "a total's correction ends for good once it's known to be in the parts" {
 
   expect night.held().is_empty() and not night.known.is_outdated()
   night.poll([part("P2", 11, 12, 10), corrected(total("P1 P2", 6, 55, 20), 5)])
-  expect night.known.shown().size == 2 and not night.known.is_outdated()
+  expect night.known.reports_on_map().size == 2 and not night.known.is_outdated()
 }
 
 test "a total's correction isn't ended by an earlier one, by another part's, or by an old copy" {
@@ -55,7 +55,8 @@ test "a total's correction ends even if what ends it is replaced in the same pol
   var matched = night_after([])
   sum = corrected(total("P1", 6, 9, 9), 5)
   matched.poll([part("P1", 5, 9, 9), sum, part("P1", 7, 10, 10)])
-  expect matched.known.shown() == [part("P1", 7, 10, 10)] and not matched.known.is_outdated()
+  expect matched.known.reports_on_map() == [part("P1", 7, 10, 10)]
+    and not matched.known.is_outdated()
 }
 
 test "approving a total that lacks a total's correction ends its caution for good" {
@@ -63,7 +64,7 @@ test "approving a total that lacks a total's correction ends its caution for goo
   night.poll([total("P1 P2", 10, 50, 20)])
   night.decide(1, :approve)
   night.poll([corrected(total("P1 P2", 6, 55, 20), 5)])
-  expect night.known.shown().size == 2 and not night.known.is_outdated()
+  expect night.known.reports_on_map().size == 2 and not night.known.is_outdated()
 }
 
 test "rejecting a total forgets its correction, unless an accepted total has that too" (

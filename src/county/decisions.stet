@@ -4,8 +4,8 @@ part of county
 // A decision can put a total on the map that has to be held, with an id from `next_id`.
 pub fn Returns.decide(edit self, id: Int, decision: Decision, edit next_id: Int) {
   // A total that's rejected on the map leaves it at once.
-  claim if decision is :reject and (old @hold_in_use) is some(hold) and hold.id == id {
-    succeeds and @total_in_use != hold.report
+  claim if decision is :reject and (old @hold_on_map) is some(hold) and hold.id == id {
+    succeeds and @total_on_map != hold.report
   }
 
   // Any total's rejection counts, and only approving one that's no older ends that.
@@ -41,15 +41,15 @@ pub fn Returns.decide(edit self, id: Int, decision: Decision, edit next_id: Int)
 
 // What a decision does to the holds, the accepted reports and the map.
 fn Returns.carry_out(edit self, id: Int, decision: Decision, edit next_id: Int) {
-  claim if decision is :reject and (old @hold_in_use) is some(hold) and hold.id == id {
-    succeeds and @total_in_use != hold.report
+  claim if decision is :reject and (old @hold_on_map) is some(hold) and hold.id == id {
+    succeeds and @total_on_map != hold.report
   }
 
   claim if succeeds { @is_at_rest() and @holds_doubted_total() }
   claim if succeeds { @follows_decision(old self, id, decision) } else { identical(self, old self) }
 
-  if @hold_in_use is some(hold) and hold.id == id {
-    @decide_total_in_use(hold, decision)
+  if @hold_on_map is some(hold) and hold.id == id {
+    @decide_total_on_map(hold, decision)
   } else {
     found = copy (@find_hold(id) else fail DecisionError.no_such_hold)
     report = found.report
@@ -63,19 +63,19 @@ fn Returns.carry_out(edit self, id: Int, decision: Decision, edit next_id: Int) 
     prove @follows(old self)
 
     // The editor has vouched for the figures on the map, by way of a later copy.
-    if decision is :approve and @hold_in_use is some(hold) and hold.report.says_same_as(report) {
-      @hold_in_use = none
+    if decision is :approve and @hold_on_map is some(hold) and hold.report.says_same_as(report) {
+      @hold_on_map = none
     }
   }
 
   @choose_total()
-  @review_total_in_use(edit next_id)
+  @review_total_on_map(edit next_id)
 }
 
-fn Returns.decide_total_in_use(edit self, hold: Hold, decision: Decision) {
+fn Returns.decide_total_on_map(edit self, hold: Hold, decision: Decision) {
   proved require hold.report.scope is :total(_)
 
-  @hold_in_use = none
+  @hold_on_map = none
   match decision {
     :approve => {
       @total.approve_total_on_map(hold)
@@ -83,7 +83,7 @@ fn Returns.decide_total_in_use(edit self, hold: Hold, decision: Decision) {
     }
     :reject => {
       @total.reject_total(hold)
-      @total_in_use = none
+      @total_on_map = none
     }
   }
 }
@@ -92,10 +92,10 @@ fn Returns.decide_total_in_use(edit self, hold: Hold, decision: Decision) {
 fn Returns.reject_total(edit self, hold: Hold) {
   proved require hold.report.scope is :total(_)
   claim @bars(hold.report) and @keeps_bars_of(old self)
-  claim identical(self, Returns { ..old self, total: @total, total_in_use: @total_in_use })
+  claim identical(self, Returns { ..old self, total: @total, total_on_map: @total_on_map })
 
   @total.reject_total(hold)
-  if @total_in_use is some(total) and total.says_same_as(hold.report) { @total_in_use = none }
+  if @total_on_map is some(total) and total.says_same_as(hold.report) { @total_on_map = none }
 }
 
 fn Returns.rejections_after(self, decided: Report, decision: Decision) -> List<Moment> {
@@ -112,7 +112,7 @@ fn Returns.rejections_after(self, decided: Report, decision: Decision) -> List<M
   if decision is :approve { return dates.filter(date => date > decided.as_of) }
 
   // Any accepted copy is rejected with it.
-  for each in [@total.accepted, @total_in_use] {
+  for each in [@total.accepted, @total_on_map] {
     if each is some(total) and total.says_same_as(decided) { dates.push(total.as_of) }
   }
 

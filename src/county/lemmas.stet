@@ -10,29 +10,29 @@ proof fn stands_in(total: Report, parts: Map<Part, Slot>, measure: Measure) {
 // Using a total loses no more than what it displaces.
 proof fn displaces(known: Returns, total: Report, measure: Measure) {
   claim amount_with(total, known.parts, measure) - total.amount(measure)
-    >= known.on_map(measure) - known.amount_displaced(total, measure)
+    >= known.amount_on_map(measure) - known.amount_displaced(total, measure)
 }
 
 proof fn floor_after_choice(before: Returns, after: Returns, due: Report?, measure: Measure) {
   require has_same_reports(before, after)
   require identical(due, before.due_total())
   require if due is some(total) and (before.is_borne_out(total) or before.is_overtaken(total)) {
-    after.total_in_use is none
-      or (identical(after.total_in_use, due) and not before.is_overtaken(total))
+    after.total_on_map is none
+      or (identical(after.total_on_map, due) and not before.is_overtaken(total))
   } else {
-    identical(after.total_in_use, due)
+    identical(after.total_on_map, due)
   }
 
-  claim after.floor(measure) == after.on_map(measure)
-  claim (before.hides_revision() and after.total_in_use is none)
-    or after.on_map(measure) >= before.floor(measure)
+  claim after.floor(measure) == after.amount_on_map(measure)
+  claim (before.hides_revision() and after.total_on_map is none)
+    or after.amount_on_map(measure) >= before.floor(measure)
 
   if due is some(total) { stands_in(total, before.parts, measure) }
 }
 
 proof fn floor_after_total(before: Returns, after: Returns, total: Report, measure: Measure) {
   require identical(after.parts, before.parts)
-    and identical(after.total_in_use, before.total_in_use)
+    and identical(after.total_on_map, before.total_on_map)
   require identical(after.total.accepted, total)
   require before.has_to_wait(total)
     or total.amount(measure) >= before.amount_displaced(total, measure)
@@ -44,7 +44,7 @@ proof fn floor_after_total(before: Returns, after: Returns, total: Report, measu
 // The part's accepted report is the same as before, or else is later and no lower.
 proof fn floor_after_part(before: Returns, after: Returns, part: Part, measure: Measure) {
   require identical(after.total.accepted, before.total.accepted)
-    and identical(after.total_in_use, before.total_in_use)
+    and identical(after.total_on_map, before.total_on_map)
   require every other: Part {
     other == part or identical(after.parts.get(other), before.parts.get(other))
   }
@@ -61,12 +61,12 @@ proof fn floor_after_part(before: Returns, after: Returns, part: Part, measure: 
   require differs_by_part(before.parts, after.parts, part)
   claim after.floor(measure) >= before.floor(measure)
 
-  prove after.on_map(measure) >= before.on_map(measure)
+  prove after.amount_on_map(measure) >= before.amount_on_map(measure)
 
   if before.total.accepted is some(latest) {
     prove amount_with(latest, after.parts, measure) >= amount_with(latest, before.parts, measure)
     prove if before.has_to_wait(latest) { after.has_to_wait(latest) }
-    if before.total_in_use is none
+    if before.total_on_map is none
         and before.is_overtaken(latest)
         and not after.has_to_wait(latest) {
       prove not latest.covers(part)
@@ -85,7 +85,7 @@ proof fn floor_after_part(before: Returns, after: Returns, part: Part, measure: 
 }
 
 proof fn floor_after_nothing(before: Returns, after: Returns, measure: Measure) {
-  require has_same_reports(before, after) and identical(after.total_in_use, before.total_in_use)
+  require has_same_reports(before, after) and identical(after.total_on_map, before.total_on_map)
   claim after.floor(measure) == before.floor(measure)
-    and after.on_map(measure) == before.on_map(measure)
+    and after.amount_on_map(measure) == before.amount_on_map(measure)
 }

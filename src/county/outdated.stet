@@ -6,7 +6,7 @@ part of county
 pub fn Returns.is_outdated(self) -> Bool {
   // A total can't hide a correction that's later than it.
   claim every part, slot in @parts {
-    if @total_in_use is some(total)
+    if @total_on_map is some(total)
         and total.covers(part)
         and slot.accepted?.correction is some(own) {
       result or own.at <= total.as_of
@@ -15,7 +15,7 @@ pub fn Returns.is_outdated(self) -> Bool {
 
   // Nor one that it doesn't carry, unless an editor has approved a total since.
   claim every part, slot in @parts {
-    if @total_in_use is some(total)
+    if @total_on_map is some(total)
         and total.covers(part)
         and slot.accepted?.correction is some(own) {
       result or total.reflects(own) or (@settled_as_of is some(settled) and own.at <= settled)
@@ -23,23 +23,23 @@ pub fn Returns.is_outdated(self) -> Bool {
   }
 
   // Nor can it hide a total that corrects it, or that an editor has approved in its place.
-  claim if @total_in_use is some(total) and @total.accepted is some(latest) and latest != total {
+  claim if @total_on_map is some(total) and @total.accepted is some(latest) and latest != total {
     result or not (latest.corrects(total) or @total.approved_as_of == latest.as_of)
   }
 
   // No report on the map can hide a stale correction that no editor has overruled.
   claim every subject, stale in @stale_corrections.latest {
-    result
-      or stale.is_overruled
-      or every report in @shown() { not stale_corrections.lacks(report, subject, stale.at) }
+    result or stale.is_overruled or every report in @reports_on_map() {
+      not stale_corrections.lacks(report, subject, stale.at)
+    }
   }
 
   // Nor can the limit, nor a part of a total whose correction stands.
-  claim result or not (@has_outdated_limit() or @shows_doubted_part(@total_in_use))
+  claim result or not (@has_outdated_limit() or @shows_doubted_part(@total_on_map))
 
-  @lacks_stale_correction(@total_in_use)
-    or @may_undo_total_correction(@total_in_use)
-    or (@total_in_use is some(total) and @is_outdated_by_parts(total))
+  @lacks_stale_correction(@total_on_map)
+    or @may_undo_total_correction(@total_on_map)
+    or (@total_on_map is some(total) and @is_outdated_by_parts(total))
     or (@waiting_total() is some(waiting) and @is_outdated_by_waiting_total(waiting))
 }
 
@@ -51,7 +51,7 @@ fn Returns.are_parts_outdated(self) -> Bool {
     or @may_undo_total_correction(none)
     or @may_parts_lack_correction(@total.accepted)
     or @may_parts_lack_correction(@total.held?.report)
-    or @may_parts_lack_correction(@hold_in_use?.report)
+    or @may_parts_lack_correction(@hold_on_map?.report)
     or @do_parts_exceed_latest_total()
 }
 
@@ -104,7 +104,7 @@ fn Returns.lacks_unsettled_correction(self, total: Report) -> Bool {
 // The latest total, unless it's on the map, or its parts are there and add up to it.
 fn Returns.waiting_total(self) -> read Report? {
   latest = try @total.accepted
-  is_on_map = if @total_in_use is some(total) {
+  is_on_map = if @total_on_map is some(total) {
     total == latest
   } else {
     latest.is_sum_of(@parts_of(latest))
@@ -124,7 +124,7 @@ fn Returns.is_outdated_by_waiting_total(self, waiting: Report) -> Bool {
 
 // If the two have the same time, it's an editor who has chosen the waiting one.
 fn Returns.overrules_total_on_map(self, waiting: Report) -> Bool {
-  total = @total_in_use else return false
+  total = @total_on_map else return false
   waiting.is_corrected_after(total.as_of) or waiting.as_of == total.as_of
 }
 
@@ -149,7 +149,7 @@ fn Returns.may_parts_lack_correction(self, total: Report?) -> Bool {
 // If the latest total is held, it's that one which is in question, and not its parts.
 fn Returns.do_parts_exceed_latest_total(self) -> Bool {
   latest = @total.accepted else return false
-  @hold_in_use?.report != latest and exceed_by_its_time(latest, @parts_of(latest))
+  @hold_on_map?.report != latest and exceed_by_its_time(latest, @parts_of(latest))
 }
 
 // --- A total, against the reports that are used in its place ---

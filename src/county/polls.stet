@@ -34,19 +34,19 @@ pub fn Returns.receive(edit self, reports: [Report], max_jump: MaxJump, edit nex
     if outcome is :accepted and report.scope is :total(_) {
       spec hid_revision = @hides_revision()
       @choose_total()
-      spec is_declared = is_declared or (hid_revision and @total_in_use is none)
+      spec is_declared = is_declared or (hid_revision and @total_on_map is none)
     }
   }
 
   @review_corrections()
   spec hid_revision = @hides_revision()
   @choose_total()
-  spec is_declared = is_declared or (hid_revision and @total_in_use is none)
-  @review_total_in_use(edit next_id)
+  spec is_declared = is_declared or (hid_revision and @total_on_map is none)
+  @review_total_on_map(edit next_id)
 
   // Rule 3 in NOTES.md: otherwise the poll has lowered no count on the map.
   prove if (old self).is_at_rest() and not is_declared {
-    every measure: Measure { @on_map(measure) >= (old self).on_map(measure) }
+    every measure: Measure { @amount_on_map(measure) >= (old self).amount_on_map(measure) }
   }
 
   // These steps keep the proof quick.
@@ -68,7 +68,7 @@ fn Returns.offer(edit self, report: Report, max_jump: u32, id: Int) -> Outcome {
 
   // Rule 10 in NOTES.md.
   claim if result is :accepted and report.scope is :total(_) and (old self).doubts(report.as_of) {
-    (old self).is_borne_out(report) or (old self).shows_figures_of(report)
+    (old self).is_borne_out(report) or (old self).has_figures_on_map(report)
   }
 
   // Only an accepted total that's no older ends a rejection, and no report starts one.
@@ -94,7 +94,7 @@ fn Returns.offer(edit self, report: Report, max_jump: u32, id: Int) -> Outcome {
 
   // Nothing else changes on the map than a precinct or batch outside the total, by its own step.
   claim every measure: Measure {
-    @on_map(measure) - (old self).on_map(measure)
+    @amount_on_map(measure) - (old self).amount_on_map(measure)
       == if result is :accepted { (old self).step_on_map(report, measure) } else { 0 }
   }
 

@@ -5,7 +5,7 @@ test "one poll's reports are taken in the order of their times" {
   var night = night_after([])
   sum = total("P1 P2 P3", 5, 90, 90)
   night.poll([part("P1", 9, 40, 40), sum])
-  expect night.known.shown() == [sum]
+  expect night.known.reports_on_map() == [sum]
 }
 
 test "each kind of report has its own allowed jump" (extra: Bool) {

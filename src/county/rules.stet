@@ -20,7 +20,7 @@ pub spec fn Returns.follows_poll(self, earlier: Returns, reports: [Report]) -> B
 pub spec fn Returns.follows_decision(self, earlier: Returns, id: Int, decision: Decision) -> Bool {
   hold = earlier.find_hold(id) else return false
   decided = hold.report
-  is_on_map = earlier.hold_in_use?.id == id
+  is_on_map = earlier.hold_on_map?.id == id
 
   // What's rejected is barred. Only a total can be taken back if a copy of it has been accepted.
   is_barred = @bars(decided) or (decided.scope is not :total(_) and earlier.has_accepted(decided))
@@ -33,7 +33,7 @@ pub spec fn Returns.follows_decision(self, earlier: Returns, id: Int, decision: 
   }
 
   // The total on the map stays held, unless this decides on it or approves a copy of it.
-  is_copy = earlier.hold_in_use is some(own) and decided.has_figures_of(own.report)
+  is_copy = earlier.hold_on_map is some(own) and decided.has_figures_of(own.report)
   keeps_hold = @keeps_hold_of(earlier) or is_on_map or (decision is :approve and is_copy)
 
   (decision is :approve or is_barred) and keeps_other_bars and keeps_hold
@@ -79,7 +79,7 @@ pub spec fn Returns.bars(self, figures: Report) -> Bool {
 
 pub spec fn Returns.has_accepted(self, figures: Report) -> Bool {
   (@slot_for(figures.scope)?.accepted is some(report) and report.has_figures_of(figures))
-    or (@total_in_use is some(total) and total.has_figures_of(figures))
+    or (@total_on_map is some(total) and total.has_figures_of(figures))
 }
 
 spec fn Returns.slot_for(self, scope: Scope) -> Slot? {
@@ -100,7 +100,8 @@ spec fn Returns.differs_only_in_doubts(self, other: Returns) -> Bool {
     total_corrections: @total_corrections,
   })
     and every measure: Measure {
-      @floor(measure) == other.floor(measure) and @on_map(measure) == other.on_map(measure)
+      @floor(measure) == other.floor(measure)
+        and @amount_on_map(measure) == other.amount_on_map(measure)
     }
 }
 
@@ -108,26 +109,26 @@ spec fn Returns.differs_only_in_doubts(self, other: Returns) -> Bool {
 
 // Whether a precinct, a batch, a total or the limit waits for an editor.
 pub spec fn Returns.has_hold(self) -> Bool {
-  @hold_in_use is not none
+  @hold_on_map is not none
     or @total.held is not none
     or @limit.held is not none
     or any _, slot in @parts { slot.held is not none }
 }
 
-pub spec fn Returns.holds_total_on_map(self) -> Bool { @hold_in_use is not none }
+pub spec fn Returns.holds_total_on_map(self) -> Bool { @hold_on_map is not none }
 
 // If a total was held on the map, and its figures are there now, they're held under the same id.
 pub spec fn Returns.keeps_hold_of(self, earlier: Returns) -> Bool {
-  before = earlier.hold_in_use else return true
-  total = @total_in_use else return true
+  before = earlier.hold_on_map else return true
+  total = @total_on_map else return true
   not total.has_figures_of(before.report)
-    or (@hold_in_use is some(now) and now.id == before.id and now.report.has_figures_of(total))
+    or (@hold_on_map is some(now) and now.id == before.id and now.report.has_figures_of(total))
 }
 
 // The total on the map is held if there are grounds against it, and no other total has that hold.
 pub spec fn Returns.holds_doubted_total(self) -> Bool {
-  if @hold_in_use is some(hold) { return @total_in_use == hold.report }
-  not (@total_in_use is some(total) and @has_grounds_against(total))
+  if @hold_on_map is some(hold) { return @total_on_map == hold.report }
+  not (@total_on_map is some(total) and @has_grounds_against(total))
 }
 
 // One of its parts has a held report or suspect figures, or their accepted reports come to more.
@@ -152,17 +153,17 @@ spec fn Returns.has_grounds_against(self, total: Report) -> Bool {
 spec fn Returns.doubts(self, date: Moment) -> Bool {
   opaque
 
-  (@hold_in_use is some(hold)
-      and @total_in_use is some(shown)
-      and hold.report.has_figures_of(shown)
-      and shown.as_of <= date)
+  (@hold_on_map is some(hold)
+      and @total_on_map is some(on_map)
+      and hold.report.has_figures_of(on_map)
+      and on_map.as_of <= date)
     or any earlier: Moment { @counts_rejection(earlier) and earlier <= date }
 }
 
 pub spec fn Returns.counts_rejection(self, date: Moment) -> Bool { @rejections.has(date) }
 
-spec fn Returns.shows_figures_of(self, total: Report) -> Bool {
-  @total_in_use is some(shown) and shown.has_figures_of(total)
+spec fn Returns.has_figures_on_map(self, total: Report) -> Bool {
+  @total_on_map is some(on_map) and on_map.has_figures_of(total)
 }
 
 // --- A total's correction ---
@@ -240,10 +241,10 @@ spec fn Returns.has_outdated_parts(self) -> Bool {
 
   lacks_total_correction = @may_hide_correction_of(@total.accepted)
     or @may_hide_correction_of(@total.held?.report)
-    or @may_hide_correction_of(@hold_in_use?.report)
+    or @may_hide_correction_of(@hold_on_map?.report)
 
   come_to_more = @total.accepted is some(latest)
-    and @hold_in_use?.report != latest
+    and @hold_on_map?.report != latest
     and any measure: Measure {
       amount_in(@parts_of(latest).filter(part => part.as_of <= latest.as_of), measure)
         > latest.amount(measure)
@@ -288,10 +289,10 @@ spec fn Returns.may_hide_correction_of(self, total: Report?) -> Bool {
 // --- Sums ---
 
 // The county's ballots on the map, or a choice's votes there.
-pub spec fn Returns.on_map(self, measure: Measure) -> Int {
+pub spec fn Returns.amount_on_map(self, measure: Measure) -> Int {
   opaque
 
-  amount_with(@total_in_use, @parts, measure)
+  amount_with(@total_on_map, @parts, measure)
 }
 
 // What this total and the accepted parts outside it come to.
@@ -322,9 +323,9 @@ spec fn accepted_amount(slot: Slot, measure: Measure) -> Int {
 spec fn Returns.amount_displaced(self, total: Report, measure: Measure) -> Int {
   opaque
 
-  (if @total_in_use is some(sum) { sum.amount(measure) } else { 0 })
+  (if @total_on_map is some(sum) { sum.amount(measure) } else { 0 })
     + @parts.entry_list().sum(entry => if total.covers(entry.key) {
-      amount_beside(@total_in_use, entry.key, entry.value, measure)
+      amount_beside(@total_on_map, entry.key, entry.value, measure)
     } else {
       0
     })
@@ -387,7 +388,7 @@ spec fn Returns.is_revised(self, total: Report, after: Moment) -> Bool {
 
 // Whether this total would displace a newer report.
 spec fn Returns.has_to_wait(self, total: Report) -> Bool {
-  (@total_in_use is some(sum) and sum.as_of > total.as_of) or any part, slot in @parts {
+  (@total_on_map is some(sum) and sum.as_of > total.as_of) or any part, slot in @parts {
     total.covers(part)
       and not @is_in_total(part)
       and slot.accepted is some(own)
@@ -397,7 +398,7 @@ spec fn Returns.has_to_wait(self, total: Report) -> Bool {
 
 // Whether this total corrects a report that it would displace.
 spec fn Returns.is_corrected_by(self, total: Report) -> Bool {
-  (@total_in_use is some(sum) and total.corrects(sum)) or any part, slot in @parts {
+  (@total_on_map is some(sum) and total.corrects(sum)) or any part, slot in @parts {
     total.covers(part)
       and not @is_in_total(part)
       and slot.accepted is some(own)
@@ -445,12 +446,12 @@ spec fn Returns.may_lower(self, report: Report) -> Bool {
 spec fn Returns.floor(self, measure: Measure) -> Int {
   opaque
 
-  latest = @total.accepted else return @on_map(measure)
-  if @has_to_wait(latest) or (@total_in_use is none and @is_overtaken(latest)) {
-    return @on_map(measure)
+  latest = @total.accepted else return @amount_on_map(measure)
+  if @has_to_wait(latest) or (@total_on_map is none and @is_overtaken(latest)) {
+    return @amount_on_map(measure)
   }
 
-  min(@on_map(measure), amount_with(latest, @parts, measure))
+  min(@amount_on_map(measure), amount_with(latest, @parts, measure))
 }
 
 spec fn Returns.keeps_floor_of(self, earlier: Returns) -> Bool {
@@ -459,7 +460,7 @@ spec fn Returns.keeps_floor_of(self, earlier: Returns) -> Bool {
 
 // Whether no lower total is about to go on the map. Every poll and decision leaves it so.
 pub spec fn Returns.is_at_rest(self) -> Bool {
-  every measure: Measure { @floor(measure) == @on_map(measure) }
+  every measure: Measure { @floor(measure) == @amount_on_map(measure) }
 }
 
 // Whether the total that's due on the map has a part that was corrected or approved after it.
@@ -470,19 +471,19 @@ spec fn Returns.hides_revision(self) -> Bool {
 }
 
 spec fn Returns.due_total(self) -> Report? {
-  if @total.accepted is some(latest) and not @has_to_wait(latest) { latest } else { @total_in_use }
+  if @total.accepted is some(latest) and not @has_to_wait(latest) { latest } else { @total_on_map }
 }
 
 // --- Views and switches ---
 
 // The county's ballots on the map, or a choice's votes there.
-pub spec fn View.on_map(self, measure: Measure) -> Int {
+pub spec fn View.amount_shown(self, measure: Measure) -> Int {
   opaque
 
   if @totals_set_aside {
     @known.parts.entry_list().sum(entry => accepted_amount(entry.value, measure))
   } else {
-    @known.on_map(measure)
+    @known.amount_on_map(measure)
   }
 }
 
@@ -495,17 +496,20 @@ pub spec fn View.has_hold(self) -> Bool {
 pub spec fn View.switched(self) -> View { View { ..self, totals_set_aside: not @totals_set_aside } }
 
 // What a switch would do to the county's ballots.
-pub spec fn View.gain(self) -> Int { @switched().on_map(:ballots) - @on_map(:ballots) }
+pub spec fn View.gain(self) -> Int { @switched().amount_shown(:ballots) - @amount_shown(:ballots) }
 
 pub spec fn View.may_switch(self, allow_fall: Bool) -> Bool {
   opaque
 
-  keeps_counts = every measure: Measure { @switched().on_map(measure) >= @on_map(measure) }
+  keeps_counts = every measure: Measure {
+    @switched().amount_shown(measure) >= @amount_shown(measure)
+  }
+
   (allow_fall or keeps_counts) and not @would_hide_newer_report()
 }
 
 spec fn View.would_hide_newer_report(self) -> Bool {
-  @totals_set_aside and @known.total_in_use is some(total) and any part, slot in @known.parts {
+  @totals_set_aside and @known.total_on_map is some(total) and any part, slot in @known.parts {
     total.covers(part) and slot.accepted is some(own) and own.as_of > total.as_of
   }
 }

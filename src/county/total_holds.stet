@@ -12,30 +12,30 @@ fn Returns.context_of(self, total: Report) -> review.Context {
       total.covers(part) and slot.is_doubted_at(total.as_of, settled: @total.approved_as_of)
     }),
     follows_doubted: @follows_doubted(total),
-    drops_shown_part: @drops_shown_part(total),
+    drops_part_on_map: @drops_part_on_map(total),
   }
 }
 
 // The total on the map needn't be the last that was accepted, which may be waiting or rejected.
-fn Returns.drops_shown_part(self, total: Report) -> Bool {
-  shown = @total_in_use else return false
+fn Returns.drops_part_on_map(self, total: Report) -> Bool {
+  on_map = @total_on_map else return false
 
   // Once an editor has approved a total since, it's the latest that says which parts to keep.
-  is_approved_since = @total.approved_as_of is some(approved) and approved >= shown.as_of
+  is_approved_since = @total.approved_as_of is some(approved) and approved >= on_map.as_of
   if is_approved_since and @total.accepted is not none { return false }
-  not total.includes_all_of(shown)
+  not total.includes_all_of(on_map)
 }
 
 // Whether a new total may have the mistake of one that's held on the map or was rejected.
 fn Returns.follows_doubted(self, total: Report) -> Bool {
-  claim result == (@doubts(total.as_of) and not @shows_figures_of(total))
+  claim result == (@doubts(total.as_of) and not @has_figures_on_map(total))
 
-  if @total_in_use is some(shown) {
-    if shown.says_same_as(total) { return false }
+  if @total_on_map is some(on_map) {
+    if on_map.says_same_as(total) { return false }
 
     // Until the poll ends, the hold may be that of a total which has left the map.
-    is_held = @hold_in_use is some(hold) and hold.report.says_same_as(shown)
-    if is_held and shown.as_of <= total.as_of { return true }
+    is_held = @hold_on_map is some(hold) and hold.report.says_same_as(on_map)
+    if is_held and on_map.as_of <= total.as_of { return true }
   }
 
   @rejections.any(date => date <= total.as_of)
@@ -44,13 +44,13 @@ fn Returns.follows_doubted(self, total: Report) -> Bool {
 // Whether a new total may have a part's suspect figures, even if that part has been mended since.
 fn Returns.may_have_suspect(self, total: Report) -> Bool {
   // A copy of the total that's held on the map takes over its hold instead.
-  if @hold_in_use is some(hold) and hold.report.says_same_as(total) { return false }
+  if @hold_on_map is some(hold) and hold.report.says_same_as(total) { return false }
 
   // If it's no lower than the total on the map, or a held one, it may have whatever that has.
   counts = total.counts()
   var moments: List<Moment> = [total.as_of]
-  if @total_in_use is some(shown) and not shown.counts().exceeds(counts) {
-    moments.extend([@hold_in_use?.since else shown.as_of, shown.as_of])
+  if @total_on_map is some(on_map) and not on_map.counts().exceeds(counts) {
+    moments.extend([@hold_on_map?.since else on_map.as_of, on_map.as_of])
   }
 
   if @total.held is some(hold) and not hold.report.counts().exceeds(counts) {
@@ -67,29 +67,30 @@ fn Returns.may_have_suspect(self, total: Report) -> Bool {
 }
 
 // Holds the total on the map if its parts give grounds, and ends the hold of one that has left it.
-fn Returns.review_total_in_use(edit self, edit next_id: Int) {
+fn Returns.review_total_on_map(edit self, edit next_id: Int) {
   claim @keeps_hold_of(old self) and @keeps_bars_of(old self)
   claim @holds_doubted_total()
 
   // A hold needs grounds, or is an earlier one. Only an approval settles any grounds.
-  claim if @hold_in_use is some(hold) {
+  claim if @hold_on_map is some(hold) {
     @has_grounds_against(hold.report)
-      or (old @hold_in_use is some(earlier) and earlier.report.has_figures_of(hold.report))
+      or (old @hold_on_map is some(earlier) and earlier.report.has_figures_of(hold.report))
   }
 
   claim @settled_as_of == old @settled_as_of or @settled_as_of == @total.approved_as_of
   claim identical(self, Returns {
     ..old self,
-    hold_in_use: @hold_in_use,
+    hold_on_map: @hold_on_map,
     settled_as_of: @settled_as_of,
   })
 
   claim every measure: Measure {
-    @floor(measure) == (old self).floor(measure) and @on_map(measure) == (old self).on_map(measure)
+    @floor(measure) == (old self).floor(measure)
+      and @amount_on_map(measure) == (old self).amount_on_map(measure)
   }
 
-  total = @total_in_use else {
-    @hold_in_use = none
+  total = @total_on_map else {
+    @hold_on_map = none
     return
   }
 
@@ -98,17 +99,17 @@ fn Returns.review_total_in_use(edit self, edit next_id: Int) {
   }
 
   // A hold outlasts its grounds: rejecting a precinct's typo doesn't take it out of the total.
-  if @hold_in_use?.report == total { return }
+  if @hold_on_map?.report == total { return }
 
-  earlier = @hold_in_use.take()
-  suspicion = review.of_shown_total(total, @parts_of(total), @held_dates_in(total), @settled_as_of)
+  earlier = @hold_on_map.take()
+  suspicion = review.of_total_on_map(total, @parts_of(total), @held_dates_in(total), @settled_as_of)
   prove (suspicion is not none) == @has_grounds_against(total)
 
   // Nor does a later time take it out, so the same figures keep their hold and its id.
   if earlier is some(hold) and hold.report.says_same_as(total) {
-    @hold_in_use = Hold { ..hold, report: total, suspicion: suspicion else hold.suspicion }
+    @hold_on_map = Hold { ..hold, report: total, suspicion: suspicion else hold.suspicion }
   } else if suspicion is some(reason) {
-    @hold_in_use = Hold { id: next_id, report: total, suspicion: reason, since: total.as_of }
+    @hold_on_map = Hold { id: next_id, report: total, suspicion: reason, since: total.as_of }
     next_id += 1
   }
 }

@@ -2,23 +2,23 @@
 part of county
 
 // The most ballots that can still be added to those on the map, if that's known. It's worked out
-// from what's shown, so it takes in any ballots that are held or waiting too.
+// from what's on the map, so it takes in any ballots that are held or waiting too.
 pub fn Returns.uncounted_at_most(self) -> Int? {
   claim if result is some(uncounted) {
     uncounted >= 0
       and @limit.accepted is some(limit)
-      and uncounted + @shown().sum(report => Int(report.ballots)) == limit.ballots
-      and uncounted + @on_map(:ballots) == limit.ballots
+      and uncounted + @reports_on_map().sum(report => Int(report.ballots)) == limit.ballots
+      and uncounted + @amount_on_map(:ballots) == limit.ballots
   }
 
-  uncounted = try @left_after(@shown())
-  if @has_unshown_rise_over(u32(uncounted)) { none } else { uncounted }
+  uncounted = try @left_after(@reports_on_map())
+  if @has_hidden_rise_over(u32(uncounted)) { none } else { uncounted }
 }
 
 // The limit less these reports' ballots.
-fn Returns.left_after(self, shown: [Report]) -> Int? {
+fn Returns.left_after(self, reports: [Report]) -> Int? {
   limit = try @limit.accepted
-  counted = shown.sum(report => Int(report.ballots))
+  counted = reports.sum(report => Int(report.ballots))
 
   // A count that's above the limit shows that it isn't one.
   if counted > limit.ballots { return none }
@@ -27,12 +27,12 @@ fn Returns.left_after(self, shown: [Report]) -> Int? {
 }
 
 // Whether accepted reports that aren't on the map would add more than this to one of its counts.
-fn Returns.has_unshown_rise_over(self, allowance: u32) -> Bool {
+fn Returns.has_hidden_rise_over(self, allowance: u32) -> Bool {
   if @total.accepted is some(latest) and not @has_revised_part(latest, latest.as_of) {
     if latest.counts().exceeds(Counts.of(@displaced_by(latest)), allowance) { return true }
   }
 
-  total = @total_in_use else return false
+  total = @total_on_map else return false
   inside = @parts_of(total)
     .filter(part => not total.is_corrected_after(part.as_of) and not @is_settled(part.as_of))
 

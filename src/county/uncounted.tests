@@ -18,7 +18,7 @@ test "a late batch that breaks the limit leaves it unknown until it's raised" {
 
 test "a total that's waiting can break the limit too" {
   night = night_after([limit(0, 60), part("P1", 9, 30, 30), total("P1 M1", 5, 30, 40)])
-  expect night.known.shown().size == 1 and night.known.uncounted_at_most() is none
+  expect night.known.reports_on_map().size == 1 and night.known.uncounted_at_most() is none
 }
 
 test "newer precincts inside a total can break the limit, by their ballots or their votes" {

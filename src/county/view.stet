@@ -29,14 +29,14 @@ pub fn View.shown(self) -> List<Report> {
       report.scope is :part(_) and any _, slot in @known.parts { identical(slot.accepted, report) }
     }
   } else {
-    identical(result, @known.shown())
+    identical(result, @known.reports_on_map())
   }
 
   claim every measure: Measure {
-    result.sum(report => report.amount(measure)) == @on_map(measure)
+    result.sum(report => report.amount(measure)) == @amount_shown(measure)
   }
 
-  if @totals_set_aside { @known.accepted_parts() } else { @known.shown() }
+  if @totals_set_aside { @known.accepted_parts() } else { @known.reports_on_map() }
 }
 
 // The most ballots that can still be added to those on the map, if that's known.
@@ -44,13 +44,13 @@ pub fn View.uncounted_at_most(self) -> Int? {
   claim if result is some(uncounted) {
     uncounted >= 0
       and @known.limit.accepted is some(limit)
-      and uncounted + @on_map(:ballots) == limit.ballots
+      and uncounted + @amount_shown(:ballots) == limit.ballots
   }
 
   claim if @totals_set_aside {
     (result is not none)
       == (@known.limit.accepted is some(limit)
-        and @on_map(:ballots) <= limit.ballots
+        and @amount_shown(:ballots) <= limit.ballots
         and amount_with(@known.total.accepted, @known.parts, :ballots) <= limit.ballots)
   } else {
     result == @known.uncounted_at_most()
@@ -86,10 +86,10 @@ pub fn View.is_outdated(self) -> Bool {
 
 // How many more ballots the county would show if it were switched.
 pub fn View.ballots_waiting(self) -> Int {
-  claim result == max(@switched().on_map(:ballots) - @on_map(:ballots), 0)
+  claim result == max(@switched().amount_shown(:ballots) - @amount_shown(:ballots), 0)
 
   // The parts outside the total are on the map either way.
-  total = @known.total_in_use else return 0
+  total = @known.total_on_map else return 0
   proof stands_in(total, @known.parts, :ballots)
   inside = @known.parts_of(total).sum(part => Int(part.ballots))
   max(if @totals_set_aside { total.ballots - inside } else { inside - total.ballots }, 0)
@@ -99,12 +99,12 @@ pub fn View.obstacle_to_switch(self, allow_fall: Bool) -> Obstacle? {
   claim (result is none) == @may_switch(allow_fall)
   claim (result is some(:newer_report)) == @would_hide_newer_report()
 
-  total = try @known.total_in_use
+  total = try @known.total_on_map
   parts = @known.parts_of(total)
   if @totals_set_aside and parts.any(part => part.as_of > total.as_of) { return :newer_report }
 
   prove every measure: Measure {
-    @switched().on_map(measure) - @on_map(measure)
+    @switched().amount_shown(measure) - @amount_shown(measure)
       == if @totals_set_aside {
         total.amount(measure) - amount_in(parts, measure)
       } else {
@@ -126,7 +126,7 @@ pub fn View.obstacle_to_catch_up(self, allow_fall: Bool) -> Obstacle? {
   // A fall is only given as the reason if allowing it would help.
   obstacle = @obstacle_to_switch(allow_fall)
   if obstacle is some(:newer_report) { return obstacle }
-  if @known.hold_in_use is not none { return :held_total }
+  if @known.hold_on_map is not none { return :held_total }
 
   is_outdated = if @totals_set_aside { @known.is_outdated() } else { @known.are_parts_outdated() }
   if is_outdated { :outdated } else { obstacle }

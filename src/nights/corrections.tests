@@ -125,7 +125,7 @@ test "no poll takes a part off the map or out of the latest total, unless an edi
 ) {
   var night = Night.new(max_jump)
   for step in steps {
-    (before, last) = (night.known.shown(), night.latest_total())
+    (before, last) = (night.known.reports_on_map(), night.latest_total())
     if night.play(step) is not :arrived(_) { continue }
     if last is some(sum) {
       expect night.latest_total() is some(latest) and sum.parts().all(own => latest.covers(own))
@@ -133,10 +133,10 @@ test "no poll takes a part off the map or out of the latest total, unless an edi
 
     // An approved total may have had to wait, so it's a later one that drops the part.
     approved = night.approved.filter(report => report.scope is :total(_))
-    for shown in before {
-      for own in shown.parts() {
-        expect night.known.shown().any(report => report.covers(own))
-          or approved.any(sum => sum.as_of >= shown.as_of and not sum.covers(own))
+    for earlier in before {
+      for own in earlier.parts() {
+        expect night.known.reports_on_map().any(report => report.covers(own))
+          or approved.any(sum => sum.as_of >= earlier.as_of and not sum.covers(own))
       }
     }
   }
@@ -187,7 +187,7 @@ test "a limit's corrections are treated like a precinct's" (steps: List<LimitSte
     night = next
     _ = twin.play_as(step, is_limit: false)
     expect night.held() == twin.held()
-    expect night.known.limit.accepted?.ballots == twin.known.shown().first()?.ballots
+    expect night.known.limit.accepted?.ballots == twin.known.reports_on_map().first()?.ballots
     for totals_set_aside in [false, true] {
       expect night.view(totals_set_aside).is_outdated() == twin.known.is_outdated()
     }

@@ -40,9 +40,11 @@ fn Night.report(self, sent: Sent) -> Report {
 // Whether a total has to be held, given the dates of the rejections that count.
 fn Night.must_hold(self, sum: Report, rejections: [Moment]) -> Bool {
   if @adds_up_to(sum) { return false }
-  if @total_on_map() is some(shown) {
-    if shown.says_same_as(sum) { return false }
-    if shown.as_of <= sum.as_of and @known.holds().any(hold => hold.report == shown) { return true }
+  if @total_on_map() is some(on_map) {
+    if on_map.says_same_as(sum) { return false }
+    if on_map.as_of <= sum.as_of and @known.holds().any(hold => hold.report == on_map) {
+      return true
+    }
   }
 
   rejections.any(date => date <= sum.as_of)
@@ -182,13 +184,13 @@ test "a stale correction changes nothing but the caution, which lasts while the 
       :nothing => {}
     }
 
-    shown = night.known.shown()
-    expect shown == twin.known.shown() and night.known.holds() == twin.known.holds()
+    on_map = night.known.reports_on_map()
+    expect on_map == twin.known.reports_on_map() and night.known.holds() == twin.known.holds()
     standing = stale.filter(each => not overruled.any(later => stands_for(later, each)))
-    is_hidden = standing.any(each => shown.any(report => lacks_correction_of(report, each)))
-    if is_hidden or night.has_part_of_corrected_total(shown) {
+    is_hidden = standing.any(each => on_map.any(report => lacks_correction_of(report, each)))
+    if is_hidden or night.has_part_of_corrected_total(on_map) {
       expect night.known.is_outdated()
-    } else if not twin.has_part_of_corrected_total(shown) {
+    } else if not twin.has_part_of_corrected_total(on_map) {
       // The twin may have had a total's correction from a later total, and so have it for longer.
       expect night.known.is_outdated() == twin.known.is_outdated()
     }

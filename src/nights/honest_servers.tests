@@ -118,7 +118,7 @@ test "honest servers need no editor, and the map ends at the truth" (
     office.play(edit night, step)
     expect night.known.holds().is_empty()
     for name in names {
-      expect night.known.shown().count(report => report.covers(part_named(name))) <= 1
+      expect night.known.reports_on_map().count(report => report.covers(part_named(name))) <= 1
     }
   }
 
@@ -158,7 +158,7 @@ test "with honest servers, a total on the map is held only along with a precinct
     office.play(edit night, step)
     holds = night.known.holds()
     if holds.any(hold => hold.report.scope is :part(_)) { has_held_part = true }
-    expect has_held_part or not holds.any(hold => night.known.shown().has(hold.report))
+    expect has_held_part or not holds.any(hold => night.known.reports_on_map().has(hold.report))
   }
 }
 
@@ -169,7 +169,8 @@ fn Office.known_corrections(self, night: Night, place: Place) -> List<Moment> {
 
   // A total that's just the sum of the reports on the map has nothing to add to them.
   sum = night.latest_total() else return times
-  inside = night.known.shown().filter(report => report.scope is :part(own) and sum.covers(own))
+  inside =
+    night.known.reports_on_map().filter(report => report.scope is :part(own) and sum.covers(own))
   if sum.correction is some(latest) and not sum.is_sum_of(inside) {
     if @history.any(counts => counts[place].corrected_at.map(at => minute(at)) == latest.at) {
       times.push(latest.at)
@@ -186,10 +187,10 @@ test "figures from before a known correction are never on the map without a caut
   for step in steps {
     office.play(edit night, step)
     for place in 0..3 {
-      for shown in night.known.shown() {
-        if not shown.covers(part_named(names[place])) { continue }
+      for on_map in night.known.reports_on_map() {
+        if not on_map.covers(part_named(names[place])) { continue }
         expect night.known.is_outdated()
-          or office.known_corrections(night, place).all(time => time <= shown.as_of)
+          or office.known_corrections(night, place).all(time => time <= on_map.as_of)
       }
     }
   }
@@ -210,9 +211,9 @@ test "with honest servers, stale reports give no other caution, and no total fol
     twin_office.play(edit twin, step)
 
     // The next test covers the caution that a total's correction gives on its parts.
-    shown = night.known.shown()
-    if not night.has_part_of_corrected_total(shown)
-        and not twin.has_part_of_corrected_total(shown) {
+    on_map = night.known.reports_on_map()
+    if not night.has_part_of_corrected_total(on_map)
+        and not twin.has_part_of_corrected_total(on_map) {
       expect night.known.is_outdated() == twin.known.is_outdated()
     }
 

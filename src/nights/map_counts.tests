@@ -74,9 +74,9 @@ test "a poll lowers a count only after a correction or an approval that's later 
 ) {
   var night = new_night()
   for step in steps {
-    before = night.known.shown()
+    before = night.known.reports_on_map()
     if night.play(step) is none { continue }
-    if rises_over(before, night.known.shown(), 0) {
+    if rises_over(before, night.known.reports_on_map(), 0) {
       revisions = night.sent.filter_map(report => report.correction?.at)
         + night.approved.map(report => report.as_of)
       expect before.any(report => revisions.any(time => time > report.as_of))
@@ -105,11 +105,13 @@ test "a total jumps over what it displaces only by building on an earlier one th
   }
 
   for step in steps {
-    before = night.known.shown()
+    before = night.known.reports_on_map()
     last = night.latest_total()
     reports = night.play(step) else continue
     [sent] = reports else continue
-    if sent.scope is :part(_) or before.has(sent) or not night.known.shown().has(sent) { continue }
+    if sent.scope is :part(_) or before.has(sent) or not night.known.reports_on_map().has(sent) {
+      continue
+    }
 
     displaced = before.filter(report => report.parts().any(own => sent.covers(own)))
     if rises_over([sent], displaced, max_jump.total) {
@@ -134,11 +136,11 @@ test "no accepted reports come to more than the map and what it says is left" (
     if not night.known.holds().is_empty() { continue }
     most = night.known.uncounted_at_most() else continue
     parts = names.filter_map(name => night.accepted(name))
-    expect not rises_over(parts, night.known.shown(), most)
+    expect not rises_over(parts, night.known.reports_on_map(), most)
 
     sum = night.latest_total() else continue
     beside = parts.filter(report => not report.parts().any(own => sum.covers(own)))
-    expect not rises_over(beside + [sum], night.known.shown(), most)
+    expect not rises_over(beside + [sum], night.known.reports_on_map(), most)
   }
 }
 
@@ -147,7 +149,7 @@ test "when an editor lowers a precinct on the map, no total hides that without a
 ) {
   var night = new_night()
   for step in steps {
-    (before, approvals) = (night.known.shown(), night.approved.size)
+    (before, approvals) = (night.known.reports_on_map(), night.approved.size)
     _ = night.play(step, has_corrections: false)
     if night.approved.size == approvals { continue }
 
@@ -155,9 +157,9 @@ test "when an editor lowers a precinct on the map, no total hides that without a
     approved = night.approved[approvals]
     if night.approved.any(report => report.scope is :total(_)) { return }
     earlier = before.first_where(report => report.scope == approved.scope) else continue
-    if rises_over([earlier], [approved], 0) and not night.known.shown().has(approved) {
+    if rises_over([earlier], [approved], 0) and not night.known.reports_on_map().has(approved) {
       expect night.known.is_outdated()
-        or night.known.holds().any(hold => night.known.shown().has(hold.report))
+        or night.known.holds().any(hold => night.known.reports_on_map().has(hold.report))
     }
   }
 }

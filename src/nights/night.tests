@@ -134,7 +134,7 @@ pub fn Night.written(self) -> ContestResult {
 // The rest is for the tests' models, so it's worked out apart from the code that they check.
 
 pub fn Night.total_on_map(self) -> Report? {
-  @known.shown().filter(report => report.scope is :total(_)).first()
+  @known.reports_on_map().filter(report => report.scope is :total(_)).first()
 }
 
 pub fn Night.hold_on_map(self) -> Hold? {

@@ -91,7 +91,7 @@ fn hides_newer(before: [Report], after: [Report]) -> Bool {
 }
 
 fn Twins.shown(self, is_set_aside: Bool) -> List<Report> {
-  if not is_set_aside { return @twin.known.shown() }
+  if not is_set_aside { return @twin.known.reports_on_map() }
   names.filter_map(name => @twin.accepted(name))
 }
 

@@ -65,8 +65,8 @@ test "a typo whose own report has arrived is never on the map without a hold" (
     waiting = night.known.holds().map(hold => hold.report)
     heirs = waiting.filter(report => is_caught or heirs.has(report))
     typos.play(edit night, step)
-    shown = night.known.shown()
-    wrong = shown.first_where(report => shows_typo(report)) else {
+    on_map = night.known.reports_on_map()
+    wrong = on_map.first_where(report => shows_typo(report)) else {
       is_caught = false
       continue
     }
@@ -90,5 +90,5 @@ test "a total with a typo that has been seen stays off the map, however the typo
   sent = if each(true, false) { corrected(mend, each(typo_at..mended_at + 1)) } else { mend }
   night.poll([sent])
   typos.send(edit night, [:sum(sum_at)])
-  expect not night.known.shown().any(report => shows_typo(report))
+  expect not night.known.reports_on_map().any(report => shows_typo(report))
 }

@@ -28,8 +28,8 @@ fn ReturnsV1.upgraded(take self) -> Returns {
     parts: take @parts,
     total: take @total,
     limit: @limit.with_rejections_dated(),
-    total_in_use: take @total_in_use,
-    hold_in_use: take @hold_in_use,
+    total_on_map: take @total_in_use,
+    hold_on_map: take @hold_in_use,
     settled_as_of: @settled_as_of,
     rejections,
     stale_corrections: take @stale_corrections,
@@ -47,7 +47,7 @@ fn rejections_that_count(total: Slot) -> List<Moment> {
 
 pub fn Returns.repair_if_old(edit self, edit next_id: Int) {
   // The first release never held a total that was on the map.
-  @review_total_in_use(edit next_id)
+  @review_total_on_map(edit next_id)
 
   // Several didn't remember a total's correction. They did keep the accepted totals, and the time
   // of the last correction that an editor overruled.
