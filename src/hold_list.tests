@@ -19,7 +19,7 @@ test "each hold is shown beside what's accepted, with no control characters" {
     """
 }
 
-test "a total's own hold says that it's on the map, and why it's doubted" {
+test "a total's own hold says that it's on the map, and why it's held" {
   var state = Desk.new("2027-spring")
   sum = total("P1 P2", 5, 2000, 10)
   deliver(edit state, :state, [row(sum), row(sum, "judge")])

@@ -62,7 +62,7 @@ Figures is Json { writes_null = true }
 
 pub type Points = Decimal(2)
 
-// A reason to doubt the figures. A contest that has one isn't marked unbeatable.
+// A warning that the figures may be wrong. A contest that has one isn't marked unbeatable.
 pub type Caution = held_report | refused_report | outdated_figures
 
 pub data Limit { max_ballots: u32, source: Source, as_of: Moment }
@@ -108,7 +108,7 @@ fn contest_result(state: Desk, election: Election, id: Str, contest: Contest) ->
   if state.has_refusal(id) { cautions.push(:refused_report) }
   for index, county_id in county_ids {
     invariant cautions.is_empty()
-      == (not state.has_refusal(id) and every done in 0..index { is_beyond_doubt(views[done]) })
+      == (not state.has_refusal(id) and every done in 0..index { needs_no_caution(views[done]) })
 
     local = county_result(county_id, election.counties[county_id], choices, views[index])
     for caution in local.cautions { cautions.push_unique(caution) }
@@ -140,18 +140,19 @@ spec fn is_true_to(written: ContestResult, state: Desk, contest: Contest) -> Boo
   opaque
 
   views = contest.counties.keys().map(county => state.view_of(Race { contest: written.id, county }))
-  is_undoubted = not state.has_refusal(written.id) and every each in views { is_beyond_doubt(each) }
+  has_no_caution = not state.has_refusal(written.id)
+    and every each in views { needs_no_caution(each) }
 
   totals = written.figures.value
   is_clear = totals.uncounted_at_most is some(most) and totals.margin > most
 
   adds_up(totals, contest.choices.keys(), views)
-    and written.cautions.is_empty() == is_undoubted
-    and written.unbeatable == (is_clear and is_undoubted)
+    and written.cautions.is_empty() == has_no_caution
+    and written.unbeatable == (is_clear and has_no_caution)
     and (not written.unbeatable or is_out_of_reach(totals))
 }
 
-spec fn is_beyond_doubt(view: View) -> Bool { not view.has_hold() and not view.is_outdated() }
+spec fn needs_no_caution(view: View) -> Bool { not view.has_hold() and not view.is_outdated() }
 
 spec fn adds_up(written: Figures, choices: [Text], counties: [View]) -> Bool {
   written.ballots == counties.sum(each => each.amount_shown(:ballots))
@@ -179,7 +180,7 @@ spec fn is_out_of_reach(written: Figures) -> Bool {
 fn county_result(id: Str, county: election.County, choices: [Text], view: View) -> CountyResult {
   claim result.cautions.has(:held_report) == view.has_hold()
   claim result.cautions.has(:outdated_figures) == view.is_outdated()
-  claim result.cautions.is_empty() == is_beyond_doubt(view)
+  claim result.cautions.is_empty() == needs_no_caution(view)
   claim result.totals_set_aside == view.totals_set_aside
   claim result.ballots_waiting
     == max(view.switched().amount_shown(:ballots) - view.amount_shown(:ballots), 0)

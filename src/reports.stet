@@ -16,7 +16,7 @@ pub data Report {
   source: Source,
   scope: Scope,
   as_of: Moment,            // when the election office had these figures, whoever passed them on
-  correction: Correction?,  // the latest one that these figures reflect
+  correction: Correction?,  // the latest one that these figures carry
   ballots: u32,
   votes: Map<Text, u32>,
 }
@@ -73,8 +73,6 @@ pub spec fn Report.corrects(self, earlier: Report) -> Bool {
 pub fn Report.is_corrected_after(self, moment: Moment) -> Bool {
   @correction is some(correction) and correction.at > moment
 }
-
-pub fn Report.reflects(self, correction: Correction) -> Bool { @carries(correction.at) }
 
 // Whether it has the correction that was made at this time, or a later one.
 pub fn Report.carries(self, at: Moment) -> Bool { @correction is some(own) and own.at >= at }

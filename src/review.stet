@@ -8,7 +8,7 @@ pub table Suspicion     | explanation: Str {
   conflict              | "it differs from a report with the same time"
   lacks_correction      | "it doesn't carry the latest correction, so it may be an old copy"
   loses_part            | "it leaves out a precinct or batch that the last total included"
-  doubted_part          | "it includes a precinct or batch whose report is or was in doubt"
+  suspect_part          | "it includes a precinct or batch whose report is or was in doubt"
   limit_drop            | "it lowers the limit by more than one report may"
   on_map_over_held_part | "it is on the map now, but a precinct or batch in it was held"
   on_map_below_parts    | "it is on the map now, but its precincts and batches come to more"
@@ -18,6 +18,7 @@ pub table Suspicion     | explanation: Str {
 
 // These are the names that they're saved under.
 pub Suspicion is Bytes {
+  suspect_part as "doubted_part"
   on_map_over_held_part as "shown_over_held_part"
   on_map_below_parts as "shown_below_parts"
 }
@@ -42,7 +43,7 @@ pub fn of_part(report: Report, previous: Report?, max_jump: u32) -> Suspicion? {
   counts = report.counts()
   before = previous else return jump_from(Counts.of([]), counts, max_jump)
   if before.as_of == report.as_of { return :conflict }
-  if before.correction is some(correction) and not report.reflects(correction) {
+  if before.correction is some(correction) and not report.carries(correction.at) {
     return :lacks_correction
   }
 
@@ -56,7 +57,7 @@ pub data Context {
   displaced: List<Report>,  // the reports on the map that it would take the place of
   parts: List<Report>,      // the parts' own accepted reports
   has_revised_part: Bool,   // one was corrected or approved since the last total
-  has_doubted_part: Bool,   // one has a report that's held, rejected or suspect
+  has_suspect_part: Bool,   // one has a report that's held, rejected or suspect
   follows_doubted: Bool,    // a total that's no later is held on the map, or its rejection counts
   drops_part_on_map: Bool,  // it leaves out one that the total on the map has to keep
 }
@@ -72,9 +73,9 @@ pub fn of_total(total: Report, context: Context, max_jump: u32) -> Suspicion? {
     }
   }
 
-  // Unless its parts bear it out, it has no part in doubt, and no count in it jumps.
+  // Unless its parts bear it out, it has no suspect part, and no count in it jumps.
   claim if result is none and not total.is_sum_of(context.parts) {
-    not context.has_doubted_part and every measure: Measure {
+    not context.has_suspect_part and every measure: Measure {
       total.amount(measure) <= amount_in(context.displaced, measure) + max_jump
         or (context.previous is some(before)
           and not context.has_revised_part
@@ -93,8 +94,8 @@ pub fn of_total(total: Report, context: Context, max_jump: u32) -> Suspicion? {
   if context.previous is some(before) {
     if before.as_of == total.as_of { return :conflict }
     if not total.includes_all_of(before) { return :loses_part }
-    if before.correction is some(correction) and not total.reflects(correction) {
-      is_in_parts = context.parts.any(part => part.reflects(correction))
+    if before.correction is some(correction) and not total.carries(correction.at) {
+      is_in_parts = context.parts.any(part => part.carries(correction.at))
       if not (is_borne_out and is_in_parts) { return :lacks_correction }
     }
   }
@@ -103,8 +104,8 @@ pub fn of_total(total: Report, context: Context, max_jump: u32) -> Suspicion? {
   if is_borne_out and context.has_revised_part { return none }
   if lowers_count(total, context) { return :drop }
   if is_borne_out { return none }
-  if context.has_doubted_part { return :doubted_part }
-  if lacks_part_correction(total, context) { return :lacks_correction }
+  if context.has_suspect_part { return :suspect_part }
+  if lacks_new_part_correction(total, context) { return :lacks_correction }
 
   // A total that's waiting has been reviewed, so this one may build on it, unless it's overruled.
   counts = total.counts()
@@ -145,19 +146,20 @@ pub fn of_total_on_map(
     == (come_to_more(parts, total, settled)
       or any date in held_dates { bears_on(total, date, settled) })
 
-  if held_dates.any(date => is_between(date, settled, total.as_of)) {
+  if held_dates.any(date => is_between(date, after: settled, up_to: total.as_of)) {
     return :on_map_over_held_part
   }
 
   // A count may rightly have been higher after the total's time, or before its correction.
   floor = parts.filter(part => {
-    is_between(part.as_of, settled, total.as_of) and not total.is_corrected_after(part.as_of)
+    is_between(part.as_of, after: settled, up_to: total.as_of)
+      and not total.is_corrected_after(part.as_of)
   })
 
   if Counts.of(floor).exceeds(total.counts()) { :on_map_below_parts } else { none }
 }
 
-// Whether a report of this date can raise a doubt about the total.
+// Whether a report of this date can be grounds for holding the total.
 pub spec fn bears_on(total: Report, date: Moment, settled: Moment?) -> Bool {
   date <= total.as_of and if settled is some(approved) { date > approved } else { true }
 }
@@ -184,7 +186,7 @@ pub fn of_limit(limit: Report, previous: Report?, max_jump: u32) -> Suspicion? {
 
   before = try previous
   if before.as_of == limit.as_of { return :conflict }
-  if before.correction is some(correction) and not limit.reflects(correction) {
+  if before.correction is some(correction) and not limit.carries(correction.at) {
     return :lacks_correction
   }
 
@@ -209,11 +211,11 @@ fn lowers_count(total: Report, context: Context) -> Bool {
 }
 
 // Whether the total lacks a correction that one of its parts has had since the last total.
-fn lacks_part_correction(total: Report, context: Context) -> Bool {
+fn lacks_new_part_correction(total: Report, context: Context) -> Bool {
   context.parts.any(part => {
     correction = part.correction else return false
     if context.previous is some(before) and correction.at <= before.as_of { return false }
-    correction.at <= total.as_of and not total.reflects(correction)
+    correction.at <= total.as_of and not total.carries(correction.at)
   })
 }
 

@@ -5,7 +5,7 @@ const nothing_known = Context {
   displaced: [],
   parts: [],
   has_revised_part: false,
-  has_doubted_part: false,
+  has_suspect_part: false,
   follows_doubted: false,
   drops_part_on_map: false,
 }
@@ -79,9 +79,9 @@ test "parts that are out of date don't bear out an old total with a new time" {
   expect of_total(old_total, Context { ..context, previous: lowered }, 100) == :lacks_correction
 }
 
-test "a total can't bring in a part that's in doubt, or quietly lose one" {
-  context = Context { ..nothing_known, has_doubted_part: true }
-  expect of_total(total("P1", 9, 50, 40), context, 100) == :doubted_part
+test "a total can't bring in a suspect part, or quietly lose one" {
+  context = Context { ..nothing_known, has_suspect_part: true }
+  expect of_total(total("P1", 9, 50, 40), context, 100) == :suspect_part
   expect after_total(total("P1 M1", 0, 5, 5), [], total("P1", 1, 5, 5)) == :loses_part
   expect after_total(total("P1 M1", 0, 5, 5), [], corrected(total("P1", 1, 5, 5), 1)) == :loses_part
 }

@@ -223,11 +223,11 @@ pub fn Slot.is_revised_after(self, moment: Moment) -> Bool {
 
 // Whether the last that was heard up to `moment` is a report that's held or was rejected. Reports
 // up to `settled` don't count.
-pub fn Slot.is_doubted_at(self, moment: Moment, settled: Moment? = none) -> Bool {
-  if @held is some(hold) and hold.is_between(settled, moment) { return true }
+pub fn Slot.is_held_or_rejected_at(self, moment: Moment, settled: Moment? = none) -> Bool {
+  if @held is some(hold) and hold.overlaps(after: settled, up_to: moment) { return true }
   @rejected.any(hold => {
     is_overtaken = @accepted is some(current) and hold.report.as_of <= current.as_of
-    hold.is_between(settled, moment) and not is_overtaken
+    hold.overlaps(after: settled, up_to: moment) and not is_overtaken
   })
 }
 
@@ -310,8 +310,9 @@ fn Slot.accept(edit self, report: Report) {
   }
 }
 
-fn Hold.is_between(self, start: Moment?, end: Moment) -> Bool {
-  @since <= end and not (start is some(earlier) and @report.as_of <= earlier)
+// Whether any of the time from its first report to its latest is in this span.
+fn Hold.overlaps(self, after: Moment?, up_to: Moment) -> Bool {
+  @since <= up_to and not (after is some(start) and @report.as_of <= start)
 }
 
 // Keeps the latest copy, which can still be approved after the earlier ones have been overtaken.

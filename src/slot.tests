@@ -42,7 +42,7 @@ test "new figures take a hold's place under a new id" {
   expect slot.review(part("P1", 1, 400, 5), id: 8) == :stale
   expect slot.review(part("P1", 3, 900, 5), id: 8) == :held(8)
   expect slot.decide(7, :approve) fails :no_such_hold
-  expect slot.is_doubted_at(minute(2))
+  expect slot.is_held_or_rejected_at(minute(2))
 }
 
 test "only a newer report that's accepted ends a hold" {
@@ -56,9 +56,10 @@ test "rejected figures stay out until an editor changes their mind" {
   var slot = Slot {}
   expect slot.review(part("P1", 1, 150, 5)) == :held(1)
   slot.decide(1, :reject)
-  expect slot.is_doubted_at(minute(1)) and not slot.is_doubted_at(minute(0))
+  expect slot.is_held_or_rejected_at(minute(1)) and not slot.is_held_or_rejected_at(minute(0))
 
-  expect slot.review(part("P1", 2, 90, 5)) == :accepted and not slot.is_doubted_at(minute(9))
+  expect slot.review(part("P1", 2, 90, 5)) == :accepted
+    and not slot.is_held_or_rejected_at(minute(9))
   expect slot.decide(1, :approve) fails :overtaken
   expect slot.review(part("P1", 3, 150, 5)) == :repeated and slot.held is none
 

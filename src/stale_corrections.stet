@@ -47,7 +47,7 @@ pub fn StaleCorrections.note(edit self, report: Report, accepted: Report) {
   claim @keeps(old self)
 
   correction = report.correction else return
-  if report.as_of >= accepted.as_of or accepted.reflects(correction) { return }
+  if report.as_of >= accepted.as_of or accepted.carries(correction.at) { return }
   if not report.counts().equals(accepted.counts()) { @remember(report, correction.at) }
 }
 

@@ -1,8 +1,9 @@
-// How long a total's correction casts doubt on the reports of its precincts and batches.
+// Keeps track of which totals' corrections stand. While one does, outdated.stet gives a caution on
+// that total's precincts and batches.
 part of county
 
 // Takes in the correction of a part that has just been accepted, or of an accepted or stale total.
-// A later report in the same poll may replace what ends the doubt, so this can't wait.
+// A later report in the same poll may replace what ends a correction, so this can't wait.
 fn Returns.note_correction(edit self, report: Report) {
   proved require if report.scope is :part(part) {
     identical(@parts.get(part)?.accepted, report)
@@ -23,7 +24,7 @@ fn Returns.note_correction(edit self, report: Report) {
     has_ended = if report.scope is :part(part) {
       first.covers(part)
     } else {
-      @do_parts_reflect(first, at)
+      @do_parts_have_correction(first, at)
     }
 
     if has_ended { @total_corrections.end(at) }
@@ -32,12 +33,12 @@ fn Returns.note_correction(edit self, report: Report) {
   if report.scope is :total(_) { @end_corrections_in_latest_total() }
 }
 
-// Ends the corrections that the accepted reports now reflect.
+// Ends the corrections that the accepted reports are now known to have.
 fn Returns.review_corrections(edit self) {
   claim @differs_only_in_total_corrections(old self) and @keeps_corrections_of(old self)
 
   for at in @total_corrections.standing.keys() {
-    if @do_parts_reflect(@total_corrections.standing[at], at) { @total_corrections.end(at) }
+    if @do_parts_have_correction(@total_corrections.standing[at], at) { @total_corrections.end(at) }
   }
 
   @end_corrections_in_latest_total()
@@ -75,7 +76,7 @@ fn Returns.note_accepted_totals(edit self) {
 }
 
 // Whether the parts of `first` are known to have the correction that it brought.
-fn Returns.do_parts_reflect(self, first: Report, at: Moment) -> Bool {
+fn Returns.do_parts_have_correction(self, first: Report, at: Moment) -> Bool {
   claim not result or @is_in_parts(first, at)
 
   if @has_corrected_part(first, time => time == at) or @do_parts_add_up_to(first) { return true }

@@ -24,7 +24,7 @@ pub fn Returns.decide(edit self, id: Int, decision: Decision, edit next_id: Int)
     @keeps_corrections_after(old self, hold.report, decision)
   }
 
-  claim if succeeds { @is_at_rest() and @holds_doubted_total() }
+  claim if succeeds { @is_at_rest() and @holds_total_with_grounds() }
   claim if succeeds { @follows_decision(old self, id, decision) } else { identical(self, old self) }
 
   decided = copy (@find_hold(id) else fail DecisionError.no_such_hold).report
@@ -36,7 +36,7 @@ pub fn Returns.decide(edit self, id: Int, decision: Decision, edit next_id: Int)
   @rejections = rejections
   if decision is :approve { @stale_corrections.overrule(decided, replaced) }
   @decide_corrections(decided, decision)
-  prove @differs_only_in_doubts(carried_out)
+  prove @differs_only_in_memory(carried_out)
 }
 
 // What a decision does to the holds, the accepted reports and the map.
@@ -45,7 +45,7 @@ fn Returns.carry_out(edit self, id: Int, decision: Decision, edit next_id: Int) 
     succeeds and @total_on_map != hold.report
   }
 
-  claim if succeeds { @is_at_rest() and @holds_doubted_total() }
+  claim if succeeds { @is_at_rest() and @holds_total_with_grounds() }
   claim if succeeds { @follows_decision(old self, id, decision) } else { identical(self, old self) }
 
   if @hold_on_map is some(hold) and hold.id == id {

@@ -54,7 +54,7 @@ test "a hold passes to the same figures with a later time, even if its grounds a
 test "approving a later copy that was held on arrival ends the hold on the map too" {
   var night = night_after([total("P1 P2", 5, 200, 10), part("P1", 4, 150, 0)])
   night.poll([total("P1 P2", 6, 200, 10)])
-  expect night.held() == [(1, :jump), (2, :on_map_over_held_part), (3, :doubted_part)]
+  expect night.held() == [(1, :jump), (2, :on_map_over_held_part), (3, :suspect_part)]
 
   night.decide(3, :approve)
   expect night.held() == [(1, :jump)]

@@ -18,7 +18,7 @@ pub fn Returns.is_outdated(self) -> Bool {
     if @total_on_map is some(total)
         and total.covers(part)
         and slot.accepted?.correction is some(own) {
-      result or total.reflects(own) or (@settled_as_of is some(settled) and own.at <= settled)
+      result or carries(total, own.at) or (@settled_as_of is some(settled) and own.at <= settled)
     }
   }
 
@@ -35,7 +35,7 @@ pub fn Returns.is_outdated(self) -> Bool {
   }
 
   // Nor can the limit, nor a part of a total whose correction stands.
-  claim result or not (@has_outdated_limit() or @shows_doubted_part(@total_on_map))
+  claim result or not (@has_outdated_limit() or @has_part_of_corrected_total(@total_on_map))
 
   @lacks_stale_correction(@total_on_map)
     or @may_undo_total_correction(@total_on_map)
@@ -95,7 +95,7 @@ fn Returns.is_above_newer_parts(self, total: Report) -> Bool { @have_parts_caugh
 fn Returns.lacks_unsettled_correction(self, total: Report) -> Bool {
   @parts.any((part, slot) => {
     correction = slot.accepted?.correction else return false
-    total.covers(part) and not total.reflects(correction) and not @is_settled(correction.at)
+    total.covers(part) and not total.carries(correction.at) and not @is_settled(correction.at)
   })
 }
 

@@ -11,7 +11,7 @@ pub fn Returns.receive(edit self, reports: [Report], max_jump: MaxJump, edit nex
   // Rule 11 in NOTES.md: no poll forgets or overrules a stale correction.
   claim @stale_corrections.keeps((old self).stale_corrections)
 
-  claim @is_at_rest() and @holds_doubted_total()
+  claim @is_at_rest() and @holds_total_with_grounds()
 
   // Whether an accepted report has corrected a count, or a total has given way to revised parts.
   spec var is_declared = false
@@ -67,7 +67,9 @@ fn Returns.offer(edit self, report: Report, max_jump: u32, id: Int) -> Outcome {
   }
 
   // Rule 10 in NOTES.md.
-  claim if result is :accepted and report.scope is :total(_) and (old self).doubts(report.as_of) {
+  claim if result is :accepted
+      and report.scope is :total(_)
+      and (old self).has_doubted_total_by(report.as_of) {
     (old self).is_borne_out(report) or (old self).has_figures_on_map(report)
   }
 
@@ -131,10 +133,10 @@ fn Returns.offer(edit self, report: Report, max_jump: u32, id: Int) -> Outcome {
   outcome
 }
 
-// Keeps track of the doubts that outlast a report.
+// Keeps track of the rejections and the corrections, which outlast a report.
 fn Returns.note_outcome(edit self, report: Report, outcome: Outcome) {
   proved require outcome is not :accepted or identical(@accepted_for(report.scope), report)
-  claim @differs_only_in_doubts(old self) and @keeps_corrections_of(old self)
+  claim @differs_only_in_memory(old self) and @keeps_corrections_of(old self)
   claim if outcome is :accepted and report.scope is :total(_) { @remembers(report) }
   claim @stale_corrections.keeps((old self).stale_corrections)
   claim every date: Moment {

@@ -92,7 +92,7 @@ spec fn Returns.slot_for(self, scope: Scope) -> Slot? {
 
 // Nothing differs but the rejections that count and the remembered corrections, so the map is the
 // same.
-spec fn Returns.differs_only_in_doubts(self, other: Returns) -> Bool {
+spec fn Returns.differs_only_in_memory(self, other: Returns) -> Bool {
   identical(self, Returns {
     ..other,
     rejections: @rejections,
@@ -126,7 +126,7 @@ pub spec fn Returns.keeps_hold_of(self, earlier: Returns) -> Bool {
 }
 
 // The total on the map is held if there are grounds against it, and no other total has that hold.
-pub spec fn Returns.holds_doubted_total(self) -> Bool {
+pub spec fn Returns.holds_total_with_grounds(self) -> Bool {
   if @hold_on_map is some(hold) { return @total_on_map == hold.report }
   not (@total_on_map is some(total) and @has_grounds_against(total))
 }
@@ -150,7 +150,7 @@ spec fn Returns.has_grounds_against(self, total: Report) -> Bool {
 }
 
 // Whether a total that's no later than this is held on the map, or has a rejection that counts.
-spec fn Returns.doubts(self, date: Moment) -> Bool {
+spec fn Returns.has_doubted_total_by(self, date: Moment) -> Bool {
   opaque
 
   (@hold_on_map is some(hold)
@@ -252,7 +252,7 @@ spec fn Returns.has_outdated_parts(self) -> Bool {
 
   lacks_stale
     or @has_outdated_limit()
-    or @shows_doubted_part(none)
+    or @has_part_of_corrected_total(none)
     or lacks_total_correction
     or come_to_more
 }
@@ -265,7 +265,7 @@ spec fn Returns.has_outdated_limit(self) -> Bool {
 }
 
 // Whether a part of a total whose correction stands is on the map beside this total.
-spec fn Returns.shows_doubted_part(self, total: Report?) -> Bool {
+spec fn Returns.has_part_of_corrected_total(self, total: Report?) -> Bool {
   any _, first in @total_corrections.standing {
     any part, slot in @parts {
       first.covers(part)

@@ -8,8 +8,9 @@ fn Returns.context_of(self, total: Report) -> review.Context {
     displaced: @displaced_by(total),
     parts: @parts_of(total),
     has_revised_part: @total.accepted is some(last) and @has_revised_part(total, last.as_of),
-    has_doubted_part: @may_have_suspect(total) or @parts.any((part, slot) => {
-      total.covers(part) and slot.is_doubted_at(total.as_of, settled: @total.approved_as_of)
+    has_suspect_part: @may_have_suspect(total) or @parts.any((part, slot) => {
+      total.covers(part)
+        and slot.is_held_or_rejected_at(total.as_of, settled: @total.approved_as_of)
     }),
     follows_doubted: @follows_doubted(total),
     drops_part_on_map: @drops_part_on_map(total),
@@ -26,9 +27,10 @@ fn Returns.drops_part_on_map(self, total: Report) -> Bool {
   not total.includes_all_of(on_map)
 }
 
-// Whether a new total may have the mistake of one that's held on the map or was rejected.
+// A doubted total is one that's held on the map, or whose rejection counts. A new total may have
+// the same mistake.
 fn Returns.follows_doubted(self, total: Report) -> Bool {
-  claim result == (@doubts(total.as_of) and not @has_figures_on_map(total))
+  claim result == (@has_doubted_total_by(total.as_of) and not @has_figures_on_map(total))
 
   if @total_on_map is some(on_map) {
     if on_map.says_same_as(total) { return false }
@@ -69,7 +71,7 @@ fn Returns.may_have_suspect(self, total: Report) -> Bool {
 // Holds the total on the map if its parts give grounds, and ends the hold of one that has left it.
 fn Returns.review_total_on_map(edit self, edit next_id: Int) {
   claim @keeps_hold_of(old self) and @keeps_bars_of(old self)
-  claim @holds_doubted_total()
+  claim @holds_total_with_grounds()
 
   // A hold needs grounds, or is an earlier one. Only an approval settles any grounds.
   claim if @hold_on_map is some(hold) {

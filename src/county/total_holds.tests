@@ -5,14 +5,14 @@ test "a held jump doesn't reach the map inside a total" {
   first = part("P1", 1, 10, 10)
   var night = night_after([first, part("P1", 2, 150, 10), total("P1", 3, 150, 10)])
   expect night.known.reports_on_map() == [first]
-  expect night.held() == [(1, :jump), (2, :doubted_part)]
+  expect night.held() == [(1, :jump), (2, :suspect_part)]
 
   night.decide(1, :approve)
   expect night.known.reports_on_map() == [part("P1", 2, 150, 10)]
   expect night.decide(1, :approve) fails :no_such_hold
 }
 
-test "once an editor has approved a total, only a new doubt holds the next ones" {
+test "once an editor has approved a total, only a new suspect part holds the next ones" {
   var night = night_after([part("P1", 2, 150, 10), total("P1", 3, 15, 10)])
   night.decide(1, :reject)
   night.decide(2, :approve)
@@ -20,7 +20,7 @@ test "once an editor has approved a total, only a new doubt holds the next ones"
   expect night.known.holds().is_empty()
 
   night.poll([part("P1", 5, 160, 10), total("P1 P2", 6, 165, 20)])
-  expect night.known.holds().map(hold => hold.suspicion) == [:jump, :doubted_part]
+  expect night.known.holds().map(hold => hold.suspicion) == [:jump, :suspect_part]
 }
 
 test "a total that a correction or an editor has overruled doesn't excuse the next one's jump" (
@@ -46,7 +46,7 @@ test "a total stays held after the precinct's conflicting report has been reject
   var night = night_after([part("P1", 4, 9, 10), part("P1", 4, 90, 10), sum])
   night.decide(1, :reject)
   night.poll([sum])
-  expect night.held() == [(2, :doubted_part)]
+  expect night.held() == [(2, :suspect_part)]
 }
 
 test "a jump that's older than the one that's held doesn't get in with its total" (
@@ -55,10 +55,10 @@ test "a jump that's older than the one that's held doesn't get in with its total
   var night = night_after([part("P1", 9, 150, 10)])
   if is_rejected { night.decide(1, :reject) }
   night.poll([part("P1", 4, each(140, 150), 10), total("P1 P2", 5, 150, 10)])
-  expect night.known.reports_on_map().is_empty() and night.held().last() is some((_, :doubted_part))
+  expect night.known.reports_on_map().is_empty() and night.held().last() is some((_, :suspect_part))
 }
 
-test "a jump casts no doubt on totals from before it or after its mend, or once it's borne out" {
+test "a jump holds no totals from before it or after its mend, or once it's borne out" {
   (first, jump) = (total("P1 P2", 1, 1, 1), part("P1", 4, 150, 0))
   sum = total("P1 P2", each(3, 9), 20, 10)
   expect night_after([first, jump, part("P1", 9, 15, 0), sum]).known.reports_on_map() == [sum]
@@ -116,7 +116,7 @@ test "one more vote doesn't end the hold of a total with a jump in it" (is_on_ma
   night.poll([part("P1", 9, 15, 0)])
   night.poll([total("P1 P2", each(7, 10), 201, 10)])
   expect night.known.reports_on_map() == before
-  expect night.held().last() == (3, if is_on_map { :follows_doubted } else { :doubted_part })
+  expect night.held().last() == (3, if is_on_map { :follows_doubted } else { :suspect_part })
 
   night.decide(3, :approve)
   night.poll([total("P1 P2", 11, 202, 10)])

@@ -36,7 +36,7 @@ fn Returns.has_hidden_rise_over(self, allowance: u32) -> Bool {
   inside = @parts_of(total)
     .filter(part => not total.is_corrected_after(part.as_of) and not @is_settled(part.as_of))
 
-  // If none is newer and they come to more, it's the total that's in doubt, and it has a hold.
+  // If none is newer and they come to more, it's the total that's in question, and it's held.
   inside.any(part => part.as_of > total.as_of)
     and Counts.of(inside).exceeds(total.counts(), allowance)
 }

@@ -86,7 +86,7 @@ test "an accepted or held total's correction gives a caution if it may be missin
 
   expect not is_outdated_after([older, sum, corrected(part("P2", 6, 1, 1), 5)])
 
-  // Only an accepted total's correction casts doubt on parts that are as new as it.
+  // Only an accepted total's correction gives a caution on parts that are as new as it.
   expect is_outdated_after([part("P1", 5, 9, 9), part("P3", 4, 9, 9), sum]) == (sum.ballots == 60)
   expect not is_outdated_after([part("P3", 4, 9, 9), sum])
   expect not is_outdated_after([sum])

@@ -93,8 +93,8 @@ test "a total's correction gives a caution on its precincts, until it's known to
       else => {}
     }
 
-    // Overruling a stale total's correction ends it even if it was forgotten. doubts.tests checks
-    // which of those are overruled.
+    // Overruling a stale total's correction ends it even if it was forgotten. lasting_effects.tests
+    // checks which of those are overruled.
     if night.known.stale_corrections.latest.get(:total) is some(stale) and stale.is_overruled {
       ended.add(stale.at)
     }

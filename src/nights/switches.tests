@@ -116,7 +116,7 @@ fn Twins.is_outdated(self, is_set_aside: Bool) -> Bool {
   @totals_contradict(parts) or @lacks_stale(parts) or @twin.has_part_of_corrected_total(parts)
 }
 
-// doubts.tests checks which corrections are remembered and overruled.
+// lasting_effects.tests checks which corrections are remembered and overruled.
 fn Twins.lacks_stale(self, parts: [Report]) -> Bool {
   @twin.known.stale_corrections.latest.any((subject, stale) => {
     :part(own) = subject else return false

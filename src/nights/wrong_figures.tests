@@ -54,7 +54,7 @@ fn Night.is_suspect(self, report: Report) -> Bool {
   accepted.as_of <= report.as_of and accepted != report
 }
 
-// Whether a report of this date can raise a doubt about the total.
+// Whether a report of this date can be grounds for holding the total.
 fn Night.bears_on(self, sum: Report, date: Moment) -> Bool {
   date <= sum.as_of and not @approved.any(settled => {
     settled.scope is :total(_) and date <= settled.as_of <= sum.as_of

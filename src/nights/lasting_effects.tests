@@ -1,5 +1,6 @@
 // Plays random nights on which the servers may send anything and an editor decides at random. Each
-// test keeps its own list of what's in doubt, to check that no doubt ends too soon or too late.
+// test keeps its own list of the rejections or the stale corrections, to check that their effect
+// ends neither too soon nor too late.
 import ../election { MaxJump }
 import ../reports { Report }
 import ../samples { limit, part, total }
@@ -137,7 +138,7 @@ fn lacks_correction_of(report: Report, stale: Report) -> Bool {
     report.scope is :total(_)
   }
 
-  is_related and stale.correction is some(correction) and not report.reflects(correction)
+  is_related and stale.correction is some(correction) and not report.carries(correction.at)
 }
 
 fn Night.is_lost_correction(self, report: Report) -> Bool {
