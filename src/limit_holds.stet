@@ -5,6 +5,7 @@ part of slot
 // Like `offer`, but holds a rejected limit again if it's higher and has a later time.
 pub fn Slot.offer_limit(edit self, limit: Report, suspicion: Suspicion?, id: Int) -> Outcome {
   claim @follows_offer(old self, limit, suspicion, result)
+  claim if limit.scope is :limit and (old self).is_only_for_limits() { @is_only_for_limits() }
 
   // A later and higher limit isn't ignored, unless it was rejected with that time or a later one.
   claim if old @accepted is some(before)
