@@ -138,7 +138,7 @@ pub fn Desk.decide(edit self, id: Int, decision: Decision) {
 
 // Switches all of these races, or none.
 pub fn Desk.switch_totals(edit self, races: [Race], switch: Switch, allow_fall: Bool) {
-  // Rule 14 in NOTES.md. Even the validators stay, since a full poll could change what's accepted.
+  // Rule 10 in NOTES.md. Even the validators stay, since a full poll could change what's accepted.
   claim identical(self, Desk { ..old self, totals_set_aside: @totals_set_aside })
 
   claim every race: Race {
@@ -175,14 +175,14 @@ pub fn Desk.switch_totals(edit self, races: [Race], switch: Switch, allow_fall: 
 pub fn Desk.catch_up(edit self, election: Election, allow_fall: Bool) -> CatchUp {
   claim identical(self, Desk { ..old self, totals_set_aside: @totals_set_aside })
 
-  // Rule 15 in NOTES.md. No choice's votes fall either, unless that's allowed.
+  // Rule 11 in NOTES.md. No choice's votes fall either, unless that's allowed.
   claim every race: Race, measure: Measure {
     if measure is :ballots or not allow_fall {
       @view_of(race).amount_shown(measure) >= (old self).view_of(race).amount_shown(measure)
     }
   }
 
-  // Rule 17 in NOTES.md.
+  // Rule 11 in NOTES.md.
   claim every race: Race {
     if @totals_set_aside.has(race) != (old @totals_set_aside).has(race) {
       not @view_of(race).is_outdated() and not @returns_in(race).holds_total_on_map()

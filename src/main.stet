@@ -162,7 +162,7 @@ fn switch_totals(path: Path, county: Str, switch: Switch, options: Switching) ->
 }
 
 fn catch_up(path: Path, allow_fall: Bool) -> u8 {
-  // Rule 16 in NOTES.md: all the switches are in one save.
+  // Rule 6 in NOTES.md: all the switches are in one save.
   claim folder.update.calls.size <= 1
   claim never uses network
 

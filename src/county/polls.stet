@@ -8,7 +8,7 @@ pub fn Returns.receive(edit self, reports: [Report], max_jump: MaxJump, edit nex
 
   claim @follows_poll(old self, reports)
 
-  // Rule 11 in NOTES.md: no poll forgets or overrules a stale correction.
+  // Rule 8 in NOTES.md: no poll forgets or overrules a stale correction.
   claim @stale_corrections.keeps((old self).stale_corrections)
 
   claim @is_at_rest() and @holds_total_with_grounds()
@@ -66,7 +66,7 @@ fn Returns.offer(edit self, report: Report, max_jump: u32, id: Int) -> Outcome {
     (old self).is_fair_total(report, max_jump)
   }
 
-  // Rule 10 in NOTES.md.
+  // Rule 4 in NOTES.md.
   claim if result is :accepted
       and report.scope is :total(_)
       and (old self).has_doubted_total_by(report.as_of) {
@@ -80,11 +80,12 @@ fn Returns.offer(edit self, report: Report, max_jump: u32, id: Int) -> Outcome {
         and not (result is :accepted and report.scope is :total(_) and date <= report.as_of))
   }
 
-  // Rule 11: an accepted total's correction is remembered, and no report ends one without cause.
+  // Rule 8 in NOTES.md: an accepted total's correction is remembered, and no report ends one
+  // without cause.
   claim if result is :accepted and report.scope is :total(_) { @remembers(report) }
   claim @keeps_corrections_of(old self)
 
-  // Rule 18.
+  // Rule 12 in NOTES.md.
   claim if result is :accepted and report.scope is :total(_) and old @total.accepted is some(last) {
     every part: Part {
       if last.covers(part) { report.covers(part) }

@@ -23,7 +23,7 @@ pub fn View.shown(self) -> List<Report> {
   // Nothing on it has figures that are barred.
   claim every report in result { not @known.bars(report) }
 
-  // Rule 13 in NOTES.md.
+  // Rule 10 in NOTES.md.
   claim if @totals_set_aside {
     every report in result {
       report.scope is :part(_) and any _, slot in @known.parts { identical(slot.accepted, report) }
