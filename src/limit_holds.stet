@@ -2,22 +2,22 @@
 // county may really raise its limit to a rejected one. Ignoring that could mark a lead too soon.
 part of slot
 
+// A later and higher limit isn't ignored, unless it was rejected with that time or a later one.
+pub spec fn Slot.heeds_higher_limit(self, earlier: Slot, limit: Report, outcome: Outcome) -> Bool {
+  before = earlier.accepted else return true
+  was_rejected = any hold in earlier.rejected {
+    hold.report.has_figures_of(limit) and hold.rejected_as_of is some(time) and time >= limit.as_of
+  }
+
+  if limit.as_of <= before.as_of or limit.ballots <= before.ballots or was_rejected { return true }
+  outcome is :accepted or (@held is some(hold) and hold.report.as_of >= limit.as_of)
+}
+
 // Like `offer`, but holds a rejected limit again if it's higher and has a later time.
 pub fn Slot.offer_limit(edit self, limit: Report, suspicion: Suspicion?, id: Int) -> Outcome {
   claim @follows_offer(old self, limit, suspicion, result)
   claim if limit.scope is :limit and (old self).is_only_for_limits() { @is_only_for_limits() }
-
-  // A later and higher limit isn't ignored, unless it was rejected with that time or a later one.
-  claim if old @accepted is some(before)
-      and limit.as_of > before.as_of
-      and limit.ballots > before.ballots
-      and not any hold in old @rejected {
-        hold.report.has_figures_of(limit)
-          and hold.rejected_as_of is some(time)
-          and time >= limit.as_of
-      } {
-    result is :accepted or (@held is some(hold) and hold.report.as_of >= limit.as_of)
-  }
+  claim @heeds_higher_limit(old self, limit, result)
 
   if not @is_raised_again(limit) { return @offer(limit, suspicion, id) }
   @renew_rejected(limit)

@@ -66,6 +66,8 @@ fn Returns.offer(edit self, report: Report, max_jump: u32, id: Int) -> Outcome {
     (old self).is_fair_total(report, max_jump)
   }
 
+  claim if report.scope is :limit { @limit.heeds_higher_limit(old @limit, report, result) }
+
   // Rule 4 in NOTES.md.
   claim if result is :accepted
       and report.scope is :total(_)
